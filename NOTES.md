@@ -1,0 +1,43 @@
+# Notes
+
+## Open questions about the spec
+- **Is a list shown before its author has finished it?** The spec only says when the reader may look. Here the author has to have finished too, so a half-typed list isn't in the inventory. The Rooms and Inventory screens name whoever has one.
+- **Does a second pass count as remembering?** By then the person has seen the others' lists, so repeating an entry would overstate the overlap. Here it counts like any other entry, and the page asks for only what isn't listed yet.
+- **Can entries from different rooms be linked?** Here they can, or a lamp that two people place differently would be claimed twice. The object counts once, in the room where it was first listed.
+- **May the organizer look early?** Here they can't. They're a relative too, and finish a room, even with an empty list, before they see or link anything in it.
+
+## Rules that must always hold
+Who may see what:
+1. Nobody outside a house's family sees or changes anything in it. That includes the site's admins.
+2. I can't see anyone else's entries for a room until I've finished my own. That covers the counts, the ranking, the inventory and the download too.
+3. Nobody else sees what I'm typing until I finish.
+4. Only an organizer sees the invitation link.
+
+Who may do what:
+
+5. Only I can add, change or remove my entries, and only I can finish my list.
+6. Finishing can't be undone, and a finished entry is never changed or lost. I can add more in another pass.
+7. Only an organizer changes the house, its rooms and its family, links entries or values objects.
+8. A house always has an organizer.
+9. A room that someone has begun can't be removed.
+
+What's counted:
+
+10. Linked entries count as one object, and every entry is in exactly one object.
+11. Unlinking restores the originals, with the values that they had before they were linked.
+12. Someone who lists the same object twice counts as one person remembering it.
+13. Rooms are ranked by the share of their objects that only one person recalled, with the highest first.
+
+## Other rules that a user would notice
+- Anyone with an account can start a house, and becomes its organizer. A house can't be deleted.
+- Anyone who has the invitation link can join as a relative. Replacing the link, or removing someone, ends the old one.
+- An organizer can make another relative an organizer, or remove them, but can't change or remove themselves.
+- Someone who is removed loses all access. The lists that they finished stay in the inventory.
+- The whole family sees who has begun or finished each room, but not how much they've typed.
+- Two rooms in a house can't have the same name.
+- Rooms with the same share are ranked by how many objects only one person recalled, and then in the house's order. A room with no objects isn't ranked.
+- An object is called by its first entry, unless an organizer describes it. What an organizer writes about it is shown to anyone who can see one of its entries.
+- Linking keeps the value of the first object that has one. The value that a linked object has been given goes when it's taken fully apart.
+- An organizer can leave an object off the claim, as when it survived. It's then out of the totals, the ranking and the download. Linking only leaves an object off if all of its parts were.
+- Possible matches are only suggestions, from the words that two objects in a room share. Nothing is linked until an organizer says so.
+- The date of the fire can't be in the future. Changing the currency doesn't convert any value.

@@ -1,0 +1,61 @@
+// Starting a house, and the details that head its claim.
+import calls { Edit }
+import time
+import server/backend { Now, Tx, User }
+import ./access
+import ./state { ClaimNumber, Currency, House, HouseName, Membership, State }
+
+pub data HouseDetails {
+  name: HouseName,
+  fire_date: time.Date? = none,
+  claim_number: ClaimNumber = "",
+  currency: Currency = :usd,
+}
+
+pub data ShownHouse { key id: Text, details: HouseDetails, is_organizer: Bool }
+
+fn HouseDetails.new(house: House) -> HouseDetails {
+  House { name, fire_date, claim_number, currency } = house
+  HouseDetails { name, fire_date, claim_number, currency }
+}
+
+fn shown(db: State, me: access.Relative) -> ShownHouse {
+  details = HouseDetails(access.house(db, me))
+  ShownHouse { id: me.house_id, details, is_organizer: me.is_organizer }
+}
+
+export query mine(user: User, db: State) -> List<ShownHouse> {
+  access.house_ids(db, user).map(id => shown(db, access.relative(db, user, id)))
+}
+
+export query one(user: User, db: State, house_id: Text) -> ShownHouse {
+  shown(db, access.relative(db, user, house_id))
+}
+
+// Returns the new house's id.
+export mutation start(user: User, edit db: State, edit tx: Tx, name: HouseName) -> Text {
+  house_id = tx.new_id()
+  db.houses.insert(house_id, House { name })
+  db.family.insert((house_id, user.id), Membership { role: :organizer })
+  house_id
+}
+
+export mutation update(
+  user: User,
+  now: Now,
+  edit db: State,
+  house_id: Text,
+  change: Edit<HouseDetails>,
+) -> HouseDetails {
+  me = access.organizer(db, user, house_id)
+  details = change.over(HouseDetails(access.house(db, me)))
+  HouseDetails { name, fire_date, claim_number, currency } = details
+
+  // The family's clocks may be up to 14 hours ahead of the server's.
+  if fire_date is some(day) and day > time.date(now + 14h) {
+    fail calls.invalid("That date hasn't come yet.", field: "fire_date")
+  }
+
+  db.houses.put(house_id, House { name, fire_date, claim_number, currency })
+  details
+}

@@ -1,0 +1,58 @@
+// The rules about saved data. They run after every change, whichever mutation made it, and nothing
+// is saved if one is broken. Each `proved require` has `stet prove` show that none ever is.
+part of state
+
+pub State is saved_state.Stored {
+  keeps_members = true
+  keeps_jobs = true
+  staff_role = Role.staff.rank()  // The lowest rank for an export that takes `Staff`.
+
+  fn rules(before: State, after: State, edit tx: saved_state.Tx) {
+    // A new table won't compile until it's listed here, as a reminder to give it a rule.
+    State { names, houses: _, family: _ } = after
+    me = copy tx.user_id
+
+    only_own_name = names.all_changes(before.names, (person_id, _, _) => person_id == me)
+    tx.guard_rule(
+      "only staff can set someone else's name",
+      only_own_name or tx.role >= Role.staff.rank(),
+    )
+
+    kept_house =
+      tx.keeps_rule("only an organizer changes the house", organizer_runs_house(before, after, me))
+    proved require kept_house
+
+    kept_family = tx.keeps_rule(
+      "only an organizer changes the family",
+      organizer_runs_family(before, after, me),
+    )
+    proved require kept_family
+
+    kept_organizer =
+      tx.keeps_rule("a house always has an organizer", organizer_remains(before, after, me))
+    proved require kept_organizer
+  }
+}
+
+// Whoever starts a house is in charge of it from that same change.
+fn is_in_charge(before: State, house_id: Str, me: Str) -> Bool {
+  before.is_organizer(house_id, me) or not before.houses.has(house_id)
+}
+
+fn organizer_runs_house(before: State, after: State, me: Str) -> Bool {
+  after.houses.all_changes(before.houses, (house_id, _, _) => is_in_charge(before, house_id, me))
+}
+
+fn organizer_runs_family(before: State, after: State, me: Str) -> Bool {
+  after.family.all_changes(before.family, (key, _, _) => is_in_charge(before, key.0, me))
+}
+
+// Whoever starts a house, or changes an organizer's place in it, has to be an organizer afterward.
+fn organizer_remains(before: State, after: State, me: Str) -> Bool {
+  after.houses.all_changes(before.houses, (house_id, old_house, _) => {
+    old_house is not none or after.is_organizer(house_id, me)
+  })
+    and after.family.all_changes(before.family, (key, old_place, _) => {
+      old_place?.role != :organizer or after.is_organizer(key.0, me)
+    })
+}

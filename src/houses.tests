@@ -15,7 +15,7 @@ test "someone joins, starts a house and fills in its details" with scenarios, te
     tab.reload()
     expect tab.value("Claim number") == "HX-204" and tab.value("Currency") == "eur"
     tab.visit("/")
-    expect tab.texts(css(".list a")) == ["Elm Street"]
+    expect tab.texts(css(".list strong")) == ["Elm Street"]
   })
 }
 
@@ -52,5 +52,18 @@ test "neither a stranger nor the site's admin can find a house" with scenarios {
       expect outsider.send(Server.houses.mine()).is_empty()
       expect outsider.send(Server.houses.one(house_id)) fails e and e.kind is :not_found
     }
+  })
+}
+
+test "signing out takes the house off every tab" with scenarios, test_tabs {
+  play(() => {
+    tab = open_tab("/")
+    join_by_form(tab, "Ann")
+    tab.type("Name of the house", "Elm Street")
+    tab.click("Start the list")
+    other_tab = open_tab("/")
+    other_tab.click("Your account")
+    other_tab.click("Sign out")
+    expect tab.is_visible("Sign in") and not tab.is_visible("Elm Street")
   })
 }

@@ -3,15 +3,14 @@ import editing { Draft }
 import widgets/toasts
 import ../../src/houses { ShownHouse }
 import ../../src/state { Currency }
-import ./layout { Field, Layout }
+import ./layout { Field, HouseLayout }
 
-view DetailsScreen(house_id: Text) at "/houses/{house_id}/details" in Layout {
+view DetailsScreen(house_id: Text) at "/houses/{house_id}/details" in HouseLayout {
   live house = await Server.houses.one(house_id)
 
   <title>"House details"</title>
   <h1>"House details"</h1>
   <DetailsForm house={@house} key={@house.id}/>
-  <toasts.ToastList/>
 }
 
 view DetailsForm(house: ShownHouse) {

@@ -2,28 +2,40 @@
 import icons { Icon }
 import router
 import ../../src/houses { ShownHouse }
-import ./layout { Field, Layout }
+import ./layout { AccountLayout, Field }
 
-view HousesScreen() at "/" in Layout {
+view HousesScreen() at "/" in AccountLayout {
   live mine = await Server.houses.mine()
 
-  <h1>"Your houses"</h1>
-  <ul class="list">
-    for house in @mine { <HouseRow house={house}/> }
-  </ul>
-  <StartForm/>
-  <button on.click={Server.sign_out("/")}>"Sign out"</button>
+  if @mine.is_empty() {
+    <hgroup>
+      <h1>"We're sorry about your home"</h1>
+      <p>
+        "If a relative has already started the list, ask them for their invitation link. If not, start it here, and you'll be its organizer."
+      </p>
+    </hgroup>
+    <StartForm/>
+  } else {
+    <h1>"Your houses"</h1>
+    <ul class="list">
+      for house in @mine { <HouseRow house={house}/> }
+    </ul>
+    <details><summary>"Start a list for another house"</summary><StartForm/></details>
+  }
 }
 
 view HouseRow(house: ShownHouse) {
   <li>
-    <Icon name={icons.house}/>
+    <span class="emblem"><Icon name={icons.house}/></span>
     <div>
-      <a href="/houses/{house.id}/details">{house.details.name}</a>
+      <strong>{house.details.name}</strong>
       <small>
         if house.is_organizer { "You're an organizer" } else { "You're a relative" }
       </small>
     </div>
+    <a class="button" href="/houses/{house.id}/details" aria-label="Open {house.details.name}">
+      "Open"
+    </a>
   </li>
 }
 

@@ -2,7 +2,7 @@
 // test the user themselves.
 import calls
 import server/backend { User }
-import ./state { House, State }
+import ./state { FamilyRole, House, Membership, State }
 
 // A caller who is in a house's family. Only this module can make one, so an export can't skip the
 // test, or ask as someone else.
@@ -47,3 +47,32 @@ pub fn house(db: State, me: Relative) -> House {
 
 // An id in the caller's house, as a table's key.
 pub fn Relative.key(self, id: Str) -> (Text, Text) { (@house_id, id) }
+
+// ## The family
+
+// Each person's id and role.
+pub fn family(db: State, me: Relative) -> List<(Text, FamilyRole)> {
+  db.family.all().under(me.house_id).map(row => (row.key().1, row.value().role))
+}
+
+// Nobody changes their own place in the family, so an organizer is always left.
+pub fn someone_else(db: State, me: Relative, person_id: Str) -> Membership {
+  if person_id == me.id {
+    fail calls.forbidden("Ask another organizer to do that for you.")
+  }
+
+  db.family.get(me.key(person_id)) else fail calls.not_found("They're no longer in this house.")
+}
+
+pub fn invitation_code(db: State, me: Relative) -> Text? {
+  if me.is_organizer { db.invitation_codes.get(me.house_id) } else { none }
+}
+
+// Returns the house's name, which is all that a link shows to someone who hasn't joined.
+pub fn invited_to(db: State, house_id: Str, code: Str) -> Text {
+  if db.invitation_codes.get(house_id) == code and db.houses.get(house_id) is some(found) {
+    return found.name
+  }
+
+  fail calls.not_found("This invitation link doesn't work. Ask the organizer for a new one.")
+}

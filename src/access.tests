@@ -2,8 +2,16 @@ import server/access_test { Customer }
 import server/scenarios { anonymous }
 import server/two_worlds
 import ./account { joined, signed_in }
+import ./family
+import ./household { let_in, person_id }
+import ./houses
 import ./main { play }
 import ./people { invited }
+
+// ## Accounts
+
+const account_routes =
+  "/_calls/account/* /_calls/people/* /_calls/reset/* /_calls/session /_calls/sign_out"
 
 // This fails if a user can see or change what's another's, or use what's only for staff. It finds
 // each export by itself.
@@ -12,6 +20,7 @@ test "each route keeps users apart" with scenarios {
   access_test.run(play, set_up_users, [
     :shared("/_calls/account/join"),
     :shared("/_calls/reset/*"),
+    :untested("/* except {account_routes}"),  // The test of houses, below, has the rest.
   ])
 }
 
@@ -50,5 +59,34 @@ fn set_up_users(name: Str) -> Customer {
     staff_only: ["/_calls/people/*"],
     refused: [(signed_out, "/_calls/account/my_name"), (clerk, only_for_admins)],
     leavers: [(leaver, admin.new_call(Server.people.set_disabled(leaver_id, true)))],
+  }
+}
+
+// ## Houses
+
+// This has no `staff`, since the site's staff may see no more of a house than any stranger.
+test "each route keeps families apart" with scenarios {
+  set_time_limit(5m)
+  access_test.run(play, set_up_family, [
+    :untested(account_routes),
+    :shared("/_calls/family/invitation /_calls/family/accept"),  // A link works for whoever has it.
+  ])
+}
+
+const only_for_organizers = """
+  /_calls/houses/* /_calls/family/*
+  except /_calls/houses/mine /_calls/houses/one /_calls/houses/start
+  /_calls/family/list /_calls/family/invitation /_calls/family/accept
+  """
+
+fn set_up_family(name: Str) -> Customer {
+  organizer = joined(name)
+  id = organizer.send(Server.houses.start("{name} house"))
+  (relative, leaver) = (let_in(organizer, id, "kin-{name}"), let_in(organizer, id, "ex-{name}"))
+  removing = organizer.new_call(Server.family.remove(id, person_id(leaver, id)))
+  Customer {
+    people: [organizer, copy relative],
+    refused: [(relative, only_for_organizers)],
+    leavers: [(leaver, removing)],
   }
 }

@@ -36,6 +36,7 @@ export query one(user: User, db: State, house_id: Text) -> ShownHouse {
 export mutation start(user: User, edit db: State, edit tx: Tx, name: HouseName) -> Text {
   house_id = tx.new_id()
   db.houses.insert(house_id, House { name })
+  db.invitation_codes.insert(house_id, tx.new_id())
   db.family.insert((house_id, user.id), Membership { role: :organizer })
   house_id
 }

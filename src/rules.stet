@@ -9,7 +9,7 @@ pub State is saved_state.Stored {
 
   fn rules(before: State, after: State, edit tx: saved_state.Tx) {
     // A new table won't compile until it's listed here, as a reminder to give it a rule.
-    State { names, houses: _, family: _ } = after
+    State { names, houses: _, invitation_codes: _, family: _ } = after
     me = copy tx.user_id
 
     only_own_name = names.all_changes(before.names, (person_id, _, _) => person_id == me)
@@ -23,7 +23,7 @@ pub State is saved_state.Stored {
     proved require kept_house
 
     kept_family = tx.keeps_rule(
-      "only an organizer changes the family",
+      "only an organizer or their invitation changes the family",
       organizer_runs_family(before, after, me),
     )
     proved require kept_family
@@ -41,10 +41,20 @@ fn is_in_charge(before: State, house_id: Str, me: Str) -> Bool {
 
 fn organizer_runs_house(before: State, after: State, me: Str) -> Bool {
   after.houses.all_changes(before.houses, (house_id, _, _) => is_in_charge(before, house_id, me))
+    and after.invitation_codes.all_changes(before.invitation_codes, (house_id, _, _) => {
+      is_in_charge(before, house_id, me)
+    })
 }
 
 fn organizer_runs_family(before: State, after: State, me: Str) -> Bool {
-  after.family.all_changes(before.family, (key, _, _) => is_in_charge(before, key.0, me))
+  after.family.all_changes(before.family, (key, old_place, new_place) => {
+    is_accepting = key.1 == me
+      and old_place is none
+      and before.invitation_codes.get(key.0) is some(code)
+      and new_place == Membership { role: :relative, invited_with: code }
+
+    is_accepting or is_in_charge(before, key.0, me)
+  })
 }
 
 // Whoever starts a house, or changes an organizer's place in it, has to be an organizer afterward.

@@ -30,7 +30,8 @@ pub data House {
 // A person's place in one house, which has nothing to do with their account's role on the site.
 pub type FamilyRole = relative | organizer
 
-pub data Membership { role: FamilyRole }
+// `invited_with` is the code that they joined by, and is none for whoever started the house.
+pub data Membership { role: FamilyRole, invited_with: Text? = none }
 pub data MembershipIndexes { person: store.Index<Text> }
 
 pub MembershipIndexes is store.Indexes<(Text, Text), Membership> {
@@ -43,6 +44,7 @@ pub type State {
   // By user id. Show these to others, and not email addresses.
   pub names: store.Table<Text, UserName> = store.Table(),
   pub houses: store.Table<Text, House> = store.Table(),
+  pub invitation_codes: store.Table<Text, Text> = store.Table(),  // by house
 
   // By house and user id.
   pub family: store.Table<(Text, Text), Membership, store.InMemory, MembershipIndexes> =

@@ -5,6 +5,7 @@
 fn sample_state() -> State {
   var sample = State {}
   sample.houses.insert("elm", House { name: "Elm Street" })
+  sample.invitation_codes.insert("elm", "the-code")
   set_role(edit sample, "ann", :organizer)
   set_role(edit sample, "bo", :relative)
   sample
@@ -31,6 +32,7 @@ test "only staff can set someone else's name" {
 test "only an organizer changes the house" {
   renamed = House { name: "Home" }
   expect is_allowed("ann", db => db.houses.put("elm", renamed))
+  expect not is_allowed("bo", db => db.invitation_codes.put("elm", "bo's-code"))
   expect not is_allowed(
     each("bo", "mal", ""),
     Role.admin.rank(),
@@ -44,6 +46,18 @@ test "only an organizer changes the family" {
   expect not is_allowed("bo", db => set_role(edit db, "bo", :organizer))
   expect not is_allowed("bo", db => set_role(edit db, "mal", :relative))
   expect not is_allowed("mal", db => set_role(edit db, "mal", :relative))
+}
+
+test "an invitation lets in only its holder, as a relative, while it's the current one" {
+  invited = Membership { role: :relative, invited_with: "the-code" }
+  expect is_allowed("di", db => db.family.put(("elm", "di"), invited))
+  expect not is_allowed("di", db => db.family.put(("elm", "mal"), invited))
+  for wrong in [
+    Membership { ..invited, role: :organizer },
+    Membership { ..invited, invited_with: "an-old-code" },
+  ] {
+    expect not is_allowed("di", db => db.family.put(("elm", "di"), wrong))
+  }
 }
 
 test "a house always has an organizer" {

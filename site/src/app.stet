@@ -4,7 +4,9 @@ import site
 import ./layout { Layout }
 import ./account_screen
 import ./details_screen
+import ./family_screen
 import ./houses_screen
+import ./join_screen
 import ./people_screen
 import ./reset_screens
 import ./welcome { Welcome }

@@ -1,5 +1,6 @@
 // What a visitor sees in place of any screen that needs an account.
 import icons { Icon }
+import router
 import ./sign_in { SignInForm }
 
 pub view Welcome() {
@@ -25,6 +26,13 @@ pub view Welcome() {
         </li>
       </ol>
     </div>
-    <SignInForm/>
+    <div class="stack">
+      if router.segments().first() == "join" {
+        <p class="alert primary sign-in">
+          "You've been invited to help. Create an account, or sign in if you have one."
+        </p>
+      }
+      <SignInForm/>
+    </div>
   </main>
 }

@@ -1,0 +1,29 @@
+// The family that most scenes start from.
+import server/scenarios { TestClient }
+import ./account { joined }
+import ./family
+import ./houses
+
+// Ann is the organizer.
+pub data Household { id: Text, ann: TestClient, bo: TestClient, cy: TestClient }
+
+pub fn Household.new() -> Household {
+  ann = joined("Ann")
+  id = ann.send(Server.houses.start("Elm Street"))
+  Household { id, bo: let_in(ann, id, "Bo"), cy: let_in(ann, id, "Cy"), ann }
+}
+
+pub fn invitation_code(organizer: TestClient, house_id: Str) -> Text {
+  organizer.send(Server.family.list(house_id)).invitation_code else panic("they're an organizer")
+}
+
+pub fn let_in(organizer: TestClient, house_id: Str, name: Str) -> TestClient {
+  newcomer = joined(name)
+  newcomer.send(Server.family.accept(house_id, invitation_code(organizer, house_id)))
+  newcomer
+}
+
+pub fn person_id(client: TestClient, house_id: Str) -> Text {
+  people = client.send(Server.family.list(house_id)).people
+  copy (people.first_where(person => person.is_me) else panic("they're in the family")).id
+}

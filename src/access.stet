@@ -2,7 +2,7 @@
 // test the user themselves.
 import calls
 import server/backend { User }
-import ./state { FamilyRole, House, Membership, State }
+import ./state { FamilyRole, House, Membership, Room, State }
 
 // A caller who is in a house's family. Only this module can make one, so an export can't skip the
 // test, or ask as someone else.
@@ -75,4 +75,15 @@ pub fn invited_to(db: State, house_id: Str, code: Str) -> Text {
   }
 
   fail calls.not_found("This invitation link doesn't work. Ask the organizer for a new one.")
+}
+
+// ## Rooms
+
+// Each room and its id, in the order that they were added.
+pub fn rooms(db: State, me: Relative) -> List<(Text, Room)> {
+  db.rooms.all().under(me.house_id).map(row => (row.key().1, row.value()))
+}
+
+pub fn room(db: State, me: Relative, room_id: Str) -> Room {
+  db.rooms.get(me.key(room_id)) else fail calls.not_found("That room has been removed.")
 }

@@ -1,3 +1,4 @@
+import calls { Edit }
 import server/access_test { Customer }
 import server/scenarios { anonymous }
 import server/two_worlds
@@ -7,6 +8,7 @@ import ./household { let_in, person_id }
 import ./houses
 import ./main { play }
 import ./people { invited }
+import ./rooms
 
 // ## Accounts
 
@@ -74,15 +76,18 @@ test "each route keeps families apart" with scenarios {
 }
 
 const only_for_organizers = """
-  /_calls/houses/* /_calls/family/*
-  except /_calls/houses/mine /_calls/houses/one /_calls/houses/start
+  /_calls/houses/* /_calls/family/* /_calls/rooms/*
+  except /_calls/houses/mine /_calls/houses/one /_calls/houses/start /_calls/rooms/list
   /_calls/family/list /_calls/family/invitation /_calls/family/accept
   """
 
 fn set_up_family(name: Str) -> Customer {
   organizer = joined(name)
-  id = organizer.send(Server.houses.start("{name} house"))
+  id = organizer.send(Server.houses.start("{name} house", [:kitchen, :garage]))
   (relative, leaver) = (let_in(organizer, id, "kin-{name}"), let_in(organizer, id, "ex-{name}"))
+  room = copy organizer.send(Server.rooms.list(id))[0]
+  renamed = rooms.RoomDetails { name: "{name} den" }
+  _ = organizer.send(Server.rooms.update(id, room.id, Edit.of(room.details, renamed)))
   removing = organizer.new_call(Server.family.remove(id, person_id(leaver, id)))
   Customer {
     people: [organizer, copy relative],

@@ -82,7 +82,7 @@ test "an organizer can't step down alone, even by following their own link" {
 
 test "if two organizers demote each other at once, one is left" {
   play(() => {
-    Household { id, ann, bo, cy } = Household()
+    Household { id, ann, bo, cy, .. } = Household()
     (both, ids) = ([copy ann, copy bo], [person_id(ann, id), person_id(bo, id)])
     ann.send(Server.family.set_role(id, ids[1], :organizer))
     _ = tasks.map_index(

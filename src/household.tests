@@ -3,14 +3,32 @@ import server/scenarios { TestClient }
 import ./account { joined }
 import ./family
 import ./houses
+import ./rooms
 
 // Ann is the organizer.
-pub data Household { id: Text, ann: TestClient, bo: TestClient, cy: TestClient }
+pub data Household {
+  id: Text,
+  ann: TestClient,
+  bo: TestClient,
+  cy: TestClient,
+  living_room: Text,
+  kitchen: Text,
+  garage: Text,
+}
 
 pub fn Household.new() -> Household {
   ann = joined("Ann")
-  id = ann.send(Server.houses.start("Elm Street"))
-  Household { id, bo: let_in(ann, id, "Bo"), cy: let_in(ann, id, "Cy"), ann }
+  id = ann.send(Server.houses.start("Elm Street", [:living, :kitchen, :garage]))
+  room_ids = ann.send(Server.rooms.list(id)).map(room => copy room.id)
+  Household {
+    id,
+    bo: let_in(ann, id, "Bo"),
+    cy: let_in(ann, id, "Cy"),
+    ann,
+    living_room: room_ids[0],
+    kitchen: room_ids[1],
+    garage: room_ids[2],
+  }
 }
 
 pub fn invitation_code(organizer: TestClient, house_id: Str) -> Text {

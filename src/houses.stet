@@ -2,8 +2,9 @@
 import calls { Edit }
 import time
 import server/backend { Now, Tx, User }
+import ../share/room_kinds { RoomKind }
 import ./access
-import ./state { ClaimNumber, Currency, House, HouseName, Membership, State }
+import ./state { ClaimNumber, Currency, House, HouseName, Membership, Room, RoomName, State }
 
 pub data HouseDetails {
   name: HouseName,
@@ -32,12 +33,24 @@ export query one(user: User, db: State, house_id: Text) -> ShownHouse {
   shown(db, access.relative(db, user, house_id))
 }
 
-// Returns the new house's id.
-export mutation start(user: User, edit db: State, edit tx: Tx, name: HouseName) -> Text {
+// The house gets one room of each of these kinds. Returns the new house's id.
+export mutation start(
+  user: User,
+  edit db: State,
+  edit tx: Tx,
+  name: HouseName,
+  kinds: List<RoomKind>,
+) -> Text {
   house_id = tx.new_id()
   db.houses.insert(house_id, House { name })
   db.invitation_codes.insert(house_id, tx.new_id())
   db.family.insert((house_id, user.id), Membership { role: :organizer })
+  for kind in RoomKind.all {
+    if not kinds.has(kind) { continue }
+    room_name = RoomName.of(kind.label) else panic("a kind's label is short")
+    db.rooms.insert((house_id, tx.new_id()), Room { name: room_name, kind })
+  }
+
   house_id
 }
 

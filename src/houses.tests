@@ -22,10 +22,10 @@ test "someone joins, starts a house and fills in its details" with scenarios, te
 test "the fire can have been today, but not next week" with scenarios, test_tabs {
   play(() => {
     ann = joined("Ann")
-    tab = ann.open_tab("/houses/{ann.send(Server.houses.start("Elm Street"))}/details")
+    tab = ann.open_tab("/houses/{ann.send(Server.houses.start("Elm Street", []))}/details")
     tab.type("Date of the fire", "2027-03-08")
     tab.click("Save details")
-    expect tab.has_text(css("form"), "That date hasn't come yet.")
+    expect tab.has_text(css("main"), "That date hasn't come yet.")
     tab.type("Date of the fire", "2027-03-01")
     tab.click("Save details")
     expect tab.is_visible("The details are saved.")
@@ -36,17 +36,17 @@ test "a house is started once, even if the call is sent again after a crash" wit
   play(() => {
     ann = joined("Ann")
     same_call = ann.with_header("idempotency-key", "first-house")
-    house_id = same_call.send(Server.houses.start("Elm Street"))
+    house_id = same_call.send(Server.houses.start("Elm Street", []))
     kill()
     scenarios.start([])
-    expect same_call.send(Server.houses.start("Elm Street")) == house_id
+    expect same_call.send(Server.houses.start("Elm Street", [])) == house_id
     expect ann.send(Server.houses.mine()).size == 1
   })
 }
 
 test "neither a stranger nor the site's admin can find a house" with scenarios {
   play(() => {
-    house_id = joined("Ann").send(Server.houses.start("Elm Street"))
+    house_id = joined("Ann").send(Server.houses.start("Elm Street", []))
     expect anonymous().send(Server.houses.one(house_id)) fails e and e.kind is :signed_out
     for outsider in [joined("Mal"), signed_in("admin")] {
       expect outsider.send(Server.houses.mine()).is_empty()

@@ -9,7 +9,7 @@ pub State is saved_state.Stored {
 
   fn rules(before: State, after: State, edit tx: saved_state.Tx) {
     // A new table won't compile until it's listed here, as a reminder to give it a rule.
-    State { names, houses: _, invitation_codes: _, family: _ } = after
+    State { names, houses: _, invitation_codes: _, family: _, rooms: _ } = after
     me = copy tx.user_id
 
     only_own_name = names.all_changes(before.names, (person_id, _, _) => person_id == me)
@@ -44,6 +44,7 @@ fn organizer_runs_house(before: State, after: State, me: Str) -> Bool {
     and after.invitation_codes.all_changes(before.invitation_codes, (house_id, _, _) => {
       is_in_charge(before, house_id, me)
     })
+    and after.rooms.all_changes(before.rooms, (key, _, _) => is_in_charge(before, key.0, me))
 }
 
 fn organizer_runs_family(before: State, after: State, me: Str) -> Bool {

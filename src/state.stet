@@ -6,6 +6,7 @@ import time
 import server/members
 import server/saved_state
 import server/store
+import ../share/room_kinds { RoomKind }
 import ./roles { Role }
 
 // A form shows the message that follows each `where`.
@@ -38,6 +39,13 @@ pub MembershipIndexes is store.Indexes<(Text, Text), Membership> {
   fn add_keys(edit self, key: (Text, Text), _membership: Membership) { @person.add(key.1) }
 }
 
+// ## Rooms
+
+pub type RoomName = Text
+  where not it.is_blank() and it.char_count() <= 60, "Name the room, in up to 60 characters."
+
+pub data Room { name: RoomName, kind: RoomKind }
+
 // ## The tables
 
 pub type State {
@@ -49,6 +57,8 @@ pub type State {
   // By house and user id.
   pub family: store.Table<(Text, Text), Membership, store.InMemory, MembershipIndexes> =
     store.Table(),
+
+  pub rooms: store.Table<(Text, Text), Room> = store.Table(),  // by house and id
 }
 
 pub State is store.Tables

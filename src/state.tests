@@ -33,6 +33,9 @@ test "only an organizer changes the house" {
   renamed = House { name: "Home" }
   expect is_allowed("ann", db => db.houses.put("elm", renamed))
   expect not is_allowed("bo", db => db.invitation_codes.put("elm", "bo's-code"))
+  den = Room { name: "Den", kind: :living }
+  expect is_allowed("ann", db => db.rooms.put(("elm", "den"), den))
+  expect not is_allowed("bo", db => db.rooms.put(("elm", "den"), den))
   expect not is_allowed(
     each("bo", "mal", ""),
     Role.admin.rank(),

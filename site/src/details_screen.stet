@@ -2,15 +2,37 @@
 import editing { Draft }
 import widgets/toasts
 import ../../src/houses { ShownHouse }
+import ../../src/rooms
 import ../../src/state { Currency }
 import ./layout { Field, HouseLayout }
+import ./room_editor { RoomEditor }
 
 view DetailsScreen(house_id: Text) at "/houses/{house_id}/details" in HouseLayout {
   live house = await Server.houses.one(house_id)
+  live all_rooms = await Server.rooms.list(house_id)
 
   <title>"House details"</title>
-  <h1>"House details"</h1>
-  <DetailsForm house={@house} key={@house.id}/>
+  <header>
+    <hgroup>
+      <h1>"House details"</h1>
+      <p>"List every room, including closets, the shed and anywhere else that things were kept."</p>
+    </hgroup>
+    <a class="button" href="/houses/{house_id}/family">"Invite the family"</a>
+  </header>
+  if @house.is_organizer {
+    <div class="columns">
+      <section class="wide">
+        <h2>"Rooms"</h2>
+        <RoomEditor house_id={house_id} all_rooms={@all_rooms}/>
+      </section>
+      <section>
+        <h2>"For the claim"</h2>
+        <DetailsForm house={@house} key={@house.id}/>
+      </section>
+    </div>
+  } else {
+    <p class="empty">"Only an organizer can change the house's details."</p>
+  }
 }
 
 view DetailsForm(house: ShownHouse) {

@@ -78,8 +78,10 @@ view PersonMenu(house_id: Text, person: Person) {
 }
 
 view InvitationCard(house_id: Text, code: Text) {
-  var origin = window.location.origin
+  var origin = ""
   live link = "{@origin}/join/{house_id}/{code}"
+
+  task read_origin { @origin = window.location.origin }
 
   action copy_link() {
     skip if running

@@ -1,6 +1,7 @@
 // The first screen: the houses that someone belongs to, and a form to start one.
 import icons { Icon }
 import router
+import ../../share/room_kinds { RoomKind }
 import ../../src/houses { ShownHouse }
 import ./layout { AccountLayout, Field }
 
@@ -48,6 +49,18 @@ view StartForm() {
     }
   >
     <Field label="Name of the house" name="name" placeholder="14 Alder Lane" required/>
+    <fieldset name="kinds">
+      <legend>"Which rooms did it have?"</legend>
+      <div class="kinds">
+        for kind in RoomKind.all if kind is not :other {
+          <label>
+            <input type="checkbox" name="kinds" value={kind.name} checked={kind.is_usual}/>
+            {kind.label}
+          </label>
+        }
+      </div>
+      <small class="muted">"Next you can rename these and add more."</small>
+    </fieldset>
     <footer><button class="primary">"Start the list"</button></footer>
   </form>
 }

@@ -2,7 +2,8 @@
 // test the user themselves.
 import calls
 import server/backend { User }
-import ./state { FamilyRole, House, Membership, Room, State }
+import server/private_rows
+import ./state { Entry, FamilyRole, House, Membership, Room, State, Wording }
 
 // A caller who is in a house's family. Only this module can make one, so an export can't skip the
 // test, or ask as someone else.
@@ -86,4 +87,52 @@ pub fn rooms(db: State, me: Relative) -> List<(Text, Room)> {
 
 pub fn room(db: State, me: Relative, room_id: Str) -> Room {
   db.rooms.get(me.key(room_id)) else fail calls.not_found("That room has been removed.")
+}
+
+// ## Entries
+
+pub fn has_finished(db: State, me: Relative, room_id: Str) -> Bool {
+  db.passes_finished(me.house_id, room_id, me.id) >= 1
+}
+
+// This is the only way to read what someone typed, as main.stet claims. It returns none if the
+// caller may not see the entry.
+pub fn wording(db: State, me: Relative, entry_id: Str) -> Wording? {
+  // I can read my own entries, and someone else's once we've both finished.
+  claim (result is not none)
+    == (db.entries.row((me.house_id, entry_id)) is some(entry)
+      and (entry.author_id == me.id
+        or ((db.passes.row((me.house_id, entry.room_id, me.id)) else 0) >= 1
+          and (db.passes.row((me.house_id, entry.room_id, entry.author_id)) else 0) >= entry.pass)))
+
+  found = try db.entries.get(me.key(entry_id))
+  is_shared = db.is_finished(me.house_id, found) and has_finished(db, me, found.room_id)
+  if found.author_id != me.id and not is_shared { return none }
+  found.wording.read(private_rows.read_as(found.wording.owner))
+}
+
+// The caller's own entries in a room that they haven't shared yet, with their ids.
+pub fn unfinished_entries(db: State, me: Relative, room_id: Str) -> List<(Text, Wording)> {
+  var unfinished = List<(Text, Wording)>()
+  for row in db.entries.all_with_key(it => it.room, me.key(room_id)) {
+    id = copy row.key().1
+    if db.is_finished(me.house_id, row.value()) { continue }
+    if wording(db, me, id) is some(own) { unfinished.push((id, own)) }
+  }
+
+  unfinished
+}
+
+pub fn entry_to_change(db: State, me: Relative, entry_id: Str) -> (Entry, Wording) {
+  if db.entries.get(me.key(entry_id)) is some(entry)
+      and entry.author_id == me.id
+      and wording(db, me, entry_id) is some(own) {
+    if db.is_finished(me.house_id, entry) {
+      fail calls.invalid("You've already finished that list, so its entries can't be changed.")
+    }
+
+    return (entry, own)
+  }
+
+  fail calls.not_found("That entry is no longer on your list.")
 }

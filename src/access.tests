@@ -1,4 +1,4 @@
-import calls { Edit }
+import calls { Edit, Seen }
 import server/access_test { Customer }
 import server/scenarios { anonymous }
 import server/two_worlds
@@ -7,8 +7,10 @@ import ./family
 import ./household { let_in, person_id }
 import ./houses
 import ./main { play }
+import ./passes { OwnEntry }
 import ./people { invited }
-import ./rooms
+import ./rooms { RoomDetails }
+import ./state { Wording }
 
 // ## Accounts
 
@@ -86,8 +88,13 @@ fn set_up_family(name: Str) -> Customer {
   id = organizer.send(Server.houses.start("{name} house", [:kitchen, :garage]))
   (relative, leaver) = (let_in(organizer, id, "kin-{name}"), let_in(organizer, id, "ex-{name}"))
   room = copy organizer.send(Server.rooms.list(id))[0]
-  renamed = rooms.RoomDetails { name: "{name} den" }
+  renamed = RoomDetails { name: "{name} den" }
   _ = organizer.send(Server.rooms.update(id, room.id, Edit.of(room.details, renamed)))
+  wording = Wording { text: "{name} lamp" }
+  entry_ids = [1, 2].map(_ => organizer.send(Server.passes.add(id, room.id, wording)))
+  reworded = Edit.of(wording, Wording { text: "{name} rug" })
+  _ = organizer.send(Server.passes.update(id, entry_ids[0], reworded))
+  organizer.send(Server.passes.remove(id, Seen.of(OwnEntry { id: entry_ids[1], wording })))
   removing = organizer.new_call(Server.family.remove(id, person_id(leaver, id)))
   Customer {
     people: [organizer, copy relative],

@@ -1,9 +1,12 @@
 // The family that most scenes start from.
+import calls { Seen }
 import server/scenarios { TestClient }
 import ./account { joined }
 import ./family
 import ./houses
+import ./passes
 import ./rooms
+import ./state { EntryText, Wording }
 
 // Ann is the organizer.
 pub data Household {
@@ -44,4 +47,17 @@ pub fn let_in(organizer: TestClient, house_id: Str, name: Str) -> TestClient {
 pub fn person_id(client: TestClient, house_id: Str) -> Text {
   people = client.send(Server.family.list(house_id)).people
   copy (people.first_where(person => person.is_me) else panic("they're in the family")).id
+}
+
+// Adds entries without finishing, and returns their ids.
+pub fn Household.jot(self, author: TestClient, room_id: Str, texts: [Str]) -> List<Text> {
+  texts.map(text => author.send(Server.passes.add(@id, room_id, Wording { text: EntryText(text) })))
+}
+
+// Adds entries and finishes the pass.
+pub fn Household.recall(self, author: TestClient, room_id: Str, texts: [Str]) -> List<Text> {
+  entry_ids = @jot(author, room_id, texts)
+  pass = author.send(Server.passes.current(@id, room_id))
+  author.send(Server.passes.finish(@id, Seen.of(pass)))
+  entry_ids
 }

@@ -46,6 +46,11 @@ export mutation start(
   db.invitation_codes.insert(house_id, tx.new_id())
   db.family.insert((house_id, user.id), Membership { role: :organizer })
   for kind in RoomKind.all {
+    // No room is removed here, which the proof of the rules needs to know.
+    invariant every key: (Text, Text) {
+      if (old db).rooms.row(key) is not none { db.rooms.row(key) is not none }
+    }
+
     if not kinds.has(kind) { continue }
     room_name = RoomName.of(kind.label) else panic("a kind's label is short")
     db.rooms.insert((house_id, tx.new_id()), Room { name: room_name, kind })

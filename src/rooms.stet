@@ -49,6 +49,10 @@ export mutation remove(user: User, edit db: State, house_id: Text, seen: Seen<Sh
   me = access.organizer(db, user, house_id)
   room_id = seen.value.id
   seen.check_unchanged(ShownRoom(room_id, access.room(db, me, room_id)))
+  if db.is_begun(house_id, room_id) {
+    fail calls.invalid("Someone has already begun that room, so it can be renamed but not removed.")
+  }
+
   db.rooms.remove(me.key(room_id))
 }
 

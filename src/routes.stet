@@ -5,6 +5,7 @@ import ./account
 import ./account_mail
 import ./family
 import ./houses
+import ./passes
 import ./people
 import ./reset
 import ./rooms
@@ -22,6 +23,7 @@ pub fn add(edit router: backend.Router) {
   account.add_routes(edit router)
   family.add_routes(edit router)
   houses.add_routes(edit router)
+  passes.add_routes(edit router)
   people.add_routes(edit router)
   reset.add_routes(edit router)
   rooms.add_routes(edit router)

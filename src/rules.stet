@@ -9,7 +9,8 @@ pub State is saved_state.Stored {
 
   fn rules(before: State, after: State, edit tx: saved_state.Tx) {
     // A new table won't compile until it's listed here, as a reminder to give it a rule.
-    State { names, houses: _, invitation_codes: _, family: _, rooms: _ } = after
+    State { names, houses: _, invitation_codes: _, family: _, rooms: _, entries: _, passes: _ } =
+      after
     me = copy tx.user_id
 
     only_own_name = names.all_changes(before.names, (person_id, _, _) => person_id == me)
@@ -31,6 +32,18 @@ pub State is saved_state.Stored {
     kept_organizer =
       tx.keeps_rule("a house always has an organizer", organizer_remains(before, after, me))
     proved require kept_organizer
+
+    kept_own_lists =
+      tx.keeps_rule("only I write and finish my list", lists_are_my_own(before, after, me))
+    proved require kept_own_lists
+
+    kept_finished =
+      tx.keeps_rule("what's finished stays as it is", finished_is_final(before, after))
+    proved require kept_finished
+
+    kept_rooms =
+      tx.keeps_rule("a room that's begun isn't removed", begun_rooms_remain(before, after))
+    proved require kept_rooms
   }
 }
 
@@ -66,4 +79,32 @@ fn organizer_remains(before: State, after: State, me: Str) -> Bool {
     and after.family.all_changes(before.family, (key, old_place, _) => {
       old_place?.role != :organizer or after.is_organizer(key.0, me)
     })
+}
+
+fn lists_are_my_own(before: State, after: State, me: Str) -> Bool {
+  after.entries.all_changes(before.entries, (key, old_entry, new_entry) => {
+    before.is_in_family(key.0, me)
+      and (old_entry is not some(was) or was.author_id == me)
+      and (new_entry is not some(now) or now.author_id == me)
+  })
+    and after.passes.all_changes(before.passes, (key, _, _) => {
+      key.2 == me and before.is_in_family(key.0, me)
+    })
+}
+
+// A finished pass can't be reopened, and none of its entries can be changed, removed or added.
+fn finished_is_final(before: State, after: State) -> Bool {
+  after.entries.all_changes(before.entries, (key, old_entry, new_entry) => {
+    not (old_entry is some(was) and before.is_finished(key.0, was))
+      and not (new_entry is some(now) and before.is_finished(key.0, now))
+  })
+    and after.passes.all_changes(before.passes, (_, old_count, new_count) => {
+      (new_count else 0) > (old_count else 0)
+    })
+}
+
+fn begun_rooms_remain(before: State, after: State) -> Bool {
+  after.rooms.all_changes(before.rooms, (key, _, new_room) => {
+    new_room is not none or not before.is_begun(key.0, key.1)
+  })
 }

@@ -4,6 +4,7 @@ part rules
 
 import time
 import server/members
+import server/private_rows { Private }
 import server/saved_state
 import server/store
 import ../share/room_kinds { RoomKind }
@@ -46,6 +47,25 @@ pub type RoomName = Text
 
 pub data Room { name: RoomName, kind: RoomKind }
 
+// ## Entries
+
+pub type EntryText = Text
+  where not it.is_blank() and it.char_count() <= 200, "Name one thing, in up to 200 characters."
+
+pub type Note = Text where it.char_count() <= 500, "Keep the details to 500 characters."
+pub data Wording { text: EntryText, note: Note = "" }
+
+// One thing that one person remembered, in the pass with that number. Only `access.wording` can
+// read what they wrote.
+pub data Entry { room_id: Text, author_id: Text, pass: Int, wording: Private<Wording> }
+  where pass >= 1
+
+pub data EntryIndexes { room: store.Index<(Text, Text)> }
+
+pub EntryIndexes is store.Indexes<(Text, Text), Entry> {
+  fn add_keys(edit self, key: (Text, Text), entry: Entry) { @room.add((key.0, entry.room_id)) }
+}
+
 // ## The tables
 
 pub type State {
@@ -58,7 +78,12 @@ pub type State {
   pub family: store.Table<(Text, Text), Membership, store.InMemory, MembershipIndexes> =
     store.Table(),
 
-  pub rooms: store.Table<(Text, Text), Room> = store.Table(),  // by house and id
+  // By house and id.
+  pub rooms: store.Table<(Text, Text), Room> = store.Table(),
+  pub entries: store.Table<(Text, Text), Entry, store.InMemory, EntryIndexes> = store.Table(),
+
+  // How many passes someone has finished, by house, room and user id.
+  pub passes: store.Table<(Text, Text, Text), Int> = store.Table(),
 }
 
 pub State is store.Tables
@@ -85,4 +110,22 @@ pub fn State.is_organizer(self, house_id: Str, person_id: Str) -> Bool {
   claim result == (@family.row((house_id, person_id)) is some(found) and found.role is :organizer)
 
   @family.get((house_id, person_id))?.role == :organizer
+}
+
+pub fn State.passes_finished(self, house_id: Str, room_id: Str, person_id: Str) -> Int {
+  claim result == (@passes.row((house_id, room_id, person_id)) else 0)
+
+  @passes.get((house_id, room_id, person_id)) else 0
+}
+
+// Whether its author has finished the pass that this entry is in.
+pub fn State.is_finished(self, house_id: Str, entry: Entry) -> Bool {
+  claim result == (entry.pass <= (@passes.row((house_id, entry.room_id, entry.author_id)) else 0))
+
+  entry.pass <= @passes_finished(house_id, entry.room_id, entry.author_id)
+}
+
+pub fn State.is_begun(self, house_id: Str, room_id: Str) -> Bool {
+  @entries.count_by(it => it.room, (house_id, room_id)) > 0
+    or @passes.count_under((house_id, room_id)) > 0
 }

@@ -1,14 +1,26 @@
 // These tests break each rule in rules.stet on purpose. The mutations never do, so nothing else
 // would notice if a rule were weakened or removed.
 
-// Ann organizes the house "elm", and Bo is her relative.
+// Ann organizes the house "elm", and Bo is her relative. He has finished the entry "kettle" in the
+// kitchen, and has typed "radio" since.
 fn sample_state() -> State {
   var sample = State {}
   sample.houses.insert("elm", House { name: "Elm Street" })
   sample.invitation_codes.insert("elm", "the-code")
   set_role(edit sample, "ann", :organizer)
   set_role(edit sample, "bo", :relative)
+  for room_id in ["kitchen", "garage"] {
+    sample.rooms.insert(("elm", room_id), Room { name: "A room", kind: :other })
+  }
+
+  sample.entries.insert(("elm", "kettle"), entry_by("bo", pass: 1))
+  sample.passes.insert(("elm", "kitchen", "bo"), 1)
+  sample.entries.insert(("elm", "radio"), entry_by("bo", pass: 2))
   sample
+}
+
+fn entry_by(author_id: Str, pass: Int = 1, text: EntryText = "Something") -> Entry {
+  Entry { room_id: "kitchen", author_id, pass, wording: Private(author_id, Wording { text }) }
 }
 
 fn set_role(edit db: State, person_id: Str, role: FamilyRole, house_id: Str = "elm") {
@@ -74,4 +86,29 @@ test "a house always has an organizer" {
 
     expect is_started == (role is :organizer)
   }
+}
+
+test "only I write and finish my list" {
+  expect is_allowed("ann", db => db.entries.put(("elm", "pan"), entry_by("ann")))
+  expect not is_allowed("mal", db => db.entries.put(("elm", "pan"), entry_by("mal")))
+  expect not is_allowed("bo", db => db.entries.put(("elm", "pan"), entry_by("ann")))
+  expect is_allowed("bo", db => db.entries.remove(("elm", "radio")))
+  expect not is_allowed("ann", db => db.entries.remove(("elm", "radio")))
+  expect not is_allowed("ann", db => db.entries.put(("elm", "radio"), entry_by("ann")))
+  expect is_allowed("bo", db => db.passes.put(("elm", "kitchen", "bo"), 2))
+  expect not is_allowed("ann", db => db.passes.put(("elm", "kitchen", "bo"), 2))
+  expect not is_allowed("mal", db => db.passes.put(("elm", "kitchen", "mal"), 1))
+}
+
+test "what's finished stays as it is" {
+  expect not is_allowed("bo", db => db.entries.remove(("elm", "kettle")))
+  expect not is_allowed("bo", db => db.entries.put(("elm", "kettle"), entry_by("bo", text: "Urn")))
+  expect not is_allowed("bo", db => db.entries.put(("elm", "pan"), entry_by("bo", pass: 1)))
+  expect is_allowed("bo", db => db.entries.put(("elm", "pan"), entry_by("bo", pass: 2)))
+  expect not is_allowed("bo", db => db.passes.remove(("elm", "kitchen", "bo")))
+}
+
+test "a room that's begun isn't removed" {
+  expect is_allowed("ann", db => db.rooms.remove(("elm", "garage")))
+  expect not is_allowed("ann", db => db.rooms.remove(("elm", "kitchen")))
 }

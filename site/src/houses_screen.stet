@@ -41,6 +41,7 @@ view HouseRow(house: ShownHouse) {
 }
 
 view StartForm() {
+  // allow(unchecked-edit): the ticks only suggest the usual rooms, and replace nothing that's saved.
   <form
     class="card"
     on.submit={

@@ -36,3 +36,16 @@ hgroup > p { max-width: 44rem }
 .sign-in-again > .row { order: -1 }
 .sign-in-again::backdrop { background: var(--background) }
 fieldset[name=code] { display: contents }
+
+/* A form whose fields and buttons share a line. */
+form.row { flex: 1; align-items: end; max-width: none }
+form.row > div { flex: 1 1 10rem }
+
+/* A main column with a narrow one beside it, which comes first on a phone. */
+.with-aside { display: grid; grid-template-columns: minmax(0, 1fr); gap: 1.25rem 2.5rem; align-items: start }
+@media (min-width: 60rem) {
+  .with-aside { grid-template-columns: minmax(0, 1fr) 21rem }
+  .with-aside > :first-child { order: 1 }
+}
+
+.wording { min-width: 0; overflow-wrap: anywhere }

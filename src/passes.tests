@@ -1,4 +1,5 @@
-import server/scenarios
+import test_tabs { BrowserTab, css }
+import server/scenarios { wait }
 import ./household { Household }
 import ./main { play }
 
@@ -71,5 +72,66 @@ test "an entry is saved once, even if the server crashes or its disk fails" {
     _ = simulate(() => same_call.post_call(adding))
     _ = same_call.send(adding)
     expect home.bo.send(Server.passes.current(home.id, home.kitchen)).entries.size == 1
+  })
+}
+
+// ## Through the page
+
+fn add_by_form(tab: BrowserTab, text: Str) {
+  tab.type("What do you remember?", text)
+  tab.press_in("What do you remember?", "enter")
+}
+
+test "a relative types, corrects and finishes a list" with test_tabs {
+  play(() => {
+    home = Household()
+    tab = home.bo.open_tab("/houses/{home.id}/rooms/{home.kitchen}/pass")
+    for text in ["Ketle", "Radio", "Piano"] { add_by_form(tab, text) }
+    expect tab.is_focused("What do you remember?") and tab.value("What do you remember?") == ""
+    tab.click("Remove Piano")
+    tab.click("Edit Ketle")
+    tab.type("What it was", "Kettle")
+    tab.type("Details", "Copper")
+    tab.click("Save")
+    expect tab.texts(css(".entries span")) == ["Radio", "Kettle"]
+    expect tab.is_visible("Copper") and tab.is_visible("2 things")
+
+    for (answer, next_pass) in [("Keep going", 1), ("Finish", 2)] {
+      tab.click("That's all I remember")
+      tab.click(answer)
+      expect home.bo.send(Server.passes.current(home.id, home.kitchen)).number == next_pass
+    }
+  })
+}
+
+test "an entry that's too long is explained, and stays in its field" with test_tabs {
+  play(() => {
+    home = Household()
+    tab = home.bo.open_tab("/houses/{home.id}/rooms/{home.kitchen}/pass")
+    add_by_form(tab, "x".repeat(201))
+    expect tab.is_visible("Name one thing, in up to 200 characters.")
+    expect tab.value("What do you remember?").size == 201 and tab.is_visible("0 things")
+  })
+}
+
+test "an entry is added once, whatever the network does" with test_tabs {
+  play(() => {
+    home = Household()
+    tab = home.bo.open_tab("/houses/{home.id}/rooms/{home.kitchen}/pass")
+    tab.set_network(each(:lost_request(1), :lost_reply(1), :repeat(5s)))
+    add_by_form(tab, "Kettle")
+    wait(45s)
+    expect tab.texts(css(".entries span")) == ["Kettle"]
+  })
+}
+
+test "the prompts suit the room, and go round" with test_tabs {
+  play(() => {
+    home = Household()
+    tab = home.bo.open_tab("/houses/{home.id}/rooms/{home.kitchen}/pass")
+    tab.click("Next prompt")
+    expect tab.has_text(css(".prompt"), "Make breakfast")
+    for _ in 0..2 { tab.click("Previous prompt") }
+    expect tab.is_visible("Prompt 9 of 9")
   })
 }

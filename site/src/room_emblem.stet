@@ -1,5 +1,15 @@
 import icons { Icon }
 import ../../share/room_kinds { RoomKind }
+import ../../src/rooms { RoomDetails }
+
+// The top of a screen that's about one room. `children` is a sentence to go under its name.
+pub view RoomHeading(room: RoomDetails, children: view()) {
+  <title>{room.name}</title>
+  <div class="room-heading">
+    <RoomEmblem kind={room.kind}/>
+    <hgroup><h1>{room.name}</h1><p>children()</p></hgroup>
+  </div>
+}
 
 pub view RoomEmblem(kind: RoomKind) { <span class="emblem"><Icon name={icon_for(kind)}/></span> }
 

@@ -1,0 +1,80 @@
+// Adding an entry to an unfinished pass, and correcting one.
+import calls
+import editing { Draft }
+import icons { Icon }
+import ../../src/passes { OwnEntry }
+import ./layout { Field }
+
+pub view NewEntryForm(house_id: Text, room_id: Text) {
+  <form
+    class="card row"
+    on.submit={
+      _ = await Server.passes.add(house_id, room_id, form)
+      form.reset()
+      Window.focus("new-entry")
+    }
+  >
+    <Field
+      id="new-entry"
+      label="What do you remember?"
+      name="text"
+      placeholder="One thing at a time"
+      autocomplete="off"
+      required
+      autofocus
+    />
+    <Field
+      label="Details, if any"
+      name="note"
+      placeholder="Brand, age, how many"
+      autocomplete="off"
+    />
+    <button class="primary"><Icon name={icons.plus}/>"Add"</button>
+  </form>
+}
+
+pub view EntryRow(house_id: Text, entry: OwnEntry) {
+  live text = entry.wording.text
+  live decision = calls.deciding_on(entry)
+  var is_editing = false
+
+  <li tabindex="-1">
+    if @is_editing {
+      <EntryEditor house_id={house_id} entry={entry} on.close={@is_editing = false}/>
+    } else {
+      <div class="wording">
+        <span>{@text}</span>
+        if not entry.wording.note.is_blank() { <small>{entry.wording.note}</small> }
+      </div>
+      <button class="ghost icon" aria-label="Edit {@text}" on.click={@is_editing = true}>
+        <Icon name={icons.pencil}/>
+      </button>
+      <button
+        class="ghost icon"
+        aria-label="Remove {@text}"
+        on.click={await Server.passes.remove(house_id, @decision.seen)}
+      >
+        <Icon name={icons.trash_2}/>
+      </button>
+    }
+  </li>
+}
+
+view EntryEditor(house_id: Text, entry: OwnEntry, on.close) {
+  var draft = Draft.of(entry.wording)
+
+  <form
+    class="row"
+    edits={edit @draft}
+    key={entry.id}
+    on.submit={
+      await Server.passes.update(house_id, entry.id, form)
+      on.close()
+    }
+  >
+    <Field label="What it was" value={edit @draft.text} required autofocus/>
+    <Field label="Details" value={edit @draft.note}/>
+    <button class="primary">"Save"</button>
+    <button type="button" class="ghost" on.click={on.close()}>"Cancel"</button>
+  </form>
+}

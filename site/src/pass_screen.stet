@@ -1,0 +1,77 @@
+// Where one person goes through one room, alone.
+import calls
+import icons { Icon }
+import router
+import widgets/dialog
+import ../../src/passes { Pass }
+import ./entry_forms { EntryRow, NewEntryForm }
+import ./layout { HouseLayout }
+import ./prompts { PromptCard }
+import ./room_emblem { RoomHeading }
+
+view PassScreen(
+  house_id: Text,
+  room_id: Text,
+) at "/houses/{house_id}/rooms/{room_id}/pass" in HouseLayout {
+  live pass = await Server.passes.current(house_id, room_id)
+
+  <RoomHeading room={@pass.room.details}>
+    if @pass.number == 1 {
+      "Type whatever you remember, however small. Only you can see this list until you finish."
+    } else {
+      "This is another pass. Add only what isn't on the family's list yet."
+    }
+  </RoomHeading>
+  <div class="with-aside">
+    <PromptCard kind={@pass.room.details.kind}/>
+    <div class="stack">
+      <NewEntryForm house_id={house_id} room_id={room_id}/>
+      <FinishBar house_id={house_id} pass={@pass}/>
+      if @pass.entries.is_empty() {
+        <p class="empty">"Nothing yet. Take your time: each entry is saved as you add it."</p>
+      }
+      <ul class="list entries" tabindex="-1">
+        for entry in @pass.entries.reversed() { <EntryRow house_id={house_id} entry={entry}/> }
+      </ul>
+    </div>
+  </div>
+}
+
+view FinishBar(house_id: Text, pass: Pass) {
+  live decision = calls.deciding_on(pass)
+
+  action finish() {
+    skip if running
+
+    if await dialog.confirm(
+      "Finished with this room?",
+      warning(pass),
+      accept: "Finish",
+      decline: "Keep going",
+    ) {
+      await Server.passes.finish(house_id, @decision.seen)
+      router.push("/houses/{house_id}/family")
+    }
+  }
+
+  <div class="row">
+    <h2>
+      "Your list " <span class="badge">{pass.entries.size.with_noun("thing", "things")}</span>
+    </h2>
+    if pass.number == 1 or not pass.entries.is_empty() {
+      <button class="end" on.click={finish()}>
+        <Icon name={icons.check}/>"That's all I remember"
+      </button>
+    }
+  </div>
+}
+
+fn warning(pass: Pass) -> Str {
+  if pass.number > 1 {
+    "These entries will join the family's list, and you won't be able to change them."
+  } else if pass.entries.is_empty() {
+    "You haven't listed anything. Once you've seen the others' lists, you can't start afresh."
+  } else {
+    "You'll see what the others remembered, and they'll see your list once they finish. You won't be able to change these entries, but you can always add more."
+  }
+}

@@ -1,0 +1,1 @@
+.room-heading { display: flex; gap: 1rem; align-items: start }

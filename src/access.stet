@@ -136,3 +136,10 @@ pub fn entry_to_change(db: State, me: Relative, entry_id: Str) -> (Entry, Wordin
 
   fail calls.not_found("That entry is no longer on your list.")
 }
+
+// The ids of the people who have entries in this room that they haven't shared yet.
+pub fn people_under_way(db: State, me: Relative, room_id: Str) -> Set<Text> {
+  entries = db.entries.all_with_key(it => it.room, me.key(room_id)).values()
+  unfinished = entries.filter(entry => not db.is_finished(me.house_id, entry))
+  Set.of(unfinished.map(entry => copy entry.author_id))
+}

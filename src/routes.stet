@@ -7,6 +7,7 @@ import ./family
 import ./houses
 import ./passes
 import ./people
+import ./progress
 import ./reset
 import ./rooms
 import ./state { database }
@@ -25,6 +26,7 @@ pub fn add(edit router: backend.Router) {
   houses.add_routes(edit router)
   passes.add_routes(edit router)
   people.add_routes(edit router)
+  progress.add_routes(edit router)
   reset.add_routes(edit router)
   rooms.add_routes(edit router)
   backend.add_sign_out(edit router, database)

@@ -10,6 +10,7 @@ import ./join_screen
 import ./pass_screen
 import ./people_screen
 import ./reset_screens
+import ./rooms_screen
 import ./welcome { Welcome }
 
 // The page's settings, which an ordinary app leaves as they are.

@@ -34,7 +34,7 @@ view HouseRow(house: ShownHouse) {
         if house.is_organizer { "You're an organizer" } else { "You're a relative" }
       </small>
     </div>
-    <a class="button" href="/houses/{house.id}/details" aria-label="Open {house.details.name}">
+    <a class="button" href="/houses/{house.id}/rooms" aria-label="Open {house.details.name}">
       "Open"
     </a>
   </li>

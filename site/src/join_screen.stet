@@ -19,7 +19,7 @@ view JoinScreen(house_id: Text, code: Text) at "/join/{house_id}/{code}" in Acco
         class="primary"
         on.click={
           await Server.family.accept(house_id, code)
-          router.replace("/houses/{house_id}/family")
+          router.replace("/houses/{house_id}/rooms")
         }
       >
         if @invitation.is_accepted { "Open the house" } else { "Join the family" }

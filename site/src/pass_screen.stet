@@ -50,7 +50,7 @@ view FinishBar(house_id: Text, pass: Pass) {
       decline: "Keep going",
     ) {
       await Server.passes.finish(house_id, @decision.seen)
-      router.push("/houses/{house_id}/family")
+      router.push("/houses/{house_id}/rooms")
     }
   }
 

@@ -1,0 +1,31 @@
+import test_tabs { css }
+import server/scenarios { becomes_true }
+import ./household { Household }
+import ./main { play }
+
+with scenarios
+
+test "the tiles say how far I've got, and who else has begun or finished" with test_tabs {
+  play(() => {
+    home = Household()
+    tab = home.bo.open_tab("/houses/{home.id}/rooms")
+    expect tab.texts(css(".tiles .badge")) == ["To do", "To do", "To do"]
+    expect tab.is_visible("Next: Living room")
+
+    for person in [copy home.ann, copy home.bo, copy home.cy] {
+      _ = home.recall(person, home.living_room, ["Piano"])
+    }
+
+    _ = home.jot(home.cy, home.kitchen, ["Kettle"])
+    _ = home.jot(home.bo, home.garage, ["Bike"])
+    statuses = css(".tiles .badge")
+    expect becomes_true(5s, () => tab.texts(statuses) == ["Finished", "To do", "Under way"])
+    expect tab.texts(css(".others p"))
+      == ["Finished: Ann and Cy", "Still remembering: Cy", "Nobody else has begun"]
+    expect tab.has_text(css("main"), "You've finished 1 of 3 rooms")
+    expect tab.is_visible("Next: Garage")
+
+    _ = home.jot(home.bo, home.living_room, ["Rug"])
+    expect becomes_true(5s, () => tab.texts(statuses)[0] == "On another pass")
+  })
+}

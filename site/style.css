@@ -8,6 +8,7 @@
   --font-size: 16px;
   --radius: 10px;
   --background: light-dark(#faf8f3, #171816);
+  --alone: light-dark(#8a63b8, #bfa0e6);
   --tint: color-mix(in oklab, var(--primary) 9%, var(--card));
 }
 
@@ -49,3 +50,7 @@ form.row > div { flex: 1 1 10rem }
 }
 
 .wording { min-width: 0; overflow-wrap: anywhere }
+
+/* One object. It's hollow if only one person remembered it, so color isn't the only sign. */
+.dot { display: inline-block; flex: none; width: 0.8rem; height: 0.8rem; border-radius: 50%; background: var(--primary) }
+.dot.alone { border: 2px solid var(--alone); background: none }

@@ -3,6 +3,7 @@
 import calls
 import server/backend { User }
 import server/private_rows
+import ./objects { Memory }
 import ./state { Entry, FamilyRole, House, Membership, Room, State, Wording }
 
 // A caller who is in a house's family. Only this module can make one, so an export can't skip the
@@ -142,4 +143,18 @@ pub fn people_under_way(db: State, me: Relative, room_id: Str) -> Set<Text> {
   entries = db.entries.all_with_key(it => it.room, me.key(room_id)).values()
   unfinished = entries.filter(entry => not db.is_finished(me.house_id, entry))
   Set.of(unfinished.map(entry => copy entry.author_id))
+}
+
+// Every finished entry that the caller may see, oldest first.
+pub fn memories(db: State, me: Relative) -> List<Memory> {
+  var found = List<Memory>()
+  for row in db.entries.all().under(me.house_id) {
+    (id, entry) = (row.key().1, row.value())
+    if not db.is_finished(me.house_id, entry) { continue }
+    words = wording(db, me, id) else continue
+    Entry { room_id, author_id, pass, .. } = entry
+    found.push(Memory { id, object_id: id, room_id, author_id, pass, wording: words })
+  }
+
+  found
 }

@@ -5,6 +5,7 @@ import ./account
 import ./account_mail
 import ./family
 import ./houses
+import ./inventory
 import ./passes
 import ./people
 import ./progress
@@ -24,6 +25,7 @@ pub fn add(edit router: backend.Router) {
   account.add_routes(edit router)
   family.add_routes(edit router)
   houses.add_routes(edit router)
+  inventory.add_routes(edit router)
   passes.add_routes(edit router)
   people.add_routes(edit router)
   progress.add_routes(edit router)

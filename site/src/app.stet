@@ -10,6 +10,7 @@ import ./join_screen
 import ./pass_screen
 import ./people_screen
 import ./reset_screens
+import ./room_screen
 import ./rooms_screen
 import ./welcome { Welcome }
 

@@ -3,11 +3,13 @@ import calls
 import icons { Icon }
 import router
 import widgets/dialog
+import ../../src/inventory
 import ../../src/passes { Pass }
 import ./entry_forms { EntryRow, NewEntryForm }
 import ./layout { HouseLayout }
 import ./prompts { PromptCard }
 import ./room_emblem { RoomHeading }
+import ./room_screen { by_name }
 
 view PassScreen(
   house_id: Text,
@@ -23,7 +25,10 @@ view PassScreen(
     }
   </RoomHeading>
   <div class="with-aside">
-    <PromptCard kind={@pass.room.details.kind}/>
+    <div class="stack">
+      <PromptCard kind={@pass.room.details.kind}/>
+      if @pass.number > 1 { <AlreadyListed house_id={house_id} room_id={room_id}/> }
+    </div>
     <div class="stack">
       <NewEntryForm house_id={house_id} room_id={room_id}/>
       <FinishBar house_id={house_id} pass={@pass}/>
@@ -35,6 +40,17 @@ view PassScreen(
       </ul>
     </div>
   </div>
+}
+
+view AlreadyListed(house_id: Text, room_id: Text) {
+  live list = Server.inventory.in_room(house_id, room_id)
+  live names = by_name(@list?.objects else []).map(object => copy object.name)
+
+  <details open>
+    <summary>"Already on the family's list"</summary>
+    <p class="muted wording already-listed">{@names.join(" · ")}</p>
+    <a href="/houses/{house_id}/rooms/{room_id}">"Back to the family's list"</a>
+  </details>
 }
 
 view FinishBar(house_id: Text, pass: Pass) {
@@ -50,7 +66,7 @@ view FinishBar(house_id: Text, pass: Pass) {
       decline: "Keep going",
     ) {
       await Server.passes.finish(house_id, @decision.seen)
-      router.push("/houses/{house_id}/rooms")
+      router.push("/houses/{house_id}/rooms/{pass.room.id}")
     }
   }
 

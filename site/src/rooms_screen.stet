@@ -13,7 +13,9 @@ view RoomsScreen(house_id: Text) at "/houses/{house_id}/rooms" in HouseLayout {
   <header>
     <hgroup>
       <h1>"Rooms"</h1>
-      <p>"Go through each room on your own, without comparing notes. It shows what may be missing."</p>
+      <p>
+        "Go through each room on your own, without comparing notes. It shows what may be missing."
+      </p>
     </hgroup>
     <NextRoomButton house_id={house_id} tiles={@tiles}/>
   </header>
@@ -53,7 +55,11 @@ view RoomTile(house_id: Text, tile: RoomProgress) {
       <StatusBadge mine={tile.mine}/>
     </div>
     <h2>
-      <a href="/houses/{house_id}/rooms/{tile.room.id}/pass">{tile.room.details.name}</a>
+      if tile.mine.is_finished and not tile.mine.is_under_way {
+        <a href="/houses/{house_id}/rooms/{tile.room.id}">{tile.room.details.name}</a>
+      } else {
+        <a href="/houses/{house_id}/rooms/{tile.room.id}/pass">{tile.room.details.name}</a>
+      }
     </h2>
     <div class="others muted">
       if not @finished.is_empty() { <p>"Finished: {names_of(@finished)}"</p> }

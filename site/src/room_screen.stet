@@ -1,0 +1,72 @@
+// What the whole family remembered in one room.
+import icons { Icon }
+import locale
+import ../../src/inventory { ShownObject }
+import ../../src/progress { RoomProgress }
+import ./layout { HouseLayout }
+import ./object_row { ObjectRow }
+import ./room_emblem { RoomHeading }
+import ./rooms_screen { NextRoomButton, names_of }
+
+view RoomScreen(
+  house_id: Text,
+  room_id: Text,
+) at "/houses/{house_id}/rooms/{room_id}" in HouseLayout {
+  live list = await Server.inventory.in_room(house_id, room_id)
+  live tiles = await Server.progress.by_room(house_id)
+  live here = @tiles.first_where(tile => tile.room.id == room_id)
+
+  <header>
+    <RoomHeading room={@list.room.details}>
+      if @here is some(tile) { {whose_lists(tile)} }
+    </RoomHeading>
+    if @list.objects is not none {
+      <div class="row">
+        <a class="button" href="/houses/{house_id}/rooms/{room_id}/pass">
+          <Icon name={icons.plus}/>
+          "Take another pass"
+        </a>
+        <NextRoomButton house_id={house_id} tiles={@tiles}/>
+      </div>
+    }
+  </header>
+  if @list.objects is some(objects) {
+    <ObjectList objects={objects} room={@list.room.details.name}/>
+  } else {
+    <div class="empty">
+      <Icon name={icons.eye_off}/>
+      <p>"You'll see what the others remembered here once you've finished your own list."</p>
+      <a class="button primary" href="/houses/{house_id}/rooms/{room_id}/pass">
+        "Go through this room"
+      </a>
+    </div>
+  }
+}
+
+fn whose_lists(tile: RoomProgress) -> Text {
+  waiting = tile.others.filter(other => not other.is_finished)
+  if not tile.mine.is_finished { return "You haven't finished this room yet." }
+  if tile.others.is_empty() { return "This is your list. Nobody else has joined yet." }
+  if waiting.is_empty() { return "Everyone has finished this room." }
+  "Still waiting for {names_of(waiting)}."
+}
+
+// Sorting by name brings entries for the same thing together.
+pub fn by_name(take objects: List<ShownObject>) -> List<ShownObject> {
+  locale.sort_by(edit objects, object => object.name)
+  objects
+}
+
+view ObjectList(objects: List<ShownObject>, room: Str) {
+  live sorted = by_name(objects)
+
+  <h2>
+    "The family's list " <span class="badge">{objects.size.with_noun("object", "objects")}</span>
+  </h2>
+  if objects.is_empty() {
+    <p class="empty">"Nobody has remembered anything here yet."</p>
+  }
+  <ul class="list" tabindex="-1">
+    for object in @sorted { <ObjectRow object={object} room={room}/> }
+  </ul>
+}

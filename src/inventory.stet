@@ -1,0 +1,57 @@
+// The family's lists put together. Everything here is built from the entries that the caller may
+// see, so someone who has rooms left to finish gets an inventory of the others.
+import server/backend { User }
+import ./access { Relative }
+import ./account
+import ./objects { Memory, Object }
+import ./rooms { ShownRoom }
+import ./state { State, Wording }
+
+pub data ShownEntry { key id: Text, wording: Wording, author: Text, room: Text, pass: Int }
+
+// Its id is that of its first entry, and `room` is the name of the one that it counts in.
+pub data ShownObject {
+  key id: Text,
+  name: Text,
+  room: Text,
+  people: List<Text>,
+  entries: List<ShownEntry>,
+}
+
+// `objects` is none until the caller has finished the room.
+pub data RoomList { room: ShownRoom, objects: List<ShownObject>? }
+
+pub fn visible_objects(db: State, me: Relative) -> List<Object> {
+  objects.gather(access.memories(db, me))
+}
+
+pub fn shown(db: State, me: Relative, object: Object) -> ShownObject {
+  first = object.memories[0]
+  ShownObject {
+    id: first.id,
+    name: first.wording.text,
+    room: access.room(db, me, object.room_id()).name,
+    people: object.people().map(id => account.name_of(db, id)),
+    entries: object.memories.map(memory => shown_entry(db, me, memory)),
+  }
+}
+
+fn shown_entry(db: State, me: Relative, memory: Memory) -> ShownEntry {
+  ShownEntry {
+    id: memory.id,
+    wording: memory.wording,
+    author: account.name_of(db, memory.author_id),
+    room: access.room(db, me, memory.room_id).name,
+    pass: memory.pass,
+  }
+}
+
+// Lists each object that anyone placed in this room.
+export query in_room(user: User, db: State, house_id: Text, room_id: Text) -> RoomList {
+  me = access.relative(db, user, house_id)
+  room = ShownRoom(room_id, access.room(db, me, room_id))
+  if not access.has_finished(db, me, room_id) { return RoomList { room, objects: none } }
+
+  here = visible_objects(db, me).filter(object => object.memories.any(it => it.room_id == room_id))
+  RoomList { room, objects: here.map(object => shown(db, me, object)) }
+}

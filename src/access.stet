@@ -153,8 +153,14 @@ pub fn memories(db: State, me: Relative) -> List<Memory> {
     if not db.is_finished(me.house_id, entry) { continue }
     words = wording(db, me, id) else continue
     Entry { room_id, author_id, pass, .. } = entry
-    found.push(Memory { id, object_id: id, room_id, author_id, pass, wording: words })
+    object_id = db.links.get(me.key(id)) else id
+    found.push(Memory { id, object_id, room_id, author_id, pass, wording: words })
   }
 
   found
+}
+
+// This includes entries that the caller can't read, so it's only for changing links.
+pub fn linked_entry_ids(db: State, me: Relative, object_id: Str) -> List<Text> {
+  db.links.all_with_key(it => it.object, me.key(object_id)).keys().map(key => copy key.1)
 }

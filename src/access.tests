@@ -1,11 +1,13 @@
 import calls { Edit, Seen }
 import server/access_test { Customer }
-import server/scenarios { anonymous }
+import server/scenarios { TestClient, anonymous }
 import server/two_worlds
 import ./account { joined, signed_in }
 import ./family
-import ./household { let_in, person_id }
+import ./household { let_in, person_id, pick }
 import ./houses
+import ./inventory { Pick }
+import ./linking
 import ./main { play }
 import ./passes { OwnEntry }
 import ./people { invited }
@@ -78,7 +80,7 @@ test "each route keeps families apart" with scenarios {
 }
 
 const only_for_organizers = """
-  /_calls/houses/* /_calls/family/* /_calls/rooms/*
+  /_calls/houses/* /_calls/family/* /_calls/rooms/* /_calls/linking/*
   except /_calls/houses/mine /_calls/houses/one /_calls/houses/start /_calls/rooms/list
   /_calls/family/list /_calls/family/invitation /_calls/family/accept
   """
@@ -95,10 +97,24 @@ fn set_up_family(name: Str) -> Customer {
   reworded = Edit.of(wording, Wording { text: "{name} rug" })
   _ = organizer.send(Server.passes.update(id, entry_ids[0], reworded))
   organizer.send(Server.passes.remove(id, Seen.of(OwnEntry { id: entry_ids[1], wording })))
+  picks = finish_a_list(organizer, id, name)
+  organizer.send(Server.linking.link(id, Seen.of(picks[..2])))
+  linked = picks[0].entry_ids + picks[1].entry_ids
+  organizer.send(Server.linking.unlink(id, Seen.of(pick(linked)), linked))
   removing = organizer.new_call(Server.family.remove(id, person_id(leaver, id)))
   Customer {
     people: [organizer, copy relative],
     refused: [(relative, only_for_organizers)],
     leavers: [(leaver, removing)],
   }
+}
+
+// Finishes the last room with three entries.
+fn finish_a_list(author: TestClient, house_id: Str, name: Str) -> List<Pick> {
+  room_id = copy author.send(Server.rooms.list(house_id))[1].id
+  wording = Wording { text: "{name} bicycle" }
+  picks = [1, 2, 3].map(_ => pick([author.send(Server.passes.add(house_id, room_id, wording))]))
+  pass = author.send(Server.passes.current(house_id, room_id))
+  author.send(Server.passes.finish(house_id, Seen.of(pass)))
+  picks
 }

@@ -4,6 +4,8 @@ import server/scenarios { TestClient }
 import ./account { joined }
 import ./family
 import ./houses
+import ./inventory { Pick, ShownObject }
+import ./linking
 import ./passes
 import ./rooms
 import ./state { EntryText, Wording }
@@ -60,4 +62,15 @@ pub fn Household.recall(self, author: TestClient, room_id: Str, texts: [Str]) ->
   pass = author.send(Server.passes.current(@id, room_id))
   author.send(Server.passes.finish(@id, Seen.of(pass)))
   entry_ids
+}
+
+pub fn Household.objects(self, viewer: TestClient, room_id: Str) -> List<ShownObject> {
+  viewer.send(Server.inventory.in_room(@id, room_id)).objects else panic("they've finished it")
+}
+
+pub fn pick(entry_ids: [Text]) -> Pick { Pick { entry_ids } }
+
+// Has Ann link some objects, each of which is given by its entries' ids.
+pub fn Household.link(self, objects: [List<Text>]) {
+  @ann.send(Server.linking.link(@id, Seen.of(objects.map(entry_ids => pick(entry_ids)))))
 }

@@ -1,5 +1,6 @@
 // The family's lists put together. Everything here is built from the entries that the caller may
 // see, so someone who has rooms left to finish gets an inventory of the others.
+import calls { Seen }
 import server/backend { User }
 import ./access { Relative }
 import ./account
@@ -19,10 +20,37 @@ pub data ShownObject {
 }
 
 // `objects` is none until the caller has finished the room.
-pub data RoomList { room: ShownRoom, objects: List<ShownObject>? }
+pub data RoomList { room: ShownRoom, objects: List<ShownObject>?, is_organizer: Bool }
+
+// How the page names an object. If it has been linked or unlinked since, its entries won't match.
+pub data Pick { entry_ids: List<Text> }
+
+pub fn Pick.new(object: Object) -> Pick { Pick { entry_ids: object.entry_ids() } }
 
 pub fn visible_objects(db: State, me: Relative) -> List<Object> {
   objects.gather(access.memories(db, me))
+}
+
+// Returns the object that now has each pick's first entry.
+pub fn find(db: State, me: Relative, picks: [Pick]) -> List<Object> {
+  visible = visible_objects(db, me)
+  var positions = Map<Text, Int>()
+  for position, object in visible {
+    for memory in object.memories { positions[memory.id] = position }
+  }
+
+  picks.map(pick => {
+    position = positions.get(pick.entry_ids.first() else "")
+      else fail calls.not_found("That isn't in the inventory.")
+    copy visible[position]
+  })
+}
+
+// Fails if the object's entries aren't those that the caller saw.
+pub fn find_one(db: State, me: Relative, seen: Seen<Pick>) -> Object {
+  object = copy find(db, me, [seen.value])[0]
+  seen.check_unchanged(Pick(object))
+  object
 }
 
 pub fn shown(db: State, me: Relative, object: Object) -> ShownObject {
@@ -50,8 +78,14 @@ fn shown_entry(db: State, me: Relative, memory: Memory) -> ShownEntry {
 export query in_room(user: User, db: State, house_id: Text, room_id: Text) -> RoomList {
   me = access.relative(db, user, house_id)
   room = ShownRoom(room_id, access.room(db, me, room_id))
-  if not access.has_finished(db, me, room_id) { return RoomList { room, objects: none } }
+  if not access.has_finished(db, me, room_id) {
+    return RoomList { room, objects: none, is_organizer: me.is_organizer }
+  }
 
   here = visible_objects(db, me).filter(object => object.memories.any(it => it.room_id == room_id))
-  RoomList { room, objects: here.map(object => shown(db, me, object)) }
+  RoomList {
+    room,
+    objects: here.map(object => shown(db, me, object)),
+    is_organizer: me.is_organizer,
+  }
 }

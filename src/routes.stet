@@ -6,6 +6,7 @@ import ./account_mail
 import ./family
 import ./houses
 import ./inventory
+import ./linking
 import ./passes
 import ./people
 import ./progress
@@ -26,6 +27,7 @@ pub fn add(edit router: backend.Router) {
   family.add_routes(edit router)
   houses.add_routes(edit router)
   inventory.add_routes(edit router)
+  linking.add_routes(edit router)
   passes.add_routes(edit router)
   people.add_routes(edit router)
   progress.add_routes(edit router)

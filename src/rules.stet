@@ -9,8 +9,17 @@ pub State is saved_state.Stored {
 
   fn rules(before: State, after: State, edit tx: saved_state.Tx) {
     // A new table won't compile until it's listed here, as a reminder to give it a rule.
-    State { names, houses: _, invitation_codes: _, family: _, rooms: _, entries: _, passes: _ } =
-      after
+    State {
+      names,
+      houses: _,
+      invitation_codes: _,
+      family: _,
+      rooms: _,
+      entries: _,
+      passes: _,
+      links: _,
+    } = after
+
     me = copy tx.user_id
 
     only_own_name = names.all_changes(before.names, (person_id, _, _) => person_id == me)
@@ -44,6 +53,12 @@ pub State is saved_state.Stored {
     kept_rooms =
       tx.keeps_rule("a room that's begun isn't removed", begun_rooms_remain(before, after))
     proved require kept_rooms
+
+    kept_inventory = tx.keeps_rule(
+      "only an organizer puts the lists together",
+      organizer_runs_inventory(before, after, me),
+    )
+    proved require kept_inventory
   }
 }
 
@@ -107,4 +122,8 @@ fn begun_rooms_remain(before: State, after: State) -> Bool {
   after.rooms.all_changes(before.rooms, (key, _, new_room) => {
     new_room is not none or not before.is_begun(key.0, key.1)
   })
+}
+
+fn organizer_runs_inventory(before: State, after: State, me: Str) -> Bool {
+  after.links.all_changes(before.links, (key, _, _) => before.is_organizer(key.0, me))
 }

@@ -66,6 +66,12 @@ pub EntryIndexes is store.Indexes<(Text, Text), Entry> {
   fn add_keys(edit self, key: (Text, Text), entry: Entry) { @room.add((key.0, entry.room_id)) }
 }
 
+pub data LinkIndexes { object: store.Index<(Text, Text)> }
+
+pub LinkIndexes is store.Indexes<(Text, Text), Text> {
+  fn add_keys(edit self, key: (Text, Text), object_id: Text) { @object.add((key.0, object_id)) }
+}
+
 // ## The tables
 
 pub type State {
@@ -84,6 +90,10 @@ pub type State {
 
   // How many passes someone has finished, by house, room and user id.
   pub passes: store.Table<(Text, Text, Text), Int> = store.Table(),
+
+  // The id of the object that an entry has been linked into, by house and entry. An entry that
+  // isn't here is an object by itself, under its own id.
+  pub links: store.Table<(Text, Text), Text, store.InMemory, LinkIndexes> = store.Table(),
 }
 
 pub State is store.Tables

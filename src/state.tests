@@ -112,3 +112,9 @@ test "a room that's begun isn't removed" {
   expect is_allowed("ann", db => db.rooms.remove(("elm", "garage")))
   expect not is_allowed("ann", db => db.rooms.remove(("elm", "kitchen")))
 }
+
+test "only an organizer puts the lists together" {
+  for user_id in ["ann", "bo", "mal"] {
+    expect is_allowed(user_id, db => db.links.put(("elm", "kettle"), "1")) == (user_id == "ann")
+  }
+}

@@ -1,13 +1,36 @@
 // One object in a room's list, with the entries that it's made of.
+import calls
 import locale
 import ../../src/inventory { ShownEntry, ShownObject }
+import ../../src/linking
+import ./link_bar { pick_of }
 
 // `room` is the name of the room whose list this is.
-pub view ObjectRow(object: ShownObject, room: Str) {
-  <li class="object" tabindex="-1">
+pub view ObjectRow(
+  house_id: Text,
+  object: ShownObject,
+  room: Str,
+  is_organizer: Bool,
+  is_ticked: Bool,
+  on.tick: Bool,
+) {
+  live decision = calls.deciding_on(pick_of(object))
+
+  <li class="object" class.ticked={is_ticked} tabindex="-1">
+    if is_organizer {
+      <input
+        type="checkbox"
+        id="tick-{object.id}"
+        aria-label="Tick {object.name} ({locale.list(object.people)})"
+        checked={is_ticked}
+        on.change={on.tick(checked)}
+      />
+    }
     <div class="wording">
       <div class="row">
-        <strong class="object-name">{object.name}</strong>
+        <label class="object-name" for={if is_organizer { "tick-{object.id}" }}>
+          {object.name}
+        </label>
         if object.room != room { <span class="badge">"Counted under {object.room}"</span> }
       </div>
       if object.entries.size == 1 and object.entries[0].wording.text == object.name {
@@ -15,7 +38,20 @@ pub view ObjectRow(object: ShownObject, room: Str) {
         if not note.is_blank() { <small>{note}</small> }
       } else {
         <ul class="sources">
-          for entry in object.entries { <li><Source entry={entry} room={room}/></li> }
+          for entry in object.entries {
+            <li>
+              <Source entry={entry} room={room}/>
+              if is_organizer and object.entries.size >= 2 {
+                <button
+                  class="link"
+                  aria-label="Unlink {entry.wording.text} ({entry.author})"
+                  on.click={await Server.linking.unlink(house_id, @decision.seen, [entry.id])}
+                >
+                  "Unlink"
+                </button>
+              }
+            </li>
+          }
         </ul>
       }
     </div>

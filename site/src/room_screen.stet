@@ -4,6 +4,7 @@ import locale
 import ../../src/inventory { ShownObject }
 import ../../src/progress { RoomProgress }
 import ./layout { HouseLayout }
+import ./link_bar { LinkBar }
 import ./object_row { ObjectRow }
 import ./room_emblem { RoomHeading }
 import ./rooms_screen { NextRoomButton, names_of }
@@ -31,7 +32,12 @@ view RoomScreen(
     }
   </header>
   if @list.objects is some(objects) {
-    <ObjectList objects={objects} room={@list.room.details.name}/>
+    <ObjectList
+      house_id={house_id}
+      objects={objects}
+      room={@list.room.details.name}
+      is_organizer={@list.is_organizer}
+    />
   } else {
     <div class="empty">
       <Icon name={icons.eye_off}/>
@@ -57,16 +63,35 @@ pub fn by_name(take objects: List<ShownObject>) -> List<ShownObject> {
   objects
 }
 
-view ObjectList(objects: List<ShownObject>, room: Str) {
+view ObjectList(house_id: Text, objects: List<ShownObject>, room: Str, is_organizer: Bool) {
   live sorted = by_name(objects)
+  var ticked_ids = Set<Text>()
+  live ticked = @sorted.filter(object => @ticked_ids.has(object.id))
+
+  fn set_ticked(id: Str, is_ticked: Bool) {
+    if is_ticked { _ = @ticked_ids.add(id) } else { _ = @ticked_ids.swap_remove(id) }
+  }
 
   <h2>
     "The family's list " <span class="badge">{objects.size.with_noun("object", "objects")}</span>
   </h2>
+  if is_organizer and objects.size >= 2 {
+    <p class="muted">"Tick the entries that describe the same object, and link them."</p>
+  }
   if objects.is_empty() {
     <p class="empty">"Nobody has remembered anything here yet."</p>
   }
   <ul class="list" tabindex="-1">
-    for object in @sorted { <ObjectRow object={object} room={room}/> }
+    for object in @sorted {
+      <ObjectRow
+        house_id={house_id}
+        object={object}
+        room={room}
+        is_organizer={is_organizer}
+        is_ticked={@ticked_ids.has(object.id)}
+        on.tick={set_ticked(object.id, value)}
+      />
+    }
   </ul>
+  <LinkBar house_id={house_id} ticked={@ticked} on.clear={@ticked_ids = Set<Text>()}/>
 }

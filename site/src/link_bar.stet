@@ -1,0 +1,38 @@
+// The bar that appears while an organizer has objects ticked.
+import calls
+import icons { Icon }
+import widgets/toasts
+import ../../src/inventory { Pick, ShownObject }
+import ../../src/linking
+
+pub fn pick_of(object: ShownObject) -> Pick {
+  Pick { entry_ids: object.entries.map(entry => copy entry.id) }
+}
+
+pub view LinkBar(house_id: Text, ticked: List<ShownObject>, on.clear) {
+  live decision = calls.deciding_on(ticked.map(pick_of))
+
+  action link() {
+    skip if running
+
+    await Server.linking.link(house_id, @decision.seen)
+    await on.clear()
+    toasts.show("They now count as one object.", kind: :success)
+  }
+
+  if not ticked.is_empty() {
+    <div class="link-bar card row" role="region" aria-label="Ticked objects">
+      <p>
+        {ticked.map(object => copy object.name).join(" + ")}
+        if ticked.size == 1 {
+          <span class="muted">" + … Tick whatever else means the same thing."</span>
+        }
+      </p>
+      <button class="ghost" on.click={on.clear()}>"Clear"</button>
+      <button class="primary" disabled={ticked.size < 2} on.click={link()}>
+        <Icon name={icons.link_2}/>
+        "Link as one object"
+      </button>
+    </div>
+  }
+}

@@ -4,6 +4,7 @@ import server/http
 import ./account
 import ./account_mail
 import ./family
+import ./gaps
 import ./houses
 import ./inventory
 import ./linking
@@ -25,6 +26,7 @@ pub fn config() -> http.Config {
 pub fn add(edit router: backend.Router) {
   account.add_routes(edit router)
   family.add_routes(edit router)
+  gaps.add_routes(edit router)
   houses.add_routes(edit router)
   inventory.add_routes(edit router)
   linking.add_routes(edit router)

@@ -5,6 +5,7 @@ import ./layout { Layout }
 import ./account_screen
 import ./details_screen
 import ./family_screen
+import ./gaps_screen
 import ./houses_screen
 import ./join_screen
 import ./pass_screen

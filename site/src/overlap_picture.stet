@@ -1,0 +1,25 @@
+// A room's objects as a row of dots, with those that only one person remembered first.
+import locale
+import ../../src/gaps { RankedRoom }
+
+pub fn share_text(room: RankedRoom) -> Text {
+  locale.percent(F64(room.recalled_by_one) / F64(room.objects))
+}
+
+pub view OverlapPicture(room: RankedRoom) {
+  <div class="dots" aria-hidden="true">
+    for position in 0..room.objects {
+      <span class="dot" class.alone={position < room.recalled_by_one}></span>
+    }
+  </div>
+  <p class="overlap muted">
+    "{room.recalled_by_one} of {room.objects.with_noun("object", "objects")} remembered by only one person"
+  </p>
+}
+
+pub view OverlapLegend() {
+  <p class="legend row muted">
+    <span><span class="dot alone"></span>"One person remembered it"</span>
+    <span><span class="dot"></span>"Two or more did"</span>
+  </p>
+}

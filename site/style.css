@@ -54,3 +54,4 @@ form.row > div { flex: 1 1 10rem }
 /* One object. It's hollow if only one person remembered it, so color isn't the only sign. */
 .dot { display: inline-block; flex: none; width: 0.8rem; height: 0.8rem; border-radius: 50%; background: var(--primary) }
 .dot.alone { border: 2px solid var(--alone); background: none }
+.share { color: var(--alone); font-size: 1.75rem; font-weight: 600; font-variant-numeric: tabular-nums }

@@ -164,3 +164,8 @@ pub fn memories(db: State, me: Relative) -> List<Memory> {
 pub fn linked_entry_ids(db: State, me: Relative, object_id: Str) -> List<Text> {
   db.links.all_with_key(it => it.object, me.key(object_id)).keys().map(key => copy key.1)
 }
+
+// The pairs of entries that an organizer has said are different objects.
+pub fn turned_down(db: State, me: Relative) -> List<(Text, Text)> {
+  db.turned_down.all().under(me.house_id).keys().map(key => (copy key.1, copy key.2))
+}

@@ -9,6 +9,7 @@ import ./houses
 import ./inventory { Pick }
 import ./linking
 import ./main { play }
+import ./matches
 import ./passes { OwnEntry }
 import ./people { invited }
 import ./rooms { RoomDetails }
@@ -80,7 +81,7 @@ test "each route keeps families apart" with scenarios {
 }
 
 const only_for_organizers = """
-  /_calls/houses/* /_calls/family/* /_calls/rooms/* /_calls/linking/*
+  /_calls/houses/* /_calls/family/* /_calls/rooms/* /_calls/linking/* /_calls/matches/*
   except /_calls/houses/mine /_calls/houses/one /_calls/houses/start /_calls/rooms/list
   /_calls/family/list /_calls/family/invitation /_calls/family/accept
   """
@@ -101,6 +102,7 @@ fn set_up_family(name: Str) -> Customer {
   organizer.send(Server.linking.link(id, Seen.of(picks[..2])))
   linked = picks[0].entry_ids + picks[1].entry_ids
   organizer.send(Server.linking.unlink(id, Seen.of(pick(linked)), linked))
+  organizer.send(Server.matches.turn_down(id, Seen.of(picks[..2])))
   removing = organizer.new_call(Server.family.remove(id, person_id(leaver, id)))
   Customer {
     people: [organizer, copy relative],

@@ -2,13 +2,20 @@
 import server/backend { User }
 import ./access
 import ./inventory
+import ./matches
 import ./objects { Object }
 import ./ranking
 import ./rooms { ShownRoom }
 import ./state { State }
 
 // `has_one_list` says that only one person has listed anything, so nothing could overlap yet.
-pub data RankedRoom { room: ShownRoom, objects: Int, recalled_by_one: Int, has_one_list: Bool }
+pub data RankedRoom {
+  room: ShownRoom,
+  objects: Int,
+  recalled_by_one: Int,
+  has_one_list: Bool,
+  open_matches: Int,
+}
 
 // Each room is in one of these. `unfinished` has those that the caller hasn't been through.
 pub data Gaps { ranked: List<RankedRoom>, empty: List<ShownRoom>, unfinished: List<ShownRoom> }
@@ -33,6 +40,7 @@ export query by_room(user: User, db: State, house_id: Text) -> Gaps {
     objects: overlap.objects,
     recalled_by_one: overlap.recalled_by_one,
     has_one_list: count_people(objects, overlap.room_id) == 1,
+    open_matches: matches.open_pairs(db, me, objects, overlap.room_id).size,
   })
 
   gaps

@@ -31,14 +31,20 @@ pub fn visible_objects(db: State, me: Relative) -> List<Object> {
   objects.gather(access.memories(db, me))
 }
 
-// Returns the object that now has each pick's first entry.
-pub fn find(db: State, me: Relative, picks: [Pick]) -> List<Object> {
-  visible = visible_objects(db, me)
-  var positions = Map<Text, Int>()
-  for position, object in visible {
+// Maps each entry's id to the position of its object.
+pub fn positions_by_entry(objects: [Object]) -> Map<Text, Size> {
+  var positions = Map<Text, Size>()
+  for position, object in objects {
     for memory in object.memories { positions[memory.id] = position }
   }
 
+  positions
+}
+
+// Returns the object that now has each pick's first entry.
+fn look_up(db: State, me: Relative, picks: [Pick]) -> List<Object> {
+  visible = visible_objects(db, me)
+  positions = positions_by_entry(visible)
   picks.map(pick => {
     position = positions.get(pick.entry_ids.first() else "")
       else fail calls.not_found("That isn't in the inventory.")
@@ -46,9 +52,15 @@ pub fn find(db: State, me: Relative, picks: [Pick]) -> List<Object> {
   })
 }
 
-// Fails if the object's entries aren't those that the caller saw.
+// These two fail if an object's entries aren't those that the caller saw.
+pub fn find_all(db: State, me: Relative, seen: Seen<List<Pick>>) -> List<Object> {
+  picked = look_up(db, me, seen.value)
+  seen.check_unchanged(picked.map(object => Pick(object)))
+  picked
+}
+
 pub fn find_one(db: State, me: Relative, seen: Seen<Pick>) -> Object {
-  object = copy find(db, me, [seen.value])[0]
+  object = copy look_up(db, me, [seen.value])[0]
   seen.check_unchanged(Pick(object))
   object
 }

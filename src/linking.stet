@@ -15,8 +15,7 @@ export mutation link(
   seen: Seen<List<Pick>>,
 ) {
   me = access.organizer(db, user, house_id)
-  picked = inventory.find(db, me, seen.value)
-  seen.check_unchanged(picked.map(object => Pick(object)))
+  picked = inventory.find_all(db, me, seen)
   if Set.of(picked.map(object => copy object.id)).size < 2 {
     fail calls.invalid("Choose at least two different objects to link.")
   }

@@ -8,6 +8,7 @@ import ./gaps
 import ./houses
 import ./inventory
 import ./linking
+import ./matches
 import ./passes
 import ./people
 import ./progress
@@ -30,6 +31,7 @@ pub fn add(edit router: backend.Router) {
   houses.add_routes(edit router)
   inventory.add_routes(edit router)
   linking.add_routes(edit router)
+  matches.add_routes(edit router)
   passes.add_routes(edit router)
   people.add_routes(edit router)
   progress.add_routes(edit router)

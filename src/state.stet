@@ -94,6 +94,9 @@ pub type State {
   // The id of the object that an entry has been linked into, by house and entry. An entry that
   // isn't here is an object by itself, under its own id.
   pub links: store.Table<(Text, Text), Text, store.InMemory, LinkIndexes> = store.Table(),
+
+  // Suggested matches that an organizer said were different objects, by house and two entries.
+  pub turned_down: store.Table<(Text, Text, Text), Bool> = store.Table(),
 }
 
 pub State is store.Tables

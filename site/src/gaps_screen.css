@@ -4,7 +4,6 @@
 .ranking h2 { font-family: var(--font-heading); overflow-wrap: anywhere }
 .ranking h2 > a { color: inherit; text-decoration: none }
 .ranking h2 > a:hover { text-decoration: underline }
-.share { color: var(--alone); font-size: 1.75rem; font-weight: 600; font-variant-numeric: tabular-nums }
 
 @media (max-width: 48rem) {
   .ranking > li { grid-template-columns: minmax(0, 1fr) auto }

@@ -3,7 +3,7 @@ import icons { Icon }
 import ../../src/gaps { RankedRoom }
 import ../../src/rooms { ShownRoom }
 import ./layout { HouseLayout }
-import ./overlap_picture { OverlapLegend, OverlapPicture, share_text }
+import ./overlap_picture { MatchesNote, OverlapLegend, OverlapPicture, share_text }
 import ./room_emblem { RoomEmblem }
 
 view GapsScreen(house_id: Text) at "/houses/{house_id}/missing" in HouseLayout {
@@ -24,7 +24,9 @@ view GapsScreen(house_id: Text) at "/houses/{house_id}/missing" in HouseLayout {
   } else {
     <OverlapLegend/>
     <ol class="ranking">
-      for ranked in @found.ranked key ranked.room.id { <RankedRow house_id={house_id} ranked={ranked}/> }
+      for ranked in @found.ranked key ranked.room.id {
+        <RankedRow house_id={house_id} ranked={ranked}/>
+      }
     </ol>
   }
   <UnrankedRooms house_id={house_id} rooms={@found.empty} class="empty-rooms">
@@ -46,9 +48,14 @@ view RankedRow(house_id: Text, ranked: RankedRoom) {
         <Verdict ranked={ranked}/>
       </div>
       <OverlapPicture room={ranked}/>
+      <MatchesNote room={ranked}/>
     </div>
     <strong class="share">{share_text(ranked)}</strong>
-    <a class="button" href="/houses/{house_id}/rooms/{ranked.room.id}/pass" aria-label="Take another pass in {@name}">
+    <a
+      class="button"
+      href="/houses/{house_id}/rooms/{ranked.room.id}/pass"
+      aria-label="Take another pass in {@name}"
+    >
       "Take another pass"
     </a>
   </li>

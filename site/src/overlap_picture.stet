@@ -17,6 +17,15 @@ pub view OverlapPicture(room: RankedRoom) {
   </p>
 }
 
+// The share is too high for as long as entries for the same thing are left unlinked.
+pub view MatchesNote(room: RankedRoom) {
+  if room.open_matches > 0 {
+    <p class="overlap-note muted">
+      "This may fall: {room.open_matches.with_noun("possible match", "possible matches")} for the organizer to check."
+    </p>
+  }
+}
+
 pub view OverlapLegend() {
   <p class="legend row muted">
     <span><span class="dot alone"></span>"One person remembered it"</span>

@@ -1,11 +1,15 @@
 // What the whole family remembered in one room.
 import icons { Icon }
 import locale
+import ../../src/gaps { RankedRoom }
 import ../../src/inventory { ShownObject }
 import ../../src/progress { RoomProgress }
+import ./gaps_screen { Verdict }
 import ./layout { HouseLayout }
 import ./link_bar { LinkBar }
+import ./match_cards { MatchCards }
 import ./object_row { ObjectRow }
+import ./overlap_picture { OverlapPicture, share_text }
 import ./room_emblem { RoomHeading }
 import ./rooms_screen { NextRoomButton, names_of }
 
@@ -15,6 +19,7 @@ view RoomScreen(
 ) at "/houses/{house_id}/rooms/{room_id}" in HouseLayout {
   live list = await Server.inventory.in_room(house_id, room_id)
   live tiles = await Server.progress.by_room(house_id)
+  live found = await Server.gaps.by_room(house_id)
   live here = @tiles.first_where(tile => tile.room.id == room_id)
 
   <header>
@@ -32,12 +37,22 @@ view RoomScreen(
     }
   </header>
   if @list.objects is some(objects) {
-    <ObjectList
-      house_id={house_id}
-      objects={objects}
-      room={@list.room.details.name}
-      is_organizer={@list.is_organizer}
-    />
+    <div class="with-aside">
+      <div class="stack">
+        if @found.ranked.first_where(it => it.room.id == room_id) is some(ranked) {
+          <OverlapCard ranked={ranked}/>
+        }
+        if @list.is_organizer { <MatchCards house_id={house_id} room_id={room_id}/> }
+      </div>
+      <div class="stack">
+        <ObjectList
+          house_id={house_id}
+          objects={objects}
+          room={@list.room.details.name}
+          is_organizer={@list.is_organizer}
+        />
+      </div>
+    </div>
   } else {
     <div class="empty">
       <Icon name={icons.eye_off}/>
@@ -47,6 +62,15 @@ view RoomScreen(
       </a>
     </div>
   }
+}
+
+view OverlapCard(ranked: RankedRoom) {
+  <div class="card stack">
+    <div class="row">
+      <strong class="share">{share_text(ranked)}</strong><Verdict ranked={ranked}/>
+    </div>
+    <OverlapPicture room={ranked}/>
+  </div>
 }
 
 fn whose_lists(tile: RoomProgress) -> Text {

@@ -1,0 +1,67 @@
+// Objects in a room that may be the same, for an organizer to link or turn down.
+import calls { Seen }
+import server/backend { User }
+import ./access { Relative }
+import ./inventory { Pick, ShownObject }
+import ./likeness
+import ./objects { Object }
+import ./state { State }
+
+pub data Match { first: ShownObject, second: ShownObject }
+
+// The page shows a few at a time, and `count` is how many there are in all.
+pub data Matches { likeliest: List<Match>, count: Int }
+
+const shown_at_once = 3
+
+export query in_room(user: User, db: State, house_id: Text, room_id: Text) -> Matches {
+  me = access.organizer(db, user, house_id)
+  _ = access.room(db, me, room_id)
+  objects = inventory.visible_objects(db, me)
+  pairs = open_pairs(db, me, objects, room_id)
+  likeliest = pairs[..min(pairs.size, shown_at_once)].map(((first, second)) => Match {
+    first: inventory.shown(db, me, objects[first]),
+    second: inventory.shown(db, me, objects[second]),
+  })
+
+  Matches { likeliest, count: pairs.size }
+}
+
+export mutation turn_down(user: User, edit db: State, house_id: Text, seen: Seen<List<Pick>>) {
+  me = access.organizer(db, user, house_id)
+  picked = inventory.find_all(db, me, seen)
+  [first, second] = picked else fail calls.invalid("Choose two objects.")
+  db.turned_down.put((house_id, first.memories[0].id, second.memories[0].id), true)
+}
+
+// Returns the positions of objects that have alike entries in this room, with the likeliest first.
+// It leaves out the pairs that have been turned down.
+pub fn open_pairs(db: State, me: Relative, objects: [Object], room_id: Str) -> List<(Size, Size)> {
+  var owners = List<Size>(), texts = List<Text>()
+  for position, object in objects {
+    for memory in object.memories {
+      if memory.room_id != room_id { continue }
+      owners.push(position)
+      texts.push(memory.wording.text)
+    }
+  }
+
+  var settled = turned_down_pairs(db, me, objects), pairs = List<(Size, Size)>()
+  for alike in likeness.alike_pairs(texts) {
+    pair = in_order(owners[alike.earlier], owners[alike.later])
+    if pair.0 == pair.1 or settled.has(pair) { continue }
+    _ = settled.add(pair)
+    pairs.push(pair)
+  }
+
+  pairs
+}
+
+fn turned_down_pairs(db: State, me: Relative, objects: [Object]) -> Set<(Size, Size)> {
+  positions = inventory.positions_by_entry(objects)
+  Set.of(access.turned_down(db, me).filter_map(((first, second)) => {
+    in_order(try positions.get(first), try positions.get(second))
+  }))
+}
+
+fn in_order(first: Size, second: Size) -> (Size, Size) { (min(first, second), max(first, second)) }

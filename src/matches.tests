@@ -1,0 +1,42 @@
+import test_tabs { css }
+import server/scenarios { wait }
+import ./household { Household, pick }
+import ./main { play }
+
+with scenarios
+
+test "the organizer accepts one match and turns down another, for good" with test_tabs {
+  play(() => {
+    home = Household()
+    _ = home.recall(home.ann, home.living_room, ["Sofa", "Floor lamp", "Piano"])
+    _ = home.recall(home.bo, home.living_room, ["Couch", "Desk lamp"])
+    _ = home.recall(home.ann, home.garage, ["Sofa"])
+    ranking = home.bo.open_tab("/houses/{home.id}/missing")
+    expect ranking.has_text(css(".ranking"), "2 possible matches")
+
+    tab = home.ann.open_tab("/houses/{home.id}/rooms/{home.living_room}")
+    expect tab.texts(css(".candidate")) == ["Sofa", "Couch", "Floor lamp", "Desk lamp"]
+    expect tab.texts(css(".share")) == ["100%"]
+    tab.click("Same object: Sofa and Couch")
+    wait(1s)
+    tab.click("Different: Floor lamp and Desk lamp")
+    tab.reload()
+    expect tab.count(css(".match")) == 0 and tab.texts(css(".share")) == ["75%"]
+    expect tab.texts(css(".object-name")) == ["Desk lamp", "Floor lamp", "Piano", "Sofa"]
+    expect not ranking.has_text(css(".ranking"), "possible match")
+  })
+}
+
+test "matches are only for an organizer who has finished the room" {
+  play(() => {
+    home = Household()
+    ids = home.recall(home.bo, home.kitchen, ["Kettle", "Red kettle"])
+    asking = Server.matches.in_room(home.id, home.kitchen)
+    turning_down = Server.matches.turn_down(home.id, Seen.of([pick(ids[..1]), pick(ids[1..])]))
+    expect home.bo.send(asking) fails e and e.kind is :forbidden
+    expect home.bo.send(turning_down) fails e and e.kind is :forbidden
+    expect home.ann.send(asking).count == 0
+    _ = home.recall(home.ann, home.kitchen, [])
+    expect home.ann.send(asking).count == 1
+  })
+}

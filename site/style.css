@@ -9,12 +9,16 @@
   --radius: 10px;
   --background: light-dark(#faf8f3, #171816);
   --alone: light-dark(#8a63b8, #bfa0e6);
-  --tint: color-mix(in oklab, var(--primary) 9%, var(--card));
+  --tint: color-mix(in oklab, var(--primary) 11%, var(--background));
 }
 
 h1 { font-size: 2rem; font-weight: 600; overflow-wrap: anywhere }
 h2 { font-size: 1.25rem; font-weight: 600 }
 hgroup > p { max-width: 44rem }
+main.flow > :is(hgroup, header) { margin-bottom: 1.5rem }
+main.flow section { border-top: 1px solid var(--border) }
+ul.list > li { column-gap: 0.75rem }
+h2 > .badge { font-size: 0.85rem; vertical-align: 0.15em }
 .brand { font-family: var(--font-heading); font-size: 1.1rem }
 
 /* An icon in a soft square, which stands for a house or a room. */
@@ -41,6 +45,7 @@ fieldset[name=code] { display: contents }
 /* A form whose fields and buttons share a line. */
 form.row { flex: 1; align-items: end; max-width: none }
 form.row > div { flex: 1 1 10rem }
+form.row > button { align-self: end }
 
 /* A main column with a narrow one beside it, which comes first on a phone. */
 .with-aside { display: grid; grid-template-columns: minmax(0, 1fr); gap: 1.25rem 2.5rem; align-items: start }

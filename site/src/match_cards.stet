@@ -50,6 +50,6 @@ view MatchRow(house_id: Text, pair: Match) {
 view Candidate(object: ShownObject) {
   <p class="wording">
     <span class="candidate">{object.name}</span>
-    <small class="muted">" {locale.list(object.people)}"</small>
+    <small class="muted">"{locale.list(object.people)}"</small>
   </p>
 }

@@ -17,13 +17,13 @@ view PassScreen(
 ) at "/houses/{house_id}/rooms/{room_id}/pass" in HouseLayout {
   live pass = await Server.passes.current(house_id, room_id)
 
-  <RoomHeading room={@pass.room.details}>
+  <header><RoomHeading room={@pass.room.details}>
     if @pass.number == 1 {
       "Type whatever you remember, however small. Only you can see this list until you finish."
     } else {
       "This is another pass. Add only what isn't on the family's list yet."
     }
-  </RoomHeading>
+  </RoomHeading></header>
   <div class="with-aside">
     <div class="stack">
       <PromptCard kind={@pass.room.details.kind}/>

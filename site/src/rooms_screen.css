@@ -9,3 +9,4 @@
 .tiles a::after { content: ""; position: absolute; inset: 0 }
 .finished :global(.emblem) { background: var(--primary); color: var(--primary-foreground) }
 .others { font-size: 0.875rem }
+.others > p { margin: 0 }

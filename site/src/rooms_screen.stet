@@ -14,7 +14,7 @@ view RoomsScreen(house_id: Text) at "/houses/{house_id}/rooms" in HouseLayout {
     <hgroup>
       <h1>"Rooms"</h1>
       <p>
-        "Go through each room on your own, without comparing notes. It shows what may be missing."
+        "Go through each room on your own, without comparing notes. Separate lists reveal what may be missing."
       </p>
     </hgroup>
     <NextRoomButton house_id={house_id} tiles={@tiles}/>

@@ -104,6 +104,19 @@ test "a relative types, corrects and finishes a list" with test_tabs {
   })
 }
 
+test "finishing waits for whatever has been typed but not added" with test_tabs {
+  play(() => {
+    home = Household()
+    tab = home.bo.open_tab("/houses/{home.id}/rooms/{home.kitchen}/pass")
+    tab.type("What do you remember?", "Kettle")
+    tab.click("That's all I remember")
+    expect tab.has_text(css("body"), "Add it or clear it first.") and not tab.is_visible("Finish")
+    tab.type("What do you remember?", "")
+    tab.click("That's all I remember")
+    expect tab.is_visible("Finish")
+  })
+}
+
 test "an entry that's too long is explained, and stays in its field" with test_tabs {
   play(() => {
     home = Household()

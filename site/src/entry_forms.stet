@@ -7,6 +7,7 @@ import ./layout { Field }
 
 pub view NewEntryForm(house_id: Text, room_id: Text) {
   <form
+    id="new-entry-form"
     class="card row"
     on.submit={
       _ = await Server.passes.add(house_id, room_id, form)

@@ -1,8 +1,10 @@
 // Where one person goes through one room, alone.
 import calls
+import form_state
 import icons { Icon }
 import router
 import widgets/dialog
+import widgets/toasts
 import ../../src/inventory
 import ../../src/passes { Pass }
 import ./entry_forms { EntryRow, NewEntryForm }
@@ -58,6 +60,11 @@ view FinishBar(house_id: Text, pass: Pass) {
 
   action finish() {
     skip if running
+
+    if form_state.is_dirty("new-entry-form") {
+      toasts.show("You've typed something that isn't on your list. Add it or clear it first.", kind: :warning)
+      return Window.focus("new-entry")
+    }
 
     if await dialog.confirm(
       "Finished with this room?",

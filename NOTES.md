@@ -37,7 +37,7 @@ What's counted:
 - Two rooms in a house can't have the same name.
 - Rooms with the same share are ranked by how many objects only one person recalled, and then in the house's order. A room with no objects isn't ranked.
 - An object is called by its first entry, unless an organizer describes it. What an organizer writes about it is shown to anyone who can see one of its entries.
-- Linking keeps the value of the first object that has one. The value that a linked object has been given goes when it's taken fully apart.
-- An organizer can leave an object off the claim, as when it survived. It's then out of the totals, the ranking and the download. Linking only leaves an object off if all of its parts were.
+- A linked object has the value that it's been given, or else that of its first entry with a price. What it was given goes when it's taken fully apart. If two linked objects are linked again, only one of their values is kept.
+- An organizer can leave an object off the claim, as when it survived. It's then out of the totals, the ranking and the download. Linking single entries leaves the object off only if all of them were.
 - Possible matches are only suggestions, from the words that two objects in a room share. Nothing is linked until an organizer says so.
 - The date of the fire can't be in the future. Changing the currency doesn't convert any value.

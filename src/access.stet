@@ -4,7 +4,7 @@ import calls
 import server/backend { User }
 import server/private_rows
 import ./objects { Memory }
-import ./state { Entry, FamilyRole, House, Membership, Room, State, Wording }
+import ./state { Entry, FamilyRole, House, Membership, Room, State, Valuation, Wording }
 
 // A caller who is in a house's family. Only this module can make one, so an export can't skip the
 // test, or ask as someone else.
@@ -96,8 +96,7 @@ pub fn has_finished(db: State, me: Relative, room_id: Str) -> Bool {
   db.passes_finished(me.house_id, room_id, me.id) >= 1
 }
 
-// This is the only way to read what someone typed, as main.stet claims. It returns none if the
-// caller may not see the entry.
+// This is the only way to read what someone typed. It returns none if the caller may not see it.
 pub fn wording(db: State, me: Relative, entry_id: Str) -> Wording? {
   // I can read my own entries, and someone else's once we've both finished.
   claim (result is not none)
@@ -160,6 +159,8 @@ pub fn memories(db: State, me: Relative) -> List<Memory> {
   found
 }
 
+// ## Objects
+
 // This includes entries that the caller can't read, so it's only for changing links.
 pub fn linked_entry_ids(db: State, me: Relative, object_id: Str) -> List<Text> {
   db.links.all_with_key(it => it.object, me.key(object_id)).keys().map(key => copy key.1)
@@ -168,4 +169,15 @@ pub fn linked_entry_ids(db: State, me: Relative, object_id: Str) -> List<Text> {
 // The pairs of entries that an organizer has said are different objects.
 pub fn turned_down(db: State, me: Relative) -> List<(Text, Text)> {
   db.turned_down.all().under(me.house_id).keys().map(key => (copy key.1, copy key.2))
+}
+
+// What an object, or an entry before it was linked, has been given. Only its own family can read
+// it.
+pub fn valuation(db: State, me: Relative, id: Str) -> Valuation? {
+  claim if result is not none {
+    db.valuations.row((me.house_id, id)) is some(saved) and saved.valuation.owner == me.house_id
+  }
+
+  stored = try db.valuations.get(me.key(id))
+  stored.valuation.read(private_rows.read_as(me.house_id))
 }

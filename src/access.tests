@@ -6,14 +6,14 @@ import ./account { joined, signed_in }
 import ./family
 import ./household { let_in, person_id, pick }
 import ./houses
-import ./inventory { Pick }
 import ./linking
 import ./main { play }
 import ./matches
 import ./passes { OwnEntry }
 import ./people { invited }
-import ./rooms { RoomDetails }
-import ./state { Wording }
+import ./rooms { RoomDetails, ShownRoom }
+import ./state { Valuation, Wording }
+import ./valuing
 
 // ## Accounts
 
@@ -80,30 +80,21 @@ test "each route keeps families apart" with scenarios {
   ])
 }
 
+// This lists what a relative may use, so that a route that's added later is refused too.
 const only_for_organizers = """
-  /_calls/houses/* /_calls/family/* /_calls/rooms/* /_calls/linking/* /_calls/matches/*
-  except /_calls/houses/mine /_calls/houses/one /_calls/houses/start /_calls/rooms/list
-  /_calls/family/list /_calls/family/invitation /_calls/family/accept
+  /_calls/* except {account_routes} /_calls/passes/* /_calls/progress/* /_calls/gaps/*
+  /_calls/inventory/* /_calls/houses/mine /_calls/houses/one /_calls/houses/start
+  /_calls/rooms/list /_calls/family/list /_calls/family/invitation /_calls/family/accept
   """
 
 fn set_up_family(name: Str) -> Customer {
   organizer = joined(name)
   id = organizer.send(Server.houses.start("{name} house", [:kitchen, :garage]))
   (relative, leaver) = (let_in(organizer, id, "kin-{name}"), let_in(organizer, id, "ex-{name}"))
-  room = copy organizer.send(Server.rooms.list(id))[0]
-  renamed = RoomDetails { name: "{name} den" }
-  _ = organizer.send(Server.rooms.update(id, room.id, Edit.of(room.details, renamed)))
-  wording = Wording { text: "{name} lamp" }
-  entry_ids = [1, 2].map(_ => organizer.send(Server.passes.add(id, room.id, wording)))
-  reworded = Edit.of(wording, Wording { text: "{name} rug" })
-  _ = organizer.send(Server.passes.update(id, entry_ids[0], reworded))
-  organizer.send(Server.passes.remove(id, Seen.of(OwnEntry { id: entry_ids[1], wording })))
-  picks = finish_a_list(organizer, id, name)
-  organizer.send(Server.linking.link(id, Seen.of(picks[..2])))
-  linked = picks[0].entry_ids + picks[1].entry_ids
-  organizer.send(Server.linking.unlink(id, Seen.of(pick(linked)), linked))
-  organizer.send(Server.matches.turn_down(id, Seen.of(picks[..2])))
   removing = organizer.new_call(Server.family.remove(id, person_id(leaver, id)))
+  both_rooms = organizer.send(Server.rooms.list(id))
+  begin_room(organizer, id, both_rooms[0], name)
+  finish_room(organizer, id, both_rooms[1].id, name)
   Customer {
     people: [organizer, copy relative],
     refused: [(relative, only_for_organizers)],
@@ -111,12 +102,27 @@ fn set_up_family(name: Str) -> Customer {
   }
 }
 
-// Finishes the last room with three entries.
-fn finish_a_list(author: TestClient, house_id: Str, name: Str) -> List<Pick> {
-  room_id = copy author.send(Server.rooms.list(house_id))[1].id
+// These two send the calls whose arguments the test can't make up.
+fn begin_room(organizer: TestClient, house_id: Str, room: ShownRoom, name: Str) {
+  renamed = Edit.of(room.details, RoomDetails { name: "{name} den" })
+  _ = organizer.send(Server.rooms.update(house_id, room.id, renamed))
+  wording = Wording { text: "{name} lamp" }
+  ids = [1, 2].map(_ => organizer.send(Server.passes.add(house_id, room.id, wording)))
+  reworded = Edit.of(wording, Wording { text: "{name} rug" })
+  _ = organizer.send(Server.passes.update(house_id, ids[0], reworded))
+  organizer.send(Server.passes.remove(house_id, Seen.of(OwnEntry { id: ids[1], wording })))
+}
+
+fn finish_room(organizer: TestClient, house_id: Str, room_id: Str, name: Str) {
   wording = Wording { text: "{name} bicycle" }
-  picks = [1, 2, 3].map(_ => pick([author.send(Server.passes.add(house_id, room_id, wording))]))
-  pass = author.send(Server.passes.current(house_id, room_id))
-  author.send(Server.passes.finish(house_id, Seen.of(pass)))
-  picks
+  ids = [1, 2, 3].map(_ => organizer.send(Server.passes.add(house_id, room_id, wording)))
+  pass = organizer.send(Server.passes.current(house_id, room_id))
+  organizer.send(Server.passes.finish(house_id, Seen.of(pass)))
+
+  first_two = [pick(ids[..1]), pick(ids[1..2])].list()
+  organizer.send(Server.matches.turn_down(house_id, Seen.of(first_two)))
+  organizer.send(Server.linking.link(house_id, Seen.of(first_two)))
+  organizer.send(Server.linking.unlink(house_id, Seen.of(pick(ids[..2])), ids[..1]))
+  valued = Edit.of(Valuation {}, Valuation { description: "{name} tandem", price: 900 })
+  _ = organizer.send(Server.valuing.save(house_id, Seen.of(pick(ids[2..])), valued))
 }

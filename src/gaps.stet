@@ -22,7 +22,7 @@ pub data Gaps { ranked: List<RankedRoom>, empty: List<ShownRoom>, unfinished: Li
 
 export query by_room(user: User, db: State, house_id: Text) -> Gaps {
   me = access.relative(db, user, house_id)
-  objects = inventory.visible_objects(db, me)
+  objects = inventory.claimed_objects(db, me)
   var gaps = Gaps { ranked: [], empty: [], unfinished: [] }
   var overlaps = List<ranking.Overlap>()
   for (id, room) in access.rooms(db, me) {

@@ -1,5 +1,5 @@
 // The family that most scenes start from.
-import calls { Seen }
+import calls { Edit, Seen }
 import server/scenarios { TestClient }
 import ./account { joined }
 import ./family
@@ -8,7 +8,8 @@ import ./inventory { Pick, ShownObject }
 import ./linking
 import ./passes
 import ./rooms
-import ./state { EntryText, Wording }
+import ./state { EntryText, Valuation, Wording }
+import ./valuing
 
 // Ann is the organizer.
 pub data Household {
@@ -73,4 +74,16 @@ pub fn pick(entry_ids: [Text]) -> Pick { Pick { entry_ids } }
 // Has Ann link some objects, each of which is given by its entries' ids.
 pub fn Household.link(self, objects: [List<Text>]) {
   @ann.send(Server.linking.link(@id, Seen.of(objects.map(entry_ids => pick(entry_ids)))))
+}
+
+pub fn Household.unlink(self, object: [Text], entry_ids: [Text]) {
+  @ann.send(Server.linking.unlink(@id, Seen.of(pick(object)), entry_ids))
+}
+
+// Has Ann value the object that has these entries.
+pub fn Household.value(self, entry_ids: [Text], valuation: Valuation) {
+  all_objects = @ann.send(Server.inventory.whole(@id)).objects
+  object = all_objects.first_where(it => it.id == entry_ids[0]) else panic("Ann can see it")
+  change = Edit.of(object.valuation, valuation)
+  _ = @ann.send(Server.valuing.save(@id, Seen.of(pick(entry_ids)), change))
 }

@@ -6,7 +6,8 @@ import ./access { Relative }
 import ./account
 import ./objects { Memory, Object }
 import ./rooms { ShownRoom }
-import ./state { State, Wording }
+import ./state { Money, State, Valuation, Wording }
+import ./valuations
 
 pub data ShownEntry { key id: Text, wording: Wording, author: Text, room: Text, pass: Int }
 
@@ -17,10 +18,15 @@ pub data ShownObject {
   room: Text,
   people: List<Text>,
   entries: List<ShownEntry>,
+  valuation: Valuation,
+  amount: Money?,
 }
 
 // `objects` is none until the caller has finished the room.
 pub data RoomList { room: ShownRoom, objects: List<ShownObject>?, is_organizer: Bool }
+
+// The objects go room by room, and include those that are left off the claim.
+pub data Inventory { objects: List<ShownObject>, total: Money }
 
 // How the page names an object. If it has been linked or unlinked since, its entries won't match.
 pub data Pick { entry_ids: List<Text> }
@@ -29,6 +35,16 @@ pub fn Pick.new(object: Object) -> Pick { Pick { entry_ids: object.entry_ids() }
 
 pub fn visible_objects(db: State, me: Relative) -> List<Object> {
   objects.gather(access.memories(db, me))
+}
+
+// The objects that aren't left off the claim.
+pub fn claimed_objects(db: State, me: Relative) -> List<Object> {
+  visible_objects(db, me).filter(object => not valuation_of(db, me, object).is_left_off)
+}
+
+pub fn valuation_of(db: State, me: Relative, object: Object) -> Valuation {
+  if access.valuation(db, me, object.id) is some(own) { return own }
+  valuations.borrowed(object.memories.map(it => access.valuation(db, me, it.id) else Valuation {}))
 }
 
 // Maps each entry's id to the position of its object.
@@ -67,12 +83,15 @@ pub fn find_one(db: State, me: Relative, seen: Seen<Pick>) -> Object {
 
 pub fn shown(db: State, me: Relative, object: Object) -> ShownObject {
   first = object.memories[0]
+  valuation = valuation_of(db, me, object)
   ShownObject {
     id: first.id,
-    name: first.wording.text,
+    name: if valuation.description.is_blank() { first.wording.text } else { valuation.description },
     room: access.room(db, me, object.room_id()).name,
     people: object.people().map(id => account.name_of(db, id)),
     entries: object.memories.map(memory => shown_entry(db, me, memory)),
+    valuation,
+    amount: valuations.amount(valuation),
   }
 }
 
@@ -99,5 +118,19 @@ export query in_room(user: User, db: State, house_id: Text, room_id: Text) -> Ro
     room,
     objects: here.map(object => shown(db, me, object)),
     is_organizer: me.is_organizer,
+  }
+}
+
+export query whole(user: User, db: State, house_id: Text) -> Inventory {
+  inventory_for(db, access.relative(db, user, house_id))
+}
+
+pub fn inventory_for(db: State, me: Relative) -> Inventory {
+  // Rooms' ids are in the order that they were added.
+  by_room = visible_objects(db, me).sorted_by(object => Text(object.room_id()))
+  all_shown = by_room.map(object => shown(db, me, object))
+  Inventory {
+    total: valuations.total(all_shown.map(object => copy object.valuation)),
+    objects: all_shown,
   }
 }

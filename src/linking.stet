@@ -5,7 +5,7 @@ import server/backend { Tx, User }
 import ./access { Relative }
 import ./inventory { Pick }
 import ./objects { Object }
-import ./state { State }
+import ./state { SavedValuation, State }
 
 export mutation link(
   user: User,
@@ -16,13 +16,26 @@ export mutation link(
 ) {
   me = access.organizer(db, user, house_id)
   picked = inventory.find_all(db, me, seen)
-  if Set.of(picked.map(object => copy object.id)).size < 2 {
+  if picked.size < 2 or Set.of(picked.map(object => copy object.id)).size < picked.size {
     fail calls.invalid("Choose at least two different objects to link.")
   }
 
   object_id = tx.new_id()
-  for object in picked {
-    for entry_id in all_entry_ids(db, me, object) { db.links.put(me.key(entry_id), object_id) }
+  for object in picked { merge_into(edit db, me, object_id, object) }
+}
+
+fn merge_into(edit db: State, me: Relative, object_id: Str, object: Object) {
+  // Another organizer may have linked this object to entries that the caller can't see yet, and
+  // those have to stay with it.
+  linked = access.linked_entry_ids(db, me, object.id)
+  if linked.is_empty() { return db.links.put(me.key(object.id), object_id) }
+  for entry_id in linked { db.links.put(me.key(entry_id), object_id) }
+
+  // The old link is gone, so its value passes to the new one, unless that already has a price.
+  valuation = access.valuation(db, me, object.id) else return
+  db.valuations.remove(me.key(object.id))
+  if access.valuation(db, me, object_id)?.price is none {
+    db.valuations.put(me.key(object_id), SavedValuation(me.house_id, valuation))
   }
 }
 
@@ -36,6 +49,8 @@ export mutation unlink(
 ) {
   me = access.organizer(db, user, house_id)
   object = inventory.find_one(db, me, seen)
+  if object.memories.size < 2 { fail calls.invalid("That entry isn't linked to anything.") }
+
   own_ids = Set.of(object.entry_ids())
   for entry_id in entry_ids {
     if not own_ids.has(entry_id) {
@@ -45,13 +60,9 @@ export mutation unlink(
     db.links.remove(me.key(entry_id))
   }
 
-  // One entry is no longer a link.
-  if access.linked_entry_ids(db, me, object.id) is [last] { db.links.remove(me.key(last)) }
-}
-
-// Another organizer may have linked this object to entries that the caller can't see yet. Those
-// have to stay with it.
-fn all_entry_ids(db: State, me: Relative, object: Object) -> List<Text> {
-  linked = access.linked_entry_ids(db, me, object.id)
-  if linked.is_empty() { object.entry_ids() } else { linked }
+  // Once fewer than two entries are left, the link and its value go.
+  remaining = access.linked_entry_ids(db, me, object.id)
+  if remaining.size >= 2 { return }
+  for entry_id in remaining { db.links.remove(me.key(entry_id)) }
+  db.valuations.remove(me.key(object.id))
 }

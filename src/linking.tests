@@ -72,8 +72,10 @@ test "the organizer can't link what's hidden from them, or an object to itself" 
     }
 
     expect home.link([own, own]) fails e and e.message.contains("two different objects")
-    expect home.ann.send(Server.linking.unlink(home.id, Seen.of(pick(own)), elsewhere)) fails e
-      and e.kind is :not_found
+    expect home.unlink(own, own) fails e and e.message.contains("isn't linked")
+    again = home.recall(home.ann, home.kitchen, ["Tea kettle"])
+    home.link([own, again])
+    expect home.unlink(own + again, elsewhere) fails e and e.kind is :not_found
   })
 }
 

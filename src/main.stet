@@ -17,9 +17,8 @@ import ./people
 import ./routes
 import ./state { database }
 
-// Only access.wording can look inside a saved entry. This doesn't cover a copy that it has
-// returned.
-claim never uses private_rows.read_as except [access.wording]
+// Only these can look inside a saved entry or value. This doesn't cover a copy that they return.
+claim never uses private_rows.read_as except [access.wording, access.valuation]
 
 fn main() {
   system.private_file_modes()  // so that this machine's other users can't read what it saves

@@ -17,7 +17,7 @@ const shown_at_once = 3
 export query in_room(user: User, db: State, house_id: Text, room_id: Text) -> Matches {
   me = access.organizer(db, user, house_id)
   _ = access.room(db, me, room_id)
-  objects = inventory.visible_objects(db, me)
+  objects = inventory.claimed_objects(db, me)
   pairs = open_pairs(db, me, objects, room_id)
   likeliest = pairs[..min(pairs.size, shown_at_once)].map(((first, second)) => Match {
     first: inventory.shown(db, me, objects[first]),

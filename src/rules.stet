@@ -19,6 +19,7 @@ pub State is saved_state.Stored {
       passes: _,
       links: _,
       turned_down: _,
+      valuations: _,
     } = after
 
     me = copy tx.user_id
@@ -127,6 +128,10 @@ fn begun_rooms_remain(before: State, after: State) -> Bool {
 
 fn organizer_runs_inventory(before: State, after: State, me: Str) -> Bool {
   after.links.all_changes(before.links, (key, _, _) => before.is_organizer(key.0, me))
+    and after.valuations.all_changes(
+      before.valuations,
+      (key, _, _) => before.is_organizer(key.0, me),
+    )
     and after.turned_down.all_changes(
       before.turned_down,
       (key, _, _) => before.is_organizer(key.0, me),

@@ -72,6 +72,28 @@ pub LinkIndexes is store.Indexes<(Text, Text), Text> {
   fn add_keys(edit self, key: (Text, Text), object_id: Text) { @object.add((key.0, object_id)) }
 }
 
+// ## Values
+
+pub type Money = Decimal(2)
+pub type Price = Money where 0 <= it <= 10_000_000, "Enter an amount from 0 to 10,000,000."
+pub type Quantity = Int where 1 <= it <= 9_999, "Enter a quantity from 1 to 9,999."
+pub type Description = Text where it.char_count() <= 200, "Keep the description to 200 characters."
+
+// What an organizer says of an object. `price` is for one of them.
+pub data Valuation {
+  description: Description = "",
+  quantity: Quantity = 1,
+  price: Price? = none,
+  is_left_off: Bool = false,
+}
+
+// The row around a Valuation. Whatever is added to it later won't be sent to the page.
+pub data SavedValuation { valuation: Private<Valuation> }
+
+pub fn SavedValuation.new(house_id: Str, valuation: Valuation) -> SavedValuation {
+  SavedValuation { valuation: Private(house_id, valuation) }
+}
+
 // ## The tables
 
 pub type State {
@@ -97,6 +119,9 @@ pub type State {
 
   // Suggested matches that an organizer said were different objects, by house and two entries.
   pub turned_down: store.Table<(Text, Text, Text), Bool> = store.Table(),
+
+  // By house and object. An entry's own row stays here while it's linked.
+  pub valuations: store.Table<(Text, Text), SavedValuation> = store.Table(),
 }
 
 pub State is store.Tables

@@ -114,9 +114,12 @@ test "a room that's begun isn't removed" {
 }
 
 test "only an organizer puts the lists together" {
-  for user_id in ["ann", "bo", "mal"] {
-    expect is_allowed(user_id, db => db.links.put(("elm", "kettle"), "1")) == (user_id == "ann")
-    expect is_allowed(user_id, db => db.turned_down.put(("elm", "kettle", "radio"), true))
-      == (user_id == "ann")
-  }
+  user_id = each("ann", "bo", "mal")
+  may = user_id == "ann"
+  expect may == is_allowed(user_id, db => db.links.put(("elm", "kettle"), "1"))
+  expect may == is_allowed(user_id, db => db.turned_down.put(("elm", "kettle", "radio"), true))
+  expect may == is_allowed(
+    user_id,
+    db => db.valuations.put(("elm", "kettle"), SavedValuation("elm", Valuation {})),
+  )
 }

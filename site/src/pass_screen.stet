@@ -19,13 +19,15 @@ view PassScreen(
 ) at "/houses/{house_id}/rooms/{room_id}/pass" in HouseLayout {
   live pass = await Server.passes.current(house_id, room_id)
 
-  <header><RoomHeading room={@pass.room.details}>
-    if @pass.number == 1 {
-      "Type whatever you remember, however small. Only you can see this list until you finish."
-    } else {
-      "This is another pass. Add only what isn't on the family's list yet."
-    }
-  </RoomHeading></header>
+  <header>
+    <RoomHeading room={@pass.room.details}>
+      if @pass.number == 1 {
+        "Type whatever you remember, however small. Only you can see this list until you finish."
+      } else {
+        "This is another pass. Add only what isn't on the family's list yet."
+      }
+    </RoomHeading>
+  </header>
   <div class="with-aside">
     <div class="stack">
       <PromptCard kind={@pass.room.details.kind}/>
@@ -62,7 +64,10 @@ view FinishBar(house_id: Text, pass: Pass) {
     skip if running
 
     if form_state.is_dirty("new-entry-form") {
-      toasts.show("You've typed something that isn't on your list. Add it or clear it first.", kind: :warning)
+      toasts.show(
+        "You've typed something that isn't on your list. Add it or clear it first.",
+        kind: :warning,
+      )
       return Window.focus("new-entry")
     }
 

@@ -57,6 +57,11 @@ form.row > button { align-self: end }
 .wording { min-width: 0; overflow-wrap: anywhere }
 
 /* One object. It's hollow if only one person remembered it, so color isn't the only sign. */
-.dot { display: inline-block; flex: none; width: 0.8rem; height: 0.8rem; border-radius: 50%; background: var(--primary) }
+.dot { display: inline-block; flex: none; width: 0.8rem; height: 0.8rem; border-radius: 50%; background: var(--primary-text) }
 .dot.alone { border: 2px solid var(--alone); background: none }
 .share { color: var(--alone); font-size: 1.75rem; font-weight: 600; font-variant-numeric: tabular-nums }
+
+@media print {
+  :root { --background: white }
+  .screen-only, table input[type=checkbox] { display: none !important }
+}

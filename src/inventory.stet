@@ -1,6 +1,7 @@
 // The family's lists put together. Everything here is built from the entries that the caller may
 // see, so someone who has rooms left to finish gets an inventory of the others.
 import calls { Seen }
+import text_search
 import server/backend { User }
 import ./access { Relative }
 import ./account
@@ -25,7 +26,7 @@ pub data ShownObject {
 // `objects` is none until the caller has finished the room.
 pub data RoomList { room: ShownRoom, objects: List<ShownObject>?, is_organizer: Bool }
 
-// The objects go room by room, and include those that are left off the claim.
+// The objects go by their rooms' names, and include those that are left off the claim.
 pub data Inventory { objects: List<ShownObject>, total: Money }
 
 // How the page names an object. If it has been linked or unlinked since, its entries won't match.
@@ -126,9 +127,8 @@ export query whole(user: User, db: State, house_id: Text) -> Inventory {
 }
 
 pub fn inventory_for(db: State, me: Relative) -> Inventory {
-  // Rooms' ids are in the order that they were added.
-  by_room = visible_objects(db, me).sorted_by(object => Text(object.room_id()))
-  all_shown = by_room.map(object => shown(db, me, object))
+  var all_shown = visible_objects(db, me).map(object => shown(db, me, object))
+  all_shown.sort_by(object => text_search.fold(object.room))
   Inventory {
     total: valuations.total(all_shown.map(object => copy object.valuation)),
     objects: all_shown,

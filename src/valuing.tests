@@ -1,3 +1,4 @@
+import test_tabs { css }
 import server/scenarios
 import ./household { Household, pick }
 import ./gaps
@@ -64,5 +65,90 @@ test "a value isn't saved by a relative, over a newer one, or on an object that 
     }
 
     expect home.ann.send(saving) fails e and e.code == "changed_elsewhere"
+  })
+}
+
+// ## Through the page
+
+test "the organizer values one object after another, and the totals add up" with test_tabs {
+  play(() => {
+    home = Household()
+    _ = home.recall(home.ann, home.kitchen, ["Chairs", "Safe", "Radio", "Wok"])
+    _ = home.recall(home.ann, home.garage, ["Bike"])
+    tab = home.ann.open_tab("/houses/{home.id}/inventory")
+    expect tab.texts(css(".stats dd")) == ["5", "$0.00", "5"]
+
+    tab.click("Add values")
+    answers = [("2", "600.50"), ("4", "19.99"), ("1", "500"), ("1", ""), ("1", "25")]
+    for (quantity, price) in answers {
+      tab.type("Quantity", quantity)
+      tab.type("Value of each (USD)", price)
+      if price == "500" { tab.click("Leave it off the claim") }
+      tab.press_in("Value of each (USD)", "enter")
+    }
+
+    // The kitchen comes to 4 × 19.99 + 25, and the garage to 2 × 600.50.
+    expect tab.texts(css(".line-name")) == ["Bike", "Chairs", "Radio", "Wok"]
+    expect tab.texts(css(".price")) == ["$600.50", "$19.99", "–", "$25.00"]
+    expect tab.texts(css(".amount")) == ["$1,201.00", "$79.96", "–", "$25.00"]
+    expect tab.texts(css(".subtotal")) == ["$1,201.00", "$104.96"]
+    expect tab.texts(css(".stats dd")) == ["4", "$1,305.96", "1"]
+    expect tab.texts(css(".left-off span")) == ["Safe"]
+
+    tab.click("Change Safe")
+    tab.click("Leave it off the claim")
+    tab.click("Save")
+    expect tab.texts(css(".stats dd")) == ["5", "$1,805.96", "1"]
+  })
+}
+
+test "a price that makes no sense is explained" with test_tabs {
+  play(() => {
+    home = Household()
+    _ = home.recall(home.ann, home.kitchen, ["Kettle"])
+    tab = home.ann.open_tab("/houses/{home.id}/inventory")
+    tab.click("Value Kettle")
+    tab.type("Value of each (USD)", "-5")
+    tab.click("Save")
+    expect tab.is_visible("Enter an amount from 0 to 10,000,000.")
+  })
+}
+
+test "an object that's listed in two rooms is claimed once after it's linked" with test_tabs {
+  play(() => {
+    home = Household()
+    home.value(home.recall(home.ann, home.kitchen, ["Ladder"]), Valuation { price: 60 })
+    _ = home.recall(home.ann, home.garage, [])
+    home.value(home.recall(home.bo, home.garage, ["Steps"]), Valuation { price: 50 })
+    tab = home.ann.open_tab("/houses/{home.id}/inventory")
+    for target in ["Select Ladder", "Select Steps", "Link as one object"] { tab.click(target) }
+    expect tab.texts(css(".stats dd")) == ["1", "$60.00", "0"]
+    tab.type("Search the inventory", "steps")
+    expect tab.texts(css(".line-name")) == ["Ladder"] and tab.is_visible("Ann and Bo")
+
+    tab.visit("/houses/{home.id}/rooms/{home.garage}")
+    expect tab.is_visible("Counted under Kitchen")
+    expect tab.texts(css("h2 .badge")) == ["0 objects", "and 1 not counted here"]
+    tab.click("Unlink Steps (Bo)")
+    tab.click("Unlink")
+    tab.click("Inventory")
+    expect tab.texts(css(".stats dd")) == ["2", "$110.00", "0"]
+  })
+}
+
+test "a relative's inventory has only their finished rooms, and says so" with test_tabs {
+  play(() => {
+    home = Household()
+    home.value(home.recall(home.ann, home.kitchen, ["Kettle"]), Valuation { price: 30 })
+    home.value(home.recall(home.ann, home.garage, ["Bike"]), Valuation { price: 400 })
+    _ = home.recall(home.bo, home.kitchen, [])
+    _ = home.jot(home.cy, home.kitchen, ["Wok"])
+    tab = home.bo.open_tab("/houses/{home.id}/inventory")
+    expect tab.texts(css(".stats dd")) == ["1", "$30.00", "0"]
+    expect tab.texts(css(".omissions p")) == [
+      "It leaves out the rooms that you haven't finished: Living room and Garage.",
+      "These lists will be added when they're finished: Kitchen (Cy).",
+    ]
+    expect not tab.is_visible("Value Kettle") and not tab.is_visible("Select Kettle")
   })
 }

@@ -7,6 +7,7 @@ import ./details_screen
 import ./family_screen
 import ./gaps_screen
 import ./houses_screen
+import ./inventory_screen
 import ./join_screen
 import ./pass_screen
 import ./people_screen

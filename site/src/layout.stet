@@ -57,6 +57,12 @@ pub view HouseLayout(house_id: Text, children: view()) at "/houses/{house_id}" i
       <nav aria-label="This house">
         <Section house_id={house_id} path="rooms" icon={icons.door_open} label="Rooms"/>
         <Section house_id={house_id} path="missing" icon={icons.scan_search} label="Missing"/>
+        <Section
+          house_id={house_id}
+          path="inventory"
+          icon={icons.clipboard_list}
+          label="Inventory"
+        />
         <Section house_id={house_id} path="family" icon={icons.users} label="Family"/>
         if @house.is_organizer {
           <Section house_id={house_id} path="details" icon={icons.settings_2} label="Details"/>

@@ -21,7 +21,7 @@ pub view LinkBar(house_id: Text, ticked: List<ShownObject>, on.clear) {
   }
 
   if not ticked.is_empty() {
-    <div class="link-bar card row" role="region" aria-label="Ticked objects">
+    <div class="link-bar card row screen-only" role="region" aria-label="Ticked objects">
       <p>
         {ticked.map(object => copy object.name).join(" + ")}
         if ticked.size == 1 {

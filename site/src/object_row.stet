@@ -1,8 +1,10 @@
 // One object in a room's list, with the entries that it's made of.
 import calls
 import locale
+import widgets/dialog
 import ../../src/inventory { ShownEntry, ShownObject }
 import ../../src/linking
+import ../../src/state { Valuation }
 import ./link_bar { pick_of }
 
 // `room` is the name of the room whose list this is.
@@ -15,6 +17,17 @@ pub view ObjectRow(
   on.tick: Bool,
 ) {
   live decision = calls.deciding_on(pick_of(object))
+
+  action unlink(entry_id: Text) {
+    skip if running
+
+    if object.entries.size == 2 and object.valuation != Valuation {} {
+      detail = "Each entry goes back to the description and value that it had before they were linked, if any."
+      if not await dialog.confirm("Unlink these entries?", detail, accept: "Unlink") { return }
+    }
+
+    await Server.linking.unlink(house_id, @decision.seen, [entry_id])
+  }
 
   <li class="object" class.ticked={is_ticked} tabindex="-1">
     if is_organizer {
@@ -31,6 +44,7 @@ pub view ObjectRow(
         <label class="object-name" for={if is_organizer { "tick-{object.id}" }}>
           {object.name}
         </label>
+        if object.valuation.is_left_off { <span class="badge">"Left off the claim"</span> }
         if object.room != room { <span class="badge">"Counted under {object.room}"</span> }
       </div>
       if object.entries.size == 1 and object.entries[0].wording.text == object.name {
@@ -45,7 +59,7 @@ pub view ObjectRow(
                 <button
                   class="link"
                   aria-label="Unlink {entry.wording.text} ({entry.author})"
-                  on.click={await Server.linking.unlink(house_id, @decision.seen, [entry.id])}
+                  on.click={unlink(entry.id)}
                 >
                   "Unlink"
                 </button>
@@ -59,7 +73,7 @@ pub view ObjectRow(
   </li>
 }
 
-view Source(entry: ShownEntry, room: Str) {
+pub view Source(entry: ShownEntry, room: Str) {
   <span class="source">
     "{entry.author}: “{entry.wording.text}”"
     if not entry.wording.note.is_blank() { ", {entry.wording.note}" }

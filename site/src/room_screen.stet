@@ -89,6 +89,7 @@ pub fn by_name(take objects: List<ShownObject>) -> List<ShownObject> {
 
 view ObjectList(house_id: Text, objects: List<ShownObject>, room: Str, is_organizer: Bool) {
   live sorted = by_name(objects)
+  live counted = objects.count(object => object.room == room and not object.valuation.is_left_off)
   var ticked_ids = Set<Text>()
   live ticked = @sorted.filter(object => @ticked_ids.has(object.id))
 
@@ -97,7 +98,10 @@ view ObjectList(house_id: Text, objects: List<ShownObject>, room: Str, is_organi
   }
 
   <h2>
-    "The family's list " <span class="badge">{objects.size.with_noun("object", "objects")}</span>
+    "The family's list " <span class="badge">{@counted.with_noun("object", "objects")}</span>
+    if @counted < objects.size {
+      " " <span class="badge">"and {objects.size - @counted} not counted here"</span>
+    }
   </h2>
   if is_organizer and objects.size >= 2 {
     <p class="muted">"Tick the entries that describe the same object, and link them."</p>

@@ -1,0 +1,115 @@
+// The objects on the claim, room by room.
+import fields
+import icons { Icon }
+import locale
+import extra/data_table
+import ../../src/inventory { ShownObject }
+import ../../src/state { Currency, Money }
+import ./link_bar { LinkBar }
+import ./money { money_text }
+
+// `entry_texts` has every entry's words, so that a search finds an object by any of its names.
+pub data Line {
+  id: Text,
+  name: Text,
+  notes: Text,
+  entry_texts: Text,
+  room: Text,
+  people: Text,
+  quantity: Int,
+  price: Money?,
+  amount: Money?,
+}
+
+pub Line is fields.Fields
+
+fn Line.new(object: ShownObject) -> Line {
+  notes = object.entries.map(entry => Text(entry.wording.note.trim()))
+  Line {
+    id: object.id,
+    name: object.name,
+    notes: notes.filter(note => not note.is_empty()).join("; "),
+    entry_texts: object.entries.map(entry => Text(entry.wording.text)).join(" "),
+    room: object.room,
+    people: locale.list(object.people),
+    quantity: object.valuation.quantity,
+    price: object.valuation.price.map(price => Money(price)),
+    amount: object.amount,
+  }
+}
+
+const columns: List<data_table.Column> = [
+  data_table.column("name", "Object", cell_class: "wrap", also_shows: ["notes", "entry_texts"]),
+  data_table.column("room", "Room", hidden: true),
+  data_table.column("people", "Remembered by", width: 240),
+  data_table.column("quantity", "Quantity", width: 110),
+  data_table.column("price", "Each", width: 140, cell_class: "wide-only"),
+  data_table.column("amount", "Total", width: 150, cell_class: "card-top"),
+]
+
+// `on.value` has the id of an object that the organizer wants to value.
+pub view InventoryTable(
+  house_id: Text,
+  objects: List<ShownObject>,
+  currency: Currency,
+  is_organizer: Bool,
+  on.value: Text,
+) {
+  live lines = objects.map(object => Line(object))
+  live table =
+    data_table.table(@lines, line => line.id, columns, is_paged: false, selectable: is_organizer)
+  live ticked = objects.filter(object => @table.selected.has(object.id))
+
+  <div class="row screen-only">
+    <data_table.Search table={@table} label="Search the inventory"/>
+    if is_organizer {
+      <small class="muted">"Listed twice, even in different rooms? Tick both to link them."</small>
+    }
+  </div>
+  <data_table.GroupedTable
+    table={@table}
+    label="Inventory"
+    group_by="room"
+    empty="Nothing is on the claim yet."
+  >
+    view cell(line, field) {
+      match field {
+        "name" => <NameCell line={line} is_organizer={is_organizer} on.click={on.value(line.id)}/>
+        "price" => <Amount amount={line.price} currency={currency} class="price"/>
+        "amount" => <Amount amount={line.amount} currency={currency} class="amount"/>
+        else => "{@table.cell_text(line, field)}"
+      }
+    }
+    view subtotal(group, field) {
+      if field == "amount" {
+        amounts = @table.rows_at(group.positions).filter_map(line => line.amount)
+        <Amount
+          amount={if amounts.is_empty() { none } else { amounts.sum(it => it) }}
+          currency={currency}
+          class="subtotal"
+        />
+      }
+    }
+  </data_table.GroupedTable>
+  <LinkBar house_id={house_id} ticked={@ticked} on.clear={@table.clear_selection()}/>
+}
+
+view NameCell(line: Line, is_organizer: Bool, on.click) {
+  <div class="wording">
+    if is_organizer {
+      <button class="plain line-name" aria-label="Value {line.name}" on.click={on.click()}>
+        {line.name}
+        <Icon name={icons.pencil} class="screen-only"/>
+      </button>
+    } else {
+      <span class="line-name">{line.name}</span>
+    }
+    if not line.notes.is_empty() { <small class="muted">{line.notes}</small> }
+  </div>
+}
+
+view Amount(amount: Money?, currency: Currency, ...span) {
+  <span ...>
+    if amount is some(known) { {money_text(known, currency)} } else { "–" }
+  </span>
+}

@@ -1,0 +1,68 @@
+// Where an organizer describes and prices one object.
+import calls
+import editing { Draft }
+import widgets/dialog
+import ../../src/inventory { ShownObject }
+import ../../src/state { Currency }
+import ../../src/valuing
+import ./layout { Field }
+import ./link_bar { pick_of }
+import ./object_row { Source }
+
+// With `has_next`, saving offers to go straight on to the next object that has no price.
+pub view ValueDialog(
+  house_id: Text,
+  object: ShownObject,
+  currency: Currency,
+  has_next: Bool,
+  on.next,
+  on.close,
+) {
+  live decision = calls.deciding_on(pick_of(object))
+  var draft = Draft.of(object.valuation)
+  var goes_on = false
+
+  <dialog.Dialog aria-label="Value {object.name}" on.close={on.close()}>
+    <form
+      edits={edit @draft}
+      key={object.id}
+      on.submit={
+        await Server.valuing.save(house_id, @decision.seen, form)
+        if @goes_on { await on.next() } else { await on.close() }
+      }
+    >
+      <hgroup class="wording">
+        <h2>{object.name}</h2>
+        <p>{object.room}</p>
+      </hgroup>
+      <ul class="remembered muted wording">
+        for entry in object.entries { <li><Source entry={entry} room={object.room}/></li> }
+      </ul>
+      <Field
+        label="Description for the claim"
+        value={edit @draft.description}
+        placeholder={object.entries[0].wording.text}
+      />
+      <div class="figures">
+        <Field label="Quantity" inputmode="numeric" value={edit @draft.quantity} required/>
+        <Field
+          label="Value of each ({currency.name.upper_ascii()})"
+          inputmode="decimal"
+          value={edit @draft.price}
+          autofocus
+        />
+      </div>
+      <label>
+        <input type="checkbox" checked={edit @draft.is_left_off}/>
+        "Leave it off the claim"
+      </label>
+      <footer>
+        if has_next {
+          <button class="primary" on.click={@goes_on = true}>"Save and next"</button>
+        }
+        <button class.primary={not has_next} on.click={@goes_on = false}>"Save"</button>
+        <button type="button" class="ghost" on.click={on.close()}>"Cancel"</button>
+      </footer>
+    </form>
+  </dialog.Dialog>
+}

@@ -16,6 +16,7 @@ pub data ShownEntry { key id: Text, wording: Wording, author: Text, room: Text, 
 pub data ShownObject {
   key id: Text,
   name: Text,
+  notes: Text,
   room: Text,
   people: List<Text>,
   entries: List<ShownEntry>,
@@ -85,9 +86,11 @@ pub fn find_one(db: State, me: Relative, seen: Seen<Pick>) -> Object {
 pub fn shown(db: State, me: Relative, object: Object) -> ShownObject {
   first = object.memories[0]
   valuation = valuation_of(db, me, object)
+  notes = object.memories.map(memory => Text(memory.wording.note.trim()))
   ShownObject {
     id: first.id,
     name: if valuation.description.is_blank() { first.wording.text } else { valuation.description },
+    notes: notes.filter(note => not note.is_empty()).join("; "),
     room: access.room(db, me, object.room_id()).name,
     people: object.people().map(id => account.name_of(db, id)),
     entries: object.memories.map(memory => shown_entry(db, me, memory)),

@@ -14,6 +14,7 @@ import ./people
 import ./progress
 import ./reset
 import ./rooms
+import ./spreadsheet
 import ./state { database }
 import ./valuing
 
@@ -38,6 +39,7 @@ pub fn add(edit router: backend.Router) {
   progress.add_routes(edit router)
   reset.add_routes(edit router)
   rooms.add_routes(edit router)
+  spreadsheet.add_routes(edit router)
   valuing.add_routes(edit router)
   backend.add_sign_out(edit router, database)
   router.background(() => account_mail.send_codes(database))

@@ -1,9 +1,11 @@
 // The objects on the claim, room by room.
+import browser
 import fields
 import icons { Icon }
 import locale
 import extra/data_table
 import ../../src/inventory { ShownObject }
+import ../../src/spreadsheet
 import ../../src/state { Currency, Money }
 import ./link_bar { LinkBar }
 import ./money { money_text }
@@ -24,11 +26,10 @@ pub data Line {
 pub Line is fields.Fields
 
 fn Line.new(object: ShownObject) -> Line {
-  notes = object.entries.map(entry => Text(entry.wording.note.trim()))
   Line {
     id: object.id,
     name: object.name,
-    notes: notes.filter(note => not note.is_empty()).join("; "),
+    notes: object.notes,
     entry_texts: object.entries.map(entry => Text(entry.wording.text)).join(" "),
     room: object.room,
     people: locale.list(object.people),
@@ -60,11 +61,31 @@ pub view InventoryTable(
     data_table.table(@lines, line => line.id, columns, is_paged: false, selectable: is_organizer)
   live ticked = objects.filter(object => @table.selected.has(object.id))
 
+  action download() {
+    skip if running
+
+    text = await Server.spreadsheet.of_claim(house_id)
+    Files.download(File([text], "inventory.csv"))
+  }
+
+  // The printout is headed by the whole claim's total, so it mustn't be narrowed by a search.
+  action print() {
+    skip if running
+
+    @table.show(data_table.Query { ..@table.shown_query, search: "" })
+    _ = await Window.next_frame()
+    Window.print()
+  }
+
   <div class="row screen-only">
     <data_table.Search table={@table} label="Search the inventory"/>
     if is_organizer {
       <small class="muted">"Listed twice, even in different rooms? Tick both to link them."</small>
     }
+    <div class="row end">
+      <button on.click={download()}><Icon name={icons.download}/>"Download"</button>
+      <button on.click={print()}><Icon name={icons.printer}/>"Print"</button>
+    </div>
   </div>
   <data_table.GroupedTable
     table={@table}

@@ -48,8 +48,7 @@ pub view ObjectRow(
         if object.room != room { <span class="badge">"Counted under {object.room}"</span> }
       </div>
       if object.entries.size == 1 and object.entries[0].wording.text == object.name {
-        note = object.entries[0].wording.note
-        if not note.is_blank() { <small>{note}</small> }
+        if not object.notes.is_empty() { <small>{object.notes}</small> }
       } else {
         <ul class="sources">
           for entry in object.entries {

@@ -1,5 +1,6 @@
 import calls { Edit, Seen }
 import server/access_test { Customer }
+import server/request_search
 import server/scenarios { TestClient, anonymous }
 import server/two_worlds
 import ./account { joined, signed_in }
@@ -93,9 +94,11 @@ fn set_up_family(name: Str) -> Customer {
   id = organizer.send(Server.houses.start("{name} house", [:kitchen, :garage]))
   (relative, leaver) = (let_in(organizer, id, "kin-{name}"), let_in(organizer, id, "ex-{name}"))
   removing = organizer.new_call(Server.family.remove(id, person_id(leaver, id)))
+  organizer.send(Server.family.set_role(id, person_id(leaver, id), :organizer))
   both_rooms = organizer.send(Server.rooms.list(id))
+  finish_room(organizer, id, both_rooms[0].id, name)
   begin_room(organizer, id, both_rooms[0], name)
-  finish_room(organizer, id, both_rooms[1].id, name)
+  organizer.send(Server.rooms.remove(id, Seen.of(both_rooms[1])))
   Customer {
     people: [organizer, copy relative],
     refused: [(relative, only_for_organizers)],
@@ -126,4 +129,9 @@ fn finish_room(organizer: TestClient, house_id: Str, room_id: Str, name: Str) {
   organizer.send(Server.linking.unlink(house_id, Seen.of(pick(ids[..2])), ids[..1]))
   valued = Edit.of(Valuation {}, Valuation { description: "{name} tandem", price: 900 })
   _ = organizer.send(Server.valuing.save(house_id, Seen.of(pick(ids[2..])), valued))
+}
+
+test "no request breaks a rule or crashes" (seed: request_search.Seed) with scenarios {
+  set_time_limit(5m)
+  request_search.run(play, seed, set_up_family, requests: 300)
 }

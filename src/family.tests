@@ -69,6 +69,18 @@ test "a relative isn't offered the link or the menus, and is refused them" with 
   })
 }
 
+test "no screen sends a relative the invitation link" with test_tabs {
+  play(() => {
+    home = Household()
+    home.ann.send(Server.family.replace_link(home.id))
+    tab = home.bo.open_tab("/")
+    for path in ["rooms", "missing", "inventory", "family", "details"] {
+      tab.visit("/houses/{home.id}/{path}")
+      expect not tab.received_text().contains(invitation_code(home.ann, home.id))
+    }
+  })
+}
+
 test "an organizer can't step down alone, even by following their own link" {
   play(() => {
     Household { id, ann, .. } = Household()

@@ -1,0 +1,82 @@
+// Each test plays a scene twice, changing only a secret, and fails if any route then sends an
+// outsider something different.
+import calls { Seen }
+import server/scenarios { Reply, TestClient }
+import server/two_worlds
+import ./account { joined, signed_in }
+import ./family
+import ./household { Household, person_id }
+import ./main { play }
+import ./passes
+import ./state { EntryText, Wording }
+
+with scenarios
+
+fn add_all(home: Household, author: TestClient, texts: [Str]) -> Reply {
+  replies = texts.map(text => {
+    author.post_call(Server.passes.add(home.id, home.kitchen, Wording { text: EntryText(text) }))
+  })
+
+  copy replies[0]
+}
+
+fn finish_with(home: Household, author: TestClient, texts: [Str]) -> Reply {
+  _ = add_all(home, author, texts)
+  pass = author.send(Server.passes.current(home.id, home.kitchen))
+  author.post_call(Server.passes.finish(home.id, Seen.of(pass)))
+}
+
+test "until I finish a room, I can't tell what or how much anyone listed there" {
+  set_time_limit(5m)
+  two_worlds.run(
+    play,
+    worlds => {
+      home = Household()
+      for person in [copy home.ann, copy home.cy] {
+        _ = home.recall(person, home.garage, ["Kettle"])
+        _ = home.jot(person, home.kitchen, ["Kettle"])
+      }
+
+      _ = worlds.secretly_either(
+        owner: home.bo,
+        outsiders: [home.ann, home.cy],
+        () => finish_with(home, home.bo, ["Kettle"]),
+        () => finish_with(home, home.bo, ["Wok", "Radio"]),
+      )
+    },
+    except: ["POST /_calls/passes/finish"],  // That's meant to reveal them.
+  )
+}
+
+test "nobody can tell what or how much I've typed in a pass that I haven't finished" {
+  set_time_limit(5m)
+  is_second_pass = each(false, true)
+  two_worlds.run(play, worlds => {
+    home = Household()
+    for person in [copy home.ann, copy home.cy] {
+      _ = home.recall(person, home.kitchen, ["Kettle"])
+    }
+
+    if is_second_pass { _ = home.recall(home.bo, home.kitchen, ["Pan"]) }
+    _ = worlds.secretly_either(
+      owner: home.bo,
+      outsiders: [home.ann, home.cy],
+      () => add_all(home, home.bo, ["Kettle"]),
+      () => add_all(home, home.bo, ["Wok", "Radio"]),
+    )
+  })
+}
+
+test "a stranger, the site's admin and someone who was removed can't tell what's listed" {
+  set_time_limit(5m)
+  two_worlds.run(play, worlds => {
+    home = Household()
+    _ = home.recall(home.cy, home.kitchen, [])
+    home.ann.send(Server.family.remove(home.id, person_id(home.cy, home.id)))
+    _ = worlds.secretly(
+      owner: home.bo,
+      outsiders: [joined("Mal"), signed_in("admin"), home.cy],
+      () => finish_with(home, home.bo, ["Kettle"]),
+    )
+  })
+}

@@ -43,3 +43,16 @@ test "a pass appears on the others' screens when it's finished, and no sooner" w
     expect tab.texts(css(".already-listed")) == ["Clock · Kettle · Wok"]
   })
 }
+
+test "a long inventory scrolls to its end, and is printed whole" with test_tabs {
+  play(() => {
+    home = Household()
+    for number in 1..=150 { _ = home.jot(home.ann, home.kitchen, ["Thing {number}"]) }
+    _ = home.recall(home.ann, home.kitchen, [])
+    tab = home.ann.open_tab("/houses/{home.id}/inventory")
+    tab.scroll_by(css("html"), 0.0, 50_000.0)
+    expect becomes_true(5s, () => tab.texts(css(".line-name")).last() == "Thing 150")
+    tab.set_printing(true)
+    expect tab.count(css(".line-name")) == 150
+  })
+}

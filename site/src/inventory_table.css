@@ -2,3 +2,9 @@
 .line-name > :global(svg) { display: inline; width: 0.8rem; height: 0.8rem; margin-inline-start: 0.4rem; color: var(--muted-foreground) }
 button.line-name:hover { color: var(--primary-text) }
 .wording > small { display: block }
+
+/* The object's name gets the room that the figures don't need. */
+@media screen and (min-width: 60rem) {
+  .inventory :global(th:nth-last-child(-n + 3)) { width: 8.5rem }
+  .inventory :global(th:nth-last-child(4)) { width: 15rem }
+}

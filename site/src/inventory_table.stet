@@ -42,10 +42,10 @@ fn Line.new(object: ShownObject) -> Line {
 const columns: List<data_table.Column> = [
   data_table.column("name", "Object", cell_class: "wrap", also_shows: ["notes", "entry_texts"]),
   data_table.column("room", "Room", hidden: true),
-  data_table.column("people", "Remembered by", width: 240),
-  data_table.column("quantity", "Quantity", width: 110),
-  data_table.column("price", "Each", width: 140, cell_class: "wide-only"),
-  data_table.column("amount", "Total", width: 150, cell_class: "card-top"),
+  data_table.column("people", "Remembered by", cell_class: "wrap"),
+  data_table.column("quantity", "Quantity"),
+  data_table.column("price", "Each"),
+  data_table.column("amount", "Total"),
 ]
 
 // `on.value` has the id of an object that the organizer wants to value.
@@ -88,6 +88,7 @@ pub view InventoryTable(
     </div>
   </div>
   <data_table.GroupedTable
+    class="inventory"
     table={@table}
     label="Inventory"
     group_by="room"

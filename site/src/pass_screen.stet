@@ -84,7 +84,9 @@ view FinishBar(house_id: Text, pass: Pass) {
 
   <div class="row">
     <h2>
-      "Your list " <span class="badge">{pass.entries.size.with_noun("thing", "things")}</span>
+      if pass.number == 1 { "Your list " } else { "New in this pass " } <span class="badge">
+        {pass.entries.size.with_noun("thing", "things")}
+      </span>
     </h2>
     if pass.number == 1 or not pass.entries.is_empty() {
       <button class="end" on.click={finish()}>

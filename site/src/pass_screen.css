@@ -1,0 +1,1 @@
+.already-listed { max-height: 25vh; overflow-y: auto }

@@ -31,6 +31,17 @@ test "the organizer links entries into one object, and unlinking restores them" 
   })
 }
 
+test "many entries that were linked by mistake come apart in one press" with test_tabs {
+  play(() => {
+    home = Household()
+    ids = home.recall(home.ann, home.kitchen, ["Kettle", "Radio", "Wok", "Clock"])
+    originals = home.objects(home.ann, home.kitchen)
+    home.link(ids.map(id => [copy id].list()))
+    home.ann.open_tab("/houses/{home.id}/rooms/{home.kitchen}").click("Unlink all of Kettle")
+    expect home.objects(home.ann, home.kitchen) == originals
+  })
+}
+
 test "linking two linked objects keeps all of their entries, through a restart" {
   play(() => {
     home = Household()

@@ -18,15 +18,15 @@ pub view ObjectRow(
 ) {
   live decision = calls.deciding_on(pick_of(object))
 
-  action unlink(entry_id: Text) {
+  action unlink(entry_ids: List<Text>) {
     skip if running
 
-    if object.entries.size == 2 and object.valuation != Valuation {} {
+    if object.entries.size - entry_ids.size < 2 and object.valuation != Valuation {} {
       detail = "Each entry goes back to the description and value that it had before they were linked, if any."
       if not await dialog.confirm("Unlink these entries?", detail, accept: "Unlink") { return }
     }
 
-    await Server.linking.unlink(house_id, @decision.seen, [entry_id])
+    await Server.linking.unlink(house_id, @decision.seen, entry_ids)
   }
 
   <li class="object" class.ticked={is_ticked} tabindex="-1">
@@ -58,11 +58,22 @@ pub view ObjectRow(
                 <button
                   class="link"
                   aria-label="Unlink {entry.wording.text} ({entry.author})"
-                  on.click={unlink(entry.id)}
+                  on.click={unlink([entry.id])}
                 >
                   "Unlink"
                 </button>
               }
+            </li>
+          }
+          if is_organizer and object.entries.size >= 3 {
+            <li>
+              <button
+                class="link unlink-all"
+                aria-label="Unlink all of {object.name}"
+                on.click={unlink(pick_of(object).entry_ids)}
+              >
+                "Unlink all {object.entries.size}"
+              </button>
             </li>
           }
         </ul>

@@ -53,6 +53,18 @@ test "someone who is removed loses the house, and can't come back by the old lin
   })
 }
 
+test "someone who is removed leaves their finished lists behind, and nothing else" {
+  play(() => {
+    home = Household()
+    _ = home.recall(home.ann, home.kitchen, [])
+    _ = home.recall(home.bo, home.kitchen, ["Kettle"])
+    _ = home.jot(home.bo, home.kitchen, ["Radio"])
+    home.ann.send(Server.family.remove(home.id, person_id(home.bo, home.id)))
+    [kettle] = home.objects(home.ann, home.kitchen) else panic("there should be one object")
+    expect kettle.name == "Kettle" and kettle.people == ["Bo"]
+  })
+}
+
 test "a relative isn't offered the link or the menus, and is refused them" with test_tabs {
   play(() => {
     Household { id, bo, cy, .. } = Household()

@@ -9,11 +9,15 @@ test "someone joins, starts a house and fills in its details" with scenarios, te
     join_by_form(tab, "Ann")
     tab.type("Name of the house", "Elm Street")
     tab.click("Start the list")
+    tab.type("Date of the fire", "2027-02-14")
     tab.type("Claim number", "HX-204")
     tab.type("Currency", "eur")
     tab.click("Save details")
     tab.reload()
     expect tab.value("Claim number") == "HX-204" and tab.value("Currency") == "eur"
+    tab.click("Inventory")
+    expect tab.is_visible("Elm Street · Fire on Feb 14, 2027 · Claim HX-204")
+    expect tab.texts(css(".stats dd")) == ["0", "€0.00", "0"]
     tab.visit("/")
     expect tab.texts(css(".list strong")) == ["Elm Street"]
   })

@@ -40,3 +40,13 @@ test "matches are only for an organizer who has finished the room" {
     expect home.ann.send(asking).count == 1
   })
 }
+
+test "the matches are all counted, though only three are shown" with test_tabs {
+  play(() => {
+    home = Household()
+    _ = home.recall(home.ann, home.kitchen, ["Kettle", "Wok", "Radio", "Clock"])
+    _ = home.recall(home.bo, home.kitchen, ["Kettle", "Wok", "Radio", "Clock"])
+    tab = home.ann.open_tab("/houses/{home.id}/rooms/{home.kitchen}")
+    expect tab.texts(css(".match-count")) == ["4"] and tab.count(css(".match")) == 3
+  })
+}

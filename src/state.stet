@@ -164,8 +164,13 @@ pub fn State.is_finished(self, house_id: Str, entry: Entry) -> Bool {
 }
 
 pub fn State.is_begun(self, house_id: Str, room_id: Str) -> Bool {
-  claim every id: Text { if @entries.row((house_id, id))?.room_id == room_id { result } }
-  claim every person_id: Text { if @passes.row((house_id, room_id, person_id)) is not none { result } }
+  claim every id: Text {
+    if @entries.row((house_id, id))?.room_id == room_id { result }
+  }
+
+  claim every person_id: Text {
+    if @passes.row((house_id, room_id, person_id)) is not none { result }
+  }
 
   @entries.count_by(it => it.room, (house_id, room_id)) > 0
     or @passes.count_under((house_id, room_id)) > 0

@@ -35,6 +35,9 @@ test "an entry that was linked by mistake leaves none of its value behind" {
     home.value(ids[2..], Valuation { description: "Steinway", price: 9_000 })
     originals = home.objects(home.ann, home.kitchen)
     home.link([ids[2..], ids[..2]])
+
+    // "Save and next" saves the dialog even if nothing in it was changed.
+    home.value(ids, home.objects(home.ann, home.kitchen)[0].valuation)
     home.unlink(ids, ids[2..])
     expect home.objects(home.ann, home.kitchen) == originals
   })

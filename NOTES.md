@@ -1,16 +1,13 @@
 # Notes
 
 ## Open questions about the spec
-- **Is a list shown before its author has finished it?** The spec only says when the reader may look. Here the author has to have finished too, so a half-typed list isn't in the inventory. The Rooms and Inventory screens name whoever has one.
-- **Does a second pass count as remembering?** By then the person has seen the others' lists, so repeating an entry would overstate the overlap. Here it counts like any other entry, and the page asks for only what isn't listed yet.
-- **Can entries from different rooms be linked?** Here they can, or a lamp that two people place differently would be claimed twice. The object counts once, in the room where it was first listed.
-- **May the organizer look early?** Here they can't. They're a relative too, and finish a room, even with an empty list, before they see or link anything in it.
+There are none.
 
 ## Rules that must always hold
 Who may see what:
 1. Nobody outside a house's family sees or changes anything in it. That includes the site's admins.
-2. I can't see anyone else's entries for a room until I've finished my own. That covers the counts, the ranking, the inventory and the download too.
-3. Nobody else sees what I'm typing until I finish.
+2. I can't see anyone else's entries for a room until I've finished my own. That covers the counts, the ranking, the inventory and the download too. It goes for organizers as well, who finish a room, even with an empty list, before they see or link anything in it.
+3. Nobody else sees what I'm typing until I finish, so a half-typed list isn't in the inventory.
 4. Only an organizer sees the invitation link.
 
 Who may do what:
@@ -23,9 +20,9 @@ Who may do what:
 
 What's counted:
 
-10. Linked entries count as one object, and every entry is in exactly one object.
+10. Linked entries count as one object, and every entry is in exactly one object. Entries from different rooms can be linked, and the object counts once, in the room where it was first listed.
 11. Unlinking restores the originals, with the values that they had before they were linked.
-12. Someone who lists the same object twice counts as one person remembering it.
+12. Someone who lists the same object twice counts as one person remembering it. An entry from a later pass counts like any other.
 13. Rooms are ranked by the share of their objects that only one person recalled, with the highest first.
 
 ## Other rules that a user would notice
@@ -33,7 +30,8 @@ What's counted:
 - Anyone who has the invitation link can join as a relative. Replacing the link, or removing someone, ends the old one.
 - An organizer can make another relative an organizer, or remove them, but can't change or remove themselves.
 - Someone who is removed loses all access. The lists that they finished stay in the inventory.
-- The whole family sees who has begun or finished each room, but not how much they've typed.
+- The whole family sees who has begun or finished each room, but not how much they've typed. The Rooms and Inventory screens name whoever has a half-typed list.
+- On a later pass, the page asks for only what isn't listed yet.
 - Two rooms in a house can't have the same name.
 - Rooms with the same share are ranked by how many objects only one person recalled, and then in the house's order. A room with no objects isn't ranked.
 - A ranked room says "Probably a lot more" from a share of two thirds, "Probably some more" from one third, and otherwise "Well remembered". If only one person has listed anything there, it says that instead.

@@ -43,6 +43,21 @@ test "an entry that was linked by mistake leaves none of its value behind" {
   })
 }
 
+test "a safe that survived stays off the claim when it's linked, unless the other entry is priced" {
+  play(() => {
+    home = Household()
+    anns = home.recall(home.ann, home.kitchen, ["Safe"])
+    home.value(anns, Valuation { price: 500, is_left_off: true })
+    bos = home.recall(home.bo, home.kitchen, ["Safe"])
+    is_priced = each(false, true)
+    if is_priced { home.value(bos, Valuation { price: 450 }) }
+    home.link([anns, bos])
+    whole = home.ann.send(Server.inventory.whole(home.id))
+    expect whole.objects.map(object => object.valuation.is_left_off) == [not is_priced]
+    expect whole.total == if is_priced { 450 } else { 0 }
+  })
+}
+
 test "an object that's left off the claim is out of the ranking" {
   play(() => {
     home = Household()

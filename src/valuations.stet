@@ -3,21 +3,40 @@ import ./state { Money, Valuation }
 
 // A linked object that hasn't been valued itself borrows from its entries. Nothing is copied, so
 // each entry takes its own value away with it when it's unlinked.
-pub fn borrowed(from_entries: [Valuation]) -> Valuation {
-  // Linking never loses a price altogether, and never drops something that was being claimed.
-  claim (result.price is none) == (every valuation in from_entries { valuation.price is none })
-  claim if result.is_left_off {
-    every valuation in from_entries { valuation.is_left_off }
+pub fn borrowed(parts: [Valuation]) -> Valuation {
+  require not parts.is_empty()
+
+  // Linking never raises the total, since what's claimed is nothing or just what one part was.
+  claim amount(result) is none or (any part in parts { amount(part) == amount(result) })
+
+  // If any part was on the claim with a price, so is the linked object.
+  claim every part in parts {
+    if part.price is not none and not part.is_left_off {
+      result.price is not none and not result.is_left_off
+    }
   }
 
+  // Only a part that's being claimed for brings back something that was left off.
+  claim every part in parts {
+    if part.is_left_off { result.is_left_off or result.price is not none }
+  }
+
+  // The figures come together from one part, and the description isn't lost or made up.
+  claim any part in parts {
+    result == Valuation { ..part, description: result.description }
+  }
+
+  claim any part in parts { result.description == part.description }
+  claim result.description.is_blank() == (every part in parts { part.description.is_blank() })
+
   var chosen = Valuation {}
-  for valuation in from_entries {
+  for valuation in parts {
     if chosen == Valuation {} or (chosen.price is none and valuation.price is not none) {
       chosen = valuation
     }
   }
 
-  chosen.is_left_off = chosen.is_left_off and from_entries.all(valuation => valuation.is_left_off)
+  chosen.is_left_off = chosen.is_left_off and parts.all(valuation => valuation.is_left_off)
   chosen
 }
 

@@ -36,7 +36,7 @@ What's counted:
 - Rooms with the same share are ranked by how many objects only one person recalled, and then in the house's order. A room with no objects isn't ranked.
 - A ranked room says "Probably a lot more" from a share of two thirds, "Probably some more" from one third, and otherwise "Well remembered". If only one person has listed anything there, it says that instead.
 - An object is called by its first entry, unless an organizer describes it. What an organizer writes about it is shown to anyone who can see one of its entries.
-- A linked object has the value that it's been given, or else that of its first entry with a price. What it was given goes when it's taken fully apart. If two linked objects are linked again, only one of their values is kept.
-- An organizer can leave an object off the claim, as when it survived. It's then out of the totals, the ranking and the download. Linking single entries leaves the object off only if all of them were.
+- A linked object has the value that it's been given, or else takes its quantity, price and left-off mark together from one entry: the first that's on the claim and has a price, or else the first that's left off, or else the first with a quantity other than 1. It takes that entry's description, or failing that, the first that any has. What it was given goes when it's taken fully apart. If two linked objects are linked again, only one of their values is kept.
+- An organizer can leave an object off the claim, as when it survived. It's then out of the totals, the ranking and the download.
 - Possible matches are only suggestions, from the words that two objects in a room share. Nothing is linked until an organizer says so.
 - The date of the fire can't be in the future. Changing the currency doesn't convert any value.

@@ -1,8 +1,8 @@
 // What an object is worth on the claim, and what the claim comes to.
 import ./state { Money, Valuation }
 
-// A linked object that hasn't been valued itself borrows from its entries. Nothing is copied, so
-// each entry takes its own value away with it when it's unlinked.
+// A linked object that hasn't been valued itself borrows from its parts, which are given in order.
+// Nothing is copied, so each part takes its own value away with it when it's unlinked.
 pub fn borrowed(parts: [Valuation]) -> Valuation {
   require not parts.is_empty()
 
@@ -29,15 +29,14 @@ pub fn borrowed(parts: [Valuation]) -> Valuation {
   claim any part in parts { result.description == part.description }
   claim result.description.is_blank() == (every part in parts { part.description.is_blank() })
 
-  var chosen = Valuation {}
-  for valuation in parts {
-    if chosen == Valuation {} or (chosen.price is none and valuation.price is not none) {
-      chosen = valuation
-    }
-  }
+  chosen = parts.first_where(part => part.price is not none and not part.is_left_off)
+    else parts.first_where(part => part.is_left_off)
+    else parts.first_where(part => part.quantity != 1)
+    else parts[0]
 
-  chosen.is_left_off = chosen.is_left_off and parts.all(valuation => valuation.is_left_off)
-  chosen
+  if not chosen.description.is_blank() { return chosen }
+  described = parts.first_where(part => not part.description.is_blank()) else return chosen
+  Valuation { ..chosen, description: described.description }
 }
 
 // Returns none if the object has no price yet, or isn't being claimed.

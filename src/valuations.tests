@@ -4,14 +4,19 @@ test "the total multiplies by the quantity, and skips what's unpriced or left of
   expect total([]) == 0
 }
 
-test "a linked object borrows from the first entry that has a price" {
-  (described, priced) = (Valuation { description: "Lamp" }, Valuation { quantity: 2, price: 40 })
-  expect borrowed([Valuation {}, described]) == described
-  expect borrowed([described, priced, Valuation { price: 99 }]) == priced
+test "the figures come from the first part that's priced, or else left off, or else counted" {
+  (chairs, survived) = (Valuation { quantity: 4 }, Valuation { price: 500, is_left_off: true })
+  priced = Valuation { quantity: 2, price: 40 }
+  expect borrowed([chairs, survived, priced, Valuation { price: 99 }]) == priced
+  expect borrowed([chairs, survived, Valuation { is_left_off: true }]) == survived
+  expect borrowed([Valuation {}, chairs, Valuation { quantity: 6 }]) == chairs
+  expect borrowed([survived, Valuation { price: 0 }]) == Valuation { price: 0 }
 }
 
-test "a linked object is only left off if all of its entries were" {
-  survived = Valuation { is_left_off: true }
-  expect borrowed([survived, survived]).is_left_off
-  expect not borrowed([survived, Valuation {}]).is_left_off
+test "the description comes with the figures, or else from the first part that has one" {
+  (lamp, light) = (Valuation { description: "Lamp" }, Valuation { description: "Light" })
+  priced_light = Valuation { ..light, price: 40 }
+  expect borrowed([lamp, priced_light]) == priced_light
+  expect borrowed([Valuation { description: " ", price: 40 }, light, lamp]) == priced_light
+  expect borrowed([Valuation {}, lamp, light]) == lamp
 }

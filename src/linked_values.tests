@@ -1,0 +1,79 @@
+// What a linked object is worth, as it's put together and taken apart.
+import server/scenarios { TestClient }
+import ./household { Household }
+import ./inventory
+import ./main { play }
+import ./spreadsheet
+import ./state { Valuation }
+
+with scenarios
+
+// Each object's name and amount, and then the total.
+fn claim_of(home: Household, viewer: TestClient) -> List<Text> {
+  whole = viewer.send(Server.inventory.whole(home.id))
+  lines = whole.objects.map(object => {
+    if object.amount is some(amount) { "{object.name} {amount}" } else { copy object.name }
+  })
+
+  lines + ["Total {whole.total}"]
+}
+
+// Links a piano at $9,000 to a table at $80, and returns the ids of Piano, Table, Upright and Oak
+// table.
+fn link_piano_to_table(home: Household) -> List<Text> {
+  ids = home.recall(home.ann, home.kitchen, ["Piano", "Table"])
+    + home.recall(home.bo, home.kitchen, ["Upright", "Oak table"])
+  (piano, table) = ([ids[0], ids[2]].list(), [ids[1], ids[3]].list())
+  home.link([piano[..1], piano[1..]])
+  home.value(piano, Valuation { description: "Steinway", price: 9_000 })
+  home.link([table[..1], table[1..]])
+  home.value(table, Valuation { price: 80 })
+  expect claim_of(home, home.ann) == ["Steinway 9000.00", "Table 80.00", "Total 9080.00"]
+  home.link(if each(true, false) { [piano, table] } else { [table, piano] })
+  ids
+}
+
+test "a value leaves with its entries, and the rest get theirs back" {
+  play(() => {
+    home = Household()
+    ids = link_piano_to_table(home)
+    home.unlink(ids, ids[..1])
+    home.unlink(ids[1..], ids[2..3])
+    expect claim_of(home, home.ann) == ["Piano", "Table 80.00", "Upright", "Total 80.00"]
+  })
+}
+
+test "an object with a description and no price doesn't hide another's price" {
+  play(() => {
+    home = Household()
+    tables = home.recall(home.ann, home.kitchen, ["Table"])
+      + home.recall(home.bo, home.kitchen, ["Oak table"])
+    cys = home.recall(home.cy, home.kitchen, ["Dining table"])
+    home.link([tables[..1], tables[1..]])
+    home.value(tables, Valuation { description: "Oak dining table" })
+    home.value(cys, Valuation { price: 900 })
+    home.link([tables, cys])
+    expect claim_of(home, home.ann) == ["Oak dining table 900.00", "Total 900.00"]
+  })
+}
+
+test "a value that was given only to entries that I may not see isn't shown to me" {
+  play(() => {
+    home = Household()
+    rings = home.recall(home.ann, home.kitchen, ["Gold ring", "Wedding band"])
+    home.link([rings[..1], rings[1..]])
+    home.value(rings, Valuation { description: "Diamond ring", price: 5_000 })
+    _ = home.recall(home.ann, home.garage, [])
+    bos = home.recall(home.bo, home.garage, ["Ring"])
+    unlinked = home.objects(home.bo, home.garage)
+    home.link([rings, bos])
+    expect claim_of(home, home.ann) == ["Diamond ring 5000.00", "Total 5000.00"]
+    expect claim_of(home, home.bo) == ["Ring", "Total 0.00"]
+    expect home.objects(home.bo, home.garage) == unlinked
+    sheet = home.bo.send(Server.spreadsheet.of_claim(home.id))
+    expect sheet.contains("Garage,Ring,,Bo,1,,\r\n,Total,,,,,0.00")
+
+    _ = home.recall(home.bo, home.kitchen, [])
+    expect home.objects(home.bo, home.garage) == home.objects(home.ann, home.garage)
+  })
+}

@@ -1,23 +1,48 @@
 // Plays random steps against the real server and against a plain model of the spec, and compares
 // what each person is shown.
+import random
 import server/scenarios { TestClient }
+import ./family
 import ./gaps
-import ./household { Household }
+import ./household { Household, person_id }
 import ./inventory
 import ./main { play }
+import ./state { Money, Valuation }
 
 type Person = Int where 0 <= it <= 2
 type Room = Int where 0 <= it <= 1
 
-// A link or an unlink counts round the entries that the organizer, who is person 0, can see.
-type Step = jot(Person, Room) | recall(Person, Room) | link(u8, u8) | unlink(u8)
+// The numbers count round the objects and entries that the person can see. Everyone is an
+// organizer.
+type Step =
+  | jot(Person, Room)
+  | recall(Person, Room)
+  | link(Person, List<u8>)
+  | unlink(Person, u8)
+  | value(Person, u8, Valuation)
 
 // Entries that are linked have the same `label`.
-data ModelEntry { id: Text, person: Person, room: Room, is_finished: Bool, label: Int }
+data ModelEntry {
+  id: Text,
+  person: Person,
+  room: Room,
+  is_finished: Bool,
+  label: Int,
+  own_value: Valuation = Valuation {},
+}
 
+// An object that went into the link with the label `into`, and the entries that it had then.
+data ModelPart { into: Int, label: Int, ids: List<Text> }
+
+// A value that was given to the linked object with this label.
+data ModelValue { label: Int, ids: List<Text>, valuation: Valuation }
+
+// Parts and values are only ever added.
 type Model {
   entries: List<ModelEntry> = [],
   finished: Set<(Person, Room)> = Set(),
+  parts: List<ModelPart> = [],
+  values: List<ModelValue> = [],
   labels_used: Int = 0,
 }
 
@@ -36,8 +61,39 @@ fn Model.objects(self, person: Person) -> List<List<ModelEntry>> {
   labels.map(label => visible.filter(entry => entry.label == label))
 }
 
+// What the object with this label is worth to someone who sees these entries of it.
+fn Model.value_of(self, person: Person, label: Int, entries: [ModelEntry]) -> Valuation {
+  var parts = @parts.filter(part => part.into == label)
+  if parts.is_empty() { return entries[0].own_value }
+  given = @values.last_where(it => it.label == label and not among(entries, it.ids).is_empty())
+  if given is some(latest) { return latest.valuation }
+
+  parts.retain(part => not among(entries, part.ids).is_empty())
+  parts.sort_by(part => copy among(@visible(person), part.ids)[0].id)
+  values = parts.map(part => @value_of(person, part.label, among(entries, part.ids)))
+  figures = values.filter(it => not it.is_left_off and it.price is not none)
+    + values.filter(it => it.is_left_off)
+    + values.filter(it => it.quantity != 1)
+    + values
+  descriptions = (figures[..1].list() + values).map(it => copy it.description)
+  Valuation {
+    ..figures[0],
+    description: descriptions.first_where(it => not it.is_blank()) else descriptions[0],
+  }
+}
+
+fn among(entries: [ModelEntry], ids: [Text]) -> List<ModelEntry> {
+  entries.filter(entry => ids.has(entry.id))
+}
+
 fn ids_of(entries: [ModelEntry]) -> List<Text> { entries.map(entry => copy entry.id) }
 fn clients(home: Household) -> List<TestClient> { [home.ann, home.bo, home.cy] }
+
+// The household's helpers act as Ann, so this puts someone else in her place.
+fn run_by(home: Household, person: Person) -> Household {
+  Household { ..home, ann: clients(home)[person] }
+}
+
 fn room_ids(home: Household) -> List<Text> { [home.kitchen, home.garage] }
 
 fn Model.add(edit self, home: Household, person: Person, room: Room) {
@@ -54,37 +110,77 @@ fn Model.finish(edit self, home: Household, person: Person, room: Room) {
   }
 }
 
-fn Model.link(edit self, home: Household, first: Int, second: Int) {
-  objects = @objects(0)
-  if objects.is_empty() or first % objects.size == second % objects.size { return }
-  (kept, merged) = (objects[first % objects.size], objects[second % objects.size])
-  home.link([ids_of(kept), ids_of(merged)])
+fn Model.with_label(self, label: Int) -> List<ModelEntry> {
+  @entries.filter(entry => entry.label == label)
+}
+
+// An entry that ends up alone gets a new label, and so has only its own value.
+fn Model.regroup(edit self, ids: [Text], label: Int) {
   for edit entry in @entries {
-    if entry.label == merged[0].label { entry.label = kept[0].label }
+    if ids.has(entry.id) { entry.label = label }
+  }
+
+  for i in 0..@entries.size {
+    if @with_label(@entries[i].label).size == 1 { @entries[i].label = @new_label() }
   }
 }
 
-fn Model.unlink(edit self, home: Household, choice: Int) {
-  linked = @objects(0).filter(object => object.size >= 2)
+fn Model.link(edit self, home: Household, person: Person, choices: [u8]) {
+  objects = @objects(person)
+  if objects.is_empty() { return }
+  picked =
+    Set.of(choices.map(choice => Int(choice) % objects.size)).keys().map(i => copy objects[i])
+  if picked.size < 2 { return }
+  run_by(home, person).link(picked.map(object => ids_of(object)))
+  into = @new_label()
+  parts = picked.map(object => {
+    ModelPart { into, label: object[0].label, ids: ids_of(@with_label(object[0].label)) }
+  })
+
+  @regroup(parts.flat_map(part => copy part.ids), into)
+  @parts.extend(parts)
+}
+
+fn Model.unlink(edit self, home: Household, person: Person, choice: Int) {
+  linked = @objects(person).filter(object => object.size >= 2)
   if linked.is_empty() { return }
   object = linked[choice % linked.size]
   leaving = object[choice / 8 % object.size].id
-  home.unlink(ids_of(object), [leaving])
+  run_by(home, person).unlink(ids_of(object), [leaving])
   label = @new_label()
+  @regroup([leaving], label)
+}
+
+fn Model.value(edit self, home: Household, person: Person, choice: Int, valuation: Valuation) {
+  objects = @objects(person)
+  if objects.is_empty() { return }
+  object = objects[choice % objects.size]
+  label = object[0].label
+  run_by(home, person).value(ids_of(object), valuation)
+  if valuation == @value_of(person, label, object) { return }
+  if @with_label(label).size >= 2 {
+    return @values.push(ModelValue { label, ids: ids_of(object), valuation })
+  }
+
   for edit entry in @entries {
-    if entry.id == leaving { entry.label = label }
+    if entry.label == label { entry.own_value = valuation }
   }
 }
 
 fn Model.compare(self, home: Household, person: Person) {
   (client, objects) = (clients(home)[person], @objects(person))
-  shown = client.send(Server.inventory.whole(home.id)).objects
-  expect shown.map(object => object.entries.map(entry => copy entry.id)).sorted()
-    == objects.map(object => ids_of(object)).sorted()
+  whole = client.send(Server.inventory.whole(home.id))
+  shown = whole.objects.sorted_by(object => copy object.id)
+  values = objects.map(object => @value_of(person, object[0].label, object))
+  expect shown.map(object => object.entries.map(entry => copy entry.id)) == objects.map(ids_of)
+  expect shown.map(object => copy object.valuation) == values
+  expect whole.total
+    == values.filter(it => not it.is_left_off).sum(it => Money(it.price else 0) * it.quantity)
 
+  claimed = objects.filter(object => not @value_of(person, object[0].label, object).is_left_off)
   ranked = client.send(Server.gaps.by_room(home.id)).ranked
   for room, room_id in room_ids(home) {
-    here = objects.filter(object => object[0].room == room)
+    here = claimed.filter(object => object[0].room == room)
     alone = here.count(object => object.all(entry => entry.person == object[0].person))
     figures = ranked.first_where(it => it.room.id == room_id)
     expect (figures?.objects else 0) == here.size and (figures?.recalled_by_one else 0) == alone
@@ -94,26 +190,64 @@ fn Model.compare(self, home: Household, person: Person) {
   expect shares.size < 2 or shares[0] >= shares[1]
 }
 
-test "everyone's inventory and ranking match a plain model" (steps: List<Step>) with scenarios {
-  set_time_limit(2m)
+fn play_steps(steps: [Step]) {
   play(() => {
     home = Household()
-    var model = Model {}
+    for client in clients(home)[1..] {
+      home.ann.send(Server.family.set_role(home.id, person_id(client, home.id), :organizer))
+    }
 
-    // This gives the organizer something to link from the start.
-    opening: List<Step> = [:jot(1, 0), :recall(1, 0), :recall(0, 0)]
-    for step in opening + steps[..min(steps.size, 30)].list() {
+    var model = Model {}
+    for step in steps {
       match step {
         :jot(person, room) => model.add(home, person, room)
         :recall(person, room) => {
           model.add(home, person, room)
           model.finish(home, person, room)
         }
-        :link(first, second) => model.link(home, first, second)
-        :unlink(choice) => model.unlink(home, choice)
+        :link(person, choices) => model.link(home, person, choices)
+        :unlink(person, choice) => model.unlink(home, person, choice)
+        :value(person, choice, valuation) => model.value(home, person, choice, valuation)
       }
+
+      for person in 0..=2 { model.compare(home, person) }
+    }
+  })
+}
+
+test "everyone's inventory and ranking match a plain model" (steps: List<Step>) with scenarios {
+  set_time_limit(2m)
+
+  // This gives an organizer something to link from the start.
+  opening: List<Step> = [:jot(1, 0), :recall(1, 0), :recall(0, 0)]
+  play_steps(opening + steps[..min(steps.size, 30)].list())
+}
+
+// Generated steps seldom pile one link on another, so these are drawn to. Person 0 sees both rooms,
+// and the others see one each.
+test "values that are linked over and over match the model" (seed: u16) with scenarios {
+  set_time_limit(2m)
+  var rng = random.new(seed), steps = List<Step>()
+  for _ in 0..2 {
+    steps.extend([:recall(0, 0), :recall(0, 1), :recall(1, 0), :recall(2, 1)])
+  }
+
+  for turn in 0..40 {
+    person = Person(max(0, rng.below(4) - 1))
+    choices = List.filled_by(2 + rng.below(2), _ => u8(rng.below(256)))
+    valuation = Valuation {
+      description: if rng.below(2) == 0 { "Value {turn}" } else { "" },
+      quantity: 1 + rng.below(2),
+      price: if rng.below(2) == 0 { Money.units(turn) } else { none },
+      is_left_off: rng.below(4) == 0,
     }
 
-    for person in 0..=2 { model.compare(home, person) }
-  })
+    steps.push(match rng.below(8) {
+      0..=2 => :link(person, choices)
+      3..=5 => :value(person, choices[0], valuation)
+      else => :unlink(person, choices[0])
+    })
+  }
+
+  play_steps(steps)
 }

@@ -1,7 +1,7 @@
 # Notes
 
 ## Open questions about the spec
-There are none.
+- **Which entries is a value given to, if the organizer can't see all of the object's?** Here it's just those that they see, since it wasn't written about the others. Someone who sees only the others still gets the value from before, and someone who sees them all gets the latest.
 
 ## Rules that must always hold
 Who may see what:
@@ -25,6 +25,11 @@ What's counted:
 12. Someone who lists the same object twice counts as one person remembering it. An entry from a later pass counts like any other.
 13. Rooms are ranked by the share of their objects that only one person recalled, with the highest first.
 
+What a linked object is worth:
+
+14. Linking never raises the total, and if any part was on the claim with a price, so is the linked object.
+15. Nothing that was written only about entries I may not see is shown to me.
+
 ## Other rules that a user would notice
 - Anyone with an account can start a house, and becomes its organizer. A house can't be deleted.
 - Anyone who has the invitation link can join as a relative. Replacing the link, or removing someone, ends the old one.
@@ -35,8 +40,15 @@ What's counted:
 - Two rooms in a house can't have the same name.
 - Rooms with the same share are ranked by how many objects only one person recalled, and then in the house's order. A room with no objects isn't ranked.
 - A ranked room says "Probably a lot more" from a share of two thirds, "Probably some more" from one third, and otherwise "Well remembered". If only one person has listed anything there, it says that instead.
-- An object is called by its first entry, unless an organizer describes it. What an organizer writes about it is shown to anyone who can see one of its entries.
-- A linked object has the value that it's been given, or else takes its quantity, price and left-off mark together from one entry: the first that's on the claim and has a price, or else the first that's left off, or else the first with a quantity other than 1. It takes that entry's description, or failing that, the first that any has. What it was given goes when it's taken fully apart. If two linked objects are linked again, only one of their values is kept.
+- An object is called by its first entry, unless an organizer describes it.
 - An organizer can leave an object off the claim, as when it survived. It's then out of the totals, the ranking and the download.
 - Possible matches are only suggestions, from the words that two objects in a room share. Nothing is linked until an organizer says so.
 - The date of the fire can't be in the future. Changing the currency doesn't convert any value.
+
+Linked objects, whose *parts* are the objects that went into the link, in the order that their first entries were typed:
+- Linking throws no value away. A linked object has the value that it's been given since its last link.
+- If it has been given none, it takes its quantity, price and left-off mark together from one part: the first that's on the claim and has a price, or else the first that's left off, or else the first with a quantity other than 1. It takes that part's description, or failing that, the first that any part has. The order of ticking makes no difference.
+- Unlinking an entry doesn't reorder the parts. Each reader's order goes by the entries that they may see.
+- A value that was given to a linked object counts only while the object still has one of the entries that it was given to, and only for someone who may see one of those. An entry that ends up alone has its own earlier value.
+- Saving a value gives the whole of it, including a description that was only borrowed. Saving it unchanged gives nothing.
+- Objects that were linked before parts were recorded count as made from single entries.

@@ -3,8 +3,9 @@
 import calls
 import server/backend { User }
 import server/private_rows
+import ./histories
 import ./objects { Memory }
-import ./state { Entry, FamilyRole, House, Membership, Room, State, Valuation, Wording }
+import ./state { Entry, FamilyRole, GivenValue, House, Link, Membership, Part, Room, State, Valuation, Wording }
 
 // A caller who is in a house's family. Only this module can make one, so an export can't skip the
 // test, or ask as someone else.
@@ -161,23 +162,76 @@ pub fn memories(db: State, me: Relative) -> List<Memory> {
 
 // ## Objects
 
-// This includes entries that the caller can't read, so it's only for changing links.
-pub fn linked_entry_ids(db: State, me: Relative, object_id: Str) -> List<Text> {
+// This includes entries that the caller can't read, as do the next two, so they're only for
+// changing an object.
+fn linked_entry_ids(db: State, me: Relative, object_id: Str) -> List<Text> {
   db.links.all_with_key(it => it.object, me.key(object_id)).keys().map(key => copy key.1)
+}
+
+pub fn as_part(db: State, me: Relative, object_id: Str) -> Part {
+  linked = linked_entry_ids(db, me, object_id)
+  if linked.is_empty() { return single_part(object_id) }
+  var first_by_room = Map<Text, Text>()
+  for id in linked {
+    entry = db.entries.get(me.key(id)) else panic("a finished entry is never removed")
+    if not first_by_room.has(entry.room_id) { first_by_room[entry.room_id] = id }
+  }
+
+  Part { id: object_id, first_entry_ids: first_by_room.values() }
+}
+
+// This is empty for an entry that isn't linked.
+pub fn history_to_change(db: State, me: Relative, object_id: Str) -> List<Link> {
+  reader = private_rows.read_as(me.house_id)
+  if db.histories.get(me.key(object_id)) is some(saved) {
+    return saved.history.read(reader)?.links else panic("it's saved under its own house")
+  }
+
+  // An object that was linked before histories were kept counts as made from single entries.
+  entry_ids = linked_entry_ids(db, me, object_id)
+  if entry_ids.is_empty() { return [] }
+  var link = Link { id: object_id, parts: entry_ids.map(id => single_part(id)) }
+  if db.valuations.get(me.key(object_id)) is some(saved)
+      and saved.valuation.read(reader) is some(given) {
+    link.values.push(GivenValue { entry_ids, valuation: given })
+  }
+
+  [link]
+}
+
+fn single_part(entry_id: Str) -> Part { Part { id: entry_id, first_entry_ids: [entry_id] } }
+
+// An object's history as if the entries that the caller can't read had never been in it, with each
+// link's parts in order.
+pub fn history(db: State, me: Relative, object_id: Str) -> List<Link> {
+  readable = linked_entry_ids(db, me, object_id).filter(id => may_read(db, me, id))
+  var links = histories.narrowed(history_to_change(db, me, object_id), Set.of(readable))
+  for edit link in links {
+    for edit part in link.parts { part.first_entry_ids.retain(id => may_read(db, me, id)) }
+    link.parts.sort_by(part => copy part.first_entry_ids)
+  }
+
+  links
+}
+
+fn may_read(db: State, me: Relative, entry_id: Str) -> Bool {
+  wording(db, me, entry_id) is not none
+}
+
+// What an entry was given while it wasn't linked.
+pub fn valuation(db: State, me: Relative, entry_id: Str) -> Valuation? {
+  claim if result is not none {
+    db.valuations.row((me.house_id, entry_id)) is some(saved)
+      and saved.valuation.owner == me.house_id
+      and may_read(db, me, entry_id)
+  }
+
+  stored = try db.valuations.get(me.key(entry_id))
+  if not may_read(db, me, entry_id) { return none }
+  stored.valuation.read(private_rows.read_as(me.house_id))
 }
 
 // The pairs of entries that an organizer has said are different objects.
 pub fn turned_down(db: State, me: Relative) -> List<(Text, Text)> {
   db.turned_down.all().under(me.house_id).keys().map(key => (copy key.1, copy key.2))
-}
-
-// What an object, or an entry before it was linked, has been given. Only its own family can read
-// it.
-pub fn valuation(db: State, me: Relative, id: Str) -> Valuation? {
-  claim if result is not none {
-    db.valuations.row((me.house_id, id)) is some(saved) and saved.valuation.owner == me.house_id
-  }
-
-  stored = try db.valuations.get(me.key(id))
-  stored.valuation.read(private_rows.read_as(me.house_id))
 }

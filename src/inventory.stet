@@ -5,6 +5,7 @@ import text_search
 import server/backend { User }
 import ./access { Relative }
 import ./account
+import ./histories
 import ./objects { Memory, Object }
 import ./rooms { ShownRoom }
 import ./state { Money, State, Valuation, Wording }
@@ -45,8 +46,12 @@ pub fn claimed_objects(db: State, me: Relative) -> List<Object> {
 }
 
 pub fn valuation_of(db: State, me: Relative, object: Object) -> Valuation {
-  if access.valuation(db, me, object.id) is some(own) { return own }
-  valuations.borrowed(object.memories.map(it => access.valuation(db, me, it.id) else Valuation {}))
+  if not object.is_linked() { return own_valuation(db, me, object.id) }
+  histories.valuation(access.history(db, me, object.id), id => own_valuation(db, me, id))
+}
+
+fn own_valuation(db: State, me: Relative, entry_id: Str) -> Valuation {
+  access.valuation(db, me, entry_id) else Valuation {}
 }
 
 // Maps each entry's id to the position of its object.

@@ -1,6 +1,7 @@
 // What a linked object is worth, as it's put together and taken apart.
 import server/scenarios { TestClient }
-import ./household { Household }
+import ./family
+import ./household { Household, person_id }
 import ./inventory
 import ./main { play }
 import ./spreadsheet
@@ -38,6 +39,7 @@ test "a value leaves with its entries, and the rest get theirs back" {
     home = Household()
     ids = link_piano_to_table(home)
     home.unlink(ids, ids[..1])
+    expect claim_of(home, home.ann) == ["Piano", "Steinway 9000.00", "Total 9000.00"]
     home.unlink(ids[1..], ids[2..3])
     expect claim_of(home, home.ann) == ["Piano", "Table 80.00", "Upright", "Total 80.00"]
   })
@@ -75,5 +77,26 @@ test "a value that was given only to entries that I may not see isn't shown to m
 
     _ = home.recall(home.bo, home.kitchen, [])
     expect home.objects(home.bo, home.garage) == home.objects(home.ann, home.garage)
+  })
+}
+
+test "organizers who each see one entry of an object neither see nor erase each other's value" {
+  play(() => {
+    home = Household()
+    for room in [copy home.kitchen, copy home.garage] { _ = home.recall(home.ann, room, []) }
+    bos = home.recall(home.bo, home.kitchen, ["Ladder"])
+    cys = home.recall(home.cy, home.garage, ["Steps"])
+    home.link([bos, cys])
+    for (client, ids, valuation) in [
+      (home.bo, bos, Valuation { description: "Loft ladder", price: 60 }),
+      (home.cy, cys, Valuation { price: 50 }),
+    ] {
+      home.ann.send(Server.family.set_role(home.id, person_id(client, home.id), :organizer))
+      Household { ..home, ann: client }.value(ids, valuation)
+    }
+
+    expect claim_of(home, home.bo) == ["Loft ladder 60.00", "Total 60.00"]
+    expect claim_of(home, home.cy) == ["Steps 50.00", "Total 50.00"]
+    expect claim_of(home, home.ann) == ["Ladder 50.00", "Total 50.00"]
   })
 }

@@ -2,10 +2,12 @@
 // touched, so taking the link away brings back the original.
 import calls { Seen }
 import server/backend { Tx, User }
+import server/private_rows { Private }
 import ./access { Relative }
+import ./histories
 import ./inventory { Pick }
 import ./objects { Object }
-import ./state { SavedValuation, State }
+import ./state { History, Link, SavedHistory, State }
 
 export mutation link(
   user: User,
@@ -20,23 +22,13 @@ export mutation link(
     fail calls.invalid("Choose at least two different objects to link.")
   }
 
-  object_id = tx.new_id()
-  for object in picked { merge_into(edit db, me, object_id, object) }
-}
-
-fn merge_into(edit db: State, me: Relative, object_id: Str, object: Object) {
-  // Another organizer may have linked this object to entries that the caller can't see yet, and
-  // those have to stay with it.
-  linked = access.linked_entry_ids(db, me, object.id)
-  if linked.is_empty() { return db.links.put(me.key(object.id), object_id) }
-  for entry_id in linked { db.links.put(me.key(entry_id), object_id) }
-
-  // The old link is gone, so its value passes to the new one, unless that already has a price.
-  valuation = access.valuation(db, me, object.id) else return
-  db.valuations.remove(me.key(object.id))
-  if access.valuation(db, me, object_id)?.price is none {
-    db.valuations.put(me.key(object_id), SavedValuation(me.house_id, valuation))
-  }
+  // Another organizer may have linked these objects to entries that the caller can't see yet, and
+  // those stay with them.
+  parts = picked.map(object => access.as_part(db, me, object.id))
+  var history = List<Link>()
+  for object in picked { history.append(take_apart(edit db, me, object)) }
+  history.push(Link { id: tx.new_id(), parts })
+  put_together(edit db, me, history)
 }
 
 // Takes these entries out of the object, and makes each an object of its own again.
@@ -52,17 +44,33 @@ export mutation unlink(
   if object.memories.size < 2 { fail calls.invalid("That entry isn't linked to anything.") }
 
   own_ids = Set.of(object.entry_ids())
-  for entry_id in entry_ids {
-    if not own_ids.has(entry_id) {
-      fail calls.not_found("That entry isn't part of this object.")
-    }
-
-    db.links.remove(me.key(entry_id))
+  if not entry_ids.all(id => own_ids.has(id)) {
+    fail calls.not_found("That entry isn't part of this object.")
   }
 
-  // Once fewer than two entries are left, the link and its value go.
-  remaining = access.linked_entry_ids(db, me, object.id)
-  if remaining.size >= 2 { return }
-  for entry_id in remaining { db.links.remove(me.key(entry_id)) }
+  history = take_apart(edit db, me, object)
+  leaving = Set.of(entry_ids)
+  staying = histories.entry_ids(history).filter(id => not leaving.has(id))
+  put_together(edit db, me, histories.narrowed(history, Set.of(staying)))
+}
+
+// Every change to a linked object is made by these two, which keep its links and its history in
+// step. This one leaves each of its entries alone, and returns the history.
+pub fn take_apart(edit db: State, me: Relative, object: Object) -> List<Link> {
+  if not object.is_linked() { return [] }
+  history = access.history_to_change(db, me, object.id)
+  for entry_id in histories.entry_ids(history) { db.links.remove(me.key(entry_id)) }
+  db.histories.remove(me.key(object.id))
   db.valuations.remove(me.key(object.id))
+  history
+}
+
+// An entry that's the only one in its history stays alone, and so has just its own value.
+pub fn put_together(edit db: State, me: Relative, history: [Link]) {
+  entry_ids = histories.entry_ids(history)
+  if entry_ids.size < 2 { return }
+  object_id = history[history.size - 1].id
+  for entry_id in entry_ids { db.links.put(me.key(entry_id), object_id) }
+  saved = SavedHistory { history: Private(me.house_id, History { links: history }) }
+  db.histories.put(me.key(object_id), saved)
 }

@@ -45,6 +45,9 @@ pub fn gather(memories: [Memory]) -> List<Object> {
 // An object counts in the room where it was first listed, even if someone placed it elsewhere.
 pub fn Object.room_id(self) -> Str { @memories[0].room_id }
 
+// One with a single entry may be linked to others that are hidden, so never show this.
+pub fn Object.is_linked(self) -> Bool { @id != @memories[0].id }
+
 pub fn Object.entry_ids(self) -> List<Text> { @memories.map(memory => copy memory.id) }
 
 // The ids of the people who remembered it. Someone who listed it twice is here once.

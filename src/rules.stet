@@ -18,6 +18,7 @@ pub State is saved_state.Stored {
       entries: _,
       passes: _,
       links: _,
+      histories: _,
       turned_down: _,
       valuations: _,
     } = after
@@ -128,6 +129,7 @@ fn begun_rooms_remain(before: State, after: State) -> Bool {
 
 fn organizer_runs_inventory(before: State, after: State, me: Str) -> Bool {
   after.links.all_changes(before.links, (key, _, _) => before.is_organizer(key.0, me))
+    and after.histories.all_changes(before.histories, (key, _, _) => before.is_organizer(key.0, me))
     and after.valuations.all_changes(
       before.valuations,
       (key, _, _) => before.is_organizer(key.0, me),

@@ -94,6 +94,23 @@ pub fn SavedValuation.new(house_id: Str, valuation: Valuation) -> SavedValuation
   SavedValuation { valuation: Private(house_id, valuation) }
 }
 
+// ## Linked objects
+
+// An object that went into a link. Its id is that of its one entry, or of the link that made it.
+// Parts go in the order of their first entries. That depends on which rooms the reader may see, so
+// `first_entry_ids` has the first that it had in each room when it was linked, oldest first.
+pub data Part { id: Text, first_entry_ids: List<Text> }
+
+// A linked object's value, and those of the entries that it was given to that are still there.
+pub data GivenValue { entry_ids: List<Text>, valuation: Valuation }
+
+// `values` are those that the object was given while this was its last link, oldest first.
+pub data Link { id: Text, parts: List<Part>, values: List<GivenValue> = [] }
+
+// Every link that went into an object, as histories.stet describes.
+pub data History { links: List<Link> }
+pub data SavedHistory { history: Private<History> }
+
 // ## The tables
 
 pub type State {
@@ -117,10 +134,14 @@ pub type State {
   // isn't here is an object by itself, under its own id.
   pub links: store.Table<(Text, Text), Text, store.InMemory, LinkIndexes> = store.Table(),
 
+  // By house and linked object. One that was linked before these were kept has no row.
+  pub histories: store.Table<(Text, Text), SavedHistory> = store.Table(),
+
   // Suggested matches that an organizer said were different objects, by house and two entries.
   pub turned_down: store.Table<(Text, Text, Text), Bool> = store.Table(),
 
-  // By house and object. An entry's own row stays here while it's linked.
+  // By house and entry. An entry's own row stays here while it's linked. A linked object that has
+  // no history may have a row too.
   pub valuations: store.Table<(Text, Text), SavedValuation> = store.Table(),
 }
 

@@ -117,6 +117,8 @@ test "only an organizer puts the lists together" {
   user_id = each("ann", "bo", "mal")
   may = user_id == "ann"
   expect may == is_allowed(user_id, db => db.links.put(("elm", "kettle"), "1"))
+  history = SavedHistory { history: Private("elm", History { links: [] }) }
+  expect may == is_allowed(user_id, db => db.histories.put(("elm", "1"), history))
   expect may == is_allowed(user_id, db => db.turned_down.put(("elm", "kettle", "radio"), true))
   expect may == is_allowed(
     user_id,

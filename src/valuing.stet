@@ -2,8 +2,10 @@
 import calls { Edit, Seen }
 import server/backend { User }
 import ./access
+import ./histories
 import ./inventory { Pick }
-import ./state { SavedValuation, State, Valuation }
+import ./linking
+import ./state { GivenValue, SavedValuation, State, Valuation }
 
 export mutation save(
   user: User,
@@ -17,8 +19,14 @@ export mutation save(
   current = inventory.valuation_of(db, me, object)
   valuation = change.over(current)
 
-  // A value that's only borrowed from an entry has to stay with that entry.
-  if valuation != current {
+  // A value that's only borrowed from a part has to stay with that part.
+  if valuation == current { return valuation }
+
+  if object.is_linked() {
+    var history = linking.take_apart(edit db, me, object)
+    histories.add_value(edit history, GivenValue { entry_ids: object.entry_ids(), valuation })
+    linking.put_together(edit db, me, history)
+  } else {
     db.valuations.put(me.key(object.id), SavedValuation(house_id, valuation))
   }
 

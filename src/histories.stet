@@ -1,0 +1,54 @@
+// How a linked object was put together. Its history is a list of links, in which each comes after
+// those that made its parts, so the last one made the object itself.
+import ./state { GivenValue, Link, Valuation }
+import ./valuations
+
+pub fn entry_ids(history: [Link]) -> List<Text> {
+  link_ids = Set.of(history.map(link => copy link.id))
+  history.flat_map(link => link.parts.map(part => copy part.id)).filter(id => not link_ids.has(id))
+}
+
+// The history of just these entries. A link or a value that has none of them is left out.
+pub fn narrowed(history: [Link], kept_entries: Set<Text>) -> List<Link> {
+  var kept = List<Link>(), kept_links = Set<Text>()
+  for link in history {
+    parts = link.parts.filter(part => kept_entries.has(part.id) or kept_links.has(part.id))
+    if parts.is_empty() { continue }
+    _ = kept_links.add(link.id)
+    kept.push(Link { id: link.id, parts, values: values_for(link.values, kept_entries) })
+  }
+
+  kept
+}
+
+fn values_for(values: [GivenValue], kept_entries: Set<Text>) -> List<GivenValue> {
+  values
+    .map(value => GivenValue {
+      ..value,
+      entry_ids: value.entry_ids.filter(id => kept_entries.has(id)),
+    })
+    .filter(value => not value.entry_ids.is_empty())
+}
+
+// Gives the object a value. An earlier one stays only for entries that the giver couldn't see.
+pub fn add_value(edit history: List<Link>, value: GivenValue) {
+  require not history.is_empty()
+
+  given_to = Set.of(value.entry_ids)
+  others = Set.of(entry_ids(history).filter(id => not given_to.has(id)))
+  edit last = history[history.size - 1]
+  last.values = values_for(last.values, others) + [value]
+}
+
+// Each link has the latest value that it was given, or else borrows from its parts.
+pub fn valuation(history: [Link], of_entry: fn(Str) -> Valuation) -> Valuation {
+  require not history.is_empty()
+
+  var of_links = Map<Text, Valuation>()
+  for link in history {
+    parts = link.parts.map(part => of_links.get(part.id) else of_entry(part.id))
+    of_links[link.id] = link.values.last()?.valuation else valuations.borrowed(parts)
+  }
+
+  of_links[history[history.size - 1].id]
+}

@@ -2,6 +2,7 @@
 
 ## Open questions about the spec
 - **Which entries is a value given to, if the organizer can't see all of the object's?** Here it's just those that they see, since it wasn't written about the others. Someone who sees only the others still gets the value from before, and someone who sees them all gets the latest.
+- **What does undoing do if the last link only added entries that the organizer can't see?** Here it's passed over, since pressing would otherwise seem to do nothing, and give it away. The last link that they can see is undone, and the hidden part comes back as an object of its own.
 
 ## Rules that must always hold
 Who may see what:
@@ -14,7 +15,7 @@ Who may do what:
 
 5. Only I can add, change or remove my entries, and only I can finish my list.
 6. Finishing can't be undone, and a finished entry is never changed or lost. I can add more in another pass.
-7. Only an organizer changes the house, its rooms and its family, links entries or values objects.
+7. Only an organizer changes the house, its rooms and its family, links entries, undoes links or values objects.
 8. A house always has an organizer.
 9. A room that someone has begun can't be removed.
 
@@ -28,7 +29,8 @@ What's counted:
 What a linked object is worth:
 
 14. Linking never raises the total, and if any part was on the claim with a price, so is the linked object.
-15. Nothing that was written only about entries I may not see is shown to me.
+15. Linking and then undoing that link leaves every object, value, total and ranking as it was.
+16. Nothing that was written only about entries I may not see is shown to me.
 
 ## Other rules that a user would notice
 - Anyone with an account can start a house, and becomes its organizer. A house can't be deleted.
@@ -51,4 +53,6 @@ Linked objects, whose *parts* are the objects that went into the link, in the or
 - Unlinking an entry doesn't reorder the parts. Each reader's order goes by the entries that they may see.
 - A value that was given to a linked object counts only while the object still has one of the entries that it was given to, and only for someone who may see one of those. An entry that ends up alone has its own earlier value.
 - Saving a value gives the whole of it, including a description that was only borrowed. Saving it unchanged gives nothing.
+- On a room's list, an organizer can press "Undo last link" on a linked object. Its parts come back, each with the entries and value that it had just before that link. Entries that were unlinked meanwhile stay out, and a link that no longer joins anything is passed over. Pressing it on a part goes back another link.
+- Like unlinking, undoing gives away nothing about a room that the organizer hasn't finished.
 - Objects that were linked before parts were recorded count as made from single entries.

@@ -5,7 +5,9 @@ import server/backend { User }
 import server/private_rows
 import ./histories
 import ./objects { Memory }
-import ./state { Entry, FamilyRole, GivenValue, House, Link, Membership, Part, Room, State, Valuation, Wording }
+import ./state {
+  Entry, FamilyRole, GivenValue, House, Link, Membership, Part, Room, State, Valuation, Wording,
+}
 
 // A caller who is in a house's family. Only this module can make one, so an export can't skip the
 // test, or ask as someone else.

@@ -7,6 +7,7 @@ import ./account { joined, signed_in }
 import ./family
 import ./household { let_in, person_id, pick }
 import ./houses
+import ./inventory { LinkedPick }
 import ./linking
 import ./main { play }
 import ./matches
@@ -125,10 +126,18 @@ fn finish_room(organizer: TestClient, house_id: Str, room_id: Str, name: Str) {
 
   first_two = [pick(ids[..1]), pick(ids[1..2])].list()
   organizer.send(Server.matches.turn_down(house_id, Seen.of(first_two)))
-  organizer.send(Server.linking.link(house_id, Seen.of(first_two)))
+  organizer.send(Server.linking.undo(house_id, link_up(organizer, house_id, ids[..2])))
+  _ = link_up(organizer, house_id, ids[..2])
   organizer.send(Server.linking.unlink(house_id, Seen.of(pick(ids[..2])), ids[..1]))
   valued = Edit.of(Valuation {}, Valuation { description: "{name} tandem", price: 900 })
   _ = organizer.send(Server.valuing.save(house_id, Seen.of(pick(ids[2..])), valued))
+}
+
+// Links the house's first entries, and returns the object as it's then seen.
+fn link_up(organizer: TestClient, house_id: Str, ids: [Text]) -> Seen<LinkedPick> {
+  organizer.send(Server.linking.link(house_id, Seen.of(ids.map(id => pick([id])))))
+  makeup = copy organizer.send(Server.inventory.whole(house_id)).objects[0].makeup
+  Seen.of(LinkedPick { pick: pick(ids), makeup })
 }
 
 test "no request breaks a rule or crashes" (seed: request_search.Seed) with scenarios {

@@ -52,3 +52,28 @@ pub fn valuation(history: [Link], of_entry: fn(Str) -> Valuation) -> Valuation {
 
   of_links[history[history.size - 1].id]
 }
+
+// The id of the last link that still joins anything.
+pub fn last_link_id(history: [Link]) -> Text? {
+  history.last_where(link => link.parts.size >= 2)?.id
+}
+
+// The histories that are left once this link is undone, along with the later ones that rest on it.
+// An entry that went straight into one of those links is in none.
+pub fn undone(history: [Link], link_id: Str) -> List<List<Link>> {
+  var gone = Set<Text>()
+  for link in history {
+    if link.id == link_id or link.parts.any(part => gone.has(part.id)) { _ = gone.add(link.id) }
+  }
+
+  // Each link that's left goes with the last link that it's under.
+  var object_ids = Map<Text, Text>(), by_object = Map<Text, List<Link>>()
+  for link in history.reversed() {
+    if gone.has(link.id) { continue }
+    object_id = object_ids.get(link.id) else link.id
+    for part in link.parts { object_ids[part.id] = object_id }
+    by_object.get_or_insert(object_id, []).push(link)
+  }
+
+  by_object.values().map(links => links.reversed())
+}

@@ -4,7 +4,7 @@ import server/scenarios { TestClient }
 import ./account { joined }
 import ./family
 import ./houses
-import ./inventory { Pick, ShownObject }
+import ./inventory { LinkedPick, Pick, ShownObject }
 import ./linking
 import ./passes
 import ./rooms
@@ -80,10 +80,22 @@ pub fn Household.unlink(self, object: [Text], entry_ids: [Text]) {
   @ann.send(Server.linking.unlink(@id, Seen.of(pick(object)), entry_ids))
 }
 
+pub fn Household.undo(self, object: [Text]) {
+  @ann.send(Server.linking.undo(@id, @seen_linked(object)))
+}
+
+// The object that has these entries, as Ann sees it now.
+pub fn Household.seen_linked(self, entry_ids: [Text]) -> Seen<LinkedPick> {
+  Seen.of(LinkedPick { pick: pick(entry_ids), makeup: @object(entry_ids).makeup })
+}
+
+fn Household.object(self, entry_ids: [Text]) -> ShownObject {
+  all_objects = @ann.send(Server.inventory.whole(@id)).objects
+  all_objects.first_where(it => it.id == entry_ids[0]) else panic("Ann can see it")
+}
+
 // Has Ann value the object that has these entries.
 pub fn Household.value(self, entry_ids: [Text], valuation: Valuation) {
-  all_objects = @ann.send(Server.inventory.whole(@id)).objects
-  object = all_objects.first_where(it => it.id == entry_ids[0]) else panic("Ann can see it")
-  change = Edit.of(object.valuation, valuation)
+  change = Edit.of(@object(entry_ids).valuation, valuation)
   _ = @ann.send(Server.valuing.save(@id, Seen.of(pick(entry_ids)), change))
 }

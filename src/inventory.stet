@@ -13,6 +13,10 @@ import ./valuations
 
 pub data ShownEntry { key id: Text, wording: Wording, author: Text, room: Text, pass: Int }
 
+// How an object was put together, as far as the caller may see. `last_link_id` is the link that
+// undoing would undo.
+pub data Makeup { last_link_id: Text? = none }
+
 // Its id is that of its first entry, and `room` is the name of the one that it counts in.
 pub data ShownObject {
   key id: Text,
@@ -23,6 +27,7 @@ pub data ShownObject {
   entries: List<ShownEntry>,
   valuation: Valuation,
   amount: Money?,
+  makeup: Makeup,
 }
 
 // `objects` is none until the caller has finished the room.
@@ -35,6 +40,9 @@ pub data Inventory { objects: List<ShownObject>, total: Money }
 pub data Pick { entry_ids: List<Text> }
 
 pub fn Pick.new(object: Object) -> Pick { Pick { entry_ids: object.entry_ids() } }
+
+// What someone saw of an object when they decided to take it apart.
+pub data LinkedPick { pick: Pick, makeup: Makeup }
 
 pub fn visible_objects(db: State, me: Relative) -> List<Object> {
   objects.gather(access.memories(db, me))
@@ -52,6 +60,11 @@ pub fn valuation_of(db: State, me: Relative, object: Object) -> Valuation {
 
 fn own_valuation(db: State, me: Relative, entry_id: Str) -> Valuation {
   access.valuation(db, me, entry_id) else Valuation {}
+}
+
+fn makeup_of(db: State, me: Relative, object: Object) -> Makeup {
+  if object.memories.size < 2 { return Makeup {} }
+  Makeup { last_link_id: histories.last_link_id(access.history(db, me, object.id)) }
 }
 
 // Maps each entry's id to the position of its object.
@@ -88,6 +101,14 @@ pub fn find_one(db: State, me: Relative, seen: Seen<Pick>) -> Object {
   object
 }
 
+// This also fails if the object has been put together differently since.
+pub fn find_linked(db: State, me: Relative, seen: Seen<LinkedPick>) -> Object {
+  object = copy look_up(db, me, [seen.value.pick])[0]
+  seen.check_unchanged(LinkedPick { pick: Pick(object), makeup: makeup_of(db, me, object) })
+  if object.memories.size < 2 { fail calls.invalid("That entry isn't linked to anything.") }
+  object
+}
+
 pub fn shown(db: State, me: Relative, object: Object) -> ShownObject {
   first = object.memories[0]
   valuation = valuation_of(db, me, object)
@@ -101,6 +122,7 @@ pub fn shown(db: State, me: Relative, object: Object) -> ShownObject {
     entries: object.memories.map(memory => shown_entry(db, me, memory)),
     valuation,
     amount: valuations.amount(valuation),
+    makeup: makeup_of(db, me, object),
   }
 }
 

@@ -1,11 +1,12 @@
 // What a linked object is worth, as it's put together and taken apart.
-import server/scenarios { TestClient }
+import server/scenarios { TestClient, kill, start }
 import ./family
 import ./household { Household, person_id }
 import ./inventory
 import ./main { play }
 import ./spreadsheet
 import ./state { Valuation }
+import ./linking
 
 with scenarios
 
@@ -34,6 +35,42 @@ fn link_piano_to_table(home: Household) -> List<Text> {
   ids
 }
 
+test "undoing a link brings back its parts with their values, through a restart" {
+  play(() => {
+    home = Household()
+    ids = link_piano_to_table(home)
+    expect claim_of(home, home.ann) == ["Steinway 9000.00", "Total 9000.00"]
+    kill()
+    start([])
+    home.undo(ids)
+    expect claim_of(home, home.ann) == ["Steinway 9000.00", "Table 80.00", "Total 9080.00"]
+    expect home.objects(home.ann, home.kitchen).all(object => object.people == ["Ann", "Bo"])
+  })
+}
+
+test "an entry that was unlinked stays out when the link is undone" {
+  play(() => {
+    home = Household()
+    ids = link_piano_to_table(home)
+    home.unlink(ids, ids[..1])
+    home.undo(ids[1..])
+    expect claim_of(home, home.ann) == ["Piano", "Table 80.00", "Upright", "Total 80.00"]
+  })
+}
+
+test "an undo that arrives again undoes nothing more, even if the entries were linked anew" {
+  play(() => {
+    home = Household()
+    ids = link_piano_to_table(home)
+    undoing = Server.linking.undo(home.id, home.seen_linked(ids))
+    home.ann.send(undoing)
+    if each(false, true) { home.link([[ids[0], ids[2]], [ids[1], ids[3]]]) }
+    before = claim_of(home, home.ann)
+    expect home.ann.send(undoing) fails e and e.code == "changed_elsewhere"
+    expect claim_of(home, home.ann) == before
+  })
+}
+
 test "a value leaves with its entries, and the rest get theirs back" {
   play(() => {
     home = Household()
@@ -56,6 +93,8 @@ test "an object with a description and no price doesn't hide another's price" {
     home.value(cys, Valuation { price: 900 })
     home.link([tables, cys])
     expect claim_of(home, home.ann) == ["Oak dining table 900.00", "Total 900.00"]
+    home.undo(tables + cys)
+    expect claim_of(home, home.ann) == ["Oak dining table", "Dining table 900.00", "Total 900.00"]
   })
 }
 

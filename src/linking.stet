@@ -5,7 +5,7 @@ import server/backend { Tx, User }
 import server/private_rows { Private }
 import ./access { Relative }
 import ./histories
-import ./inventory { Pick }
+import ./inventory { LinkedPick, Pick }
 import ./objects { Object }
 import ./state { History, Link, SavedHistory, State }
 
@@ -52,6 +52,18 @@ export mutation unlink(
   leaving = Set.of(entry_ids)
   staying = histories.entry_ids(history).filter(id => not leaving.has(id))
   put_together(edit db, me, histories.narrowed(history, Set.of(staying)))
+}
+
+// Brings back the parts of the last link that joins entries that the caller may see. Undoing a
+// later one would seem to them to do nothing, and so give away that something hidden had been
+// linked.
+export mutation undo(user: User, edit db: State, house_id: Text, seen: Seen<LinkedPick>) {
+  me = access.organizer(db, user, house_id)
+  object = inventory.find_linked(db, me, seen)
+  link_id =
+    histories.last_link_id(access.history(db, me, object.id)) else panic("a link joins its entries")
+  history = take_apart(edit db, me, object)
+  for part in histories.undone(history, link_id) { put_together(edit db, me, part) }
 }
 
 // Every change to a linked object is made by these two, which keep its links and its history in

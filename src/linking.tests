@@ -66,6 +66,7 @@ test "a relative isn't offered linking, and is refused it" with test_tabs {
     for call in [
       Server.linking.link(home.id, Seen.of([pick(ids[..2]), pick(ids[2..])])),
       Server.linking.unlink(home.id, Seen.of(pick(ids[..2])), ids),
+      Server.linking.undo(home.id, home.seen_linked(ids[..2])),
     ] {
       expect home.bo.send(call) fails e and e.kind is :forbidden
     }
@@ -84,6 +85,7 @@ test "the organizer can't link what's hidden from them, or an object to itself" 
 
     expect home.link([own, own]) fails e and e.message.contains("two different objects")
     expect home.unlink(own, own) fails e and e.message.contains("isn't linked")
+    expect home.undo(own) fails e and e.message.contains("isn't linked")
     again = home.recall(home.ann, home.kitchen, ["Tea kettle"])
     home.link([own, again])
     expect home.unlink(own + again, elsewhere) fails e and e.kind is :not_found

@@ -3,9 +3,9 @@
 import random
 import server/scenarios { TestClient }
 import ./family
-import ./gaps
+import ./gaps { Gaps }
 import ./household { Household, person_id }
-import ./inventory
+import ./inventory { Inventory }
 import ./main { play }
 import ./state { Money, Valuation }
 
@@ -19,6 +19,7 @@ type Step =
   | recall(Person, Room)
   | link(Person, List<u8>)
   | unlink(Person, u8)
+  | undo(Person, u8)
   | value(Person, u8, Valuation)
 
 // Entries that are linked have the same `label`.
@@ -114,12 +115,14 @@ fn Model.with_label(self, label: Int) -> List<ModelEntry> {
   @entries.filter(entry => entry.label == label)
 }
 
-// An entry that ends up alone gets a new label, and so has only its own value.
 fn Model.regroup(edit self, ids: [Text], label: Int) {
   for edit entry in @entries {
     if ids.has(entry.id) { entry.label = label }
   }
+}
 
+// An entry that ends up alone gets a new label, and so has only its own value.
+fn Model.forget_lone_links(edit self) {
   for i in 0..@entries.size {
     if @with_label(@entries[i].label).size == 1 { @entries[i].label = @new_label() }
   }
@@ -131,7 +134,7 @@ fn Model.link(edit self, home: Household, person: Person, choices: [u8]) {
   picked =
     Set.of(choices.map(choice => Int(choice) % objects.size)).keys().map(i => copy objects[i])
   if picked.size < 2 { return }
-  run_by(home, person).link(picked.map(object => ids_of(object)))
+  link_and_check(home, person, picked.map(ids_of))
   into = @new_label()
   parts = picked.map(object => {
     ModelPart { into, label: object[0].label, ids: ids_of(@with_label(object[0].label)) }
@@ -139,6 +142,23 @@ fn Model.link(edit self, home: Household, person: Person, choices: [u8]) {
 
   @regroup(parts.flat_map(part => copy part.ids), into)
   @parts.extend(parts)
+}
+
+fn everyones_figures(home: Household) -> List<(Inventory, Gaps)> {
+  clients(home).map(client => {
+    (client.send(Server.inventory.whole(home.id)), client.send(Server.gaps.by_room(home.id)))
+  })
+}
+
+// These checks owe nothing to the model. Undoing a link leaves all that anyone sees as it was, and
+// making it raises nobody's total.
+fn link_and_check(home: Household, person: Person, objects: [List<Text>]) {
+  before = everyones_figures(home)
+  run_by(home, person).link(objects)
+  run_by(home, person).undo(objects.flat_map(ids => copy ids).sorted())
+  expect everyones_figures(home) == before
+  run_by(home, person).link(objects.reversed())
+  for i, (whole, _) in everyones_figures(home) { expect whole.total <= before[i].0.total }
 }
 
 fn Model.unlink(edit self, home: Household, person: Person, choice: Int) {
@@ -149,6 +169,21 @@ fn Model.unlink(edit self, home: Household, person: Person, choice: Int) {
   run_by(home, person).unlink(ids_of(object), [leaving])
   label = @new_label()
   @regroup([leaving], label)
+}
+
+fn Model.undo(edit self, home: Household, person: Person, choice: Int) {
+  linked = @objects(person).filter(object => object.size >= 2)
+  if linked.is_empty() { return }
+  object = linked[choice % linked.size]
+  run_by(home, person).undo(ids_of(object))
+
+  // Links come undone until the entries that the person sees are no longer all together.
+  while @objects(person).any(now => ids_of(now) == ids_of(object)) {
+    label = among(@entries, ids_of(object))[0].label
+    for part in @parts.filter(part => part.into == label) {
+      @regroup(ids_of(among(@with_label(label), part.ids)), part.label)
+    }
+  }
 }
 
 fn Model.value(edit self, home: Household, person: Person, choice: Int, valuation: Valuation) {
@@ -207,9 +242,11 @@ fn play_steps(steps: [Step]) {
         }
         :link(person, choices) => model.link(home, person, choices)
         :unlink(person, choice) => model.unlink(home, person, choice)
+        :undo(person, choice) => model.undo(home, person, choice)
         :value(person, choice, valuation) => model.value(home, person, choice, valuation)
       }
 
+      model.forget_lone_links()
       for person in 0..=2 { model.compare(home, person) }
     }
   })
@@ -242,9 +279,10 @@ test "values that are linked over and over match the model" (seed: u16) with sce
       is_left_off: rng.below(4) == 0,
     }
 
-    steps.push(match rng.below(8) {
-      0..=2 => :link(person, choices)
-      3..=5 => :value(person, choices[0], valuation)
+    steps.push(match rng.below(10) {
+      0..=3 => :link(person, choices)
+      4..=6 => :value(person, choices[0], valuation)
+      7 => :undo(person, choices[0])
       else => :unlink(person, choices[0])
     })
   }

@@ -5,7 +5,7 @@ import server/backend { User }
 import server/private_rows { Private }
 import server/saved_state
 import ./household { pick }
-import ./inventory
+import ./inventory { LinkedPick }
 import ./linking
 import ./state {
   Entry, EntryText, House, Membership, Room, SavedValuation, State, Valuation, Wording,
@@ -45,4 +45,21 @@ test "an older link keeps its value, until the last of its entries has left" {
   linking.unlink(ann(), edit db, "elm", Seen.of(pick(["c", "d"])), ["c"])
   expect lines(db) == ["a 0.00", "b 20.00", "c 0.00", "d 0.00"]
   expect (db.links.size(), db.histories.size(), db.valuations.size()) == (0, 0, 1)
+}
+
+fn undo_first(edit db: State) {
+  object = copy inventory.whole(ann(), db, "elm").objects[0]
+  entry_ids = object.entries.map(entry => copy entry.id)
+  seen = Seen.of(LinkedPick { pick: pick(entry_ids), makeup: object.makeup })
+  linking.undo(ann(), edit db, "elm", seen)
+}
+
+test "an older link comes back from a newer one whole, and is then undone into single entries" {
+  var db = older_house(), tx = saved_state.fake_tx("ann", Moment.epoch())
+  linking.link(ann(), edit db, edit tx, "elm", Seen.of([pick(["a", "b", "c"]), pick(["d"])]))
+  undo_first(edit db)
+  expect inventory.whole(ann(), db, "elm") == inventory.whole(ann(), older_house(), "elm")
+  if each(false, true) { db = older_house() }
+  undo_first(edit db)
+  expect lines(db) == ["a 0.00", "b 20.00", "c 0.00", "d 0.00"]
 }

@@ -55,4 +55,5 @@ Linked objects, whose *parts* are the objects that went into the link, in the or
 - Saving a value gives the whole of it, including a description that was only borrowed. Saving it unchanged gives nothing.
 - On a room's list, an organizer can press "Undo last link" on a linked object. Its parts come back, each with the entries and value that it had just before that link. Entries that were unlinked meanwhile stay out, and a link that no longer joins anything is passed over. Pressing it on a part goes back another link.
 - Like unlinking, undoing gives away nothing about a room that the organizer hasn't finished.
+- The page asks first whenever unlinking or undoing would discard a value that the organizer may see, even one that another value is covering. It also asks before unlinking takes a valued object fully apart.
 - Objects that were linked before parts were recorded count as made from single entries.

@@ -127,8 +127,8 @@ fn finish_room(organizer: TestClient, house_id: Str, room_id: Str, name: Str) {
   first_two = [pick(ids[..1]), pick(ids[1..2])].list()
   organizer.send(Server.matches.turn_down(house_id, Seen.of(first_two)))
   organizer.send(Server.linking.undo(house_id, link_up(organizer, house_id, ids[..2])))
-  _ = link_up(organizer, house_id, ids[..2])
-  organizer.send(Server.linking.unlink(house_id, Seen.of(pick(ids[..2])), ids[..1]))
+  linked = link_up(organizer, house_id, ids[..2])
+  organizer.send(Server.linking.unlink(house_id, linked, ids[..1]))
   valued = Edit.of(Valuation {}, Valuation { description: "{name} tandem", price: 900 })
   _ = organizer.send(Server.valuing.save(house_id, Seen.of(pick(ids[2..])), valued))
 }

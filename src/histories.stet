@@ -77,3 +77,27 @@ pub fn undone(history: [Link], link_id: Str) -> List<List<Link>> {
 
   by_object.values().map(links => links.reversed())
 }
+
+// A value that a linked object or one of its parts was given, and how easily it could be lost.
+pub data HeldValue {
+  valuation: Valuation,
+  first_entry_id: Text,
+  has_one_entry: Bool,
+  is_lost_by_undoing: Bool,
+}
+
+// This has the values that another one is covering too, since they'd come back.
+pub fn held_values(history: [Link]) -> List<HeldValue> {
+  link_id = last_link_id(history) else return []
+  still_linked = undone(history, link_id).filter(part => entry_ids(part).size >= 2)
+  lasting = Set.of(still_linked.flat_map(part => part.map(link => copy link.id)))
+  held = history.flat_map(link => link.values.map(value => HeldValue {
+    valuation: value.valuation,
+    first_entry_id: value.entry_ids[0],
+    has_one_entry: value.entry_ids.size == 1,
+    is_lost_by_undoing: not lasting.has(link.id),
+  }))
+
+  // The history's own order depends on which part was ticked first.
+  held.sorted_by(value => copy value.first_entry_id)
+}

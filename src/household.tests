@@ -77,7 +77,7 @@ pub fn Household.link(self, objects: [List<Text>]) {
 }
 
 pub fn Household.unlink(self, object: [Text], entry_ids: [Text]) {
-  @ann.send(Server.linking.unlink(@id, Seen.of(pick(object)), entry_ids))
+  @ann.send(Server.linking.unlink(@id, @seen_linked(object), entry_ids))
 }
 
 pub fn Household.undo(self, object: [Text]) {

@@ -5,7 +5,7 @@ import text_search
 import server/backend { User }
 import ./access { Relative }
 import ./account
-import ./histories
+import ./histories { HeldValue }
 import ./objects { Memory, Object }
 import ./rooms { ShownRoom }
 import ./state { Money, State, Valuation, Wording }
@@ -15,7 +15,7 @@ pub data ShownEntry { key id: Text, wording: Wording, author: Text, room: Text, 
 
 // How an object was put together, as far as the caller may see. `last_link_id` is the link that
 // undoing would undo.
-pub data Makeup { last_link_id: Text? = none }
+pub data Makeup { last_link_id: Text? = none, values: List<HeldValue> = [] }
 
 // Its id is that of its first entry, and `room` is the name of the one that it counts in.
 pub data ShownObject {
@@ -64,7 +64,8 @@ fn own_valuation(db: State, me: Relative, entry_id: Str) -> Valuation {
 
 fn makeup_of(db: State, me: Relative, object: Object) -> Makeup {
   if object.memories.size < 2 { return Makeup {} }
-  Makeup { last_link_id: histories.last_link_id(access.history(db, me, object.id)) }
+  history = access.history(db, me, object.id)
+  Makeup { last_link_id: histories.last_link_id(history), values: histories.held_values(history) }
 }
 
 // Maps each entry's id to the position of its object.
@@ -101,7 +102,8 @@ pub fn find_one(db: State, me: Relative, seen: Seen<Pick>) -> Object {
   object
 }
 
-// This also fails if the object has been put together differently since.
+// This also fails if the object has been put together differently since, or given a value that the
+// caller wasn't asked about.
 pub fn find_linked(db: State, me: Relative, seen: Seen<LinkedPick>) -> Object {
   object = copy look_up(db, me, [seen.value.pick])[0]
   seen.check_unchanged(LinkedPick { pick: Pick(object), makeup: makeup_of(db, me, object) })

@@ -1,4 +1,5 @@
 // What a linked object is worth, as it's put together and taken apart.
+import test_tabs { css }
 import server/scenarios { TestClient, kill, start }
 import ./family
 import ./household { Household, person_id }
@@ -137,5 +138,62 @@ test "organizers who each see one entry of an object neither see nor erase each 
     expect claim_of(home, home.bo) == ["Loft ladder 60.00", "Total 60.00"]
     expect claim_of(home, home.cy) == ["Steps 50.00", "Total 50.00"]
     expect claim_of(home, home.ann) == ["Ladder 50.00", "Total 50.00"]
+  })
+}
+
+test "nothing is taken apart from a screen that hadn't heard of a value" {
+  play(() => {
+    home = Household()
+    ids = home.recall(home.ann, home.kitchen, ["Kettle", "Urn"])
+    home.link([ids[..1], ids[1..]])
+    stale = home.seen_linked(ids)
+    home.value(ids, Valuation { price: 80 })
+    for call in [Server.linking.unlink(home.id, stale, ids), Server.linking.undo(home.id, stale)] {
+      expect home.ann.send(call) fails e and e.code == "changed_elsewhere"
+    }
+  })
+}
+
+// ## Through the page
+
+fn kitchen_of(home: Household) -> Text { "/houses/{home.id}/rooms/{home.kitchen}" }
+
+test "the page asks before unlinking a value's last entry, even if another value covers it"
+    with test_tabs {
+  play(() => {
+    home = Household()
+    _ = link_piano_to_table(home)
+    (first, second, lost, left) = each(
+      ("Piano", "Upright", "“Steinway” ($9,000.00)", "Piano; Table 80.00; Upright; Total 80.00"),
+      (
+        "Table",
+        "Oak table",
+        "“Oak table” ($80.00)",
+        "Steinway 9000.00; Table; Oak table; Total 9000.00",
+      ),
+    )
+
+    tab = home.ann.open_tab(kitchen_of(home))
+    tab.click("Unlink {first} (Ann)")
+    expect tab.count(css(".object")) == 2 and not tab.is_visible("Cancel")
+    tab.click("Unlink {second} (Bo)")
+    expect tab.has_text(css("dialog"), "This discards what was entered for {lost}.")
+    tab.click("Cancel")
+    expect tab.count(css(".object")) == 2
+    tab.click("Unlink {second} (Bo)")
+    tab.click("Unlink")
+    expect claim_of(home, home.ann).join("; ") == left
+  })
+}
+
+test "unlinking all of an object's entries names each value that would go" with test_tabs {
+  play(() => {
+    home = Household()
+    _ = link_piano_to_table(home)
+    tab = home.ann.open_tab(kitchen_of(home))
+    tab.click("Unlink all of Steinway")
+    expect tab.has_text(css("dialog"), "for “Steinway” ($9,000.00) and “Table” ($80.00).")
+    tab.click("Unlink")
+    expect claim_of(home, home.ann) == ["Piano", "Table", "Upright", "Oak table", "Total 0.00"]
   })
 }

@@ -36,13 +36,11 @@ export mutation unlink(
   user: User,
   edit db: State,
   house_id: Text,
-  seen: Seen<Pick>,
+  seen: Seen<LinkedPick>,
   entry_ids: List<Text>,
 ) {
   me = access.organizer(db, user, house_id)
-  object = inventory.find_one(db, me, seen)
-  if object.memories.size < 2 { fail calls.invalid("That entry isn't linked to anything.") }
-
+  object = inventory.find_linked(db, me, seen)
   own_ids = Set.of(object.entry_ids())
   if not entry_ids.all(id => own_ids.has(id)) {
     fail calls.not_found("That entry isn't part of this object.")

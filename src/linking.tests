@@ -65,7 +65,7 @@ test "a relative isn't offered linking, and is refused it" with test_tabs {
     expect tab.count(css(".object")) == 2 and tab.count(css(".object input, .object button")) == 0
     for call in [
       Server.linking.link(home.id, Seen.of([pick(ids[..2]), pick(ids[2..])])),
-      Server.linking.unlink(home.id, Seen.of(pick(ids[..2])), ids),
+      Server.linking.unlink(home.id, home.seen_linked(ids[..2]), ids),
       Server.linking.undo(home.id, home.seen_linked(ids[..2])),
     ] {
       expect home.bo.send(call) fails e and e.kind is :forbidden

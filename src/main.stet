@@ -18,7 +18,11 @@ import ./routes
 import ./state { database }
 
 // Only these can look inside a saved entry or value. This doesn't cover a copy that they return.
-claim never uses private_rows.read_as except [access.wording, access.valuation, access.history_to_change]
+claim never uses private_rows.read_as except [
+  access.wording,
+  access.valuation,
+  access.history_to_change,
+]
 
 fn main() {
   system.private_file_modes()  // so that this machine's other users can't read what it saves

@@ -36,30 +36,30 @@ fn lines(db: State) -> List<Text> {
   inventory.whole(ann(), db, "elm").objects.map(object => "{object.name} {object.amount else 0}")
 }
 
+fn seen_linked(db: State) -> Seen<LinkedPick> {
+  objects = inventory.whole(ann(), db, "elm").objects
+  object = objects.first_where(it => it.entries.size >= 2) else panic("one is linked")
+  entry_ids = object.entries.map(entry => copy entry.id)
+  Seen.of(LinkedPick { pick: pick(entry_ids), makeup: object.makeup })
+}
+
 test "an older link keeps its value, until the last of its entries has left" {
   var db = older_house(), tx = saved_state.fake_tx("ann", Moment.epoch())
   expect lines(db) == ["Dresser 300.00", "d 0.00"]
   linking.link(ann(), edit db, edit tx, "elm", Seen.of([pick(["a", "b", "c"]), pick(["d"])]))
-  linking.unlink(ann(), edit db, "elm", Seen.of(pick(["a", "b", "c", "d"])), ["a", "b"])
+  linking.unlink(ann(), edit db, "elm", seen_linked(db), ["a", "b"])
   expect lines(db) == ["a 0.00", "b 20.00", "Dresser 300.00"]
-  linking.unlink(ann(), edit db, "elm", Seen.of(pick(["c", "d"])), ["c"])
+  linking.unlink(ann(), edit db, "elm", seen_linked(db), ["c"])
   expect lines(db) == ["a 0.00", "b 20.00", "c 0.00", "d 0.00"]
   expect (db.links.size(), db.histories.size(), db.valuations.size()) == (0, 0, 1)
-}
-
-fn undo_first(edit db: State) {
-  object = copy inventory.whole(ann(), db, "elm").objects[0]
-  entry_ids = object.entries.map(entry => copy entry.id)
-  seen = Seen.of(LinkedPick { pick: pick(entry_ids), makeup: object.makeup })
-  linking.undo(ann(), edit db, "elm", seen)
 }
 
 test "an older link comes back from a newer one whole, and is then undone into single entries" {
   var db = older_house(), tx = saved_state.fake_tx("ann", Moment.epoch())
   linking.link(ann(), edit db, edit tx, "elm", Seen.of([pick(["a", "b", "c"]), pick(["d"])]))
-  undo_first(edit db)
+  linking.undo(ann(), edit db, "elm", seen_linked(db))
   expect inventory.whole(ann(), db, "elm") == inventory.whole(ann(), older_house(), "elm")
   if each(false, true) { db = older_house() }
-  undo_first(edit db)
+  linking.undo(ann(), edit db, "elm", seen_linked(db))
   expect lines(db) == ["a 0.00", "b 20.00", "c 0.00", "d 0.00"]
 }

@@ -2,28 +2,38 @@
 import calls
 import locale
 import widgets/dialog
-import ../../src/inventory { ShownEntry, ShownObject }
+import ../../src/histories { HeldValue }
+import ../../src/inventory { LinkedPick, ShownEntry, ShownObject }
 import ../../src/linking
-import ../../src/state { Valuation }
+import ../../src/state { Currency, Valuation }
 import ./link_bar { pick_of }
+import ./money { money_text }
 
 // `room` is the name of the room whose list this is.
 pub view ObjectRow(
   house_id: Text,
   object: ShownObject,
   room: Str,
+  currency: Currency,
   is_organizer: Bool,
   is_ticked: Bool,
   on.tick: Bool,
 ) {
-  live decision = calls.deciding_on(pick_of(object))
+  live decision = calls.deciding_on(LinkedPick { pick: pick_of(object), makeup: object.makeup })
 
   action unlink(entry_ids: List<Text>) {
     skip if running
 
-    if object.entries.size - entry_ids.size < 2 and object.valuation != Valuation {} {
-      detail = "Each entry goes back to the description and value that it had before they were linked, if any."
-      if not await dialog.confirm("Unlink these entries?", detail, accept: "Unlink") { return }
+    comes_apart = object.entries.size - entry_ids.size < 2
+    lost = object.makeup.values.filter(value => {
+      comes_apart or (value.has_one_entry and entry_ids.has(value.first_entry_id))
+    })
+
+    if not lost.is_empty() or (comes_apart and object.valuation != Valuation {}) {
+      title = if comes_apart { "Unlink these entries?" } else { "Unlink this entry?" }
+      detail = loss_text(object, lost, currency)
+        + "An entry that ends up alone goes back to its own description and value, if any."
+      if not await dialog.confirm(title, detail, accept: "Unlink") { return }
     }
 
     await Server.linking.unlink(house_id, @decision.seen, entry_ids)
@@ -81,6 +91,20 @@ pub view ObjectRow(
     </div>
     <Recall people={object.people}/>
   </li>
+}
+
+// Names the values that would be discarded, in a sentence that another can follow.
+fn loss_text(object: ShownObject, lost: [HeldValue], currency: Currency) -> Text {
+  if lost.is_empty() { return "" }
+  names = lost.map(value => {
+    Valuation { description, price, .. } = value.valuation
+    entry = object.entries.first_where(it => it.id == value.first_entry_id)
+      else panic("a value leaves with its entries")
+    name: Text = if description.is_blank() { entry.wording.text } else { description }
+    if price is some(known) { "“{name}” ({money_text(known, currency)})" } else { "“{name}”" }
+  })
+
+  "This discards what was entered for {locale.list(names)}. "
 }
 
 pub view Source(entry: ShownEntry, room: Str) {

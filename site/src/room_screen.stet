@@ -2,8 +2,10 @@
 import icons { Icon }
 import locale
 import ../../src/gaps { RankedRoom }
+import ../../src/houses
 import ../../src/inventory { ShownObject }
 import ../../src/progress { RoomProgress }
+import ../../src/state { Currency }
 import ./gaps_screen { Verdict }
 import ./layout { HouseLayout }
 import ./link_bar { LinkBar }
@@ -17,6 +19,7 @@ view RoomScreen(
   house_id: Text,
   room_id: Text,
 ) at "/houses/{house_id}/rooms/{room_id}" in HouseLayout {
+  live house = await Server.houses.one(house_id)
   live list = await Server.inventory.in_room(house_id, room_id)
   live tiles = await Server.progress.by_room(house_id)
   live found = await Server.gaps.by_room(house_id)
@@ -49,6 +52,7 @@ view RoomScreen(
           house_id={house_id}
           objects={objects}
           room={@list.room.details.name}
+          currency={@house.details.currency}
           is_organizer={@list.is_organizer}
         />
       </div>
@@ -87,7 +91,13 @@ pub fn by_name(take objects: List<ShownObject>) -> List<ShownObject> {
   objects
 }
 
-view ObjectList(house_id: Text, objects: List<ShownObject>, room: Str, is_organizer: Bool) {
+view ObjectList(
+  house_id: Text,
+  objects: List<ShownObject>,
+  room: Str,
+  currency: Currency,
+  is_organizer: Bool,
+) {
   live sorted = by_name(objects)
   live counted = objects.count(object => object.room == room and not object.valuation.is_left_off)
   var ticked_ids = Set<Text>()
@@ -115,6 +125,7 @@ view ObjectList(house_id: Text, objects: List<ShownObject>, room: Str, is_organi
         house_id={house_id}
         object={object}
         room={room}
+        currency={currency}
         is_organizer={is_organizer}
         is_ticked={@ticked_ids.has(object.id)}
         on.tick={set_ticked(object.id, value)}

@@ -1,5 +1,6 @@
 // What a linked object is worth, as it's put together and taken apart.
-import test_tabs { css }
+import test_server
+import test_tabs { css, wait }
 import server/scenarios { TestClient, kill, start }
 import ./family
 import ./household { Household, person_id }
@@ -195,5 +196,72 @@ test "unlinking all of an object's entries names each value that would go" with 
     expect tab.has_text(css("dialog"), "for “Steinway” ($9,000.00) and “Table” ($80.00).")
     tab.click("Unlink")
     expect claim_of(home, home.ann) == ["Piano", "Table", "Upright", "Oak table", "Total 0.00"]
+  })
+}
+
+test "a value for the whole outlasts unlinking, but undoing asks and then discards it"
+    with test_tabs {
+  play(() => {
+    home = Household()
+    ids = home.recall(home.ann, home.kitchen, ["Table"])
+      + home.recall(home.bo, home.kitchen, ["Oak table"])
+      + home.recall(home.cy, home.kitchen, ["Stool"])
+    home.link([ids[..1], ids[1..2]])
+    home.link([ids[..2], ids[2..]])
+    home.value(ids, Valuation { price: 120 })
+    tab = home.ann.open_tab(kitchen_of(home))
+    is_unlinked = each(false, true)
+    if is_unlinked {
+      tab.click("Unlink Stool (Cy)")
+      expect claim_of(home, home.ann) == ["Table 120.00", "Stool", "Total 120.00"]
+    }
+
+    tab.click("Undo last link of Table")
+    expect tab.has_text(css("dialog"), "This discards what was entered for “Table” ($120.00).")
+    tab.click("Cancel")
+    expect claim_of(home, home.ann).last() == "Total 120.00"
+    tab.click("Undo last link of Table")
+    tab.click("Undo link")
+
+    // If the stool has gone, its link joins nothing, and was passed over.
+    if not is_unlinked {
+      expect claim_of(home, home.ann) == ["Table", "Stool", "Total 0.00"]
+      tab.click("Undo last link of Table")
+    }
+
+    expect claim_of(home, home.ann) == ["Table", "Oak table", "Stool", "Total 0.00"]
+    expect tab.texts(css(".recall")) == ["Only Bo", "Only Cy", "Only Ann"]
+    expect tab.count(css(".object button")) == 0
+  })
+}
+
+test "undoing asks first if a valued part would come back as a single entry" with test_tabs {
+  play(() => {
+    home = Household()
+    ids = link_piano_to_table(home)
+    home.unlink(ids, ids[..1])
+    tab = home.ann.open_tab(kitchen_of(home))
+    tab.click("Undo last link of Steinway")
+    expect tab.has_text(css("dialog"), "what was entered for “Steinway” ($9,000.00).")
+  })
+}
+
+test "if an undo's reply is lost and she presses again, only one link is undone" with test_tabs {
+  play(() => {
+    home = Household()
+    _ = link_piano_to_table(home)
+    expect home.bo.open_tab(kitchen_of(home)).count(css(".object button")) == 0
+
+    // Nothing reaches her screen, so it still shows the one object.
+    tab = home.ann.open_tab(kitchen_of(home))
+    tab.set_network(:lost_reply(test_server.every_time), only: "/_calls/")
+    tab.click("Undo last link of Steinway")
+    wait(each(1s, 2m))
+    expect tab.texts(css(".object-name")) == ["Steinway"]
+    tab.click("Undo last link of Steinway")
+    tab.set_network(:ok)
+    wait(2m)
+    expect tab.texts(css(".object-name")) == ["Steinway", "Table"]
+    expect claim_of(home, home.ann) == ["Steinway 9000.00", "Table 80.00", "Total 9080.00"]
   })
 }

@@ -6,4 +6,4 @@
 .object > input { align-self: start; margin-top: 0.2rem }
 .object-name { font-size: 1rem; font-weight: 600 }
 .ticked { background: var(--tint); box-shadow: -0.5rem 0 var(--tint), 0.5rem 0 var(--tint) }
-.sources .unlink-all { margin-inline-start: 0 }
+.whole-object button:first-child { margin-inline: 0 0.6rem }

@@ -39,6 +39,18 @@ pub view ObjectRow(
     await Server.linking.unlink(house_id, @decision.seen, entry_ids)
   }
 
+  action undo() {
+    skip if running
+
+    lost = object.makeup.values.filter(value => value.is_lost_by_undoing)
+    if not lost.is_empty() {
+      detail = loss_text(object, lost, currency) + "The objects that went into the link come back."
+      if not await dialog.confirm("Undo the last link?", detail, accept: "Undo link") { return }
+    }
+
+    await Server.linking.undo(house_id, @decision.seen)
+  }
+
   <li class="object" class.ticked={is_ticked} tabindex="-1">
     if is_organizer {
       <input
@@ -75,15 +87,20 @@ pub view ObjectRow(
               }
             </li>
           }
-          if is_organizer and object.entries.size >= 3 {
-            <li>
-              <button
-                class="link unlink-all"
-                aria-label="Unlink all of {object.name}"
-                on.click={unlink(pick_of(object).entry_ids)}
-              >
-                "Unlink all {object.entries.size}"
+          if is_organizer and object.makeup.last_link_id is not none {
+            <li class="whole-object">
+              <button class="link" aria-label="Undo last link of {object.name}" on.click={undo()}>
+                "Undo last link"
               </button>
+              if object.entries.size >= 3 {
+                <button
+                  class="link"
+                  aria-label="Unlink all of {object.name}"
+                  on.click={unlink(pick_of(object).entry_ids)}
+                >
+                  "Unlink all {object.entries.size}"
+                </button>
+              }
             </li>
           }
         </ul>

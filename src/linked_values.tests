@@ -142,6 +142,27 @@ test "organizers who each see one entry of an object neither see nor erase each 
   })
 }
 
+test "undoing passes over a link that I can't see, and refuses as if there were none" {
+  play(() => {
+    home = Household()
+    home.ann.send(Server.family.set_role(home.id, person_id(home.bo, home.id), :organizer))
+    rings = home.recall(home.ann, home.kitchen, ["Gold ring", "Wedding band"])
+    home.link([rings[..1], rings[1..]])
+    home.value(rings, Valuation { description: "Diamond ring", price: 5_000 })
+    _ = home.recall(home.ann, home.garage, [])
+    bos = home.recall(home.bo, home.garage, ["Ring", "Band"])
+    home.link([bos[..1], bos[1..]])
+    home.link([rings, bos])
+    run_by_bo = Household { ..home, ann: home.bo }
+    run_by_bo.undo(bos)
+    expect claim_of(home, home.bo) == ["Ring", "Band", "Total 0.00"]
+    expect claim_of(home, home.ann) == ["Ring", "Band", "Diamond ring 5000.00", "Total 5000.00"]
+
+    home.link([rings, bos[..1]])
+    expect run_by_bo.undo(bos[..1]) fails e and e.message.contains("isn't linked")
+  })
+}
+
 test "nothing is taken apart from a screen that hadn't heard of a value" {
   play(() => {
     home = Household()

@@ -5,10 +5,11 @@ import server/scenarios { Reply, TestClient }
 import server/two_worlds
 import ./account { joined, signed_in }
 import ./family
-import ./household { Household, person_id }
+import ./household { Household, person_id, pick }
+import ./linking
 import ./main { play }
 import ./passes
-import ./state { EntryText, Wording }
+import ./state { EntryText, Valuation, Wording }
 
 with scenarios
 
@@ -65,6 +66,30 @@ test "nobody can tell what or how much I've typed in a pass that I haven't finis
       () => add_all(home, home.bo, ["Wok", "Radio"]),
     )
   })
+}
+
+test "an organizer can't tell that a hidden object was linked to theirs" {
+  set_time_limit(5m)
+  two_worlds.run(
+    play,
+    worlds => {
+      home = Household()
+      home.ann.send(Server.family.set_role(home.id, person_id(home.bo, home.id), :organizer))
+      hidden = home.recall(home.ann, home.kitchen, ["Gold ring", "Wedding band"])
+      home.link([hidden[..1], hidden[1..]])
+      home.value(hidden, Valuation { description: "Diamond ring", price: 5_000 })
+      _ = home.recall(home.ann, home.garage, [])
+      bos = home.recall(home.bo, home.garage, ["Ring", "Band"])
+      home.link([bos[..1], bos[1..]])
+      linking_both = Server.linking.link(home.id, Seen.of([pick(hidden), pick(bos)]))
+      _ = worlds.secretly(
+        owner: home.ann,
+        outsiders: [home.bo],
+        () => home.ann.post_call(linking_both),
+      )
+    },
+    except: ["POST /_calls/passes/finish"],  // That's meant to reveal it.
+  )
 }
 
 test "a stranger, the site's admin and someone who was removed can't tell what's listed" {

@@ -29,3 +29,12 @@ test "the tiles say how far I've got, and who else has begun or finished" with t
     expect becomes_true(5s, () => tab.texts(statuses)[0] == "On another pass")
   })
 }
+
+test "a house's own address shows the rooms" with test_tabs {
+  play(() => {
+    home = Household()
+    tab = home.bo.open_tab("/houses/{home.id}")
+    expect tab.texts(css(".tiles h2")) == ["Living room", "Kitchen", "Garage"]
+    expect tab.texts(css("nav [aria-current]")) == ["Rooms"]
+  })
+}

@@ -1,9 +1,14 @@
 // A house's first screen, which has a tile for each room and says where to go next.
 import icons { Icon }
 import locale
+import router
 import ../../src/progress { Progress, RoomProgress }
 import ./layout { HouseLayout }
 import ./room_emblem { RoomEmblem }
+
+view HouseScreen(house_id: Text) at "/houses/{house_id}" in HouseLayout {
+  task go_to_rooms { router.replace("/houses/{house_id}/rooms") }
+}
 
 view RoomsScreen(house_id: Text) at "/houses/{house_id}/rooms" in HouseLayout {
   live tiles = await Server.progress.by_room(house_id)

@@ -13,6 +13,7 @@ from concurrent.futures import ThreadPoolExecutor
 
 PORT = int(os.environ["PORT"])
 PEOPLE, ROOMS, THINGS = ["ann", "bo", "cy", "di"], 20, 60
+CHAINED = 200
 
 
 def wait_for(find):
@@ -95,6 +96,33 @@ def check_large_house():
     assert ann.timed("matches/in_room", house_id=house_id, room_id=rooms[0])["count"] > 0
     sheet = ann.timed("spreadsheet/of_claim", house_id=house_id)
     assert sheet.count("Small wooden box") == ROOMS * per_room - 3
+    check_large_object(ann, house_id)
+
+
+def check_large_object(ann, house_id):
+    """Links the whole house into one object, some of it a link at a time, and takes it apart."""
+
+    def objects():
+        return ann.timed("inventory/whole", house_id=house_id)["objects"]
+
+    def pick(shown):
+        return {"entry_ids": [entry["id"] for entry in shown["entries"]]}
+
+    def linked_pick(shown):
+        return {"pick": pick(shown), "makeup": shown["makeup"]}
+
+    chain, *others = [pick(shown) for shown in objects()]
+    for other in others[:CHAINED]:
+        ann.call("linking/link", house_id=house_id, seen=[chain, other])
+        chain = {"entry_ids": sorted(chain["entry_ids"] + other["entry_ids"])}
+    before = objects()
+    ann.timed("linking/link", house_id=house_id, seen=[chain, *others[CHAINED:]])
+    [whole] = objects()
+    ann.timed("linking/undo", house_id=house_id, seen=linked_pick(whole))
+    assert objects() == before
+    seen = linked_pick(before[0])
+    ann.timed("linking/unlink", house_id=house_id, seen=seen, entry_ids=chain["entry_ids"])
+    assert len(objects()) == len(PEOPLE) * ROOMS * THINGS
 
 
 with open("server.log", "w") as log:

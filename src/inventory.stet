@@ -8,14 +8,18 @@ import ./account
 import ./histories { HeldValue }
 import ./objects { Memory, Object }
 import ./rooms { ShownRoom }
-import ./state { Money, State, Valuation, Wording }
+import ./state { Link, Money, State, Valuation, Wording }
 import ./valuations
 
 pub data ShownEntry { key id: Text, wording: Wording, author: Text, room: Text, pass: Int }
 
 // How an object was put together, as far as the caller may see. `last_link_id` is the link that
 // undoing would undo.
-pub data Makeup { last_link_id: Text? = none, values: List<HeldValue> = [] }
+pub data Makeup { last_link_id: Text?, values: List<HeldValue> }
+
+fn Makeup.new(history: [Link]) -> Makeup {
+  Makeup { last_link_id: histories.last_link_id(history), values: histories.held_values(history) }
+}
 
 // Its id is that of its first entry, and `room` is the name of the one that it counts in.
 pub data ShownObject {
@@ -54,18 +58,20 @@ pub fn claimed_objects(db: State, me: Relative) -> List<Object> {
 }
 
 pub fn valuation_of(db: State, me: Relative, object: Object) -> Valuation {
-  if not object.is_linked() { return own_valuation(db, me, object.id) }
-  histories.valuation(access.history(db, me, object.id), id => own_valuation(db, me, id))
+  valuation_from(db, me, object, history_of(db, me, object))
+}
+
+fn history_of(db: State, me: Relative, object: Object) -> List<Link> {
+  if object.is_linked() { access.history(db, me, object.id) } else { [] }
+}
+
+fn valuation_from(db: State, me: Relative, object: Object, history: [Link]) -> Valuation {
+  if history.is_empty() { return own_valuation(db, me, object.id) }
+  histories.valuation(history, id => own_valuation(db, me, id))
 }
 
 fn own_valuation(db: State, me: Relative, entry_id: Str) -> Valuation {
   access.valuation(db, me, entry_id) else Valuation {}
-}
-
-fn makeup_of(db: State, me: Relative, object: Object) -> Makeup {
-  if object.memories.size < 2 { return Makeup {} }
-  history = access.history(db, me, object.id)
-  Makeup { last_link_id: histories.last_link_id(history), values: histories.held_values(history) }
 }
 
 // Maps each entry's id to the position of its object.
@@ -106,14 +112,16 @@ pub fn find_one(db: State, me: Relative, seen: Seen<Pick>) -> Object {
 // caller wasn't asked about.
 pub fn find_linked(db: State, me: Relative, seen: Seen<LinkedPick>) -> Object {
   object = copy look_up(db, me, [seen.value.pick])[0]
-  seen.check_unchanged(LinkedPick { pick: Pick(object), makeup: makeup_of(db, me, object) })
+  makeup = Makeup(history_of(db, me, object))
+  seen.check_unchanged(LinkedPick { pick: Pick(object), makeup })
   if object.memories.size < 2 { fail calls.invalid("That entry isn't linked to anything.") }
   object
 }
 
 pub fn shown(db: State, me: Relative, object: Object) -> ShownObject {
   first = object.memories[0]
-  valuation = valuation_of(db, me, object)
+  history = history_of(db, me, object)
+  valuation = valuation_from(db, me, object, history)
   notes = object.memories.map(memory => Text(memory.wording.note.trim()))
   ShownObject {
     id: first.id,
@@ -124,7 +132,7 @@ pub fn shown(db: State, me: Relative, object: Object) -> ShownObject {
     entries: object.memories.map(memory => shown_entry(db, me, memory)),
     valuation,
     amount: valuations.amount(valuation),
-    makeup: makeup_of(db, me, object),
+    makeup: Makeup(history),
   }
 }
 

@@ -83,6 +83,26 @@ fn Model.value_of(self, person: Person, label: Int, entries: [ModelEntry]) -> Va
   }
 }
 
+// The values that still count for one of these entries, at this link or under it.
+fn Model.held(self, label: Int, entries: [ModelEntry]) -> List<Valuation> {
+  latest = entries.filter_map(entry => {
+    @values.find_last_where(it => it.label == label and it.ids.has(entry.id))
+  })
+
+  parts = @parts.filter(part => part.into == label)
+  Set.of(latest).keys().map(i => copy @values[i].valuation)
+    + parts.flat_map(part => @held(part.label, among(entries, part.ids)))
+}
+
+fn Model.all_held(self, person: Person) -> List<Valuation> {
+  linked = @objects(person).filter(object => object.size >= 2)
+  linked.flat_map(object => @held(object[0].label, object))
+}
+
+fn in_order(values: [Valuation]) -> List<Valuation> {
+  values.sorted_by(it => (copy it.description, it.quantity, it.price else -1, it.is_left_off))
+}
+
 fn among(entries: [ModelEntry], ids: [Text]) -> List<ModelEntry> {
   entries.filter(entry => ids.has(entry.id))
 }
@@ -175,6 +195,11 @@ fn Model.undo(edit self, home: Household, person: Person, choice: Int) {
   linked = @objects(person).filter(object => object.size >= 2)
   if linked.is_empty() { return }
   object = linked[choice % linked.size]
+  held_before = @all_held(person)
+  warned = run_by(home, person)
+    .seen_linked(ids_of(object)).value.makeup.values
+    .filter(value => value.is_lost_by_undoing)
+    .map(value => copy value.valuation)
   run_by(home, person).undo(ids_of(object))
 
   // Links come undone until the entries that the person sees are no longer all together.
@@ -184,6 +209,9 @@ fn Model.undo(edit self, home: Household, person: Person, choice: Int) {
       @regroup(ids_of(among(@with_label(label), part.ids)), part.label)
     }
   }
+
+  // The page was told to ask about just the values that went.
+  expect in_order(@all_held(person) + warned) == in_order(held_before)
 }
 
 fn Model.value(edit self, home: Household, person: Person, choice: Int, valuation: Valuation) {
@@ -209,6 +237,8 @@ fn Model.compare(self, home: Household, person: Person) {
   values = objects.map(object => @value_of(person, object[0].label, object))
   expect shown.map(object => object.entries.map(entry => copy entry.id)) == objects.map(ids_of)
   expect shown.map(object => copy object.valuation) == values
+  held = shown.flat_map(object => object.makeup.values.map(value => copy value.valuation))
+  expect in_order(held) == in_order(@all_held(person))
   expect whole.total
     == values.filter(it => not it.is_left_off).sum(it => Money(it.price else 0) * it.quantity)
 

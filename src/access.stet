@@ -206,10 +206,20 @@ fn single_part(entry_id: Str) -> Part { Part { id: entry_id, first_entry_ids: [e
 // An object's history as if the entries that the caller can't read had never been in it, with each
 // link's parts in order.
 pub fn history(db: State, me: Relative, object_id: Str) -> List<Link> {
+  // Every value in it belongs to an entry that I may read.
+  claim every link in result {
+    every value in link.values {
+      any id in value.entry_ids { may_read(db, me, id) }
+    }
+  }
+
   readable = Set.of(linked_entry_ids(db, me, object_id).filter(id => may_read(db, me, id)))
   var links = histories.narrowed(history_to_change(db, me, object_id), readable)
   for edit link in links {
-    for edit part in link.parts { part.first_entry_ids.retain(id => readable.has(id) or may_read(db, me, id)) }
+    for edit part in link.parts {
+      part.first_entry_ids.retain(id => readable.has(id) or may_read(db, me, id))
+    }
+
     link.parts.sort_by(part => copy part.first_entry_ids)
   }
 

@@ -10,6 +10,17 @@ pub fn entry_ids(history: [Link]) -> List<Text> {
 
 // The history of just these entries. A link or a value that has none of them is left out.
 pub fn narrowed(history: [Link], kept_entries: Set<Text>) -> List<Link> {
+  // Every value that's kept was given, just as it is, to one of these entries.
+  claim every link in result {
+    every value in link.values { was_given_to(history, value.valuation, kept_entries) }
+  }
+
+  claim every link in result {
+    every value in link.values {
+      any id in value.entry_ids { kept_entries.has(id) }
+    }
+  }
+
   var kept = List<Link>(), kept_links = Set<Text>()
   for link in history {
     parts = link.parts.filter(part => kept_entries.has(part.id) or kept_links.has(part.id))
@@ -19,6 +30,14 @@ pub fn narrowed(history: [Link], kept_entries: Set<Text>) -> List<Link> {
   }
 
   kept
+}
+
+spec fn was_given_to(history: [Link], valuation: Valuation, entries: Set<Text>) -> Bool {
+  any link in history {
+    any value in link.values {
+      value.valuation == valuation and (any id in value.entry_ids { entries.has(id) })
+    }
+  }
 }
 
 fn values_for(values: [GivenValue], kept_entries: Set<Text>) -> List<GivenValue> {

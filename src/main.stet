@@ -13,6 +13,7 @@ import server/http
 import server/private_rows
 import server/saved_state
 import ./access
+import ./linking
 import ./people
 import ./routes
 import ./state { database }
@@ -23,6 +24,9 @@ claim never uses private_rows.read_as except [
   access.valuation,
   access.history_to_change,
 ]
+
+// A whole history has values that the caller may not see, so only these two may fetch one.
+claim never uses access.history_to_change except [access.history, linking.take_apart]
 
 fn main() {
   system.private_file_modes()  // so that this machine's other users can't read what it saves

@@ -3,6 +3,8 @@
 ## Open questions about the spec
 - **Which entries is a value given to, if the organizer can't see all of the object's?** Here it's just those that they see, since it wasn't written about the others. Someone who sees only the others still gets the value from before, and someone who sees them all gets the latest.
 - **What does undoing do if the last link only added entries that the organizer can't see?** Here it's passed over, since pressing would otherwise seem to do nothing, and give it away. The last link that they can see is undone, and the hidden part comes back as an object of its own.
+- **Is a borrowed description given along with a new price?** Here it is, since the organizer saves the whole dialog. So if Ann reprices the linked "Diamond ring", Bo then sees that description on his "Ring".
+- **May a value that spans rooms hint that there's a link?** Here it may. If it was given to a hidden entry and to one that I see, it behaves as a linked object's value when I link, unlink or undo. From that I could guess that my entry is linked to something, but not to what.
 
 ## Rules that must always hold
 Who may see what:
@@ -52,7 +54,7 @@ Linked objects, whose *parts* are the objects that went into the link, in the or
 - If it has been given none, it takes its quantity, price and left-off mark together from one part: the first that's on the claim and has a price, or else the first that's left off, or else the first with a quantity other than 1. It takes that part's description, or failing that, the first that any part has. The order of ticking makes no difference.
 - Unlinking an entry doesn't reorder the parts. Each reader's order goes by the entries that they may see.
 - A value that was given to a linked object counts only while the object still has one of the entries that it was given to, and only for someone who may see one of those. An entry that ends up alone has its own earlier value.
-- Saving a value gives the whole of it, including a description that was only borrowed. Saving it unchanged gives nothing.
+- Saving a value unchanged gives nothing.
 - On a room's list, an organizer can press "Undo last link" on a linked object. Its parts come back, each with the entries and value that it had just before that link. Entries that were unlinked meanwhile stay out, and a link that no longer joins anything is passed over. Pressing it on a part goes back another link.
 - Like unlinking, undoing gives away nothing about a room that the organizer hasn't finished.
 - The page asks first whenever unlinking or undoing would discard a value that the organizer may see, even one that another value is covering. It also asks before unlinking takes a valued object fully apart.

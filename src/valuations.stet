@@ -41,11 +41,25 @@ pub fn borrowed(parts: [Valuation]) -> Valuation {
 
 // Returns none if the object has no price yet, or isn't being claimed.
 pub fn amount(valuation: Valuation) -> Money? {
+  claim (result is none) == (valuation.is_left_off or valuation.price is none)
+  claim (result?.units else 0) == cents_claimed(valuation)
+
   if valuation.is_left_off { return none }
   price = try valuation.price
   Money(price) * valuation.quantity
 }
 
 pub fn total(valuations: [Valuation]) -> Money {
+  claim result.units == valuations.sum(valuation => cents_claimed(valuation))
+
   valuations.sum(valuation => amount(valuation) else 0)
+}
+
+// What an object adds to the claim.
+pub spec fn cents_claimed(valuation: Valuation) -> Int {
+  claim result >= 0
+
+  if valuation.is_left_off { return 0 }
+  price = valuation.price else return 0
+  price.units * valuation.quantity
 }

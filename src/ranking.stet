@@ -21,23 +21,63 @@ pub fn overlap(objects: [Object], room_id: Str) -> Overlap? {
   Overlap { room_id, objects: in_room.size, recalled_by_one }
 }
 
-// Rooms that tie completely stay in the order that they were given.
 pub fn rank(rooms: [Overlap]) -> List<Overlap> {
   claim is_permutation(result, rooms)
+  claim is_ranked(result)
 
-  // No room has a higher share than the one above it.
-  claim every i in 1..result.size {
-    result[i].recalled_by_one * result[i - 1].objects
-      <= result[i - 1].recalled_by_one * result[i].objects
-  }
+  // Rooms that tie completely stay in the order that they were given.
+  claim every room: Overlap { tied_with(result, room) == tied_with(rooms, room) }
 
   var ranked = List<Overlap>()
-  for room in rooms {
+  for done, room in rooms {
+    invariant is_ranked(ranked)
+    invariant every other: Overlap { tied_with(ranked, other) == tied_with(rooms[..done], other) }
+
     position = ranked.find_where(other => goes_above(room, other)) else ranked.size
+    prove every i in position..ranked.size { outranks(room, ranked[i]) } by {
+      outranks_the_rest(room, ranked[position], ranked[i])
+    }
+
+    proof keeps_ties(ranked, position, room)
     ranked.insert(position, room)
   }
 
   ranked
+}
+
+// No room outranks one that's above it.
+pub spec fn is_ranked(rooms: [Overlap]) -> Bool {
+  every later in 0..rooms.size {
+    every earlier in 0..later { not outranks(rooms[later], rooms[earlier]) }
+  }
+}
+
+// It has the higher share, or the same share and more objects that only one person recalled.
+pub spec fn outranks(room: Overlap, other: Overlap) -> Bool {
+  if room.recalled_by_one * other.objects == other.recalled_by_one * room.objects {
+    room.recalled_by_one > other.recalled_by_one
+  } else {
+    room.recalled_by_one * other.objects > other.recalled_by_one * room.objects
+  }
+}
+
+pub spec fn tied_with(rooms: [Overlap], room: Overlap) -> [Overlap] {
+  rooms.filter(other => not outranks(other, room) and not outranks(room, other))
+}
+
+proof fn outranks_the_rest(room: Overlap, next: Overlap, later: Overlap) {
+  require outranks(room, next) and not outranks(later, next)
+  claim outranks(room, later)
+}
+
+// A room that's put just above those that it outranks comes last among those that it ties with.
+proof fn keeps_ties(ranked: [Overlap], position: Int, room: Overlap) {
+  require 0 <= position <= ranked.size
+  require every i in position..ranked.size { outranks(room, ranked[i]) }
+  claim every other: Overlap {
+    tied_with(ranked[..position] + [room] + ranked[position..], other)
+      == tied_with(ranked, other) + tied_with([room], other)
+  }
 }
 
 // The shares are compared by cross-multiplying, so rounding can't make or break a tie.

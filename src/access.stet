@@ -2,7 +2,7 @@
 // test the user themselves.
 import calls
 import server/backend { User }
-import server/private_rows
+import server/private_rows { Private }
 import ./histories
 import ./objects { Memory }
 import ./state {
@@ -108,10 +108,19 @@ pub fn wording(db: State, me: Relative, entry_id: Str) -> Wording? {
         or ((db.passes.row((me.house_id, entry.room_id, me.id)) else 0) >= 1
           and (db.passes.row((me.house_id, entry.room_id, entry.author_id)) else 0) >= entry.pass)))
 
+  // What I read is what was saved.
+  claim if result is some(words) {
+    db.entries.row((me.house_id, entry_id)) is some(entry) and says(entry, words)
+  }
+
   found = try db.entries.get(me.key(entry_id))
-  is_shared = db.is_finished(me.house_id, found) and has_finished(db, me, found.room_id)
-  if found.author_id != me.id and not is_shared { return none }
+  is_open = db.is_finished(me.house_id, found) and has_finished(db, me, found.room_id)
+  if found.author_id != me.id and not is_open { return none }
   found.wording.read(private_rows.read_as(found.wording.owner))
+}
+
+pub spec fn says(entry: Entry, words: Wording) -> Bool {
+  entry.wording == Private(entry.wording.owner, words)
 }
 
 // The caller's own entries in a room that they haven't shared yet, with their ids.
@@ -149,9 +158,36 @@ pub fn people_under_way(db: State, me: Relative, room_id: Str) -> Set<Text> {
 
 // Every finished entry that the caller may see, oldest first.
 pub fn memories(db: State, me: Relative) -> List<Memory> {
+  claim every memory in result { is_shared(db, me, memory.id) and is_as_saved(db, me, memory) }
+  claim every id: Text {
+    if is_shared(db, me, id) {
+      any memory in result { memory.id == id }
+    }
+  }
+
+  // So none comes twice.
+  claim every later in 0..result.size {
+    every earlier in 0..later { result[earlier].id < result[later].id }
+  }
+
   var found = List<Memory>()
-  for row in db.entries.all().under(me.house_id) {
-    (id, entry) = (row.key().1, row.value())
+  rows = db.entries.all().under(me.house_id).to_list()
+  for done, (key, entry) in rows {
+    invariant every memory in found {
+      any i in 0..done { rows[i].0.1 == memory.id }
+    }
+
+    invariant every i in 0..done {
+      if is_shared(db, me, rows[i].0.1) {
+        any memory in found { memory.id == rows[i].0.1 }
+      }
+    }
+
+    invariant every later in 0..found.size {
+      every earlier in 0..later { found[earlier].id < found[later].id }
+    }
+
+    id = key.1
     if not db.is_finished(me.house_id, entry) { continue }
     words = wording(db, me, id) else continue
     Entry { room_id, author_id, pass, .. } = entry
@@ -160,6 +196,25 @@ pub fn memories(db: State, me: Relative) -> List<Memory> {
   }
 
   found
+}
+
+// Its author has finished the pass that it's in, and I've finished that room.
+pub spec fn is_shared(db: State, me: Relative, entry_id: Text) -> Bool {
+  db.entries.row((me.house_id, entry_id)) is some(entry)
+    and (db.passes.row((me.house_id, entry.room_id, entry.author_id)) else 0) >= entry.pass
+    and (db.passes.row((me.house_id, entry.room_id, me.id)) else 0) >= 1
+}
+
+pub spec fn is_as_saved(db: State, me: Relative, memory: Memory) -> Bool {
+  db.entries.row((me.house_id, memory.id)) is some(entry)
+    and (memory.room_id, memory.author_id, memory.pass)
+      == (entry.room_id, entry.author_id, entry.pass)
+    and says(entry, memory.wording)
+    and memory.object_id == object_id_of(db, me, memory.id)
+}
+
+pub spec fn object_id_of(db: State, me: Relative, entry_id: Text) -> Text {
+  db.links.row((me.house_id, entry_id)) else entry_id
 }
 
 // ## Objects

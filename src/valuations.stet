@@ -29,6 +29,13 @@ pub fn borrowed(parts: [Valuation]) -> Valuation {
   claim any part in parts { result.description == part.description }
   claim result.description.is_blank() == (every part in parts { part.description.is_blank() })
 
+  // They come from the first of the parts that say the most.
+  claim any at in 0..parts.size {
+    is_first_to_say_most(parts, at)
+      and result == Valuation { ..parts[at], description: result.description }
+      and (result.description == parts[at].description or parts[at].description.is_blank())
+  }
+
   chosen = parts.first_where(part => part.price is not none and not part.is_left_off)
     else parts.first_where(part => part.is_left_off)
     else parts.first_where(part => part.quantity != 1)
@@ -37,6 +44,19 @@ pub fn borrowed(parts: [Valuation]) -> Valuation {
   if not chosen.description.is_blank() { return chosen }
   described = parts.first_where(part => not part.description.is_blank()) else return chosen
   Valuation { ..chosen, description: described.description }
+}
+
+spec fn is_first_to_say_most(parts: [Valuation], at: Int) -> Bool {
+  require 0 <= at < parts.size
+
+  (every part in parts { weight(part) <= weight(parts[at]) })
+    and (every earlier in 0..at { weight(parts[earlier]) < weight(parts[at]) })
+}
+
+spec fn weight(part: Valuation) -> Int {
+  if part.is_left_off { return 2 }
+  if part.price is not none { return 3 }
+  if part.quantity != 1 { 1 } else { 0 }
 }
 
 // Returns none if the object has no price yet, or isn't being claimed.

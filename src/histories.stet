@@ -1,5 +1,7 @@
 // How a linked object was put together. Its history is a list of links, in which each comes after
 // those that made its parts, so the last one made the object itself.
+part proofs/linked_values
+
 import ./state { GivenValue, Link, Valuation }
 import ./valuations
 
@@ -62,14 +64,29 @@ pub fn add_value(edit history: List<Link>, value: GivenValue) {
 // Each link has the latest value that it was given, or else borrows from its parts.
 pub fn valuation(history: [Link], of_entry: fn(Str) -> Valuation) -> Valuation {
   require not history.is_empty()
+  claim result == worth(history, history[history.size - 1].id, of_entry)
 
   var of_links = Map<Text, Valuation>()
-  for link in history {
+  for done, link in history {
+    invariant every id: Text {
+      (of_links.get(id) else of_entry(id)) == worth(history[..done], id, of_entry)
+    }
+
     parts = link.parts.map(part => of_links.get(part.id) else of_entry(part.id))
     of_links[link.id] = link.values.last()?.valuation else valuations.borrowed(parts)
   }
 
   of_links[history[history.size - 1].id]
+}
+
+// What the link or the entry with this id is worth.
+pub spec fn worth(history: [Link], id: Str, of_entry: fn(Str) -> Valuation) -> Valuation {
+  last = history.last() else return of_entry(id)
+  earlier = history[..history.size - 1]
+  if last.id != id { return worth(earlier, id, of_entry) }
+  if last.values.last() is some(latest) { return latest.valuation }
+  if last.parts.is_empty() { return Valuation {} }
+  valuations.borrowed(last.parts.map(part => worth(earlier, part.id, of_entry)))
 }
 
 // The id of the last link that still joins anything.

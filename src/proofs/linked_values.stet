@@ -1,0 +1,128 @@
+// What linking does to values, which is rules 14 and 16 in NOTES.md. Linking puts its parts'
+// histories one after another, and ends them with the new link.
+part of histories
+
+// No link or entry is in both.
+pub spec fn are_apart(history: [Link], other: [Link]) -> Bool {
+  every link in history {
+    not mentions(other, link.id) and (every part in link.parts { not mentions(other, part.id) })
+  }
+}
+
+pub spec fn mentions(history: [Link], id: Str) -> Bool {
+  any link in history {
+    link.id == id or (any part in link.parts { part.id == id })
+  }
+}
+
+// A linked object comes to what one of its parts does, or to nothing.
+pub proof fn linking_never_raises_the_total(
+  parts: [Link],
+  link: Link,
+  of_entry: fn(Str) -> Valuation,
+) {
+  require link.values.is_empty()
+
+  spec cents = valuations.cents_claimed(worth(parts + [link], link.id, of_entry))
+  claim cents == 0
+    or (any part in link.parts {
+      cents == valuations.cents_claimed(worth(parts, part.id, of_entry))
+    })
+}
+
+pub proof fn linking_keeps_a_price(parts: [Link], link: Link, of_entry: fn(Str) -> Valuation) {
+  require link.values.is_empty()
+  claim every part in link.parts {
+    if is_priced(worth(parts, part.id, of_entry)) {
+      is_priced(worth(parts + [link], link.id, of_entry))
+    }
+  }
+}
+
+spec fn is_priced(valuation: Valuation) -> Bool {
+  valuation.price is not none and not valuation.is_left_off
+}
+
+// Among the other parts, each is worth what it was by itself. A single entry's `own` is empty.
+pub proof fn a_part_keeps_its_worth(
+  earlier: [Link],
+  own: [Link],
+  later: [Link],
+  id: Str,
+  of_entry: fn(Str) -> Valuation,
+) {
+  require are_apart(earlier, own) and not mentions(earlier, id) and not mentions(later, id)
+  claim worth(earlier + own + later, id, of_entry) == worth(own, id, of_entry)
+
+  earlier_links_are_ignored(earlier, own, id, of_entry)
+  later_links_are_ignored(earlier + own, later, id, of_entry)
+}
+
+pub proof fn nothing_is_made_up(history: [Link], id: Str, of_entry: fn(Str) -> Valuation) {
+  claim is_drawn_from(history, worth(history, id, of_entry), of_entry)
+
+  if history.last() is some(last) {
+    earlier = history[..history.size - 1]
+    nothing_is_made_up(earlier, id, of_entry)
+    prove every part in last.parts {
+      is_drawn_from(history, worth(earlier, part.id, of_entry), of_entry)
+    } by {
+      nothing_is_made_up(earlier, part.id, of_entry)
+    }
+  }
+}
+
+// Its figures come together from one value that was written, and its description from one too.
+spec fn is_drawn_from(history: [Link], shown: Valuation, of_entry: fn(Str) -> Valuation) -> Bool {
+  (any source: Valuation {
+    was_written(history, source, of_entry) and shown.description == source.description
+  })
+    and (any source: Valuation {
+      was_written(history, source, of_entry)
+        and shown == Valuation { ..source, description: shown.description }
+    })
+}
+
+spec fn was_written(history: [Link], valuation: Valuation, of_entry: fn(Str) -> Valuation) -> Bool {
+  valuation == Valuation {}
+    or (any id: Text { valuation == of_entry(id) })
+    or (any link in history {
+      any value in link.values { valuation == value.valuation }
+    })
+}
+
+proof fn later_links_are_ignored(
+  own: [Link],
+  later: [Link],
+  id: Str,
+  of_entry: fn(Str) -> Valuation,
+) {
+  require every link in later { link.id != id }
+  claim worth(own + later, id, of_entry) == worth(own, id, of_entry)
+
+  if later.size > 0 {
+    later_links_are_ignored(own, later[..later.size - 1], id, of_entry)
+  }
+}
+
+proof fn earlier_links_are_ignored(
+  earlier: [Link],
+  own: [Link],
+  id: Str,
+  of_entry: fn(Str) -> Valuation,
+) {
+  require every link in earlier { link.id != id and not mentions(own, link.id) }
+  claim worth(earlier + own, id, of_entry) == worth(own, id, of_entry)
+
+  if own.last() is some(last) {
+    rest = own[..own.size - 1]
+    earlier_links_are_ignored(earlier, rest, id, of_entry)
+    prove every part in last.parts {
+      worth(earlier + rest, part.id, of_entry) == worth(rest, part.id, of_entry)
+    } by {
+      earlier_links_are_ignored(earlier, rest, part.id, of_entry)
+    }
+  } else {
+    later_links_are_ignored([], earlier, id, of_entry)
+  }
+}

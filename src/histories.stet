@@ -7,8 +7,14 @@ import ./state { GivenValue, Link, Part, Valuation }
 import ./valuations
 
 pub fn entry_ids(history: [Link]) -> List<Text> {
+  claim every id: Text { result.has(id) == has_entry(history, id) }
+
   link_ids = Set.of(history.map(link => copy link.id))
   history.flat_map(link => link.parts.map(part => copy part.id)).filter(id => not link_ids.has(id))
+}
+
+pub spec fn has_entry(history: [Link], id: Str) -> Bool {
+  (any link in history { has_part(link.parts, id) }) and (every link in history { link.id != id })
 }
 
 // The history of just these entries. A link or a value that has none of them is left out.
@@ -24,8 +30,25 @@ pub fn narrowed(history: [Link], kept_entries: Set<Text>) -> List<Link> {
     }
   }
 
+  // It has just these entries.
+  claim every id: Text {
+    if has_entry(result, id) { kept_entries.has(id) }
+  }
+
+  claim every id in kept_entries {
+    if has_entry(history, id) { has_entry(result, id) }
+  }
+
+  // Nothing else is lost, or put in another order.
+  claim result == only_about(history, kept_entries)
+
   var kept = List<Link>(), kept_links = Set<Text>()
-  for link in history {
+  for done, link in history {
+    invariant kept == only_about(history[..done], kept_entries)
+    invariant every id: Text {
+      kept_links.has(id) == (any earlier in kept { earlier.id == id })
+    }
+
     parts = link.parts.filter(part => kept_entries.has(part.id) or kept_links.has(part.id))
     if parts.is_empty() { continue }
     _ = kept_links.add(link.id)
@@ -33,6 +56,54 @@ pub fn narrowed(history: [Link], kept_entries: Set<Text>) -> List<Link> {
   }
 
   kept
+}
+
+pub spec fn only_about(history: [Link], entries: Set<Text>) -> [Link] {
+  claim every link in result {
+    any was in history { was.id == link.id }
+  }
+
+  claim every link in result {
+    every part in link.parts {
+      entries.has(part.id) or (any made in result { made.id == part.id })
+    }
+  }
+
+  claim every link in history {
+    every part in link.parts {
+      if entries.has(part.id) {
+        any kept in result { kept.id == link.id and has_part(kept.parts, part.id) }
+      }
+    }
+  }
+
+  last = history.last() else return []
+  earlier = only_about(history[..history.size - 1], entries)
+  parts = last.parts.filter(part => entries.has(part.id) or earlier.any(link => link.id == part.id))
+  values = values_about(last.values, entries)
+  if parts.is_empty() { earlier } else { earlier + [Link { id: last.id, parts, values }] }
+}
+
+pub spec fn values_about(values: [GivenValue], entries: Set<Text>) -> [GivenValue] {
+  claim result.size <= values.size
+  claim every value in result {
+    any id in value.entry_ids { entries.has(id) }
+  }
+
+  claim every value in result {
+    any given in values {
+      given.valuation == value.valuation and (any id in given.entry_ids { entries.has(id) })
+    }
+  }
+
+  claim every id: Text {
+    given_to(result, id) == if entries.has(id) { given_to(values, id) } else { [] }
+  }
+
+  last = values.last() else return []
+  earlier = values_about(values[..values.size - 1], entries)
+  entry_ids = last.entry_ids.filter(id => entries.has(id))
+  if entry_ids.is_empty() { earlier } else { earlier + [GivenValue { ..last, entry_ids }] }
 }
 
 spec fn was_given_to(history: [Link], valuation: Valuation, entries: Set<Text>) -> Bool {
@@ -44,22 +115,47 @@ spec fn was_given_to(history: [Link], valuation: Valuation, entries: Set<Text>) 
 }
 
 fn values_for(values: [GivenValue], kept_entries: Set<Text>) -> List<GivenValue> {
-  values
-    .map(value => GivenValue {
-      ..value,
-      entry_ids: value.entry_ids.filter(id => kept_entries.has(id)),
-    })
-    .filter(value => not value.entry_ids.is_empty())
+  claim result == values_about(values, kept_entries)
+
+  var kept = List<GivenValue>()
+  for done, value in values {
+    invariant kept == values_about(values[..done], kept_entries)
+
+    entry_ids = value.entry_ids.filter(id => kept_entries.has(id))
+    if not entry_ids.is_empty() {
+      kept.push(GivenValue { entry_ids, valuation: value.valuation })
+    }
+  }
+
+  kept
 }
 
 // Gives the object a value. An earlier one stays only for entries that the giver couldn't see.
 pub fn add_value(edit history: List<Link>, value: GivenValue) {
   require not history.is_empty()
+  spec top = (old history).size - 1
+  spec was = (old history)[top]
 
-  given_to = Set.of(value.entry_ids)
-  others = Set.of(entry_ids(history).filter(id => not given_to.has(id)))
+  // It becomes the last link's latest value, and no link or part's value changes.
+  claim history.size == (old history).size and history[..top] == (old history)[..top]
+  claim history[top] == Link { ..was, values: history[top].values }
+  claim history[top].values.last() == value
+
+  // Each of the object's other entries keeps the values that it had, and gets no others.
+  claim every id: Text {
+    if has_entry(old history, id) and not value.entry_ids.has(id) {
+      given_to(history[top].values, id) == given_to(was.values, id)
+    }
+  }
+
+  recipients = Set.of(value.entry_ids)
+  others = Set.of(entry_ids(history).filter(id => not recipients.has(id)))
   edit last = history[history.size - 1]
   last.values = values_for(last.values, others) + [value]
+}
+
+pub spec fn given_to(values: [GivenValue], entry_id: Text) -> [Valuation] {
+  values.filter(value => value.entry_ids.has(entry_id)).map(value => value.valuation)
 }
 
 // Each link has the latest value that it was given, or else borrows from its parts.
@@ -92,6 +188,15 @@ pub spec fn worth(history: [Link], id: Str, of_entry: fn(Str) -> Valuation) -> V
 
 // The id of the last link that still joins anything.
 pub fn last_link_id(history: [Link]) -> Text? {
+  claim (result is none) == (every link in history { link.parts.size < 2 })
+  claim if result is some(id) {
+    any at in 0..history.size {
+      history[at].id == id
+        and history[at].parts.size >= 2
+        and (every later in at + 1..history.size { history[later].parts.size < 2 })
+    }
+  }
+
   history.last_where(link => link.parts.size >= 2)?.id
 }
 

@@ -86,7 +86,18 @@ pub fn invited_to(db: State, house_id: Str, code: Str) -> Text {
 
 // Each room and its id, in the order that they were added.
 pub fn rooms(db: State, me: Relative) -> List<(Text, Room)> {
-  db.rooms.all().under(me.house_id).map(row => (row.key().1, row.value()))
+  claim every (id, room) in result { db.rooms.row((me.house_id, id)) == room }
+  claim every id: Text {
+    if db.rooms.row((me.house_id, id)) is not none {
+      any found in result { found.0 == id }
+    }
+  }
+
+  claim every later in 0..result.size {
+    every earlier in 0..later { result[earlier].0 < result[later].0 }
+  }
+
+  db.rooms.all().under(me.house_id).to_list().map(((key, room)) => (copy key.1, copy room))
 }
 
 pub fn room(db: State, me: Relative, room_id: Str) -> Room {
@@ -158,9 +169,12 @@ pub fn people_under_way(db: State, me: Relative, room_id: Str) -> Set<Text> {
 
 // Every finished entry that the caller may see, oldest first.
 pub fn memories(db: State, me: Relative) -> List<Memory> {
-  claim every memory in result { is_shared(db, me, memory.id) and is_as_saved(db, me, memory) }
+  claim every memory in result {
+    is_shared(db, me.house_id, me.id, memory.id) and is_as_saved(db, me.house_id, memory)
+  }
+
   claim every id: Text {
-    if is_shared(db, me, id) {
+    if is_shared(db, me.house_id, me.id, id) {
       any memory in result { memory.id == id }
     }
   }
@@ -178,7 +192,7 @@ pub fn memories(db: State, me: Relative) -> List<Memory> {
     }
 
     invariant every i in 0..done {
-      if is_shared(db, me, rows[i].0.1) {
+      if is_shared(db, me.house_id, me.id, rows[i].0.1) {
         any memory in found { memory.id == rows[i].0.1 }
       }
     }
@@ -198,23 +212,24 @@ pub fn memories(db: State, me: Relative) -> List<Memory> {
   found
 }
 
-// Its author has finished the pass that it's in, and I've finished that room.
-pub spec fn is_shared(db: State, me: Relative, entry_id: Text) -> Bool {
-  db.entries.row((me.house_id, entry_id)) is some(entry)
-    and (db.passes.row((me.house_id, entry.room_id, entry.author_id)) else 0) >= entry.pass
-    and (db.passes.row((me.house_id, entry.room_id, me.id)) else 0) >= 1
+// Its author has finished the pass that it's in, and the reader has finished that room.
+pub spec fn is_shared(db: State, house_id: Text, reader_id: Text, entry_id: Text) -> Bool {
+  db.entries.row((house_id, entry_id)) is some(entry)
+    and (db.passes.row((house_id, entry.room_id, entry.author_id)) else 0) >= entry.pass
+    and (db.passes.row((house_id, entry.room_id, reader_id)) else 0) >= 1
 }
 
-pub spec fn is_as_saved(db: State, me: Relative, memory: Memory) -> Bool {
-  db.entries.row((me.house_id, memory.id)) is some(entry)
-    and (memory.room_id, memory.author_id, memory.pass)
-      == (entry.room_id, entry.author_id, entry.pass)
+pub spec fn is_as_saved(db: State, house_id: Text, memory: Memory) -> Bool {
+  db.entries.row((house_id, memory.id)) is some(entry)
+    and memory.room_id == entry.room_id
+    and memory.author_id == entry.author_id
+    and memory.pass == entry.pass
     and says(entry, memory.wording)
-    and memory.object_id == object_id_of(db, me, memory.id)
+    and memory.object_id == object_id_of(db, house_id, memory.id)
 }
 
-pub spec fn object_id_of(db: State, me: Relative, entry_id: Text) -> Text {
-  db.links.row((me.house_id, entry_id)) else entry_id
+pub spec fn object_id_of(db: State, house_id: Text, entry_id: Text) -> Text {
+  db.links.row((house_id, entry_id)) else entry_id
 }
 
 // ## Objects

@@ -49,7 +49,38 @@ pub fn Pick.new(object: Object) -> Pick { Pick { entry_ids: object.entry_ids() }
 pub data LinkedPick { pick: Pick, makeup: Makeup }
 
 pub fn visible_objects(db: State, me: Relative) -> List<Object> {
+  claim every object in result { is_as_seen(db, me.house_id, me.id, object) }
+
+  // Each entry that I may see is in exactly one of them.
+  claim every id: Text {
+    if access.is_shared(db, me.house_id, me.id, id) {
+      any object in result { object.id == access.object_id_of(db, me.house_id, id) }
+    }
+  }
+
+  claim every later in 0..result.size {
+    every earlier in 0..later { result[earlier].id != result[later].id }
+  }
+
   objects.gather(access.memories(db, me))
+}
+
+// It has each entry that's linked into it and that the reader may see, oldest first, and no others.
+pub spec fn is_as_seen(db: State, house_id: Text, reader_id: Text, object: Object) -> Bool {
+  (every memory in object.memories {
+    access.is_shared(db, house_id, reader_id, memory.id)
+      and access.is_as_saved(db, house_id, memory)
+      and memory.object_id == object.id
+  })
+    and (every id: Text {
+      if access.is_shared(db, house_id, reader_id, id)
+          and access.object_id_of(db, house_id, id) == object.id {
+        any memory in object.memories { memory.id == id }
+      }
+    })
+    and (every later in 0..object.memories.size {
+      every earlier in 0..later { object.memories[earlier].id < object.memories[later].id }
+    })
 }
 
 // The objects that aren't left off the claim.
@@ -86,6 +117,11 @@ pub fn positions_by_entry(objects: [Object]) -> Map<Text, Size> {
 
 // Returns the object that now has each pick's first entry.
 fn look_up(db: State, me: Relative, picks: [Pick]) -> List<Object> {
+  claim if succeeds {
+    result.size == picks.size
+      and (every object in result { is_as_seen(db, me.house_id, me.id, object) })
+  }
+
   visible = visible_objects(db, me)
   positions = positions_by_entry(visible)
   picks.map(pick => {
@@ -97,12 +133,24 @@ fn look_up(db: State, me: Relative, picks: [Pick]) -> List<Object> {
 
 // These two fail if an object's entries aren't those that the caller saw.
 pub fn find_all(db: State, me: Relative, seen: Seen<List<Pick>>) -> List<Object> {
+  claim if succeeds {
+    result.size == seen.value.size
+      and (every at in 0..result.size {
+        is_as_seen(db, me.house_id, me.id, result[at])
+          and result[at].entry_ids() == seen.value[at].entry_ids
+      })
+  }
+
   picked = look_up(db, me, seen.value)
   seen.check_unchanged(picked.map(object => Pick(object)))
   picked
 }
 
 pub fn find_one(db: State, me: Relative, seen: Seen<Pick>) -> Object {
+  claim if succeeds {
+    is_as_seen(db, me.house_id, me.id, result) and result.entry_ids() == seen.value.entry_ids
+  }
+
   object = copy look_up(db, me, [seen.value])[0]
   seen.check_unchanged(Pick(object))
   object
@@ -111,6 +159,12 @@ pub fn find_one(db: State, me: Relative, seen: Seen<Pick>) -> Object {
 // This also fails if the object has been put together differently since, or given a value that the
 // caller wasn't asked about.
 pub fn find_linked(db: State, me: Relative, seen: Seen<LinkedPick>) -> Object {
+  claim if succeeds {
+    is_as_seen(db, me.house_id, me.id, result)
+      and result.entry_ids() == seen.value.pick.entry_ids
+      and result.memories.size >= 2
+  }
+
   object = copy look_up(db, me, [seen.value.pick])[0]
   makeup = Makeup(history_of(db, me, object))
   seen.check_unchanged(LinkedPick { pick: Pick(object), makeup })
@@ -119,6 +173,8 @@ pub fn find_linked(db: State, me: Relative, seen: Seen<LinkedPick>) -> Object {
 }
 
 pub fn shown(db: State, me: Relative, object: Object) -> ShownObject {
+  claim if succeeds { is_line_for(db, me, object, result) }
+
   first = object.memories[0]
   history = history_of(db, me, object)
   valuation = valuation_from(db, me, object, history)
@@ -134,6 +190,14 @@ pub fn shown(db: State, me: Relative, object: Object) -> ShownObject {
     amount: valuations.amount(valuation),
     makeup: Makeup(history),
   }
+}
+
+pub spec fn is_line_for(db: State, me: Relative, object: Object, line: ShownObject) -> Bool {
+  line.id == object.memories[0].id
+    and line.entries.map(entry => (entry.id, entry.wording))
+      == object.memories.map(memory => (memory.id, memory.wording))
+    and line.valuation == valuation_of(db, me, object)
+    and (line.amount?.units else 0) == valuations.cents_claimed(line.valuation)
 }
 
 fn shown_entry(db: State, me: Relative, memory: Memory) -> ShownEntry {
@@ -167,8 +231,31 @@ export query whole(user: User, db: State, house_id: Text) -> Inventory {
 }
 
 pub fn inventory_for(db: State, me: Relative) -> Inventory {
-  var all_shown = visible_objects(db, me).map(object => shown(db, me, object))
+  // Each object has one line, with its value, and the total is what the lines add up to.
+  claim if succeeds {
+    is_permutation(
+      result.objects.map(line => line.id),
+      visible_objects(db, me).map(object => object.memories[0].id),
+    )
+  }
+
+  claim if succeeds {
+    every line in result.objects {
+      any object in visible_objects(db, me) { is_line_for(db, me, object, line) }
+    }
+  }
+
+  claim if succeeds {
+    result.total.units == result.objects.sum(line => valuations.cents_claimed(line.valuation))
+  }
+
+  visible = visible_objects(db, me)
+  var all_shown = visible.map(object => shown(db, me, object))
+  spec unsorted = all_shown
+  prove every at in 0..visible.size { unsorted[at].id == visible[at].memories[0].id }
+  prove unsorted.map(line => line.id) == visible.map(object => object.memories[0].id)
   all_shown.sort_by(object => text_search.fold(object.room))
+  proof permutation_map(all_shown, unsorted, line => line.id)
   Inventory {
     total: valuations.total(all_shown.map(object => copy object.valuation)),
     objects: all_shown,

@@ -43,7 +43,7 @@ What a linked object is worth:
 - On a later pass, the page asks for only what isn't listed yet.
 - Two rooms in a house can't have the same name.
 - Rooms with the same share are ranked by how many objects only one person recalled, and then in the house's order. A room with no objects isn't ranked.
-- A ranked room says "Probably a lot more" from a share of two thirds, "Probably some more" from one third, and otherwise "Well remembered". If only one person has listed anything there, it says that instead.
+- A ranked room says "Probably a lot more" from a share of two thirds, "Probably some more" from one third, and otherwise "Well remembered". If only one person has listed anything there, it says that instead. That goes by where each entry was typed, even if its object counts in another room.
 - An object is called by its first entry, unless an organizer describes it.
 - An organizer can leave an object off the claim, as when it survived. It's then out of the totals, the ranking and the download.
 - Possible matches are only suggestions, from the words that two objects in a room share. Nothing is linked until an organizer says so.

@@ -8,7 +8,7 @@ import ./ranking
 import ./rooms { ShownRoom }
 import ./state { State }
 
-// `has_one_list` says that only one person has listed anything, so nothing could overlap yet.
+// `has_one_list` says that only one person has listed anything there, so its share says little.
 pub data RankedRoom {
   room: ShownRoom,
   objects: Int,
@@ -39,14 +39,35 @@ export query by_room(user: User, db: State, house_id: Text) -> Gaps {
     room: ShownRoom(overlap.room_id, access.room(db, me, overlap.room_id)),
     objects: overlap.objects,
     recalled_by_one: overlap.recalled_by_one,
-    has_one_list: count_people(objects, overlap.room_id) == 1,
+    has_one_list: has_one_list(objects, overlap.room_id),
     open_matches: matches.open_pairs(db, me, objects, overlap.room_id).size,
   })
 
   gaps
 }
 
-fn count_people(objects: [Object], room_id: Str) -> Int {
-  in_room = objects.filter(object => object.room_id() == room_id)
-  Set.of(in_room.flat_map(object => object.people())).size
+// This goes by where each entry was typed, and not by where its object counts.
+fn has_one_list(objects: [Object], room_id: Str) -> Bool {
+  claim result == (any person: Text {
+    has_listed(objects, room_id, person)
+      and (every other: Text { other == person or not has_listed(objects, room_id, other) })
+  })
+
+  here = objects.flat_map(object => object.memories.filter(memory => memory.room_id == room_id))
+  prove every memory in here { has_listed(objects, room_id, memory.author_id) }
+  prove every person: Text {
+    if has_listed(objects, room_id, person) {
+      any memory in here { memory.author_id == person }
+    }
+  }
+
+  first = here.first() else return false
+  prove has_listed(objects, room_id, first.author_id)
+  here.all(memory => memory.author_id == first.author_id)
+}
+
+spec fn has_listed(objects: [Object], room_id: Str, person_id: Str) -> Bool {
+  any object in objects {
+    any memory in object.memories { memory.room_id == room_id and memory.author_id == person_id }
+  }
 }

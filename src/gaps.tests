@@ -53,3 +53,15 @@ test "a room with one list says so, and one with nothing isn't ranked" with test
     expect tab.texts(css(".empty-rooms a")) == ["Kitchen"]
   })
 }
+
+test "whether a room has one list goes by who listed things there, even if they're linked elsewhere" {
+  play(() => {
+    home = Household()
+    in_kitchen = home.recall(home.ann, home.kitchen, ["Ladder", "Kettle"])
+    _ = home.recall(home.ann, home.garage, ["Bike"])
+    home.link([in_kitchen[..1], home.recall(home.bo, home.garage, ["Steps"])])
+    ranked = home.ann.send(Server.gaps.by_room(home.id)).ranked
+    expect ranked.map(it => "{it.room.details.name} {it.has_one_list}")
+      == ["Garage false", "Kitchen true"]
+  })
+}

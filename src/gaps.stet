@@ -1,6 +1,6 @@
 // Which rooms probably still hold forgotten belongings.
 import server/backend { User }
-import ./access
+import ./access { Relative }
 import ./inventory
 import ./matches
 import ./objects { Object }
@@ -21,11 +21,35 @@ pub data RankedRoom {
 pub data Gaps { ranked: List<RankedRoom>, empty: List<ShownRoom>, unfinished: List<ShownRoom> }
 
 export query by_room(user: User, db: State, house_id: Text) -> Gaps {
+  // The objects are those that I may see, apart from any that are left off the claim.
+  claim if succeeds {
+    me = access.relative(db, user, house_id)
+    is_ranking_of(db, me, inventory.claimed_objects(db, me), result.ranked)
+  }
+
   me = access.relative(db, user, house_id)
   objects = inventory.claimed_objects(db, me)
   var gaps = Gaps { ranked: [], empty: [], unfinished: [] }
   var overlaps = List<ranking.Overlap>()
-  for (id, room) in access.rooms(db, me) {
+  all_rooms = access.rooms(db, me)
+  for done, (id, room) in all_rooms {
+    invariant every found in overlaps {
+      any at in 0..done { all_rooms[at].0 == found.room_id }
+    }
+
+    invariant every found in overlaps {
+      access.has_finished(db, me, found.room_id) and ranking.is_overlap_of(objects, found)
+    }
+
+    invariant every at in 0..done {
+      if access.has_finished(db, me, all_rooms[at].0)
+          and not ranking.counted_in(objects, all_rooms[at].0).is_empty() {
+        any found in overlaps { found.room_id == all_rooms[at].0 }
+      }
+    }
+
+    invariant ranking.is_in_house_order(overlaps)
+
     if not access.has_finished(db, me, id) {
       gaps.unfinished.push(ShownRoom(id, room))
     } else if ranking.overlap(objects, id) is some(overlap) {
@@ -44,6 +68,36 @@ export query by_room(user: User, db: State, house_id: Text) -> Gaps {
   })
 
   gaps
+}
+
+spec fn is_ranking_of(db: State, me: Relative, objects: [Object], ranked: [RankedRoom]) -> Bool {
+  // Each room that I've finished is there if an object counts in it, and no other is.
+  (every id: Text {
+    (any found in ranked { found.room.id == id })
+      == (db.rooms.row((me.house_id, id)) is not none
+        and (db.passes.row((me.house_id, id, me.id)) else 0) >= 1
+        and not ranking.counted_in(objects, id).is_empty())
+  })
+    and (every found in ranked {
+      here = ranking.counted_in(objects, found.room.id)
+      found.objects == here.size
+        and found.recalled_by_one == here.count(object => object.is_recalled_by_one())
+    })
+    and (every later in 0..ranked.size {
+      every earlier in 0..later { comes_before(ranked[earlier], ranked[later]) }
+    })
+}
+
+// By share, then by how many objects only one person recalled, and then in the house's order.
+spec fn comes_before(room: RankedRoom, other: RankedRoom) -> Bool {
+  (share, other_share) =
+    (room.recalled_by_one * other.objects, other.recalled_by_one * room.objects)
+  if share != other_share { return share > other_share }
+  if room.recalled_by_one != other.recalled_by_one {
+    return room.recalled_by_one > other.recalled_by_one
+  }
+
+  room.room.id < other.room.id
 }
 
 // This goes by where each entry was typed, and not by where its object counts.

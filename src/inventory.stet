@@ -85,7 +85,34 @@ pub spec fn is_as_seen(db: State, house_id: Text, reader_id: Text, object: Objec
 
 // The objects that aren't left off the claim.
 pub fn claimed_objects(db: State, me: Relative) -> List<Object> {
-  visible_objects(db, me).filter(object => not valuation_of(db, me, object).is_left_off)
+  claim every object in result { visible_objects(db, me).has(object) }
+  claim every object in visible_objects(db, me) {
+    result.has(object) == not valuation_of(db, me, object).is_left_off
+  }
+
+  claim every later in 0..result.size {
+    every earlier in 0..later { result[earlier].id != result[later].id }
+  }
+
+  visible = visible_objects(db, me)
+  var claimed = List<Object>()
+  for done, object in visible {
+    invariant every found in claimed {
+      not valuation_of(db, me, found).is_left_off and (any at in 0..done { visible[at] == found })
+    }
+
+    invariant every at in 0..done {
+      claimed.has(visible[at]) or valuation_of(db, me, visible[at]).is_left_off
+    }
+
+    invariant every later in 0..claimed.size {
+      every earlier in 0..later { claimed[earlier].id != claimed[later].id }
+    }
+
+    if not valuation_of(db, me, object).is_left_off { claimed.push(object) }
+  }
+
+  claimed
 }
 
 pub fn valuation_of(db: State, me: Relative, object: Object) -> Valuation {

@@ -7,18 +7,30 @@ pub data Overlap { room_id: Text, objects: Size, recalled_by_one: Size }
 
 // Returns none for a room with no objects, which has no share.
 pub fn overlap(objects: [Object], room_id: Str) -> Overlap? {
-  spec here = objects.filter(object => object.memories[0].room_id == room_id)
-  claim (result is none) == here.is_empty()
-  claim if result is some(found) {
-    found.room_id == room_id
-      and found.objects == here.size
-      and found.recalled_by_one == here.count(object => object.is_recalled_by_one())
-  }
+  claim (result is none) == counted_in(objects, room_id).is_empty()
+  claim if result is some(found) { found.room_id == room_id and is_overlap_of(objects, found) }
 
   in_room = objects.filter(object => object.room_id() == room_id)
   if in_room.is_empty() { return none }
   recalled_by_one = in_room.count(object => object.is_recalled_by_one())
   Overlap { room_id, objects: in_room.size, recalled_by_one }
+}
+
+pub spec fn counted_in(objects: [Object], room_id: Str) -> [Object] {
+  objects.filter(object => object.memories[0].room_id == room_id)
+}
+
+pub spec fn is_overlap_of(objects: [Object], room: Overlap) -> Bool {
+  here = counted_in(objects, room.room_id)
+  room.objects == here.size
+    and room.recalled_by_one == here.count(object => object.is_recalled_by_one())
+}
+
+// A room that was added later has a greater id.
+pub spec fn is_in_house_order(rooms: [Overlap]) -> Bool {
+  every later in 0..rooms.size {
+    every earlier in 0..later { rooms[earlier].room_id < rooms[later].room_id }
+  }
 }
 
 pub fn rank(rooms: [Overlap]) -> List<Overlap> {
@@ -28,8 +40,15 @@ pub fn rank(rooms: [Overlap]) -> List<Overlap> {
   // Rooms that tie completely stay in the order that they were given.
   claim every room: Overlap { tied_with(result, room) == tied_with(rooms, room) }
 
+  claim if is_in_house_order(rooms) { has_ties_in_house_order(result) }
+
   var ranked = List<Overlap>()
   for done, room in rooms {
+    invariant every other in ranked {
+      any at in 0..done { rooms[at] == other }
+    }
+
+    invariant if is_in_house_order(rooms) { has_ties_in_house_order(ranked) }
     invariant is_ranked(ranked)
     invariant every other: Overlap { tied_with(ranked, other) == tied_with(rooms[..done], other) }
 
@@ -63,6 +82,14 @@ pub spec fn outranks(room: Overlap, other: Overlap) -> Bool {
 
 pub spec fn tied_with(rooms: [Overlap], room: Overlap) -> [Overlap] {
   rooms.filter(other => not outranks(other, room) and not outranks(room, other))
+}
+
+pub spec fn has_ties_in_house_order(rooms: [Overlap]) -> Bool {
+  every later in 0..rooms.size {
+    every earlier in 0..later {
+      outranks(rooms[earlier], rooms[later]) or rooms[earlier].room_id < rooms[later].room_id
+    }
+  }
 }
 
 proof fn outranks_the_rest(room: Overlap, next: Overlap, later: Overlap) {

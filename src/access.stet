@@ -6,7 +6,8 @@ import server/private_rows { Private }
 import ./histories
 import ./objects { Memory }
 import ./state {
-  Entry, FamilyRole, GivenValue, House, Link, Membership, Part, Room, State, Valuation, Wording,
+  Entry, FamilyRole, GivenValue, History, House, Link, Membership, Part, Room, State, Valuation,
+  Wording,
 }
 
 // A caller who is in a house's family. Only this module can make one, so an export can't skip the
@@ -237,6 +238,10 @@ pub spec fn object_id_of(db: State, house_id: Text, entry_id: Text) -> Text {
 // This includes entries that the caller can't read, as do the next two, so they're only for
 // changing an object.
 fn linked_entry_ids(db: State, me: Relative, object_id: Str) -> List<Text> {
+  claim every id: Text {
+    result.has(id) == (db.links.row((me.house_id, id)) == object_id)
+  }
+
   db.links.all_with_key(it => it.object, me.key(object_id)).keys().map(key => copy key.1)
 }
 
@@ -254,6 +259,8 @@ pub fn as_part(db: State, me: Relative, object_id: Str) -> Part {
 
 // This is empty for an entry that isn't linked.
 pub fn history_to_change(db: State, me: Relative, object_id: Str) -> List<Link> {
+  claim is_history_of(db, me.house_id, object_id, result)
+
   reader = private_rows.read_as(me.house_id)
   if db.histories.get(me.key(object_id)) is some(saved) {
     return saved.history.read(reader)?.links else panic("it's saved under its own house")
@@ -271,6 +278,25 @@ pub fn history_to_change(db: State, me: Relative, object_id: Str) -> List<Link> 
   [link]
 }
 
+// It's the one that's saved, or else a single link of the object's entries, with its value.
+pub spec fn is_history_of(db: State, house_id: Text, object_id: Text, links: List<Link>) -> Bool {
+  if db.histories.row((house_id, object_id)) is some(saved) {
+    return saved.history == Private(house_id, History { links })
+  }
+
+  (every id: Text {
+    (any link in links { histories.has_part(link.parts, id) })
+      == (db.links.row((house_id, id)) == object_id)
+  })
+    and links.size <= 1
+    and (every link in links {
+      link.id == object_id
+        and (every value in link.values {
+          db.valuations.row((house_id, object_id))?.valuation == Private(house_id, value.valuation)
+        })
+    })
+}
+
 fn single_part(entry_id: Str) -> Part { Part { id: entry_id, first_entry_ids: [entry_id] } }
 
 // An object's history as if the entries that the caller can't read had never been in it, with each
@@ -283,29 +309,90 @@ pub fn history(db: State, me: Relative, object_id: Str) -> List<Link> {
     }
   }
 
-  readable = Set.of(linked_entry_ids(db, me, object_id).filter(id => may_read(db, me, id)))
-  var links = histories.narrowed(history_to_change(db, me, object_id), readable)
-  for edit link in links {
-    for edit part in link.parts {
-      part.first_entry_ids.retain(id => readable.has(id) or may_read(db, me, id))
-    }
-
-    link.parts.sort_by(part => copy part.first_entry_ids)
+  claim every link in result {
+    every value in link.values { was_written_for_me(db, me, object_id, value.valuation) }
   }
 
-  links
+  // Those are the saved values, and none that was given to an entry that I may read is missing.
+  claim is_reordered(
+    result,
+    histories.only_about(history_to_change(db, me, object_id), readable_entries(db, me, object_id)),
+  )
+
+  readable = readable_entries(db, me, object_id)
+  links = histories.narrowed(history_to_change(db, me, object_id), readable)
+  links.map(link => Link {
+    id: link.id,
+    parts: in_my_order(db, me, readable, link.parts),
+    values: link.values,
+  })
+}
+
+fn readable_entries(db: State, me: Relative, object_id: Str) -> Set<Text> {
+  claim every id: Text {
+    result.has(id) == (db.links.row((me.house_id, id)) == object_id and may_read(db, me, id))
+  }
+
+  Set.of(linked_entry_ids(db, me, object_id).filter(id => may_read(db, me, id)))
+}
+
+// `readable` has some of the entries that the caller may read, which saves looking those up.
+fn in_my_order(db: State, me: Relative, readable: Set<Text>, parts: [Part]) -> List<Part> {
+  claim result.size == parts.size
+  claim every id: Text {
+    histories.has_part(result, id) == histories.has_part(parts, id)
+  }
+
+  claim every part in result {
+    every id in part.first_entry_ids { readable.has(id) or may_read(db, me, id) }
+  }
+
+  claim every at in 1..result.size { result[at - 1].first_entry_ids <= result[at].first_entry_ids }
+
+  var seen = parts.map(part => Part {
+    id: part.id,
+    first_entry_ids: part.first_entry_ids.filter(id => readable.has(id) or may_read(db, me, id)),
+  })
+
+  seen.sort_by(part => copy part.first_entry_ids)
+  seen
+}
+
+// They're the same, but for the order of each link's parts.
+spec fn is_reordered(links: [Link], saved: [Link]) -> Bool {
+  links.size == saved.size
+    and (every at in 0..links.size {
+      links[at].id == saved[at].id
+        and links[at].values == saved[at].values
+        and links[at].parts.size == saved[at].parts.size
+        and (every id: Text {
+          histories.has_part(links[at].parts, id) == histories.has_part(saved[at].parts, id)
+        })
+    })
 }
 
 fn may_read(db: State, me: Relative, entry_id: Str) -> Bool {
   wording(db, me, entry_id) is not none
 }
 
+// It's blank, or was saved for an entry that I may read, by itself or as part of this object.
+pub spec fn was_written_for_me(db: State, me: Relative, object_id: Str, given: Valuation) -> Bool {
+  given == Valuation {}
+    or (any id: Text {
+      may_read(db, me, id)
+        and (db.valuations.row((me.house_id, id))?.valuation == Private(me.house_id, given)
+          or (any link in history_to_change(db, me, object_id) {
+            any value in link.values { value.valuation == given and value.entry_ids.has(id) }
+          }))
+    })
+}
+
 // What an entry was given while it wasn't linked.
 pub fn valuation(db: State, me: Relative, entry_id: Str) -> Valuation? {
-  claim if result is not none {
-    db.valuations.row((me.house_id, entry_id)) is some(saved)
-      and saved.valuation.owner == me.house_id
-      and may_read(db, me, entry_id)
+  claim every given: Valuation {
+    (result == given)
+      == (may_read(db, me, entry_id)
+        and db.valuations.row((me.house_id, entry_id))?.valuation == Private(me.house_id, given))
   }
 
   stored = try db.valuations.get(me.key(entry_id))

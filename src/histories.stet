@@ -158,18 +158,23 @@ pub spec fn given_to(values: [GivenValue], entry_id: Text) -> [Valuation] {
   values.filter(value => value.entry_ids.has(entry_id)).map(value => value.valuation)
 }
 
+// What each entry was given while it wasn't linked, by its id.
+pub type OwnValues = Map<Text, Valuation>
+
 // Each link has the latest value that it was given, or else borrows from its parts.
-pub fn valuation(history: [Link], of_entry: fn(Str) -> Valuation) -> Valuation {
+pub fn valuation(history: [Link], own_values: OwnValues) -> Valuation {
   require not history.is_empty()
-  claim result == worth(history, history[history.size - 1].id, of_entry)
+  claim result == worth(history, history[history.size - 1].id, own_values)
 
   var of_links = Map<Text, Valuation>()
   for done, link in history {
     invariant every id: Text {
-      (of_links.get(id) else of_entry(id)) == worth(history[..done], id, of_entry)
+      (of_links.get(id) else own_values.get(id) else Valuation {})
+        == worth(history[..done], id, own_values)
     }
 
-    parts = link.parts.map(part => of_links.get(part.id) else of_entry(part.id))
+    parts =
+      link.parts.map(part => of_links.get(part.id) else own_values.get(part.id) else Valuation {})
     of_links[link.id] = link.values.last()?.valuation else valuations.borrowed(parts)
   }
 
@@ -177,13 +182,13 @@ pub fn valuation(history: [Link], of_entry: fn(Str) -> Valuation) -> Valuation {
 }
 
 // What the link or the entry with this id is worth.
-pub spec fn worth(history: [Link], id: Str, of_entry: fn(Str) -> Valuation) -> Valuation {
-  last = history.last() else return of_entry(id)
+pub spec fn worth(history: [Link], id: Str, own_values: OwnValues) -> Valuation {
+  last = history.last() else return own_values.get(id) else Valuation {}
   earlier = history[..history.size - 1]
-  if last.id != id { return worth(earlier, id, of_entry) }
+  if last.id != id { return worth(earlier, id, own_values) }
   if last.values.last() is some(latest) { return latest.valuation }
   if last.parts.is_empty() { return Valuation {} }
-  valuations.borrowed(last.parts.map(part => worth(earlier, part.id, of_entry)))
+  valuations.borrowed(last.parts.map(part => worth(earlier, part.id, own_values)))
 }
 
 // The id of the last link that still joins anything.

@@ -5,7 +5,7 @@ import text_search
 import server/backend { User }
 import ./access { Relative }
 import ./account
-import ./histories { HeldValue }
+import ./histories { HeldValue, OwnValues }
 import ./objects { Memory, Object }
 import ./rooms { ShownRoom }
 import ./state { Link, Money, State, Valuation, Wording }
@@ -116,6 +116,26 @@ pub fn claimed_objects(db: State, me: Relative) -> List<Object> {
 }
 
 pub fn valuation_of(db: State, me: Relative, object: Object) -> Valuation {
+  claim if not object.is_linked() {
+    result == (access.valuation(db, me, object.id) else Valuation {})
+  }
+
+  claim if object.is_linked() and access.history(db, me, object.id).last() is some(last) {
+    result
+      == histories.worth(access.history(db, me, object.id), last.id, own_values(db, me, object))
+  }
+
+  // Nothing that was written only about entries I may not see is shown to me.
+  claim any source: Valuation {
+    access.was_written_for_me(db, me, object.id, source)
+      and result.description == source.description
+  }
+
+  claim any source: Valuation {
+    access.was_written_for_me(db, me, object.id, source)
+      and result == Valuation { ..source, description: result.description }
+  }
+
   valuation_from(db, me, object, history_of(db, me, object))
 }
 
@@ -124,12 +144,24 @@ fn history_of(db: State, me: Relative, object: Object) -> List<Link> {
 }
 
 fn valuation_from(db: State, me: Relative, object: Object, history: [Link]) -> Valuation {
-  if history.is_empty() { return own_valuation(db, me, object.id) }
-  histories.valuation(history, id => own_valuation(db, me, id))
+  if history.is_empty() { return access.valuation(db, me, object.id) else Valuation {} }
+  own = own_values(db, me, object)
+  proof histories.nothing_is_made_up(history, history[history.size - 1].id, own)
+  histories.valuation(history, own)
 }
 
-fn own_valuation(db: State, me: Relative, entry_id: Str) -> Valuation {
-  access.valuation(db, me, entry_id) else Valuation {}
+fn own_values(db: State, me: Relative, object: Object) -> OwnValues {
+  claim every id, own in result { access.valuation(db, me, id) == own }
+  claim every memory in object.memories {
+    result.get(memory.id) == access.valuation(db, me, memory.id)
+  }
+
+  var found = OwnValues()
+  for memory in object.memories {
+    if access.valuation(db, me, memory.id) is some(own) { found[memory.id] = own }
+  }
+
+  found
 }
 
 // Maps each entry's id to the position of its object.

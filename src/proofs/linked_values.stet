@@ -16,25 +16,21 @@ pub spec fn mentions(history: [Link], id: Str) -> Bool {
 }
 
 // A linked object comes to what one of its parts does, or to nothing.
-pub proof fn linking_never_raises_the_total(
-  parts: [Link],
-  link: Link,
-  of_entry: fn(Str) -> Valuation,
-) {
+pub proof fn linking_never_raises_the_total(parts: [Link], link: Link, own_values: OwnValues) {
   require link.values.is_empty()
 
-  spec cents = valuations.cents_claimed(worth(parts + [link], link.id, of_entry))
+  spec cents = valuations.cents_claimed(worth(parts + [link], link.id, own_values))
   claim cents == 0
     or (any part in link.parts {
-      cents == valuations.cents_claimed(worth(parts, part.id, of_entry))
+      cents == valuations.cents_claimed(worth(parts, part.id, own_values))
     })
 }
 
-pub proof fn linking_keeps_a_price(parts: [Link], link: Link, of_entry: fn(Str) -> Valuation) {
+pub proof fn linking_keeps_a_price(parts: [Link], link: Link, own_values: OwnValues) {
   require link.values.is_empty()
   claim every part in link.parts {
-    if is_priced(worth(parts, part.id, of_entry)) {
-      is_priced(worth(parts + [link], link.id, of_entry))
+    if is_priced(worth(parts, part.id, own_values)) {
+      is_priced(worth(parts + [link], link.id, own_values))
     }
   }
 }
@@ -49,80 +45,70 @@ pub proof fn a_part_keeps_its_worth(
   own: [Link],
   later: [Link],
   id: Str,
-  of_entry: fn(Str) -> Valuation,
+  own_values: OwnValues,
 ) {
   require are_apart(earlier, own) and not mentions(earlier, id) and not mentions(later, id)
-  claim worth(earlier + own + later, id, of_entry) == worth(own, id, of_entry)
+  claim worth(earlier + own + later, id, own_values) == worth(own, id, own_values)
 
-  earlier_links_are_ignored(earlier, own, id, of_entry)
-  later_links_are_ignored(earlier + own, later, id, of_entry)
+  earlier_links_are_ignored(earlier, own, id, own_values)
+  later_links_are_ignored(earlier + own, later, id, own_values)
 }
 
-pub proof fn nothing_is_made_up(history: [Link], id: Str, of_entry: fn(Str) -> Valuation) {
-  claim is_drawn_from(history, worth(history, id, of_entry), of_entry)
+pub proof fn nothing_is_made_up(history: [Link], id: Str, own_values: OwnValues) {
+  claim is_drawn_from(history, worth(history, id, own_values), own_values)
 
   if history.last() is some(last) {
     earlier = history[..history.size - 1]
-    nothing_is_made_up(earlier, id, of_entry)
+    nothing_is_made_up(earlier, id, own_values)
     prove every part in last.parts {
-      is_drawn_from(history, worth(earlier, part.id, of_entry), of_entry)
+      is_drawn_from(history, worth(earlier, part.id, own_values), own_values)
     } by {
-      nothing_is_made_up(earlier, part.id, of_entry)
+      nothing_is_made_up(earlier, part.id, own_values)
     }
   }
 }
 
 // Its figures come together from one value that was written, and its description from one too.
-spec fn is_drawn_from(history: [Link], shown: Valuation, of_entry: fn(Str) -> Valuation) -> Bool {
+pub spec fn is_drawn_from(history: [Link], shown: Valuation, own_values: OwnValues) -> Bool {
   (any source: Valuation {
-    was_written(history, source, of_entry) and shown.description == source.description
+    was_written(history, source, own_values) and shown.description == source.description
   })
     and (any source: Valuation {
-      was_written(history, source, of_entry)
+      was_written(history, source, own_values)
         and shown == Valuation { ..source, description: shown.description }
     })
 }
 
-spec fn was_written(history: [Link], valuation: Valuation, of_entry: fn(Str) -> Valuation) -> Bool {
+pub spec fn was_written(history: [Link], valuation: Valuation, own_values: OwnValues) -> Bool {
   valuation == Valuation {}
-    or (any id: Text { valuation == of_entry(id) })
+    or (any id: Text { own_values.get(id) == valuation })
     or (any link in history {
       any value in link.values { valuation == value.valuation }
     })
 }
 
-proof fn later_links_are_ignored(
-  own: [Link],
-  later: [Link],
-  id: Str,
-  of_entry: fn(Str) -> Valuation,
-) {
+proof fn later_links_are_ignored(own: [Link], later: [Link], id: Str, own_values: OwnValues) {
   require every link in later { link.id != id }
-  claim worth(own + later, id, of_entry) == worth(own, id, of_entry)
+  claim worth(own + later, id, own_values) == worth(own, id, own_values)
 
   if later.size > 0 {
-    later_links_are_ignored(own, later[..later.size - 1], id, of_entry)
+    later_links_are_ignored(own, later[..later.size - 1], id, own_values)
   }
 }
 
-proof fn earlier_links_are_ignored(
-  earlier: [Link],
-  own: [Link],
-  id: Str,
-  of_entry: fn(Str) -> Valuation,
-) {
+proof fn earlier_links_are_ignored(earlier: [Link], own: [Link], id: Str, own_values: OwnValues) {
   require every link in earlier { link.id != id and not mentions(own, link.id) }
-  claim worth(earlier + own, id, of_entry) == worth(own, id, of_entry)
+  claim worth(earlier + own, id, own_values) == worth(own, id, own_values)
 
   if own.last() is some(last) {
     rest = own[..own.size - 1]
-    earlier_links_are_ignored(earlier, rest, id, of_entry)
+    earlier_links_are_ignored(earlier, rest, id, own_values)
     prove every part in last.parts {
-      worth(earlier + rest, part.id, of_entry) == worth(rest, part.id, of_entry)
+      worth(earlier + rest, part.id, own_values) == worth(rest, part.id, own_values)
     } by {
-      earlier_links_are_ignored(earlier, rest, part.id, of_entry)
+      earlier_links_are_ignored(earlier, rest, part.id, own_values)
     }
   } else {
-    later_links_are_ignored([], earlier, id, of_entry)
+    later_links_are_ignored([], earlier, id, own_values)
   }
 }

@@ -23,6 +23,7 @@ claim never uses private_rows.read_as except [
   access.wording,
   access.valuation,
   access.history_to_change,
+  state.State.invariants,
 ]
 
 // A whole history has values that the caller may not see, so only these two may fetch one.

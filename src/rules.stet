@@ -63,6 +63,10 @@ pub State is saved_state.Stored {
     )
     proved require kept_inventory
   }
+
+  fn invariants(before: State, after: State, edit checks: saved_state.Checks) {
+    check_linked_objects(before, after, edit checks)
+  }
 }
 
 // Whoever starts a house is in charge of it from that same change.

@@ -1,5 +1,7 @@
 // What the server saves. Rows are held in memory, and each change is synced to a log on disk before
-// the reply is sent. rules.stet has the rules that every change has to follow.
+// the reply is sent. rules.stet has the rules that every change has to follow, and
+// invariants.stet has those about how the rows of a linked object agree.
+part invariants
 part rules
 
 import time
@@ -8,6 +10,7 @@ import server/private_rows { Private }
 import server/saved_state
 import server/store
 import ../share/room_kinds { RoomKind }
+import ./histories
 import ./roles { Role }
 
 // A form shows the message that follows each `where`.

@@ -1,8 +1,8 @@
-// These tests break each rule in rules.stet on purpose. The mutations never do, so nothing else
-// would notice if a rule were weakened or removed.
+// These tests break each rule in rules.stet and invariants.stet on purpose. The mutations never do,
+// so nothing else would notice if a rule were weakened or removed.
 
-// Ann organizes the house "elm", and Bo is her relative. He has finished the entry "kettle" in the
-// kitchen, and has typed "radio" since.
+// Ann organizes the house "elm", and Bo is her relative. He has finished the entries "kettle",
+// "urn", "pot" and "wok" in the kitchen, and has typed "radio" since.
 fn sample_state() -> State {
   var sample = State {}
   sample.houses.insert("elm", House { name: "Elm Street" })
@@ -13,7 +13,10 @@ fn sample_state() -> State {
     sample.rooms.insert(("elm", room_id), Room { name: "A room", kind: :other })
   }
 
-  sample.entries.insert(("elm", "kettle"), entry_by("bo", pass: 1))
+  for id in ["kettle", "urn", "pot", "wok"] {
+    sample.entries.insert(("elm", id), entry_by("bo", pass: 1))
+  }
+
   sample.passes.insert(("elm", "kitchen", "bo"), 1)
   sample.entries.insert(("elm", "radio"), entry_by("bo", pass: 2))
   sample
@@ -116,12 +119,102 @@ test "a room that's begun isn't removed" {
 test "only an organizer puts the lists together" {
   user_id = each("ann", "bo", "mal")
   may = user_id == "ann"
-  expect may == is_allowed(user_id, db => db.links.put(("elm", "kettle"), "1"))
-  history = SavedHistory { history: Private("elm", History { links: [] }) }
-  expect may == is_allowed(user_id, db => db.histories.put(("elm", "1"), history))
+  expect may == is_allowed(user_id, db => save_object(edit db, [link("1", ["kettle", "urn"])]))
   expect may == is_allowed(user_id, db => db.turned_down.put(("elm", "kettle", "radio"), true))
   expect may == is_allowed(
     user_id,
     db => db.valuations.put(("elm", "kettle"), SavedValuation("elm", Valuation {})),
   )
+}
+
+// ## Linked objects
+
+fn link(id: Str, part_ids: [Str], values: List<GivenValue> = []) -> Link {
+  Link { id, parts: part_ids.map(part_id => Part { id: part_id, first_entry_ids: [] }), values }
+}
+
+fn save_history(edit db: State, object_id: Str, links: [Link], owner: Str = "elm") {
+  db.histories.put(("elm", object_id), SavedHistory { history: Private(owner, History { links }) })
+}
+
+fn save_object(edit db: State, links: [Link]) {
+  object_id = links[links.size - 1].id
+  for id in histories.entry_ids(links) { db.links.put(("elm", id), object_id) }
+  save_history(edit db, object_id, links)
+}
+
+// The sample, with the kettle and the urn linked as the object "1".
+fn linked_state() -> State {
+  var sample = sample_state()
+  save_object(edit sample, [link("1", ["kettle", "urn"])])
+  sample
+}
+
+// The name of the rule that this edit to that state would break, or "".
+fn broken_by(make_edit: fn(edit State), user_id: Str = "ann") -> Text {
+  before = linked_state()
+  var after = copy before, tx = saved_state.fake_tx(user_id, Moment.epoch())
+  make_edit(edit after)
+  saved_state.run_rules(before, after, edit tx)
+  tx.broken_rule.map(name => "{name}") else ""
+}
+
+test "only an organizer changes a link or a history" {
+  valued =
+    link("1", ["kettle", "urn"], [GivenValue { entry_ids: ["urn"], valuation: Valuation {} }])
+  expect broken_by(db => save_history(edit db, "1", [valued])) == ""
+  expect broken_by(db => save_history(edit db, "1", [valued]), user_id: "bo")
+    == "only an organizer puts the lists together"
+  expect broken_by(db => db.links.put(("elm", "pot"), "1"), user_id: "bo")
+    == "only an organizer puts the lists together"
+}
+
+test "only a finished entry is linked" {
+  expect broken_by(db => save_object(edit db, [link("1", ["kettle", "urn", "pot"])])) == ""
+  stranger = each("radio", "nothing")
+  expect broken_by(db => save_object(edit db, [link("1", ["kettle", "urn", stranger])]))
+    == "only a finished entry is linked"
+}
+
+test "a linked object has at least two entries, and an id of its own" {
+  expect broken_by(db => save_object(edit db, [link("2", ["pot"])]))
+    == "a linked object has at least two entries"
+  expect broken_by(db => save_object(edit db, [link("radio", ["pot", "wok"])]))
+    == "a link doesn't have an entry's id"
+}
+
+test "neither links nor a history can change without the other" {
+  disagree = "a history has just its object's entries"
+  expect broken_by(db => db.links.put(("elm", "pot"), "1")) == disagree
+  expect broken_by(db => save_history(edit db, "1", [link("1", ["kettle", "pot"])])) == disagree
+  expect broken_by(db => save_history(edit db, "2", [link("2", ["pot", "wok"])])) == disagree
+  expect broken_by(db => save_object(edit db, [link("2", ["kettle", "urn"])])) == disagree
+}
+
+test "a history is one tree, which ends in its object and is saved under its house" {
+  inner = link("0", ["kettle", "urn"])
+  expect broken_by(db => save_history(edit db, "1", [inner, link("1", ["0"])])) == ""
+  for links in [
+    [inner, link("1", [])].list(),
+    [link("0", ["kettle"]), link("1", ["urn"])].list(),
+    [inner, link("1", ["0", "0"])].list(),
+    [inner, link("1", ["0", "1"])].list(),
+    [link("0", ["kettle"]), link("0", ["urn"]), link("1", ["0"])].list(),
+    [link("2", ["0"]), inner, link("1", ["2"])].list(),
+  ] {
+    expect broken_by(db => save_history(edit db, "1", links))
+      == "each link in a history is a part of one later link"
+  }
+
+  elsewhere = "a history ends in its own object"
+  expect broken_by(db => save_history(edit db, "1", [inner])) == elsewhere
+  expect broken_by(db => save_history(edit db, "1", [link("1", ["kettle", "urn"])], "oak"))
+    == elsewhere
+}
+
+test "a value is only recorded for its object's entries" {
+  entry_ids: List<Text> = if each(false, true) { [] } else { ["urn", "pot"] }
+  valued = link("1", ["kettle", "urn"], [GivenValue { entry_ids, valuation: Valuation {} }])
+  expect broken_by(db => save_history(edit db, "1", [valued]))
+    == "a value is only recorded for its object's entries"
 }

@@ -62,6 +62,20 @@ pub State is saved_state.Stored {
       organizer_runs_inventory(before, after, me),
     )
     proved require kept_inventory
+
+    kept_own_values =
+      tx.keeps_rule("linking leaves an entry's own value alone", own_values_last(before, after, me))
+    proved require kept_own_values
+
+    kept_histories = tx.keeps_rule("a new link has a history", links_have_histories(before, after))
+    proved require kept_histories
+
+    // Otherwise the object would pass for one from the first release, without its parts and values.
+    is_history_kept = after.histories.all_changes(before.histories, (key, _, history) => {
+      history is not none or after.links.count_by(it => it.object, key) == 0
+    })
+
+    tx.guard_rule("a history lasts as long as its object", is_history_kept)
   }
 
   fn invariants(before: State, after: State, edit checks: saved_state.Checks) {
@@ -142,4 +156,22 @@ fn organizer_runs_inventory(before: State, after: State, me: Str) -> Bool {
       before.turned_down,
       (key, _, _) => before.is_organizer(key.0, me),
     )
+}
+
+// An entry is only given a value while it's alone, by someone who may see it. The only rows that
+// are removed are those of objects from the first release, whose values move into their histories.
+fn own_values_last(before: State, after: State, me: Str) -> Bool {
+  after.valuations.all_changes(before.valuations, (key, _, new_value) => {
+    if new_value is none { return before.links.count_by(it => it.object, key) > 0 }
+    entry = before.entries.get(key) else return false
+    (before.links.get(key) else key.1) == key.1
+      and before.is_finished(key.0, entry)
+      and before.passes_finished(key.0, entry.room_id, me) >= 1
+  })
+}
+
+fn links_have_histories(before: State, after: State) -> Bool {
+  after.links.all_changes(before.links, (key, _, new_link) => {
+    new_link is not some(object_id) or after.histories.has((key.0, object_id))
+  })
 }

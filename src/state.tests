@@ -121,10 +121,8 @@ test "only an organizer puts the lists together" {
   may = user_id == "ann"
   expect may == is_allowed(user_id, db => save_object(edit db, [link("1", ["kettle", "urn"])]))
   expect may == is_allowed(user_id, db => db.turned_down.put(("elm", "kettle", "radio"), true))
-  expect may == is_allowed(
-    user_id,
-    db => db.valuations.put(("elm", "kettle"), SavedValuation("elm", Valuation {})),
-  )
+  expect broken_by(db => give_value(edit db, "pot"), user_id: user_id)
+    == if may { "" } else { "only an organizer puts the lists together" }
 }
 
 // ## Linked objects
@@ -143,9 +141,18 @@ fn save_object(edit db: State, links: [Link]) {
   save_history(edit db, object_id, links)
 }
 
-// The sample, with the kettle and the urn linked as the object "1".
+fn give_value(edit db: State, id: Str) {
+  db.valuations.put(("elm", id), SavedValuation("elm", Valuation { price: 20 }))
+}
+
+// The sample, after Ann has finished the kitchen, priced the kettle and linked it to the urn as the
+// object "1". She hasn't finished the garage, where Bo has listed "bike".
 fn linked_state() -> State {
   var sample = sample_state()
+  sample.passes.insert(("elm", "kitchen", "ann"), 1)
+  sample.passes.insert(("elm", "garage", "bo"), 1)
+  sample.entries.insert(("elm", "bike"), Entry { ..entry_by("bo"), room_id: "garage" })
+  give_value(edit sample, "kettle")
   save_object(edit sample, [link("1", ["kettle", "urn"])])
   sample
 }
@@ -167,6 +174,22 @@ test "only an organizer changes a link or a history" {
     == "only an organizer puts the lists together"
   expect broken_by(db => db.links.put(("elm", "pot"), "1"), user_id: "bo")
     == "only an organizer puts the lists together"
+}
+
+test "an entry is only valued while it's alone, by someone who sees it, and that's never removed" {
+  rule = "linking leaves an entry's own value alone"
+  id = each("urn", "radio", "bike", "1", "nothing")
+  expect broken_by(db => give_value(edit db, id)) == rule
+  expect broken_by(db => db.valuations.remove(("elm", "kettle"))) == rule
+}
+
+test "no object is left in the first release's form, without a history" {
+  expect broken_by(db => {
+    for id in ["pot", "wok"] { db.links.put(("elm", id), "2") }
+  }) == "a new link has a history"
+
+  expect broken_by(db => db.histories.remove(("elm", "1")))
+    == "a history lasts as long as its object"
 }
 
 test "only a finished entry is linked" {

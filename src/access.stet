@@ -246,6 +246,8 @@ fn linked_entry_ids(db: State, me: Relative, object_id: Str) -> List<Text> {
 }
 
 pub fn as_part(db: State, me: Relative, object_id: Str) -> Part {
+  claim result.id == object_id
+
   linked = linked_entry_ids(db, me, object_id)
   if linked.is_empty() { return single_part(object_id) }
   var first_by_room = Map<Text, Text>()
@@ -291,6 +293,7 @@ pub spec fn is_history_of(db: State, house_id: Text, object_id: Text, links: Lis
     and links.size <= 1
     and (every link in links {
       link.id == object_id
+        and not link.parts.is_empty()
         and (every value in link.values {
           db.valuations.row((house_id, object_id))?.valuation == Private(house_id, value.valuation)
         })

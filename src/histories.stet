@@ -8,6 +8,7 @@ import ./valuations
 
 pub fn entry_ids(history: [Link]) -> List<Text> {
   claim every id: Text { result.has(id) == has_entry(history, id) }
+  claim if has_two_entries(history) { result.size >= 2 }
 
   link_ids = Set.of(history.map(link => copy link.id))
   history.flat_map(link => link.parts.map(part => copy part.id)).filter(id => not link_ids.has(id))
@@ -15,6 +16,12 @@ pub fn entry_ids(history: [Link]) -> List<Text> {
 
 pub spec fn has_entry(history: [Link], id: Str) -> Bool {
   (any link in history { has_part(link.parts, id) }) and (every link in history { link.id != id })
+}
+
+pub spec fn has_two_entries(history: [Link]) -> Bool {
+  any id: Text {
+    has_entry(history, id) and (any other: Text { other != id and has_entry(history, other) })
+  }
 }
 
 // The history of just these entries. A link or a value that has none of them is left out.
@@ -140,6 +147,8 @@ pub fn add_value(edit history: List<Link>, value: GivenValue) {
   claim history.size == (old history).size and history[..top] == (old history)[..top]
   claim history[top] == Link { ..was, values: history[top].values }
   claim history[top].values.last() == value
+
+  claim every id: Text { has_entry(history, id) == has_entry(old history, id) }
 
   // Each of the object's other entries keeps the values that it had, and gets no others.
   claim every id: Text {

@@ -18,6 +18,8 @@ fn check_linked_objects(before: State, after: State, edit checks: saved_state.Ch
     // One that was linked before histories were kept has none.
     saved = after.histories.get(key) else continue
     links = saved.history.read(private_rows.read_as(house_id))?.links else []
+    has_own_ids = links.all(link => not after.entries.has((house_id, link.id)))
+    checks.guard_rule("a link doesn't have an entry's id", has_own_ids)
     checks.guard_rule("a history ends in its own object", links.last()?.id == object_id)
     checks.guard_rule(
       "a history has just its object's entries",

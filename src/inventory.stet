@@ -222,6 +222,7 @@ pub fn find_linked(db: State, me: Relative, seen: Seen<LinkedPick>) -> Object {
     is_as_seen(db, me.house_id, me.id, result)
       and result.entry_ids() == seen.value.pick.entry_ids
       and result.memories.size >= 2
+      and seen.value.makeup.last_link_id == histories.last_link_id(history_of(db, me, result))
   }
 
   object = copy look_up(db, me, [seen.value.pick])[0]

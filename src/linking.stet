@@ -1,5 +1,7 @@
 // Linking entries that describe the same object. A link is a row beside the entry, which is never
 // touched, so taking the link away brings back the original.
+part proofs/in_step
+
 import calls { Seen }
 import server/backend { Tx, User }
 import server/private_rows { Private }
@@ -7,7 +9,7 @@ import ./access { Relative }
 import ./histories
 import ./inventory { LinkedPick, Pick }
 import ./objects { Object }
-import ./state { History, Link, SavedHistory, State }
+import ./state { History, Link, Part, SavedHistory, State }
 
 export mutation link(
   user: User,
@@ -22,28 +24,131 @@ export mutation link(
     fail calls.invalid("Choose at least two different objects to link.")
   }
 
-  // Another organizer may have linked these objects to entries that the caller can't see yet, and
-  // those stay with them.
-  parts = picked.map(object => access.as_part(db, me, object.id))
   prove every object in picked { has_linked_entries(db, me.house_id, object) } by {
     shows_linked_entries(db, me.house_id, me.id, object)
   }
 
+  join(edit db, me, picked, tx.new_id())
+}
+
+fn join(edit db: State, me: Relative, picked: [Object], link_id: Text) {
+  proved require every object in picked { inventory.is_as_seen(db, me.house_id, me.id, object) }
+  proved require picked.size >= 2 and picked.all_distinct(object => object.id)
+  spec is_sound =
+    is_in_step(old db, me.house_id) and (old db).entries.row((me.house_id, link_id)) is none
+
+  // Just these objects' entries are linked into the new one, even those that the caller can't see.
+  claim if is_sound {
+    every key: (Text, Text) {
+      is_picked = key.0 == me.house_id and is_in_any(old db, me.house_id, picked, key.1)
+      db.links.row(key) == if is_picked { some(link_id) } else { (old db).links.row(key) }
+    }
+  }
+
+  // Its history is theirs, one after another, and then a link of them that has no value.
+  claim if is_sound {
+    any links: List<Link> {
+      is_saved(db, me.house_id, links)
+        and links.last() is some(last)
+        and last.id == link_id
+        and last.values.is_empty()
+        and last.parts.map(part => part.id) == picked.map(object => object.id)
+        and are_histories_of(old db, me.house_id, picked, links[..links.size - 1])
+    }
+  }
+
+  claim takes_only_older_values(old db, db, me.house_id, picked)
+  claim every key: (Text, Text) {
+    db.links.row(key) is none
+      or db.links.row(key) == (old db).links.row(key)
+      or (key.0 == me.house_id
+        and db.links.row(key) == link_id
+        and db.histories.row((me.house_id, link_id)) is not none)
+  }
+
+  // Another organizer may have linked these objects to entries that the caller can't see yet, and
+  // those stay with them.
+  var parts = List<Part>()
+  for done, object in picked {
+    invariant parts.size == done and (every at in 0..done { parts[at].id == picked[at].id })
+
+    parts.push(access.as_part(db, me, object.id))
+  }
+
   var history = List<Link>()
-  for object in picked {
+  for done, object in picked {
+    invariant takes_only_older_values(old db, db, me.house_id, picked)
     invariant every key: (Text, Text) {
       db.links.row(key) is none or db.links.row(key) == (old db).links.row(key)
     }
 
-    invariant every key: (Text, Text) {
-      db.valuations.row(key) == (old db).valuations.row(key)
-        or (db.valuations.row(key) is none and (old db).links.count_by(it => it.object, key) > 0)
+    invariant if is_sound {
+      every key: (Text, Text) {
+        is_taken =
+          key.0 == me.house_id and (any at in 0..done { (old db).links.row(key) == picked[at].id })
+        db.links.row(key) == if is_taken { none } else { (old db).links.row(key) }
+      }
     }
 
-    history.append(take_apart(edit db, me, object))
+    invariant every at in done..picked.size {
+      key = (me.house_id, picked[at].id)
+      db.histories.row(key) == (old db).histories.row(key)
+        and db.valuations.row(key) == (old db).valuations.row(key)
+    }
+
+    invariant if is_sound {
+      are_histories_of(old db, me.house_id, picked[..done], history)
+    }
+
+    invariant if is_sound {
+      every link in history { (old db).entries.row((me.house_id, link.id)) is none }
+    }
+
+    invariant if is_sound {
+      every id: Text {
+        histories.has_entry(history, id)
+          == (any at in 0..done { (old db).links.row((me.house_id, id)) == picked[at].id })
+      }
+    }
+
+    invariant if is_sound {
+      every at in 0..done {
+        not picked[at].is_linked() or (any link in history { link.id == picked[at].id })
+      }
+    }
+
+    own = take_apart(edit db, me, object)
+    prove if is_sound and object.is_linked() {
+      access.is_history_of(old db, me.house_id, object.id, own)
+    }
+
+    proof its_history_agrees(old db, me.house_id, object.id, own)
+    prove if is_sound and object.is_linked() { histories.has_entry(own, object.memories[0].id) }
+    prove if is_sound and not object.is_linked() {
+      every id: Text { (old db).links.row((me.house_id, id)) != object.id }
+    }
+
+    history.append(own)
   }
 
-  history.push(Link { id: tx.new_id(), parts })
+  prove parts.map(part => part.id) == picked.map(object => object.id)
+  prove every id: Text {
+    histories.has_part(parts, id) == (any object in picked { object.id == id })
+  }
+
+  history.push(Link { id: link_id, parts })
+  prove if is_sound {
+    every id: Text {
+      histories.has_entry(history, id) == is_in_any(old db, me.house_id, picked, id)
+    }
+  }
+
+  prove if is_sound {
+    histories.has_entry(history, picked[0].memories[0].id)
+      and histories.has_entry(history, picked[1].memories[0].id)
+  }
+
+  prove if is_sound { histories.has_two_entries(history) }
   put_together(edit db, me, history)
 }
 
@@ -55,6 +160,46 @@ export mutation unlink(
   seen: Seen<LinkedPick>,
   entry_ids: List<Text>,
 ) {
+  spec object_id = access.object_id_of(old db, house_id, seen.value.pick.entry_ids.first() else "")
+  spec is_done = succeeds and is_in_step(old db, house_id)
+
+  // These entries end up alone, and no other object changes.
+  claim if is_done {
+    every id in entry_ids { db.links.row((house_id, id)) is none }
+  }
+
+  claim if is_done { leaves_others(old db, db, house_id, object_id) }
+
+  // What's saved is the history of just the rest, with their values.
+  claim if is_done {
+    any whole: List<Link> {
+      access.is_history_of(old db, house_id, object_id, whole)
+        and (any rest: Set<Text> {
+          (every id: Text {
+            rest.has(id) == stays(old db, house_id, object_id, entry_ids, id)
+          })
+            and (any links: List<Link> {
+              links == histories.only_about(whole, rest)
+                and (is_saved(db, house_id, links) or not histories.has_two_entries(links))
+            })
+        })
+    }
+  }
+
+  // They stay together, even those that the caller can't see.
+  claim if is_done {
+    every id: Text {
+      every other: Text {
+        if id != other
+            and stays(old db, house_id, object_id, entry_ids, id)
+            and stays(old db, house_id, object_id, entry_ids, other) {
+          db.links.row((house_id, id)) is not none
+            and db.links.row((house_id, other)) == db.links.row((house_id, id))
+        }
+      }
+    }
+  }
+
   me = access.organizer(db, user, house_id)
   object = inventory.find_linked(db, me, seen)
   own_ids = Set.of(object.entry_ids())
@@ -62,22 +207,66 @@ export mutation unlink(
     fail calls.not_found("That entry isn't part of this object.")
   }
 
+  prove object.id == object_id
+  prove object.memories[0].id != object.memories[1].id
+  prove if is_in_step(old db, house_id) { object.is_linked() }
+  prove if is_in_step(old db, house_id) {
+    every id in entry_ids { db.links.row((house_id, id)) == object.id }
+  }
+
   history = take_apart(edit db, me, object)
+  prove if is_in_step(old db, house_id) { agrees(old db, house_id, object.id, history) }
   leaving = Set.of(entry_ids)
-  staying = histories.entry_ids(history).filter(id => not leaving.has(id))
-  put_together(edit db, me, histories.narrowed(history, Set.of(staying)))
+  staying = Set.of(histories.entry_ids(history).filter(id => not leaving.has(id)))
+  prove every id: Text {
+    staying.has(id) == (histories.has_entry(history, id) and not entry_ids.has(id))
+  }
+
+  rest = histories.narrowed(history, staying)
+  prove every id: Text { histories.has_entry(rest, id) == staying.has(id) }
+  put_together(edit db, me, rest)
 }
 
 // Brings back the parts of the last link that joins entries that the caller may see. Undoing a
 // later one would seem to them to do nothing, and so give away that something hidden had been
 // linked.
 export mutation undo(user: User, edit db: State, house_id: Text, seen: Seen<LinkedPick>) {
+  // What's saved is what's left by undoing the link that the caller was shown.
+  claim if succeeds and is_in_step(old db, house_id) {
+    object_id = access.object_id_of(old db, house_id, seen.value.pick.entry_ids.first() else "")
+    seen.value.makeup.last_link_id is some(link_id)
+      and (any whole: List<Link> {
+        access.is_history_of(old db, house_id, object_id, whole)
+          and (any left: List<List<Link>> {
+            histories.are_histories_in(histories.lasting_links(whole, link_id), left)
+              and is_replaced_by(old db, db, house_id, object_id, left)
+          })
+      })
+  }
+
   me = access.organizer(db, user, house_id)
   object = inventory.find_linked(db, me, seen)
+  prove object.id
+    == access.object_id_of(old db, house_id, seen.value.pick.entry_ids.first() else "")
+  prove object.memories[0].id != object.memories[1].id
+  prove if is_in_step(old db, house_id) { object.is_linked() }
   link_id =
     histories.last_link_id(access.history(db, me, object.id)) else panic("a link joins its entries")
   history = take_apart(edit db, me, object)
-  for part in histories.undone(history, link_id) { put_together(edit db, me, part) }
+  left = histories.undone(history, link_id)
+  for done, part in left {
+    invariant if is_in_step(old db, house_id) {
+      is_replaced_by(old db, db, house_id, object.id, left[..done])
+    }
+
+    invariant every key: (Text, Text) {
+      db.links.row(key) is not some(object_id)
+        or db.links.row(key) == (old db).links.row(key)
+        or db.histories.row((key.0, object_id)) is not none
+    }
+
+    put_together(edit db, me, part)
+  }
 }
 
 // Every change to a linked object is made by these two, which keep its links and its history in
@@ -87,6 +276,10 @@ pub fn take_apart(edit db: State, me: Relative, object: Object) -> List<Link> {
     access.is_history_of(old db, me.house_id, object.id, result)
   } else {
     result.is_empty()
+  }
+
+  claim if object.is_linked() and is_in_step(old db, me.house_id) {
+    agrees(old db, me.house_id, object.id, result)
   }
 
   claim every key: (Text, Text) {
@@ -102,6 +295,7 @@ pub fn take_apart(edit db: State, me: Relative, object: Object) -> List<Link> {
 
   if not object.is_linked() { return [] }
   history = access.history_to_change(db, me, object.id)
+  proof its_history_agrees(db, me.house_id, object.id, history)
   entry_ids = histories.entry_ids(history)
   for done, entry_id in entry_ids {
     invariant every key: (Text, Text) {
@@ -119,16 +313,8 @@ pub fn take_apart(edit db: State, me: Relative, object: Object) -> List<Link> {
 
 // An entry that's the only one in its history stays alone, and so has just its own value.
 pub fn put_together(edit db: State, me: Relative, history: List<Link>) {
-  claim if histories.entry_ids(history).size < 2 { identical(db, old db) }
-  claim if histories.entry_ids(history).size >= 2 and history.last() is some(last) {
-    db.histories.row((me.house_id, last.id))?.history
-        == Private(me.house_id, History { links: history })
-      and db.histories.differs_only_at((old db).histories, (me.house_id, last.id))
-      and (every key: (Text, Text) {
-        is_linked = key.0 == me.house_id and histories.has_entry(history, key.1)
-        db.links.row(key) == if is_linked { some(last.id) } else { (old db).links.row(key) }
-      })
-  }
+  claim if histories.has_two_entries(history) { is_put_together(old db, db, me.house_id, history) }
+  claim identical(db, old db) or is_put_together(old db, db, me.house_id, history)
 
   entry_ids = histories.entry_ids(history)
   if entry_ids.size < 2 { return }
@@ -144,19 +330,4 @@ pub fn put_together(edit db: State, me: Relative, history: List<Link>) {
 
   saved = SavedHistory { history: Private(me.house_id, History { links: history }) }
   db.histories.put(me.key(object_id), saved)
-}
-
-spec fn has_linked_entries(db: State, house_id: Text, object: Object) -> Bool {
-  if object.is_linked() {
-    db.links.count_by(it => it.object, (house_id, object.id)) > 0
-  } else {
-    true
-  }
-}
-
-proof fn shows_linked_entries(db: State, house_id: Text, reader_id: Text, object: Object) {
-  require inventory.is_as_seen(db, house_id, reader_id, object)
-  claim has_linked_entries(db, house_id, object)
-
-  prove if object.is_linked() { db.links.row((house_id, object.memories[0].id)) == object.id }
 }

@@ -204,6 +204,8 @@ test "a linked object has at least two entries, and an id of its own" {
     == "a linked object has at least two entries"
   expect broken_by(db => save_object(edit db, [link("radio", ["pot", "wok"])]))
     == "a link doesn't have an entry's id"
+  nested = [link("pot", ["kettle", "urn"]), link("1", ["pot"])]
+  expect broken_by(db => save_history(edit db, "1", nested)) == "a link doesn't have an entry's id"
 }
 
 test "neither links nor a history can change without the other" {

@@ -1,11 +1,12 @@
 // An organizer describes and prices an object for the claim.
 import calls { Edit, Seen }
 import server/backend { User }
+import server/private_rows { Private }
 import ./access
 import ./histories
 import ./inventory { Pick }
 import ./linking
-import ./state { GivenValue, SavedValuation, State, Valuation }
+import ./state { GivenValue, Link, SavedValuation, State, Valuation }
 
 export mutation save(
   user: User,
@@ -14,8 +15,33 @@ export mutation save(
   seen: Seen<Pick>,
   change: Edit<Valuation>,
 ) -> Valuation {
+  spec entry_ids = seen.value.entry_ids
+  spec object_id = access.object_id_of(old db, house_id, entry_ids.first() else "")
+
+  // Valuing links and unlinks nothing.
+  claim if succeeds and linking.is_in_step(old db, house_id) {
+    every key: (Text, Text) { db.links.row(key) == (old db).links.row(key) }
+  }
+
+  // The value is saved for just the entries that the organizer saw.
+  claim if succeeds
+      and linking.is_in_step(old db, house_id)
+      and result != value_before(old db, user, house_id, seen) {
+    if (old db).links.row((house_id, entry_ids.first() else "")) is none {
+      db.valuations.row((house_id, object_id))?.valuation == Private(house_id, result)
+    } else {
+      any links: List<Link> {
+        linking.is_saved(db, house_id, links)
+          and links.last() is some(last)
+          and last.id == object_id
+          and last.values.last() == GivenValue { entry_ids, valuation: result }
+      }
+    }
+  }
+
   me = access.organizer(db, user, house_id)
   object = inventory.find_one(db, me, seen)
+  prove object.id == object_id
   current = inventory.valuation_of(db, me, object)
   valuation = change.over(current)
 
@@ -24,11 +50,25 @@ export mutation save(
 
   if object.is_linked() {
     var history = linking.take_apart(edit db, me, object)
+    prove if linking.is_in_step(old db, house_id) {
+      linking.agrees(old db, house_id, object.id, history)
+    }
+
+    prove if linking.is_in_step(old db, house_id) {
+      histories.has_entry(history, object.memories[0].id)
+    }
+
     histories.add_value(edit history, GivenValue { entry_ids: object.entry_ids(), valuation })
+    prove if linking.is_in_step(old db, house_id) { histories.has_two_entries(history) }
     linking.put_together(edit db, me, history)
   } else {
     db.valuations.put(me.key(object.id), SavedValuation(house_id, valuation))
   }
 
   valuation
+}
+
+spec fn value_before(db: State, user: User, house_id: Text, seen: Seen<Pick>) -> Valuation {
+  me = access.organizer(db, user, house_id) catch _ { return Valuation {} }
+  inventory.valuation_of(db, me, inventory.find_one(db, me, seen) catch _ { return Valuation {} })
 }

@@ -1,32 +1,67 @@
 // Plays random steps against the real server and against a plain model of the spec, and compares
 // what each person is shown.
+import calls { CallError, Edit, Seen }
+import csv
 import random
 import server/scenarios { TestClient }
 import ./family
 import ./gaps { Gaps }
-import ./household { Household, person_id }
-import ./inventory { Inventory }
+import ./household { Household, invitation_code, let_in, person_id, pick }
+import ./inventory { Inventory, LinkedPick }
+import ./linking
 import ./main { play }
-import ./state { Money, Valuation }
+import ./passes { OwnEntry }
+import ./spreadsheet
+import ./state { EntryText, FamilyRole, Money, Valuation, Wording }
+import ./valuing
 
-type Person = Int where 0 <= it <= 2
-type Room = Int where 0 <= it <= 1
+type Person = Int where 0 <= it <= 3
+type Kin = Int where 1 <= it <= 3
+type Room = Int where 0 <= it <= 2
 
-// The numbers count round the objects and entries that the person can see. Everyone is an
-// organizer.
+const names: List<Text> = ["Ann", "Bo", "Cy", "Di"]
+
+// These are in the house's order, which isn't that of their names.
+const room_names: List<Text> = ["Living room", "Kitchen", "Garage"]
+
+// The numbers count round the objects and entries that the person can see. `unlink_some` takes out
+// the entries whose bits are set in its last number. Ann makes the changes to the family.
 type Step =
   | jot(Person, Room)
   | recall(Person, Room)
+  | finish(Person, Room)
+  | reword(Person, u8)
+  | erase(Person, u8)
   | link(Person, List<u8>)
   | unlink(Person, u8)
+  | unlink_some(Person, u8, u8)
   | undo(Person, u8)
   | value(Person, u8, Valuation)
+  | set_role(Kin, FamilyRole)
+  | remove_or_readmit(Kin)
+
+// The real house, with a client and an id for each person.
+data Scene { home: Household, clients: List<TestClient>, person_ids: List<Text> }
+
+fn Scene.new() -> Scene {
+  home = Household()
+  clients: List<TestClient> = [home.ann, home.bo, home.cy, let_in(home.ann, home.id, "Di")]
+  Scene { person_ids: clients.map(client => person_id(client, home.id)), home, clients }
+}
+
+// The household's helpers act as Ann, so this puts someone else in her place.
+fn Scene.run_by(self, person: Person) -> Household { Household { ..@home, ann: @clients[person] } }
+
+fn Scene.room_id(self, room: Room) -> Text {
+  [@home.living_room, @home.kitchen, @home.garage][room]
+}
 
 // Entries that are linked have the same `label`.
 data ModelEntry {
   id: Text,
   person: Person,
   room: Room,
+  wording: Wording,
   is_finished: Bool,
   label: Int,
   own_value: Valuation = Valuation {},
@@ -38,8 +73,9 @@ data ModelPart { into: Int, label: Int, ids: List<Text> }
 // A value that was given to the linked object with this label.
 data ModelValue { label: Int, ids: List<Text>, valuation: Valuation }
 
-// Parts and values are only ever added.
+// Parts and values are only ever added. Someone who has been removed has no role.
 type Model {
+  roles: List<FamilyRole?> = [:organizer, :relative, :relative, :relative],
   entries: List<ModelEntry> = [],
   finished: Set<(Person, Room)> = Set(),
   parts: List<ModelPart> = [],
@@ -108,28 +144,67 @@ fn among(entries: [ModelEntry], ids: [Text]) -> List<ModelEntry> {
 }
 
 fn ids_of(entries: [ModelEntry]) -> List<Text> { entries.map(entry => copy entry.id) }
-fn clients(home: Household) -> List<TestClient> { [home.ann, home.bo, home.cy] }
 
-// The household's helpers act as Ann, so this puts someone else in her place.
-fn run_by(home: Household, person: Person) -> Household {
-  Household { ..home, ann: clients(home)[person] }
-}
+// ## Lists and the family
 
-fn room_ids(home: Household) -> List<Text> { [home.kitchen, home.garage] }
-
-fn Model.add(edit self, home: Household, person: Person, room: Room) {
-  id = copy home.jot(clients(home)[person], room_ids(home)[room], ["Thing"])[0]
+fn Model.add(edit self, scene: Scene, person: Person, room: Room) {
   label = @new_label()
-  @entries.push(ModelEntry { id, person, room, is_finished: false, label })
+  wording = Wording { text: EntryText("Thing {label}") }
+  id = scene.clients[person].send(Server.passes.add(scene.home.id, scene.room_id(room), wording))
+  @entries.push(ModelEntry { id, person, room, wording, is_finished: false, label })
 }
 
-fn Model.finish(edit self, home: Household, person: Person, room: Room) {
-  _ = home.recall(clients(home)[person], room_ids(home)[room], [])
+fn Model.finish(edit self, scene: Scene, person: Person, room: Room) {
+  client = scene.clients[person]
+  pass = client.send(Server.passes.current(scene.home.id, scene.room_id(room)))
+  typed = @entries.filter(it => it.person == person and it.room == room and not it.is_finished)
+  expect pass.entries == typed.map(entry => OwnEntry { id: entry.id, wording: entry.wording })
+  client.send(Server.passes.finish(scene.home.id, Seen.of(pass)))
   _ = @finished.add((person, room))
   for edit entry in @entries {
     if entry.person == person and entry.room == room { entry.is_finished = true }
   }
 }
+
+// Rewords or erases one of the person's own entries, which is refused once it's finished.
+fn Model.correct(edit self, scene: Scene, person: Person, choice: Int, is_erased: Bool) {
+  own = @entries.filter(entry => entry.person == person).reversed()
+  if own.is_empty() { return }
+  ModelEntry { id, wording, is_finished, label, .. } = own[choice % own.size]
+  reworded = Wording { text: EntryText("Reworded {label}"), note: "Note {label}" }
+  client = scene.clients[person]
+  reply = if is_erased {
+    client.post_call(Server.passes.remove(scene.home.id, Seen.of(OwnEntry { id, wording })))
+  } else {
+    client.post_call(Server.passes.update(scene.home.id, id, Edit.of(wording, reworded)))
+  }
+
+  expect reply.contains("already finished") == is_finished
+  if is_finished { return }
+  @entries.retain(entry => not is_erased or entry.id != id)
+  for edit entry in @entries {
+    if entry.id == id { entry.wording = reworded }
+  }
+}
+
+fn Model.set_role(edit self, scene: Scene, person: Kin, role: FamilyRole) {
+  if @roles[person] is none { return }
+  scene.home.ann.send(Server.family.set_role(scene.home.id, scene.person_ids[person], role))
+  @roles[person] = role
+}
+
+fn Model.remove_or_readmit(edit self, scene: Scene, person: Kin) {
+  Household { id, ann, .. } = scene.home
+  if @roles[person] is none {
+    scene.clients[person].send(Server.family.accept(id, invitation_code(ann, id)))
+    @roles[person] = :relative
+  } else {
+    ann.send(Server.family.remove(id, scene.person_ids[person]))
+    @roles[person] = none
+  }
+}
+
+// ## Objects
 
 fn Model.with_label(self, label: Int) -> List<ModelEntry> {
   @entries.filter(entry => entry.label == label)
@@ -148,13 +223,13 @@ fn Model.forget_lone_links(edit self) {
   }
 }
 
-fn Model.link(edit self, home: Household, person: Person, choices: [u8]) {
+fn Model.link(edit self, scene: Scene, person: Person, choices: [u8]) {
   objects = @objects(person)
   if objects.is_empty() { return }
   picked =
     Set.of(choices.map(choice => Int(choice) % objects.size)).keys().map(i => copy objects[i])
   if picked.size < 2 { return }
-  link_and_check(home, person, picked.map(ids_of))
+  @link_and_check(scene, person, picked.map(ids_of))
   into = @new_label()
   parts = picked.map(object => {
     ModelPart { into, label: object[0].label, ids: ids_of(@with_label(object[0].label)) }
@@ -164,43 +239,64 @@ fn Model.link(edit self, home: Household, person: Person, choices: [u8]) {
   @parts.extend(parts)
 }
 
-fn everyones_figures(home: Household) -> List<(Inventory, Gaps)> {
-  clients(home).map(client => {
-    (client.send(Server.inventory.whole(home.id)), client.send(Server.gaps.by_room(home.id)))
-  })
+fn Model.everyones_figures(self, scene: Scene) -> List<(Inventory, Gaps)> {
+  var figures = List<(Inventory, Gaps)>()
+  for person, client in scene.clients {
+    if @roles[person] is none { continue }
+    id = scene.home.id
+    figures.push((client.send(Server.inventory.whole(id)), client.send(Server.gaps.by_room(id))))
+  }
+
+  figures
 }
 
 // These checks owe nothing to the model. Undoing a link leaves all that anyone sees as it was, and
 // making it raises nobody's total.
-fn link_and_check(home: Household, person: Person, objects: [List<Text>]) {
-  before = everyones_figures(home)
-  run_by(home, person).link(objects)
-  run_by(home, person).undo(objects.flat_map(ids => copy ids).sorted())
-  expect everyones_figures(home) == before
-  run_by(home, person).link(objects.reversed())
-  for i, (whole, _) in everyones_figures(home) { expect whole.total <= before[i].0.total }
+fn Model.link_and_check(self, scene: Scene, person: Person, objects: [List<Text>]) {
+  before = @everyones_figures(scene)
+  scene.run_by(person).link(objects)
+  scene.run_by(person).undo(objects.flat_map(ids => copy ids).sorted())
+  expect @everyones_figures(scene) == before
+  scene.run_by(person).link(objects.reversed())
+  for i, (whole, _) in @everyones_figures(scene) { expect whole.total <= before[i].0.total }
 }
 
-fn Model.unlink(edit self, home: Household, person: Person, choice: Int) {
+// If no bit is set, this takes out one entry.
+fn Model.unlink(edit self, scene: Scene, person: Person, choice: Int, bits: u8) {
   linked = @objects(person).filter(object => object.size >= 2)
   if linked.is_empty() { return }
-  object = linked[choice % linked.size]
-  leaving = object[choice / 8 % object.size].id
-  run_by(home, person).unlink(ids_of(object), [leaving])
-  label = @new_label()
-  @regroup([leaving], label)
+  ids = ids_of(linked[choice % linked.size])
+  var leaving = List<Text>()
+  for i, id in ids {
+    if ((bits >> (i % 8)) & 1) == 1 { leaving.push(id) }
+  }
+
+  if leaving.is_empty() { leaving.push(ids[choice / 8 % ids.size]) }
+  held_before = @all_held(person)
+  shown_values = scene.run_by(person).seen_linked(ids).value.makeup.values
+  scene.run_by(person).unlink(ids, leaving)
+  for id in leaving {
+    label = @new_label()
+    @regroup([id], label)
+  }
+
+  // The page, which takes out one entry or all, was told of just the values that go with one.
+  if leaving.size > 1 or ids.size == 2 { return }
+  warned = shown_values.filter(value => value.has_one_entry and value.first_entry_id == leaving[0])
+  expect in_order(@all_held(person) + warned.map(value => copy value.valuation))
+    == in_order(held_before)
 }
 
-fn Model.undo(edit self, home: Household, person: Person, choice: Int) {
+fn Model.undo(edit self, scene: Scene, person: Person, choice: Int) {
   linked = @objects(person).filter(object => object.size >= 2)
   if linked.is_empty() { return }
   object = linked[choice % linked.size]
   held_before = @all_held(person)
-  warned = run_by(home, person)
+  warned = scene.run_by(person)
     .seen_linked(ids_of(object)).value.makeup.values
     .filter(value => value.is_lost_by_undoing)
     .map(value => copy value.valuation)
-  run_by(home, person).undo(ids_of(object))
+  scene.run_by(person).undo(ids_of(object))
 
   // Links come undone until the entries that the person sees are no longer all together.
   while @objects(person).any(now => ids_of(now) == ids_of(object)) {
@@ -214,12 +310,12 @@ fn Model.undo(edit self, home: Household, person: Person, choice: Int) {
   expect in_order(@all_held(person) + warned) == in_order(held_before)
 }
 
-fn Model.value(edit self, home: Household, person: Person, choice: Int, valuation: Valuation) {
+fn Model.value(edit self, scene: Scene, person: Person, choice: Int, valuation: Valuation) {
   objects = @objects(person)
   if objects.is_empty() { return }
   object = objects[choice % objects.size]
   label = object[0].label
-  run_by(home, person).value(ids_of(object), valuation)
+  scene.run_by(person).value(ids_of(object), valuation)
   if valuation == @value_of(person, label, object) { return }
   if @with_label(label).size >= 2 {
     return @values.push(ModelValue { label, ids: ids_of(object), valuation })
@@ -230,59 +326,177 @@ fn Model.value(edit self, home: Household, person: Person, choice: Int, valuatio
   }
 }
 
-fn Model.compare(self, home: Household, person: Person) {
-  (client, objects) = (clients(home)[person], @objects(person))
-  whole = client.send(Server.inventory.whole(home.id))
-  shown = whole.objects.sorted_by(object => copy object.id)
-  values = objects.map(object => @value_of(person, object[0].label, object))
-  expect shown.map(object => object.entries.map(entry => copy entry.id)) == objects.map(ids_of)
-  expect shown.map(object => copy object.valuation) == values
-  held = shown.flat_map(object => object.makeup.values.map(value => copy value.valuation))
-  expect in_order(held) == in_order(@all_held(person))
-  expect whole.total
-    == values.filter(it => not it.is_left_off).sum(it => Money(it.price else 0) * it.quantity)
-
-  claimed = objects.filter(object => not @value_of(person, object[0].label, object).is_left_off)
-  ranked = client.send(Server.gaps.by_room(home.id)).ranked
-  for room, room_id in room_ids(home) {
-    here = claimed.filter(object => object[0].room == room)
-    alone = here.count(object => object.all(entry => entry.person == object[0].person))
-    figures = ranked.first_where(it => it.room.id == room_id)
-    expect (figures?.objects else 0) == here.size and (figures?.recalled_by_one else 0) == alone
+// Someone who isn't an organizer tries each of an organizer's changes, on objects that they see.
+fn Model.try_organizing(self, scene: Scene, person: Person) {
+  objects = @objects(person).map(ids_of)
+  if objects.size < 2 { return }
+  (client, id) = (scene.clients[person], scene.home.id)
+  largest = objects.max_by(ids => ids.size) else return
+  seen = scene.run_by(person).seen_linked(largest)
+  priced = Edit.of(Valuation {}, Valuation { price: 1 })
+  for reply in [
+    client.post_call(Server.linking.link(id, Seen.of(objects.map(ids => pick(ids))))),
+    client.post_call(Server.linking.unlink(id, seen, largest)),
+    client.post_call(Server.linking.undo(id, seen)),
+    client.post_call(Server.valuing.save(id, Seen.of(pick(largest)), priced)),
+  ] {
+    expect reply.status() == 403
   }
-
-  shares = ranked.map(room => F64(room.recalled_by_one) / F64(room.objects))
-  expect shares.size < 2 or shares[0] >= shares[1]
 }
 
+// ## What's shown
+
+// An object as one person sees it.
+data Line { entries: List<ModelEntry>, valuation: Valuation }
+
+fn Line.room(self) -> Room { @entries[0].room }
+fn Line.people(self) -> List<Text> { Set.of(@entries.map(it => copy names[it.person])).keys() }
+
+fn Line.amount(self) -> Money? {
+  @valuation.price.map(price => Money(price) * @valuation.quantity)
+}
+
+fn Line.name(self) -> Text {
+  if @valuation.description.is_blank() { @entries[0].wording.text } else { @valuation.description }
+}
+
+fn Model.compare(self, scene: Scene, person: Person) {
+  client = scene.clients[person]
+  if @roles[person] is none {
+    expect client.send(Server.inventory.whole(scene.home.id)) fails e and e.kind is :not_found
+    expect client.send(Server.gaps.by_room(scene.home.id)) fails e and e.kind is :not_found
+    expect client.send(Server.spreadsheet.of_claim(scene.home.id)) fails e and e.kind is :not_found
+    return
+  }
+
+  lines = @objects(person)
+    .map(entries => Line { valuation: @value_of(person, entries[0].label, entries), entries })
+    .sorted_by(line => copy room_names[line.room()])
+  claimed = lines.filter(line => not line.valuation.is_left_off)
+  whole = client.send(Server.inventory.whole(scene.home.id))
+  expect whole.objects.map(object => object.entries.map(it => (copy it.id, copy it.wording)))
+    == lines.map(line => line.entries.map(it => (copy it.id, copy it.wording)))
+  expect whole.objects.map(it => (copy it.name, copy it.room, copy it.people, copy it.valuation))
+    == lines.map(it => (it.name(), copy room_names[it.room()], it.people(), copy it.valuation))
+  held = whole.objects.flat_map(object => object.makeup.values.map(value => copy value.valuation))
+  expect in_order(held) == in_order(@all_held(person))
+  expect whole.total == claimed.sum(line => line.amount() else 0)
+  @compare_ranking(client.send(Server.gaps.by_room(scene.home.id)), person, claimed)
+  @compare_download(client.send(Server.spreadsheet.of_claim(scene.home.id)), person, claimed)
+}
+
+data Figures { room: Text, objects: Int, recalled_by_one: Int, has_one_list: Bool }
+
+fn Model.compare_ranking(self, gaps: Gaps, person: Person, claimed: [Line]) {
+  var ranked = List<Figures>(), empty = List<Text>()
+  for room in 0..=2 {
+    here = claimed.filter(line => line.room() == room)
+    if here.is_empty() and @finished.has((person, room)) { empty.push(room_names[room]) }
+    if here.is_empty() { continue }
+    listed = claimed.flat_map(line => line.entries.filter(entry => entry.room == room))
+    ranked.push(Figures {
+      room: room_names[room],
+      objects: here.size,
+      recalled_by_one: here.count(line => line.people().size == 1),
+      has_one_list: Set.of(listed.map(entry => entry.person)).size == 1,
+    })
+  }
+
+  // No two shares of so few objects are within a millionth, and a sort keeps the order of ties.
+  ranked.sort_by(it => (-1_000_000 * it.recalled_by_one / it.objects, -it.recalled_by_one))
+  expect ranked == gaps.ranked.map(it => Figures {
+    room: it.room.details.name,
+    objects: it.objects,
+    recalled_by_one: it.recalled_by_one,
+    has_one_list: it.has_one_list,
+  })
+
+  expect gaps.empty.map(room => Text(room.details.name)) == empty
+  expect gaps.unfinished.map(room => Text(room.details.name)) == @unfinished_rooms(person)
+}
+
+fn Model.unfinished_rooms(self, person: Person) -> List<Text> {
+  rooms: List<Room> = [0, 1, 2]
+  rooms.filter(room => not @finished.has((person, room))).map(room => copy room_names[room])
+}
+
+fn Model.compare_download(self, sheet: Str, person: Person, claimed: [Line]) {
+  rows = csv.rows(sheet, ',')[1..].list()
+  for i, line in claimed {
+    notes = line.entries.map(entry => Text(entry.wording.note)).filter(note => note != "")
+    expect rows[i] == [
+      room_names[line.room()],
+      as_plain_cell(line.name()),
+      notes.join("; "),
+      line.people().join(", "),
+      "{line.valuation.quantity}",
+      line.valuation.price.map(price => "{price}") else "",
+      line.amount().map(amount => "{amount}") else "",
+    ]
+  }
+
+  expect rows[claimed.size].join("|") == "|Total|||||{claimed.sum(line => line.amount() else 0)}"
+  expect rows[claimed.size + 1..].map(row => copy row[0]) == @unfinished_rooms(person)
+}
+
+// What the library makes of text that a spreadsheet mustn't run as a formula.
+fn as_plain_cell(text: Str) -> Text {
+  var sheet = csv.Writer.for_people(',', [:words, :words])
+  sheet.write_row(["", text])
+  copy csv.rows(sheet.take_text(), ',')[0][1]
+}
+
+// ## The tests
+
+fn Model.take_step(edit self, scene: Scene, step: Step) {
+  match step {
+    :set_role(person, role) => @set_role(scene, person, role)
+    :remove_or_readmit(person) => @remove_or_readmit(scene, person)
+    :jot(person, room) | :recall(person, room) | :finish(person, room)
+        if @roles[person] is none => {
+      adding = Server.passes.add(scene.home.id, scene.room_id(room), Wording { text: "Thing" })
+      expect scene.clients[person].send(adding) fails e and e.kind is :not_found
+    }
+    :jot(person, room) => @add(scene, person, room)
+    :recall(person, room) => {
+      @add(scene, person, room)
+      @finish(scene, person, room)
+    }
+    :finish(person, room) => @finish(scene, person, room)
+    :reword(person, choice) | :erase(person, choice) => if @roles[person] is not none {
+      @correct(scene, person, choice, step is :erase(_, _))
+    }
+    :link(person, _)
+          | :unlink(person, _)
+          | :unlink_some(person, _, _)
+          | :undo(person, _)
+          | :value(person, _, _) if @roles[person] != :organizer => {
+      if @roles[person] is not none { @try_organizing(scene, person) }
+    }
+    :link(person, choices) => @link(scene, person, choices)
+    :unlink(person, choice) => @unlink(scene, person, choice, 0)
+    :unlink_some(person, choice, bits) => @unlink(scene, person, choice, bits)
+    :undo(person, choice) => @undo(scene, person, choice)
+    :value(person, choice, valuation) => @value(scene, person, choice, valuation)
+  }
+}
+
+// Everyone but Di begins as an organizer.
 fn play_steps(steps: [Step]) {
   play(() => {
-    home = Household()
-    for client in clients(home)[1..] {
-      home.ann.send(Server.family.set_role(home.id, person_id(client, home.id), :organizer))
-    }
-
+    scene = Scene()
     var model = Model {}
+    for person in 1..=2 { model.set_role(scene, person, :organizer) }
     for step in steps {
-      match step {
-        :jot(person, room) => model.add(home, person, room)
-        :recall(person, room) => {
-          model.add(home, person, room)
-          model.finish(home, person, room)
-        }
-        :link(person, choices) => model.link(home, person, choices)
-        :unlink(person, choice) => model.unlink(home, person, choice)
-        :undo(person, choice) => model.undo(home, person, choice)
-        :value(person, choice, valuation) => model.value(home, person, choice, valuation)
-      }
-
+      model.take_step(scene, step)
       model.forget_lone_links()
-      for person in 0..=2 { model.compare(home, person) }
+      for person in 0..=3 { model.compare(scene, person) }
     }
   })
 }
 
-test "everyone's inventory and ranking match a plain model" (steps: List<Step>) with scenarios {
+test "everyone's inventory, ranking and download match a plain model" (steps: List<Step>)
+    with scenarios {
   set_time_limit(2m)
 
   // This gives an organizer something to link from the start.
@@ -299,7 +513,7 @@ test "values that are linked over and over match the model" (seed: u16) with sce
     steps.extend([:recall(0, 0), :recall(0, 1), :recall(1, 0), :recall(2, 1)])
   }
 
-  for turn in 0..40 {
+  for turn in 0..44 {
     person = Person(max(0, rng.below(4) - 1))
     choices = List.filled_by(2 + rng.below(2), _ => u8(rng.below(256)))
     valuation = Valuation {
@@ -309,11 +523,35 @@ test "values that are linked over and over match the model" (seed: u16) with sce
       is_left_off: rng.below(4) == 0,
     }
 
-    steps.push(match rng.below(10) {
+    steps.push(match rng.below(11) {
       0..=3 => :link(person, choices)
       4..=6 => :value(person, choices[0], valuation)
       7 => :undo(person, choices[0])
-      else => :unlink(person, choices[0])
+      8 | 9 => :unlink(person, choices[0])
+      else => :unlink_some(person, choices[0], choices[1])
+    })
+  }
+
+  play_steps(steps)
+}
+
+// Small rooms that several people have been through often tie, and the family changes meanwhile.
+test "rooms that fill up slowly are ranked as in the model" (seed: u16) with scenarios {
+  set_time_limit(2m)
+  var rng = random.new(seed), steps: List<Step> = [:finish(0, 0), :finish(0, 1), :finish(0, 2)]
+  for _ in 0..36 {
+    (person, room, choice) = (Person(rng.below(4)), Room(rng.below(3)), u8(rng.below(256)))
+    steps.extend(match rng.below(14) {
+      0..=4 => [Step.recall(person, room)].list()
+      5 => [Step.jot(person, room), :reword(person, 0)].list()
+      6 => [Step.jot(person, room), :erase(person, choice % 2)].list()
+      7..=9 => [Step.link(0, [choice, u8(rng.below(256))])].list()
+      10 => [Step.value(person, choice, Valuation { is_left_off: true })].list()
+      11 => [Step.undo(person, choice)].list()
+      12 => [
+        Step.set_role(max(1, person), if choice % 2 == 0 { :organizer } else { :relative }),
+      ].list()
+      else => [Step.remove_or_readmit(max(1, person))].list()
     })
   }
 

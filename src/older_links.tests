@@ -1,9 +1,11 @@
 // Objects that were linked before histories were kept. No route makes one now, so these tests write
 // the rows themselves, and call the exports directly.
 import calls { Seen }
+import random
 import server/backend { User }
 import server/private_rows { Private }
 import server/saved_state
+import ./bench { Bench, Move, Person, entry_ids, random_move, random_value }
 import ./household { pick }
 import ./inventory { LinkedPick }
 import ./linking
@@ -62,4 +64,49 @@ test "an older link comes back from a newer one whole, and is then undone into s
   if each(false, true) { db = older_house() }
   linking.undo(ann(), edit db, "elm", seen_linked(db))
   expect lines(db) == ["a 0.00", "b 20.00", "c 0.00", "d 0.00"]
+}
+
+// Rewrites objects that were each made by one link of single entries, as the first release saved
+// them.
+fn in_older_form(house: Bench) -> Bench {
+  var older = copy house
+  for object in house.objects(:ann) {
+    object_id = house.db.links.get(("elm", object.id)) else continue
+    older.db.histories.remove(("elm", object_id))
+    if object.makeup.values.first() is some(given) {
+      older.db.valuations.insert(("elm", object_id), SavedValuation("elm", given.valuation))
+    }
+  }
+
+  older
+}
+
+// model.tests checks the newer form against the model, so this does the same for the older one.
+test "whatever is done to older links, they act like links of single entries" (seed: u16) {
+  var rng = random.new(seed), newer = Bench()
+  for turn in 0..4 {
+    newer.make(:ann, :value(rng.below(256), random_value(edit rng, turn)))
+  }
+
+  for turn in 4..7 {
+    link = Move.link(List.filled_by(2 + rng.below(2), _ => rng.below(256)))
+    chosen = newer.chosen(:ann, link)
+    if chosen.size < 2 or chosen.any(object => object.entries.size > 1) { continue }
+    newer.make(:ann, link)
+    position = newer.objects(:ann).find_where(it => entry_ids(it).has(chosen[0].id))
+      else panic("it's linked")
+    if rng.below(3) > 0 {
+      newer.make(:ann, :value(position, random_value(edit rng, turn)))
+    }
+  }
+
+  var older = in_older_form(newer)
+  expect older.db.histories.size() == 0
+
+  for turn in 7..20 {
+    for person in Person.all { expect older.shown_to(person) == newer.shown_to(person) }
+    (person, move) = (Person.all[rng.below(3)], random_move(edit rng, turn))
+    older.make(person, move)
+    newer.make(person, move)
+  }
 }

@@ -1,6 +1,6 @@
 // Each test plays a scene twice, changing only a secret, and fails if any route then sends an
 // outsider something different.
-import calls { Seen }
+import calls { Edit, Seen }
 import server/scenarios { Reply, TestClient }
 import server/two_worlds
 import ./account { joined, signed_in }
@@ -8,8 +8,10 @@ import ./family
 import ./household { Household, person_id, pick }
 import ./linking
 import ./main { play }
+import ./matches
 import ./passes
 import ./state { EntryText, Valuation, Wording }
+import ./valuing
 
 with scenarios
 
@@ -86,6 +88,67 @@ test "an organizer can't tell that a hidden object was linked to theirs" {
         owner: home.ann,
         outsiders: [home.bo],
         () => home.ann.post_call(linking_both),
+      )
+    },
+    except: ["POST /_calls/passes/finish"],  // That's meant to reveal it.
+  )
+}
+
+// Ann has finished both rooms, and has linked her two rings in the kitchen to each other, and then
+// to Bo's two in the garage. Bo and Cy are organizers too, who have finished just one room each.
+data Rings { home: Household, hidden: List<Text>, bos: List<Text> }
+
+fn Rings.new() -> Rings {
+  home = Household()
+  for person in [copy home.bo, copy home.cy] {
+    home.ann.send(Server.family.set_role(home.id, person_id(person, home.id), :organizer))
+  }
+
+  hidden = home.recall(home.ann, home.kitchen, ["Gold ring", "Wedding ring"])
+  _ = home.recall(home.ann, home.garage, [])
+  _ = home.recall(home.cy, home.kitchen, [])
+  bos = home.recall(home.bo, home.garage, ["Ring", "Small ring"])
+  home.link([hidden[..1], hidden[1..]])
+  home.link([bos[..1], bos[1..]])
+  home.value(bos, Valuation { description: "Brass ring", price: 5 })
+  home.link([hidden, bos])
+  Rings { home, hidden, bos }
+}
+
+type HiddenChange = value | unlink | undo
+
+test "an organizer can't tell that the hidden part of their object was valued, unlinked or undone" {
+  set_time_limit(5m)
+  change = each(HiddenChange.all)
+  two_worlds.run(
+    play,
+    worlds => {
+      Rings { home, hidden, bos } = Rings()
+      whole = home.seen_linked(hidden + bos)
+      priced = Edit.of(Valuation {}, Valuation { description: "Diamond ring", price: 5_000 })
+      _ = worlds.secretly(owner: home.ann, outsiders: [home.bo], () => match change {
+        :value => home.cy.post_call(Server.valuing.save(home.id, Seen.of(pick(hidden)), priced))
+        :unlink => home.ann.post_call(Server.linking.unlink(home.id, whole, hidden[..1]))
+        :undo => home.ann.post_call(Server.linking.undo(home.id, whole))
+      })
+    },
+    except: ["POST /_calls/passes/finish"],  // That's meant to reveal it.
+  )
+}
+
+test "an organizer can't tell that a match with a hidden entry was turned down" {
+  set_time_limit(5m)
+  two_worlds.run(
+    play,
+    worlds => {
+      Rings { home, hidden, bos } = Rings()
+      other_hidden = home.recall(home.ann, home.kitchen, ["Silver ring"])
+      _ = home.recall(home.bo, home.garage, ["Key ring"])
+      picks = [pick(hidden + bos), pick(other_hidden)].list()
+      _ = worlds.secretly(
+        owner: home.ann,
+        outsiders: [home.bo],
+        () => home.ann.post_call(Server.matches.turn_down(home.id, Seen.of(picks))),
       )
     },
     except: ["POST /_calls/passes/finish"],  // That's meant to reveal it.

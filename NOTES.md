@@ -4,7 +4,7 @@
 - **Which entries is a value given to, if the organizer can't see all of the object's?** Here it's just those that they see, since it wasn't written about the others. Someone who sees only the others still gets the value from before, and someone who sees them all gets the latest.
 - **What does undoing do if the last link only added entries that the organizer can't see?** Here it's passed over, since pressing would otherwise seem to do nothing, and give it away. The last link that they can see is undone, and the hidden part comes back as an object of its own.
 - **Is a borrowed description given along with a new price?** Here it is, since the organizer saves the whole dialog. So if Ann reprices the linked "Diamond ring", Bo then sees that description on his "Ring".
-- **May a value that spans rooms hint that there's a link?** Here it may. If it was given to a hidden entry and to one that I see, it behaves as a linked object's value when I link, unlink or undo. From that I could guess that my entry is linked to something, but not to what.
+- **May a value on an object that spans rooms hint that there's a link?** Here it may, even if it was only given to entries that I see. If Ann links Bo's pair of rings to an entry that he can't see, and he then unlinks the pair, the page says that its value is discarded, but it stays on the ring that's still linked. It goes if Ann unlinks that one. A new value of his also covers the old one, where it would have replaced it. So he could guess that his entry is linked to something, but not to what. That falls short of "unlinking gives away nothing", below. Closing it would mean dropping a value whose entry is still there, or breaking Ann's link.
 
 ## Rules that must always hold
 Who may see what:

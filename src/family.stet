@@ -12,6 +12,11 @@ pub data Family { people: List<Person>, invitation_code: Text? }
 pub data Invitation { house_name: Text, is_accepted: Bool }
 
 export query list(user: User, db: State, house_id: Text) -> Family {
+  claim if succeeds {
+    result.invitation_code
+      == if db.is_organizer(house_id, user.id) { db.invitation_codes.row(house_id) } else { none }
+  }
+
   me = access.relative(db, user, house_id)
   people = access.family(db, me).map(((id, role)) => Person {
     id,

@@ -116,7 +116,6 @@ fn has_one_list(objects: [Object], room_id: Str) -> Bool {
   }
 
   first = here.first() else return false
-  prove has_listed(objects, room_id, first.author_id)
   here.all(memory => memory.author_id == first.author_id)
 }
 

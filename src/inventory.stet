@@ -105,10 +105,6 @@ pub fn claimed_objects(db: State, me: Relative) -> List<Object> {
       claimed.has(visible[at]) or valuation_of(db, me, visible[at]).is_left_off
     }
 
-    invariant every later in 0..claimed.size {
-      every earlier in 0..later { claimed[earlier].id != claimed[later].id }
-    }
-
     if not valuation_of(db, me, object).is_left_off { claimed.push(object) }
   }
 
@@ -312,10 +308,8 @@ pub fn inventory_for(db: State, me: Relative) -> Inventory {
   visible = visible_objects(db, me)
   var all_shown = visible.map(object => shown(db, me, object))
   spec unsorted = all_shown
-  prove every at in 0..visible.size { unsorted[at].id == visible[at].memories[0].id }
   prove unsorted.map(line => line.id) == visible.map(object => object.memories[0].id)
   all_shown.sort_by(object => text_search.fold(object.room))
-  proof permutation_map(all_shown, unsorted, line => line.id)
   Inventory {
     total: valuations.total(all_shown.map(object => copy object.valuation)),
     objects: all_shown,

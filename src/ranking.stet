@@ -43,14 +43,8 @@ pub fn rank(rooms: [Overlap]) -> List<Overlap> {
   claim if is_in_house_order(rooms) { has_ties_in_house_order(result) }
 
   var ranked = List<Overlap>()
-  for done, room in rooms {
-    invariant every other in ranked {
-      any at in 0..done { rooms[at] == other }
-    }
-
-    invariant if is_in_house_order(rooms) { has_ties_in_house_order(ranked) }
+  for room in rooms {
     invariant is_ranked(ranked)
-    invariant every other: Overlap { tied_with(ranked, other) == tied_with(rooms[..done], other) }
 
     position = ranked.find_where(other => goes_above(room, other)) else ranked.size
     prove every i in position..ranked.size { outranks(room, ranked[i]) } by {

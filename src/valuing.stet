@@ -50,14 +50,6 @@ export mutation save(
 
   if object.is_linked() {
     var history = linking.take_apart(edit db, me, object)
-    prove if linking.is_in_step(old db, house_id) {
-      linking.agrees(old db, house_id, object.id, history)
-    }
-
-    prove if linking.is_in_step(old db, house_id) {
-      histories.has_entry(history, object.memories[0].id)
-    }
-
     histories.add_value(edit history, GivenValue { entry_ids: object.entry_ids(), valuation })
     prove if linking.is_in_step(old db, house_id) { histories.has_two_entries(history) }
     linking.put_together(edit db, me, history)

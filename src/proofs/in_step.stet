@@ -35,10 +35,6 @@ pub proof fn its_history_agrees(db: State, house_id: Text, object_id: Text, link
       and is_in_step(db, house_id)
       and links.last() is some(link) {
     prove histories.has_part(link.parts, link.parts[0].id)
-    prove db.links.row((house_id, link.parts[0].id)) == object_id
-    prove every id: Text {
-      histories.has_entry(links, id) == (db.links.row((house_id, id)) == object_id)
-    }
   }
 }
 
@@ -67,8 +63,6 @@ spec fn has_linked_entries(db: State, house_id: Text, object: Object) -> Bool {
 proof fn shows_linked_entries(db: State, house_id: Text, reader_id: Text, object: Object) {
   require inventory.is_as_seen(db, house_id, reader_id, object)
   claim has_linked_entries(db, house_id, object)
-
-  prove if object.is_linked() { db.links.row((house_id, object.memories[0].id)) == object.id }
 }
 
 pub spec fn leaves_others(before: State, after: State, house_id: Text, object_id: Text) -> Bool {

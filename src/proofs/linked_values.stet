@@ -108,7 +108,5 @@ proof fn earlier_links_are_ignored(earlier: [Link], own: [Link], id: Str, own_va
     } by {
       earlier_links_are_ignored(earlier, rest, part.id, own_values)
     }
-  } else {
-    later_links_are_ignored([], earlier, id, own_values)
   }
 }

@@ -76,6 +76,8 @@ pub proof fn undoing_gives_back_each_part(
   none_end_up_in(later, object_id)
   all_end_up_in_last(own, later)
   earlier_links_stay_out(earlier, own, later)
+
+  // So just the part's own links end up in its object.
   prove history_in(parts, object_id) == own
 }
 
@@ -161,7 +163,6 @@ proof fn earlier_links_stay_out(earlier: [Link], own: [Link], later: [Link]) {
     spec top = top_of(earlier[1..], first.id)
     top_is_a_link(earlier[1..], first.id)
     top_goes_on(earlier[1..], own + later, first.id)
-    top_goes_on(own, later, top)
     stranger_stays_alone(own, top)
     top_is_a_link(later, top)
     earlier_links_stay_out(earlier[1..], own, later)

@@ -375,6 +375,10 @@ spec fn is_reordered(links: [Link], saved: [Link]) -> Bool {
 }
 
 fn may_read(db: State, me: Relative, entry_id: Str) -> Bool {
+  claim result
+    == (db.entries.row((me.house_id, entry_id))?.author_id == me.id
+      or is_shared(db, me.house_id, me.id, entry_id))
+
   wording(db, me, entry_id) is not none
 }
 

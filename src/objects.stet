@@ -46,9 +46,19 @@ pub fn gather(memories: [Memory]) -> List<Object> {
 pub fn Object.room_id(self) -> Str { @memories[0].room_id }
 
 // One with a single entry may be linked to others that are hidden, so never show this.
-pub fn Object.is_linked(self) -> Bool { @id != @memories[0].id }
+pub fn Object.is_linked(self) -> Bool {
+  claim if (every memory in @memories { memory.id != @id }) { result }
+  claim if (every memory in @memories { memory.id == @id }) { not result }
 
-pub fn Object.entry_ids(self) -> List<Text> { @memories.map(memory => copy memory.id) }
+  @id != @memories[0].id
+}
+
+pub fn Object.entry_ids(self) -> List<Text> {
+  claim result.size == @memories.size
+    and (every at in 0..result.size { result[at] == @memories[at].id })
+
+  @memories.map(memory => copy memory.id)
+}
 
 // The ids of the people who remembered it. Someone who listed it twice is here once.
 pub fn Object.people(self) -> List<Text> {

@@ -196,6 +196,12 @@ pub fn State.is_begun(self, house_id: Str, room_id: Str) -> Bool {
     if @passes.row((house_id, room_id, person_id)) is not none { result }
   }
 
+  // Any other room can be removed.
+  claim if result {
+    (any id: Text { @entries.row((house_id, id))?.room_id == room_id })
+      or (any person_id: Text { @passes.row((house_id, room_id, person_id)) is not none })
+  }
+
   @entries.count_by(it => it.room, (house_id, room_id)) > 0
     or @passes.count_under((house_id, room_id)) > 0
 }

@@ -57,6 +57,7 @@ fn join(edit db: State, me: Relative, picked: [Object], link_id: Text) {
     }
   }
 
+  // The proofs of the rules need these two, which hold whatever the rows were.
   claim takes_only_older_values(old db, db, me.house_id, picked)
   claim every key: (Text, Text) {
     db.links.row(key) is none
@@ -69,15 +70,9 @@ fn join(edit db: State, me: Relative, picked: [Object], link_id: Text) {
   // Another organizer may have linked these objects to entries that the caller can't see yet, and
   // those stay with them.
   var parts = List<Part>()
-  for done, object in picked {
-    invariant parts.size == done and (every at in 0..done { parts[at].id == picked[at].id })
-
-    parts.push(access.as_part(db, me, object.id))
-  }
-
+  for object in picked { parts.push(access.as_part(db, me, object.id)) }
   var history = List<Link>()
   for done, object in picked {
-    invariant takes_only_older_values(old db, db, me.house_id, picked)
     invariant every key: (Text, Text) {
       db.links.row(key) is none or db.links.row(key) == (old db).links.row(key)
     }
@@ -118,22 +113,8 @@ fn join(edit db: State, me: Relative, picked: [Object], link_id: Text) {
     }
 
     own = take_apart(edit db, me, object)
-    prove if is_sound and object.is_linked() {
-      access.is_history_of(old db, me.house_id, object.id, own)
-    }
-
     proof its_history_agrees(old db, me.house_id, object.id, own)
-    prove if is_sound and object.is_linked() { histories.has_entry(own, object.memories[0].id) }
-    prove if is_sound and not object.is_linked() {
-      every id: Text { (old db).links.row((me.house_id, id)) != object.id }
-    }
-
     history.append(own)
-  }
-
-  prove parts.map(part => part.id) == picked.map(object => object.id)
-  prove every id: Text {
-    histories.has_part(parts, id) == (any object in picked { object.id == id })
   }
 
   history.push(Link { id: link_id, parts })
@@ -148,7 +129,6 @@ fn join(edit db: State, me: Relative, picked: [Object], link_id: Text) {
       and histories.has_entry(history, picked[1].memories[0].id)
   }
 
-  prove if is_sound { histories.has_two_entries(history) }
   put_together(edit db, me, history)
 }
 
@@ -207,15 +187,11 @@ export mutation unlink(
     fail calls.not_found("That entry isn't part of this object.")
   }
 
-  prove object.id == object_id
-  prove object.memories[0].id != object.memories[1].id
-  prove if is_in_step(old db, house_id) { object.is_linked() }
   prove if is_in_step(old db, house_id) {
     every id in entry_ids { db.links.row((house_id, id)) == object.id }
   }
 
   history = take_apart(edit db, me, object)
-  prove if is_in_step(old db, house_id) { agrees(old db, house_id, object.id, history) }
   leaving = Set.of(entry_ids)
   staying = Set.of(histories.entry_ids(history).filter(id => not leaving.has(id)))
   prove every id: Text {
@@ -223,7 +199,6 @@ export mutation unlink(
   }
 
   rest = histories.narrowed(history, staying)
-  prove every id: Text { histories.has_entry(rest, id) == staying.has(id) }
   put_together(edit db, me, rest)
 }
 
@@ -246,10 +221,7 @@ export mutation undo(user: User, edit db: State, house_id: Text, seen: Seen<Link
 
   me = access.organizer(db, user, house_id)
   object = inventory.find_linked(db, me, seen)
-  prove object.id
-    == access.object_id_of(old db, house_id, seen.value.pick.entry_ids.first() else "")
-  prove object.memories[0].id != object.memories[1].id
-  prove if is_in_step(old db, house_id) { object.is_linked() }
+  proof shows_linked_entries(db, me.house_id, me.id, object)
   link_id =
     histories.last_link_id(access.history(db, me, object.id)) else panic("a link joins its entries")
   history = take_apart(edit db, me, object)

@@ -1,4 +1,4 @@
-// What the claims in linking.stet take for granted of the rows before a change.
+// The terms of the claims in linking.stet, beginning with what they take for granted of the rows.
 part of linking
 
 // A linked object has at least two entries, its history has just those and ends in the object, and
@@ -24,7 +24,7 @@ pub spec fn is_in_step(db: State, house_id: Text) -> Bool {
 // Otherwise those claims could be true of no rows at all.
 pub proof fn a_new_server_is_in_step(house_id: Text) { claim is_in_step(State {}, house_id) }
 
-// That goes for an object from the first release too.
+// An object from the first release has no history saved, but the one that's made for it agrees too.
 pub proof fn its_history_agrees(db: State, house_id: Text, object_id: Text, links: List<Link>) {
   claim if is_in_step(db, house_id) and access.is_history_of(db, house_id, object_id, links) {
     agrees(db, house_id, object_id, links)

@@ -70,7 +70,12 @@ fn join(edit db: State, me: Relative, picked: [Object], link_id: Text) {
   // Another organizer may have linked these objects to entries that the caller can't see yet, and
   // those stay with them.
   var parts = List<Part>()
-  for object in picked { parts.push(access.as_part(db, me, object.id)) }
+  for done, object in picked {
+    invariant parts.size == done and (every at in 0..done { parts[at].id == picked[at].id })
+
+    parts.push(access.as_part(db, me, object.id))
+  }
+
   var history = List<Link>()
   for done, object in picked {
     invariant every key: (Text, Text) {
@@ -115,6 +120,11 @@ fn join(edit db: State, me: Relative, picked: [Object], link_id: Text) {
     own = take_apart(edit db, me, object)
     proof its_history_agrees(old db, me.house_id, object.id, own)
     history.append(own)
+  }
+
+  prove parts.map(part => part.id) == picked.map(object => object.id)
+  prove every id: Text {
+    histories.has_part(parts, id) == (any object in picked { object.id == id })
   }
 
   history.push(Link { id: link_id, parts })

@@ -14,27 +14,50 @@ For every change that the server can save:
 - Finishing is never undone, and a finished entry is never changed or removed. So linking and unlinking can't harm the originals.
 - Only an organizer changes the house, its rooms, its family, its links or its values. The one exception is that someone with the current invitation may add themselves, as a relative.
 - A house always has an organizer, and a room that someone has begun isn't removed.
+- An entry is only given a value of its own while it's alone, by someone who may see it. Every new link is saved with a history.
 
-For the functions that decide what's shown:
-- A saved entry's words can be read in only one way, which gives them to a member of that family if they wrote the entry, or if they and its author have both finished. That no count, total or refusal gives away the rest is only tested.
-- Given the entries that you may see, each is in exactly one object, with just those that it's linked to. Someone who lists an object twice counts as one person. Fetching those entries and saving the right links are only tested.
-- A room's two figures count its objects, and those that one person recalled. The ranking has each room that it's given once, and none has a higher share than the one above it. Which rooms and objects it's given, and the order of ties, are only tested.
-- Given its parts' values, a linked object that has none of its own comes to what one part did, or to nothing. If a part was on the claim with a price, so is the object, and otherwise it's left off if a part was. Its quantity, price and left-off mark come from one part, and it has a description if any part does. Which part is chosen, and finding the parts' values, are only tested.
-- You're only handed an entry's own value if you may read that entry, and a linked object's value if you may read one of the entries that it's recorded for. Recording the right entries, and showing nothing but those values, are only tested.
+For what's shown, whatever is saved:
+- A saved entry's words can be read in only one way, which gives them to a member of that family if they wrote the entry, or if they and its author have both finished. The family's list has the invitation link just for organizers. That no other count, reply or refusal gives these away is only tested.
+- Each finished entry in a room that you've finished is in exactly one of your objects, as it was typed, with just those that it's linked to. No other entry is in one. Someone who lists an object twice counts as one person.
+- The inventory has one line for each of those objects, with its entries and its value. The total is price times quantity, over the lines that are on the claim. A line's name, room and people, a room's own list and the download are only tested.
+- The ranking has each room that you've finished and that has an object on the claim, once. Its two figures count those objects, and those that one person recalled. Rooms go by share, then by that second figure, and then in the house's order. The verdicts and the lists of unranked rooms are only tested.
+- An entry that's alone has its own value. A linked object has the latest that it was given since its last link, counting only those given to an entry that you may see. Failing that, it takes its figures from the part that NOTES.md names, and has a description if any part does. The order of the parts, and whose description is used if that part has none, are only tested.
+- An object's description and figures are blank, or were saved for an entry that you may read. The same goes for each value in the history that you're handed. That the page's warnings are made from just those is only tested.
 
-The proofs trust Stet's store. Nothing about the page is proved.
+For what an organizer's changes save, if they're accepted and the checks in the next section held before:
+- Linking puts just the chosen objects' entries in the new object, even hidden ones, and keeps each part's history whole. This trusts that a new id isn't an entry's.
+- Unlinking leaves those entries alone, keeps the rest together with their values, and moves no other object's entries.
+- Undoing takes away the link that the organizer was shown and those that rest on it, and links what's left by its histories.
+- Valuing links and unlinks nothing, and saves a changed value for just the entries that the organizer saw.
+
+For a history by itself, whose parts share no entry or link:
+- Linking doesn't change what a part is worth. The linked object comes to what one part did, or to nothing, and is on the claim with a price if any part was.
+- Undoing that link gives each part that was itself linked its history back, values and all.
+
+Those last two are the heart of rules 14 and 15 in NOTES.md. No proof joins them to the two lists above, so that each person's total never rises, and that their whole inventory and ranking come back, are only tested. So is that a valid change is accepted.
+
+The proofs trust Stet's store, and say nothing of a call that panics. Nothing about the page is proved.
+
+## What's checked at run time
+A change that breaks one of these isn't saved. A new release also tests all the saved rows against the first two, and doesn't start if one fails.
+- Only finished entries are linked, a linked object has at least two, and no link has an entry's id.
+- An object's history has just the entries that are linked into it, each once. It's one tree that ends in that object, and its values are recorded only for those entries.
+- A history isn't removed while its object has entries.
+- Only staff can set someone else's name.
 
 ## What's only tested
-- That unlinking and undoing bring back the same objects and values, and that the totals, the download and the suggested matches are right. Random steps, by organizers who have finished different rooms, are also compared with a plain model of the inventory, its values and the ranking.
-- That the page asks before a value is discarded, that undoing gives away no hidden link, and that objects linked by the first release still work.
-- That families are kept apart on every route, and that only organizers get the invitation link.
+- Random steps by four people in three rooms are compared with a plain model of the inventory, its values, the ranking and the download. The steps correct entries, change roles, remove people, and link, unlink, undo and value objects. Each link is also undone, to see that everything comes back and that nobody's total rose.
+- That objects linked by the first release act just like newer ones, under random changes.
+- That you're shown the same whatever was typed, valued, turned down, linked, unlinked or undone where you can't see. The exception is that a value on an object that spans rooms can hint that it does, which is an open question in NOTES.md.
+- That the page asks before a value is discarded, and that the suggested matches are right.
+- That families are kept apart on every route.
 - The screens' lists and figures, stale screens, two organizers at once, lost replies, crashes and restarts.
 - A house of 4,800 entries, on the built server, and all of them linked as one object.
 
 The app can't stop a relative from finishing a room with an empty list in order to look, or from using a second account. Ids begin with a time, so they show roughly when an entry was typed.
 
 ## Finding your way
-src/ is the server. Start with state.stet, which has the data, rules.stet, and access.stet, which says who may see what. objects.stet and ranking.stet do the counting, and histories.stet and valuations.stet work out what a linked object is worth. site/src/ is the page, with a file for each screen. The .tests files are the tests.
+src/ is the server. Start with state.stet, which has the data, rules.stet and invariants.stet, and access.stet, which says who may see what. objects.stet and ranking.stet do the counting, and histories.stet and valuations.stet work out what a linked object is worth. src/proofs/ has the longer proofs about linking. site/src/ is the page, with a file for each screen. The .tests files are the tests.
 
 The page uses Stet's look, data table, dialogs, menus, toasts, avatars and icons. It leaves out the data table's grid, since an organizer needs to see what everyone wrote while valuing an object, often on a phone, which a dialog does better. It also leaves out the combobox, since suggestions while typing would steer people's memories, and tabs, since each screen has its own address.
 

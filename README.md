@@ -19,14 +19,14 @@ For every change that the server can save:
 For what's shown, whatever is saved:
 - A saved entry's words can be read in only one way, which gives them to a member of that family if they wrote the entry, or if they and its author have both finished. The family's list has the invitation link just for organizers. That no other count, reply or refusal gives these away is only tested.
 - Each finished entry in a room that you've finished is in exactly one of your objects, as it was typed, with just those that it's linked to. No other entry is in one. Someone who lists an object twice counts as one person.
-- The inventory has one line for each of those objects, with its entries and its value. The total is price times quantity, over the lines that are on the claim. A line's name, room and people, a room's own list and the download are only tested.
+- The inventory has one line for each of those objects, with its entries and its value. The total is price times quantity, over the lines that are on the claim. A line's name, room and people, a room's own list, the download, and that the route sends this inventory as it is, are only tested.
 - The ranking has each room that you've finished and that has an object on the claim, once. Its two figures count those objects, and those that one person recalled. Rooms go by share, then by that second figure, and then in the house's order. The verdicts and the lists of unranked rooms are only tested.
 - An entry that's alone has its own value. A linked object has the latest that it was given since its last link, counting only those given to an entry that you may see. Failing that, it takes its figures from the part that NOTES.md names, and has a description if any part does. The order of the parts, and whose description is used if that part has none, are only tested.
 - An object's description and figures are blank, or were saved for an entry that you may read. The same goes for each value in the history that you're handed. That the page's warnings are made from just those is only tested.
 
 For what an organizer's changes save, if they're accepted and the checks in the next section held before:
-- Linking puts just the chosen objects' entries in the new object, even hidden ones, and keeps each part's history whole. This trusts that a new id isn't an entry's.
-- Unlinking leaves those entries alone, keeps the rest together with their values, and moves no other object's entries.
+- Linking puts just the chosen objects' entries in the new object, even hidden ones, and keeps each part's history whole. This trusts that a new id isn't an entry's. That the route passes on all the objects that it found is only tested.
+- Unlinking makes each chosen entry an object of its own, keeps the rest together with their values, and moves no other object's entries.
 - Undoing takes away the link that the organizer was shown and those that rest on it, and links what's left by its histories.
 - Valuing links and unlinks nothing, and saves a changed value for just the entries that the organizer saw.
 

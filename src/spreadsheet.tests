@@ -45,3 +45,21 @@ test "a search doesn't keep objects off the printout" with test_tabs {
     expect tab.texts(css(".line-name")) == ["Kettle", "Radio"]
   })
 }
+
+test "nor does a folded room, or a search when it's the browser that prints" with test_tabs {
+  play(() => {
+    home = Household()
+    _ = home.recall(home.ann, home.kitchen, ["Kettle", "Radio"])
+    _ = home.recall(home.ann, home.garage, ["Bike"])
+    tab = home.ann.open_tab("/houses/{home.id}/inventory")
+    if each(true, false) {
+      tab.click(css("table button[aria-expanded]", showing: "Garage"))
+      tab.click("Print")
+    } else {
+      tab.type("Search the inventory", "radio")
+    }
+
+    tab.set_printing(true)
+    expect tab.texts(css(".line-name")) == ["Bike", "Kettle", "Radio"]
+  })
+}

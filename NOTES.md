@@ -47,6 +47,7 @@ What a linked object is worth:
 - An object is called by its first entry, unless an organizer describes it.
 - An organizer can leave an object off the claim, as when it survived. It's then out of the totals, the ranking and the download.
 - Possible matches are only suggestions, from the words that two objects in a room share. Nothing is linked until an organizer says so.
+- A printout has every object that's on the claim, in the screen's order, whatever is searched for or folded there.
 - The date of the fire can't be in the future. Changing the currency doesn't convert any value.
 
 Linked objects, whose *parts* are the objects that went into the link, in the order that their first entries were typed:

@@ -59,7 +59,7 @@ The app can't stop a relative from finishing a room with an empty list in order 
 ## Finding your way
 src/ is the server. Start with state.stet, which has the data, rules.stet and invariants.stet, and access.stet, which says who may see what. objects.stet and ranking.stet do the counting, and histories.stet and valuations.stet work out what a linked object is worth. src/proofs/ has the longer proofs about linking. site/src/ is the page, with a file for each screen. The .tests files are the tests.
 
-The page uses Stet's look, data table, dialogs, menus, toasts, avatars and icons. It leaves out the data table's grid, since an organizer needs to see what everyone wrote while valuing an object, often on a phone, which a dialog does better. It also leaves out the combobox, since suggestions while typing would steer people's memories, and tabs, since each screen has its own address.
+The page uses Stet's look, data table, dialogs, menus, toasts, avatars and icons. It leaves out the data table's grid, since an organizer needs to see what everyone wrote while valuing an object, often on a phone, which a dialog does better. The printout is a plain table, since a data table prints only what a search or a fold leaves, and prints blank rows if the screen hides it. The page also leaves out the combobox, since suggestions while typing would steer people's memories, and tabs, since each screen has its own address.
 
 ## Putting it online
 Stet's pages are experimental.

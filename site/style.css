@@ -63,5 +63,5 @@ form.row > button { align-self: end }
 
 @media print {
   :root { --background: white }
-  .screen-only, table input[type=checkbox] { display: none !important }
+  .screen-only { display: none !important }
 }

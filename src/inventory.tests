@@ -52,7 +52,10 @@ test "a long inventory scrolls to its end, and is printed whole" with test_tabs 
     tab = home.ann.open_tab("/houses/{home.id}/inventory")
     tab.scroll_by(css("html"), 0.0, 50_000.0)
     expect becomes_true(5s, () => tab.texts(css(".line-name")).last() == "Thing 150")
+
+    // A real browser prints only what's drawn already, though the one in a test draws more.
+    expect tab.count(css(".printout .line-name")) == 150
     tab.set_printing(true)
-    expect tab.count(css(".line-name")) == 150
+    expect tab.texts(css(".line-name")) == List.filled_by(150, i => "Thing {i + 1}")
   })
 }

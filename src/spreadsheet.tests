@@ -42,6 +42,7 @@ test "a search doesn't keep objects off the printout" with test_tabs {
     tab.type("Search the inventory", "radio")
     expect tab.texts(css(".line-name")) == ["Radio"]
     tab.click("Print")
+    tab.set_printing(true)
     expect tab.texts(css(".line-name")) == ["Kettle", "Radio"]
   })
 }

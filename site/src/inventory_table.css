@@ -8,3 +8,11 @@ button.line-name:hover { color: var(--primary-text) }
   .inventory :global(th:nth-last-child(-n + 3)) { width: 8.5rem }
   .inventory :global(th:nth-last-child(4)) { width: 15rem }
 }
+
+.printout { width: 100% }
+.printout tr { break-inside: avoid }
+.printout .room { break-after: avoid }
+.printout .room > * { padding-top: 1.25rem; color: inherit; font-size: inherit; font-weight: 600 }
+@media screen {
+  .printout { display: none }
+}

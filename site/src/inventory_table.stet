@@ -68,15 +68,6 @@ pub view InventoryTable(
     Files.download(File([text], "inventory.csv"))
   }
 
-  // The printout is headed by the whole claim's total, so it mustn't be narrowed by a search.
-  action print() {
-    skip if running
-
-    @table.show(data_table.Query { ..@table.shown_query, search: "" })
-    _ = await Window.next_frame()
-    Window.print()
-  }
-
   <div class="row screen-only">
     <data_table.Search table={@table} label="Search the inventory"/>
     if is_organizer {
@@ -84,11 +75,11 @@ pub view InventoryTable(
     }
     <div class="row end">
       <button on.click={download()}><Icon name={icons.download}/>"Download"</button>
-      <button on.click={print()}><Icon name={icons.printer}/>"Print"</button>
+      <button on.click={Window.print()}><Icon name={icons.printer}/>"Print"</button>
     </div>
   </div>
   <data_table.GroupedTable
-    class="inventory"
+    class="inventory screen-only"
     table={@table}
     label="Inventory"
     group_by="room"
@@ -104,16 +95,48 @@ pub view InventoryTable(
     }
     view subtotal(group, field) {
       if field == "amount" {
-        amounts = @table.rows_at(group.positions).filter_map(line => line.amount)
-        <Amount
-          amount={if amounts.is_empty() { none } else { amounts.sum(it => it) }}
-          currency={currency}
-          class="subtotal"
-        />
+        <Subtotal lines={@table.rows_at(group.positions)} currency={currency}/>
       }
     }
   </data_table.GroupedTable>
+  <Printout lines={@lines} sort={@table.shown_query.sort} currency={currency}/>
   <LinkBar house_id={house_id} ticked={@ticked} on.clear={@table.clear_selection()}/>
+}
+
+// The paper is headed by the whole claim's total, so it has a table of its own, which can't be
+// searched or folded. It's a plain one, since a data table that the screen hides prints blank rows.
+view Printout(lines: List<Line>, sort: Text, currency: Currency) {
+  live order = data_table.Query { sort }
+  live table = data_table.table(lines, line => line.id, columns, @order, is_paged: false)
+  live by_room = data_table.grouping(@table, "room")
+
+  <table class="printout">
+    <thead>
+      <tr>
+        for column in @table.visible_columns key column.field {
+          <th scope="col" class.number={column.numeric}>{column.label}</th>
+        }
+      </tr>
+    </thead>
+    for room in @by_room.groups key room.name {
+      here = @table.rows_at(room.positions)
+      <tbody>
+        <tr class="room">
+          <th scope="rowgroup" colspan="4">{room.label}</th>
+          <td class="number"><Subtotal lines={here} currency={currency}/></td>
+        </tr>
+        for line in here key line.id {
+          <tr>
+            <td><NameCell line={line} is_organizer={false}/></td>
+            <td class="wording">{line.people}</td>
+            <td class="number">"{line.quantity}"</td>
+            <td class="number"><Amount amount={line.price} currency={currency}/></td>
+            <td class="number"><Amount amount={line.amount} currency={currency}/></td>
+          </tr>
+        }
+      </tbody>
+    }
+  </table>
 }
 
 view NameCell(line: Line, is_organizer: Bool, on.click) {
@@ -121,13 +144,23 @@ view NameCell(line: Line, is_organizer: Bool, on.click) {
     if is_organizer {
       <button class="plain line-name" aria-label="Value {line.name}" on.click={on.click()}>
         {line.name}
-        <Icon name={icons.pencil} class="screen-only"/>
+        <Icon name={icons.pencil}/>
       </button>
     } else {
       <span class="line-name">{line.name}</span>
     }
     if not line.notes.is_empty() { <small class="muted">{line.notes}</small> }
   </div>
+}
+
+view Subtotal(lines: List<Line>, currency: Currency) {
+  live amounts = lines.filter_map(line => line.amount)
+
+  <Amount
+    amount={if @amounts.is_empty() { none } else { @amounts.sum(it => it) }}
+    currency={currency}
+    class="subtotal"
+  />
 }
 
 view Amount(amount: Money?, currency: Currency, ...span) {

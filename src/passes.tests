@@ -117,6 +117,24 @@ test "finishing waits for whatever has been typed but not added" with test_tabs 
   })
 }
 
+test "finishing waits for a correction that hasn't been saved" with test_tabs {
+  play(() => {
+    home = Household()
+    _ = home.jot(home.bo, home.kitchen, ["Ring"])
+    tab = home.bo.open_tab("/houses/{home.id}/rooms/{home.kitchen}/pass")
+    tab.click("Edit Ring")
+    tab.type("What it was", "Diamond ring")
+    tab.click("That's all I remember")
+    expect not tab.is_visible("Finish")
+    expect tab.has_text(css("body"), "Save it or cancel it first.")
+      and tab.is_focused("What it was")
+
+    (answer, name) = each(("Save", "Diamond ring"), ("Cancel", "Ring"))
+    for target in [answer, "That's all I remember", "Finish"] { tab.click(target) }
+    expect tab.texts(css(".object-name")) == [name]
+  })
+}
+
 test "an entry that's too long is explained, and stays in its field" with test_tabs {
   play(() => {
     home = Household()

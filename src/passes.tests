@@ -135,6 +135,39 @@ test "finishing waits for a correction that hasn't been saved" with test_tabs {
   })
 }
 
+// This finds the fields by itself, so it covers any that's added to the screen later.
+test "a list isn't finished while any field on its screen has typing that isn't saved"
+    with test_tabs {
+  play(() => {
+    home = Household()
+    if each(false, true) { _ = home.recall(home.bo, home.kitchen, ["Wok"]) }
+    _ = home.jot(home.bo, home.kitchen, ["Ring", "Radio"])
+    tab = home.bo.open_tab("/houses/{home.id}/rooms/{home.kitchen}/pass")
+    for target in ["Edit Ring", "Edit Radio"] { tab.click(target) }
+
+    field = css(":is(input, textarea):focus")
+    var fields_tried = 0
+    for presses in 0..20 {
+      tab.focus("What do you remember?")
+      for _ in 0..presses { tab.press("tab") }
+      if tab.count(field) == 0 { continue }
+      saved = tab.value(field)
+      tab.type(field, "Typed here")
+      tab.click("That's all I remember")
+      expect not tab.is_visible("Finish")
+
+      tab.focus("What do you remember?")
+      for _ in 0..presses { tab.press("tab") }
+      tab.type(field, saved)
+      fields_tried += 1
+    }
+
+    expect fields_tried == tab.count(css("input, textarea"))
+    tab.click("That's all I remember")
+    expect tab.is_visible("Finish")
+  })
+}
+
 test "an entry that's too long is explained, and stays in its field" with test_tabs {
   play(() => {
     home = Household()

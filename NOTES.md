@@ -40,6 +40,7 @@ What a linked object is worth:
 - An organizer can make another relative an organizer, or remove them, but can't change or remove themselves.
 - Someone who is removed loses all access. The lists that they finished stay in the inventory.
 - The whole family sees who has begun or finished each room, but not how much they've typed. The Rooms and Inventory screens name whoever has a half-typed list.
+- A list can't be finished while a new entry or a correction is typed but not saved.
 - On a later pass, the page asks for only what isn't listed yet.
 - Two rooms in a house can't have the same name.
 - Rooms with the same share are ranked by how many objects only one person recalled, and then in the house's order. A room with no objects isn't ranked.

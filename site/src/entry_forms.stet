@@ -65,6 +65,7 @@ view EntryEditor(house_id: Text, entry: OwnEntry, on.close) {
   var draft = Draft.of(entry.wording)
 
   <form
+    id="entry-form-{entry.id}"
     class="row"
     edits={edit @draft}
     key={entry.id}
@@ -73,7 +74,7 @@ view EntryEditor(house_id: Text, entry: OwnEntry, on.close) {
       on.close()
     }
   >
-    <Field label="What it was" value={edit @draft.text} required autofocus/>
+    <Field id="entry-{entry.id}" label="What it was" value={edit @draft.text} required autofocus/>
     <Field label="Details" value={edit @draft.note}/>
     <button class="primary">"Save"</button>
     <button type="button" class="ghost" on.click={on.close()}>"Cancel"</button>

@@ -71,6 +71,11 @@ view FinishBar(house_id: Text, pass: Pass) {
       return Window.focus("new-entry")
     }
 
+    if pass.entries.first_where(it => form_state.is_dirty("entry-form-{it.id}")) is some(entry) {
+      toasts.show("You're still correcting an entry. Save it or cancel it first.", kind: :warning)
+      return Window.focus("entry-{entry.id}")
+    }
+
     if await dialog.confirm(
       "Finished with this room?",
       warning(pass),

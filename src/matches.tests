@@ -1,5 +1,6 @@
 import test_tabs { css }
 import server/scenarios { wait }
+import ./gaps
 import ./household { Household, pick }
 import ./main { play }
 
@@ -24,6 +25,23 @@ test "the organizer accepts one match and turns down another, for good" with tes
     expect tab.count(css(".match")) == 0 and tab.texts(css(".share")) == ["75%"]
     expect tab.texts(css(".object-name")) == ["Desk lamp", "Floor lamp", "Piano", "Sofa"]
     expect not ranking.has_text(css(".ranking"), "possible match")
+  })
+}
+
+test "a match that's turned down goes for everyone, even if it's linked to a room they can't see" {
+  play(() => {
+    home = Household()
+    hidden = home.recall(home.ann, home.kitchen, ["Light"])
+    _ = home.recall(home.ann, home.garage, [])
+    lamps = home.recall(home.bo, home.garage, ["Floor lamp", "Desk lamp"])
+    home.link([hidden, lamps[..1]])
+    ranking = Server.gaps.by_room(home.id)
+    expect home.bo.send(ranking).ranked[0].open_matches == 1
+
+    picks = [pick(hidden + lamps[..1]), pick(lamps[1..])]
+    home.ann.send(Server.matches.turn_down(home.id, Seen.of(picks)))
+    expect home.ann.send(Server.matches.in_room(home.id, home.garage)).count == 0
+    expect home.bo.send(ranking).ranked[0].open_matches == 0
   })
 }
 

@@ -8,6 +8,11 @@ import ./state { Valuation }
 fn is_hidden(object: ShownObject) -> Bool { object.entries.all(entry => entry.room == "Kitchen") }
 fn grouping(house: Bench) -> List<List<Text>> { house.objects(:bo).map(entry_ids) }
 
+// Where Bo's part of someone else's object comes among his own.
+fn position_of(house: Bench, object: ShownObject) -> Int {
+  grouping(house).find_where(ids => entry_ids(object).has(ids[0])) else panic("Bo sees some of it")
+}
+
 test "I can't tell what was said about entries that I don't see, whatever they're linked to" (
   seed: u16,
 ) {
@@ -37,15 +42,17 @@ test "I can't tell how hidden entries are linked to mine, unlinked or undone" (s
     if person is :bo {
       with_secrets.make(person, move)
       without.make(person, move)
+    } else if move is :turn_down(_, _) and is_about_mine {
+      // It has to come to the same as if Bo had said so himself.
+      positions = with_secrets.chosen(person, move).map(object => position_of(without, object))
+      [first, second] = positions else continue
+      with_secrets.make(person, move)
+      without.make(:bo, :turn_down(first, second))
     } else {
-      // A change that regroups or matches up Bo's own entries is no secret.
+      // A change that regroups Bo's own entries is no secret.
       var changed = copy with_secrets
       changed.make(person, move)
-      if grouping(changed) != grouping(with_secrets)
-          or (move is :turn_down(_, _) and is_about_mine) {
-        continue
-      }
-
+      if grouping(changed) != grouping(with_secrets) { continue }
       with_secrets = changed
       without.changes += 1
     }

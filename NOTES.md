@@ -47,7 +47,7 @@ What a linked object is worth:
 - A ranked room says "Probably a lot more" from a share of two thirds, "Probably some more" from one third, and otherwise "Well remembered". If only one person has listed anything there, it says that instead. That goes by where each entry was typed, even if its object counts in another room.
 - An object is called by its first entry, unless an organizer describes it.
 - An organizer can leave an object off the claim, as when it survived. It's then out of the totals, the ranking and the download.
-- Possible matches are only suggestions, from the words that two objects in a room share. Nothing is linked until an organizer says so.
+- Possible matches are only suggestions, from the words that two objects in a room share. Nothing is linked until an organizer says so. One that's turned down goes for everyone, in each room where that organizer sees both objects.
 - A printout has every object that's on the claim, in the screen's order, whatever is searched for or folded there.
 - The date of the fire can't be in the future. Changing the currency doesn't convert any value.
 

@@ -31,7 +31,23 @@ export mutation turn_down(user: User, edit db: State, house_id: Text, seen: Seen
   me = access.organizer(db, user, house_id)
   picked = inventory.find_all(db, me, seen)
   [first, second] = picked else fail calls.invalid("Choose two objects.")
-  db.turned_down.put((house_id, first.memories[0].id, second.memories[0].id), true)
+
+  // A match is suggested room by room, so it's turned down in each room that has both objects.
+  // Whoever could be offered it there can then see both of the entries that are saved.
+  others = first_entry_by_room(second)
+  for room_id, entry_id in first_entry_by_room(first) {
+    other_id = others.get(room_id) else continue
+    db.turned_down.put((house_id, entry_id, other_id), true)
+  }
+}
+
+fn first_entry_by_room(object: Object) -> Map<Text, Text> {
+  var found = Map<Text, Text>()
+  for memory in object.memories {
+    if not found.has(memory.room_id) { found[memory.room_id] = memory.id }
+  }
+
+  found
 }
 
 // Returns the positions of objects that have alike entries in this room, with the likeliest first.

@@ -1,6 +1,7 @@
 import test_tabs { css }
 import server/scenarios { becomes_true }
-import ./household { Household }
+import ./family
+import ./household { Household, person_id }
 import ./main { play }
 
 with scenarios
@@ -27,6 +28,25 @@ test "the tiles say how far I've got, and who else has begun or finished" with t
 
     _ = home.jot(home.bo, home.living_room, ["Rug"])
     expect becomes_true(5s, () => tab.texts(statuses)[0] == "On another pass")
+  })
+}
+
+test "someone who was removed is still named where they finished a list" with test_tabs {
+  play(() => {
+    home = Household()
+    _ = home.recall(home.ann, home.kitchen, [])
+    _ = home.recall(home.bo, home.kitchen, ["Kettle"])
+    _ = home.jot(home.bo, home.kitchen, ["Wok"])
+    for person in [copy home.bo, copy home.cy] {
+      home.ann.send(Server.family.remove(home.id, person_id(person, home.id)))
+    }
+
+    tab = home.ann.open_tab("/houses/{home.id}/rooms")
+    expect tab.texts(css(".others p"))
+      == ["Nobody else has begun", "Finished: Bo", "Nobody else has begun"]
+    tab.click("Kitchen")
+    expect tab.texts(css(".recall")) == ["Only Bo"]
+    expect tab.is_visible("Everyone has finished this room.")
   })
 }
 

@@ -11,6 +11,7 @@ import ./inventory { Inventory, LinkedPick }
 import ./linking
 import ./main { play }
 import ./passes { OwnEntry }
+import ./progress { Progress, RoomProgress }
 import ./spreadsheet
 import ./state { EntryText, FamilyRole, Money, Valuation, Wording }
 import ./valuing
@@ -383,6 +384,32 @@ fn Model.compare(self, scene: Scene, person: Person) {
   expect whole.total == claimed.sum(line => line.amount() else 0)
   @compare_ranking(client.send(Server.gaps.by_room(scene.home.id)), person, claimed)
   @compare_download(client.send(Server.spreadsheet.of_claim(scene.home.id)), person, claimed)
+  @compare_progress(client.send(Server.progress.by_room(scene.home.id)), person)
+}
+
+// Each room names the whole family, and anyone else whose list is in it. Someone who has been
+// removed can't go on with what they were typing.
+fn Model.compare_progress(self, tiles: [RoomProgress], person: Person) {
+  expect tiles.map(tile => Text(tile.room.details.name)) == room_names
+  for room in 0..=2 {
+    var others = List<Progress>()
+    for other in 0..=3 {
+      is_typing = @entries.any(it => it.person == other and it.room == room and not it.is_finished)
+      so_far = Progress {
+        name: names[other],
+        is_finished: @finished.has((other, room)),
+        is_under_way: is_typing and @roles[other] is not none,
+      }
+
+      if other == person {
+        expect tiles[room].mine == so_far
+      } else if @roles[other] is not none or so_far.is_finished {
+        others.push(so_far)
+      }
+    }
+
+    expect tiles[room].others.sorted_by(it => copy it.name) == others
+  }
 }
 
 data Figures { room: Text, objects: Int, recalled_by_one: Int, has_one_list: Bool }
@@ -495,7 +522,7 @@ fn play_steps(steps: [Step]) {
   })
 }
 
-test "everyone's inventory, ranking and download match a plain model" (steps: List<Step>)
+test "everyone's inventory, ranking, download and progress match a plain model" (steps: List<Step>)
     with scenarios {
   set_time_limit(2m)
 

@@ -38,7 +38,7 @@ What a linked object is worth:
 - Anyone with an account can start a house, and becomes its organizer. A house can't be deleted.
 - Anyone who has the invitation link can join as a relative. Replacing the link, or removing someone, ends the old one.
 - An organizer can make another relative an organizer, or remove them, but can't change or remove themselves.
-- Someone who is removed loses all access. The lists that they finished stay in the inventory.
+- Someone who is removed loses all access. The lists that they finished stay in the inventory, and those rooms still name them. A half-typed one is never shown, unless they join again and finish it.
 - The whole family sees who has begun or finished each room, but not how much they've typed. The Rooms and Inventory screens name whoever has a half-typed list.
 - A list can't be finished while a new entry or a correction is typed but not saved.
 - On a later pass, the page asks for only what isn't listed yet.

@@ -161,11 +161,18 @@ pub fn entry_to_change(db: State, me: Relative, entry_id: Str) -> (Entry, Wordin
   fail calls.not_found("That entry is no longer on your list.")
 }
 
-// The ids of the people who have entries in this room that they haven't shared yet.
+// The ids of the family, and then of anyone who finished this room before they were removed.
+pub fn people_in_room(db: State, me: Relative, room_id: Str) -> List<Text> {
+  finishers = db.passes.all().under((me.house_id, room_id)).keys().map(key => copy key.2)
+  Set.of(family(db, me).map(((id, _)) => copy id) + finishers).keys()
+}
+
+// The ids of those in the family who have entries in this room that they haven't shared yet.
 pub fn people_under_way(db: State, me: Relative, room_id: Str) -> Set<Text> {
   entries = db.entries.all_with_key(it => it.room, me.key(room_id)).values()
   unfinished = entries.filter(entry => not db.is_finished(me.house_id, entry))
-  Set.of(unfinished.map(entry => copy entry.author_id))
+  authors = unfinished.map(entry => copy entry.author_id)
+  Set.of(authors.filter(id => db.is_in_family(me.house_id, id)))
 }
 
 // Every finished entry that the caller may see, oldest first.

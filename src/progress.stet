@@ -17,7 +17,7 @@ export query by_room(user: User, db: State, house_id: Text) -> List<RoomProgress
 
 fn room_progress(db: State, me: Relative, room: ShownRoom) -> RoomProgress {
   under_way = access.people_under_way(db, me, room.id)
-  other_ids = access.family(db, me).map(((id, _)) => copy id).filter(id => id != me.id)
+  other_ids = access.people_in_room(db, me, room.id).filter(id => id != me.id)
   RoomProgress {
     room,
     mine: progress_of(db, me, room.id, me.id, under_way),

@@ -13,7 +13,7 @@ For every change that the server can save:
 - Only you add, change or remove your entries, and only you finish your list.
 - Finishing is never undone, and a finished entry is never changed or removed. So linking and unlinking can't harm the originals.
 - Only an organizer changes the house, its rooms, its family, its links or its values. The one exception is that someone with the current invitation may add themselves, as a relative.
-- A house always has an organizer, and a room that someone has begun isn't removed.
+- A house always has an organizer, though their account may have been disabled. A room that someone has begun isn't removed.
 - An entry is only given a value of its own while it's alone, by someone who may see it. Every new link is saved with a history.
 
 For what's shown, whatever is saved:
@@ -22,19 +22,21 @@ For what's shown, whatever is saved:
 - The inventory has one line for each of those objects, with its entries and its value. The total is price times quantity, over the lines that are on the claim. A line's name, room and people, a room's own list, the download, and that the route sends this inventory as it is, are only tested.
 - The ranking has each room that you've finished and that has an object on the claim, once. Its two figures count those objects, and those that one person recalled. Rooms go by share, then by that second figure, and then in the house's order. The verdicts and the lists of unranked rooms are only tested.
 - An entry that's alone has its own value. A linked object has the latest that it was given since its last link, counting only those given to an entry that you may see. Failing that, it takes its figures from the part that NOTES.md names, and has a description if any part does. The order of the parts, and whose description is used if that part has none, are only tested.
-- An object's description and figures are blank, or were saved for an entry that you may read. The same goes for each value in the history that you're handed. That the page's warnings are made from just those is only tested.
+- An object's description and figures are blank, or were saved for an entry that you may read. The same goes for each value in the history that you're handed. Saving a linked object's value saves all of it, even words that it had borrowed from an entry that you can't read. That the page's warnings are made from just those is only tested.
 
 For what an organizer's changes save, if they're accepted and the checks in the next section held before:
 - Linking puts just the chosen objects' entries in the new object, even hidden ones, and keeps each part's history whole. This trusts that a new id isn't an entry's. That the route passes on all the objects that it found is only tested.
 - Unlinking makes each chosen entry an object of its own, keeps the rest together with their values, and moves no other object's entries.
 - Undoing takes away the link that the organizer was shown and those that rest on it, and links what's left by its histories.
-- Valuing links and unlinks nothing, and saves a changed value for just the entries that the organizer saw.
+- Valuing links and unlinks nothing, and saves a changed value for the entries that the organizer saw, and not for hidden ones.
+
+That these four leave other objects' values alone is only tested.
 
 For a history by itself, whose parts share no entry or link:
 - Linking doesn't change what a part is worth. The linked object comes to what one part did, or to nothing, and is on the claim with a price if any part was.
 - Undoing that link gives each part that was itself linked its history back, values and all.
 
-Those last two are the heart of rules 14 and 15 in NOTES.md. No proof joins them to the two lists above, so that each person's total never rises, and that their whole inventory and ranking come back, are only tested. So is that a valid change is accepted.
+Those last two are the heart of rules 14 and 15 in NOTES.md. No proof joins them to the two lists above, so that each person's total never rises, and that their whole inventory and ranking come back, are only tested. So is that a valid change is accepted, or a valid query answered.
 
 The proofs trust Stet's store, and say nothing of a call that panics. Nothing about the page is proved.
 
@@ -46,10 +48,12 @@ A change that breaks one of these isn't saved. A new release also tests all the 
 - Only staff can set someone else's name.
 
 ## What's only tested
-- Random steps by four people in three rooms are compared with a plain model of the inventory, its values, the ranking and the download. The steps correct entries, change roles, remove people, and link, unlink, undo and value objects. Each link is also undone, to see that everything comes back and that nobody's total rose.
+- Random steps by four people in three rooms are compared with a plain model of the inventory, its values, the ranking, the download and everyone's progress. The steps correct entries, change roles, remove people, and link, unlink, undo and value objects. Each link is also undone, to see that everything comes back and that nobody's total rose.
 - That objects linked by the first release act just like newer ones, under random changes.
 - That you're shown the same whatever was typed, valued, turned down, linked, unlinked or undone where you can't see. The exception is that a value on an object that spans rooms can hint that it does, which is an open question in NOTES.md.
-- That the page asks before a value is discarded, and that the suggested matches are right.
+- That the page asks before discarding a value that you may see, and won't finish a list while something is typed but not saved.
+- That the printout has the download's objects, whatever is searched for or folded.
+- Which matches are suggested. They're guesses, and can miss a pair in a room that repeats a word many times.
 - That families are kept apart on every route.
 - The screens' lists and figures, stale screens, two organizers at once, lost replies, crashes and restarts.
 - A house of 4,800 entries, on the built server, and all of them linked as one object.
@@ -62,7 +66,7 @@ src/ is the server. Start with state.stet, which has the data, rules.stet and in
 The page uses Stet's look, data table, dialogs, menus, toasts, avatars and icons. It leaves out the data table's grid, since an organizer needs to see what everyone wrote while valuing an object, often on a phone, which a dialog does better. The printout is a plain table, since a data table prints only what a search or a fold leaves, and prints blank rows if the screen hides it. The page also leaves out the combobox, since suggestions while typing would steer people's memories, and tabs, since each screen has its own address.
 
 ## Putting it online
-Stet's pages are experimental.
+Stet's pages are experimental. Anyone who can get mail can make an account, and nothing limits what it saves, which is an open question in NOTES.md. To let in only the people that staff invite, set `anyone_may_join` to false in share/joining.stet.
 
 For a hosting service, run `stet release --verify --target x86_64-linux-gnu` and then `stet deploy docker`, which adds a Dockerfile and out/backup. Ship everything in out/, and give it these settings. `stet doc DEPLOY BACKUPS` has the rest.
 - HOST=0.0.0.0 serves other machines, and PORT is 8080 by default. HOSTS lists the names that people call it by, separated by commas, such as notes.example.com or a router's nas.lan or nas.fritz.box. The server refuses any other, apart from an address or a local name such as localhost.

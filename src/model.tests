@@ -71,8 +71,13 @@ data ModelEntry {
 // An object that went into the link with the label `into`, and the entries that it had then.
 data ModelPart { into: Int, label: Int, ids: List<Text> }
 
-// A value that was given to the linked object with this label.
-data ModelValue { label: Int, ids: List<Text>, valuation: Valuation }
+// A value that was given to the linked object with this label. `seen` has the positions of the
+// earlier ones that counted for an entry that its giver could see.
+data ModelValue { label: Int, ids: List<Text>, valuation: Valuation, seen: List<Size> }
+
+// Where an object's figures came from.
+type Source = entry(id: Text) | value(position: Size)
+data Worth { valuation: Valuation, source: Source }
 
 // Parts and values are only ever added. Someone who has been removed has no role.
 type Model {
@@ -100,24 +105,50 @@ fn Model.objects(self, person: Person) -> List<List<ModelEntry>> {
 }
 
 // What the object with this label is worth to someone who sees these entries of it.
-fn Model.value_of(self, person: Person, label: Int, entries: [ModelEntry]) -> Valuation {
+fn Model.value_of(self, person: Person, label: Int, entries: [ModelEntry]) -> Worth {
+  var worth = @borrowed(person, label, entries)
+  for position, given in @values {
+    if given.label != label or among(entries, given.ids).is_empty() { continue }
+    was_seen = match worth.source {
+      :entry(id) => given.ids.has(id)
+      :value(earlier) => given.seen.has(earlier)
+    }
+
+    if was_seen or (worth.valuation.price is none and not worth.valuation.is_left_off) {
+      worth = Worth { valuation: given.valuation, source: :value(position) }
+    }
+  }
+
+  worth
+}
+
+fn Model.borrowed(self, person: Person, label: Int, entries: [ModelEntry]) -> Worth {
   var parts = @parts.filter(part => part.into == label)
-  if parts.is_empty() { return entries[0].own_value }
-  given = @values.last_where(it => it.label == label and not among(entries, it.ids).is_empty())
-  if given is some(latest) { return latest.valuation }
+  if parts.is_empty() {
+    return Worth { valuation: entries[0].own_value, source: :entry(entries[0].id) }
+  }
 
   parts.retain(part => not among(entries, part.ids).is_empty())
   parts.sort_by(part => copy among(@visible(person), part.ids)[0].id)
   values = parts.map(part => @value_of(person, part.label, among(entries, part.ids)))
-  figures = values.filter(it => not it.is_left_off and it.price is not none)
-    + values.filter(it => it.is_left_off)
-    + values.filter(it => it.quantity != 1)
+  figures = values.filter(it => not it.valuation.is_left_off and it.valuation.price is not none)
+    + values.filter(it => it.valuation.is_left_off)
+    + values.filter(it => it.valuation.quantity != 1)
     + values
-  descriptions = (figures[..1].list() + values).map(it => copy it.description)
-  Valuation {
-    ..figures[0],
-    description: descriptions.first_where(it => not it.is_blank()) else descriptions[0],
+  descriptions = (figures[..1].list() + values).map(it => copy it.valuation.description)
+  description = descriptions.first_where(it => not it.is_blank()) else descriptions[0]
+  Worth { ..figures[0], valuation: Valuation { ..figures[0].valuation, description } }
+}
+
+// The positions of the values that were given to one of these entries, at this link or under it.
+fn Model.given_to(self, label: Int, entries: [ModelEntry]) -> List<Size> {
+  var found = List<Size>()
+  for position, given in @values {
+    if given.label == label and not among(entries, given.ids).is_empty() { found.push(position) }
   }
+
+  parts = @parts.filter(part => part.into == label)
+  found + parts.flat_map(part => @given_to(part.label, among(entries, part.ids)))
 }
 
 // The values that still count for one of these entries, at this link or under it.
@@ -317,9 +348,10 @@ fn Model.value(edit self, scene: Scene, person: Person, choice: Int, valuation: 
   object = objects[choice % objects.size]
   label = object[0].label
   scene.run_by(person).value(ids_of(object), valuation)
-  if valuation == @value_of(person, label, object) { return }
+  if valuation == @value_of(person, label, object).valuation { return }
   if @with_label(label).size >= 2 {
-    return @values.push(ModelValue { label, ids: ids_of(object), valuation })
+    seen = @given_to(label, object)
+    return @values.push(ModelValue { label, ids: ids_of(object), valuation, seen })
   }
 
   for edit entry in @entries {
@@ -371,7 +403,10 @@ fn Model.compare(self, scene: Scene, person: Person) {
   }
 
   lines = @objects(person)
-    .map(entries => Line { valuation: @value_of(person, entries[0].label, entries), entries })
+    .map(entries => Line {
+      valuation: @value_of(person, entries[0].label, entries).valuation,
+      entries,
+    })
     .sorted_by(line => copy room_names[line.room()])
   claimed = lines.filter(line => not line.valuation.is_left_off)
   whole = client.send(Server.inventory.whole(scene.home.id))
@@ -531,6 +566,15 @@ test "everyone's inventory, ranking, download and progress match a plain model" 
   play_steps(opening + steps[..min(steps.size, 30)].list())
 }
 
+fn drawn_value(edit rng: random.Rng, turn: Int) -> Valuation {
+  Valuation {
+    description: if rng.below(2) == 0 { "Value {turn}" } else { "" },
+    quantity: 1 + rng.below(2),
+    price: if rng.below(2) == 0 { Money.units(turn) } else { none },
+    is_left_off: rng.below(4) == 0,
+  }
+}
+
 // Generated steps seldom pile one link on another, so these are drawn to. Person 0 sees both rooms,
 // and the others see one each.
 test "values that are linked over and over match the model" (seed: u16) with scenarios {
@@ -543,19 +587,34 @@ test "values that are linked over and over match the model" (seed: u16) with sce
   for turn in 0..44 {
     person = Person(max(0, rng.below(4) - 1))
     choices = List.filled_by(2 + rng.below(2), _ => u8(rng.below(256)))
-    valuation = Valuation {
-      description: if rng.below(2) == 0 { "Value {turn}" } else { "" },
-      quantity: 1 + rng.below(2),
-      price: if rng.below(2) == 0 { Money.units(turn) } else { none },
-      is_left_off: rng.below(4) == 0,
-    }
-
+    valuation = drawn_value(edit rng, turn)
     steps.push(match rng.below(11) {
       0..=3 => :link(person, choices)
       4..=6 => :value(person, choices[0], valuation)
       7 => :undo(person, choices[0])
       8 | 9 => :unlink(person, choices[0])
       else => :unlink_some(person, choices[0], choices[1])
+    })
+  }
+
+  play_steps(steps)
+}
+
+// Here the organizers see overlapping parts of one object, and more of it as they finish more
+// rooms.
+test "values from organizers who each see a part of an object match the model" (seed: u16)
+    with scenarios {
+  set_time_limit(2m)
+  var rng = random.new(seed), steps: List<Step> = [:set_role(3, :organizer)]
+  for room in 0..=2 { steps.extend([:recall(0, room), :recall(room + 1, room)]) }
+  for turn in 0..36 {
+    (person, choice) = (Person(rng.below(4)), u8(rng.below(256)))
+    steps.push(match rng.below(16) {
+      0..=3 => :link(0, [choice, u8(rng.below(256))])
+      4 => :finish(person, Room(rng.below(3)))
+      5 => :unlink(person, choice)
+      6 => :undo(person, choice)
+      else => :value(person, choice, drawn_value(edit rng, turn))
     })
   }
 

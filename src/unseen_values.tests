@@ -1,10 +1,12 @@
 // A value doesn't replace a price or a left-off mark that its giver couldn't see.
+import random
 import server/scenarios { TestClient, kill, start }
+import ./bench { Bench, Move, Person, entry_ids, random_move, random_value }
 import ./family
 import ./household { Household, person_id }
-import ./inventory
+import ./inventory { ShownObject }
 import ./main { play }
-import ./state { Valuation }
+import ./state { Price, Room, Valuation }
 
 const diamond_ring = Valuation { description: "Diamond ring", price: 5_000 }
 
@@ -72,11 +74,78 @@ test "a price that they saw is theirs to change, and to change again" with scena
     Rings { home, run_by_bo, bos, both } = Rings(diamond_ring)
     home.value(both, Valuation { ..diamond_ring, price: 6_000 })
     expect claim_of(home, home.bo) == "Diamond ring 6000.00"
-    for price in [state.Price(5_500), 5_400] {
+    for price in [Price(5_500), 5_400] {
       run_by_bo.value(bos, Valuation { ..diamond_ring, price })
       for viewer in [copy home.ann, copy home.bo] {
         expect claim_of(home, viewer) == "Diamond ring {price}"
       }
     }
   })
+}
+
+// ## Whoever has finished whichever rooms
+
+const room_ids: List<Text> = ["kitchen", "garage", "attic"]
+
+fn three_rooms() -> Bench {
+  var house = Bench()
+  house.db.rooms.insert(("elm", "attic"), Room { name: "Attic", kind: :storage })
+  house.db.passes.insert(("elm", "attic", "ann"), 1)
+  for id in ["c", "f", "i"] {
+    _ = house.db.entries.update(("elm", id), entry => { entry.room_id = "attic" })
+  }
+
+  house
+}
+
+// Makes this person stand for someone who has finished just the rooms whose bits are set.
+fn with_rooms(original: Bench, person: Person, bits: Int) -> Bench {
+  var house = copy original
+  for i, room_id in room_ids {
+    key = ("elm", room_id, person.name)
+    if ((bits >> i) & 1) == 1 { house.db.passes.put(key, 1) } else { house.db.passes.remove(key) }
+  }
+
+  house
+}
+
+fn have_an_entry_in_common(ids: [Text], object: ShownObject) -> Bool {
+  object.entries.any(entry => ids.has(entry.id))
+}
+
+// This owes nothing to the model. No two values have the same price, so a price says which it is.
+test "a value replaces a price or a left-off mark just where its giver could see that" (seed: u16) {
+  set_time_limit(2m)
+  var rng = random.new(seed), house = three_rooms(), given_to = Map<Int, List<Text>>()
+  for turn in 0..40 {
+    house = with_rooms(house, :bo, 1 + rng.below(7))
+    move = if rng.below(2) == 0 {
+      Move.value(rng.below(256), random_value(edit rng, turn))
+    } else {
+      random_move(edit rng, turn)
+    }
+
+    before = copy house
+    house.make(:bo, move)
+    :value(_, given) = move else continue
+    valued = copy before.chosen(:bo, move)[0]
+    given_to[1 + turn] = entry_ids(valued)
+    for bits in 1..=7 {
+      objects = with_rooms(house, :cy, bits).objects(:cy)
+      expect with_rooms(house, :bo, bits).objects(:bo) == objects
+      for i, was in with_rooms(before, :cy, bits).objects(:cy) {
+        now = objects[i].valuation
+        source = was.valuation.price.map(price => copy given_to[price.units])
+        if not have_an_entry_in_common(entry_ids(valued), was) {
+          expect now == was.valuation
+        } else if source is some(ids) and not have_an_entry_in_common(ids, valued) {
+          expect now == was.valuation
+        } else if source is none or was.valuation.price == valued.valuation.price {
+          expect now == given
+        } else {
+          expect now == given or now == was.valuation
+        }
+      }
+    }
+  }
 }

@@ -2,7 +2,7 @@
 
 ## Open questions about the spec
 - **How much may one account save?** Here there's no limit, and anyone may make an account. So a stranger with a script can fill a server of 512 MB in under a minute. No family can add anything then, and nobody can delete that house. A quota would need figures that no real family reaches, and a way to limit new accounts too.
-- **Which entries is a value given to, if the organizer can't see all of the object's?** Here it's just those that they see, since it wasn't written about the others. Someone who sees only the others still gets the value from before, and someone who sees them all gets the latest. So if Bo prices his "Ring" at $5, not knowing that it's linked to Ann's "Diamond ring" at $5,000, her claim falls to $5 and nobody is told. The alternative is to prefer a value that was given to entries he can't see, for those who can.
+- **May an organizer link away a price that they can't see?** Here they may, since rule 17 is taken to be about saving a value, and linking two priced objects has to drop one price. So if Bo prices his "Band" at $5 and links it to his "Ring", which is already linked to Ann's hidden $5,000 one, she gets $5 if the band was typed first. Undoing that link brings hers back. The alternative is for a linked object to prefer a price that whoever linked it couldn't see, though rule 14 would still put a price before a left-off mark.
 - **What does undoing do if the last link only added entries that the organizer can't see?** Here it's passed over, since pressing would otherwise seem to do nothing, and give it away. The last link that they can see is undone, and the hidden part comes back as an object of its own. A value that someone gave to just that part since it was linked is discarded, and nobody is asked. The same goes for unlinking all the entries that they see. The alternative is to keep it as that part's own value.
 - **Is a borrowed description given along with a new price?** Here it is, since the organizer saves the whole dialog. So if Ann reprices the linked "Diamond ring", Bo then sees that description on his "Ring", which strains rule 16. The alternative is to give only the fields that were changed, and go on borrowing the rest.
 - **May a value on an object that spans rooms hint that there's a link?** Here it may, even if it was only given to entries that I see. If Ann links Bo's pair of rings to an entry that he can't see, and he then unlinks the pair, the page says that its value is discarded, but it stays on the ring that's still linked. It goes if Ann unlinks that one. A new value of his also covers the old one, where it would have replaced it. So he could guess that his entry is linked to something, but not to what. That falls short of "unlinking gives away nothing", below. Closing it would mean dropping a value whose entry is still there, or breaking Ann's link.
@@ -37,6 +37,8 @@ What a linked object is worth:
 14. Linking never raises the total, and if any part was on the claim with a price, so is the linked object.
 15. Linking and then undoing that link leaves every object, value, total and ranking as it was.
 16. Nothing that was written only about entries I may not see is shown to me.
+17. A price or left-off mark that I see is never replaced by a value from someone who couldn't see it.
+18. People who have finished the same rooms see the same values and total.
 
 ## Other rules that a user would notice
 - Anyone with an account can start a house, and becomes its organizer. A house can't be deleted.
@@ -56,9 +58,11 @@ What a linked object is worth:
 - The date of the fire can't be in the future. Changing the currency doesn't convert any value.
 
 Linked objects, whose *parts* are the objects that went into the link, in the order that their first entries were typed:
-- Linking throws no value away. A linked object has the value that it's been given since its last link.
-- If it has been given none, it takes its quantity, price and left-off mark together from one part: the first that's on the claim and has a price, or else the first that's left off, or else the first with a quantity other than 1. It takes that part's description, or failing that, the first that any part has. The order of ticking makes no difference.
+- Linking throws no value away. Until a linked object is given one of its own, it takes its quantity, price and left-off mark together from one part: the first that's on the claim and has a price, or else the first that's left off, or else the first with a quantity other than 1. It takes that part's description, or failing that, the first that any part has. The order of ticking makes no difference.
 - Unlinking an entry doesn't reorder the parts. Each reader's order goes by the entries that they may see.
+- A value is given only to the entries that its giver sees. The latest value wins, unless the one before it has a price or is left off, and was only for entries that the new giver can't see. Whoever may see both then keeps the earlier one, whole, and whoever may see only the new one gets that.
+- The value dialog names each value that has been passed over since the one that it shows, apart from any that a later one of those replaced.
+- A value that was saved before that rule replaces whatever came before it. It's kept from later ones like any other.
 - A value that was given to a linked object counts only while the object still has one of the entries that it was given to, and only for someone who may see one of those. An entry that ends up alone has its own earlier value.
 - Saving a value unchanged gives nothing.
 - On a room's list, an organizer can press "Undo last link" on a linked object. Its parts come back, each with the entries and value that it had just before that link. Entries that were unlinked meanwhile stay out, and a link that no longer joins anything is passed over. Pressing it on a part goes back another link.

@@ -21,22 +21,23 @@ For what's shown, whatever is saved:
 - Each finished entry in a room that you've finished is in exactly one of your objects, as it was typed, with just those that it's linked to. No other entry is in one. Someone who lists an object twice counts as one person.
 - The inventory has one line for each of those objects, with its entries and its value. The total is price times quantity, over the lines that are on the claim. A line's name, room and people, a room's own list, the download, and that the route sends this inventory as it is, are only tested.
 - The ranking has each room that you've finished and that has an object on the claim, once. Its two figures count those objects, and those that one person recalled. Rooms go by share, then by that second figure, and then in the house's order. The verdicts and the lists of unranked rooms are only tested.
-- An entry that's alone has its own value. A linked object has the latest that it was given since its last link, counting only those given to an entry that you may see. Failing that, it takes its figures from the part that NOTES.md names, and has a description if any part does. The order of the parts, and whose description is used if that part has none, are only tested.
-- An object's description and figures are blank, or were saved for an entry that you may read. The same goes for each value in the history that you're handed. Saving a linked object's value saves all of it, even words that it had borrowed from an entry that you can't read. That the page's warnings are made from just those is only tested.
+- An entry that's alone has its own value. A linked object takes its figures from the part that NOTES.md names, and has a description if any part does. It then takes each value that it has been given since its last link, counting only those given to an entry that you may see, unless that would replace a price or a left-off mark that the giver isn't recorded as having seen. The order of the parts, whose description is used if that part has none, and which values the dialog names as passed over, are only tested.
+- An object's description and figures are blank, or were saved for an entry that you may read. The same goes for each value that was passed over, and each in the history that you're handed. Saving a linked object's value saves all of it, even words that it had borrowed from an entry that you can't read. That the page's warnings are made from just those is only tested.
 
 For what an organizer's changes save, if they're accepted and the checks in the next section held before:
 - Linking puts just the chosen objects' entries in the new object, even hidden ones, and keeps each part's history whole. This trusts that a new id isn't an entry's. That the route passes on all the objects that it found is only tested.
 - Unlinking makes each chosen entry an object of its own, keeps the rest together with their values, and moves no other object's entries.
 - Undoing takes away the link that the organizer was shown and those that rest on it, and links what's left by its histories.
-- Valuing links and unlinks nothing, and saves a changed value for the entries that the organizer saw, and not for hidden ones.
+- Valuing links and unlinks nothing, and saves a changed value for the entries that the organizer saw, and not for hidden ones. It records them as having seen only values that were given to one of those entries.
 
 That these four leave other objects' values alone is only tested.
 
 For a history by itself, whose parts share no entry or link:
 - Linking doesn't change what a part is worth. The linked object comes to what one part did, or to nothing, and is on the claim with a price if any part was.
 - Undoing that link gives each part that was itself linked its history back, values and all.
+- A value for only some of the entries leaves a reader with what they had, or with that value. They keep a price or a left-off mark that wasn't for any of those entries.
 
-Those last two are the heart of rules 14 and 15 in NOTES.md. No proof joins them to the two lists above, so that each person's total never rises, and that their whole inventory and ranking come back, are only tested. So is that a valid change is accepted, or a valid query answered.
+Those three are the heart of rules 14, 15 and 17 in NOTES.md. No proof joins them to the two lists above, so that each person's total never rises, that their whole inventory and ranking come back, and that they keep an unseen price, are only tested. So is that a value does replace one that its giver could see, and that a valid change is accepted, or a valid query answered.
 
 The proofs trust Stet's store, and say nothing of a call that panics. Nothing about the page is proved.
 
@@ -49,6 +50,7 @@ A change that breaks one of these isn't saved. A new release also tests all the 
 
 ## What's only tested
 - Random steps by four people in three rooms are compared with a plain model of the inventory, its values, the ranking, the download and everyone's progress. The steps correct entries, change roles, remove people, and link, unlink, undo and value objects. Each link is also undone, to see that everything comes back and that nobody's total rose.
+- Random values from organizers with any set of three rooms, as every kind of reader sees them, and that people who have finished the same rooms see the same.
 - That objects linked by the first release act just like newer ones, under random changes.
 - That you're shown the same whatever was typed, valued, turned down, linked, unlinked or undone where you can't see. The exception is that a value on an object that spans rooms can hint that it does, which is an open question in NOTES.md.
 - That the page asks before discarding a value that you may see, and won't finish a list while something is typed but not saved.

@@ -281,7 +281,7 @@ pub fn history_to_change(db: State, me: Relative, object_id: Str) -> List<Link> 
   var link = Link { id: object_id, parts: entry_ids.map(id => single_part(id)) }
   if db.valuations.get(me.key(object_id)) is some(saved)
       and saved.valuation.read(reader) is some(given) {
-    link.values.push(GivenValue { entry_ids, valuation: given })
+    link.values.push(GivenValue { id: object_id, entry_ids, valuation: given, seen_ids: none })
   }
 
   [link]

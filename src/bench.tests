@@ -119,7 +119,7 @@ pub fn Bench.make(edit self, person: Person, move: Move) {
     }
     :value(_, valuation) => {
       change = Edit.of(chosen[0].valuation, valuation)
-      _ = valuing.save(user, edit @db, "elm", Seen.of(picks[0]), change)
+      _ = valuing.save(user, edit @db, edit tx, "elm", Seen.of(picks[0]), change)
     }
   }
 

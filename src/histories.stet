@@ -129,16 +129,14 @@ fn values_for(values: [GivenValue], kept_entries: Set<Text>) -> List<GivenValue>
     invariant kept == values_about(values[..done], kept_entries)
 
     entry_ids = value.entry_ids.filter(id => kept_entries.has(id))
-    if not entry_ids.is_empty() {
-      kept.push(GivenValue { entry_ids, valuation: value.valuation })
-    }
+    if not entry_ids.is_empty() { kept.push(GivenValue { ..value, entry_ids }) }
   }
 
   kept
 }
 
-// Gives the object a value. An earlier one stays only for entries that the giver couldn't see.
-pub fn add_value(edit history: List<Link>, value: GivenValue) {
+// Gives a value to those of the object's entries that its giver sees.
+pub fn add_value(edit history: List<Link>, id: Text, recipients: List<Text>, valuation: Valuation) {
   require not history.is_empty()
   spec top = (old history).size - 1
   spec was = (old history)[top]
@@ -146,21 +144,71 @@ pub fn add_value(edit history: List<Link>, value: GivenValue) {
   // It becomes the last link's latest value, and no link or part's value changes.
   claim history.size == (old history).size and history[..top] == (old history)[..top]
   claim history[top] == Link { ..was, values: history[top].values }
-  claim history[top].values.last() == value
+  claim history[top].values.last() is some(value)
+    and is_given(value, old history, recipients, valuation)
 
-  claim every id: Text { has_entry(history, id) == has_entry(old history, id) }
+  claim every entry_id: Text {
+    has_entry(history, entry_id) == has_entry(old history, entry_id)
+  }
 
   // Each of the object's other entries keeps the values that it had, and gets no others.
-  claim every id: Text {
-    if has_entry(old history, id) and not value.entry_ids.has(id) {
-      given_to(history[top].values, id) == given_to(was.values, id)
+  claim every entry_id: Text {
+    if has_entry(old history, entry_id) and not recipients.has(entry_id) {
+      given_to(history[top].values, entry_id) == given_to(was.values, entry_id)
     }
   }
 
-  recipients = Set.of(value.entry_ids)
-  others = Set.of(entry_ids(history).filter(id => not recipients.has(id)))
-  edit last = history[history.size - 1]
-  last.values = values_for(last.values, others) + [value]
+  // Unless this one is for every entry, even a value that it replaces has to stay. That may be what
+  // replaced a price that this giver couldn't see.
+  seen_entries = Set.of(recipients)
+  last = history.size - 1
+  if entry_ids(history).all(entry_id => seen_entries.has(entry_id)) { history[last].values.clear() }
+  seen_ids = values_seen(history, seen_entries)
+  history[last].values.push(GivenValue { id, entry_ids: recipients, valuation, seen_ids })
+}
+
+// It's for just these entries, and only counts as having seen values that one of them was given.
+pub spec fn is_given(
+  value: GivenValue,
+  history: [Link],
+  recipients: [Text],
+  valuation: Valuation,
+) -> Bool {
+  value.entry_ids == recipients
+    and value.valuation == valuation
+    and value.seen_ids is some(seen_ids)
+    and (every id in seen_ids { is_value_for(history, id, Set.of(recipients)) })
+}
+
+spec fn is_value_for(history: [Link], value_id: Text, entries: Set<Text>) -> Bool {
+  any link in history {
+    any value in link.values {
+      value.id == value_id and (any id in value.entry_ids { entries.has(id) })
+    }
+  }
+}
+
+// Nobody is shown a value whose entries have all had a later one, so those are left out.
+fn values_seen(history: [Link], entries: Set<Text>) -> List<Text> {
+  claim every id in result { is_value_for(history, id, entries) }
+
+  values = history.flat_map(link => copy link.values)
+  uncovered_ids = Set.of(uncovered(values).map(value => copy value.id))
+  values
+    .filter(value => uncovered_ids.has(value.id) and value.entry_ids.any(id => entries.has(id)))
+    .map(value => copy value.id)
+}
+
+// Each value with just the entries that haven't been given a later one, if it has any.
+fn uncovered(values: [GivenValue]) -> List<GivenValue> {
+  var covered = Set<Text>(), found = List<GivenValue>()
+  for value in reverse values {
+    entry_ids = value.entry_ids.filter(id => not covered.has(id))
+    for id in entry_ids { _ = covered.add(id) }
+    if not entry_ids.is_empty() { found.push(GivenValue { ..value, entry_ids }) }
+  }
+
+  found.reversed()
 }
 
 pub spec fn given_to(values: [GivenValue], entry_id: Text) -> [Valuation] {
@@ -170,34 +218,104 @@ pub spec fn given_to(values: [GivenValue], entry_id: Text) -> [Valuation] {
 // What each entry was given while it wasn't linked, by its id.
 pub type OwnValues = Map<Text, Valuation>
 
-// Each link has the latest value that it was given, or else borrows from its parts.
-pub fn valuation(history: [Link], own_values: OwnValues) -> Valuation {
+// `source_id` is the id of the given value that its figures came from, or of the entry whose own
+// value they are.
+pub data Worth { valuation: Valuation, source_id: Text }
+
+fn own_worth(entry_id: Str, own_values: OwnValues) -> Worth {
+  Worth { valuation: own_values.get(entry_id) else Valuation {}, source_id: entry_id }
+}
+
+fn borrowed_worth(parts: [Worth]) -> Worth {
+  require not parts.is_empty()
+
+  values = parts.map(part => copy part.valuation)
+  Worth {
+    valuation: valuations.borrowed(values),
+    source_id: parts[valuations.lender(values)].source_id,
+  }
+}
+
+fn giver_could_see(value: GivenValue, source_id: Str) -> Bool {
+  seen_ids = value.seen_ids else return true
+  seen_ids.has(source_id) or value.entry_ids.has(source_id)
+}
+
+// A value doesn't replace a price or a left-off mark that its giver couldn't see.
+fn Worth.after(self, value: GivenValue) -> Worth {
+  is_decided = @valuation.price is not none or @valuation.is_left_off
+  if is_decided and not giver_could_see(value, @source_id) { return self }
+  Worth { valuation: value.valuation, source_id: value.id }
+}
+
+// Each link borrows from its parts, and is then given its values in turn.
+pub fn worth_of_whole(history: [Link], own_values: OwnValues) -> Worth {
   require not history.is_empty()
   claim result == worth(history, history[history.size - 1].id, own_values)
 
-  var of_links = Map<Text, Valuation>()
+  var of_links = Map<Text, Worth>()
   for done, link in history {
     invariant every id: Text {
-      (of_links.get(id) else own_values.get(id) else Valuation {})
-        == worth(history[..done], id, own_values)
+      (of_links.get(id) else own_worth(id, own_values)) == worth(history[..done], id, own_values)
     }
 
-    parts =
-      link.parts.map(part => of_links.get(part.id) else own_values.get(part.id) else Valuation {})
-    of_links[link.id] = link.values.last()?.valuation else valuations.borrowed(parts)
+    parts = link.parts.map(part => of_links.get(part.id) else own_worth(part.id, own_values))
+    borrowed = borrowed_worth(parts)
+    var so_far = copy borrowed
+    for given, value in link.values {
+      invariant so_far == after_all(borrowed, link.values[..given])
+
+      so_far = so_far.after(value)
+    }
+
+    of_links[link.id] = so_far
   }
 
   of_links[history[history.size - 1].id]
 }
 
 // What the link or the entry with this id is worth.
-pub spec fn worth(history: [Link], id: Str, own_values: OwnValues) -> Valuation {
-  last = history.last() else return own_values.get(id) else Valuation {}
+pub spec fn worth(history: [Link], id: Str, own_values: OwnValues) -> Worth {
+  last = history.last() else return own_worth(id, own_values)
   earlier = history[..history.size - 1]
   if last.id != id { return worth(earlier, id, own_values) }
-  if last.values.last() is some(latest) { return latest.valuation }
-  if last.parts.is_empty() { return Valuation {} }
-  valuations.borrowed(last.parts.map(part => worth(earlier, part.id, own_values)))
+  if last.parts.is_empty() { return Worth { valuation: Valuation {}, source_id: id } }
+  after_all(
+    borrowed_worth(last.parts.map(part => worth(earlier, part.id, own_values))),
+    last.values,
+  )
+}
+
+spec fn after_all(borrowed: Worth, values: [GivenValue]) -> Worth {
+  claim result == borrowed or (any value in values { result.valuation == value.valuation })
+
+  last = values.last() else return borrowed
+  after_all(borrowed, values[..values.size - 1]).after(last)
+}
+
+// The values that were given since this one, and didn't replace it. If one of those replaced
+// another, only the later one is here.
+pub fn passed_over(history: [Link], source_id: Str) -> List<GivenValue> {
+  claim every value in result {
+    any link in history { link.values.has(value) }
+  }
+
+  var holder_id = Text(source_id), found = List<GivenValue>()
+  for link in history {
+    var has_source = link.parts.any(part => part.id == holder_id)
+    for value in link.values {
+      if has_source {
+        found.retain(earlier => not giver_could_see(value, earlier.id))
+        found.push(value)
+      }
+
+      if value.id == source_id { has_source = true }
+    }
+
+    if has_source { holder_id = link.id }
+  }
+
+  found
 }
 
 // The id of the last link that still joins anything.
@@ -278,12 +396,12 @@ pub data HeldValue {
   is_lost_by_undoing: Bool,
 }
 
-// This has the values that another one is covering too, since they'd come back.
+// This has the values that a later link's value is covering too, since they'd come back.
 pub fn held_values(history: [Link]) -> List<HeldValue> {
   link_id = last_link_id(history) else return []
   still_linked = undone(history, link_id).filter(part => entry_ids(part).size >= 2)
   lasting = Set.of(still_linked.flat_map(part => part.map(link => copy link.id)))
-  held = history.flat_map(link => link.values.map(value => HeldValue {
+  held = history.flat_map(link => uncovered(link.values).map(value => HeldValue {
     valuation: value.valuation,
     first_entry_id: value.entry_ids[0],
     has_one_entry: value.entry_ids.size == 1,

@@ -5,7 +5,7 @@ import text_search
 import server/backend { User }
 import ./access { Relative }
 import ./account
-import ./histories { HeldValue, OwnValues }
+import ./histories { HeldValue, OwnValues, Worth }
 import ./objects { Memory, Object }
 import ./rooms { ShownRoom }
 import ./state { Link, Money, State, Valuation, Wording }
@@ -21,6 +21,9 @@ fn Makeup.new(history: [Link]) -> Makeup {
   Makeup { last_link_id: histories.last_link_id(history), values: histories.held_values(history) }
 }
 
+// A later value that didn't replace an object's own, since its giver couldn't see that.
+pub data PassedOver { valuation: Valuation, first_entry_id: Text }
+
 // Its id is that of its first entry, and `room` is the name of the one that it counts in.
 pub data ShownObject {
   key id: Text,
@@ -30,6 +33,7 @@ pub data ShownObject {
   people: List<Text>,
   entries: List<ShownEntry>,
   valuation: Valuation,
+  passed_over: List<PassedOver>,
   amount: Money?,
   makeup: Makeup,
 }
@@ -118,7 +122,11 @@ pub fn valuation_of(db: State, me: Relative, object: Object) -> Valuation {
 
   claim if object.is_linked() and access.history(db, me, object.id).last() is some(last) {
     result
-      == histories.worth(access.history(db, me, object.id), last.id, own_values(db, me, object))
+      == histories.worth(
+        access.history(db, me, object.id),
+        last.id,
+        own_values(db, me, object),
+      ).valuation
   }
 
   // Nothing that was written only about entries I may not see is shown to me.
@@ -132,18 +140,22 @@ pub fn valuation_of(db: State, me: Relative, object: Object) -> Valuation {
       and result == Valuation { ..source, description: result.description }
   }
 
-  valuation_from(db, me, object, history_of(db, me, object))
+  worth_from(db, me, object, history_of(db, me, object)).valuation
 }
 
 fn history_of(db: State, me: Relative, object: Object) -> List<Link> {
   if object.is_linked() { access.history(db, me, object.id) } else { [] }
 }
 
-fn valuation_from(db: State, me: Relative, object: Object, history: [Link]) -> Valuation {
-  if history.is_empty() { return access.valuation(db, me, object.id) else Valuation {} }
+fn worth_from(db: State, me: Relative, object: Object, history: [Link]) -> Worth {
+  if history.is_empty() {
+    valuation = access.valuation(db, me, object.id) else Valuation {}
+    return Worth { valuation, source_id: object.id }
+  }
+
   own = own_values(db, me, object)
   proof histories.nothing_is_made_up(history, history[history.size - 1].id, own)
-  histories.valuation(history, own)
+  histories.worth_of_whole(history, own)
 }
 
 fn own_values(db: State, me: Relative, object: Object) -> OwnValues {
@@ -230,10 +242,15 @@ pub fn find_linked(db: State, me: Relative, seen: Seen<LinkedPick>) -> Object {
 
 pub fn shown(db: State, me: Relative, object: Object) -> ShownObject {
   claim if succeeds { is_line_for(db, me, object, result) }
+  claim if succeeds {
+    every value in result.passed_over {
+      access.was_written_for_me(db, me, object.id, value.valuation)
+    }
+  }
 
   first = object.memories[0]
   history = history_of(db, me, object)
-  valuation = valuation_from(db, me, object, history)
+  Worth { valuation, source_id } = worth_from(db, me, object, history)
   notes = object.memories.map(memory => Text(memory.wording.note.trim()))
   ShownObject {
     id: first.id,
@@ -243,6 +260,8 @@ pub fn shown(db: State, me: Relative, object: Object) -> ShownObject {
     people: object.people().map(id => account.name_of(db, id)),
     entries: object.memories.map(memory => shown_entry(db, me, memory)),
     valuation,
+    passed_over: histories.passed_over(history, source_id)
+      .map(value => PassedOver { valuation: value.valuation, first_entry_id: value.entry_ids[0] }),
     amount: valuations.amount(valuation),
     makeup: Makeup(history),
   }

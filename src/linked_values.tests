@@ -138,7 +138,7 @@ test "organizers who each see one entry of an object neither see nor erase each 
 
     expect claim_of(home, home.bo) == ["Loft ladder 60.00", "Total 60.00"]
     expect claim_of(home, home.cy) == ["Steps 50.00", "Total 50.00"]
-    expect claim_of(home, home.ann) == ["Ladder 50.00", "Total 50.00"]
+    expect claim_of(home, home.ann) == ["Loft ladder 60.00", "Total 60.00"]
   })
 }
 

@@ -77,7 +77,7 @@ data ModelValue { label: Int, ids: List<Text>, valuation: Valuation, seen: List<
 
 // Where an object's figures came from.
 type Source = entry(id: Text) | value(position: Size)
-data Worth { valuation: Valuation, source: Source }
+data Worth { valuation: Valuation, source: Source, passed_over: List<Size> = [] }
 
 // Parts and values are only ever added. Someone who has been removed has no role.
 type Model {
@@ -116,6 +116,9 @@ fn Model.value_of(self, person: Person, label: Int, entries: [ModelEntry]) -> Wo
 
     if was_seen or (worth.valuation.price is none and not worth.valuation.is_left_off) {
       worth = Worth { valuation: given.valuation, source: :value(position) }
+    } else {
+      worth.passed_over.retain(earlier => not given.seen.has(earlier))
+      worth.passed_over.push(position)
     }
   }
 
@@ -414,6 +417,12 @@ fn Model.compare(self, scene: Scene, person: Person) {
     == lines.map(line => line.entries.map(it => (copy it.id, copy it.wording)))
   expect whole.objects.map(it => (copy it.name, copy it.room, copy it.people, copy it.valuation))
     == lines.map(it => (it.name(), copy room_names[it.room()], it.people(), copy it.valuation))
+  expect whole.objects.map(object => object.passed_over.map(it => copy it.valuation))
+    == lines.map(line => {
+      worth = @value_of(person, line.entries[0].label, line.entries)
+      worth.passed_over.map(position => copy @values[position].valuation)
+    })
+
   held = whole.objects.flat_map(object => object.makeup.values.map(value => copy value.valuation))
   expect in_order(held) == in_order(@all_held(person))
   expect whole.total == claimed.sum(line => line.amount() else 0)

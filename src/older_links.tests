@@ -6,11 +6,13 @@ import server/backend { User }
 import server/private_rows { Private }
 import server/saved_state
 import ./bench { Bench, Move, Person, entry_ids, random_move, random_value }
+import ./access
 import ./household { pick }
 import ./inventory { LinkedPick }
 import ./linking
 import ./state {
-  Entry, EntryText, House, Membership, Room, SavedValuation, State, Valuation, Wording,
+  Entry, EntryText, GivenValue, History, House, Membership, Room, SavedHistory, SavedValuation,
+  State, Valuation, Wording,
 }
 
 fn ann() -> User { backend.fake_user("ann") }
@@ -109,4 +111,25 @@ test "whatever is done to older links, they act like links of single entries" (s
     older.make(person, move)
     newer.make(person, move)
   }
+}
+
+test "a value from before prices were kept still replaces one, and is kept like any other" {
+  var house = Bench()
+  house.make(:ann, :value(0, Valuation { price: 5_000 }))
+  house.make(:ann, :link([0, 1]))
+  object_id = house.db.links.get(("elm", "a")) else panic("it's linked")
+  var links = access.history_to_change(house.db, access.relative(house.db, ann(), "elm"), object_id)
+  five = Valuation { price: 5 }
+  links[0].values = [GivenValue { id: "older", entry_ids: ["b"], valuation: five, seen_ids: none }]
+  house.db.histories.put(("elm", object_id), SavedHistory {
+    history: Private("elm", History { links }),
+  })
+
+  expect house.objects(:ann)[0].valuation == five and house.objects(:ann)[0].passed_over.is_empty()
+
+  // Cy sees only a, and Bo only b.
+  house.make(:cy, :value(0, Valuation { price: 7 }))
+  expect house.objects(:ann)[0].valuation == five
+  house.make(:bo, :value(0, Valuation { price: 6 }))
+  expect house.objects(:ann)[0].valuation == Valuation { price: 6 }
 }

@@ -105,10 +105,31 @@ pub fn SavedValuation.new(house_id: Str, valuation: Valuation) -> SavedValuation
 pub data Part { id: Text, first_entry_ids: List<Text> }
 
 // A linked object's value, and those of the entries that it was given to that are still there.
-pub data GivenValue { entry_ids: List<Text>, valuation: Valuation }
+// `seen_ids` names the earlier ones that its giver could see. It's none for a value from before
+// that was recorded, which replaces any other.
+pub data GivenValue { id: Text, entry_ids: List<Text>, valuation: Valuation, seen_ids: List<Text>? }
 
 // `values` are those that the object was given while this was its last link, oldest first.
 pub data Link { id: Text, parts: List<Part>, values: List<GivenValue> = [] }
+
+pub Link is store.Row {
+  version = 2
+
+  fn upgrade(take old: LinkV1) -> Link {
+    var values = List<GivenValue>()
+    for position, value in old.values {
+      GivenValueV1 { entry_ids, valuation } = value
+      values.push(GivenValue { id: "{old.id}/{position}", entry_ids, valuation, seen_ids: none })
+    }
+
+    Link { id: old.id, parts: old.parts, values }
+  }
+}
+
+// A link as it was saved before its values had ids.
+data LinkV1 { id: Text, parts: List<Part>, values: List<GivenValueV1> = [] }
+data GivenValueV1 { entry_ids: List<Text>, valuation: Valuation }
+pub LinkV1 is store.Row
 
 // Every link that went into an object, as histories.stet describes.
 pub data History { links: List<Link> }

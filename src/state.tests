@@ -131,6 +131,10 @@ fn link(id: Str, part_ids: [Str], values: List<GivenValue> = []) -> Link {
   Link { id, parts: part_ids.map(part_id => Part { id: part_id, first_entry_ids: [] }), values }
 }
 
+fn value_for(entry_ids: [Text]) -> GivenValue {
+  GivenValue { id: "value", entry_ids, valuation: Valuation {}, seen_ids: [] }
+}
+
 fn save_history(edit db: State, object_id: Str, links: [Link], owner: Str = "elm") {
   db.histories.put(("elm", object_id), SavedHistory { history: Private(owner, History { links }) })
 }
@@ -167,8 +171,7 @@ fn broken_by(make_edit: fn(edit State), user_id: Str = "ann") -> Text {
 }
 
 test "only an organizer changes a link or a history" {
-  valued =
-    link("1", ["kettle", "urn"], [GivenValue { entry_ids: ["urn"], valuation: Valuation {} }])
+  valued = link("1", ["kettle", "urn"], [value_for(["urn"])])
   expect broken_by(db => save_history(edit db, "1", [valued])) == ""
   expect broken_by(db => save_history(edit db, "1", [valued]), user_id: "bo")
     == "only an organizer puts the lists together"
@@ -239,7 +242,19 @@ test "a history is one tree, which ends in its object and is saved under its hou
 
 test "a value is only recorded for its object's entries" {
   entry_ids: List<Text> = if each(false, true) { [] } else { ["urn", "pot"] }
-  valued = link("1", ["kettle", "urn"], [GivenValue { entry_ids, valuation: Valuation {} }])
+  valued = link("1", ["kettle", "urn"], [value_for(entry_ids)])
   expect broken_by(db => save_history(edit db, "1", [valued]))
     == "a value is only recorded for its object's entries"
+}
+
+// ## Older rows
+
+test "the values of a link that an earlier release saved each get an id of their own" {
+  value = GivenValueV1 { entry_ids: ["urn"], valuation: Valuation { price: 5 } }
+  parts = link("1", ["kettle", "urn"]).parts
+  upgraded = Link.upgrade(LinkV1 { id: "1", parts, values: [value, value] })
+  expect upgraded.parts == parts
+    and upgraded.values == ["1/0", "1/1"].map(id => {
+      GivenValue { id, entry_ids: ["urn"], valuation: value.valuation, seen_ids: none }
+    })
 }

@@ -1,5 +1,6 @@
 // A value doesn't replace a price or a left-off mark that its giver couldn't see.
 import random
+import test_tabs { css }
 import server/scenarios { TestClient, kill, start }
 import ./bench { Bench, Move, Person, entry_ids, random_move, random_value }
 import ./family
@@ -83,6 +84,35 @@ test "a price that they saw is theirs to change, and to change again" with scena
   })
 }
 
+// What this person's dialog says was passed over.
+fn passed_over(home: Household, viewer: TestClient, name: Str) -> List<Text> {
+  tab = viewer.open_tab("/houses/{home.id}/inventory")
+  tab.click("Value {name}")
+  tab.texts(css("dialog .passed-over"))
+}
+
+test "the dialog names the latest value that was passed over, until the object is valued again"
+    with scenarios, test_tabs {
+  play(() => {
+    Rings { home, run_by_bo, bos, both } = Rings(diamond_ring)
+    why = "was passed over, as whoever entered it couldn't see this value."
+    run_by_bo.value(bos, Valuation { description: "Brass ring", quantity: 2, is_left_off: true })
+    expect passed_over(home, home.ann, "Diamond ring")
+      == ["“Brass ring” (no price, quantity 2, left off the claim) {why}"]
+
+    run_by_bo.value(bos, Valuation { price: 5 })
+    expect passed_over(home, home.ann, "Diamond ring") == ["“Ring” ($5.00) {why}"]
+    expect passed_over(home, home.bo, "Ring").is_empty()
+
+    _ = home.recall(home.bo, home.kitchen, [])
+    expect passed_over(home, home.bo, "Diamond ring") == ["“Ring” ($5.00) {why}"]
+    run_by_bo.value(both, Valuation { ..diamond_ring, price: 4_000 })
+    for viewer in [copy home.ann, copy home.bo] {
+      expect passed_over(home, viewer, "Diamond ring").is_empty()
+    }
+  })
+}
+
 // ## Whoever has finished whichever rooms
 
 const room_ids: List<Text> = ["kitchen", "garage", "attic"]
@@ -111,6 +141,37 @@ fn with_rooms(original: Bench, person: Person, bits: Int) -> Bench {
 
 fn have_an_entry_in_common(ids: [Text], object: ShownObject) -> Bool {
   object.entries.any(entry => ids.has(entry.id))
+}
+
+// Links a, b and c, which are in the three rooms, and gives each price from those rooms in turn.
+// Returns the price that someone who has finished `readers_rooms` is left with.
+fn price_after(prices: [(Int, Price)], readers_rooms: Int = 0b111) -> Price? {
+  var house = three_rooms()
+  house.make(:ann, :link([0, 1, 2]))
+  for (bits, price) in prices {
+    house = with_rooms(house, :bo, bits)
+    house.make(:bo, :value(0, Valuation { price }))
+  }
+
+  with_rooms(house, :cy, readers_rooms).objects(:cy)[0].valuation.price
+}
+
+test "it's what a giver could see that counts, even through an entry that I can't" {
+  expect price_after([(0b101, 1), (0b110, 2)], readers_rooms: 0b011) == 2
+}
+
+test "a price doesn't come back because the one that replaced it has been replaced too" {
+  expect price_after([(0b101, 1), (0b011, 2), (0b010, 3), (0b001, 4)]) == 3
+  expect price_after([(0b101, 1), (0b011, 2), (0b010, 3), (0b001, 4)], readers_rooms: 0b110) == 3
+}
+
+test "a part's price stays replaced, however often the whole is priced" {
+  var house = Bench()
+  house.make(:ann, :link([0, 1]))
+  house.make(:ann, :value(0, Valuation { price: 1 }))
+  house.make(:ann, :link([0, 1]))
+  for price in [Price(2), 3] { house.make(:ann, :value(0, Valuation { price })) }
+  expect house.objects(:ann)[0].valuation.price == 3
 }
 
 // This owes nothing to the model. No two values have the same price, so a price says which it is.

@@ -36,14 +36,21 @@ pub fn borrowed(parts: [Valuation]) -> Valuation {
       and (result.description == parts[at].description or parts[at].description.is_blank())
   }
 
-  chosen = parts.first_where(part => part.price is not none and not part.is_left_off)
-    else parts.first_where(part => part.is_left_off)
-    else parts.first_where(part => part.quantity != 1)
-    else parts[0]
-
+  chosen = parts[lender(parts)]
   if not chosen.description.is_blank() { return chosen }
   described = parts.first_where(part => not part.description.is_blank()) else return chosen
   Valuation { ..chosen, description: described.description }
+}
+
+// The position of the part whose figures are borrowed.
+pub fn lender(parts: [Valuation]) -> Size {
+  require not parts.is_empty()
+  claim result < parts.size and is_first_to_say_most(parts, result)
+
+  parts.find_where(part => part.price is not none and not part.is_left_off)
+    else parts.find_where(part => part.is_left_off)
+    else parts.find_where(part => part.quantity != 1)
+    else 0
 }
 
 spec fn is_first_to_say_most(parts: [Valuation], at: Int) -> Bool {

@@ -1,16 +1,17 @@
 // An organizer describes and prices an object for the claim.
 import calls { Edit, Seen }
-import server/backend { User }
+import server/backend { Tx, User }
 import server/private_rows { Private }
 import ./access
 import ./histories
 import ./inventory { Pick }
 import ./linking
-import ./state { GivenValue, Link, SavedValuation, State, Valuation }
+import ./state { Link, SavedValuation, State, Valuation }
 
 export mutation save(
   user: User,
   edit db: State,
+  edit tx: Tx,
   house_id: Text,
   seen: Seen<Pick>,
   change: Edit<Valuation>,
@@ -34,7 +35,11 @@ export mutation save(
         linking.is_saved(db, house_id, links)
           and links.last() is some(last)
           and last.id == object_id
-          and last.values.last() == GivenValue { entry_ids, valuation: result }
+          and last.values.last() is some(value)
+          and (any earlier: List<Link> {
+            access.is_history_of(old db, house_id, object_id, earlier)
+              and histories.is_given(value, earlier, entry_ids, result)
+          })
       }
     }
   }
@@ -42,6 +47,7 @@ export mutation save(
   me = access.organizer(db, user, house_id)
   object = inventory.find_one(db, me, seen)
   prove object.id == object_id
+  proof linking.shows_linked_entries(db, me.house_id, me.id, object)
   current = inventory.valuation_of(db, me, object)
   valuation = change.over(current)
 
@@ -50,7 +56,7 @@ export mutation save(
 
   if object.is_linked() {
     var history = linking.take_apart(edit db, me, object)
-    histories.add_value(edit history, GivenValue { entry_ids: object.entry_ids(), valuation })
+    histories.add_value(edit history, tx.new_id(), object.entry_ids(), valuation)
     prove if linking.is_in_step(old db, house_id) { histories.has_two_entries(history) }
     linking.put_together(edit db, me, history)
   } else {

@@ -114,14 +114,23 @@ pub view ObjectRow(
 fn loss_text(object: ShownObject, lost: [HeldValue], currency: Currency) -> Text {
   if lost.is_empty() { return "" }
   names = lost.map(value => {
-    Valuation { description, price, .. } = value.valuation
-    entry = object.entries.first_where(it => it.id == value.first_entry_id)
-      else panic("a value leaves with its entries")
-    name: Text = if description.is_blank() { entry.wording.text } else { description }
-    if price is some(known) { "“{name}” ({money_text(known, currency)})" } else { "“{name}”" }
+    name = value_name(object, value.valuation, value.first_entry_id)
+    if value.valuation.price is some(known) {
+      "{name} ({money_text(known, currency)})"
+    } else {
+      name
+    }
   })
 
   "This discards what was entered for {locale.list(names)}. "
+}
+
+// A value that has no description is called by the first entry that it was given to.
+pub fn value_name(object: ShownObject, valuation: Valuation, first_entry_id: Str) -> Text {
+  if not valuation.description.is_blank() { return "“{valuation.description}”" }
+  entry = object.entries.first_where(it => it.id == first_entry_id)
+    else panic("a value leaves with its entries")
+  "“{entry.wording.text}”"
 }
 
 pub view Source(entry: ShownEntry, room: Str) {

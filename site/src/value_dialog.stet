@@ -2,12 +2,13 @@
 import calls
 import editing { Draft }
 import widgets/dialog
-import ../../src/inventory { ShownObject }
-import ../../src/state { Currency }
+import ../../src/inventory { PassedOver, ShownObject }
+import ../../src/state { Currency, Valuation }
 import ../../src/valuing
 import ./layout { Field }
 import ./link_bar { pick_of }
-import ./object_row { Source }
+import ./money { money_text }
+import ./object_row { Source, value_name }
 
 // With `has_next`, saving offers to go straight on to the next object that has no price.
 pub view ValueDialog(
@@ -38,6 +39,9 @@ pub view ValueDialog(
       <ul class="remembered muted wording">
         for entry in object.entries { <li><Source entry={entry} room={object.room}/></li> }
       </ul>
+      for value in object.passed_over key value.first_entry_id {
+        <p class="alert warning wording passed-over">{passed_over_text(object, value, currency)}</p>
+      }
       <Field
         label="Description for the claim"
         value={edit @draft.description}
@@ -65,4 +69,13 @@ pub view ValueDialog(
       </footer>
     </form>
   </dialog.Dialog>
+}
+
+fn passed_over_text(object: ShownObject, value: PassedOver, currency: Currency) -> Text {
+  Valuation { quantity, price, is_left_off, .. } = value.valuation
+  var figures: List<Text> = [price.map(known => money_text(known, currency)) else "no price"]
+  if quantity != 1 { figures.push("quantity {quantity}") }
+  if is_left_off { figures.push("left off the claim") }
+  name = value_name(object, value.valuation, value.first_entry_id)
+  "{name} ({figures.join(", ")}) was passed over, as whoever entered it couldn't see this value."
 }

@@ -52,7 +52,7 @@ pub spec fn is_saved(db: State, house_id: Text, links: List<Link>) -> Bool {
     and db.histories.row((house_id, last.id))?.history == Private(house_id, History { links })
 }
 
-spec fn has_linked_entries(db: State, house_id: Text, object: Object) -> Bool {
+pub spec fn has_linked_entries(db: State, house_id: Text, object: Object) -> Bool {
   if object.is_linked() {
     db.links.count_by(it => it.object, (house_id, object.id)) > 0
   } else {
@@ -60,7 +60,7 @@ spec fn has_linked_entries(db: State, house_id: Text, object: Object) -> Bool {
   }
 }
 
-proof fn shows_linked_entries(db: State, house_id: Text, reader_id: Text, object: Object) {
+pub proof fn shows_linked_entries(db: State, house_id: Text, reader_id: Text, object: Object) {
   require inventory.is_as_seen(db, house_id, reader_id, object)
   claim has_linked_entries(db, house_id, object)
 }

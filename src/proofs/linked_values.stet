@@ -1,5 +1,5 @@
-// What linking does to values, which is rules 14 and 16 in NOTES.md. Linking puts its parts'
-// histories one after another, and ends them with the new link.
+// What linking and valuing do to values, which is rules 14, 16 and 17 in NOTES.md. Linking puts its
+// parts' histories one after another, and ends them with the new link.
 part of histories
 
 // No link or entry is in both.
@@ -19,18 +19,18 @@ pub spec fn mentions(history: [Link], id: Str) -> Bool {
 pub proof fn linking_never_raises_the_total(parts: [Link], link: Link, own_values: OwnValues) {
   require link.values.is_empty()
 
-  spec cents = valuations.cents_claimed(worth(parts + [link], link.id, own_values))
+  spec cents = valuations.cents_claimed(worth(parts + [link], link.id, own_values).valuation)
   claim cents == 0
     or (any part in link.parts {
-      cents == valuations.cents_claimed(worth(parts, part.id, own_values))
+      cents == valuations.cents_claimed(worth(parts, part.id, own_values).valuation)
     })
 }
 
 pub proof fn linking_keeps_a_price(parts: [Link], link: Link, own_values: OwnValues) {
   require link.values.is_empty()
   claim every part in link.parts {
-    if is_priced(worth(parts, part.id, own_values)) {
-      is_priced(worth(parts + [link], link.id, own_values))
+    if is_priced(worth(parts, part.id, own_values).valuation) {
+      is_priced(worth(parts + [link], link.id, own_values).valuation)
     }
   }
 }
@@ -54,14 +54,41 @@ pub proof fn a_part_keeps_its_worth(
   later_links_are_ignored(earlier + own, later, id, own_values)
 }
 
+// `value` is added to the `whole` history. A reader's part of that ended in `was` and now ends in
+// `now`, which has the value for those of its entries that they see.
+pub proof fn an_unseen_price_is_kept(
+  whole: [Link],
+  value: GivenValue,
+  earlier: [Link],
+  was: Link,
+  now: Link,
+  shown: GivenValue,
+  own_values: OwnValues,
+) {
+  require is_given(value, whole, value.entry_ids, value.valuation)
+  require shown == GivenValue { ..value, entry_ids: shown.entry_ids }
+  require every id in shown.entry_ids { value.entry_ids.has(id) }
+  require now == Link { ..was, values: now.values } and now.values == was.values + [shown]
+
+  spec before = worth(earlier + [was], was.id, own_values)
+  spec after = worth(earlier + [now], was.id, own_values)
+
+  claim after == before or after.valuation == value.valuation
+  claim if (before.valuation.price is not none or before.valuation.is_left_off)
+      and not value.entry_ids.has(before.source_id)
+      and not is_value_for(whole, before.source_id, Set.of(value.entry_ids)) {
+    after == before
+  }
+}
+
 pub proof fn nothing_is_made_up(history: [Link], id: Str, own_values: OwnValues) {
-  claim is_drawn_from(history, worth(history, id, own_values), own_values)
+  claim is_drawn_from(history, worth(history, id, own_values).valuation, own_values)
 
   if history.last() is some(last) {
     earlier = history[..history.size - 1]
     nothing_is_made_up(earlier, id, own_values)
     prove every part in last.parts {
-      is_drawn_from(history, worth(earlier, part.id, own_values), own_values)
+      is_drawn_from(history, worth(earlier, part.id, own_values).valuation, own_values)
     } by {
       nothing_is_made_up(earlier, part.id, own_values)
     }

@@ -1,8 +1,9 @@
 import test_tabs { css }
-import server/scenarios { wait }
+import server/scenarios { becomes_true, wait }
 import ./gaps
 import ./household { Household, pick }
 import ./main { play }
+import ./state { Valuation }
 
 with scenarios
 
@@ -66,5 +67,25 @@ test "the matches are all counted, though only three are shown" with test_tabs {
     _ = home.recall(home.bo, home.kitchen, ["Kettle", "Wok", "Radio", "Clock"])
     tab = home.ann.open_tab("/houses/{home.id}/rooms/{home.kitchen}")
     expect tab.texts(css(".match-count")) == ["4"] and tab.count(css(".match")) == 3
+  })
+}
+
+test "something that survived is offered as a match, and stays off the claim" with test_tabs {
+  play(() => {
+    home = Household()
+    home.value(home.recall(home.ann, home.kitchen, ["Safe"]), Valuation { is_left_off: true })
+    bos = home.recall(home.bo, home.kitchen, ["Safe"])
+    tab = home.ann.open_tab("/houses/{home.id}/rooms/{home.kitchen}")
+    expect tab.texts(css(".match-count")) == ["1"]
+    expect tab.texts(css(".match p:has(.badge) small")) == ["Ann"]
+    expect tab.texts(css(".match .badge")) == ["Left off the claim"]
+    if each(false, true) {
+      home.value(bos, Valuation { is_left_off: true })
+      expect becomes_true(5s, () => tab.count(css(".match")) == 0)
+      return
+    }
+
+    tab.click("Same object: Safe and Safe")
+    expect home.objects(home.ann, home.kitchen).map(it => it.valuation.is_left_off) == [true]
   })
 }

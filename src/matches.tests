@@ -1,5 +1,7 @@
+import random
 import test_tabs { css }
 import server/scenarios { becomes_true, wait }
+import ./bench { Bench, Person, random_move }
 import ./gaps
 import ./household { Household, pick }
 import ./main { play }
@@ -89,3 +91,26 @@ test "something that survived is offered as a match, and stays off the claim" wi
     expect home.objects(home.ann, home.kitchen).map(it => it.valuation.is_left_off) == [true]
   })
 }
+
+// On the bench every entry is like every other, so any two objects in a room are a match.
+test "whatever objects are worth, a match is only dropped if both are left off" (seed: u16) {
+  var rng = random.new(seed), house = Bench()
+  for turn in 0..30 {
+    move = random_move(edit rng, turn)
+    if move is not :turn_down(_, _) { house.make(Person.all[rng.below(3)], move) }
+    for person in Person.all {
+      shown = house.shown_to(person)
+      for i, room in ["Kitchen", "Garage"] {
+        here = shown.whole.objects.filter(object => object.entries.any(it => it.room == room))
+        left_off = here.count(object => object.valuation.is_left_off)
+        expected = pairs_among(here.size) - pairs_among(left_off)
+        expect shown.suggested[i].count == expected
+        expect shown.gaps.ranked.all(
+          it => it.room.details.name != room or it.open_matches == expected
+        )
+      }
+    }
+  }
+}
+
+fn pairs_among(count: Int) -> Int { count * (count - 1) / 2 }

@@ -55,7 +55,7 @@ A change that breaks one of these isn't saved. A new release also tests all the 
 - That you're shown the same whatever was typed, valued, turned down, linked, unlinked or undone where you can't see. The exception is that a value on an object that spans rooms can hint that it does, which is an open question in NOTES.md.
 - That the page asks before discarding a value that you may see, and won't finish a list while something is typed but not saved.
 - That the printout has the download's objects, whatever is searched for or folded.
-- Which matches are suggested. They're guesses, and can miss a pair in a room that repeats a word many times.
+- Which matches are suggested. Leaving one of a pair off the claim doesn't hide it. They're guesses, and can miss a pair in a room that repeats a word many times.
 - That families are kept apart on every route.
 - The screens' lists and figures, stale screens, two organizers at once, lost replies, crashes and restarts.
 - A house of 4,800 entries, on the built server, and all of them linked as one object.

@@ -24,11 +24,13 @@ export query by_room(user: User, db: State, house_id: Text) -> Gaps {
   // The objects are those that I may see, apart from any that are left off the claim.
   claim if succeeds {
     me = access.relative(db, user, house_id)
-    is_ranking_of(db, me, inventory.claimed_objects(db, me), result.ranked)
+    claimed = inventory.claimed_among(db, me, inventory.visible_objects(db, me))
+    is_ranking_of(db, me, claimed, result.ranked)
   }
 
   me = access.relative(db, user, house_id)
-  objects = inventory.claimed_objects(db, me)
+  visible = inventory.visible_objects(db, me)
+  objects = inventory.claimed_among(db, me, visible)
   var gaps = Gaps { ranked: [], empty: [], unfinished: [] }
   var overlaps = List<ranking.Overlap>()
   all_rooms = access.rooms(db, me)
@@ -59,12 +61,13 @@ export query by_room(user: User, db: State, house_id: Text) -> Gaps {
     }
   }
 
+  answers = matches.Answers(db, me, visible)
   gaps.ranked = ranking.rank(overlaps).map(overlap => RankedRoom {
     room: ShownRoom(overlap.room_id, access.room(db, me, overlap.room_id)),
     objects: overlap.objects,
     recalled_by_one: overlap.recalled_by_one,
     has_one_list: has_one_list(objects, overlap.room_id),
-    open_matches: matches.open_pairs(db, me, objects, overlap.room_id).size,
+    open_matches: matches.open_pairs(visible, answers, overlap.room_id).size,
   })
 
   gaps

@@ -88,9 +88,10 @@ pub spec fn is_as_seen(db: State, house_id: Text, reader_id: Text, object: Objec
 }
 
 // The objects that aren't left off the claim.
-pub fn claimed_objects(db: State, me: Relative) -> List<Object> {
-  claim every object in result { visible_objects(db, me).has(object) }
-  claim every object in visible_objects(db, me) {
+pub fn claimed_among(db: State, me: Relative, visible: [Object]) -> List<Object> {
+  proved require visible.all_distinct(object => object.id)
+  claim every object in result { visible.has(object) }
+  claim every object in visible {
     result.has(object) == not valuation_of(db, me, object).is_left_off
   }
 
@@ -98,7 +99,6 @@ pub fn claimed_objects(db: State, me: Relative) -> List<Object> {
     every earlier in 0..later { result[earlier].id != result[later].id }
   }
 
-  visible = visible_objects(db, me)
   var claimed = List<Object>()
   for done, object in visible {
     invariant every found in claimed {

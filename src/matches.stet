@@ -17,8 +17,8 @@ const shown_at_once = 3
 export query in_room(user: User, db: State, house_id: Text, room_id: Text) -> Matches {
   me = access.organizer(db, user, house_id)
   _ = access.room(db, me, room_id)
-  objects = inventory.claimed_objects(db, me)
-  pairs = open_pairs(db, me, objects, room_id)
+  objects = inventory.visible_objects(db, me)
+  pairs = open_pairs(objects, Answers(db, me, objects), room_id)
   likeliest = pairs[..min(pairs.size, shown_at_once)].map(((first, second)) => Match {
     first: inventory.shown(db, me, objects[first]),
     second: inventory.shown(db, me, objects[second]),
@@ -50,9 +50,22 @@ fn first_entry_by_room(object: Object) -> Map<Text, Text> {
   found
 }
 
+// What the organizers have already said of some objects, by their positions.
+pub type Answers { turned_down: Set<(Size, Size)>, is_left_off: List<Bool> }
+
+pub fn Answers.new(db: State, me: Relative, objects: [Object]) -> Answers {
+  Answers {
+    turned_down: turned_down_pairs(db, me, objects),
+    is_left_off: objects.map(object => inventory.valuation_of(db, me, object).is_left_off),
+  }
+}
+
+fn Answers.settles(self, pair: (Size, Size)) -> Bool {
+  @turned_down.has(pair) or (@is_left_off[pair.0] and @is_left_off[pair.1])
+}
+
 // Returns the positions of objects that have alike entries in this room, with the likeliest first.
-// It leaves out the pairs that have been turned down.
-pub fn open_pairs(db: State, me: Relative, objects: [Object], room_id: Str) -> List<(Size, Size)> {
+pub fn open_pairs(objects: [Object], answers: Answers, room_id: Str) -> List<(Size, Size)> {
   var owners = List<Size>(), texts = List<Text>()
   for position, object in objects {
     for memory in object.memories {
@@ -62,15 +75,13 @@ pub fn open_pairs(db: State, me: Relative, objects: [Object], room_id: Str) -> L
     }
   }
 
-  var settled = turned_down_pairs(db, me, objects), pairs = List<(Size, Size)>()
+  var pairs = Set<(Size, Size)>()
   for alike in likeness.alike_pairs(texts) {
     pair = in_order(owners[alike.earlier], owners[alike.later])
-    if pair.0 == pair.1 or settled.has(pair) { continue }
-    _ = settled.add(pair)
-    pairs.push(pair)
+    if pair.0 != pair.1 and not answers.settles(pair) { _ = pairs.add(pair) }
   }
 
-  pairs
+  pairs.keys()
 }
 
 fn turned_down_pairs(db: State, me: Relative, objects: [Object]) -> Set<(Size, Size)> {

@@ -49,7 +49,10 @@ view MatchRow(house_id: Text, pair: Match) {
 
 view Candidate(object: ShownObject) {
   <p class="wording">
-    <span class="candidate">{object.name}</span>
+    <span>
+      <span class="candidate">{object.name}</span>
+      if object.valuation.is_left_off { " " <span class="badge">"Left off the claim"</span> }
+    </span>
     <small class="muted">"{locale.list(object.people)}"</small>
   </p>
 }

@@ -34,6 +34,31 @@ test "the download has each claimed object once, and says what it leaves out" wi
   })
 }
 
+// The rows after the total, without their empty cells.
+fn closing_rows(home: Household) -> List<Text> {
+  rows = csv.rows(home.ann.send(Server.spreadsheet.of_claim(home.id)), ',')
+  total = rows.find_where(row => row[1] == "Total") else panic("there's always a total")
+  rows[total + 1..].map(row => row.filter(cell => cell != "").join("|"))
+}
+
+test "the download names the half-typed lists in the rooms that I've finished" {
+  play(() => {
+    home = Household()
+    _ = home.recall(home.ann, home.kitchen, ["Kettle"])
+    for room in [copy home.kitchen, copy home.garage] { _ = home.jot(home.cy, room, ["Radio"]) }
+    unfinished = ["Living room", "Garage"]
+      .map(room => "{room}|Not included, as you haven't finished this room")
+      .list()
+    half_typed = "Kitchen|Not included, as these lists aren't finished: "
+    expect closing_rows(home) == unfinished + ["{half_typed}Cy"]
+
+    _ = home.jot(home.ann, home.kitchen, ["Wok"])
+    expect closing_rows(home) == unfinished + ["{half_typed}Ann, Cy"]
+    for person in [copy home.ann, copy home.cy] { _ = home.recall(person, home.kitchen, []) }
+    expect closing_rows(home) == unfinished
+  })
+}
+
 test "a search doesn't keep objects off the printout" with test_tabs {
   play(() => {
     home = Household()

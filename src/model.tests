@@ -427,8 +427,9 @@ fn Model.compare(self, scene: Scene, person: Person) {
   expect in_order(held) == in_order(@all_held(person))
   expect whole.total == claimed.sum(line => line.amount() else 0)
   @compare_ranking(client.send(Server.gaps.by_room(scene.home.id)), person, claimed)
-  @compare_download(client.send(Server.spreadsheet.of_claim(scene.home.id)), person, claimed)
-  @compare_progress(client.send(Server.progress.by_room(scene.home.id)), person)
+  tiles = client.send(Server.progress.by_room(scene.home.id))
+  @compare_progress(tiles, person)
+  @compare_download(client.send(Server.spreadsheet.of_claim(scene.home.id)), person, claimed, tiles)
 }
 
 // Each room names the whole family, and anyone else whose list is in it. Someone who has been
@@ -491,7 +492,13 @@ fn Model.unfinished_rooms(self, person: Person) -> List<Text> {
   rooms.filter(room => not @finished.has((person, room))).map(room => copy room_names[room])
 }
 
-fn Model.compare_download(self, sheet: Str, person: Person, claimed: [Line]) {
+fn Model.compare_download(
+  self,
+  sheet: Str,
+  person: Person,
+  claimed: [Line],
+  tiles: [RoomProgress],
+) {
   rows = csv.rows(sheet, ',')[1..].list()
   for i, line in claimed {
     notes = line.entries.map(entry => Text(entry.wording.note)).filter(note => note != "")
@@ -507,7 +514,18 @@ fn Model.compare_download(self, sheet: Str, person: Person, claimed: [Line]) {
   }
 
   expect rows[claimed.size].join("|") == "|Total|||||{claimed.sum(line => line.amount() else 0)}"
-  expect rows[claimed.size + 1..].map(row => copy row[0]) == @unfinished_rooms(person)
+
+  // It ends with all that's missing from it, which the screens take from the same tiles.
+  var missing = @unfinished_rooms(person)
+    .map(room => "{room}|Not included, as you haven't finished this room|||||")
+  for room, tile in tiles {
+    typing = ([tile.mine].list() + tile.others).filter(it => it.is_under_way)
+    if typing.is_empty() or not tile.mine.is_finished { continue }
+    people = typing.map(it => copy it.name).join(", ")
+    missing.push("{room_names[room]}|Not included, as these lists aren't finished: {people}|||||")
+  }
+
+  expect rows[claimed.size + 1..].map(row => row.join("|")) == missing
 }
 
 // What the library makes of text that a spreadsheet mustn't run as a formula.

@@ -6,7 +6,6 @@
 - **What does undoing do if the last link only added entries that the organizer can't see?** Here it's passed over, since pressing would otherwise seem to do nothing, and give it away. The last link that they can see is undone, and the hidden part comes back as an object of its own. A value that someone gave to just that part since it was linked is discarded, and nobody is asked. The same goes for unlinking all the entries that they see. The alternative is to keep it as that part's own value.
 - **Is a borrowed description given along with a new price?** Here it is, since the organizer saves the whole dialog. So if Ann reprices the linked "Diamond ring", Bo then sees that description on his "Ring", which strains rule 16. The alternative is to give only the fields that were changed, and go on borrowing the rest.
 - **May a value on an object that spans rooms hint that there's a link?** Here it may, even if it was only given to entries that I see. If Ann links Bo's pair of rings to an entry that he can't see, and he then unlinks the pair, the page says that its value is discarded, but it stays on the ring that's still linked. It goes if Ann unlinks that one. A new value of his also covers the old one, where it would have replaced it. So he could guess that his entry is linked to something, but not to what. That falls short of "unlinking gives away nothing", below. Closing it would mean dropping a value whose entry is still there, or breaking Ann's link.
-- **Should the download say that a list is half typed?** Here it names only the rooms that I haven't finished, while the screen and the printout name those lists too. So the insurer's file can look complete when it isn't.
 - **Who runs a house whose only organizer can't sign in,** as when staff have disabled their account? Here nobody can, until it's enabled again.
 
 ## Rules that must always hold
@@ -53,6 +52,7 @@ What a linked object is worth:
 - An object is called by its first entry, unless an organizer describes it.
 - An organizer can leave an object off the claim, as when it survived. It's then out of the totals, the ranking and the download.
 - Possible matches are only suggestions, from the words that two objects in a room share. An object that's left off the claim is suggested like any other, and marked, unless both are left off. Nothing is linked until an organizer says so. One that's turned down goes for everyone, in each room where that organizer sees both objects.
+- After its total, the download has a row for each room that I haven't finished, and then one for each that I have where someone has a half-typed list, with their names. Both go in the house's order.
 - A printout has every object that's on the claim, in the screen's order, whatever is searched for or folded there.
 - The date of the fire can't be in the future. Changing the currency doesn't convert any value.
 

@@ -11,7 +11,10 @@ pub data Progress { name: Text, is_finished: Bool, is_under_way: Bool }
 pub data RoomProgress { room: ShownRoom, mine: Progress, others: List<Progress> }
 
 export query by_room(user: User, db: State, house_id: Text) -> List<RoomProgress> {
-  me = access.relative(db, user, house_id)
+  progress_for(db, access.relative(db, user, house_id))
+}
+
+pub fn progress_for(db: State, me: Relative) -> List<RoomProgress> {
   access.rooms(db, me).map(((id, room)) => room_progress(db, me, ShownRoom(id, room)))
 }
 

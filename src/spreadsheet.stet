@@ -1,8 +1,9 @@
 // The claim as a CSV file, for the insurer.
 import csv
 import server/backend { User }
-import ./access { Relative }
+import ./access
 import ./inventory { ShownObject }
+import ./progress { RoomProgress }
 import ./state { Money, State }
 
 export query of_claim(user: User, db: State, house_id: Text) -> Text {
@@ -26,8 +27,8 @@ export query of_claim(user: User, db: State, house_id: Text) -> Text {
   }
 
   sheet.write_row(["", "Total", "", "", "", "", "{whole.total}"])
-  for name in unfinished_rooms(db, me) {
-    sheet.write_row([name, "Not included, as you haven't finished this room", "", "", "", "", ""])
+  for (room, why) in omissions(progress.progress_for(db, me)) {
+    sheet.write_row([room, "Not included, as {why}", "", "", "", "", ""])
   }
 
   // Without this mark, Excel shows letters outside ASCII wrongly.
@@ -48,7 +49,18 @@ fn cells(object: ShownObject) -> List<Text> {
 
 fn amount_cell(amount: Money?) -> Text { amount.map(known => "{known}") else "" }
 
-fn unfinished_rooms(db: State, me: Relative) -> List<Text> {
-  unfinished = access.rooms(db, me).filter(((id, _)) => not access.has_finished(db, me, id))
-  unfinished.map(((_, room)) => Text(room.name))
+// The name of each room that's missing or incomplete, and why. The missing ones come first.
+fn omissions(rooms: [RoomProgress]) -> List<(Text, Text)> {
+  var missing = List<(Text, Text)>(), incomplete = List<(Text, Text)>()
+  for RoomProgress { room, mine, others } in rooms {
+    under_way = ([mine].list() + others).filter(person => person.is_under_way)
+    if not mine.is_finished {
+      missing.push((room.details.name, "you haven't finished this room"))
+    } else if not under_way.is_empty() {
+      names = under_way.map(person => copy person.name).join(", ")
+      incomplete.push((room.details.name, "these lists aren't finished: {names}"))
+    }
+  }
+
+  missing + incomplete
 }

@@ -3,6 +3,7 @@ import server/scenarios
 import ./household { Household }
 import ./main { play }
 import ./passes
+import ./rooms { RoomDetails }
 import ./state { Money, Valuation, Wording }
 
 with scenarios
@@ -56,6 +57,27 @@ test "the download names the half-typed lists in the rooms that I've finished" {
     expect closing_rows(home) == unfinished + ["{half_typed}Ann, Cy"]
     for person in [copy home.ann, copy home.cy] { _ = home.recall(person, home.kitchen, []) }
     expect closing_rows(home) == unfinished
+  })
+}
+
+test "rooms whose names differ only by an accent aren't mixed together" with test_tabs {
+  play(() => {
+    home = Household()
+    room_ids = [RoomDetails { name: "Cafe" }, RoomDetails { name: "Café" }].map(
+      details => home.ann.send(Server.rooms.add(home.id, details))
+    )
+    for i, text in ["Apple", "Bowl", "Cup", "Dish"] {
+      _ = home.recall(home.ann, room_ids[i % 2], [text])
+    }
+
+    in_order: List<Text> = ["Apple", "Cup", "Bowl", "Dish"]
+    rows = csv.rows(home.ann.send(Server.spreadsheet.of_claim(home.id)), ',')
+    expect rows[1..=4].map(row => copy row[1]) == in_order
+    tab = home.ann.open_tab("/houses/{home.id}/inventory")
+    for is_printing in [false, true] {
+      tab.set_printing(is_printing)
+      expect tab.texts(css(".line-name")) == in_order and tab.count(css(".subtotal")) == 2
+    }
   })
 }
 

@@ -324,6 +324,18 @@ pub fn inventory_for(db: State, me: Relative) -> Inventory {
     result.total.units == result.objects.sum(line => valuations.cents_claimed(line.valuation))
   }
 
+  // Each room's lines are together.
+  claim if succeeds {
+    lines = result.objects
+    every last in 0..lines.size {
+      every first in 0..last {
+        every between in first..last {
+          lines[first].room != lines[last].room or lines[between].room == lines[last].room
+        }
+      }
+    }
+  }
+
   visible = visible_objects(db, me)
   var all_shown = visible.map(object => shown(db, me, object))
   spec unsorted = all_shown

@@ -19,7 +19,7 @@ For every change that the server can save:
 For what's shown, whatever is saved:
 - A saved entry's words can be read in only one way, which gives them to a member of that family if they wrote the entry, or if they and its author have both finished. The family's list has the invitation link just for organizers. That no other count, reply or refusal gives these away is only tested.
 - Each finished entry in a room that you've finished is in exactly one of your objects, as it was typed, with just those that it's linked to. No other entry is in one. Someone who lists an object twice counts as one person.
-- The inventory has one line for each of those objects, with its entries and its value. The total is price times quantity, over the lines that are on the claim. A line's name, room and people, a room's own list, the download, and that the route sends this inventory as it is, are only tested.
+- The inventory has one line for each of those objects, with its entries and its value. Each room's lines are together. The total is price times quantity, over the lines that are on the claim. A line's name, room and people, a room's own list, the download, and that the route sends this inventory as it is, are only tested.
 - The ranking has each room that you've finished and that has an object on the claim, once. Its two figures count those objects, and those that one person recalled. Rooms go by share, then by that second figure, and then in the house's order. The verdicts and the lists of unranked rooms are only tested.
 - An entry that's alone has its own value. A linked object takes its figures from the part that NOTES.md names, and has a description if any part does. It then takes each value that it has been given since its last link, counting only those given to an entry that you may see, unless that would replace a price or a left-off mark that the giver isn't recorded as having seen. The order of the parts, whose description is used if that part has none, and which values the dialog names as passed over, are only tested.
 - An object's description and figures are blank, or were saved for an entry that you may read. The same goes for each value that was passed over, and each in the history that you're handed. Saving a linked object's value saves all of it, even words that it had borrowed from an entry that you can't read. That the page's warnings are made from just those is only tested.

@@ -340,7 +340,17 @@ pub fn inventory_for(db: State, me: Relative) -> Inventory {
   var all_shown = visible.map(object => shown(db, me, object))
   spec unsorted = all_shown
   prove unsorted.map(line => line.id) == visible.map(object => object.memories[0].id)
-  all_shown.sort_by(object => text_search.fold(object.room))
+
+  // Two rooms' names can fold alike, as "Cafe" and "Café" do.
+  all_shown.sort_by(object => (text_search.fold(object.room), copy object.room))
+  prove every later in 0..all_shown.size {
+    every earlier in 0..later {
+      (first, second) = (all_shown[earlier].room, all_shown[later].room)
+      text_search.fold(first) < text_search.fold(second)
+        or (text_search.fold(first) == text_search.fold(second) and first <= second)
+    }
+  }
+
   Inventory {
     total: valuations.total(all_shown.map(object => copy object.valuation)),
     objects: all_shown,

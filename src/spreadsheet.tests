@@ -76,7 +76,7 @@ test "rooms whose names differ only by an accent aren't mixed together" with tes
     tab = home.ann.open_tab("/houses/{home.id}/inventory")
     for is_printing in [false, true] {
       tab.set_printing(is_printing)
-      expect tab.texts(css(".line-name")) == in_order and tab.count(css(".subtotal")) == 2
+      expect tab.texts(css(".line-name")) == in_order and tab.texts(css(".subtotal")).size == 2
     }
   })
 }

@@ -1,6 +1,7 @@
 import test_tabs { css }
-import server/scenarios
-import ./household { Household, pick }
+import server/scenarios { becomes_true, consistently }
+import ./family
+import ./household { Household, person_id, pick }
 import ./gaps
 import ./main { play }
 
@@ -129,6 +130,30 @@ test "a price that makes no sense is explained" with test_tabs {
     tab.type("Value of each (USD)", "-5")
     tab.click("Save")
     expect tab.is_visible("Enter an amount from 0 to 10,000,000.")
+  })
+}
+
+// Makes Bo an organizer who has finished the kitchen, and puts him in Ann's place.
+fn run_by_bo(home: Household) -> Household {
+  home.ann.send(Server.family.set_role(home.id, person_id(home.bo, home.id), :organizer))
+  _ = home.recall(home.bo, home.kitchen, [])
+  Household { ..home, ann: home.bo }
+}
+
+test "a dialog that someone else's link has closed stays closed when that's undone" with test_tabs {
+  play(() => {
+    home = Household()
+    ids = home.recall(home.ann, home.kitchen, ["Kettle", "Urn"])
+    tab = home.ann.open_tab("/houses/{home.id}/inventory")
+    tab.click("Value Urn")
+    by_bo = run_by_bo(home)
+    by_bo.link([ids[..1], ids[1..]])
+    expect becomes_true(5s, () => not tab.is_visible("Value of each (USD)"))
+    by_bo.undo(ids)
+    expect becomes_true(5s, () => tab.texts(css(".stats dd"))[0] == "2")
+    expect consistently(2s, () => not tab.is_visible("Value of each (USD)"))
+    tab.click("Value Urn")
+    expect tab.is_visible("Value of each (USD)")
   })
 }
 

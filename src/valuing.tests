@@ -157,6 +157,35 @@ test "a dialog that someone else's link has closed stays closed when that's undo
   })
 }
 
+// Each of these has a line leave Ann's inventory and come back. `hidden_link` is one that she only
+// learns of by finishing another room.
+type Absence = undone | unlinked | hidden_link
+
+test "however a dialog was opened, it doesn't come back with its object" with test_tabs {
+  set_time_limit(2m)
+  play(() => {
+    home = Household()
+    by_bo = run_by_bo(home)
+    absence = each(Absence.all)
+    room = if absence is :hidden_link { copy home.garage } else { copy home.kitchen }
+    ids = home.recall(home.bo, room, ["Kettle"])
+      + home.recall(home.ann, home.kitchen, ["Wok", "Urn"])
+    presses: List<Text> = each(["Value Urn"], ["Value Wok", "Save and next"], ["Change Urn"])
+    if presses[0] == "Change Urn" { home.value(ids[2..], Valuation { is_left_off: true }) }
+    tab = home.ann.open_tab("/houses/{home.id}/inventory")
+    for target in presses { tab.click(target) }
+    expect tab.texts(css("dialog h2")) == ["Urn"]
+
+    both = ids[..1].list() + ids[2..].list()
+    by_bo.link([ids[..1], ids[2..]])
+    if absence is :hidden_link { _ = home.recall(home.ann, home.garage, []) }
+    expect becomes_true(5s, () => tab.texts(css("dialog h2")).is_empty())
+    if absence is :unlinked { by_bo.unlink(both, ids[2..]) } else { by_bo.undo(both) }
+    expect becomes_true(5s, () => tab.is_visible("Urn"))
+    expect consistently(2s, () => tab.texts(css("dialog h2")).is_empty())
+  })
+}
+
 test "an object that's listed in two rooms is claimed once after it's linked" with test_tabs {
   play(() => {
     home = Household()

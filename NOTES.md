@@ -64,6 +64,7 @@ Linked objects, whose *parts* are the objects that went into the link, in the or
 - A value that was saved before that rule replaces whatever came before it. It's kept from later ones like any other.
 - A value that was given to a linked object counts only while the object still has one of the entries that it was given to, and only for someone who may see one of those. An entry that ends up alone has its own earlier value.
 - Saving a value unchanged gives nothing.
+- A value dialog closes if its object is linked into an earlier one, and stays closed if that's undone.
 - On a room's list, an organizer can press "Undo last link" on a linked object. Its parts come back, each with the entries and value that it had just before that link. Entries that were unlinked meanwhile stay out, and a link that no longer joins anything is passed over. Pressing it on a part goes back another link.
 - Like unlinking, undoing gives away nothing about a room that the organizer hasn't finished.
 - The page asks first whenever unlinking or undoing would discard a value that the organizer may see, even one that another value is covering. It also asks before unlinking takes a valued object fully apart.

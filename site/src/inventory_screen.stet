@@ -22,6 +22,14 @@ view InventoryScreen(house_id: Text) at "/houses/{house_id}/inventory" in HouseL
   // The id of the object whose dialog is open, and of the one that "Save and next" leads to.
   var open_id: Text? = none
   live next_id = next_unpriced(@whole.objects, @open_id)
+  live open = @whole.objects.first_where(object => object.id == @open_id)
+
+  // An object that's been linked into another may come back, and its dialog mustn't come with it.
+  task forget_closed_dialog {
+    run while @open_id is not none and @open is none
+
+    @open_id = none
+  }
 
   <title>"Inventory of {@house.details.name}"</title>
   <header>
@@ -46,7 +54,7 @@ view InventoryScreen(house_id: Text) at "/houses/{house_id}/inventory" in HouseL
     on.value={@open_id = value}
   />
   <LeftOff objects={@left_off} is_organizer={@house.is_organizer} on.value={@open_id = value}/>
-  if @whole.objects.first_where(object => object.id == @open_id) is some(object) {
+  if @open is some(object) {
     <ValueDialog
       key={object.id}
       house_id={house_id}

@@ -3,10 +3,6 @@
 ## Open questions about the spec
 - **How much may one account save?** Here there's no limit, and anyone may make an account. So a stranger with a script can fill a server of 512 MB in under a minute. No family can add anything then, and nobody can delete that house. A quota would need figures that no real family reaches, and a way to limit new accounts too.
 - **May an organizer link away a price that they can't see?** Here they may, since rule 17 is taken to be about saving a value, and linking two priced objects has to drop one price. So if Bo prices his "Band" at $5 and links it to his "Ring", which is already linked to Ann's hidden $5,000 one, she gets $5 if the band was typed first. Undoing that link brings hers back. The alternative is for a linked object to prefer a price that whoever linked it couldn't see, though rule 14 would still put a price before a left-off mark.
-- **What does undoing do if the last link only added entries that the organizer can't see?** Here it's passed over, since pressing would otherwise seem to do nothing, and give it away. The last link that they can see is undone, and the hidden part comes back as an object of its own. A value that someone gave to just that part since it was linked is discarded, and nobody is asked. The same goes for unlinking all the entries that they see. The alternative is to keep it as that part's own value.
-- **Is a borrowed description given along with a new price?** Here it is, since the organizer saves the whole dialog. So if Ann reprices the linked "Diamond ring", Bo then sees that description on his "Ring", which strains rule 16. The alternative is to give only the fields that were changed, and go on borrowing the rest.
-- **May a value on an object that spans rooms hint that there's a link?** Here it may, even if it was only given to entries that I see. If Ann links Bo's pair of rings to an entry that he can't see, and he then unlinks the pair, the page says that its value is discarded, but it stays on the ring that's still linked. It goes if Ann unlinks that one. A new value of his also covers the old one, where it would have replaced it. So he could guess that his entry is linked to something, but not to what. That falls short of "unlinking gives away nothing", below. Closing it would mean dropping a value whose entry is still there, or breaking Ann's link.
-- **Who runs a house whose only organizer can't sign in,** as when staff have disabled their account? Here nobody can, until it's enabled again.
 
 ## Rules that must always hold
 Who may see what:
@@ -20,7 +16,7 @@ Who may do what:
 5. Only I can add, change or remove my entries, and only I can finish my list.
 6. Finishing can't be undone, and a finished entry is never changed or lost. I can add more in another pass.
 7. Only an organizer changes the house, its rooms and its family, links entries, undoes links or values objects.
-8. A house always has an organizer.
+8. A house always has an organizer, though nobody runs it while its only one is disabled.
 9. A room that someone has begun can't be removed.
 
 What's counted:
@@ -63,9 +59,11 @@ Linked objects, whose *parts* are the objects that went into the link, in the or
 - The value dialog names each value that has been passed over since the one that it shows, apart from any that a later one of those replaced.
 - A value that was saved before that rule replaces whatever came before it. It's kept from later ones like any other.
 - A value that was given to a linked object counts only while the object still has one of the entries that it was given to, and only for someone who may see one of those. An entry that ends up alone has its own earlier value.
-- Saving a value unchanged gives nothing.
+- Saving a value unchanged gives nothing. Otherwise it gives all that the dialog shows, even a borrowed description. So if the organizer sees the object's entries in several rooms, the dialog says who will see it.
 - A value dialog closes if its object is linked into an earlier one, and stays closed if that's undone.
 - On a room's list, an organizer can press "Undo last link" on a linked object. Its parts come back, each with the entries and value that it had just before that link. Entries that were unlinked meanwhile stay out, and a link that no longer joins anything is passed over. Pressing it on a part goes back another link.
-- Like unlinking, undoing gives away nothing about a room that the organizer hasn't finished.
-- The page asks first whenever unlinking or undoing would discard a value that the organizer may see, even one that another value is covering. It also asks before unlinking takes a valued object fully apart.
+- Undoing passes over a link that only added entries the organizer can't see, and that hidden part comes back as an object of its own.
+- Undoing and unlinking may discard, unasked, a value that the organizer can't see.
+- Neither gives away a hidden entry's words or figures. A value may hint that there's a hidden link, as when it stays on an entry that seems to be alone.
+- The page asks first whenever unlinking or undoing would discard a value that the organizer may see, even one that another value is covering. It says that the value may be discarded, since it can stay on a hidden link. It also asks before unlinking takes a valued object fully apart.
 - Objects that were linked before parts were recorded count as made from single entries.

@@ -52,7 +52,7 @@ A change that breaks one of these isn't saved. A new release also tests all the 
 - Random steps by four people in three rooms are compared with a plain model of the inventory, its values, the ranking, the download and everyone's progress. The steps correct entries, change roles, remove people, and link, unlink, undo and value objects. Each link is also undone, to see that everything comes back and that nobody's total rose.
 - Random values from organizers with any set of three rooms, as every kind of reader sees them, and that people who have finished the same rooms see the same.
 - That objects linked by the first release act just like newer ones, under random changes.
-- That you're shown the same whatever was typed, valued, turned down, linked, unlinked or undone where you can't see. The exception is that a value on an object that spans rooms can hint that it does, which is an open question in NOTES.md.
+- That you're shown the same whatever was typed, valued, turned down, linked, unlinked or undone where you can't see. The exception is that a value on an object that spans rooms can hint that it does.
 - That the page asks before discarding a value that you may see, and won't finish a list while something is typed but not saved.
 - That the printout has the download's objects, whatever is searched for or folded.
 - Which matches are suggested. Leaving one of a pair off the claim doesn't hide it. They're guesses, and can miss a pair in a room that repeats a word many times.

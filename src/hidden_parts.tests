@@ -61,7 +61,7 @@ test "I can't tell how hidden entries are linked to mine, unlinked or undone" (s
   }
 }
 
-// This is an open question in NOTES.md. In each case Bo can tell that his entry is linked to
+// NOTES.md allows this. In each case Bo can tell that his entry is linked to
 // something, though no words or figures of the hidden entry's reach him.
 test "a value on an object that spans rooms can hint that it does" {
   (first, second) = (Valuation { price: 10 }, Valuation { price: 20 })

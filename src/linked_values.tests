@@ -199,7 +199,7 @@ test "the page asks before unlinking a value's last entry, even if another value
     tab.click("Unlink {first} (Ann)")
     expect tab.count(css(".object")) == 2 and not tab.is_visible("Cancel")
     tab.click("Unlink {second} (Bo)")
-    expect tab.has_text(css("dialog"), "This discards what was entered for {lost}.")
+    expect tab.has_text(css("dialog"), "This may discard what was entered for {lost}.")
     tab.click("Cancel")
     expect tab.count(css(".object")) == 2
     tab.click("Unlink {second} (Bo)")
@@ -238,7 +238,7 @@ test "a value for the whole outlasts unlinking, but undoing asks and then discar
     }
 
     tab.click("Undo last link of Table")
-    expect tab.has_text(css("dialog"), "This discards what was entered for “Table” ($120.00).")
+    expect tab.has_text(css("dialog"), "This may discard what was entered for “Table” ($120.00).")
     tab.click("Cancel")
     expect claim_of(home, home.ann).last() == "Total 120.00"
     tab.click("Undo last link of Table")
@@ -264,6 +264,26 @@ test "undoing asks first if a valued part would come back as a single entry" wit
     tab = home.ann.open_tab(kitchen_of(home))
     tab.click("Undo last link of Steinway")
     expect tab.has_text(css("dialog"), "what was entered for “Steinway” ($9,000.00).")
+  })
+}
+
+test "the warning is true, and the same, whether or not a hidden link keeps the value"
+    with test_tabs {
+  play(() => {
+    home = Household()
+    home.ann.send(Server.family.set_role(home.id, person_id(home.bo, home.id), :organizer))
+    hidden = home.recall(home.ann, home.garage, ["Diamond ring"])
+    _ = home.recall(home.ann, home.kitchen, [])
+    bos = home.recall(home.bo, home.kitchen, ["Ring", "Band"])
+    home.link([bos[..1], bos[1..]])
+    home.value(bos, Valuation { price: 5 })
+    has_hidden_link = each(false, true)
+    if has_hidden_link { home.link([hidden, bos]) }
+    tab = home.bo.open_tab(kitchen_of(home))
+    tab.click("Unlink Band (Bo)")
+    expect tab.has_text(css("dialog"), "This may discard what was entered for “Ring” ($5.00).")
+    tab.click("Unlink")
+    expect claim_of(home, home.bo)[0] == if has_hidden_link { "Ring 5.00" } else { "Ring" }
   })
 }
 

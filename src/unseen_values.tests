@@ -113,6 +113,17 @@ test "the dialog names the latest value that was passed over, until the object i
   })
 }
 
+test "the dialog says who will see a value, if I see the object in several rooms"
+    with scenarios, test_tabs {
+  play(() => {
+    home = Rings(diamond_ring).home
+    (viewer, name, is_told) = each((home.ann, "Diamond ring", true), (home.bo, "Ring", false))
+    tab = viewer.open_tab("/houses/{home.id}/inventory")
+    tab.click("Value {name}")
+    expect tab.is_visible("Anyone who has finished one of these rooms will see this.") == is_told
+  })
+}
+
 // ## Whoever has finished whichever rooms
 
 const room_ids: List<Text> = ["kitchen", "garage", "attic"]

@@ -110,7 +110,8 @@ pub view ObjectRow(
   </li>
 }
 
-// Names the values that would be discarded, in a sentence that another can follow.
+// Names the values at risk, in a sentence that another can follow. One that's linked to a hidden
+// entry may stay, and the words have to be the same either way.
 fn loss_text(object: ShownObject, lost: [HeldValue], currency: Currency) -> Text {
   if lost.is_empty() { return "" }
   names = lost.map(value => {
@@ -122,7 +123,7 @@ fn loss_text(object: ShownObject, lost: [HeldValue], currency: Currency) -> Text
     }
   })
 
-  "This discards what was entered for {locale.list(names)}. "
+  "This may discard what was entered for {locale.list(names)}. "
 }
 
 // A value that has no description is called by the first entry that it was given to.

@@ -60,6 +60,9 @@ pub view ValueDialog(
         <input type="checkbox" checked={edit @draft.is_left_off}/>
         "Leave it off the claim"
       </label>
+      if object.entries.any(entry => entry.room != object.room) {
+        <p class="muted">"Anyone who has finished one of these rooms will see this."</p>
+      }
       <footer>
         if has_next {
           <button class="primary" on.click={@goes_on = true}>"Save and next"</button>

@@ -2,6 +2,7 @@ import test_tabs { BrowserTab, css }
 import server/scenarios { wait }
 import ./household { Household }
 import ./main { play }
+import ./state { EntryText, Note }
 
 with scenarios
 
@@ -44,6 +45,20 @@ test "a screen that's behind can't finish a pass" {
     expect home.bo.send(Server.passes.finish(home.id, stale)) fails e
       and e.code == "changed_elsewhere"
     expect home.bo.send(Server.passes.current(home.id, home.kitchen)).number == 1
+  })
+}
+
+test "a list of a thousand long entries can be finished" {
+  set_time_limit(3m)
+  play(() => {
+    home = Household()
+    wording = Wording { text: EntryText("壺".repeat(200)), note: Note("銅".repeat(500)) }
+    for _ in 0..1_000 {
+      _ = home.cy.send(Server.passes.add(home.id, home.kitchen, wording))
+    }
+
+    for person in [copy home.cy, copy home.ann] { _ = home.recall(person, home.kitchen, []) }
+    expect home.objects(home.ann, home.kitchen).size == 1_000
   })
 }
 

@@ -1,8 +1,9 @@
 import test_tabs { BrowserTab, css }
 import server/scenarios { wait }
 import ./household { Household }
+import ./linking
 import ./main { play }
-import ./state { EntryText, Note }
+import ./state { Description, EntryText, Note, Valuation }
 
 with scenarios
 
@@ -61,6 +62,75 @@ test "a list of a thousand long entries can be finished" {
     expect home.objects(home.ann, home.kitchen).size == 1_000
   })
 }
+
+// The sizes of the requests that vouch for a whole list of words: an unfinished pass, and the
+// values in an object. Each has `count` of them.
+fn request_sizes(home: Household, room_id: Str, count: Int, words: Str) -> List<Int> {
+  ids = home.jot(home.ann, room_id, List.filled(8, words))
+  _ = home.jot(home.bo, room_id, List.filled(count, words))
+  _ = home.recall(home.ann, room_id, [])
+  pairs = ids.chunks(2).map(pair => pair.list())
+  for i, pair in pairs {
+    home.link([pair[..1], pair[1..]])
+    if i < count {
+      home.value(pair, Valuation { description: Description(words) })
+    }
+  }
+
+  home.link(pairs)
+  pass = home.bo.send(Server.passes.current(home.id, room_id))
+  [
+    Server.passes.finish(home.id, Seen.of(pass)),
+    Server.linking.unlink(home.id, home.seen_linked(ids), ids),
+    Server.linking.undo(home.id, home.seen_linked(ids)),
+  ].map(call => Int(home.ann.new_call(call).body.size))
+}
+
+test "a request that says what was shown doesn't grow with what was typed" {
+  play(() => {
+    home = Household()
+    expect request_sizes(home, home.garage, 4, "壺".repeat(200))
+      == request_sizes(home, home.kitchen, 1, "Urn")
+  })
+}
+
+// The texts are drawn from so few letters that some often move between fields, or between entries.
+test "a list is finished just if it's still as it was shown" (was: Wordings, now: Wordings) {
+  play(() => {
+    home = Household()
+    ids = was.map(
+      wording => home.bo.send(Server.passes.add(home.id, home.kitchen, wording.spelled()))
+    )
+    pass = home.bo.send(Server.passes.current(home.id, home.kitchen))
+    for i, id in ids {
+      if now.get(i) is some(wording) {
+        change = Edit.of(was[i].spelled(), wording.spelled())
+        _ = home.bo.send(Server.passes.update(home.id, id, change))
+      } else {
+        home.bo.send(Server.passes.remove(home.id, Seen.of(pass.entries[i])))
+      }
+    }
+
+    for wording in now[min(was.size, now.size)..] {
+      _ = home.bo.send(Server.passes.add(home.id, home.kitchen, wording.spelled()))
+    }
+
+    reply = home.bo.post_call(Server.passes.finish(home.id, Seen.of(pass)))
+    expect reply.contains("changed_elsewhere") == (now != was)
+    number = home.bo.send(Server.passes.current(home.id, home.kitchen)).number
+    expect number == if now == was { 2 } else { 1 }
+  })
+}
+
+table ShortWording | text: Str | note: Str {
+  one              | "a"       | ""
+  two              | "aa"      | ""
+  noted            | "a"       | "a"
+}
+
+type Wordings = List<ShortWording> where it.size <= 2
+
+fn ShortWording.spelled(self) -> Wording { Wording { text: EntryText(@text), note: Note(@note) } }
 
 test "a room can't be removed once it's begun, or begun once it's removed" {
   play(() => {

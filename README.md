@@ -54,6 +54,7 @@ A change that breaks one of these isn't saved. A new release also tests all the 
 - That objects linked by the first release act just like newer ones, under random changes.
 - That you're shown the same whatever was typed, valued, turned down, linked, unlinked or undone where you can't see. The exception is that a value on an object that spans rooms can hint that it does.
 - That the page asks before discarding a value that you may see, and won't finish a list while something is typed but not saved.
+- That a list is only finished as it was shown, however long it is. The page sends a fingerprint of it, and of an object's values when it unlinks or undoes.
 - That the printout has the download's objects, whatever is searched for or folded.
 - Which matches are suggested. Leaving one of a pair off the claim doesn't hide it. They're guesses, and can miss a pair in a room that repeats a word many times.
 - That families are kept apart on every route.

@@ -122,7 +122,7 @@ fn finish_room(organizer: TestClient, house_id: Str, room_id: Str, name: Str) {
   wording = Wording { text: "{name} bicycle" }
   ids = [1, 2, 3].map(_ => organizer.send(Server.passes.add(house_id, room_id, wording)))
   pass = organizer.send(Server.passes.current(house_id, room_id))
-  organizer.send(Server.passes.finish(house_id, Seen.of(pass)))
+  organizer.send(Server.passes.finish(house_id, Seen.of(pass.mark)))
 
   first_two = [pick(ids[..1]), pick(ids[1..2])].list()
   organizer.send(Server.matches.turn_down(house_id, Seen.of(first_two)))

@@ -75,7 +75,7 @@ test "a value on an object that spans rooms can hint that it does" {
 
   // A second value covers the first, where it would have replaced it.
   house.make(:bo, :value(0, second))
-  held = house.objects(:bo)[0].makeup.values.map(value => copy value.valuation)
+  held = house.objects(:bo)[0].held.map(value => copy value.valuation)
   expect held == if has_hidden_link { [first, second].list() } else { [second].list() }
 
   // Once d is unlinked, b isn't alone, and so keeps its value.

@@ -3,6 +3,7 @@
 part proofs/linked_values
 part proofs/undoing
 
+import json { Json }
 import ./state { GivenValue, Link, Part, Valuation }
 import ./valuations
 
@@ -395,6 +396,8 @@ pub data HeldValue {
   has_one_entry: Bool,
   is_lost_by_undoing: Bool,
 }
+
+pub HeldValue is Json
 
 // This has the values that a later link's value is covering too, since they'd come back.
 pub fn held_values(history: [Link]) -> List<HeldValue> {

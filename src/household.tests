@@ -61,7 +61,7 @@ pub fn Household.jot(self, author: TestClient, room_id: Str, texts: [Str]) -> Li
 pub fn Household.recall(self, author: TestClient, room_id: Str, texts: [Str]) -> List<Text> {
   entry_ids = @jot(author, room_id, texts)
   pass = author.send(Server.passes.current(@id, room_id))
-  author.send(Server.passes.finish(@id, Seen.of(pass)))
+  author.send(Server.passes.finish(@id, Seen.of(pass.mark)))
   entry_ids
 }
 
@@ -89,7 +89,7 @@ pub fn Household.seen_linked(self, entry_ids: [Text]) -> Seen<LinkedPick> {
   Seen.of(LinkedPick { pick: pick(entry_ids), makeup: @object(entry_ids).makeup })
 }
 
-fn Household.object(self, entry_ids: [Text]) -> ShownObject {
+pub fn Household.object(self, entry_ids: [Text]) -> ShownObject {
   all_objects = @ann.send(Server.inventory.whole(@id)).objects
   all_objects.first_where(it => it.id == entry_ids[0]) else panic("Ann can see it")
 }

@@ -5,6 +5,7 @@ import text_search
 import server/backend { User }
 import ./access { Relative }
 import ./account
+import ./fingerprints
 import ./histories { HeldValue, OwnValues, Worth }
 import ./objects { Memory, Object }
 import ./rooms { ShownRoom }
@@ -14,11 +15,11 @@ import ./valuations
 pub data ShownEntry { key id: Text, wording: Wording, author: Text, room: Text, pass: Int }
 
 // How an object was put together, as far as the caller may see. `last_link_id` is the link that
-// undoing would undo.
-pub data Makeup { last_link_id: Text?, values: List<HeldValue> }
+// undoing would undo, and `fingerprint` is that of the values that it holds.
+pub data Makeup { last_link_id: Text?, fingerprint: Text }
 
-fn Makeup.new(history: [Link]) -> Makeup {
-  Makeup { last_link_id: histories.last_link_id(history), values: histories.held_values(history) }
+fn Makeup.new(history: [Link], held: [HeldValue]) -> Makeup {
+  Makeup { last_link_id: histories.last_link_id(history), fingerprint: fingerprints.of(held) }
 }
 
 // A later value that didn't replace an object's own, since its giver couldn't see that.
@@ -35,6 +36,7 @@ pub data ShownObject {
   valuation: Valuation,
   passed_over: List<PassedOver>,
   amount: Money?,
+  held: List<HeldValue>,
   makeup: Makeup,
 }
 
@@ -234,7 +236,8 @@ pub fn find_linked(db: State, me: Relative, seen: Seen<LinkedPick>) -> Object {
   }
 
   object = copy look_up(db, me, [seen.value.pick])[0]
-  makeup = Makeup(history_of(db, me, object))
+  history = history_of(db, me, object)
+  makeup = Makeup(history, histories.held_values(history))
   seen.check_unchanged(LinkedPick { pick: Pick(object), makeup })
   if object.memories.size < 2 { fail calls.invalid("That entry isn't linked to anything.") }
   object
@@ -251,6 +254,7 @@ pub fn shown(db: State, me: Relative, object: Object) -> ShownObject {
   first = object.memories[0]
   history = history_of(db, me, object)
   Worth { valuation, source_id } = worth_from(db, me, object, history)
+  held = histories.held_values(history)
   notes = object.memories.map(memory => Text(memory.wording.note.trim()))
   ShownObject {
     id: first.id,
@@ -263,7 +267,8 @@ pub fn shown(db: State, me: Relative, object: Object) -> ShownObject {
     passed_over: histories.passed_over(history, source_id)
       .map(value => PassedOver { valuation: value.valuation, first_entry_id: value.entry_ids[0] }),
     amount: valuations.amount(valuation),
-    makeup: Makeup(history),
+    makeup: Makeup(history, held),
+    held,
   }
 }
 

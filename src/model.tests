@@ -194,7 +194,7 @@ fn Model.finish(edit self, scene: Scene, person: Person, room: Room) {
   pass = client.send(Server.passes.current(scene.home.id, scene.room_id(room)))
   typed = @entries.filter(it => it.person == person and it.room == room and not it.is_finished)
   expect pass.entries == typed.map(entry => OwnEntry { id: entry.id, wording: entry.wording })
-  client.send(Server.passes.finish(scene.home.id, Seen.of(pass)))
+  client.send(Server.passes.finish(scene.home.id, Seen.of(pass.mark)))
   _ = @finished.add((person, room))
   for edit entry in @entries {
     if entry.person == person and entry.room == room { entry.is_finished = true }
@@ -308,7 +308,7 @@ fn Model.unlink(edit self, scene: Scene, person: Person, choice: Int, bits: u8) 
 
   if leaving.is_empty() { leaving.push(ids[choice / 8 % ids.size]) }
   held_before = @all_held(person)
-  shown_values = scene.run_by(person).seen_linked(ids).value.makeup.values
+  shown_values = scene.run_by(person).object(ids).held
   scene.run_by(person).unlink(ids, leaving)
   for id in leaving {
     label = @new_label()
@@ -328,7 +328,7 @@ fn Model.undo(edit self, scene: Scene, person: Person, choice: Int) {
   object = linked[choice % linked.size]
   held_before = @all_held(person)
   warned = scene.run_by(person)
-    .seen_linked(ids_of(object)).value.makeup.values
+    .object(ids_of(object)).held
     .filter(value => value.is_lost_by_undoing)
     .map(value => copy value.valuation)
   scene.run_by(person).undo(ids_of(object))
@@ -423,7 +423,7 @@ fn Model.compare(self, scene: Scene, person: Person) {
       worth.passed_over.map(position => copy @values[position].valuation)
     })
 
-  held = whole.objects.flat_map(object => object.makeup.values.map(value => copy value.valuation))
+  held = whole.objects.flat_map(object => object.held.map(value => copy value.valuation))
   expect in_order(held) == in_order(@all_held(person))
   expect whole.total == claimed.sum(line => line.amount() else 0)
   @compare_ranking(client.send(Server.gaps.by_room(scene.home.id)), person, claimed)

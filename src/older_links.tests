@@ -75,7 +75,7 @@ fn in_older_form(house: Bench) -> Bench {
   for object in house.objects(:ann) {
     object_id = house.db.links.get(("elm", object.id)) else continue
     older.db.histories.remove(("elm", object_id))
-    if object.makeup.values.first() is some(given) {
+    if object.held.first() is some(given) {
       older.db.valuations.insert(("elm", object_id), SavedValuation("elm", given.valuation))
     }
   }

@@ -1,24 +1,31 @@
 // A pass is one person's walk through one room. What they type stays theirs alone until they finish
 // it, and can't be changed after. Whatever they remember later goes in another pass.
 import calls { Edit, Seen }
+import json { Json }
 import server/backend { Tx, User }
 import server/private_rows { Private }
 import ./access { Relative }
+import ./fingerprints
 import ./rooms { ShownRoom }
 import ./state { Entry, State, Wording }
 
 pub data OwnEntry { key id: Text, wording: Wording }
+pub OwnEntry is Json
 
 // Passes are numbered from 1.
-pub data Pass { room: ShownRoom, number: Int, entries: List<OwnEntry> }
+pub data Pass { room: ShownRoom, number: Int, entries: List<OwnEntry>, mark: PassMark }
+
+// How the page names a pass. If anything in it has changed since, the fingerprint won't match.
+pub data PassMark { room_id: Text, fingerprint: Text }
 
 fn open_pass(db: State, me: Relative, room_id: Str) -> Pass {
-  Pass {
-    room: ShownRoom(room_id, access.room(db, me, room_id)),
-    number: db.passes_finished(me.house_id, room_id, me.id) + 1,
-    entries: access.unfinished_entries(db, me, room_id)
-      .map(((id, wording)) => OwnEntry { id, wording }),
-  }
+  room = ShownRoom(room_id, access.room(db, me, room_id))
+  number = db.passes_finished(me.house_id, room_id, me.id) + 1
+  entries =
+    access.unfinished_entries(db, me, room_id).map(((id, wording)) => OwnEntry { id, wording })
+  heading = "{number} {room.details.kind.name} {room.details.name}"
+  fingerprint = fingerprints.of([heading, fingerprints.of(entries)])
+  Pass { room, number, entries, mark: PassMark { room_id, fingerprint } }
 }
 
 export query current(user: User, db: State, house_id: Text, room_id: Text) -> Pass {
@@ -70,11 +77,11 @@ export mutation remove(user: User, edit db: State, house_id: Text, seen: Seen<Ow
   db.entries.remove(me.key(id))
 }
 
-// This takes the whole pass as it was shown, so that nobody shares an entry that they haven't seen,
+// A pass is only finished as it was shown, so that nobody shares an entry that they haven't seen,
 // such as one that they typed on another device.
-export mutation finish(user: User, edit db: State, house_id: Text, seen: Seen<Pass>) {
+export mutation finish(user: User, edit db: State, house_id: Text, seen: Seen<PassMark>) {
   me = access.relative(db, user, house_id)
-  room_id = seen.value.room.id
-  seen.check_unchanged(open_pass(db, me, room_id))
+  room_id = seen.value.room_id
+  seen.check_unchanged(open_pass(db, me, room_id).mark)
   db.passes.put((house_id, room_id, me.id), db.passes_finished(house_id, room_id, me.id) + 1)
 }

@@ -41,7 +41,7 @@ test "a finished entry can't be changed, and a later one goes in the next pass" 
 test "a screen that's behind can't finish a pass" {
   play(() => {
     home = Household()
-    stale = Seen.of(home.bo.send(Server.passes.current(home.id, home.kitchen)))
+    stale = Seen.of(home.bo.send(Server.passes.current(home.id, home.kitchen)).mark)
     _ = home.jot(home.bo, home.kitchen, ["Typed on the phone"])
     expect home.bo.send(Server.passes.finish(home.id, stale)) fails e
       and e.code == "changed_elsewhere"
@@ -80,7 +80,7 @@ fn request_sizes(home: Household, room_id: Str, count: Int, words: Str) -> List<
   home.link(pairs)
   pass = home.bo.send(Server.passes.current(home.id, room_id))
   [
-    Server.passes.finish(home.id, Seen.of(pass)),
+    Server.passes.finish(home.id, Seen.of(pass.mark)),
     Server.linking.unlink(home.id, home.seen_linked(ids), ids),
     Server.linking.undo(home.id, home.seen_linked(ids)),
   ].map(call => Int(home.ann.new_call(call).body.size))
@@ -115,7 +115,7 @@ test "a list is finished just if it's still as it was shown" (was: Wordings, now
       _ = home.bo.send(Server.passes.add(home.id, home.kitchen, wording.spelled()))
     }
 
-    reply = home.bo.post_call(Server.passes.finish(home.id, Seen.of(pass)))
+    reply = home.bo.post_call(Server.passes.finish(home.id, Seen.of(pass.mark)))
     expect reply.contains("changed_elsewhere") == (now != was)
     number = home.bo.send(Server.passes.current(home.id, home.kitchen)).number
     expect number == if now == was { 2 } else { 1 }

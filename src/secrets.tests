@@ -26,7 +26,7 @@ fn add_all(home: Household, author: TestClient, texts: [Str]) -> Reply {
 fn finish_with(home: Household, author: TestClient, texts: [Str]) -> Reply {
   _ = add_all(home, author, texts)
   pass = author.send(Server.passes.current(home.id, home.kitchen))
-  author.post_call(Server.passes.finish(home.id, Seen.of(pass)))
+  author.post_call(Server.passes.finish(home.id, Seen.of(pass.mark)))
 }
 
 test "until I finish a room, I can't tell what or how much anyone listed there" {

@@ -4,6 +4,7 @@
 part invariants
 part rules
 
+import json { Json }
 import time
 import server/members
 import server/private_rows { Private }
@@ -57,6 +58,7 @@ pub type EntryText = Text
 
 pub type Note = Text where it.char_count() <= 500, "Keep the details to 500 characters."
 pub data Wording { text: EntryText, note: Note = "" }
+pub Wording is Json
 
 // One thing that one person remembered, in the pass with that number. Only `access.wording` can
 // read what they wrote.
@@ -89,6 +91,8 @@ pub data Valuation {
   price: Price? = none,
   is_left_off: Bool = false,
 }
+
+pub Valuation is Json
 
 // The row around a Valuation. Whatever is added to it later won't be sent to the page.
 pub data SavedValuation { valuation: Private<Valuation> }

@@ -68,7 +68,8 @@ class Person:
         # Every entry is like every other, which is the worst case for suggesting matches.
         wording = {"text": "Small wooden box", "note": "On the shelf"}
         ids = [self.call("passes/add", **place, wording=wording) for _ in range(THINGS)]
-        self.call("passes/finish", house_id=house_id, seen=self.call("passes/current", **place))
+        mark = self.call("passes/current", **place)["mark"]
+        self.call("passes/finish", house_id=house_id, seen=mark)
         return ids
 
 

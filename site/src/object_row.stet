@@ -25,7 +25,7 @@ pub view ObjectRow(
     skip if running
 
     comes_apart = object.entries.size - entry_ids.size < 2
-    lost = object.makeup.values.filter(value => {
+    lost = object.held.filter(value => {
       comes_apart or (value.has_one_entry and entry_ids.has(value.first_entry_id))
     })
 
@@ -42,7 +42,7 @@ pub view ObjectRow(
   action undo() {
     skip if running
 
-    lost = object.makeup.values.filter(value => value.is_lost_by_undoing)
+    lost = object.held.filter(value => value.is_lost_by_undoing)
     if not lost.is_empty() {
       detail = loss_text(object, lost, currency) + "The objects that went into the link come back."
       if not await dialog.confirm("Undo the last link?", detail, accept: "Undo link") { return }

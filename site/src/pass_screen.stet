@@ -58,7 +58,7 @@ view AlreadyListed(house_id: Text, room_id: Text) {
 }
 
 view FinishBar(house_id: Text, pass: Pass) {
-  live decision = calls.deciding_on(pass)
+  live decision = calls.deciding_on(pass.mark)
 
   action finish() {
     skip if running

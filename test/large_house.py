@@ -3,74 +3,21 @@
 
 Four relatives each list 60 things in each of 20 rooms, which makes 4,800 entries.
 """
-import http.client
-import json
-import os
-import re
-import subprocess
-import time
 from concurrent.futures import ThreadPoolExecutor
 
-PORT = int(os.environ["PORT"])
+from serving import Person, running_server
+
 PEOPLE, ROOMS, THINGS = ["ann", "bo", "cy", "di"], 20, 60
 CHAINED = 200
 
 
-def wait_for(find):
-    for _ in range(300):
-        if found := find():
-            return found
-        time.sleep(0.1)
-    raise TimeoutError(open("server.log").read()[-2000:])
-
-
-def is_listening():
-    try:
-        http.client.HTTPConnection("127.0.0.1", PORT).connect()
-        return True
-    except ConnectionError:
-        return False
-
-
-def mailed_codes():
-    return re.findall(r"\b\w{4}-\w{4}-\w{4}\b", open("server.log").read())
-
-
-class Person:
-    def __init__(self, name):
-        self.cookie = ""
-        form = {"name": name, "email": f"{name}@example.com", "password": "a-long-password"}
-        earlier = len(mailed_codes())
-        self.call("account/join", **form, code=None)
-        self.call("account/join", **form, code=wait_for(lambda: mailed_codes()[earlier:])[0])
-
-    def call(self, path, **arguments):
-        connection = http.client.HTTPConnection("127.0.0.1", PORT, timeout=60)
-        headers = {"Content-Type": "application/json", "Origin": f"http://127.0.0.1:{PORT}"}
-        if self.cookie:
-            headers["Cookie"] = self.cookie
-        connection.request("POST", f"/_calls/{path}", json.dumps(arguments), headers)
-        reply = connection.getresponse()
-        body = reply.read()
-        connection.close()
-        assert reply.status == 200, (path, reply.status, body)
-        self.cookie = (reply.getheader("Set-Cookie") or self.cookie).split(";")[0]
-        return json.loads(body)
-
-    def timed(self, path, **arguments):
-        start = time.monotonic()
-        result = self.call(path, **arguments)
-        print(f"{path}: {time.monotonic() - start:.3f} s")
-        return result
-
-    def recall(self, house_id, room_id):
-        place = {"house_id": house_id, "room_id": room_id}
-        # Every entry is like every other, which is the worst case for suggesting matches.
-        wording = {"text": "Small wooden box", "note": "On the shelf"}
-        ids = [self.call("passes/add", **place, wording=wording) for _ in range(THINGS)]
-        mark = self.call("passes/current", **place)["mark"]
-        self.call("passes/finish", house_id=house_id, seen=mark)
-        return ids
+def recall(person, house_id, room_id):
+    place = {"house_id": house_id, "room_id": room_id}
+    # Every entry is like every other, which is the worst case for suggesting matches.
+    wording = {"text": "Small wooden box", "note": "On the shelf"}
+    ids = [person.call("passes/add", **place, wording=wording) for _ in range(THINGS)]
+    person.finish(house_id, room_id)
+    return ids
 
 
 def check_large_house():
@@ -84,7 +31,7 @@ def check_large_house():
         ann.call("rooms/add", house_id=house_id, details={"name": f"Room {n}"}) for n in range(ROOMS)
     ]
     with ThreadPoolExecutor() as pool:
-        lists = list(pool.map(lambda who: [who.recall(house_id, room) for room in rooms], family))
+        lists = list(pool.map(lambda who: [recall(who, house_id, room) for room in rooms], family))
 
     # Everyone's first entry in the first room is the same object.
     picks = [{"entry_ids": [own[0][0]]} for own in lists]
@@ -126,12 +73,5 @@ def check_large_object(ann, house_id):
     assert len(objects()) == len(PEOPLE) * ROOMS * THINGS
 
 
-with open("server.log", "w") as log:
-    settings = {**os.environ, "SMTP": "log"}
-    server = subprocess.Popen([os.environ["PROGRAM"]], env=settings, stdout=log, stderr=log)
-    try:
-        wait_for(is_listening)
-        check_large_house()
-    finally:
-        server.terminate()
-        server.wait()
+with running_server():
+    check_large_house()

@@ -1,0 +1,1 @@
+// What one account can pile up.

@@ -70,6 +70,10 @@ pub State is saved_state.Stored {
     kept_histories = tx.keeps_rule("a new link has a history", links_have_histories(before, after))
     proved require kept_histories
 
+    kept_limits =
+      tx.keeps_rule("nothing is added past a limit", is_within_limits(before, after, me))
+    proved require kept_limits
+
     // Otherwise the object would pass for one from the first release, without its parts and values.
     is_history_kept = after.histories.all_changes(before.histories, (key, _, history) => {
       history is not none or after.links.count_by(it => it.object, key) == 0
@@ -174,4 +178,21 @@ fn links_have_histories(before: State, after: State) -> Bool {
   after.links.all_changes(before.links, (key, _, new_link) => {
     new_link is not some(object_id) or after.histories.has((key.0, object_id))
   })
+}
+
+// A new house has only one room of each kind, and an account can only start a few.
+fn is_within_limits(before: State, after: State, me: Str) -> Bool {
+  after.entries.all_changes(before.entries, (_, old_entry, _) => {
+    old_entry is not none or after.entries.count_by(it => it.author, me) <= limits.max_entries
+  })
+    and after.rooms.all_changes(before.rooms, (key, old_room, _) => {
+      old_room is not none
+        or not before.houses.has(key.0)
+        or after.rooms.count_under(key.0) <= limits.max_rooms
+    })
+    and after.family.all_changes(before.family, (key, old_place, _) => {
+      old_place is not none
+        or not before.houses.has(key.0)
+        or after.family.count_by(it => it.person, key.1) <= limits.max_houses_to_be_in
+    })
 }

@@ -12,6 +12,7 @@ import server/saved_state
 import server/store
 import ../share/room_kinds { RoomKind }
 import ./histories
+import ./limits
 import ./roles { Role }
 
 // A form shows the message that follows each `where`.
@@ -65,10 +66,13 @@ pub Wording is Json
 pub data Entry { room_id: Text, author_id: Text, pass: Int, wording: Private<Wording> }
   where pass >= 1
 
-pub data EntryIndexes { room: store.Index<(Text, Text)> }
+pub data EntryIndexes { room: store.Index<(Text, Text)>, author: store.Index<Text> }
 
 pub EntryIndexes is store.Indexes<(Text, Text), Entry> {
-  fn add_keys(edit self, key: (Text, Text), entry: Entry) { @room.add((key.0, entry.room_id)) }
+  fn add_keys(edit self, key: (Text, Text), entry: Entry) {
+    @room.add((key.0, entry.room_id))
+    @author.add(entry.author_id)
+  }
 }
 
 pub data LinkIndexes { object: store.Index<(Text, Text)> }

@@ -1,0 +1,140 @@
+#!/usr/bin/env python3
+"""One account saves all that it can on a server of 512 MB, while another family adds entries.
+
+Each pile has to end in a refusal that names its limit.
+"""
+import itertools
+import threading
+from concurrent.futures import ThreadPoolExecutor
+
+from serving import Person, Refused, running_server
+
+LONGEST = {"text": "🔥" * 200, "note": "🔥" * 500}
+BLANK = {"description": "", "quantity": 1, "price": None, "is_left_off": False}
+
+
+def pile_up(limit, save, tries, at_once=1):
+    """Calls `save` with 0, 1, 2 and so on until it's refused, and returns how many were saved."""
+    numbers, refusals = itertools.count(), []
+
+    def go_on(_):
+        saved = 0
+        while not refusals and (number := next(numbers)) < tries:
+            try:
+                save(number)
+                saved += 1
+            except Refused as refusal:
+                refusals.append(str(refusal))
+        return saved
+
+    with ThreadPoolExecutor(at_once) as pool:
+        saved = sum(pool.map(go_on, range(at_once)))
+    assert refusals and all(limit in refusal for refusal in refusals), (limit, saved, refusals)
+    return saved
+
+
+def pile_up_lists(mal):
+    """Returns two houses: one with 33 entries in each of its rooms, and one with all the rest."""
+
+    def add_room(house_id, number):
+        return mal.call("rooms/add", house_id=house_id, details={"name": f"Room {number}"})
+
+    def add_entry(house_id, room_id, wording):
+        mal.call("passes/add", house_id=house_id, room_id=room_id, wording=wording)
+
+    start = lambda _: mal.call("houses/start", name="Oak Lane", kinds=[])
+    assert pile_up("10 houses", start, 100, at_once=8) == 10
+    wide, deep = [house["id"] for house in mal.call("houses/mine")[:2]]
+    assert pile_up("100 rooms", lambda number: add_room(wide, number), 200, at_once=8) == 100
+    for room in mal.call("rooms/list", house_id=wide):
+        for _ in range(33):
+            add_entry(wide, room["id"], {"text": "Box"})
+        mal.finish(wide, room["id"])
+
+    room_id = add_room(deep, 0)
+    add_longest = lambda _: add_entry(deep, room_id, LONGEST)
+    assert pile_up("10,000 entries", add_longest, 10_000, at_once=8) == 10_000 - 3_300
+    mal.finish(deep, room_id)
+    return wide, deep
+
+
+def objects_in(person, house_id):
+    return person.call("inventory/whole", house_id=house_id)["objects"]
+
+
+def pick(ids):
+    return {"entry_ids": sorted(ids)}
+
+
+def pile_up_turned_down(mal, house_id):
+    """Two objects that are both in every room are turned down in each."""
+    ids = [shown["id"] for shown in objects_in(mal, house_id)]
+    objects = [ids[start::33] for start in range(33)]
+    for entry_ids in objects:
+        mal.call("linking/link", house_id=house_id, seen=[pick([id]) for id in entry_ids])
+    pairs = list(itertools.combinations(map(pick, objects), 2))
+    turn_down = lambda number: mal.call("matches/turn_down", house_id=house_id, seen=pairs[number])
+    assert pile_up("50,000 matches", turn_down, len(pairs)) == 500
+
+
+def pile_up_links_and_values(mal, house_id):
+    ids = [shown["id"] for shown in objects_in(mal, house_id)]
+    first, rest = pick(ids[:1]), pick(ids[1:])
+    mal.call("linking/link", house_id=house_id, seen=[pick([id]) for id in ids[1:]])
+    values = [BLANK] + [{**BLANK, "description": "🔥" * 200, "quantity": n} for n in range(1, 20)]
+
+    def value(number):
+        change = {"was": values[number], "now": values[number + 1]}
+        mal.call("valuing/save", house_id=house_id, seen=rest, change=change)
+
+    # A link stays in the object's history even when it no longer joins anything.
+    def link_and_unlink(_):
+        mal.call("linking/link", house_id=house_id, seen=[first, rest])
+        seen = {"pick": pick(ids), "makeup": objects_in(mal, house_id)[0]["makeup"]}
+        mal.call("linking/unlink", house_id=house_id, seen=seen, **first)
+
+    assert pile_up("50,000 entries", value, 19) == 7
+    assert pile_up("100,000 entries", link_and_unlink, 19) == 13
+
+
+def pile_up_replies(person):
+    """The server keeps each change's reply for a day, in case it's asked for again."""
+    house_id = person.call("houses/start", name="Oak Lane", kinds=["kitchen"])
+    room_id = person.call("rooms/list", house_id=house_id)[0]["id"]
+
+    # Each of these characters takes six bytes in a reply.
+    wordings = [{"text": "Box", "note": "\1" * size} for size in (160, 500)]
+    place = {"house_id": house_id, "room_id": room_id}
+    ids = [person.call("passes/add", **place, wording=wording) for wording in wordings]
+
+    def correct(number):
+        kind = int(number % 8 == 0)
+        change = {"was": wordings[kind], "now": wordings[kind]}
+        person.call("passes/update", house_id=house_id, entry_id=ids[kind], change=change)
+
+    assert pile_up("40,000 changes", correct, 50_000, at_once=16) == 40_000 - 3
+
+
+def keep_adding(ann, is_over):
+    house_id = ann.call("houses/start", name="Elm Street", kinds=["kitchen"])
+    place = {"house_id": house_id, "room_id": ann.call("rooms/list", house_id=house_id)[0]["id"]}
+    while True:
+        is_last = is_over.wait(0.1)
+        ann.call("passes/add", **place, wording=LONGEST)
+        if is_last:
+            return
+
+
+with running_server(STET_MEMORY="512M"), ThreadPoolExecutor(1) as family:
+    ann, mal, twin = Person("ann"), Person("mal"), Person("twin")
+    is_over = threading.Event()
+    adding = family.submit(keep_adding, ann, is_over)
+    try:
+        # A second account piles up the replies, so that the first has changes left for the rest.
+        pile_up_replies(twin)
+        wide, deep = pile_up_lists(mal)
+        pile_up_turned_down(mal, wide)
+        pile_up_links_and_values(mal, deep)
+    finally:
+        is_over.set()
+    adding.result()

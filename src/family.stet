@@ -3,6 +3,7 @@ import calls
 import server/backend { Tx, User }
 import ./access
 import ./account
+import ./limits
 import ./state { FamilyRole, Membership, State }
 
 pub data Person { key id: Text, name: Text, role: FamilyRole, is_me: Bool, may_change: Bool }
@@ -37,6 +38,7 @@ export query invitation(user: User, db: State, house_id: Text, code: Text) -> In
 export mutation accept(user: User, edit db: State, house_id: Text, code: Text) {
   _ = access.invited_to(db, house_id, code)
   if db.is_in_family(house_id, user.id) { return }
+  limits.check_can_join(db, user.id)
   db.family.insert((house_id, user.id), Membership { role: :relative, invited_with: code })
 }
 

@@ -4,6 +4,7 @@ import time
 import server/backend { Now, Tx, User }
 import ../share/room_kinds { RoomKind }
 import ./access
+import ./limits
 import ./state { ClaimNumber, Currency, House, HouseName, Membership, Room, RoomName, State }
 
 pub data HouseDetails {
@@ -41,14 +42,17 @@ export mutation start(
   name: HouseName,
   kinds: List<RoomKind>,
 ) -> Text {
+  limits.count(edit db, user.id, :houses, 1)
   house_id = tx.new_id()
   db.houses.insert(house_id, House { name })
   db.invitation_codes.insert(house_id, tx.new_id())
   db.family.insert((house_id, user.id), Membership { role: :organizer })
   for kind in RoomKind.all {
-    // No room is removed here, which the proof of the rules needs to know.
+    // No room is removed here, or added to another house, which the proof of the rules needs to
+    // know.
     invariant every key: (Text, Text) {
-      if (old db).rooms.row(key) is not none { db.rooms.row(key) is not none }
+      db.rooms.row(key) == (old db).rooms.row(key)
+        or (key.0 == house_id and db.rooms.row(key) is not none)
     }
 
     if not kinds.has(kind) { continue }

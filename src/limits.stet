@@ -1,5 +1,54 @@
 // What one account can pile up, so that it can't fill the server for everyone else. Each limit only
 // stops something from being added, so whatever is already past one still opens.
+import calls
+import ./state { State }
+
 pub const max_entries = 10_000
 pub const max_rooms = 100
 pub const max_houses_to_be_in = 100
+
+// What's counted over an account's whole life, since the rows don't say who saved them. A case's
+// name is saved, as part of a key.
+pub table Tally | most: Int | verb: Str | things: Str {
+  houses        | 10        | "start"   | "houses"
+}
+
+// Adds to the user's tally, unless that would take it past its limit.
+pub fn count(edit db: State, user_id: Str, tally: Tally, amount: Size) {
+  so_far = counted(db, user_id, tally)
+  if amount > tally.most - so_far {
+    fail calls.invalid(
+      "An account can {tally.verb} up to {tally.most.with_commas()} {tally.things}."
+    )
+  }
+
+  db.tallies.put((user_id, tally.name), so_far + amount)
+}
+
+fn counted(db: State, user_id: Str, tally: Tally) -> Size {
+  if db.tallies.get((user_id, tally.name)) is some(saved) { return saved }
+
+  // Before tallies were kept, a house's starter was only known by having had no invitation.
+  places = db.family.all_with_key(it => it.person, user_id).values()
+  places.count(place => place.invited_with is none)
+}
+
+pub fn check_can_add_entry(db: State, user_id: Str) {
+  if db.entries.count_by(it => it.author, user_id) >= max_entries {
+    fail calls.invalid(
+      "An account can have up to {max_entries.with_commas()} entries across all its houses. Removing one that isn't finished frees its place."
+    )
+  }
+}
+
+pub fn check_can_add_room(db: State, house_id: Str) {
+  if db.rooms.count_under(house_id) >= max_rooms {
+    fail calls.invalid("A house can have up to {max_rooms} rooms.")
+  }
+}
+
+pub fn check_can_join(db: State, user_id: Str) {
+  if db.family.count_by(it => it.person, user_id) >= max_houses_to_be_in {
+    fail calls.invalid("An account that's in {max_houses_to_be_in} houses can't join another.")
+  }
+}

@@ -1,13 +1,18 @@
 import calls
 import test_tabs { css }
+import server/backend
+import server/private_rows { Private }
+import server/saved_state
 import server/scenarios
 import ./account { joined }
-import ./household { Household }
+import ./bench { Bench }
+import ./family
+import ./household { Household, let_in, person_id }
 import ./houses
 import ./main { play }
 import ./passes
 import ./rooms { RoomDetails }
-import ./state { RoomName, Wording }
+import ./state { Entry, House, Membership, Room, RoomName, Wording }
 
 test "an account can start ten houses, and a house can have a hundred rooms"
     with scenarios, test_tabs {
@@ -72,4 +77,86 @@ test "an account can have ten thousand entries, and another family goes on addin
     expect mal.send(Server.passes.add(places[0].0, places[0].1, kettle)) fails e
       and e.message.contains("up to 10,000 entries")
   })
+}
+
+test "being removed from a house doesn't let its starter start another" with scenarios {
+  play(() => {
+    mal = joined("Mal")
+    house_ids = List.filled_by(10, _ => mal.send(Server.houses.start("Oak Lane", [])))
+    house_id = house_ids[0]
+    helper = let_in(mal, house_id, "Bo")
+    mal.send(Server.family.set_role(house_id, person_id(helper, house_id), :organizer))
+    helper.send(Server.family.remove(house_id, person_id(mal, house_id)))
+    expect mal.send(Server.houses.start("Oak Lane", [])) fails e and e.message.contains("10 houses")
+
+    // A house that he only joined isn't one of his ten.
+    for _ in 0..10 { _ = helper.send(Server.houses.start("Elm Street", [])) }
+  })
+}
+
+// The bench's house, with Ann in this many others that were saved before there were limits.
+fn with_houses(count: Int, place: Membership) -> State {
+  var db = Bench().db
+  for i in 0..count {
+    db.houses.insert("oak {i}", House { name: "Oak Lane" })
+    db.family.insert(("oak {i}", "ann"), place)
+  }
+
+  db
+}
+
+test "the houses that were started before there was a limit count toward it" {
+  var db = with_houses(8, Membership { role: :organizer })
+  var tx = saved_state.fake_tx("ann", Moment.epoch())
+  _ = houses.start(backend.fake_user("ann"), edit db, edit tx, "Tenth", [])
+  expect houses.start(
+    backend.fake_user("ann"),
+    edit db,
+    edit tx,
+    "Eleventh",
+    [],
+  ) fails calls.CallError(e) and e.message == "An account can start up to 10 houses."
+}
+
+test "an account that's in a hundred houses can't join another" {
+  var db = with_houses(98, Membership { role: :relative, invited_with: "code" })
+  for house_id in ["fir", "yew"] {
+    db.houses.insert(house_id, House { name: "Another" })
+    db.invitation_codes.insert(house_id, "code")
+  }
+
+  for _ in 0..2 {
+    family.accept(backend.fake_user("ann"), edit db, "fir", "code")
+  }
+
+  expect family.accept(backend.fake_user("ann"), edit db, "yew", "code") fails calls.CallError(e)
+    and e.message == "An account that's in 100 houses can't join another."
+}
+
+test "what's already past a limit still opens, and can be corrected, finished or removed" {
+  ann = backend.fake_user("ann")
+  var db = with_houses(120, Membership { role: :organizer })
+  var tx = saved_state.fake_tx("ann", Moment.epoch())
+  for i in 0..110 {
+    db.rooms.insert(("elm", "den {i}"), Room { name: RoomName("Den {i}"), kind: :other })
+  }
+
+  wording = Wording { text: "Kettle" }
+  entry = Entry { room_id: "den 0", author_id: "ann", pass: 1, wording: Private("ann", wording) }
+  for i in 0..10_010 { db.entries.insert(("elm", "kettle {i}"), entry) }
+  expect passes.add(ann, edit db, edit tx, "elm", "den 1", wording) fails calls.CallError(e)
+    and e.kind is :invalid
+  expect houses.mine(ann, db).size == 121 and rooms.list(ann, db, "elm").size == 112
+
+  before = copy db
+  den = RoomDetails { name: "Den 1" }
+  _ = rooms.update(ann, edit db, "elm", "den 1", calls.Edit.of(den, RoomDetails { name: "Study" }))
+  _ = passes.update(ann, edit db, "elm", "kettle 0", calls.Edit.of(wording, Wording {
+    text: "Urn",
+  }))
+
+  passes.remove(ann, edit db, "elm", calls.Seen.of(passes.OwnEntry { id: "kettle 1", wording }))
+  passes.finish(ann, edit db, "elm", calls.Seen.of(passes.current(ann, db, "elm", "den 0").mark))
+  saved_state.run_rules(before, db, edit tx)
+  expect tx.broken_rule is none
 }

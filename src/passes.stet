@@ -6,6 +6,7 @@ import server/backend { Tx, User }
 import server/private_rows { Private }
 import ./access { Relative }
 import ./fingerprints
+import ./limits
 import ./rooms { ShownRoom }
 import ./state { Entry, State, Wording }
 
@@ -43,6 +44,7 @@ export mutation add(
 ) -> Text {
   me = access.relative(db, user, house_id)
   _ = access.room(db, me, room_id)
+  limits.check_can_add_entry(db, me.id)
   pass = db.passes_finished(house_id, room_id, me.id) + 1
   entry_id = tx.new_id()
   db.entries.insert(me.key(entry_id), Entry {

@@ -4,6 +4,7 @@ import unicode
 import server/backend { Tx, User }
 import ../share/room_kinds { RoomKind }
 import ./access
+import ./limits
 import ./state { Room, RoomName, State }
 
 pub data RoomDetails { name: RoomName, kind: RoomKind = :other }
@@ -27,6 +28,7 @@ export mutation add(
   details: RoomDetails,
 ) -> Text {
   me = access.organizer(db, user, house_id)
+  limits.check_can_add_room(db, house_id)
   room_id = tx.new_id()
   save(edit db, me, room_id, details)
   room_id

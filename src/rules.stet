@@ -21,6 +21,7 @@ pub State is saved_state.Stored {
       histories: _,
       turned_down: _,
       valuations: _,
+      tallies: _,
     } = after
 
     me = copy tx.user_id
@@ -73,6 +74,9 @@ pub State is saved_state.Stored {
     kept_limits =
       tx.keeps_rule("nothing is added past a limit", is_within_limits(before, after, me))
     proved require kept_limits
+
+    kept_tallies = tx.keeps_rule("what I add is counted", is_counted(before, after, me))
+    proved require kept_tallies
 
     // Otherwise the object would pass for one from the first release, without its parts and values.
     is_history_kept = after.histories.all_changes(before.histories, (key, _, history) => {
@@ -195,4 +199,21 @@ fn is_within_limits(before: State, after: State, me: Str) -> Bool {
         or not before.houses.has(key.0)
         or after.family.count_by(it => it.person, key.1) <= limits.max_houses_to_be_in
     })
+}
+
+// Only I add to my tallies, which never go down or pass their limits.
+fn is_counted(before: State, after: State, me: Str) -> Bool {
+  after.tallies.all_changes(before.tallies, (key, old_count, new_count) => {
+    key.0 == me
+      and new_count is some(count)
+      and (old_count else 0) <= count
+      and limits.Tally.all.any(tally => tally.name == key.1 and count <= tally.most)
+  })
+    and after.houses.all_changes(before.houses, (_, old_house, _) => {
+      old_house is not none or has_risen(before, after, me, :houses)
+    })
+}
+
+fn has_risen(before: State, after: State, me: Str, tally: limits.Tally) -> Bool {
+  (after.tallies.get((me, tally.name)) else 0) > (before.tallies.get((me, tally.name)) else 0)
 }

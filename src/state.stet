@@ -175,6 +175,9 @@ pub type State {
   // By house and entry. An entry's own row stays here while it's linked. A linked object that has
   // no history may have a row too.
   pub valuations: store.Table<(Text, Text), SavedValuation> = store.Table(),
+
+  // By user id, and the name of a `limits.Tally`.
+  pub tallies: store.Table<(Text, Text), Size> = store.Table(),
 }
 
 pub State is store.Tables

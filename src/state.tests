@@ -7,6 +7,7 @@ fn sample_state() -> State {
   var sample = State {}
   sample.houses.insert("elm", House { name: "Elm Street" })
   sample.invitation_codes.insert("elm", "the-code")
+  sample.tallies.insert(("ann", "houses"), 1)
   set_role(edit sample, "ann", :organizer)
   set_role(edit sample, "bo", :relative)
   for room_id in ["kitchen", "garage"] {
@@ -84,6 +85,7 @@ test "a house always has an organizer" {
   for role in FamilyRole.all {
     is_started = is_allowed("cy", db => {
       db.houses.put("oak", House { name: "Oak Lane" })
+      db.tallies.put(("cy", "houses"), 1)
       set_role(edit db, "cy", role, house_id: "oak")
     })
 
@@ -123,6 +125,37 @@ test "only an organizer puts the lists together" {
   expect may == is_allowed(user_id, db => db.turned_down.put(("elm", "kettle", "radio"), true))
   expect broken_by(db => give_value(edit db, "pot"), user_id: user_id)
     == if may { "" } else { "only an organizer puts the lists together" }
+}
+
+test "nothing is added past a limit" {
+  excess = each(0, 1)
+  den = Room { name: "Den", kind: :living }
+  expect (excess == 0) == is_allowed("ann", db => {
+    for i in 0..98 + excess { db.rooms.put(("elm", "den {i}"), den) }
+  })
+
+  expect (excess == 0) == is_allowed("ann", db => {
+    for i in 0..10_000 + excess { db.entries.put(("elm", "pan {i}"), entry_by("ann")) }
+  })
+
+  expect (excess == 0) == is_allowed("ann", db => {
+    set_role(edit db, "di", :relative)
+    for i in 0..99 + excess {
+      db.family.put(("oak {i}", "di"), Membership { role: :relative })
+    }
+  })
+}
+
+test "what I add is counted, in my own tally and up to its limit" {
+  expect is_allowed("cy", db => db.tallies.put(("cy", "houses"), 10))
+  expect not is_allowed("cy", db => db.tallies.put(("cy", "houses"), 11))
+  expect not is_allowed("cy", db => db.tallies.put(("bo", "houses"), 1))
+  expect broken_by(db => db.tallies.put(("ann", "houses"), 0)) == "what I add is counted"
+  expect broken_by(db => db.tallies.remove(("ann", "houses"))) == "what I add is counted"
+  expect not is_allowed("cy", db => {
+    db.houses.put("oak", House { name: "Oak Lane" })
+    set_role(edit db, "cy", :organizer, house_id: "oak")
+  })
 }
 
 // ## Linked objects

@@ -7,10 +7,14 @@ pub const max_entries = 10_000
 pub const max_rooms = 100
 pub const max_houses_to_be_in = 100
 
-// What's counted over an account's whole life, since the rows don't say who saved them. A case's
-// name is saved, as part of a key.
-pub table Tally | most: Int | verb: Str | things: Str {
-  houses        | 10        | "start"   | "houses"
+// What's counted over an account's whole life, since the rows don't say who saved them. A link or a
+// value takes more room the more entries it's for, so it counts once for each that the organizer
+// sees. Counting hidden ones would give them away. A case's name is saved, as part of a key.
+pub table Tally | most: Int | verb: Str   | things: Str {
+  houses        | 10        | "start"     | "houses"
+  links         | 100_000   | "link"      | "entries in all, counting each every time that it's linked"
+  values        | 50_000    | "value"     | "entries in all, counting each every time that it's valued"
+  turned_down   | 50_000    | "turn down" | "matches in all"
 }
 
 // Adds to the user's tally, unless that would take it past its limit.
@@ -27,6 +31,7 @@ pub fn count(edit db: State, user_id: Str, tally: Tally, amount: Size) {
 
 fn counted(db: State, user_id: Str, tally: Tally) -> Size {
   if db.tallies.get((user_id, tally.name)) is some(saved) { return saved }
+  if tally is not :houses { return 0 }
 
   // Before tallies were kept, a house's starter was only known by having had no invitation.
   places = db.family.all_with_key(it => it.person, user_id).values()

@@ -1,18 +1,19 @@
 import calls
+import random
 import test_tabs { css }
 import server/backend
 import server/private_rows { Private }
 import server/saved_state
 import server/scenarios
 import ./account { joined }
-import ./bench { Bench }
+import ./bench { Bench, Move, Person, random_move }
 import ./family
 import ./household { Household, let_in, person_id }
 import ./houses
 import ./main { play }
 import ./passes
 import ./rooms { RoomDetails }
-import ./state { Entry, House, Membership, Room, RoomName, Wording }
+import ./state { Entry, House, Membership, Room, RoomName, Valuation, Wording }
 
 test "an account can start ten houses, and a house can have a hundred rooms"
     with scenarios, test_tabs {
@@ -159,4 +160,54 @@ test "what's already past a limit still opens, and can be corrected, finished or
   passes.finish(ann, edit db, "elm", calls.Seen.of(passes.current(ann, db, "elm", "den 0").mark))
   saved_state.run_rules(before, db, edit tx)
   expect tx.broken_rule is none
+}
+
+// ## Links, values and matches
+
+fn total_of(house: Bench, tally: Tally) -> Int {
+  Person.all.sum(person => house.db.tallies.get((person.name, tally.name)) else 0)
+}
+
+test "whatever organizers do, what's saved stays within what they've been counted for" (seed: u16) {
+  var rng = random.new(seed), house = Bench()
+  for turn in 0..60 {
+    house.make(Person.all[rng.below(3)], random_move(edit rng, turn))
+    links = house.db.histories.all().values().flat_map(saved => {
+      saved.history.read(private_rows.read_as("elm"))?.links else panic("it's the one house")
+    })
+
+    values = links.flat_map(link => copy link.values)
+    expect links.sum(link => link.parts.size) <= total_of(house, :links)
+    expect house.db.valuations.size() + values.sum(value => value.entry_ids.size)
+      <= total_of(house, :values)
+    expect house.db.turned_down.size() <= total_of(house, :turned_down)
+
+    // With two rooms, no more than two of an entry's values still count for anyone.
+    expect values.sum(value => (value.seen_ids else []).size) <= 2 * total_of(house, :values)
+  }
+}
+
+test "an organizer is refused at each limit, and can still take things apart" {
+  (tally, move, amount, refusal) = each(
+    (Tally.links, Move.link([0, 1]), 3, "An account can link up to 100,000 entries in all"),
+    (
+      Tally.values,
+      Move.value(0, Valuation { price: 5 }),
+      2,
+      "can value up to 50,000 entries in all",
+    ),
+    (Tally.turned_down, Move.turn_down(0, 1), 1, "can turn down up to 50,000 matches in all."),
+  )
+
+  // Bo sees b and d, but not a, and that one isn't counted.
+  var house = Bench()
+  house.make(:ann, :link([0, 1, 3]))
+  var at_limit = copy house
+  at_limit.db.tallies.put(("bo", tally.name), tally.most - amount)
+  at_limit.make(:bo, move)
+  at_limit.make(:bo, :undo(0))
+
+  house.db.tallies.put(("bo", tally.name), tally.most - amount + 1)
+  expect house.make(:bo, move) fails calls.CallError(e) and e.message.contains(refusal)
+  house.make(:ann, :value(0, Valuation { price: 6 }))
 }

@@ -8,6 +8,7 @@ import server/private_rows { Private }
 import ./access { Relative }
 import ./histories
 import ./inventory { LinkedPick, Pick }
+import ./limits
 import ./objects { Object }
 import ./state { History, Link, Part, SavedHistory, State }
 
@@ -24,6 +25,7 @@ export mutation link(
     fail calls.invalid("Choose at least two different objects to link.")
   }
 
+  limits.count(edit db, me.id, :links, picked.sum(object => object.memories.size))
   prove every object in picked { has_linked_entries(db, me.house_id, object) } by {
     shows_linked_entries(db, me.house_id, me.id, object)
   }

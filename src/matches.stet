@@ -4,6 +4,7 @@ import server/backend { User }
 import ./access { Relative }
 import ./inventory { Pick, ShownObject }
 import ./likeness
+import ./limits
 import ./objects { Object }
 import ./state { State }
 
@@ -37,6 +38,7 @@ export mutation turn_down(user: User, edit db: State, house_id: Text, seen: Seen
   others = first_entry_by_room(second)
   for room_id, entry_id in first_entry_by_room(first) {
     other_id = others.get(room_id) else continue
+    limits.count(edit db, me.id, :turned_down, 1)
     db.turned_down.put((house_id, entry_id, other_id), true)
   }
 }

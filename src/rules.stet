@@ -78,6 +78,8 @@ pub State is saved_state.Stored {
     kept_tallies = tx.keeps_rule("what I add is counted", is_counted(before, after, me))
     proved require kept_tallies
 
+    tx.guard_rule("what an organizer adds is counted", is_organizing_counted(before, after, me))
+
     // Otherwise the object would pass for one from the first release, without its parts and values.
     is_history_kept = after.histories.all_changes(before.histories, (key, _, history) => {
       history is not none or after.links.count_by(it => it.object, key) == 0
@@ -211,6 +213,19 @@ fn is_counted(before: State, after: State, me: Str) -> Bool {
   })
     and after.houses.all_changes(before.houses, (_, old_house, _) => {
       old_house is not none or has_risen(before, after, me, :houses)
+    })
+}
+
+// The rules can't read a history, so limits.tests sees that one grows no faster than the tallies.
+fn is_organizing_counted(before: State, after: State, me: Str) -> Bool {
+  after.links.all_changes(before.links, (_, old_link, _) => {
+    old_link is not none or has_risen(before, after, me, :links)
+  })
+    and after.valuations.all_changes(before.valuations, (_, _, new_value) => {
+      new_value is none or has_risen(before, after, me, :values)
+    })
+    and after.turned_down.all_changes(before.turned_down, (_, _, _) => {
+      has_risen(before, after, me, :turned_down)
     })
 }
 

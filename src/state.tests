@@ -34,9 +34,15 @@ fn set_role(edit db: State, person_id: Str, role: FamilyRole, house_id: Str = "e
 fn is_allowed(user_id: Str, role: Int = 0, make_edit: fn(edit State)) -> Bool {
   before = sample_state()
   var after = copy before, tx = saved_state.fake_tx(user_id, Moment.epoch(), role)
+  count_organizing(edit after, user_id)
   make_edit(edit after)
   saved_state.run_rules(before, after, edit tx)
   tx.broken_rule is none
+}
+
+// So that an edit to the inventory doesn't break a rule just by being uncounted.
+fn count_organizing(edit db: State, user_id: Str) {
+  for name in ["links", "values", "turned_down"] { db.tallies.put((user_id, name), 1) }
 }
 
 test "only staff can set someone else's name" {
@@ -198,6 +204,7 @@ fn linked_state() -> State {
 fn broken_by(make_edit: fn(edit State), user_id: Str = "ann") -> Text {
   before = linked_state()
   var after = copy before, tx = saved_state.fake_tx(user_id, Moment.epoch())
+  count_organizing(edit after, user_id)
   make_edit(edit after)
   saved_state.run_rules(before, after, edit tx)
   tx.broken_rule.map(name => "{name}") else ""
@@ -210,6 +217,18 @@ test "only an organizer changes a link or a history" {
     == "only an organizer puts the lists together"
   expect broken_by(db => db.links.put(("elm", "pot"), "1"), user_id: "bo")
     == "only an organizer puts the lists together"
+}
+
+test "a link, a value or a turned-down match isn't saved without being counted" {
+  uncounted = each("links", "values", "turned_down", "none")
+  broken = broken_by(db => {
+    save_object(edit db, [link("1", ["kettle", "urn", "pot"])])
+    give_value(edit db, "wok")
+    db.turned_down.put(("elm", "kettle", "wok"), true)
+    db.tallies.remove(("ann", uncounted))
+  })
+
+  expect broken == if uncounted == "none" { "" } else { "what an organizer adds is counted" }
 }
 
 test "an entry is only valued while it's alone, by someone who sees it, and that's never removed" {

@@ -5,6 +5,7 @@ import server/private_rows { Private }
 import ./access
 import ./histories
 import ./inventory { Pick }
+import ./limits
 import ./linking
 import ./state { Link, SavedValuation, State, Valuation }
 
@@ -54,6 +55,7 @@ export mutation save(
   // A value that's only borrowed from a part has to stay with that part.
   if valuation == current { return valuation }
 
+  limits.count(edit db, me.id, :values, object.memories.size)
   if object.is_linked() {
     var history = linking.take_apart(edit db, me, object)
     histories.add_value(edit history, tx.new_id(), object.entry_ids(), valuation)

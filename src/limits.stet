@@ -7,6 +7,11 @@ pub const max_entries = 10_000
 pub const max_rooms = 100
 pub const max_houses_to_be_in = 100
 
+// The store keeps each change's reply for a day, to answer a repeat, so these two bound that. The
+// repeat of a change with a longer reply is just told that it was saved.
+pub const max_changes_a_day = 40_000
+pub const max_kept_reply_bytes = 1_024
+
 // What's counted over an account's whole life, since the rows don't say who saved them. A link or a
 // value takes more room the more entries it's for, so it counts once for each that the organizer
 // sees. Counting hidden ones would give them away. A case's name is saved, as part of a key.

@@ -4,7 +4,6 @@
 import cores
 import settings
 import system
-import server/backend
 import server/built_page
 import server/compression
 import server/config
@@ -48,7 +47,7 @@ fn main() {
         port,
         routes.config(),
         routes.identify,
-        backend.error_response,
+        routes.error_response,
         store: database.upkeep(),
         router => {
           routes.add(edit router)

@@ -274,6 +274,24 @@ test "an entry is added once, whatever the network does" with test_tabs {
   })
 }
 
+test "a correction whose reply is lost is saved, even if the reply was too long to keep"
+    with test_tabs {
+  play(() => {
+    home = Household()
+    _ = home.jot(home.bo, home.kitchen, List.filled(20, "Cup") + ["Urn"])
+    tab = home.bo.open_tab("/houses/{home.id}/rooms/{home.kitchen}/pass")
+    (letter, is_told) = each(("x", false), ("壺", true))
+    tab.click("Edit Urn")
+    tab.type("Details", letter.repeat(500))
+    tab.set_network(:lost_reply(1))
+    tab.click("Save")
+    wait(45s)
+    expect tab.has_text(css("main"), "That was saved, but the server's reply was lost.") == is_told
+    pass = home.bo.send(Server.passes.current(home.id, home.kitchen))
+    expect pass.entries[20].wording.note == letter.repeat(500)
+  })
+}
+
 test "the prompts suit the room, and go round" with test_tabs {
   play(() => {
     home = Household()

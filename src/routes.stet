@@ -1,4 +1,5 @@
 // The server's routes.
+import error
 import server/backend
 import server/http
 import ./account
@@ -7,6 +8,7 @@ import ./family
 import ./gaps
 import ./houses
 import ./inventory
+import ./limits
 import ./linking
 import ./matches
 import ./passes
@@ -18,11 +20,23 @@ import ./spreadsheet
 import ./state { database }
 import ./valuing
 
-// To keep one user from filling the server, add `calls_per_tenant` (`stet doc OVERLOAD`).
 pub fn config() -> http.Config {
   http.Config {
     logged_params: ["id"],  // The log shows each mutation's id, so it mustn't be a secret.
+    max_kept_response: limits.max_kept_reply_bytes,
   }
+}
+
+// The library's own refusal of too many changes doesn't name the limit.
+pub fn error_response(request: http.Request, failure: error.Error) -> http.Response {
+  if failure.server_kind() is not :too_many_keys { return backend.error_response(request, failure) }
+  refusal = error.with_sentence(
+    error.conflict(),
+    `An account can save up to {most} changes in 24 hours. Please try again later.`,
+    [("most", limits.max_changes_a_day.with_commas())],
+  )
+
+  backend.error_response(request, refusal)
 }
 
 // A file's add_routes serves its queries and mutations.

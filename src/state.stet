@@ -186,6 +186,7 @@ pub const database = saved_state.Database<State>.new()
 
 // Users sign in with an email address that they've shown is theirs. Their session is in a cookie.
 pub const store_options: saved_state.Options = saved_state.Options {
+  max_idempotency_keys_per_caller: limits.max_changes_a_day,
   members: members.Options {
     token_transport: :cookie,
     names: :confirmed_emails,

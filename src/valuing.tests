@@ -4,6 +4,8 @@ import ./family
 import ./household { Household, person_id, pick }
 import ./gaps
 import ./main { play }
+import ./passes
+import ./state { EntryText, Note, Wording }
 
 with scenarios
 
@@ -154,6 +156,33 @@ test "a dialog that someone else's link has closed stays closed when that's undo
     expect consistently(2s, () => not tab.is_visible("Value of each (USD)"))
     tab.click("Value Urn")
     expect tab.is_visible("Value of each (USD)")
+  })
+}
+
+test "a thousand long entries are finished on the page, and a dialog among them stays closed" with test_tabs {
+  set_time_limit(5m)
+  play(() => {
+    home = Household()
+    names = List.filled_by(1_000, i => "{"壺".repeat(199)}{Char(u32(0x4e00 + i))}")
+    ids = names.map(name => {
+      wording = Wording { text: EntryText(name), note: Note("銅".repeat(500)) }
+      home.cy.send(Server.passes.add(home.id, home.kitchen, wording))
+    })
+
+    pass = home.cy.open_tab("/houses/{home.id}/rooms/{home.kitchen}/pass")
+    for target in ["That's all I remember", "Finish"] { pass.click(target) }
+    expect becomes_true(20s, () => pass.is_visible("1,000 objects"))
+    pass.close()
+    _ = home.recall(home.ann, home.kitchen, [])
+    tab = home.ann.open_tab("/houses/{home.id}/inventory")
+    expect tab.texts(css(".stats dd"))[0] == "1,000"
+    tab.click("Value {names[1]}")
+    by_bo = run_by_bo(home)
+    by_bo.link([ids[..1], ids[1..2]])
+    expect becomes_true(20s, () => tab.texts(css("dialog h2")).is_empty())
+    by_bo.undo(ids[..2])
+    expect becomes_true(20s, () => tab.texts(css(".stats dd"))[0] == "1,000")
+    expect consistently(2s, () => tab.texts(css("dialog h2")).is_empty())
   })
 }
 

@@ -120,7 +120,8 @@ def keep_adding(ann, is_over):
     place = {"house_id": house_id, "room_id": ann.call("rooms/list", house_id=house_id)[0]["id"]}
     while True:
         is_last = is_over.wait(0.1)
-        ann.call("passes/add", **place, wording=LONGEST)
+        entry_id = ann.call("passes/add", **place, wording=LONGEST)
+        assert ann.call("passes/current", **place)["entries"][-1]["id"] == entry_id
         if is_last:
             return
 

@@ -229,6 +229,10 @@ fn own_worth(entry_id: Str, own_values: OwnValues) -> Worth {
 
 fn borrowed_worth(parts: [Worth]) -> Worth {
   require not parts.is_empty()
+  claim any part in parts {
+    result.source_id == part.source_id
+      and result.valuation == Valuation { ..part.valuation, description: result.valuation.description }
+  }
 
   values = parts.map(part => copy part.valuation)
   Worth {
@@ -244,6 +248,14 @@ fn giver_could_see(value: GivenValue, source_id: Str) -> Bool {
 
 // A value doesn't replace a price or a left-off mark that its giver couldn't see.
 fn Worth.after(self, value: GivenValue) -> Worth {
+  // Nothing else is passed over. `an_unseen_price_is_kept` claims the rule itself.
+  claim result == Worth { valuation: value.valuation, source_id: value.id }
+    or (result == self
+      and (@valuation.price is not none or @valuation.is_left_off)
+      and not value.entry_ids.has(@source_id)
+      and value.seen_ids is some(seen_ids)
+      and not seen_ids.has(@source_id))
+
   is_decided = @valuation.price is not none or @valuation.is_left_off
   if is_decided and not giver_could_see(value, @source_id) { return self }
   Worth { valuation: value.valuation, source_id: value.id }

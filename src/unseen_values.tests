@@ -185,6 +185,19 @@ test "a part's price stays replaced, however often the whole is priced" {
   expect house.objects(:ann)[0].valuation.price == 3
 }
 
+// This is an open question in NOTES.md.
+test "a link takes the first part's price, even if whoever made it couldn't see the other" {
+  // Bo sees b and d, and Ann has linked d to e.
+  var house = Bench()
+  house.make(:ann, :value(4, diamond_ring))
+  house.make(:ann, :link([3, 4]))
+  house.make(:bo, :value(0, Valuation { price: 5 }))
+  house.make(:bo, :link([0, 1]))
+  expect house.shown_to(:ann).whole.total == 5
+  house.make(:ann, :undo(0))
+  expect house.shown_to(:ann).whole.total == 5_005
+}
+
 // This owes nothing to the model. No two values have the same price, so a price says which it is.
 test "a value replaces a price or a left-off mark just where its giver could see that" (seed: u16) {
   set_time_limit(2m)

@@ -1,7 +1,6 @@
 # Notes
 
 ## Open questions about the spec
-- **How much may one account save?** Here there's no limit, and anyone may make an account. So a stranger with a script can fill a server of 512 MB in under a minute. No family can add anything then, and nobody can delete that house. A quota would need figures that no real family reaches, and a way to limit new accounts too.
 - **May an organizer link away a price that they can't see?** Here they may, since rule 17 is taken to be about saving a value, and linking two priced objects has to drop one price. So if Bo prices his "Band" at $5 and links it to his "Ring", which is already linked to Ann's hidden $5,000 one, she gets $5 if the band was typed first. Undoing that link brings hers back. The alternative is for a linked object to prefer a price that whoever linked it couldn't see, though rule 14 would still put a price before a left-off mark.
 
 ## Rules that must always hold
@@ -34,8 +33,15 @@ What a linked object is worth:
 17. A price or left-off mark that I see is never replaced by a value from someone who couldn't see it.
 18. People who have finished the same rooms see the same values and total.
 
+What one account can do to the rest:
+
+19. Whatever one account saves, a 512 MB server goes on taking other families' entries.
+
 ## Other rules that a user would notice
 - Anyone with an account can start a house, and becomes its organizer. A house can't be deleted.
+- README.md has the limits on what an account can save. A refusal names the limit, saves nothing and keeps what was typed. Whatever is already past a limit still opens, and can be corrected, finished, unlinked or undone.
+- A house that I started counts toward my limit even if I'm removed from it, and so do my entries there. Links, values and turned-down matches from before there were limits aren't counted.
+- Any list within the limits can be finished, and only as it was shown.
 - Anyone who has the invitation link can join as a relative. Replacing the link, or removing someone, ends the old one.
 - An organizer can make another relative an organizer, or remove them, but can't change or remove themselves.
 - Someone who is removed loses all access. The lists that they finished stay in the inventory, and those rooms still name them. A half-typed one is never shown, unless they join again and finish it.
@@ -48,7 +54,7 @@ What a linked object is worth:
 - An object is called by its first entry, unless an organizer describes it.
 - An organizer can leave an object off the claim, as when it survived. It's then out of the totals, the ranking and the download.
 - Possible matches are only suggestions, from the words that two objects in a room share. An object that's left off the claim is suggested like any other, and marked, unless both are left off. Nothing is linked until an organizer says so. One that's turned down goes for everyone, in each room where that organizer sees both objects.
-- After its total, the download has a row for each room that I haven't finished, and then one for each that I have where someone has a half-typed list, with their names. Both go in the house's order.
+- The download keeps each room's rows together. After its total, it has a row for each room that I haven't finished, and then one for each that I have where someone has a half-typed list, with their names. Both go in the house's order.
 - A printout has every object that's on the claim, in the screen's order, whatever is searched for or folded there.
 - The date of the fire can't be in the future. Changing the currency doesn't convert any value.
 

@@ -8,6 +8,24 @@ After a house fire, a family needs a list of what it lost. Here each relative go
 
 Create an account, with the code that `stet run` prints in place of a mail. Then start a house, and send the link on its Family screen to your relatives. NOTES.md has the rules, and the questions that are still open.
 
+## Limits
+These keep one account from filling the server. src/limits.stet has them.
+
+| An account can | Up to |
+|-|-|
+| Start houses | 10 |
+| Join a house by invitation | Until it's in 100 |
+| Add rooms to a house | 100 in that house |
+| Have entries, across all houses | 10,000. Removing one that isn't finished frees its place |
+| Link entries | 100,000 in all. A link counts each entry that the organizer sees in it |
+| Value entries | 50,000 in all. A changed value counts each entry that it's given to |
+| Turn down matches | 50,000 in all, counting one for each room that has both objects |
+| Save changes of any kind | 40,000 in 24 hours. The page tries again for half a minute before it says so |
+
+Unlinking or undoing gives nothing back to the three limits "in all", but another organizer has their own. The server also keeps no reply of over 1 KB, so if the reply to a very long correction or value is lost, the page says that it was saved and asks for a reload.
+
+An account at every limit takes about 150 MB, and more while it's being read. Anyone may still make an account, so a few accounts together can fill a server of 512 MB. Against someone who makes many, let people join only by invitation, as "Putting it online" describes.
+
 ## What's proved
 For every change that the server can save:
 - Only you add, change or remove your entries, and only you finish your list.
@@ -15,6 +33,7 @@ For every change that the server can save:
 - Only an organizer changes the house, its rooms, its family, its links or its values. The one exception is that someone with the current invitation may add themselves, as a relative.
 - A house always has an organizer, though their account may have been disabled. A room that someone has begun isn't removed.
 - An entry is only given a value of its own while it's alone, by someone who may see it. Every new link is saved with a history.
+- No entry is added past its author's limit, no room to a house that's full, and nobody to a house if they're in 100. Each new house adds to its starter's tally. Only you add to your tallies, which never go down or pass their limits. The proof takes the figures from src/limits.stet, and tests check them.
 
 For what's shown, whatever is saved:
 - A saved entry's words can be read in only one way, which gives them to a member of that family if they wrote the entry, or if they and its author have both finished. The family's list has the invitation link just for organizers. That no other count, reply or refusal gives these away is only tested.
@@ -47,6 +66,7 @@ A change that breaks one of these isn't saved. A new release also tests all the 
 - An object's history has just the entries that are linked into it, each once. It's one tree that ends in that object, and its values are recorded only for those entries.
 - A history isn't removed while its object has entries.
 - Only staff can set someone else's name.
+- A change that links a lone entry, values one or turns down a match adds to that tally.
 
 ## What's only tested
 - Random steps by four people in three rooms are compared with a plain model of the inventory, its values, the ranking, the download and everyone's progress. The steps correct entries, change roles, remove people, and link, unlink, undo and value objects. Each link is also undone, to see that everything comes back and that nobody's total rose.
@@ -54,12 +74,15 @@ A change that breaks one of these isn't saved. A new release also tests all the 
 - That objects linked by the first release act just like newer ones, under random changes.
 - That you're shown the same whatever was typed, valued, turned down, linked, unlinked or undone where you can't see. The exception is that a value on an object that spans rooms can hint that it does.
 - That the page asks before discarding a value that you may see, and won't finish a list while something is typed but not saved.
-- That a list is only finished as it was shown, however long it is. The page sends a fingerprint of it, and of an object's values when it unlinks or undoes.
+- That a long list can be finished, and only as it was shown. The page sends a fingerprint of it, and of an object's values when it unlinks or undoes.
+- That a value dialog stays closed once its object has gone.
 - That the printout has the download's objects, whatever is searched for or folded.
 - Which matches are suggested. Leaving one of a pair off the claim doesn't hide it. They're guesses, and can miss a pair in a room that repeats a word many times.
 - That families are kept apart on every route.
 - The screens' lists and figures, stale screens, two organizers at once, lost replies, crashes and restarts.
 - A house of 4,800 entries, on the built server, and all of them linked as one object.
+- That linked objects' histories grow no faster than the tallies, and that houses started before there were limits are counted.
+- That a built server of 512 MB goes on taking a family's entries while a stranger reaches the limits on houses, rooms, entries, links, values, matches and changes.
 
 The app can't stop a relative from finishing a room with an empty list in order to look, or from using a second account. Ids begin with a time, so they show roughly when an entry was typed.
 
@@ -69,11 +92,12 @@ src/ is the server. Start with state.stet, which has the data, rules.stet and in
 The page uses Stet's look, data table, dialogs, menus, toasts, avatars and icons. It leaves out the data table's grid, since an organizer needs to see what everyone wrote while valuing an object, often on a phone, which a dialog does better. The printout is a plain table, since a data table prints only what a search or a fold leaves, and prints blank rows if the screen hides it. The page also leaves out the combobox, since suggestions while typing would steer people's memories, and tabs, since each screen has its own address.
 
 ## Putting it online
-Stet's pages are experimental. Anyone who can get mail can make an account, and nothing limits what it saves, which is an open question in NOTES.md. To let in only the people that staff invite, set `anyone_may_join` to false in share/joining.stet.
+Stet's pages are experimental. Anyone who can get mail can make an account, and the limits above are for each account. If strangers can reach the server, it's safer to have people join by invitation. To let in only the people that staff invite, set `anyone_may_join` to false in share/joining.stet.
 
 For a hosting service, run `stet release --verify --target x86_64-linux-gnu` and then `stet deploy docker`, which adds a Dockerfile and out/backup. Ship everything in out/, and give it these settings. `stet doc DEPLOY BACKUPS` has the rest.
 - HOST=0.0.0.0 serves other machines, and PORT is 8080 by default. HOSTS lists the names that people call it by, separated by commas, such as notes.example.com or a router's nas.lan or nas.fritz.box. The server refuses any other, apart from an address or a local name such as localhost.
 - STET_BEHIND_PROXY=https says that a proxy in front of it handles TLS. With no proxy, as on a local network, set it to `none`. Passwords and cookies then travel unencrypted.
 - DATA is the folder that it saves in, which has to be on a disk that lasts. After the first start, set DATA_THERE=1, so that it won't start empty if that disk is missing. Back it up with `out/backup --from FOLDER --to NEW_FOLDER`, and never with cp.
+- STET_MEMORY is the most memory that it may use, such as 512M, if that's less than its machine or container has.
 - ADMIN_EMAIL and ADMIN_PASSWORD add an admin. Use an address that's yours, since its mail can reset the password. If no admin can sign in, a new address adds another. The app works without one. At /people, admins give the site's roles and can demote or disable each other, and staff invite and disable accounts. None of them can see a house.
 - SMTP is the mail relay's HOST:PORT, and SMTP_LOGIN is user:password@HOST if it needs a login. MAIL_FROM is the sender's address, and SITE_URL is where a mail's links lead. Joining takes a mailed code, so nobody can until these are set. On your own machine, SMTP=log prints the mail instead.

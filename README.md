@@ -24,7 +24,7 @@ These keep one account from filling the server. src/limits.stet has them.
 
 Unlinking or undoing gives nothing back to the three limits "in all", but another organizer has their own. The server also keeps no reply of over 1 KB, so if the reply to a very long correction or value is lost, the page says that it was saved and asks for a reload.
 
-An account at every limit takes about 150 MB, and more while it's being read. Anyone may still make an account, so a few accounts together can fill a server of 512 MB. Against someone who makes many, let people join only by invitation, as "Putting it online" describes.
+An account at every limit takes about 170 MB, and more while it's being read. Anyone may still make an account, so a few accounts together can fill a server of 512 MB. Against someone who makes many, let people join only by invitation, as "Putting it online" describes.
 
 ## What's proved
 For every change that the server can save:

@@ -231,7 +231,8 @@ fn borrowed_worth(parts: [Worth]) -> Worth {
   require not parts.is_empty()
   claim any part in parts {
     result.source_id == part.source_id
-      and result.valuation == Valuation { ..part.valuation, description: result.valuation.description }
+      and result.valuation
+        == Valuation { ..part.valuation, description: result.valuation.description }
   }
 
   values = parts.map(part => copy part.valuation)

@@ -159,7 +159,8 @@ test "a dialog that someone else's link has closed stays closed when that's undo
   })
 }
 
-test "a thousand long entries are finished on the page, and a dialog among them stays closed" with test_tabs {
+test "a thousand long entries are finished on the page, and a dialog among them stays closed"
+    with test_tabs {
   set_time_limit(5m)
   play(() => {
     home = Household()

@@ -1,7 +1,7 @@
 # Notes
 
 ## Open questions about the spec
-- **May an organizer link away a price that they can't see?** Here they may, since rule 17 is taken to be about saving a value, and linking two priced objects has to drop one price. So if Bo prices his "Band" at $5 and links it to his "Ring", which is already linked to Ann's hidden $5,000 one, she gets $5 if the band was typed first. Undoing that link brings hers back. The alternative is for a linked object to prefer a price that whoever linked it couldn't see, though rule 14 would still put a price before a left-off mark.
+None.
 
 ## Rules that must always hold
 Who may see what:
@@ -30,12 +30,18 @@ What a linked object is worth:
 14. Linking never raises the total, and if any part was on the claim with a price, so is the linked object.
 15. Linking and then undoing that link leaves every object, value, total and ranking as it was.
 16. Nothing that was written only about entries I may not see is shown to me.
-17. A price or left-off mark that I see is never replaced by a value from someone who couldn't see it.
+17. A price or left-off mark that I see is never replaced by a value from someone who couldn't see it. This is about saving a value. A link may drop a price that its maker can't see, which README.md gives as a limit.
 18. People who have finished the same rooms see the same values and total.
 
 What one account can do to the rest:
 
 19. Whatever one account saves, a 512 MB server goes on taking other families' entries.
+
+What's sent to the insurer:
+
+20. Once an instalment is recorded, the standing lines are exactly the ready objects, one line each, with their names, quantities and prices. So all the differences add up to the inventory's total.
+21. A recorded instalment reads the same until it's taken back, whatever else changes.
+22. Instalments show me no words or figures from a room that I haven't finished.
 
 ## Other rules that a user would notice
 - Anyone with an account can start a house, and becomes its organizer. A house can't be deleted.
@@ -56,7 +62,9 @@ What one account can do to the rest:
 - Possible matches are only suggestions, from the words that two objects in a room share. An object that's left off the claim is suggested like any other, and marked, unless both are left off. Nothing is linked until an organizer says so. One that's turned down goes for everyone, in each room where that organizer sees both objects.
 - The download keeps each room's rows together. After its total, it has a row for each room that I haven't finished, and then one for each that I have where someone has a half-typed list, with their names. Both go in the house's order.
 - A printout has every object that's on the claim, in the screen's order, whatever is searched for or folded there.
-- The date of the fire can't be in the future. Changing the currency doesn't convert any value.
+- A room's list and its matches show each object's price, with its quantity if that isn't 1, even if it's left off the claim.
+- On a phone, the inventory's first object is on the first screen.
+- The date of the fire can't be in the future. Changing the currency doesn't convert any value, and is refused while there's an instalment.
 
 Linked objects, whose *parts* are the objects that went into the link, in the order that their first entries were typed:
 - Linking throws no value away. Until a linked object is given one of its own, it takes its quantity, price and left-off mark together from one part: the first that's on the claim and has a price, or else the first that's left off, or else the first with a quantity other than 1. It takes that part's description, or failing that, the first that any part has. The order of ticking makes no difference.
@@ -73,3 +81,15 @@ Linked objects, whose *parts* are the objects that went into the link, in the or
 - Neither gives away a hidden entry's words or figures. A value may hint that there's a hidden link, as when it stays on an entry that seems to be alone.
 - The page asks first whenever unlinking or undoing would discard a value that the organizer may see, even one that another value is covering. It says that the value may be discarded, since it can stay on a hidden link. It also asks before unlinking takes a valued object fully apart.
 - Objects that were linked before parts were recorded count as made from single entries.
+
+Instalments, in which an object is *ready* if it's on the claim with a price, even 0:
+- A sent line has a number, and follows one entry: the first that its object had when the line was new. It *stands* until it's withdrawn, and its number isn't reused.
+- The next instalment's rows go by line number. A standing line whose entry's object isn't ready is "Withdrawn". A ready object with several keeps the lowest, N, and the others are withdrawn as "Same as line N". The one that it keeps is "Changed" if its name, quantity or price isn't as last sent, and nothing else is a change. A ready object with none is "New", and those take the next numbers, from 1, in the inventory download's order.
+- A withdrawn line's row is as last sent, with a quantity of 0. A changed one has its object's room and details as they are now.
+- To see the next instalment, I must have finished every room that anyone has, even someone who has since been removed. The Claim screen then says how many objects await a price, and names the half-typed lists, even in a room that nobody has finished.
+- The inventory's screen and printout then show each object's lowest standing line too. An object that has none, such as one that's still to be sent, has no number. The inventory's download has no line numbers.
+- A recorded instalment needs only the rooms that anyone had finished when it was recorded. Otherwise I see just its number, its date and the rooms that I must finish.
+- An organizer who sees the next instalment can record it as sent. That's refused if it has no rows, or if its rows, their currency or its number aren't those that were shown. Instalments are numbered from 1.
+- An instalment's date is today unless it's changed, and can't be in the future. It may be earlier than the last one's.
+- An organizer who may see the latest instalment can take it back, after confirming, as if it had never been recorded. That's refused if the latest is no longer the one that they were shown, even if it has the same number.
+- Whoever may see a recorded instalment can open, print and download it. It's headed by the house's name, claim number and fire date as they were, its number and its date. It ends with the sum of its differences, and that sum over all instalments up to it. Its printout has every row, whatever is searched for.

@@ -6,7 +6,7 @@ After a house fire, a family needs a list of what it lost. Here each relative go
     stet test           # runs the tests. With --scripts, which needs Python 3, it tries the built server too
     stet prove          # proves the claims
 
-Create an account, with the code that `stet run` prints in place of a mail. Then start a house, and send the link on its Family screen to your relatives. NOTES.md has the rules, and the questions that are still open.
+Create an account, with the code that `stet run` prints in place of a mail. Then start a house, and send the link on its Family screen to your relatives. NOTES.md has the rules.
 
 ## Limits
 These keep one account from filling the server. src/limits.stet has them.
@@ -25,6 +25,8 @@ These keep one account from filling the server. src/limits.stet has them.
 Unlinking or undoing gives nothing back to the three limits "in all", but another organizer has their own. The server also keeps no reply of over 1 KB, so if the reply to a very long correction or value is lost, the page says that it was saved and asks for a reload.
 
 An account at every limit takes about 170 MB, and more while it's being read. Anyone may still make an account, so a few accounts together can fill a server of 512 MB. Against someone who makes many, let people join only by invitation, as "Putting it online" describes.
+
+Linking two priced objects drops one price, and **a link may drop a price that its maker can't see.** Say that Bo's "Ring" is already linked to Ann's $5,000 one, in a room that he hasn't finished. If he prices an earlier "Band" at $5 and links it to his "Ring", she gets $5. Undoing that link brings hers back.
 
 ## What's proved
 For every change that the server can save:

@@ -31,6 +31,26 @@ test "the organizer accepts one match and turns down another, for good" with tes
   })
 }
 
+test "a room's list and its matches show each price that a link could drop" with test_tabs {
+  play(() => {
+    home = Household()
+    ids = home.recall(home.ann, home.kitchen, ["Table", "Chairs", "Safe", "Kettle"])
+      + home.recall(home.bo, home.kitchen, ["Oak table"])
+    home.value([ids[0]], Valuation { price: 900 })
+    home.value([ids[1]], Valuation { price: 85, quantity: 6 })
+    home.value([ids[2]], Valuation { price: 0, is_left_off: true })
+    home.value([ids[4]], Valuation { price: 800 })
+    address = "/houses/{home.id}/rooms/{home.kitchen}"
+    tab = home.ann.open_tab(address)
+    expect tab.texts(css(".match .price-tag")) == ["$900.00", "$800.00"]
+    expect tab.texts(css(".object-name")) == ["Chairs", "Kettle", "Oak table", "Safe", "Table"]
+    expect tab.texts(css(".object .price-tag")) == ["6 × $85.00", "$800.00", "$0.00", "$900.00"]
+
+    tab.click("Same object: Table and Oak table")
+    expect home.bo.open_tab(address).texts(css(".price-tag")) == ["6 × $85.00", "$0.00", "$900.00"]
+  })
+}
+
 test "a match that's turned down goes for everyone, even if it's linked to a room they can't see" {
   play(() => {
     home = Household()

@@ -4,9 +4,11 @@ import locale
 import ../../src/inventory { ShownObject }
 import ../../src/linking
 import ../../src/matches { Match }
+import ../../src/state { Currency }
 import ./link_bar { pick_of }
+import ./object_row { PriceTag }
 
-pub view MatchCards(house_id: Text, room_id: Text) {
+pub view MatchCards(house_id: Text, room_id: Text, currency: Currency) {
   live open = Server.matches.in_room(house_id, room_id)
 
   if @open is some(found) and found.count > 0 {
@@ -14,20 +16,20 @@ pub view MatchCards(house_id: Text, room_id: Text) {
       <h2>"Possible matches " <span class="badge match-count">"{found.count}"</span></h2>
       <ul class="list" tabindex="-1">
         for pair in found.likeliest key "{pair.first.id} {pair.second.id}" {
-          <MatchRow house_id={house_id} pair={pair}/>
+          <MatchRow house_id={house_id} pair={pair} currency={currency}/>
         }
       </ul>
     </div>
   }
 }
 
-view MatchRow(house_id: Text, pair: Match) {
+view MatchRow(house_id: Text, pair: Match, currency: Currency) {
   live decision = calls.deciding_on([pick_of(pair.first), pick_of(pair.second)].list())
   live both = "{pair.first.name} and {pair.second.name}"
 
   <li class="match" tabindex="-1">
-    <Candidate object={pair.first}/>
-    <Candidate object={pair.second}/>
+    <Candidate object={pair.first} currency={currency}/>
+    <Candidate object={pair.second} currency={currency}/>
     <div class="row">
       <button
         class="small"
@@ -47,10 +49,11 @@ view MatchRow(house_id: Text, pair: Match) {
   </li>
 }
 
-view Candidate(object: ShownObject) {
+view Candidate(object: ShownObject, currency: Currency) {
   <p class="wording">
     <span>
       <span class="candidate">{object.name}</span>
+      " " <PriceTag valuation={object.valuation} currency={currency}/>
       if object.valuation.is_left_off { " " <span class="badge">"Left off the claim"</span> }
     </span>
     <small class="muted">"{locale.list(object.people)}"</small>

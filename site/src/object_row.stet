@@ -66,6 +66,7 @@ pub view ObjectRow(
         <label class="object-name" for={if is_organizer { "tick-{object.id}" }}>
           {object.name}
         </label>
+        <PriceTag valuation={object.valuation} currency={currency}/>
         if object.valuation.is_left_off { <span class="badge">"Left off the claim"</span> }
         if object.room != room { <span class="badge">"Counted under {object.room}"</span> }
       </div>
@@ -141,6 +142,16 @@ pub view Source(entry: ShownEntry, room: Str) {
     if entry.room != room { " (in {entry.room})" }
     if entry.pass > 1 { " (on a later pass)" }
   </span>
+}
+
+// Linking two priced objects drops one price, so it's shown wherever they can be linked.
+pub view PriceTag(valuation: Valuation, currency: Currency) {
+  if valuation.price is some(price) {
+    <span class="price-tag">
+      if valuation.quantity != 1 { "{valuation.quantity.with_commas()} × " }
+      {money_text(price, currency)}
+    </span>
+  }
 }
 
 // Who remembered an object. Its dot is the same as in the pictures of overlap.

@@ -143,6 +143,18 @@ pub LinkV1 is store.Row
 pub data History { links: List<Link> }
 pub data SavedHistory { history: Private<History> }
 
+// ## Instalments
+
+// What the insurer is told of an object. `price` is for one of them.
+pub data Item { room: Text, name: Text, details: Text, quantity: Quantity, price: Price }
+
+// The last two withdraw a line.
+pub type LineStatus = new | changed | withdrawn | same_as(line: Int)
+
+// What one instalment says of the line with this number, which follows the entry with this id. A
+// row that withdraws its line has the item as it was last sent.
+pub data SentRow { line: Int, entry_id: Text, status: LineStatus, item: Item, sent_before: Money }
+
 // ## The tables
 
 pub type State {

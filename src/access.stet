@@ -6,8 +6,8 @@ import server/private_rows { Private }
 import ./histories
 import ./objects { Memory }
 import ./state {
-  Entry, FamilyRole, GivenValue, History, House, Link, Membership, Part, Room, State, Valuation,
-  Wording,
+  Entry, FamilyRole, GivenValue, History, House, Instalment, Link, Membership, Part, Room, State,
+  Statement, Valuation, Wording,
 }
 
 // A caller who is in a house's family. Only this module can make one, so an export can't skip the
@@ -417,4 +417,36 @@ pub fn valuation(db: State, me: Relative, entry_id: Str) -> Valuation? {
 // The pairs of entries that an organizer has said are different objects.
 pub fn turned_down(db: State, me: Relative) -> List<(Text, Text)> {
   db.turned_down.all().under(me.house_id).keys().map(key => (copy key.1, copy key.2))
+}
+
+// ## Instalments
+
+// The ids of the rooms that anyone has finished, in the house's order. The next instalment is made
+// from all of them.
+pub fn rooms_for_next(db: State, me: Relative) -> List<Text> {
+  Set.of(db.passes.all().under(me.house_id).keys().map(key => copy key.1)).keys()
+}
+
+// Those of these rooms that the caller hasn't finished.
+pub fn left_to_finish(db: State, me: Relative, room_ids: [Text]) -> List<Text> {
+  room_ids.filter(room_id => not has_finished(db, me, room_id))
+}
+
+pub fn sees_next(db: State, me: Relative) -> Bool {
+  left_to_finish(db, me, rooms_for_next(db, me)).is_empty()
+}
+
+// That's also the latest one's number.
+pub fn instalment_count(db: State, me: Relative) -> Int { db.instalments.count_under(me.house_id) }
+
+pub fn instalment(db: State, me: Relative, number: Int) -> Instalment {
+  db.instalments.get((me.house_id, number))
+    else fail calls.not_found("There's no such instalment. It may have been taken back.")
+}
+
+// This is the only way to read what was sent. It returns none if the caller may not see it.
+pub fn statement(db: State, me: Relative, number: Int) -> Frozen<Statement>? {
+  found = try db.instalments.get((me.house_id, number))
+  if not left_to_finish(db, me, found.room_ids).is_empty() { return none }
+  found.statement.read(private_rows.read_as(me.house_id))
 }

@@ -1,4 +1,5 @@
 import calls { Edit, Seen }
+import time
 import server/access_test { Customer }
 import server/request_search
 import server/scenarios { TestClient, anonymous }
@@ -7,6 +8,7 @@ import ./account { joined, signed_in }
 import ./family
 import ./household { let_in, person_id, pick }
 import ./houses
+import ./instalments
 import ./inventory { LinkedPick }
 import ./linking
 import ./main { play }
@@ -86,7 +88,7 @@ test "each route keeps families apart" with scenarios {
 const only_for_organizers = """
   /_calls/* except {account_routes} /_calls/passes/* /_calls/progress/* /_calls/gaps/*
   /_calls/inventory/* /_calls/houses/mine /_calls/houses/one /_calls/houses/start
-  /_calls/spreadsheet/*
+  /_calls/spreadsheet/* /_calls/instalments/of_house
   /_calls/rooms/list /_calls/family/list /_calls/family/invitation /_calls/family/accept
   """
 
@@ -98,6 +100,7 @@ fn set_up_family(name: Str) -> Customer {
   organizer.send(Server.family.set_role(id, person_id(leaver, id), :organizer))
   both_rooms = organizer.send(Server.rooms.list(id))
   finish_room(organizer, id, both_rooms[0].id, name)
+  send_claim(organizer, id)
   begin_room(organizer, id, both_rooms[0], name)
   organizer.send(Server.rooms.remove(id, Seen.of(both_rooms[1])))
   Customer {
@@ -107,7 +110,7 @@ fn set_up_family(name: Str) -> Customer {
   }
 }
 
-// These two send the calls whose arguments the test can't make up.
+// These three send the calls whose arguments the test can't make up.
 fn begin_room(organizer: TestClient, house_id: Str, room: ShownRoom, name: Str) {
   renamed = Edit.of(room.details, RoomDetails { name: "{name} den" })
   _ = organizer.send(Server.rooms.update(house_id, room.id, renamed))
@@ -131,6 +134,13 @@ fn finish_room(organizer: TestClient, house_id: Str, room_id: Str, name: Str) {
   organizer.send(Server.linking.unlink(house_id, linked, ids[..1]))
   valued = Edit.of(Valuation {}, Valuation { description: "{name} tandem", price: 900 })
   _ = organizer.send(Server.valuing.save(house_id, Seen.of(pick(ids[2..])), valued))
+}
+
+fn send_claim(organizer: TestClient, house_id: Str) {
+  next = organizer.send(Server.instalments.of_house(house_id)).next else panic("they see it")
+  _ = organizer.send(
+    Server.instalments.record(house_id, Seen.of(next.mark), time.date(Clock.now()))
+  )
 }
 
 // Links the house's first entries, and returns the object as it's then seen.

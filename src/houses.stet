@@ -73,12 +73,14 @@ export mutation update(
   me = access.organizer(db, user, house_id)
   details = change.over(HouseDetails(access.house(db, me)))
   HouseDetails { name, fire_date, claim_number, currency } = details
-
-  // The family's clocks may be up to 14 hours ahead of the server's.
-  if fire_date is some(day) and day > time.date(now + 14h) {
-    fail calls.invalid("That date hasn't come yet.", field: "fire_date")
-  }
-
+  if fire_date is some(day) { check_has_come(day, now, field: "fire_date") }
   db.houses.put(house_id, House { name, fire_date, claim_number, currency })
   details
+}
+
+// The family's clocks may be up to 14 hours ahead of the server's.
+pub fn check_has_come(day: time.Date, now: Moment, field: Str) {
+  if day > time.date(now + 14h) {
+    fail calls.invalid("That date hasn't come yet.", field: field)
+  }
 }

@@ -7,6 +7,7 @@ import ./account_mail
 import ./family
 import ./gaps
 import ./houses
+import ./instalments
 import ./inventory
 import ./limits
 import ./linking
@@ -45,6 +46,7 @@ pub fn add(edit router: backend.Router) {
   family.add_routes(edit router)
   gaps.add_routes(edit router)
   houses.add_routes(edit router)
+  instalments.add_routes(edit router)
   inventory.add_routes(edit router)
   linking.add_routes(edit router)
   matches.add_routes(edit router)

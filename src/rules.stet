@@ -21,6 +21,7 @@ pub State is saved_state.Stored {
       histories: _,
       turned_down: _,
       valuations: _,
+      instalments: _,
       tallies: _,
     } = after
 
@@ -70,6 +71,24 @@ pub State is saved_state.Stored {
 
     kept_histories = tx.keeps_rule("a new link has a history", links_have_histories(before, after))
     proved require kept_histories
+
+    kept_instalments = tx.keeps_rule(
+      "an instalment is only added or taken back at the end",
+      instalments_are_final(before, after),
+    )
+    proved require kept_instalments
+
+    kept_claim = tx.keeps_rule(
+      "only an organizer who may see an instalment records it or takes it back",
+      organizer_runs_claim(before, after, me),
+    )
+    proved require kept_claim
+
+    kept_needed_rooms = tx.keeps_rule(
+      "a new instalment needs every room that's been finished",
+      instalments_need_their_rooms(before, after),
+    )
+    proved require kept_needed_rooms
 
     kept_limits =
       tx.keeps_rule("nothing is added past a limit", is_within_limits(before, after, me))
@@ -183,6 +202,38 @@ fn own_values_last(before: State, after: State, me: Str) -> Bool {
 fn links_have_histories(before: State, after: State) -> Bool {
   after.links.all_changes(before.links, (key, _, new_link) => {
     new_link is not some(object_id) or after.histories.has((key.0, object_id))
+  })
+}
+
+// So a house's instalments are numbered from 1, and none changes while it's there.
+fn instalments_are_final(before: State, after: State) -> Bool {
+  after.instalments.all_changes(before.instalments, (key, old_instalment, new_instalment) => {
+    latest = before.instalments.count_under(key.0)
+    if old_instalment is none {
+      key.1 - 1 == latest
+    } else {
+      new_instalment is none and key.1 == latest
+    }
+  })
+}
+
+fn organizer_runs_claim(before: State, after: State, me: Str) -> Bool {
+  after.instalments.all_changes(before.instalments, (key, old_instalment, new_instalment) => {
+    before.is_organizer(key.0, me)
+      and (old_instalment is not some(was) or has_finished_all(before, key.0, was.room_ids, me))
+      and (new_instalment is not some(now)
+        or (now.recorder_id == me and has_finished_all(before, key.0, now.room_ids, me)))
+  })
+}
+
+fn has_finished_all(db: State, house_id: Str, room_ids: [Text], me: Str) -> Bool {
+  room_ids.all(room_id => db.passes_finished(house_id, room_id, me) >= 1)
+}
+
+fn instalments_need_their_rooms(before: State, after: State) -> Bool {
+  after.instalments.all_changes(before.instalments, (key, _, new_instalment) => {
+    new_instalment is not some(now)
+      or before.passes.all().under(key.0).keys().all(pass => now.room_ids.has(pass.1))
   })
 }
 

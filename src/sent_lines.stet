@@ -14,6 +14,8 @@ pub fn quantity(row: SentRow) -> Int {
 pub fn total(row: SentRow) -> Money { Money(row.item.price) * quantity(row) }
 pub fn difference(row: SentRow) -> Money { total(row) - row.sent_before }
 
+pub fn amount(rows: [SentRow]) -> Money { rows.sum(difference) }
+
 // Takes in one more instalment's rows.
 pub fn add_rows(edit lines: List<SentRow>, rows: [SentRow]) {
   for row in rows {

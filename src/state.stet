@@ -155,6 +155,20 @@ pub type LineStatus = new | changed | withdrawn | same_as(line: Int)
 // row that withdraws its line has the item as it was last sent.
 pub data SentRow { line: Int, entry_id: Text, status: LineStatus, item: Item, sent_before: Money }
 
+// A copy of all that was sent, so that no later change alters it.
+pub data Statement { house: House, rows: List<SentRow> }
+
+// Its `id` tells it from one that's given its number after it's taken back. `room_ids` has the
+// rooms that anyone had finished, which a reader has to have finished too. Only `access.statement`
+// can read what it says, which is frozen so that getting the row doesn't copy it.
+pub data Instalment {
+  id: Text,
+  sent_on: time.Date,
+  recorder_id: Text,
+  room_ids: List<Text>,
+  statement: Private<Frozen<Statement>>,
+}
+
 // ## The tables
 
 pub type State {
@@ -187,6 +201,9 @@ pub type State {
   // By house and entry. An entry's own row stays here while it's linked. A linked object that has
   // no history may have a row too.
   pub valuations: store.Table<(Text, Text), SavedValuation> = store.Table(),
+
+  // By house and number.
+  pub instalments: store.Table<(Text, Int), Instalment> = store.Table(),
 
   // By user id, and the name of a `limits.Tally`.
   pub tallies: store.Table<(Text, Text), Size> = store.Table(),

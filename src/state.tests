@@ -299,6 +299,58 @@ test "a value is only recorded for its object's entries" {
     == "a value is only recorded for its object's entries"
 }
 
+// ## Instalments
+
+fn instalment(room_ids: [Text] = ["garage", "kitchen"], recorder_id: Str = "ann") -> Instalment {
+  Instalment {
+    id: "sent",
+    sent_on: time.date(Moment.epoch()),
+    recorder_id,
+    room_ids,
+    statement: Private("elm", Frozen.of(Statement { house: House { name: "Elm" }, rows: [] })),
+  }
+}
+
+// The same as `broken_by`, once there are two instalments. Ann has finished the garage by then, and
+// Cy is an organizer who has finished only the kitchen.
+fn broken_once_sent(make_edit: fn(edit State), user_id: Str = "ann") -> Text {
+  var before = linked_state(), tx = saved_state.fake_tx(user_id, Moment.epoch())
+  set_role(edit before, "cy", :organizer)
+  before.passes.insert(("elm", "garage", "ann"), 1)
+  before.passes.insert(("elm", "kitchen", "cy"), 1)
+  for number in 1..=2 { before.instalments.insert(("elm", number), instalment()) }
+  var after = copy before
+  make_edit(edit after)
+  saved_state.run_rules(before, after, edit tx)
+  tx.broken_rule.map(name => "{name}") else ""
+}
+
+test "an instalment is only added or taken back at the end" {
+  rule = "an instalment is only added or taken back at the end"
+  for number in 0..=4 {
+    another = Instalment { ..instalment(), id: "another" }
+    expect broken_once_sent(db => db.instalments.put(("elm", number), another))
+      == if number == 3 { "" } else { rule }
+  }
+
+  expect broken_once_sent(db => db.instalments.remove(("elm", 2))) == ""
+  expect broken_once_sent(db => db.instalments.remove(("elm", 1))) == rule
+}
+
+test "only an organizer who may see an instalment records it or takes it back" {
+  rule = "only an organizer who may see an instalment records it or takes it back"
+  user_id = each("bo", "cy", "mal")
+  theirs = instalment(recorder_id: user_id)
+  expect broken_once_sent(db => db.instalments.put(("elm", 3), theirs), user_id: user_id) == rule
+  expect broken_once_sent(db => db.instalments.remove(("elm", 2)), user_id: user_id) == rule
+  expect broken_once_sent(db => db.instalments.put(("elm", 3), theirs)) == rule
+}
+
+test "a new instalment needs every room that's been finished" {
+  expect broken_once_sent(db => db.instalments.put(("elm", 3), instalment(["kitchen"])))
+    == "a new instalment needs every room that's been finished"
+}
+
 // ## Older rows
 
 test "the values of a link that an earlier release saved each get an id of their own" {

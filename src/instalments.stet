@@ -1,0 +1,174 @@
+// The claim goes to the insurer in instalments, each of which has just what has changed since the
+// one before.
+import calls { Seen }
+import json { Json }
+import time
+import server/backend { Now, Tx, User }
+import server/private_rows { Private }
+import ./access { Relative }
+import ./fingerprints
+import ./houses
+import ./inventory { ShownObject }
+import ./rooms { ShownRoom }
+import ./sent_lines { Ready }
+import ./state { Currency, Instalment, Item, LineStatus, Money, SentRow, State, Statement }
+
+pub data ShownRow {
+  key line: Int,
+  status: Text,
+  room: Text,
+  name: Text,
+  details: Text,
+  quantity: Int,
+  price: Money,
+  total: Money,
+  sent_before: Money,
+  difference: Money,
+}
+
+pub ShownRow is Json
+
+// `amount` is the sum of the rows' differences, and `so_far` adds the earlier instalments' to it.
+pub data Sheet {
+  number: Int,
+  currency: Currency,
+  rows: List<ShownRow>,
+  amount: Money,
+  so_far: Money,
+}
+
+// How the page names the next instalment. If it has changed since, the fingerprint won't match.
+pub data NextMark { fingerprint: Text }
+pub data Next { sheet: Sheet, awaiting_price: Int, mark: NextMark }
+
+// In each of these two, the last field is none until the caller has finished those rooms.
+pub data Listed {
+  key number: Int,
+  sent_on: time.Date,
+  rooms_to_finish: List<ShownRoom>,
+  amount: Money?,
+}
+
+pub data Claim { recorded: List<Listed>, rooms_to_finish: List<ShownRoom>, next: Next? }
+
+export query of_house(user: User, db: State, house_id: Text) -> Claim {
+  me = access.relative(db, user, house_id)
+  var recorded = List<Listed>()
+  for number in 1..=access.instalment_count(db, me) {
+    Instalment { sent_on, room_ids, .. } = access.instalment(db, me, number)
+    amount = access.statement(db, me, number).map(sent => sent_lines.amount(sent.rows))
+    recorded.push(Listed { number, sent_on, rooms_to_finish: to_finish(db, me, room_ids), amount })
+  }
+
+  Claim {
+    recorded,
+    rooms_to_finish: to_finish(db, me, access.rooms_for_next(db, me)),
+    next: if access.sees_next(db, me) { work_out_next(db, me).0 } else { none },
+  }
+}
+
+fn to_finish(db: State, me: Relative, room_ids: [Text]) -> List<ShownRoom> {
+  access.left_to_finish(db, me, room_ids).map(id => ShownRoom(id, access.room(db, me, id)))
+}
+
+// Returns the new instalment's number.
+export mutation record(
+  user: User,
+  now: Now,
+  edit db: State,
+  edit tx: Tx,
+  house_id: Text,
+  seen: Seen<NextMark>,
+  sent_on: time.Date,
+) -> Int {
+  me = access.organizer(db, user, house_id)
+  if not access.sees_next(db, me) {
+    fail calls.forbidden("First finish every room that anyone else has finished.")
+  }
+
+  houses.check_has_come(sent_on, now, field: "sent_on")
+  (next, rows) = work_out_next(db, me)
+  seen.check_unchanged(next.mark)
+  if rows.is_empty() { fail calls.invalid("There's nothing to send.") }
+  db.instalments.insert((house_id, next.sheet.number), Instalment {
+    id: tx.new_id(),
+    sent_on,
+    recorder_id: me.id,
+    room_ids: access.rooms_for_next(db, me),
+    statement: Private(house_id, Frozen.of(Statement { house: access.house(db, me), rows })),
+  })
+
+  next.sheet.number
+}
+
+// Returns it as it's shown, and its rows as they'd be saved.
+fn work_out_next(db: State, me: Relative) -> (Next, List<SentRow>) {
+  proved require access.sees_next(db, me)
+
+  objects = inventory.inventory_for(db, me).objects
+  rows = sent_lines.next_rows(lines_sent(db, me), objects.filter_map(as_ready))
+  number = access.instalment_count(db, me) + 1
+  sheet = sheet_of(db, me, number, access.house(db, me).currency, rows)
+  fingerprint = fingerprints.of(["{number} {sheet.currency.name}", fingerprints.of(sheet.rows)])
+  awaiting_price = objects.count(it => it.valuation.price is none and not it.valuation.is_left_off)
+  (Next { sheet, awaiting_price, mark: NextMark { fingerprint } }, rows)
+}
+
+fn as_ready(object: ShownObject) -> Ready? {
+  if object.valuation.is_left_off { return none }
+  item = Item {
+    room: object.room,
+    name: object.name,
+    details: object.notes,
+    quantity: object.valuation.quantity,
+    price: try object.valuation.price,
+  }
+
+  Ready { entry_ids: object.entries.map(entry => copy entry.id), item }
+}
+
+// The last row that was sent for each line.
+fn lines_sent(db: State, me: Relative) -> List<SentRow> {
+  var lines = List<SentRow>()
+  for number in 1..=access.instalment_count(db, me) {
+    sent_lines.add_rows(edit lines, earlier(db, me, number).rows)
+  }
+
+  lines
+}
+
+// Whoever sees an instalment, or the next one, sees all those before it.
+fn earlier(db: State, me: Relative, number: Int) -> Frozen<Statement> {
+  access.statement(db, me, number) else panic("finishing a room is never undone")
+}
+
+fn sheet_of(db: State, me: Relative, number: Int, currency: Currency, rows: [SentRow]) -> Sheet {
+  amount = sent_lines.amount(rows)
+  var so_far = amount
+  for before in 1..number { so_far += sent_lines.amount(earlier(db, me, before).rows) }
+  Sheet { number, currency, rows: rows.map(row => ShownRow(row)), amount, so_far }
+}
+
+fn ShownRow.new(row: SentRow) -> ShownRow {
+  ShownRow {
+    line: row.line,
+    status: status_text(row.status),
+    room: row.item.room,
+    name: row.item.name,
+    details: row.item.details,
+    quantity: sent_lines.quantity(row),
+    price: row.item.price,
+    total: sent_lines.total(row),
+    sent_before: row.sent_before,
+    difference: sent_lines.difference(row),
+  }
+}
+
+fn status_text(status: LineStatus) -> Text {
+  match status {
+    :new => "New"
+    :changed => "Changed"
+    :withdrawn => "Withdrawn"
+    :same_as(line) => "Same as line {line}"
+  }
+}

@@ -138,9 +138,11 @@ fn finish_room(organizer: TestClient, house_id: Str, room_id: Str, name: Str) {
 
 fn send_claim(organizer: TestClient, house_id: Str) {
   next = organizer.send(Server.instalments.of_house(house_id)).next else panic("they see it")
-  _ = organizer.send(
-    Server.instalments.record(house_id, Seen.of(next.mark), time.date(Clock.now()))
-  )
+  recording = Server.instalments.record(house_id, Seen.of(next.mark), time.date(Clock.now()))
+  _ = organizer.send(recording)
+  sent = organizer.send(Server.instalments.of_house(house_id)).recorded[0].sent
+  organizer.send(Server.instalments.take_back(house_id, Seen.of(sent else panic("they see it"))))
+  _ = organizer.send(recording)
 }
 
 // Links the house's first entries, and returns the object as it's then seen.

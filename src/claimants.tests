@@ -5,9 +5,9 @@ import server/scenarios { TestClient }
 import ./family
 import ./household { Household, person_id }
 import ./houses { HouseDetails }
-import ./instalments { Claim, Next, Sheet }
+import ./instalments { Claim, Next, Sent, Sheet }
 import ./rooms
-import ./state { Valuation }
+import ./state { Money, Valuation }
 
 pub fn day(text: Str) -> time.Date { time.Date.parse(text) else panic("it's a date") }
 
@@ -56,6 +56,16 @@ pub fn next_in(home: Household) -> Next { claim_for(home, home.ann).next else pa
 // Returns the instalment's number. A scene begins on 2027-03-01.
 pub fn record_as(home: Household, organizer: TestClient, date: Str = "2027-03-01") -> Int {
   organizer.send(Server.instalments.record(home.id, Seen.of(next_in(home).mark), day(date)))
+}
+
+// The instalment with this number, as Ann sees it now.
+pub fn seen_sent(home: Household, number: Int) -> Seen<Sent> {
+  Seen.of(claim_for(home, home.ann).recorded[number - 1].sent else panic("she sees it"))
+}
+
+// The amount of each recorded instalment, if the viewer may see it.
+pub fn amounts(home: Household, viewer: TestClient) -> List<Money?> {
+  claim_for(home, viewer).recorded.map(listed => listed.sent?.amount)
 }
 
 // Each row as it would be in the download.

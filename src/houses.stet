@@ -74,6 +74,10 @@ export mutation update(
   details = change.over(HouseDetails(access.house(db, me)))
   HouseDetails { name, fire_date, claim_number, currency } = details
   if fire_date is some(day) { check_has_come(day, now, field: "fire_date") }
+  if currency != access.house(db, me).currency and access.instalment_count(db, me) > 0 {
+    fail calls.invalid("The currency can't change while there's an instalment.", field: "currency")
+  }
+
   db.houses.put(house_id, House { name, fire_date, claim_number, currency })
   details
 }

@@ -41,12 +41,14 @@ pub data Sheet {
 pub data NextMark { fingerprint: Text }
 pub data Next { sheet: Sheet, awaiting_price: Int, mark: NextMark }
 
+pub data Sent { id: Text, amount: Money }
+
 // In each of these two, the last field is none until the caller has finished those rooms.
 pub data Listed {
   key number: Int,
   sent_on: time.Date,
   rooms_to_finish: List<ShownRoom>,
-  amount: Money?,
+  sent: Sent?,
 }
 
 pub data Claim { recorded: List<Listed>, rooms_to_finish: List<ShownRoom>, next: Next? }
@@ -56,8 +58,8 @@ export query of_house(user: User, db: State, house_id: Text) -> Claim {
   var recorded = List<Listed>()
   for number in 1..=access.instalment_count(db, me) {
     Instalment { sent_on, room_ids, .. } = access.instalment(db, me, number)
-    amount = access.statement(db, me, number).map(sent => sent_lines.amount(sent.rows))
-    recorded.push(Listed { number, sent_on, rooms_to_finish: to_finish(db, me, room_ids), amount })
+    rooms_to_finish = to_finish(db, me, room_ids)
+    recorded.push(Listed { number, sent_on, rooms_to_finish, sent: sent_as(db, me, number) })
   }
 
   Claim {
@@ -65,6 +67,11 @@ export query of_house(user: User, db: State, house_id: Text) -> Claim {
     rooms_to_finish: to_finish(db, me, access.rooms_for_next(db, me)),
     next: if access.sees_next(db, me) { work_out_next(db, me).0 } else { none },
   }
+}
+
+fn sent_as(db: State, me: Relative, number: Int) -> Sent? {
+  id = access.instalment(db, me, number).id
+  Sent { id, amount: sent_lines.amount((try access.statement(db, me, number)).rows) }
 }
 
 fn to_finish(db: State, me: Relative, room_ids: [Text]) -> List<ShownRoom> {
@@ -99,6 +106,16 @@ export mutation record(
   })
 
   next.sheet.number
+}
+
+// Only the latest can be taken back, since each of the others has one that follows from it.
+export mutation take_back(user: User, edit db: State, house_id: Text, seen: Seen<Sent>) {
+  me = access.organizer(db, user, house_id)
+  latest = access.instalment_count(db, me)
+  sent = sent_as(db, me, latest)
+    else fail calls.forbidden("First finish the rooms that the latest instalment needs.")
+  seen.check_unchanged(sent, "That's no longer the latest instalment.")
+  db.instalments.remove((house_id, latest))
 }
 
 // Returns it as it's shown, and its rows as they'd be saved.

@@ -90,6 +90,10 @@ pub State is saved_state.Stored {
     )
     proved require kept_needed_rooms
 
+    kept_currency =
+      tx.keeps_rule("the currency stays while there's an instalment", currency_stays(before, after))
+    proved require kept_currency
+
     kept_limits =
       tx.keeps_rule("nothing is added past a limit", is_within_limits(before, after, me))
     proved require kept_limits
@@ -234,6 +238,14 @@ fn instalments_need_their_rooms(before: State, after: State) -> Bool {
   after.instalments.all_changes(before.instalments, (key, _, new_instalment) => {
     new_instalment is not some(now)
       or before.passes.all().under(key.0).keys().all(pass => now.room_ids.has(pass.1))
+  })
+}
+
+fn currency_stays(before: State, after: State) -> Bool {
+  after.houses.all_changes(before.houses, (house_id, old_house, new_house) => {
+    old_house is not some(was)
+      or new_house?.currency == was.currency
+      or after.instalments.count_under(house_id) == 0
   })
 }
 

@@ -351,6 +351,14 @@ test "a new instalment needs every room that's been finished" {
     == "a new instalment needs every room that's been finished"
 }
 
+test "the currency stays while there's an instalment" {
+  in_euros = House { name: "Elm Street", currency: :eur }
+  expect broken_by(db => db.houses.put("elm", in_euros)) == ""
+  expect broken_once_sent(db => db.houses.put("elm", House { name: "Home" })) == ""
+  expect broken_once_sent(db => db.houses.put("elm", in_euros))
+    == "the currency stays while there's an instalment"
+}
+
 // ## Older rows
 
 test "the values of a link that an earlier release saved each get an id of their own" {

@@ -18,6 +18,7 @@ import ./people { invited }
 import ./rooms { RoomDetails, ShownRoom }
 import ./state { Valuation, Wording }
 import ./valuing
+import ./spreadsheet
 
 // ## Accounts
 
@@ -88,7 +89,7 @@ test "each route keeps families apart" with scenarios {
 const only_for_organizers = """
   /_calls/* except {account_routes} /_calls/passes/* /_calls/progress/* /_calls/gaps/*
   /_calls/inventory/* /_calls/houses/mine /_calls/houses/one /_calls/houses/start
-  /_calls/spreadsheet/* /_calls/instalments/of_house
+  /_calls/spreadsheet/* /_calls/instalments/of_house /_calls/instalments/one
   /_calls/rooms/list /_calls/family/list /_calls/family/invitation /_calls/family/accept
   """
 
@@ -142,7 +143,9 @@ fn send_claim(organizer: TestClient, house_id: Str) {
   _ = organizer.send(recording)
   sent = organizer.send(Server.instalments.of_house(house_id)).recorded[0].sent
   organizer.send(Server.instalments.take_back(house_id, Seen.of(sent else panic("they see it"))))
-  _ = organizer.send(recording)
+  number = organizer.send(recording)
+  _ = organizer.send(Server.instalments.one(house_id, number))
+  _ = organizer.send(Server.spreadsheet.of_instalment(house_id, number))
 }
 
 // Links the house's first entries, and returns the object as it's then seen.

@@ -1,5 +1,6 @@
 // The house that the scenes about instalments start from.
 import calls { Edit, Seen }
+import csv
 import time
 import server/scenarios { TestClient }
 import ./family
@@ -7,6 +8,7 @@ import ./household { Household, person_id }
 import ./houses { HouseDetails }
 import ./instalments { Claim, Next, Sent, Sheet }
 import ./rooms
+import ./spreadsheet
 import ./state { Money, Valuation }
 
 pub fn day(text: Str) -> time.Date { time.Date.parse(text) else panic("it's a date") }
@@ -74,4 +76,16 @@ pub fn row_texts(sheet: Sheet) -> List<Text> {
     words = "{it.line},{it.status},{it.room},{it.name},{it.details}"
     "{words},{it.quantity},{it.price},{it.total},{it.sent_before},{it.difference}"
   })
+}
+
+// Each row of an instalment's download, without the empty cells at its end.
+pub fn sheet_rows(download: Str) -> List<Text> {
+  csv.rows(download, ',').map(row => {
+    last = row.find_last_where(cell => cell != "") else 0
+    row[..last + 1].join(",")
+  })
+}
+
+pub fn download(home: Household, viewer: TestClient, number: Int) -> Text {
+  viewer.send(Server.spreadsheet.of_instalment(home.id, number))
 }

@@ -16,7 +16,7 @@ pub data HouseDetails {
 
 pub data ShownHouse { key id: Text, details: HouseDetails, is_organizer: Bool }
 
-fn HouseDetails.new(house: House) -> HouseDetails {
+pub fn HouseDetails.new(house: House) -> HouseDetails {
   House { name, fire_date, claim_number, currency } = house
   HouseDetails { name, fire_date, claim_number, currency }
 }

@@ -7,7 +7,7 @@ import server/backend { Now, Tx, User }
 import server/private_rows { Private }
 import ./access { Relative }
 import ./fingerprints
-import ./houses
+import ./houses { HouseDetails }
 import ./inventory { ShownObject }
 import ./rooms { ShownRoom }
 import ./sent_lines { Ready }
@@ -53,6 +53,9 @@ pub data Listed {
 
 pub data Claim { recorded: List<Listed>, rooms_to_finish: List<ShownRoom>, next: Next? }
 
+// `house` is as it was when the instalment was recorded.
+pub data Opened { house: HouseDetails, sent_on: time.Date, sheet: Sheet }
+
 export query of_house(user: User, db: State, house_id: Text) -> Claim {
   me = access.relative(db, user, house_id)
   var recorded = List<Listed>()
@@ -76,6 +79,24 @@ fn sent_as(db: State, me: Relative, number: Int) -> Sent? {
 
 fn to_finish(db: State, me: Relative, room_ids: [Text]) -> List<ShownRoom> {
   access.left_to_finish(db, me, room_ids).map(id => ShownRoom(id, access.room(db, me, id)))
+}
+
+export query one(user: User, db: State, house_id: Text, number: Int) -> Opened {
+  open(db, access.relative(db, user, house_id), number)
+}
+
+pub fn open(db: State, me: Relative, number: Int) -> Opened {
+  Instalment { sent_on, room_ids, .. } = access.instalment(db, me, number)
+  Statement { house, rows } = access.statement(db, me, number) else {
+    names = to_finish(db, me, room_ids).map(room => Text(room.details.name))
+    fail calls.forbidden("To see instalment {number}, first finish: {names.join(", ")}.")
+  }
+
+  Opened {
+    house: HouseDetails(house),
+    sent_on,
+    sheet: sheet_of(db, me, number, house.currency, rows),
+  }
 }
 
 // Returns the new instalment's number.

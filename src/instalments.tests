@@ -1,11 +1,17 @@
 import tasks
 import test_tabs { css }
-import server/scenarios
+import server/scenarios { kill }
+import ./account { joined }
 import ./claimants {
-  Claimants, amounts, claim_for, day, next_in, record_as, row_texts, seen_sent, the_start,
+  Claimants, amounts, claim_for, day, download, next_in, record_as, row_texts, seen_sent,
+  set_details, sheet_rows, the_start,
 }
+import ./household { Household }
+import ./rooms { RoomDetails }
 import ./main { play }
-import ./state { Valuation }
+import ./passes
+import ./spreadsheet
+import ./state { Valuation, Wording }
 
 with scenarios
 
@@ -132,5 +138,162 @@ test "the currency can't change until every instalment is taken back" with test_
     // The same figures are no longer the same amounts.
     recording = Server.instalments.record(home.id, in_dollars, day("2027-03-01"))
     expect home.ann.post_call(recording).contains("changed_elsewhere")
+  })
+}
+
+// ## Opening and downloading
+
+test "the download is headed by the house, and ends with both sums" {
+  play(() => {
+    home = the_start().home
+    expect sheet_rows(download(home, home.ann, 1)) == [
+      "House,Elm Street",
+      "Claim number,HX-1",
+      "Date of fire,2026-11-02",
+      "Instalment,1",
+      "Date sent,2026-12-01",
+      "Line,Status,Room,Object,Details,Quantity,Each (USD),Total (USD),Sent before (USD),Difference (USD)",
+      "1,New,Kitchen,Table,,1,900.00,900.00,0.00,900.00",
+      "2,New,Kitchen,Safe,,1,500.00,500.00,0.00,500.00",
+      "3,New,Kitchen,Chairs,,6,85.00,510.00,0.00,510.00",
+      "4,New,Kitchen,Mixer,,1,300.00,300.00,0.00,300.00",
+      ",,,This instalment,,,,,,2210.00",
+      ",,,Claim so far,,,,,,2210.00",
+    ]
+
+    expect download(home, home.ann, each(-1, 0, 2)) fails e and e.kind is :not_found
+  })
+}
+
+test "nothing that was typed can run as a formula, or be turned into a number" {
+  play(() => {
+    home = Claimants().home
+    set_details(home, _ => HouseDetails { name: "=1+1", claim_number: "007", currency: :eur })
+    room_id = home.ann.send(Server.rooms.add(home.id, RoomDetails { name: "@Den" }))
+    id = home.ann.send(Server.passes.add(home.id, room_id, Wording { text: "=2+2", note: "+A1" }))
+    _ = home.recall(home.ann, room_id, [])
+    home.value([id], Valuation { price: 0 })
+    rows = sheet_rows(download(home, home.ann, record_as(home, home.ann)))
+    expect rows[..3] == ["House,'=1+1", "Claim number,'007", "Date of fire"]
+    expect rows[5].ends_with("Difference (EUR)")
+    expect rows[6] == "1,New,'@Den,'=2+2,'+A1,1,0.00,0.00,0.00,0.00"
+  })
+}
+
+test "a second instalment changes, withdraws and adds lines, and the first keeps its own sums" {
+  play(() => {
+    Claimants { home, table, safe, mixer, kettle } = the_start()
+    first = download(home, home.ann, 1)
+    bos = home.recall(home.bo, home.kitchen, ["Oak table", "Radio"])
+    home.link([table, bos[..1]])
+    expect next_in(home).sheet.rows.is_empty()
+
+    home.value(table + bos[..1], Valuation { description: "Oak dining table", price: 900 })
+    home.value(safe, Valuation { price: 500, is_left_off: true })
+    home.value(mixer, Valuation { price: 450 })
+    home.value(kettle, Valuation { price: 30 })
+    home.value(bos[1..], Valuation { price: 60 })
+    expect record_as(home, home.ann, "2027-03-08") fails e and e.message.contains("hasn't come yet")
+    expect sheet_rows(download(home, home.ann, record_as(home, home.ann)))[6..] == [
+      "1,Changed,Kitchen,Oak dining table,,1,900.00,900.00,900.00,0.00",
+      "2,Withdrawn,Kitchen,Safe,,0,500.00,0.00,500.00,-500.00",
+      "4,Changed,Kitchen,Mixer,,1,450.00,450.00,300.00,150.00",
+      "5,New,Kitchen,Kettle,,1,30.00,30.00,0.00,30.00",
+      "6,New,Kitchen,Radio,,1,60.00,60.00,0.00,60.00",
+      ",,,This instalment,,,,,,-260.00",
+      ",,,Claim so far,,,,,,1950.00",
+    ]
+
+    home.value(safe, Valuation { price: 500 })
+    expect row_texts(next_in(home).sheet) == ["7,New,Kitchen,Safe,,1,500.00,500.00,0.00,500.00"]
+    expect download(home, home.ann, 1) == first
+  })
+}
+
+test "an instalment reads the same after renaming and a restart, until it's taken back" {
+  play(() => {
+    Claimants { home, table, .. } = the_start()
+    (as_sent, opened) =
+      (download(home, home.ann, 1), home.ann.send(Server.instalments.one(home.id, 1)))
+    set_details(home, it => HouseDetails {
+      ..it,
+      name: "Home",
+      claim_number: "HX-2",
+      fire_date: none,
+    })
+
+    kitchen = RoomDetails { name: "Kitchen", kind: :kitchen }
+    renamed = calls.Edit.of(kitchen, RoomDetails { name: "Galley" })
+    _ = home.ann.send(Server.rooms.update(home.id, home.kitchen, renamed))
+    expect next_in(home).sheet.rows.is_empty()
+
+    home.value(table, Valuation { description: "Oak table", price: 900 })
+    kill()
+    scenarios.start([])
+    expect download(home, home.ann, 1) == as_sent
+    expect home.ann.send(Server.instalments.one(home.id, 1)) == opened
+
+    home.ann.send(Server.instalments.take_back(home.id, seen_sent(home, 1)))
+    sheet = next_in(home).sheet
+    expect sheet.number == 1
+      and sheet.rows.map(row => "{row.line} {row.status} {row.name}")
+        == ["1 New Oak table", "2 New Safe", "3 New Chairs", "4 New Mixer"]
+    set_details(home, it => HouseDetails { ..it, currency: :eur })
+  })
+}
+
+fn names(listed: [ShownRoom]) -> List<Text> { listed.map(room => Text(room.details.name)) }
+
+test "an instalment needs the rooms that had been finished, and the next one needs them all" {
+  play(() => {
+    home = the_start().home
+    Household { id, ann, bo, cy, .. } = home
+    locked = claim_for(home, cy)
+    expect locked.next is none and names(locked.rooms_to_finish) == ["Kitchen"]
+    expect locked.recorded == [
+      Listed {
+        number: 1,
+        sent_on: day("2026-12-01"),
+        rooms_to_finish: locked.rooms_to_finish,
+        sent: none,
+      },
+    ]
+
+    expect download(home, cy, 1) fails e
+      and e.message == "To see instalment 1, first finish: Kitchen."
+    expect cy.send(Server.instalments.one(id, 1)) fails e and e.kind is :forbidden
+
+    stale = Seen.of(next_in(home).mark)
+    saw = home.recall(cy, home.garage, ["Saw"])
+    expect claim_for(home, ann).next is none
+      and names(claim_for(home, ann).rooms_to_finish) == ["Garage"]
+    expect ann.send(Server.instalments.one(id, 1)).sheet.amount == 2_210
+    expect ann.send(Server.instalments.record(id, stale, day("2027-03-01"))) fails e
+      and e.kind is :forbidden
+
+    _ = home.recall(ann, home.garage, [])
+    home.value(saw, Valuation { price: 40 })
+    expect record_as(home, ann) == 2
+    _ = home.recall(bo, home.kitchen, [])
+    expect amounts(home, bo) == [2_210, none] and download(home, bo, 1) == download(home, ann, 1)
+    expect download(home, bo, 2) fails e
+      and e.message == "To see instalment 2, first finish: Garage."
+
+    _ = home.recall(cy, home.kitchen, [])
+    expect amounts(home, cy) == [2_210, 40] and download(home, cy, 2) == download(home, ann, 2)
+    home.value(saw, Valuation { price: 45 })
+    mal = joined("Mal")
+    for (person, status) in [(copy bo, 403), (copy cy, 403), (copy mal, 404)] {
+      recording = Server.instalments.record(id, Seen.of(next_in(home).mark), day("2027-03-01"))
+      expect person.post_call(recording).status() == status
+      for number in 1..=2 {
+        taking_back = Server.instalments.take_back(id, seen_sent(home, number))
+        expect person.post_call(taking_back).status() == status
+      }
+    }
+
+    expect claim_for(home, mal) fails e and e.kind is :not_found
+    expect download(home, mal, 1) fails e and e.kind is :not_found
+    expect mal.send(Server.instalments.one(id, 1)) fails e and e.kind is :not_found
   })
 }

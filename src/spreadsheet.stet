@@ -1,10 +1,14 @@
-// The claim as a CSV file, for the insurer.
+// The claim and its instalments as CSV files, for the insurer.
 import csv
 import server/backend { User }
 import ./access
+import ./instalments { Opened, ShownRow }
 import ./inventory { ShownObject }
 import ./progress { RoomProgress }
 import ./state { Money, State }
+
+// Without this, Excel shows letters outside ASCII wrongly.
+const byte_order_mark = "\u{feff}"
 
 export query of_claim(user: User, db: State, house_id: Text) -> Text {
   me = access.relative(db, user, house_id)
@@ -31,8 +35,7 @@ export query of_claim(user: User, db: State, house_id: Text) -> Text {
     sheet.write_row([room, "Not included, as {why}", "", "", "", "", ""])
   }
 
-  // Without this mark, Excel shows letters outside ASCII wrongly.
-  "\u{feff}{sheet.take_text()}"
+  "{byte_order_mark}{sheet.take_text()}"
 }
 
 fn cells(object: ShownObject) -> List<Text> {
@@ -63,4 +66,46 @@ fn omissions(rooms: [RoomProgress]) -> List<(Text, Text)> {
   }
 
   missing + incomplete
+}
+
+export query of_instalment(user: User, db: State, house_id: Text, number: Int) -> Text {
+  Opened { house, sent_on, sheet } =
+    instalments.open(db, access.relative(db, user, house_id), number)
+
+  // The dates need a writer of their own, since a column of words would mark them as text.
+  var typed = csv.Writer.for_people(',', [:words, :words])
+  typed.write_row(padded("House", house.name))
+  typed.write_row(padded("Claim number", house.claim_number))
+  var dated = csv.Writer.for_people(',')
+  dated.write_row(padded("Date of fire", house.fire_date.map(day => "{day}") else ""))
+  dated.write_row(padded("Instalment", "{number}"))
+  dated.write_row(padded("Date sent", "{sent_on}"))
+
+  var table = csv.Writer.for_people(',', [:general, :words, :words, :words, :words])
+  currency = sheet.currency.name.upper_ascii()
+  amounts = ["Each", "Total", "Sent before", "Difference"].map(label => "{label} ({currency})")
+  table.write_row(["Line", "Status", "Room", "Object", "Details", "Quantity"] + amounts)
+  for row in sheet.rows { table.write_row(row_cells(row)) }
+  for (label, sum) in [("This instalment", sheet.amount), ("Claim so far", sheet.so_far)] {
+    table.write_row(["", "", "", label, "", "", "", "", "", "{sum}"])
+  }
+
+  "{byte_order_mark}{typed.take_text()}{dated.take_text()}{table.take_text()}"
+}
+
+fn padded(label: Str, value: Str) -> List<Text> { [label, value, "", "", "", "", "", "", "", ""] }
+
+fn row_cells(row: ShownRow) -> List<Text> {
+  [
+    "{row.line}",
+    row.status,
+    row.room,
+    row.name,
+    row.details,
+    "{row.quantity}",
+    "{row.price}",
+    "{row.total}",
+    "{row.sent_before}",
+    "{row.difference}",
+  ]
 }

@@ -2,11 +2,13 @@
 // from the same start, and can write rows that no route would.
 import calls { Edit, Seen }
 import random
+import time
 import server/backend
 import server/private_rows { Private }
 import server/saved_state
 import ./gaps { Gaps }
 import ./household { pick }
+import ./instalments
 import ./inventory { Inventory, LinkedPick, ShownObject }
 import ./linking
 import ./matches { Matches }
@@ -125,6 +127,24 @@ pub fn Bench.make(edit self, person: Person, move: Move) {
 
   saved_state.run_rules(before, @db, edit tx)
   expect tx.broken_rule is none
+}
+
+// These two have to be accepted, and Ann is the only one who sees the next instalment.
+pub fn Bench.record(edit self) {
+  @changes += 1
+  (ann, now) = (backend.fake_user("ann"), Moment.epoch() + 1s * @changes)
+  next = instalments.of_house(ann, @db, "elm").next else panic("she has finished both rooms")
+  var after = copy @db, tx = saved_state.fake_tx("ann", now)
+  _ = instalments.record(ann, now, edit after, edit tx, "elm", Seen.of(next.mark), time.date(now))
+  saved_state.run_rules(@db, after, edit tx)
+  expect tx.broken_rule is none
+  @db = after
+}
+
+pub fn Bench.take_back(edit self) {
+  ann = backend.fake_user("ann")
+  sent = instalments.of_house(ann, @db, "elm").recorded.last()?.sent else panic("there is one")
+  instalments.take_back(ann, edit @db, "elm", Seen.of(sent))
 }
 
 // All that someone is shown of the objects.

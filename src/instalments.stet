@@ -9,6 +9,7 @@ import ./access { Relative }
 import ./fingerprints
 import ./houses { HouseDetails }
 import ./inventory { ShownObject }
+import ./limits
 import ./rooms { ShownRoom }
 import ./sent_lines { Ready }
 import ./state { Currency, Instalment, Item, LineStatus, Money, SentRow, State, Statement }
@@ -126,6 +127,7 @@ export mutation record(
     statement: Private(house_id, Frozen.of(Statement { house: access.house(db, me), rows })),
   })
 
+  limits.check_instalments_fit(db, me.id)
   next.sheet.number
 }
 

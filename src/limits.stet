@@ -7,6 +7,12 @@ pub const max_entries = 10_000
 pub const max_rooms = 100
 pub const max_houses_to_be_in = 100
 
+// These are for all the instalments that an account has recorded, and that haven't been taken back.
+// Each keeps a copy of its rows' words, which for a linked object can be very long.
+pub const max_instalments = 500
+pub const max_instalment_rows = 100_000
+pub const max_instalment_megabytes = 20
+
 // The store keeps each change's reply for a day, to answer a repeat, so these two bound that. The
 // repeat of a change with a longer reply is just told that it was saved.
 pub const max_changes_a_day = 40_000
@@ -61,4 +67,20 @@ pub fn check_can_join(db: State, user_id: Str) {
   if db.family.count_by(it => it.person, user_id) >= max_houses_to_be_in {
     fail calls.invalid("An account that's in {max_houses_to_be_in} houses can't join another.")
   }
+}
+
+// Call this once the new one has been added.
+pub fn check_instalments_fit(db: State, user_id: Str) {
+  passed = if db.instalments.count_by(it => it.rows, user_id) > max_instalments {
+    "{max_instalments} instalments"
+  } else if db.instalments.sum_by(it => it.rows, user_id) > max_instalment_rows {
+    "{max_instalment_rows.with_commas()} rows of instalments"
+  } else if db.instalments.sum_by(it => it.text_bytes, user_id)
+      > max_instalment_megabytes * 1_000_000 {
+    "{max_instalment_megabytes} MB of text in instalments"
+  } else {
+    return
+  }
+
+  fail calls.invalid("An account can record up to {passed}, across all its houses.")
 }

@@ -13,7 +13,9 @@ import ./houses
 import ./main { play }
 import ./passes
 import ./rooms { RoomDetails }
-import ./state { Entry, House, Membership, Room, RoomName, Valuation, Wording }
+import ./state {
+  Entry, House, Membership, Room, RoomName, Valuation, Wording, instalment, sent_row,
+}
 
 test "an account can start ten houses, and a house can have a hundred rooms"
     with scenarios, test_tabs {
@@ -210,4 +212,29 @@ test "an organizer is refused at each limit, and can still take things apart" {
   house.db.tallies.put(("bo", tally.name), tally.most - amount + 1)
   expect house.make(:bo, move) fails calls.CallError(e) and e.message.contains(refusal)
   house.make(:ann, :value(0, Valuation { price: 6 }))
+}
+
+// ## Instalments
+
+test "an organizer is refused at each limit on instalments, and taking one back frees its share" {
+  (elsewhere, refusal) = each(
+    (List.filled(499, instalment()), "up to 500 instalments"),
+    ([instalment(rows: List.filled(99_999, sent_row()))].list(), "up to 100,000 rows"),
+
+    // This leaves room for just "Kitchen" and "Gold ring a".
+    ([instalment(rows: [sent_row("x".repeat(20_000_000 - 3 - 18))])].list(), "up to 20 MB of text"),
+  )
+
+  var house = Bench()
+  for at, other in elsewhere {
+    house.db.instalments.insert(("oak", at + 1), other)
+    house.db.instalments.insert(("fir", at + 1), state.Instalment { ..other, recorder_id: "bo" })
+  }
+
+  house.make(:ann, :value(0, Valuation { price: 5 }))
+  house.record()
+  house.make(:ann, :value(0, Valuation { price: 6 }))
+  expect house.record() fails calls.CallError(e) and e.message.contains(refusal)
+  house.take_back()
+  house.record()
 }

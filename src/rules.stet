@@ -264,6 +264,13 @@ fn is_within_limits(before: State, after: State, me: Str) -> Bool {
         or not before.houses.has(key.0)
         or after.family.count_by(it => it.person, key.1) <= limits.max_houses_to_be_in
     })
+    and after.instalments.all_changes(before.instalments, (_, _, new_instalment) => {
+      new_instalment is none
+        or (after.instalments.count_by(it => it.rows, me) <= limits.max_instalments
+          and after.instalments.sum_by(it => it.rows, me) <= limits.max_instalment_rows
+          and after.instalments.sum_by(it => it.text_bytes, me)
+            <= limits.max_instalment_megabytes * 1_000_000)
+    })
 }
 
 // Only I add to my tallies, which never go down or pass their limits.

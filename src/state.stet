@@ -169,6 +169,18 @@ pub data Instalment {
   statement: Private<Frozen<Statement>>,
 }
 
+// These total what each person has recorded, for their limits.
+pub data InstalmentIndexes { rows: store.Index<Text>, text_bytes: store.Index<Text> }
+
+pub InstalmentIndexes is store.Indexes<(Text, Int), Instalment> {
+  fn add_keys(edit self, _key: (Text, Int), instalment: Instalment) {
+    rows = instalment.statement.read_for_index(@rows).rows
+    @rows.add_amount(instalment.recorder_id, rows.size)
+    bytes = rows.sum(row => row.item.room.size + row.item.name.size + row.item.details.size)
+    @text_bytes.add_amount(instalment.recorder_id, bytes)
+  }
+}
+
 // ## The tables
 
 pub type State {
@@ -203,7 +215,8 @@ pub type State {
   pub valuations: store.Table<(Text, Text), SavedValuation> = store.Table(),
 
   // By house and number.
-  pub instalments: store.Table<(Text, Int), Instalment> = store.Table(),
+  pub instalments: store.Table<(Text, Int), Instalment, store.InMemory, InstalmentIndexes> =
+    store.Table(),
 
   // By user id, and the name of a `limits.Tally`.
   pub tallies: store.Table<(Text, Text), Size> = store.Table(),

@@ -301,24 +301,35 @@ test "a value is only recorded for its object's entries" {
 
 // ## Instalments
 
-fn instalment(room_ids: [Text] = ["garage", "kitchen"], recorder_id: Str = "ann") -> Instalment {
+pub fn instalment(
+  room_ids: [Text] = ["garage", "kitchen"],
+  recorder_id: Str = "ann",
+  rows: [SentRow] = [],
+) -> Instalment {
   Instalment {
     id: "sent",
     sent_on: time.date(Moment.epoch()),
     recorder_id,
     room_ids,
-    statement: Private("elm", Frozen.of(Statement { house: House { name: "Elm" }, rows: [] })),
+    statement: Private("elm", Frozen.of(Statement { house: House { name: "Elm" }, rows })),
   }
 }
 
+// Its words take three bytes more than its details.
+pub fn sent_row(details: Str = "") -> SentRow {
+  item = Item { room: "R", name: "é", details, quantity: 1, price: 1 }
+  SentRow { line: 1, entry_id: "kettle", status: :new, item, sent_before: 0 }
+}
+
 // The same as `broken_by`, once there are two instalments. Ann has finished the garage by then, and
-// Cy is an organizer who has finished only the kitchen.
-fn broken_once_sent(make_edit: fn(edit State), user_id: Str = "ann") -> Text {
+// Cy is an organizer who has finished only the kitchen. Ann has `elsewhere` more in another house.
+fn broken_once_sent(make_edit: fn(edit State), user_id: Str = "ann", elsewhere: Int = 0) -> Text {
   var before = linked_state(), tx = saved_state.fake_tx(user_id, Moment.epoch())
   set_role(edit before, "cy", :organizer)
   before.passes.insert(("elm", "garage", "ann"), 1)
   before.passes.insert(("elm", "kitchen", "cy"), 1)
   for number in 1..=2 { before.instalments.insert(("elm", number), instalment()) }
+  for number in 1..=elsewhere { before.instalments.insert(("oak", number), instalment()) }
   var after = copy before
   make_edit(edit after)
   saved_state.run_rules(before, after, edit tx)
@@ -357,6 +368,22 @@ test "the currency stays while there's an instalment" {
   expect broken_once_sent(db => db.houses.put("elm", House { name: "Home" })) == ""
   expect broken_once_sent(db => db.houses.put("elm", in_euros))
     == "the currency stays while there's an instalment"
+}
+
+test "no instalment is added past a limit" {
+  excess = each(0, 1)
+  rule = if excess == 0 { "" } else { "nothing is added past a limit" }
+  for rows in [
+    List.filled(100_000 + excess, sent_row()),
+    [sent_row("x".repeat(20_000_000 - 3 + excess))].list(),
+  ] {
+    expect broken_once_sent(db => db.instalments.put(("elm", 3), instalment(rows: rows))) == rule
+  }
+
+  expect broken_once_sent(
+    db => db.instalments.put(("elm", 3), instalment()),
+    elsewhere: 497 + excess,
+  ) == rule
 }
 
 // ## Older rows

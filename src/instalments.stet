@@ -1,6 +1,7 @@
 // The claim goes to the insurer in instalments, each of which has just what has changed since the
 // one before.
 import calls { Seen }
+import fields
 import json { Json }
 import time
 import server/backend { Now, Tx, User }
@@ -28,6 +29,7 @@ pub data ShownRow {
 }
 
 pub ShownRow is Json
+pub ShownRow is fields.Fields
 
 // `amount` is the sum of the rows' differences, and `so_far` adds the earlier instalments' to it.
 pub data Sheet {

@@ -3,6 +3,7 @@ import calls { CallError }
 import site
 import ./layout { Layout }
 import ./account_screen
+import ./claim_screen
 import ./details_screen
 import ./family_screen
 import ./gaps_screen

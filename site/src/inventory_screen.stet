@@ -83,7 +83,7 @@ fn claim_heading(house: HouseDetails) -> Text {
 view Omissions(tiles: List<RoomProgress>) {
   live hidden =
     tiles.filter(tile => not tile.mine.is_finished).map(tile => Text(tile.room.details.name))
-  live under_way = tiles.filter_map(tile => unfinished_lists(tile))
+  live under_way = tiles.filter(tile => tile.mine.is_finished).filter_map(unfinished_lists)
 
   if not @hidden.is_empty() or not @under_way.is_empty() {
     <div class="alert warning omissions">
@@ -100,8 +100,7 @@ view Omissions(tiles: List<RoomProgress>) {
   }
 }
 
-fn unfinished_lists(tile: RoomProgress) -> Text? {
-  if not tile.mine.is_finished { return none }
+pub fn unfinished_lists(tile: RoomProgress) -> Text? {
   people = ([tile.mine].list() + tile.others).filter(person => person.is_under_way)
   if people.is_empty() { none } else { "{tile.room.details.name} ({names_of(people)})" }
 }

@@ -63,6 +63,7 @@ pub view HouseLayout(house_id: Text, children: view()) at "/houses/{house_id}" i
           icon={icons.clipboard_list}
           label="Inventory"
         />
+        <Section house_id={house_id} path="claim" icon={icons.send} label="Claim"/>
         <Section house_id={house_id} path="family" icon={icons.users} label="Family"/>
         if @house.is_organizer {
           <Section house_id={house_id} path="details" icon={icons.settings_2} label="Details"/>

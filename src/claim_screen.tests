@@ -1,0 +1,132 @@
+import test_tabs { BrowserTab, css }
+import server/scenarios { becomes_true, wait }
+import ./claimants { Claimants, amounts, claim_for, day, record_as, the_start }
+import ./household { Household }
+import ./main { play }
+import ./state { Valuation }
+
+with scenarios, test_tabs
+
+// Each row of the table that's on the screen, or on paper.
+fn rows_in(tab: BrowserTab) -> List<Text> {
+  tab.texts(css(".sheet td")).chunks(10).map(cells => cells.join("|"))
+}
+
+test "an organizer records the first instalment, and can take it back after confirming" {
+  play(() => {
+    home = Claimants().home
+    _ = home.jot(home.cy, home.garage, ["Saw"])
+    _ = home.jot(home.bo, home.kitchen, ["Wok"])
+    tab = home.ann.open_tab("/houses/{home.id}/rooms")
+    tab.click("Claim")
+    expect tab.is_visible("No instalment has been recorded yet.")
+    expect tab.texts(css(".not-included p"))
+      == ["1 object awaits a price.", "These lists aren't finished: Kitchen (Bo); Garage (Cy)."]
+    expect rows_in(tab) == [
+      "1|New|Kitchen|Table||1|$900.00|$900.00|$0.00|$900.00",
+      "2|New|Kitchen|Safe||1|$500.00|$500.00|$0.00|$500.00",
+      "3|New|Kitchen|Chairs||6|$85.00|$510.00|$0.00|$510.00",
+      "4|New|Kitchen|Mixer||1|$300.00|$300.00|$0.00|$300.00",
+    ]
+
+    tab.type("Date sent", "2026-12-01")
+    tab.click("Record as sent")
+    expect tab.has_text(css(".recorded"), "Sent on Dec 1, 2026")
+    expect tab.texts(css(".recorded .amount")) == ["$2,210.00"]
+    expect tab.texts(css(".stats dd")) == ["$0.00", "$2,210.00"]
+    expect tab.is_visible("There's nothing to send.") and tab.is_disabled("Record as sent")
+    expect tab.value("Date sent") == "2027-03-01"
+
+    for target in ["Take back instalment 1", "Cancel"] { tab.click(target) }
+    expect amounts(home, home.ann) == [2_210]
+    for target in ["Take back instalment 1", "Take back"] { tab.click(target) }
+    expect tab.is_visible("Next: instalment 1") and rows_in(tab).size == 4
+  })
+}
+
+test "the date is today where the organizer is, even on a screen that was left open" {
+  play(() => {
+    home = Claimants().home
+    tab = home.ann.open_tab("/houses/{home.id}/claim")
+
+    // By now it's tomorrow somewhere, so the server would take that date.
+    wait(14h)
+    for date in ["2027-03-02", "2027-03-08"] {
+      tab.type("Date sent", date)
+      tab.click("Record as sent")
+      expect tab.is_visible("That date hasn't come yet.") and amounts(home, home.ann).is_empty()
+    }
+
+    tab.close()
+    untouched = home.ann.open_tab("/houses/{home.id}/claim")
+    wait(2h)
+    untouched.click("Record as sent")
+    expect claim_for(home, home.ann).recorded[0].sent_on == day("2027-03-02")
+  })
+}
+
+test "a price that changes just before the press isn't recorded unseen" {
+  play(() => {
+    Claimants { home, kettle, .. } = the_start()
+    _ = home.recall(home.bo, home.kitchen, [])
+    home.value(kettle, Valuation { price: 30 })
+    tab = home.ann.open_tab("/houses/{home.id}/claim")
+    expect rows_in(tab) == ["5|New|Kitchen|Kettle||1|$30.00|$30.00|$0.00|$30.00"]
+
+    Household { ..home, ann: home.bo }.value(kettle, Valuation { price: 35 })
+    wait(each(0s, 2s))  // By then her screen has followed.
+    tab.click("Record as sent")
+    expect amounts(home, home.ann) == [2_210]
+
+    both = [copy tab, home.bo.open_tab("/houses/{home.id}/claim")]
+    for own in both {
+      expect rows_in(own) == ["5|New|Kitchen|Kettle||1|$35.00|$35.00|$0.00|$35.00"]
+    }
+
+    for own in both {
+      own.set_network(:late_request(3s), only: "/_calls/instalments/record")
+    }
+
+    for own in both { own.click("Record as sent") }
+    wait(10s)
+    expect amounts(home, home.ann) == [2_210, 35]
+
+    for own in both { own.click("Take back instalment 2") }
+    for own in both {
+      own.set_network(:late_request(3s), only: "/_calls/instalments/take_back")
+    }
+
+    for own in both { own.click("Take back") }
+    wait(10s)
+    expect amounts(home, home.ann) == [2_210]
+  })
+}
+
+test "the screen says which rooms to finish, and has buttons only for an organizer who sees it" {
+  play(() => {
+    home = the_start().home
+    address = "/houses/{home.id}/claim"
+    cys = home.cy.open_tab(address)
+    expect cys.texts(css(".recorded li"))
+      == ["Instalment 1 Sent on Dec 1, 2026 To see this, first finish: Kitchen"]
+    expect cys.texts(css(".next > :not(h2)")) == ["To see this, first finish: Kitchen"]
+    expect not cys.received_text().contains("Table") and not cys.received_text().contains("2210")
+
+    saw = home.recall(home.cy, home.garage, ["Saw"])
+    anns = home.ann.open_tab(address)
+    expect anns.texts(css(".next > :not(h2)")) == ["To see this, first finish: Garage"]
+    expect anns.texts(css("main button")) == ["Take back"]
+    expect becomes_true(5s, () => cys.texts(css(".next a")) == ["Kitchen"])
+
+    _ = home.recall(home.ann, home.garage, [])
+    home.value(saw, Valuation { price: 40 })
+    _ = record_as(home, home.ann)
+    for person in [copy home.bo, copy home.cy] { _ = home.recall(person, home.kitchen, []) }
+    bos = home.bo.open_tab(address)
+    expect bos.texts(css(".recorded .amount")) == ["$2,210.00"]
+      and bos.count(css("main button")) == 0
+    cys.reload()
+    expect cys.texts(css(".recorded .amount")) == ["$2,210.00", "$40.00"]
+    expect cys.count(css("main button")) == 0
+  })
+}

@@ -1,7 +1,10 @@
 import test_tabs { BrowserTab, css }
 import server/scenarios { becomes_true, wait }
-import ./claimants { Claimants, amounts, claim_for, day, record_as, the_start }
+import ./claimants {
+  Claimants, amounts, claim_for, day, download, record_as, set_details, the_start,
+}
 import ./household { Household }
+import ./houses { HouseDetails }
 import ./main { play }
 import ./state { Valuation }
 
@@ -128,5 +131,39 @@ test "the screen says which rooms to finish, and has buttons only for an organiz
     cys.reload()
     expect cys.texts(css(".recorded .amount")) == ["$2,210.00", "$40.00"]
     expect cys.count(css("main button")) == 0
+  })
+}
+
+test "a relative opens an instalment, and prints or downloads all of it as it was" {
+  play(() => {
+    Claimants { home, safe, kettle, .. } = the_start()
+    home.value(safe, Valuation { price: 500, is_left_off: true })
+    home.value(kettle, Valuation { price: 30 })
+    _ = record_as(home, home.ann)
+    set_details(home, _ => HouseDetails { name: "Home", claim_number: "HX-2" })
+    tab = home.cy.open_tab("/houses/{home.id}/claim/2")
+    expect tab.is_visible("To see instalment 2, first finish: Kitchen.")
+
+    _ = home.recall(home.cy, home.kitchen, [])
+    tab.visit("/houses/{home.id}/claim")
+    tab.click("Instalment 2")
+    rows: List<Text> = [
+      "2|Withdrawn|Kitchen|Safe||0|$500.00|$0.00|$500.00|-$500.00",
+      "5|New|Kitchen|Kettle||1|$30.00|$30.00|$0.00|$30.00",
+    ]
+
+    expect rows_in(tab) == rows
+    tab.type("Search the rows", "kettle")
+    expect rows_in(tab) == rows[1..]
+    tab.click("Download")
+    file = copy tab.downloads()[0]
+    expect file.name == "instalment-2.csv" and file.body == download(home, home.ann, 2).bytes
+
+    tab.click("Print")
+    tab.set_printing(true)
+    expect tab.texts(css("hgroup > *"))
+      == ["Instalment 2", "Elm Street · Fire on Nov 2, 2026 · Claim HX-1 · Sent on Mar 1, 2027"]
+    expect rows_in(tab) == rows
+    expect tab.texts(css(".stats > div")) == ["This instalment -$470.00", "Claim so far $1,740.00"]
   })
 }

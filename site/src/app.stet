@@ -8,6 +8,7 @@ import ./details_screen
 import ./family_screen
 import ./gaps_screen
 import ./houses_screen
+import ./instalment_screen
 import ./inventory_screen
 import ./join_screen
 import ./pass_screen

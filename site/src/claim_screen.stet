@@ -60,7 +60,13 @@ view ClaimScreen(house_id: Text) at "/houses/{house_id}/claim" in HouseLayout {
 view RecordedRow(house_id: Text, listed: Listed, currency: Currency, may_take_back: Bool) {
   <li tabindex="-1">
     <div class="wording">
-      <strong>"Instalment {listed.number}"</strong>
+      <strong>
+        if listed.sent is none {
+          "Instalment {listed.number}"
+        } else {
+          <a href="/houses/{house_id}/claim/{listed.number}">"Instalment {listed.number}"</a>
+        }
+      </strong>
       <small>"Sent on {locale.date(listed.sent_on)}"</small>
       if listed.sent is none { <ToFinish house_id={house_id} needed={listed.rooms_to_finish}/> }
     </div>

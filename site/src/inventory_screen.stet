@@ -72,7 +72,7 @@ fn next_unpriced(objects: [ShownObject], after_id: Text?) -> Text? {
   objects[position + 1..].first_where(it => it.amount is none and not it.valuation.is_left_off)?.id
 }
 
-fn claim_heading(house: HouseDetails) -> Text {
+pub fn claim_heading(house: HouseDetails) -> Text {
   var parts: List<Text> = [house.name]
   if house.fire_date is some(day) { parts.push("Fire on {locale.date(day)}") }
   if not house.claim_number.is_blank() { parts.push("Claim {house.claim_number}") }

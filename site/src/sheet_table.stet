@@ -4,19 +4,24 @@ import ../../src/instalments { Sheet, ShownRow }
 import ../../src/state { Currency }
 import ./money { money_text }
 
-// The rows always go by their line numbers, as the insurer has them.
 const columns: List<data_table.Column> = [
-  data_table.column("line", "Line", sortable: false),
-  data_table.column("status", "Status", sortable: false),
-  data_table.column("room", "Room", sortable: false, cell_class: "wrap"),
-  data_table.column("name", "Object", sortable: false, cell_class: "wrap"),
-  data_table.column("details", "Details", sortable: false, cell_class: "wrap"),
-  data_table.column("quantity", "Quantity", sortable: false),
-  data_table.column("price", "Each", sortable: false),
-  data_table.column("total", "Total", sortable: false),
-  data_table.column("sent_before", "Sent before", sortable: false),
-  data_table.column("difference", "Difference", sortable: false),
+  column("line", "Line", width: 56, is_figure: true),
+  column("status", "Status", width: 96),
+  column("room", "Room", width: 104),
+  column("name", "Object"),
+  column("details", "Details"),
+  column("quantity", "Quantity", width: 72, is_figure: true),
+  column("price", "Each", width: 112, is_figure: true),
+  column("total", "Total", width: 112, is_figure: true),
+  column("sent_before", "Sent before", width: 112, is_figure: true),
+  column("difference", "Difference", width: 112, is_figure: true),
 ]
+
+// The rows always go by their line numbers, as the insurer has them. Even a figure may wrap, so
+// that a long one isn't cut off.
+fn column(field: Str, label: Str, width: data_table.Width? = none, is_figure: Bool = false) -> data_table.Column {
+  data_table.column(field, label, sortable: false, width: width, numeric: is_figure, cell_class: "wrap")
+}
 
 fn cell_text(row: ShownRow, field: Str, currency: Currency) -> Text {
   match field {
@@ -37,12 +42,37 @@ fn cell_text(row: ShownRow, field: Str, currency: Currency) -> Text {
 pub view SheetTable(sheet: Sheet) {
   live table = data_table.table(sheet.rows, row => "{row.line}", columns, is_paged: false)
 
-  <div class="row"><data_table.Search table={@table} label="Search the rows"/></div>
-  <data_table.Table class="sheet" table={@table} label="Instalment {sheet.number}">
+  <div class="row screen-only"><data_table.Search table={@table} label="Search the rows"/></div>
+  <data_table.Table class="sheet screen-only" table={@table} label="Instalment {sheet.number}">
     view cell(row, field) {
+      if field == "line" { <span class="narrow-only">"Line "</span> }
       <span class="wording">{cell_text(row, field, sheet.currency)}</span>
     }
   </data_table.Table>
+}
+
+// This is a plain table for the same reasons as the inventory's, and can't be searched.
+pub view SheetPrintout(sheet: Sheet) {
+  <table class="sheet printout">
+    <thead>
+      <tr>
+        for heading in columns key heading.field {
+          <th scope="col" class.number={heading.numeric}>{heading.label}</th>
+        }
+      </tr>
+    </thead>
+    <tbody>
+      for row in sheet.rows {
+        <tr>
+          for heading in columns key heading.field {
+            <td class.number={heading.numeric} class.wording={not heading.numeric}>
+              {cell_text(row, heading.field, sheet.currency)}
+            </td>
+          }
+        </tr>
+      }
+    </tbody>
+  </table>
 }
 
 pub view Sums(sheet: Sheet) {

@@ -1,0 +1,35 @@
+// A recorded instalment, as the insurer gets it.
+import browser
+import icons { Icon }
+import locale
+import ../../src/instalments
+import ../../src/spreadsheet
+import ./inventory_screen { claim_heading }
+import ./layout { HouseLayout }
+import ./sheet_table { SheetPrintout, SheetTable, Sums }
+
+view InstalmentScreen(house_id: Text, number: Int) at "/houses/{house_id}/claim/{number}" in HouseLayout {
+  live opened = await Server.instalments.one(house_id, number)
+
+  action download() {
+    skip if running
+
+    text = await Server.spreadsheet.of_instalment(house_id, number)
+    Files.download(File([text], "instalment-{number}.csv"))
+  }
+
+  <title>"Instalment {number} for {@opened.house.name}"</title>
+  <header>
+    <hgroup class="wording">
+      <h1>"Instalment {number}"</h1>
+      <p>"{claim_heading(@opened.house)} · Sent on {locale.date(@opened.sent_on)}"</p>
+    </hgroup>
+    <div class="row screen-only">
+      <button on.click={download()}><Icon name={icons.download}/>"Download"</button>
+      <button on.click={Window.print()}><Icon name={icons.printer}/>"Print"</button>
+    </div>
+  </header>
+  <SheetTable sheet={@opened.sheet}/>
+  <SheetPrintout sheet={@opened.sheet}/>
+  <Sums sheet={@opened.sheet}/>
+}

@@ -90,6 +90,7 @@ const only_for_organizers = """
   /_calls/* except {account_routes} /_calls/passes/* /_calls/progress/* /_calls/gaps/*
   /_calls/inventory/* /_calls/houses/mine /_calls/houses/one /_calls/houses/start
   /_calls/spreadsheet/* /_calls/instalments/of_house /_calls/instalments/one
+  /_calls/instalments/line_numbers
   /_calls/rooms/list /_calls/family/list /_calls/family/invitation /_calls/family/accept
   """
 

@@ -167,3 +167,31 @@ test "a relative opens an instalment, and prints or downloads all of it as it wa
     expect tab.texts(css(".stats > div")) == ["This instalment -$470.00", "Claim so far $1,740.00"]
   })
 }
+
+// ## The inventory
+
+test "the inventory gives each object its lowest standing line, if I see the next instalment" {
+  play(() => {
+    Claimants { home, table, safe, .. } = the_start()
+    oak = home.recall(home.bo, home.kitchen, ["Oak table"])
+    home.value(oak, Valuation { price: 800 })
+    _ = record_as(home, home.ann)
+    tab = home.ann.open_tab("/houses/{home.id}/inventory")
+    named = css(".wording:has(.line-name)")
+    expect tab.texts(named) == [
+      "Table Line 1", "Safe Line 2", "Chairs Line 3", "Mixer Line 4", "Kettle", "Oak table Line 5",
+    ]
+
+    // The safe's line stands until its withdrawal is recorded.
+    home.link([table, oak])
+    home.value(safe, Valuation { price: 500, is_left_off: true })
+    tab.reload()
+    expect tab.texts(named) == ["Table Line 1", "Chairs Line 3", "Mixer Line 4", "Kettle"]
+    expect tab.texts(css(".left-off .sent-as")) == ["Line 2"]
+    _ = record_as(home, home.ann)
+    expect becomes_true(5s, () => tab.texts(css(".sent-as")) == ["Line 1", "Line 3", "Line 4"])
+
+    _ = home.recall(home.cy, home.garage, ["Saw"])
+    expect becomes_true(5s, () => tab.texts(named) == ["Table", "Chairs", "Mixer", "Kettle"])
+  })
+}

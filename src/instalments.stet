@@ -102,6 +102,14 @@ pub fn open(db: State, me: Relative, number: Int) -> Opened {
   }
 }
 
+// The number of each standing line, by the entry that it follows. This is empty for anyone who
+// doesn't see the next instalment.
+export query line_numbers(user: User, db: State, house_id: Text) -> Map<Text, Int> {
+  me = access.relative(db, user, house_id)
+  if not access.sees_next(db, me) { return Map() }
+  Map.of(lines_sent(db, me).filter(sent_lines.stands), last => (copy last.entry_id, last.line))
+}
+
 // Returns the new instalment's number.
 export mutation record(
   user: User,

@@ -2,9 +2,10 @@
 import icons { Icon }
 import locale
 import ../../src/houses { HouseDetails }
+import ../../src/instalments
 import ../../src/inventory { ShownObject }
 import ../../src/progress { RoomProgress }
-import ./inventory_table { InventoryTable }
+import ./inventory_table { InventoryTable, SentAs, sent_as }
 import ./layout { HouseLayout }
 import ./money { money_text }
 import ./rooms_screen { names_of }
@@ -13,6 +14,7 @@ import ./value_dialog { ValueDialog }
 view InventoryScreen(house_id: Text) at "/houses/{house_id}/inventory" in HouseLayout {
   live house = await Server.houses.one(house_id)
   live whole = await Server.inventory.whole(house_id)
+  live line_numbers = await Server.instalments.line_numbers(house_id)
   live tiles = await Server.progress.by_room(house_id)
   live claimed = @whole.objects.filter(object => not object.valuation.is_left_off)
   live left_off = @whole.objects.filter(object => object.valuation.is_left_off)
@@ -49,11 +51,12 @@ view InventoryScreen(house_id: Text) at "/houses/{house_id}/inventory" in HouseL
   <InventoryTable
     house_id={house_id}
     objects={@claimed}
+    line_numbers={@line_numbers}
     currency={@currency}
     is_organizer={@house.is_organizer}
     on.value={@open_id = value}
   />
-  <LeftOff objects={@left_off} is_organizer={@house.is_organizer} on.value={@open_id = value}/>
+  <LeftOff objects={@left_off} line_numbers={@line_numbers} is_organizer={@house.is_organizer} on.value={@open_id = value}/>
   if @open is some(object) {
     <ValueDialog
       key={object.id}
@@ -105,14 +108,18 @@ pub fn unfinished_lists(tile: RoomProgress) -> Text? {
   if people.is_empty() { none } else { "{tile.room.details.name} ({names_of(people)})" }
 }
 
-view LeftOff(objects: List<ShownObject>, is_organizer: Bool, on.value: Text) {
+view LeftOff(objects: List<ShownObject>, line_numbers: Map<Text, Int>, is_organizer: Bool, on.value: Text) {
   if not objects.is_empty() {
     <section class="left-off screen-only">
       <h2>"Left off the claim"</h2>
       <ul class="list">
         for object in objects {
           <li>
-            <div class="wording"><span>{object.name}</span><small>{object.room}</small></div>
+            <div class="wording">
+              <span>{object.name}</span>
+              <SentAs text={sent_as(object, line_numbers)}/>
+              <small>{object.room}</small>
+            </div>
             if is_organizer {
               <button
                 class="ghost"

@@ -14,6 +14,7 @@ import ./money { money_text }
 pub data Line {
   id: Text,
   name: Text,
+  sent_as: Text,
   notes: Text,
   entry_texts: Text,
   room: Text,
@@ -25,10 +26,11 @@ pub data Line {
 
 pub Line is fields.Fields
 
-fn Line.new(object: ShownObject) -> Line {
+fn Line.new(object: ShownObject, line_numbers: Map<Text, Int>) -> Line {
   Line {
     id: object.id,
     name: object.name,
+    sent_as: sent_as(object, line_numbers),
     notes: object.notes,
     entry_texts: object.entries.map(entry => Text(entry.wording.text)).join(" "),
     room: object.room,
@@ -37,6 +39,13 @@ fn Line.new(object: ShownObject) -> Line {
     price: object.valuation.price.map(price => Money(price)),
     amount: object.amount,
   }
+}
+
+// Names the lowest line that the insurer has for an object, which is the one that it keeps. This is
+// empty if there's none.
+pub fn sent_as(object: ShownObject, line_numbers: Map<Text, Int>) -> Text {
+  lowest = object.entries.filter_map(entry => line_numbers.get(entry.id)).min() else return ""
+  "Line {lowest}"
 }
 
 const columns: List<data_table.Column> = [
@@ -52,11 +61,12 @@ const columns: List<data_table.Column> = [
 pub view InventoryTable(
   house_id: Text,
   objects: List<ShownObject>,
+  line_numbers: Map<Text, Int>,
   currency: Currency,
   is_organizer: Bool,
   on.value: Text,
 ) {
-  live lines = objects.map(object => Line(object))
+  live lines = objects.map(object => Line(object, line_numbers))
   live table =
     data_table.table(@lines, line => line.id, columns, is_paged: false, selectable: is_organizer)
   live ticked = objects.filter(object => @table.selected.has(object.id))
@@ -149,8 +159,13 @@ view NameCell(line: Line, is_organizer: Bool, on.click) {
     } else {
       <span class="line-name">{line.name}</span>
     }
+    <SentAs text={line.sent_as}/>
     if not line.notes.is_empty() { <small class="muted">{line.notes}</small> }
   </div>
+}
+
+pub view SentAs(text: Str) {
+  if not text.is_empty() { " " <span class="badge sent-as">{text}</span> }
 }
 
 view Subtotal(lines: List<Line>, currency: Currency) {

@@ -6,7 +6,7 @@ import ./claimants {
 import ./household { Household }
 import ./houses { HouseDetails }
 import ./main { play }
-import ./state { Valuation }
+import ./state { Description, Valuation }
 
 with scenarios, test_tabs
 
@@ -193,5 +193,33 @@ test "the inventory gives each object its lowest standing line, if I see the nex
 
     _ = home.recall(home.cy, home.garage, ["Saw"])
     expect becomes_true(5s, () => tab.texts(named) == ["Table", "Chairs", "Mixer", "Kettle"])
+  })
+}
+
+test "on a phone, the inventory's first object is on the first screen, and the claim fits across" {
+  play(() => {
+    Claimants { home, kettle, .. } = the_start()
+
+    // The notice is longest with a half-typed list too.
+    if each(false, true) { _ = home.jot(home.cy, home.kitchen, ["Wok"]) }
+    tab = home.ann.open_tab("/houses/{home.id}/inventory")
+    tab.resize(390, 800)
+    expect tab.has_text(css(".omissions"), "Garage")
+    first = tab.bounding_box("Value Table")
+    expect first.y + first.height < tab.bounding_box(css("nav")).y
+
+    home.value(kettle, Valuation {
+      description: Description("W".repeat(200)),
+      quantity: 9_999,
+      price: 10_000_000,
+    })
+
+    for link in ["Claim", "Instalment 1"] {
+      tab.click(link)
+      for part in ["html", "nav", "div.sheet"] { expect not tab.overflows_horizontally(css(part)) }
+    }
+
+    tab.resize(780, 800)
+    expect not tab.overflows_horizontally(css("html"))
   })
 }

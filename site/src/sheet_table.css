@@ -7,7 +7,10 @@
 .printout :is(th, td) { padding: 0.3em 0.4em; font-size: inherit; vertical-align: top }
 .printout tr { break-inside: avoid }
 .printout td.wording { min-width: 6.5em }
-.stats { break-inside: avoid }
 @media screen {
   .printout { display: none }
 }
+
+.stats { display: flex; flex-wrap: wrap; break-inside: avoid }
+.stats > div { flex: 1 0 auto }
+.stats dd { font-size: 1.5rem }

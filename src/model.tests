@@ -4,9 +4,11 @@ import calls { CallError, Edit, Seen }
 import csv
 import random
 import server/scenarios { TestClient }
+import ./claimants { claim_for, day, download, row_texts, sheet_rows }
 import ./family
 import ./gaps { Gaps }
 import ./household { Household, invitation_code, let_in, person_id, pick }
+import ./instalments { NextMark, Sent }
 import ./inventory { Inventory, LinkedPick }
 import ./linking
 import ./main { play }
@@ -38,6 +40,8 @@ type Step =
   | unlink_some(Person, u8, u8)
   | undo(Person, u8)
   | value(Person, u8, Valuation)
+  | record(Person)
+  | take_back(Person)
   | set_role(Kin, FamilyRole)
   | remove_or_readmit(Kin)
 
@@ -87,6 +91,7 @@ type Model {
   parts: List<ModelPart> = [],
   values: List<ModelValue> = [],
   labels_used: Int = 0,
+  sent: List<ModelInstalment> = [],
 }
 
 fn Model.new_label(edit self) -> Int {
@@ -396,21 +401,27 @@ fn Line.name(self) -> Text {
   if @valuation.description.is_blank() { @entries[0].wording.text } else { @valuation.description }
 }
 
+// In the download's order.
+fn Model.lines(self, person: Person) -> List<Line> {
+  @objects(person)
+    .map(entries => Line {
+      valuation: @value_of(person, entries[0].label, entries).valuation,
+      entries,
+    })
+    .sorted_by(line => copy room_names[line.room()])
+}
+
 fn Model.compare(self, scene: Scene, person: Person) {
   client = scene.clients[person]
   if @roles[person] is none {
     expect client.send(Server.inventory.whole(scene.home.id)) fails e and e.kind is :not_found
     expect client.send(Server.gaps.by_room(scene.home.id)) fails e and e.kind is :not_found
     expect client.send(Server.spreadsheet.of_claim(scene.home.id)) fails e and e.kind is :not_found
+    expect claim_for(scene.home, client) fails e and e.kind is :not_found
     return
   }
 
-  lines = @objects(person)
-    .map(entries => Line {
-      valuation: @value_of(person, entries[0].label, entries).valuation,
-      entries,
-    })
-    .sorted_by(line => copy room_names[line.room()])
+  lines = @lines(person)
   claimed = lines.filter(line => not line.valuation.is_left_off)
   whole = client.send(Server.inventory.whole(scene.home.id))
   expect whole.objects.map(object => object.entries.map(it => (copy it.id, copy it.wording)))
@@ -430,6 +441,7 @@ fn Model.compare(self, scene: Scene, person: Person) {
   tiles = client.send(Server.progress.by_room(scene.home.id))
   @compare_progress(tiles, person)
   @compare_download(client.send(Server.spreadsheet.of_claim(scene.home.id)), person, claimed, tiles)
+  @compare_instalments(scene, person, claimed)
 }
 
 // Each room names the whole family, and anyone else whose list is in it. Someone who has been
@@ -535,6 +547,158 @@ fn as_plain_cell(text: Str) -> Text {
   copy csv.rows(sheet.take_text(), ',')[0][1]
 }
 
+// ## Instalments
+
+// A standing line, with its object as it was when it was last sent.
+data Standing { number: Int, entry_id: Text, object: Line }
+
+// Each has all the lines that stand after it, so that taking one back needs no thought.
+data ModelInstalment {
+  rooms: List<Room> = [],
+  rows: List<Text> = [],
+  amount: Money = 0,
+  standing: List<Standing> = [],
+  numbers_used: Int = 0,
+  download: Text = "",
+}
+
+fn ModelInstalment.add_row(
+  edit self,
+  number: Int,
+  status: Str,
+  object: Line,
+  quantity: Int,
+  before: Money,
+) {
+  notes = object.entries.map(entry => Text(entry.wording.note)).filter(note => note != "")
+  price = Money(object.valuation.price else panic("it was ready"))
+  words = "{number},{status},{room_names[object.room()]},{object.name()},{notes.join("; ")}"
+  @rows.push("{words},{quantity},{price},{price * quantity},{before},{price * quantity - before}")
+  @amount += price * quantity - before
+}
+
+fn Model.needed_rooms(self) -> List<Room> {
+  Set.of(@finished.keys().map(it => it.1)).keys().sorted()
+}
+
+fn Model.to_finish(self, person: Person, rooms: [Room]) -> List<Text> {
+  rooms.filter(room => not @finished.has((person, room))).map(room => copy room_names[room])
+}
+
+fn Model.next_instalment(self, person: Person) -> ModelInstalment {
+  ready =
+    @lines(person).filter(it => not it.valuation.is_left_off and it.valuation.price is not none)
+  latest = @sent.last() else ModelInstalment {}
+  var next = ModelInstalment { rooms: @needed_rooms(), numbers_used: latest.numbers_used }
+  for sent in latest.standing {
+    (was, before) = (copy sent.object, sent.object.amount() else 0)
+    now = ready.first_where(it => ids_of(it.entries).has(sent.entry_id)) else {
+      next.add_row(sent.number, "Withdrawn", was, 0, before)
+      continue
+    }
+
+    numbers =
+      latest.standing.filter(it => ids_of(now.entries).has(it.entry_id)).map(it => it.number)
+    if numbers.min() is some(lowest) and lowest != sent.number {
+      next.add_row(sent.number, "Same as line {lowest}", was, 0, before)
+    } else if (now.name(), now.valuation.quantity, now.valuation.price)
+        != (was.name(), was.valuation.quantity, was.valuation.price) {
+      next.add_row(sent.number, "Changed", now, now.valuation.quantity, before)
+      next.standing.push(Standing { ..sent, object: now })
+    } else {
+      next.standing.push(sent)
+    }
+  }
+
+  for object in ready {
+    if latest.standing.any(it => ids_of(object.entries).has(it.entry_id)) { continue }
+    next.numbers_used += 1
+    next.add_row(next.numbers_used, "New", object, object.valuation.quantity, 0)
+    next.standing.push(Standing {
+      number: next.numbers_used,
+      entry_id: object.entries[0].id,
+      object,
+    })
+  }
+
+  next
+}
+
+fn Model.record(edit self, scene: Scene, person: Person) {
+  (home, client) = (scene.home, scene.clients[person])
+  mark = claim_for(home, client).next?.mark else NextMark { fingerprint: "" }
+  reply = client.post_call(Server.instalments.record(home.id, Seen.of(mark), day("2027-03-01")))
+  may = @roles[person] == :organizer and @to_finish(person, @needed_rooms()).is_empty()
+  expect (reply.status() == 403) == not may
+  if not may { return }
+  next = @next_instalment(person)
+  expect (reply.status() == 200) == not next.rows.is_empty()
+  if next.rows.is_empty() { return }
+  @sent.push(ModelInstalment { ..next, download: download(home, client, @sent.size + 1) })
+
+  // These checks owe nothing to the model. The rows that were sent come to just what's claimed.
+  var last_rows = Map<Int, instalments.ShownRow>(), differences = Money(0)
+  for number in 1..=@sent.size {
+    for row in client.send(Server.instalments.one(home.id, number)).sheet.rows {
+      last_rows[row.line] = row
+      differences += row.difference
+    }
+  }
+
+  whole = client.send(Server.inventory.whole(home.id))
+  standing = last_rows.values().filter(row => row.quantity > 0)
+  claimed = whole.objects.filter(object => object.amount is not none)
+  expect standing.map(it => (copy it.name, it.quantity, it.price)).sorted()
+    == claimed
+      .map(it => (copy it.name, Int(it.valuation.quantity), Money(it.valuation.price else 0)))
+      .sorted()
+  expect differences == whole.total
+}
+
+fn Model.take_back(edit self, scene: Scene, person: Person) {
+  latest = @sent.last() else return
+  client = scene.clients[person]
+  sent = claim_for(scene.home, client).recorded.last()?.sent else Sent { id: "", amount: 0 }
+  reply = client.post_call(Server.instalments.take_back(scene.home.id, Seen.of(sent)))
+  may = @roles[person] == :organizer and @to_finish(person, latest.rooms).is_empty()
+  expect reply.status() == if may { 200 } else { 403 }
+  if may { _ = @sent.pop() }
+}
+
+fn Model.compare_instalments(self, scene: Scene, person: Person, claimed: [Line]) {
+  (home, client) = (scene.home, scene.clients[person])
+  shown = claim_for(home, client)
+  expect shown.recorded.size == @sent.size
+  var so_far = Money(0)
+  for at, sent in @sent {
+    so_far += sent.amount
+    (listed, left) = (shown.recorded[at], @to_finish(person, sent.rooms))
+    expect listed.rooms_to_finish.map(room => Text(room.details.name)) == left
+    if left.is_empty() {
+      expect listed.sent?.amount == sent.amount and download(home, client, at + 1) == sent.download
+      expect sheet_rows(sent.download).last() == ",,,Claim so far,,,,,,{so_far}"
+    } else {
+      expect listed.sent is none
+      expect download(home, client, at + 1) fails e and e.kind is :forbidden
+    }
+  }
+
+  left = @to_finish(person, @needed_rooms())
+  expect shown.rooms_to_finish.map(room => Text(room.details.name)) == left
+  line_numbers = client.send(Server.instalments.line_numbers(home.id))
+  expect (shown.next is none) == not left.is_empty()
+  next = shown.next else {
+    expect line_numbers.size == 0
+    return
+  }
+
+  expected = @next_instalment(person)
+  expect row_texts(next.sheet) == expected.rows
+  expect (next.sheet.amount, next.sheet.so_far) == (expected.amount, so_far + expected.amount)
+  expect next.awaiting_price == claimed.count(line => line.valuation.price is none)
+  expect line_numbers == Map.of(@sent.last()?.standing else [], it => (copy it.entry_id, it.number))
+}
+
 // ## The tests
 
 fn Model.take_step(edit self, scene: Scene, step: Step) {
@@ -555,6 +719,8 @@ fn Model.take_step(edit self, scene: Scene, step: Step) {
     :reword(person, choice) | :erase(person, choice) => if @roles[person] is not none {
       @correct(scene, person, choice, step is :erase(_, _))
     }
+    :record(person) => if @roles[person] is not none { @record(scene, person) }
+    :take_back(person) => if @roles[person] is not none { @take_back(scene, person) }
     :link(person, _)
           | :unlink(person, _)
           | :unlink_some(person, _, _)
@@ -665,6 +831,37 @@ test "rooms that fill up slowly are ranked as in the model" (seed: u16) with sce
         Step.set_role(max(1, person), if choice % 2 == 0 { :organizer } else { :relative }),
       ].list()
       else => [Step.remove_or_readmit(max(1, person))].list()
+    })
+  }
+
+  play_steps(steps)
+}
+
+// Prices are drawn from a few, so that one often goes back to what was sent. The last room is only
+// finished part of the way through, if at all.
+test "instalments of a claim that keeps changing match the model" (seed: u16) with scenarios {
+  set_time_limit(2m)
+  var rng = random.new(seed), steps: List<Step> = [:finish(1, 0), :finish(3, 0), :finish(3, 1)]
+  for turn in 0..5 {
+    steps.extend([:recall(0, turn % 2), :value(0, u8(turn), Valuation { price: 1 })])
+  }
+
+  for _ in 0..40 {
+    (person, choice) = (Person(max(0, rng.below(9) - 5)), u8(rng.below(256)))
+    valuation = Valuation {
+      ..drawn_value(edit rng, rng.below(2)),
+      price: Money.units(100 * rng.below(3)),
+    }
+
+    steps.push(match rng.below(24) {
+      0..=6 => :record(person)
+      7 | 8 => :take_back(person)
+      9..=12 => :link(person, [choice, u8(rng.below(256))])
+      13 | 14 => :unlink(person, choice)
+      15 => :undo(person, choice)
+      16..=20 => :value(person, choice, valuation)
+      21 => :value(person, choice, Valuation {})
+      else => :recall(person, Room(rng.below(3)))
     })
   }
 

@@ -4,8 +4,10 @@ import calls { Edit, Seen }
 import server/scenarios { Reply, TestClient }
 import server/two_worlds
 import ./account { joined, signed_in }
+import ./claimants { day, next_in, the_start }
 import ./family
 import ./household { Household, person_id, pick }
+import ./instalments
 import ./linking
 import ./main { play }
 import ./matches
@@ -167,4 +169,38 @@ test "a stranger, the site's admin and someone who was removed can't tell what's
       () => finish_with(home, home.bo, ["Kettle"]),
     )
   })
+}
+
+// Bo is an organizer who sees the first instalment, and Cy has finished nothing. In one world the
+// second has a saw from the garage, and in the other it has two more things.
+test "I can't tell what's in an instalment that needs a room I haven't finished, sent or not" {
+  set_time_limit(5m)
+  is_recorded = each(false, true)
+  two_worlds.run(
+    play,
+    worlds => {
+      home = the_start().home
+      _ = home.recall(home.bo, home.kitchen, [])
+      ids = home.recall(home.ann, home.garage, ["Saw", "Drill", "Bike"])
+      _ = worlds.secretly_either(
+        owner: home.ann,
+        outsiders: [home.bo, home.cy],
+        () => price_and_send(home, ids[..1], is_recorded),
+        () => price_and_send(home, ids, is_recorded),
+      )
+    },
+    except: ["POST /_calls/passes/finish"],  // That's meant to reveal it.
+  )
+}
+
+fn price_and_send(home: Household, entry_ids: [Text], is_recorded: Bool) -> Reply {
+  priced = Edit.of(Valuation {}, Valuation { price: 40 })
+  replies = entry_ids.map(id => {
+    home.ann.post_call(Server.valuing.save(home.id, Seen.of(pick([id])), priced))
+  })
+
+  if not is_recorded { return copy replies[0] }
+  home.ann.post_call(
+    Server.instalments.record(home.id, Seen.of(next_in(home).mark), day("2027-03-01"))
+  )
 }

@@ -11,7 +11,7 @@ import ./state { Description, Valuation }
 with scenarios, test_tabs
 
 // Each row of the table that's on the screen, or on paper.
-fn rows_in(tab: BrowserTab) -> List<Text> {
+pub fn rows_in(tab: BrowserTab) -> List<Text> {
   tab.texts(css(".sheet td")).chunks(10).map(cells => cells.join("|"))
 }
 

@@ -7,10 +7,9 @@ import itertools
 import threading
 from concurrent.futures import ThreadPoolExecutor
 
-from serving import Person, Refused, running_server
+from serving import BLANK, Person, Refused, running_server
 
 LONGEST = {"text": "🔥" * 200, "note": "🔥" * 500}
-BLANK = {"description": "", "quantity": 1, "price": None, "is_left_off": False}
 
 
 def pile_up(limit, save, tries, at_once=1):

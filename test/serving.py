@@ -9,6 +9,7 @@ import time
 import uuid
 
 PORT = int(os.environ["PORT"])
+BLANK = {"description": "", "quantity": 1, "price": None, "is_left_off": False}
 
 
 def wait_for(find):
@@ -32,10 +33,11 @@ def mailed_codes():
 
 
 @contextlib.contextmanager
-def running_server(**settings):
+def running_server(program=None, **settings):
+    program = program or os.environ["PROGRAM"]
     with open("server.log", "w") as log:
         settings = {**os.environ, "SMTP": "log", **settings}
-        server = subprocess.Popen([os.environ["PROGRAM"]], env=settings, stdout=log, stderr=log)
+        server = subprocess.Popen([program], env=settings, stdout=log, stderr=log)
         try:
             wait_for(is_listening)
             yield server

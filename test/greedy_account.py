@@ -96,6 +96,76 @@ def pile_up_links_and_values(mal, house_id):
     assert pile_up("100,000 entries", link_and_unlink, 19) == 13
 
 
+def record(mal, house_id):
+    mark = mal.call("instalments/of_house", house_id=house_id)["next"]["mark"]
+    mal.call("instalments/record", house_id=house_id, seen=mark, sent_on="2026-12-01")
+
+
+def take_back(mal, house_id):
+    latest = mal.call("instalments/of_house", house_id=house_id)["recorded"][-1]
+    mal.call("instalments/take_back", house_id=house_id, seen=latest["sent"])
+
+
+def make_organizer(host, guest, house_id):
+    code = host.call("family/list", house_id=house_id)["invitation_code"]
+    guest.call("family/accept", house_id=house_id, code=code)
+    [me] = [who for who in guest.call("family/list", house_id=house_id)["people"] if who["is_me"]]
+    host.call("family/set_role", house_id=house_id, person_id=me["id"], role="organizer")
+    for room in guest.call("rooms/list", house_id=house_id):
+        guest.finish(house_id, room["id"])
+
+
+def reprice(pal, house_id, shown, price):
+    change = {"was": shown["valuation"], "now": {**shown["valuation"], "price": price}}
+    seen = pick(entry["id"] for entry in shown["entries"])
+    pal.call("valuing/save", house_id=house_id, seen=seen, change=change)
+
+
+def pile_up_rows(mal, pal, house_id):
+    """Linking 1,000 sent objects withdraws all but one, and undoing that makes them new again."""
+    objects = objects_in(pal, house_id)[:1_000]
+    for shown in objects:
+        reprice(pal, house_id, shown, "1.00")
+    ids = [shown["id"] for shown in objects]
+
+    def link_or_undo(number):
+        if number % 2 == 1:
+            pal.call("linking/link", house_id=house_id, seen=[pick([id]) for id in ids])
+        elif number > 0:
+            seen = {"pick": pick(ids), "makeup": objects_in(pal, house_id)[0]["makeup"]}
+            pal.call("linking/undo", house_id=house_id, seen=seen)
+        record(mal, house_id)
+
+    assert pile_up("100,000 rows", link_or_undo, 200) == 100
+    take_back(mal, house_id)  # This leaves some rows for the other two piles.
+
+
+def send_again(mal, pal, house_id, shown, number):
+    reprice(pal, house_id, shown, f"{number + 1}.00")
+    record(mal, house_id)
+
+
+def pile_up_text(mal, pal, house_id):
+    """The details of the house's linked object come to 13 MB."""
+    send = lambda number: send_again(mal, pal, house_id, objects_in(pal, house_id)[1], number)
+    assert pile_up("20 MB of text", send, 3) == 1
+
+    # Taking one back frees its share, so it has to free its memory too.
+    for _ in range(10):
+        take_back(mal, house_id)
+        record(mal, house_id)
+
+
+def pile_up_instalments(mal, pal):
+    house_id = pal.call("houses/start", name="Oak Lane", kinds=["garage"])
+    room_id = pal.call("rooms/list", house_id=house_id)[0]["id"]
+    pal.call("passes/add", house_id=house_id, room_id=room_id, wording=LONGEST)
+    pal.finish(house_id, room_id)
+    make_organizer(pal, mal, house_id)
+    send = lambda number: send_again(mal, pal, house_id, objects_in(pal, house_id)[0], number)
+    assert pile_up("500 instalments", send, 500) == 500 - 99 - 1
+
+
 def pile_up_replies(person):
     """The server keeps each change's reply for a day, in case it's asked for again."""
     house_id = person.call("houses/start", name="Oak Lane", kinds=["kitchen"])
@@ -126,15 +196,22 @@ def keep_adding(ann, is_over):
 
 
 with running_server(STET_MEMORY="512M"), ThreadPoolExecutor(1) as family:
-    ann, mal, twin = Person("ann"), Person("mal"), Person("twin")
+    ann, mal, twin, pal = map(Person, ["ann", "mal", "twin", "pal"])
     is_over = threading.Event()
     adding = family.submit(keep_adding, ann, is_over)
     try:
         # A second account piles up the replies, so that the first has changes left for the rest.
         pile_up_replies(twin)
         wide, deep = pile_up_lists(mal)
+
+        # A third changes the objects between instalments, so that the first has tallies left.
+        for house_id in (wide, deep):
+            make_organizer(mal, pal, house_id)
+        pile_up_rows(mal, pal, wide)
         pile_up_turned_down(mal, wide)
         pile_up_links_and_values(mal, deep)
+        pile_up_text(mal, pal, deep)
+        pile_up_instalments(mal, pal)
     finally:
         is_over.set()
     adding.result()

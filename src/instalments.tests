@@ -10,7 +10,6 @@ import ./household { Household }
 import ./rooms { RoomDetails }
 import ./main { play }
 import ./passes
-import ./spreadsheet
 import ./state { Valuation, Wording }
 
 with scenarios

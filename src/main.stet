@@ -17,7 +17,8 @@ import ./people
 import ./routes
 import ./state { database }
 
-// Only these can look inside a saved entry, value or instalment. This doesn't cover a copy that they return.
+// Only these can look inside a saved entry, value or instalment. This doesn't cover a copy that
+// they return.
 claim never uses private_rows.read_as except [
   access.wording,
   access.valuation,

@@ -23,7 +23,9 @@ view ClaimScreen(house_id: Text) at "/houses/{house_id}/claim" in HouseLayout {
   <header>
     <hgroup>
       <h1>"Claim"</h1>
-      <p>"Each instalment has just what has changed since the last, so nothing is claimed twice."</p>
+      <p>
+        "Each instalment has just what has changed since the last, so nothing is claimed twice."
+      </p>
     </hgroup>
   </header>
   <section>
@@ -68,10 +70,14 @@ view RecordedRow(house_id: Text, listed: Listed, currency: Currency, may_take_ba
         }
       </strong>
       <small>"Sent on {locale.date(listed.sent_on)}"</small>
-      if listed.sent is none { <ToFinish house_id={house_id} needed={listed.rooms_to_finish}/> }
+      if listed.sent is none {
+        <ToFinish house_id={house_id} needed={listed.rooms_to_finish}/>
+      }
     </div>
     if listed.sent is some(sent) {
-      if may_take_back { <TakeBackButton house_id={house_id} number={listed.number} sent={sent}/> }
+      if may_take_back {
+        <TakeBackButton house_id={house_id} number={listed.number} sent={sent}/>
+      }
       <span class="number amount">{money_text(sent.amount, currency)}</span>
     }
   </li>

@@ -8,7 +8,10 @@ import ./inventory_screen { claim_heading }
 import ./layout { HouseLayout }
 import ./sheet_table { SheetPrintout, SheetTable, Sums }
 
-view InstalmentScreen(house_id: Text, number: Int) at "/houses/{house_id}/claim/{number}" in HouseLayout {
+view InstalmentScreen(
+  house_id: Text,
+  number: Int,
+) at "/houses/{house_id}/claim/{number}" in HouseLayout {
   live opened = await Server.instalments.one(house_id, number)
 
   action download() {

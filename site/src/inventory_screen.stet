@@ -56,7 +56,12 @@ view InventoryScreen(house_id: Text) at "/houses/{house_id}/inventory" in HouseL
     is_organizer={@house.is_organizer}
     on.value={@open_id = value}
   />
-  <LeftOff objects={@left_off} line_numbers={@line_numbers} is_organizer={@house.is_organizer} on.value={@open_id = value}/>
+  <LeftOff
+    objects={@left_off}
+    line_numbers={@line_numbers}
+    is_organizer={@house.is_organizer}
+    on.value={@open_id = value}
+  />
   if @open is some(object) {
     <ValueDialog
       key={object.id}
@@ -108,7 +113,12 @@ pub fn unfinished_lists(tile: RoomProgress) -> Text? {
   if people.is_empty() { none } else { "{tile.room.details.name} ({names_of(people)})" }
 }
 
-view LeftOff(objects: List<ShownObject>, line_numbers: Map<Text, Int>, is_organizer: Bool, on.value: Text) {
+view LeftOff(
+  objects: List<ShownObject>,
+  line_numbers: Map<Text, Int>,
+  is_organizer: Bool,
+  on.value: Text,
+) {
   if not objects.is_empty() {
     <section class="left-off screen-only">
       <h2>"Left off the claim"</h2>

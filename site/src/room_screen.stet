@@ -45,7 +45,9 @@ view RoomScreen(
         if @found.ranked.first_where(it => it.room.id == room_id) is some(ranked) {
           <OverlapCard ranked={ranked}/>
         }
-        if @list.is_organizer { <MatchCards house_id={house_id} room_id={room_id} currency={@house.details.currency}/> }
+        if @list.is_organizer {
+          <MatchCards house_id={house_id} room_id={room_id} currency={@house.details.currency}/>
+        }
       </div>
       <div class="stack">
         <ObjectList

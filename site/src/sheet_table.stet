@@ -19,8 +19,20 @@ const columns: List<data_table.Column> = [
 
 // The rows always go by their line numbers, as the insurer has them. Even a figure may wrap, so
 // that a long one isn't cut off.
-fn column(field: Str, label: Str, width: data_table.Width? = none, is_figure: Bool = false) -> data_table.Column {
-  data_table.column(field, label, sortable: false, width: width, numeric: is_figure, cell_class: "wrap")
+fn column(
+  field: Str,
+  label: Str,
+  width: data_table.Width? = none,
+  is_figure: Bool = false,
+) -> data_table.Column {
+  data_table.column(
+    field,
+    label,
+    sortable: false,
+    width: width,
+    numeric: is_figure,
+    cell_class: "wrap",
+  )
 }
 
 fn cell_text(row: ShownRow, field: Str, currency: Currency) -> Text {

@@ -421,19 +421,32 @@ pub fn turned_down(db: State, me: Relative) -> List<(Text, Text)> {
 
 // ## Instalments
 
-// The ids of the rooms that anyone has finished, in the house's order. The next instalment is made
-// from all of them.
-pub fn rooms_for_next(db: State, me: Relative) -> List<Text> {
-  Set.of(db.passes.all().under(me.house_id).keys().map(key => copy key.1)).keys()
-}
+// The next instalment is made from every room that anyone has finished.
+pub fn rooms_for_next(db: State, me: Relative) -> List<Text> { db.finished_rooms(me.house_id) }
 
 // Those of these rooms that the caller hasn't finished.
 pub fn left_to_finish(db: State, me: Relative, room_ids: [Text]) -> List<Text> {
+  claim result
+    == room_ids.filter(room_id => (db.passes.row((me.house_id, room_id, me.id)) else 0) < 1)
+
   room_ids.filter(room_id => not has_finished(db, me, room_id))
 }
 
 pub fn sees_next(db: State, me: Relative) -> Bool {
+  claim result == has_caught_up(db, me.house_id, me.id)
+
   left_to_finish(db, me, rooms_for_next(db, me)).is_empty()
+}
+
+// The reader has finished every room that anyone has.
+pub spec fn has_caught_up(db: State, house_id: Text, reader_id: Text) -> Bool {
+  every room_id: Text {
+    every person_id: Text {
+      if db.passes.row((house_id, room_id, person_id)) is not none {
+        (db.passes.row((house_id, room_id, reader_id)) else 0) >= 1
+      }
+    }
+  }
 }
 
 // That's also the latest one's number.
@@ -446,6 +459,16 @@ pub fn instalment(db: State, me: Relative, number: Int) -> Instalment {
 
 // This is the only way to read what was sent. It returns none if the caller may not see it.
 pub fn statement(db: State, me: Relative, number: Int) -> Frozen<Statement>? {
+  // What I read is what was saved, and I can read it once I've finished the rooms that it needs.
+  claim every sent: Frozen<Statement> {
+    (result == sent)
+      == (db.instalments.row((me.house_id, number)) is some(saved)
+        and saved.statement == Private(me.house_id, sent)
+        and (every room_id in saved.room_ids {
+          (db.passes.row((me.house_id, room_id, me.id)) else 0) >= 1
+        }))
+  }
+
   found = try db.instalments.get((me.house_id, number))
   if not left_to_finish(db, me, found.room_ids).is_empty() { return none }
   found.statement.read(private_rows.read_as(me.house_id))

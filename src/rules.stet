@@ -237,7 +237,7 @@ fn has_finished_all(db: State, house_id: Str, room_ids: [Text], me: Str) -> Bool
 fn instalments_need_their_rooms(before: State, after: State) -> Bool {
   after.instalments.all_changes(before.instalments, (key, _, new_instalment) => {
     new_instalment is not some(now)
-      or before.passes.all().under(key.0).keys().all(pass => now.room_ids.has(pass.1))
+      or before.finished_rooms(key.0).all(room_id => now.room_ids.has(room_id))
   })
 }
 

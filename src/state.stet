@@ -262,6 +262,23 @@ pub fn State.is_finished(self, house_id: Str, entry: Entry) -> Bool {
   entry.pass <= @passes_finished(house_id, entry.room_id, entry.author_id)
 }
 
+// The ids of the rooms that anyone has finished, in the house's order.
+pub fn State.finished_rooms(self, house_id: Str) -> List<Text> {
+  claim every room_id: Text {
+    every person_id: Text {
+      if @passes.row((house_id, room_id, person_id)) is not none { result.has(room_id) }
+    }
+  }
+
+  claim every room_id in result {
+    any person_id: Text { @passes.row((house_id, room_id, person_id)) is not none }
+  }
+
+  keys = @passes.all().under(house_id).keys()
+  prove every key in keys { @passes.row((house_id, key.1, key.2)) is not none }
+  Set.of(keys.map(key => copy key.1)).keys()
+}
+
 pub fn State.is_begun(self, house_id: Str, room_id: Str) -> Bool {
   claim every id: Text {
     if @entries.row((house_id, id))?.room_id == room_id { result }

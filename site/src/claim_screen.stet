@@ -149,6 +149,7 @@ view RecordForm(house_id: Text, next: Next) {
     toasts.show("Instalment {number} is recorded.", kind: :success)
   }
 
+  // allow(unchecked-edit): it only suggests today's date.
   <form
     class="row record"
     on.submit={

@@ -13,6 +13,7 @@ import ./inventory { ShownObject }
 import ./limits
 import ./rooms { ShownRoom }
 import ./sent_lines { Ready }
+import ./valuations
 import ./state { Currency, Instalment, Item, LineStatus, Money, SentRow, State, Statement }
 
 pub data ShownRow {
@@ -60,6 +61,10 @@ pub data Claim { recorded: List<Listed>, rooms_to_finish: List<ShownRoom>, next:
 pub data Opened { house: HouseDetails, sent_on: time.Date, sheet: Sheet }
 
 export query of_house(user: User, db: State, house_id: Text) -> Claim {
+  claim if succeeds {
+    (result.next is not none) == access.has_caught_up(db, house_id, user.id)
+  }
+
   me = access.relative(db, user, house_id)
   var recorded = List<Listed>()
   for number in 1..=access.instalment_count(db, me) {
@@ -105,6 +110,10 @@ pub fn open(db: State, me: Relative, number: Int) -> Opened {
 // The number of each standing line, by the entry that it follows. This is empty for anyone who
 // doesn't see the next instalment.
 export query line_numbers(user: User, db: State, house_id: Text) -> Map<Text, Int> {
+  claim if succeeds {
+    result.size == 0 or access.has_caught_up(db, house_id, user.id)
+  }
+
   me = access.relative(db, user, house_id)
   if not access.sees_next(db, me) { return Map() }
   Map.of(lines_sent(db, me).filter(sent_lines.stands), last => (copy last.entry_id, last.line))
@@ -154,9 +163,14 @@ export mutation take_back(user: User, edit db: State, house_id: Text, seen: Seen
 // Returns it as it's shown, and its rows as they'd be saved.
 fn work_out_next(db: State, me: Relative) -> (Next, List<SentRow>) {
   proved require access.sees_next(db, me)
+  claim if succeeds {
+    lines_sent(db, me).sum(sent_lines.cents_standing) + result.0.sheet.amount.units
+      == inventory.inventory_for(db, me).total.units
+  }
 
   objects = inventory.inventory_for(db, me).objects
-  rows = sent_lines.next_rows(lines_sent(db, me), objects.filter_map(as_ready))
+  proof inventory.lines_share_no_entry(db, me, inventory.visible_objects(db, me), objects)
+  rows = sent_lines.next_rows(lines_sent(db, me), ready_among(objects))
   number = access.instalment_count(db, me) + 1
   sheet = sheet_of(db, me, number, access.house(db, me).currency, rows)
   fingerprint = fingerprints.of(["{number} {sheet.currency.name}", fingerprints.of(sheet.rows)])
@@ -164,21 +178,53 @@ fn work_out_next(db: State, me: Relative) -> (Next, List<SentRow>) {
   (Next { sheet, awaiting_price, mark: NextMark { fingerprint } }, rows)
 }
 
-fn as_ready(object: ShownObject) -> Ready? {
-  if object.valuation.is_left_off { return none }
-  item = Item {
-    room: object.room,
-    name: object.name,
-    details: object.notes,
-    quantity: object.valuation.quantity,
-    price: try object.valuation.price,
+fn ready_among(objects: [ShownObject]) -> List<Ready> {
+  proved require inventory.share_no_entry(objects)
+  claim sent_lines.are_apart(result)
+
+  // They're just the objects that are on the claim with a price, and come to the inventory's total.
+  claim every ready in result {
+    any object in objects { is_ready_as(object, ready) }
   }
 
-  Ready { entry_ids: object.entries.map(entry => copy entry.id), item }
+  claim every object in objects {
+    object.valuation.is_left_off
+      or object.valuation.price is none
+      or (any ready in result { is_ready_as(object, ready) })
+  }
+
+  claim result.sum(ready => sent_lines.cents(ready.item))
+    == objects.sum(object => valuations.cents_claimed(object.valuation))
+
+  var found = List<Ready>()
+  for done, object in objects {
+    invariant sent_lines.are_apart(found)
+    invariant every ready in found {
+      any at in 0..done { is_ready_as(objects[at], ready) }
+    }
+
+    if object.valuation.is_left_off { continue }
+    price = object.valuation.price else continue
+    ShownObject { room, name, notes, valuation, .. } = object
+    item = Item { room, name, details: notes, quantity: valuation.quantity, price }
+    found.push(Ready { entry_ids: object.entries.map(entry => copy entry.id), item })
+  }
+
+  found
+}
+
+spec fn is_ready_as(object: ShownObject, ready: Ready) -> Bool {
+  not object.valuation.is_left_off
+    and object.valuation.price == ready.item.price
+    and object.valuation.quantity == ready.item.quantity
+    and object.name == ready.item.name
+    and object.entries.map(entry => entry.id) == ready.entry_ids
 }
 
 // The last row that was sent for each line.
 fn lines_sent(db: State, me: Relative) -> List<SentRow> {
+  claim sent_lines.are_numbered(result)
+
   var lines = List<SentRow>()
   for number in 1..=access.instalment_count(db, me) {
     sent_lines.add_rows(edit lines, earlier(db, me, number).rows)
@@ -193,6 +239,8 @@ fn earlier(db: State, me: Relative, number: Int) -> Frozen<Statement> {
 }
 
 fn sheet_of(db: State, me: Relative, number: Int, currency: Currency, rows: [SentRow]) -> Sheet {
+  claim result.amount.units == rows.sum(sent_lines.cents_added)
+
   amount = sent_lines.amount(rows)
   var so_far = amount
   for before in 1..number { so_far += sent_lines.amount(earlier(db, me, before).rows) }

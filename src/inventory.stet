@@ -1,5 +1,7 @@
 // The family's lists put together. Everything here is built from the entries that the caller may
 // see, so someone who has rooms left to finish gets an inventory of the others.
+part proofs/apart
+
 import calls { Seen }
 import text_search
 import server/backend { User }

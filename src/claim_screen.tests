@@ -1,10 +1,11 @@
 import test_tabs { BrowserTab, css }
 import server/scenarios { becomes_true, wait }
 import ./claimants {
-  Claimants, amounts, claim_for, day, download, record_as, set_details, the_start,
+  Claimants, amounts, claim_for, day, download, record_as, seen_sent, set_details, the_start,
 }
 import ./household { Household }
 import ./houses { HouseDetails }
+import ./instalments
 import ./main { play }
 import ./state { Description, Valuation }
 
@@ -31,6 +32,11 @@ test "an organizer records the first instalment, and can take it back after conf
       "3|New|Kitchen|Chairs||6|$85.00|$510.00|$0.00|$510.00",
       "4|New|Kitchen|Mixer||1|$300.00|$300.00|$0.00|$300.00",
     ]
+
+    on_screen = rows_in(tab)
+    tab.set_printing(true)
+    expect rows_in(tab) == on_screen
+    tab.set_printing(false)
 
     tab.type("Date sent", "2026-12-01")
     tab.click("Record as sent")
@@ -102,6 +108,25 @@ test "a price that changes just before the press isn't recorded unseen" {
     for own in both { own.click("Take back") }
     wait(10s)
     expect amounts(home, home.ann) == [2_210]
+  })
+}
+
+test "a question about taking back doesn't pass to an instalment that's recorded meanwhile" {
+  play(() => {
+    Claimants { home, kettle, .. } = the_start()
+    _ = home.recall(home.bo, home.kitchen, [])
+    tab = home.bo.open_tab("/houses/{home.id}/claim")
+    tab.click("Take back instalment 1")
+    if each(false, true) {
+      home.ann.send(Server.instalments.take_back(home.id, seen_sent(home, 1)))
+    }
+
+    home.value(kettle, Valuation { price: 30 })
+    _ = record_as(home, home.ann)
+    recorded = amounts(home, home.ann)
+    wait(5s)
+    if tab.count(css("dialog")) > 0 { tab.click(css("dialog button", text: "Take back")) }
+    expect amounts(home, home.ann) == recorded
   })
 }
 

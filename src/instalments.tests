@@ -54,7 +54,8 @@ test "an object that was sent twice keeps its lower line, and is new again if th
     expect next_in(home).sheet.rows.is_empty()
 
     home.link([table, oak])
-    expect record_as(home, home.ann) == 3
+    expect sheet_rows(download(home, home.ann, record_as(home, home.ann)))[6]
+      == "5,Same as line 1,Kitchen,Oak table,,0,800.00,0.00,800.00,-800.00"
     home.undo(table + oak)
     expect row_texts(next_in(home).sheet)
       == ["6,New,Kitchen,Oak table,,1,800.00,800.00,0.00,800.00"]

@@ -95,7 +95,11 @@ view TakeBackButton(house_id: Text, number: Int, sent: Sent) {
     await Server.instalments.take_back(house_id, @decision.seen)
   }
 
-  <button class="ghost small" aria-label="Take back instalment {number}" on.click={take_back()}>
+  <button
+    class="ghost small screen-only"
+    aria-label="Take back instalment {number}"
+    on.click={take_back()}
+  >
     "Take back"
   </button>
 }
@@ -151,7 +155,7 @@ view RecordForm(house_id: Text, next: Next) {
 
   // allow(unchecked-edit): it only suggests today's date.
   <form
-    class="row record"
+    class="row record screen-only"
     on.submit={
       await record(form)
       form.reset()

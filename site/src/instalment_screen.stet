@@ -6,7 +6,7 @@ import ../../src/instalments
 import ../../src/spreadsheet
 import ./inventory_screen { claim_heading }
 import ./layout { HouseLayout }
-import ./sheet_table { SheetPrintout, SheetTable, Sums }
+import ./sheet_table { SheetTable, Sums }
 
 view InstalmentScreen(
   house_id: Text,
@@ -33,6 +33,5 @@ view InstalmentScreen(
     </div>
   </header>
   <SheetTable sheet={@opened.sheet}/>
-  <SheetPrintout sheet={@opened.sheet}/>
   <Sums sheet={@opened.sheet}/>
 }

@@ -61,10 +61,11 @@ pub view SheetTable(sheet: Sheet) {
       <span class="wording">{cell_text(row, field, sheet.currency)}</span>
     }
   </data_table.Table>
+  <Printout sheet={sheet}/>
 }
 
 // This is a plain table for the same reasons as the inventory's, and can't be searched.
-pub view SheetPrintout(sheet: Sheet) {
+view Printout(sheet: Sheet) {
   <table class="sheet printout">
     <thead>
       <tr>

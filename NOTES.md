@@ -86,10 +86,11 @@ Instalments, in which an object is *ready* if it's on the claim with a price, ev
 - A sent line has a number, and follows one entry: the first that its object had when the line was new. It *stands* until it's withdrawn, and its number isn't reused.
 - The next instalment's rows go by line number. A standing line whose entry's object isn't ready is "Withdrawn". A ready object with several keeps the lowest, N, and the others are withdrawn as "Same as line N". The one that it keeps is "Changed" if its name, quantity or price isn't as last sent, and nothing else is a change. A ready object with none is "New", and those take the next numbers, from 1, in the inventory download's order.
 - A withdrawn line's row is as last sent, with a quantity of 0. A changed one has its object's room and details as they are now.
-- To see the next instalment, I must have finished every room that anyone has, even someone who has since been removed. The Claim screen then says how many objects await a price, and names the half-typed lists, even in a room that nobody has finished.
+- To see the next instalment, I must have finished every room that anyone has, even someone who has since been removed. The Claim screen then says how many objects await a price, and its "Claim so far" counts the next instalment as if it were sent. It names the half-typed lists to the whole family, even in a room that nobody has finished.
 - The inventory's screen and printout then show each object's lowest standing line too. An object that has none, such as one that's still to be sent, has no number. The inventory's download has no line numbers.
 - A recorded instalment needs only the rooms that anyone had finished when it was recorded. Otherwise I see just its number, its date and the rooms that I must finish.
 - An organizer who sees the next instalment can record it as sent. That's refused if it has no rows, or if its rows, their currency or its number aren't those that were shown. Instalments are numbered from 1.
 - An instalment's date is today unless it's changed, and can't be in the future. It may be earlier than the last one's.
 - An organizer who may see the latest instalment can take it back, after confirming, as if it had never been recorded. That's refused if the latest is no longer the one that they were shown, even if it has the same number.
 - Whoever may see a recorded instalment can open, print and download it. It's headed by the house's name, claim number and fire date as they were, its number and its date. It ends with the sum of its differences, and that sum over all instalments up to it. Its printout has every row, whatever is searched for.
+- In an instalment's download, words that a spreadsheet would run or convert get a `'` before them. That includes a house named "=1+1" and a claim number such as 007.

@@ -1,6 +1,6 @@
 # What Was in the Room
 
-After a house fire, a family needs a list of what it lost. Here each relative goes through the rooms alone, with prompts to jog the memory, and sees the others' entries for a room only after finishing it. An organizer links the entries that describe the same object, helped by suggested matches, and adds values. A link that was a mistake can be undone, and its parts come back with their values. The app makes one inventory to print or download, and ranks the rooms by the share of objects that only one person recalled, since those probably hold more.
+After a house fire, a family needs a list of what it lost. Here each relative goes through the rooms alone, with prompts to jog the memory, and sees the others' entries for a room only after finishing it. An organizer links the entries that describe the same object, helped by suggested matches, and adds values. A link that was a mistake can be undone, and its parts come back with their values. The app makes one inventory to print or download, and ranks the rooms by the share of objects that only one person recalled, since those probably hold more. The claim goes to the insurer in numbered instalments, each with just the lines that are new, changed or withdrawn since the last.
 
     stet run --watch    # serves it at http://127.0.0.1:8081, and needs Node 22.15 or later
     stet test           # runs the tests. With --scripts, which needs Python 3, it tries the built server too
@@ -20,11 +20,12 @@ These keep one account from filling the server. src/limits.stet has them.
 | Link entries | 100,000 in all. A link counts each entry that the organizer sees in it |
 | Value entries | 50,000 in all. A changed value counts each entry that it's given to |
 | Turn down matches | 50,000 in all, counting one for each room that has both objects |
+| Record instalments | 500 across all houses, with 100,000 rows and 20 MB of text between them. The text is each row's room, object and details. Taking one back frees its share |
 | Save changes of any kind | 40,000 in 24 hours. The page tries again for half a minute before it says so |
 
-Unlinking or undoing gives nothing back to the three limits "in all", but another organizer has their own. The server also keeps no reply of over 1 KB, so if the reply to a very long correction or value is lost, the page says that it was saved and asks for a reload.
+Unlinking or undoing gives nothing back to the three limits "in all", but another organizer has their own, as they do for instalments. The server also keeps no reply of over 1 KB, so if the reply to a very long correction or value is lost, the page says that it was saved and asks for a reload.
 
-An account at every limit takes about 170 MB, and more while it's being read. Anyone may still make an account, so a few accounts together can fill a server of 512 MB. Against someone who makes many, let people join only by invitation, as "Putting it online" describes.
+An account at every limit takes about 220 MB, of which 50 MB is instalments, and more while it's being read. Anyone may still make an account, so a few accounts together can fill a server of 512 MB. Against someone who makes many, let people join only by invitation, as "Putting it online" describes.
 
 Linking two priced objects drops one price, and **a link may drop a price that its maker can't see.** Say that Bo's "Ring" is already linked to Ann's $5,000 one, in a room that he hasn't finished. If he prices an earlier "Band" at $5 and links it to his "Ring", she gets $5. Undoing that link brings hers back.
 
@@ -35,7 +36,8 @@ For every change that the server can save:
 - Only an organizer changes the house, its rooms, its family, its links or its values. The one exception is that someone with the current invitation may add themselves, as a relative.
 - A house always has an organizer, though their account may have been disabled. A room that someone has begun isn't removed.
 - An entry is only given a value of its own while it's alone, by someone who may see it. Every new link is saved with a history.
-- No entry is added past its author's limit, no room to a house that's full, and nobody to a house if they're in 100. Each new house adds to its starter's tally. Only you add to your tallies, which never go down or pass their limits. The proof takes the figures from src/limits.stet, and tests check them.
+- An instalment is only recorded or taken back by an organizer who has finished the rooms that it needs. A new one needs every room that anyone has finished. They're numbered from 1, only the latest is taken back, and what's saved of one never changes. The currency doesn't change while there's one.
+- No entry is added past its author's limit, no instalment past its recorder's, no room to a house that's full, and nobody to a house if they're in 100. Each new house adds to its starter's tally. Only you add to your tallies, which never go down or pass their limits. The proof takes the figures from src/limits.stet, and tests check them.
 
 For what's shown, whatever is saved:
 - A saved entry's words can be read in only one way, which gives them to a member of that family if they wrote the entry, or if they and its author have both finished. The family's list has the invitation link just for organizers. That no other count, reply or refusal gives these away is only tested.
@@ -44,6 +46,14 @@ For what's shown, whatever is saved:
 - The ranking has each room that you've finished and that has an object on the claim, once. Its two figures count those objects, and those that one person recalled. Rooms go by share, then by that second figure, and then in the house's order. The verdicts and the lists of unranked rooms are only tested.
 - An entry that's alone has its own value. A linked object takes its figures from the part that NOTES.md names, and has a description if any part does. It then takes each value that it has been given since its last link, counting only those given to an entry that you may see, unless that would replace a price or a left-off mark that the giver isn't recorded as having seen. The order of the parts, whose description is used if that part has none, and which values the dialog names as passed over, are only tested.
 - An object's description and figures are blank, or were saved for an entry that you may read. The same goes for each value that was passed over, and each in the history that you're handed. Saving a linked object's value saves all of it, even words that it had borrowed from an entry that you can't read. That the page's warnings are made from just those is only tested.
+- What a recorded instalment says can be read in only one way, which gives it to a member of that family who has finished the rooms that it needs. The next instalment is given to just those who have finished every room that anyone has, and nobody else gets line numbers. That no other reply or refusal gives these away is only tested.
+
+For the next instalment, whatever was sent before:
+- Once its rows are added to those, the standing lines are exactly the inventory's objects that are on the claim with a price, one line each, with their names, quantities and prices.
+- Its differences, added to what the standing lines came to, make the inventory's total.
+- Its rows go by line number. A new line takes a number that has never been used. Any other row is for a line that still stands, and has that line's entry and last total. One that withdraws a line has its words and price as they were last sent.
+
+Which of several lines an object keeps, which status a row has, that an unchanged line has no row, and the order of new lines are only tested. So is that these rows are the ones that are shown, saved and downloaded, that a recorded instalment reads the same afterward, and that "Claim so far" is the inventory's total once one is recorded.
 
 For what an organizer's changes save, if they're accepted and the checks in the next section held before:
 - Linking puts just the chosen objects' entries in the new object, even hidden ones, and keeps each part's history whole. This trusts that a new id isn't an entry's. That the route passes on all the objects that it found is only tested.
@@ -71,27 +81,30 @@ A change that breaks one of these isn't saved. A new release also tests all the 
 - A change that links a lone entry, values one or turns down a match adds to that tally.
 
 ## What's only tested
-- Random steps by four people in three rooms are compared with a plain model of the inventory, its values, the ranking, the download and everyone's progress. The steps correct entries, change roles, remove people, and link, unlink, undo and value objects. Each link is also undone, to see that everything comes back and that nobody's total rose.
+- Random steps by four people in three rooms are compared with a plain model of the inventory, its values, the ranking, the download, the instalments and everyone's progress. The steps correct entries, change roles, remove people, record and take back instalments, and link, unlink, undo and value objects. Each link is also undone, to see that everything comes back and that nobody's total rose.
 - Random values from organizers with any set of three rooms, as every kind of reader sees them, and that people who have finished the same rooms see the same.
 - That objects linked by the first release act just like newer ones, under random changes.
-- That you're shown the same whatever was typed, valued, turned down, linked, unlinked or undone where you can't see. The exception is that a value on an object that spans rooms can hint that it does.
+- That you're shown the same whatever was typed, valued, turned down, linked, unlinked, undone or sent where you can't see. The exception is that a value on an object that spans rooms can hint that it does.
 - That the page asks before discarding a value that you may see, and won't finish a list while something is typed but not saved.
 - That a long list can be finished, and only as it was shown. The page sends a fingerprint of it, and of an object's values when it unlinks or undoes.
+- That an instalment is only recorded or taken back as it was shown, and once if two organizers press together. That its date isn't in the future, which the page tests by the device's calendar and the server by the latest time zone's.
 - That a value dialog stays closed once its object has gone.
 - That the printout has the download's objects, whatever is searched for or folded.
 - Which matches are suggested. Leaving one of a pair off the claim doesn't hide it. They're guesses, and can miss a pair in a room that repeats a word many times.
 - That families are kept apart on every route.
 - The screens' lists and figures, stale screens, two organizers at once, lost replies, crashes and restarts.
 - A house of 4,800 entries, on the built server, and all of them linked as one object.
+- Instalments of 4,800 rows, on the screen, on paper and in the download. slow/large_claim.py tries them on the built server, and has to be run by hand.
+- That the Claim screen fits across a phone, and that the inventory's first object is on its first screen.
 - That linked objects' histories grow no faster than the tallies, and that houses started before there were limits are counted.
-- That a built server of 512 MB goes on taking a family's entries while a stranger reaches the limits on houses, rooms, entries, links, values, matches and changes.
+- That a built server of 512 MB goes on taking a family's entries while a stranger reaches the limits on houses, rooms, entries, links, values, matches, instalments and changes.
 
 The app can't stop a relative from finishing a room with an empty list in order to look, or from using a second account. Ids begin with a time, so they show roughly when an entry was typed.
 
 ## Finding your way
-src/ is the server. Start with state.stet, which has the data, rules.stet and invariants.stet, and access.stet, which says who may see what. objects.stet and ranking.stet do the counting, and histories.stet and valuations.stet work out what a linked object is worth. src/proofs/ has the longer proofs about linking. site/src/ is the page, with a file for each screen. The .tests files are the tests.
+src/ is the server. Start with state.stet, which has the data, rules.stet and invariants.stet, and access.stet, which says who may see what. objects.stet and ranking.stet do the counting, and histories.stet and valuations.stet work out what a linked object is worth. sent_lines.stet works out an instalment's rows, and instalments.stet records them. src/proofs/ has the longer proofs, and the terms that they use. site/src/ is the page, with a file for each screen. The .tests files are the tests.
 
-The page uses Stet's look, data table, dialogs, menus, toasts, avatars and icons. It leaves out the data table's grid, since an organizer needs to see what everyone wrote while valuing an object, often on a phone, which a dialog does better. The printout is a plain table, since a data table prints only what a search or a fold leaves, and prints blank rows if the screen hides it. The page also leaves out the combobox, since suggestions while typing would steer people's memories, and tabs, since each screen has its own address.
+The page uses Stet's look, data table, dialogs, menus, toasts, avatars and icons. It leaves out the data table's grid, since an organizer needs to see what everyone wrote while valuing an object, often on a phone, which a dialog does better. The printouts are plain tables, since a data table prints only what a search or a fold leaves, and prints blank rows if the screen hides it. The page also leaves out the combobox, since suggestions while typing would steer people's memories, and tabs, since each screen has its own address.
 
 ## Putting it online
 Stet's pages are experimental. Anyone who can get mail can make an account, and the limits above are for each account. If strangers can reach the server, it's safer to have people join by invitation. To let in only the people that staff invite, set `anyone_may_join` to false in share/joining.stet.

@@ -13,8 +13,8 @@ import ./inventory { ShownObject }
 import ./limits
 import ./rooms { ShownRoom }
 import ./sent_lines { Ready }
-import ./valuations
 import ./state { Currency, Instalment, Item, LineStatus, Money, SentRow, State, Statement }
+import ./valuations
 
 pub data ShownRow {
   key line: Int,

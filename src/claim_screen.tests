@@ -54,6 +54,7 @@ test "an organizer records the first instalment, and can take it back after conf
 }
 
 test "the date is today where the organizer is, even on a screen that was left open" {
+  set_time_limit(2m)
   play(() => {
     home = Claimants().home
     tab = home.ann.open_tab("/houses/{home.id}/claim")

@@ -1,7 +1,7 @@
 # Notes
 
 ## Open questions about the spec
-None.
+- Should someone who can't yet see every recorded instalment be shown the balance? The ticket shows it to the family, but "Sent" adds up prices from rooms that they haven't finished, which rules 2 and 22 hide, and the balance would give "Sent" away. Those rules win for now, so they get only "Paid so far" until they finish the rooms, even with empty lists.
 
 ## Rules that must always hold
 Who may see what:
@@ -41,7 +41,12 @@ What's sent to the insurer:
 
 20. Once an instalment is recorded, the standing lines are exactly the ready objects, one line each, with their names, quantities and prices. So all the differences add up to the inventory's total.
 21. A recorded instalment reads the same until it's taken back, whatever else changes.
-22. Instalments show me no words or figures from a room that I haven't finished.
+22. Instalments show me no words or figures from a room that I haven't finished. That covers "Sent" and the balance too.
+
+What has come back:
+
+23. Only an organizer changes what has been paid.
+24. The balance is exactly "Sent" less "Paid so far", and is the same on the Claim screen and on "Your houses".
 
 ## Other rules that a user would notice
 - Anyone with an account can start a house, and becomes its organizer. A house can't be deleted.
@@ -64,7 +69,7 @@ What's sent to the insurer:
 - A printout has every object that's on the claim, in the screen's order, whatever is searched for or folded there.
 - A room's list and its matches show each object's price, with its quantity if that isn't 1, even if it's left off the claim.
 - On a phone, the inventory's first object is on the first screen.
-- The date of the fire can't be in the future. Changing the currency doesn't convert any value, and is refused while there's an instalment.
+- The date of the fire can't be in the future. Changing the currency doesn't convert any value or what has been paid, and is refused while there's an instalment.
 
 Linked objects, whose *parts* are the objects that went into the link, in the order that their first entries were typed:
 - Linking throws no value away. Until a linked object is given one of its own, it takes its quantity, price and left-off mark together from one part: the first that's on the claim and has a price, or else the first that's left off, or else the first with a quantity other than 1. It takes that part's description, or failing that, the first that any part has. The order of ticking makes no difference.
@@ -92,5 +97,14 @@ Instalments, in which an object is *ready* if it's on the claim with a price, ev
 - An organizer who sees the next instalment can record it as sent. That's refused if it has no rows, or if its rows, their currency or its number aren't those that were shown. Instalments are numbered from 1.
 - An instalment's date is today unless it's changed, and can't be in the future. It may be earlier than the last one's.
 - An organizer who may see the latest instalment can take it back, after confirming, as if it had never been recorded. That's refused if the latest is no longer the one that they were shown, even if it has the same number.
-- Whoever may see a recorded instalment can open, print and download it. It's headed by the house's name, claim number and fire date as they were, its number and its date. It ends with the sum of its differences, and that sum over all instalments up to it. Its printout has every row, whatever is searched for.
+- Whoever may see a recorded instalment can open, print and download it, and has a "Download" button for it in the Claim screen's list. It's headed by the house's name, claim number and fire date as they were, its number and its date. It ends with the sum of its differences, and that sum over all instalments up to it. Its printout has every row, whatever is searched for.
 - In an instalment's download, words that a spreadsheet would run or convert get a `'` before them. That includes a house named "=1+1" and a claim number such as 007.
+- The Claim screen says to record an instalment first and then download it, and reminds organizers to link duplicates before recording, since unlinked entries are each sent.
+- On a phone, an instalment's row takes five lines at most, unless long words wrap. On a laptop, its status stays on one line.
+
+Payments:
+- "Paid so far" is one amount for the house, from 0 to 10,000,000 with two decimals at most, and starts at 0. Anything else is refused, even a blank. It needs no instalment, can be more than was sent, and stays when an instalment is taken back. No download has it.
+- It isn't from any room, so the whole family sees it, and any organizer can change it, whichever rooms they've finished. A change is refused if another organizer has changed it meanwhile, and theirs is shown.
+- "Sent" is the sum of the recorded instalments' amounts, without the next one. The balance reads "Still owed", even at 0, or "Paid ahead", with no minus sign, if it's negative.
+- The Claim screen begins with those three figures. "Your houses" has the balance under each house's name, unless the house has no instalment and nothing paid. Both follow other people's changes.
+- If there's a recorded instalment that I may not see, both screens tell me to finish its rooms, in place of "Sent" and the balance. They don't say whether it's owed or paid ahead.

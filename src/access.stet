@@ -6,8 +6,8 @@ import server/private_rows { Private }
 import ./histories
 import ./objects { Memory }
 import ./state {
-  Entry, FamilyRole, GivenValue, History, House, Instalment, Link, Membership, Part, Room, State,
-  Statement, Valuation, Wording,
+  Entry, FamilyRole, GivenValue, History, House, Instalment, Link, Membership, Paid, Part, Room,
+  State, Statement, Valuation, Wording,
 }
 
 // A caller who is in a house's family. Only this module can make one, so an export can't skip the
@@ -473,3 +473,8 @@ pub fn statement(db: State, me: Relative, number: Int) -> Frozen<Statement>? {
   if not left_to_finish(db, me, found.room_ids).is_empty() { return none }
   found.statement.read(private_rows.read_as(me.house_id))
 }
+
+// ## Payments
+
+// This isn't from any room, so the whole family may see it.
+pub fn paid(db: State, me: Relative) -> Paid { db.payments.get(me.house_id) else 0 }

@@ -14,6 +14,7 @@ import ./linking
 import ./main { play }
 import ./matches
 import ./passes { OwnEntry }
+import ./payments
 import ./people { invited }
 import ./rooms { RoomDetails, ShownRoom }
 import ./state { Valuation, Wording }
@@ -90,7 +91,7 @@ const only_for_organizers = """
   /_calls/* except {account_routes} /_calls/passes/* /_calls/progress/* /_calls/gaps/*
   /_calls/inventory/* /_calls/houses/mine /_calls/houses/one /_calls/houses/start
   /_calls/spreadsheet/* /_calls/instalments/of_house /_calls/instalments/one
-  /_calls/instalments/line_numbers
+  /_calls/instalments/line_numbers /_calls/payments/balance
   /_calls/rooms/list /_calls/family/list /_calls/family/invitation /_calls/family/accept
   """
 
@@ -147,6 +148,7 @@ fn send_claim(organizer: TestClient, house_id: Str) {
   number = organizer.send(recording)
   _ = organizer.send(Server.instalments.one(house_id, number))
   _ = organizer.send(Server.spreadsheet.of_instalment(house_id, number))
+  _ = organizer.send(Server.payments.save(house_id, Edit.of(0, 250)))
 }
 
 // Links the house's first entries, and returns the object as it's then seen.

@@ -7,9 +7,10 @@ import ./family
 import ./household { Household, person_id }
 import ./houses { HouseDetails }
 import ./instalments { Claim, Next, Sent, Sheet }
+import ./payments { Balance }
 import ./rooms
 import ./spreadsheet
-import ./state { Money, Valuation }
+import ./state { Money, Paid, Valuation }
 
 pub fn day(text: Str) -> time.Date { time.Date.parse(text) else panic("it's a date") }
 
@@ -88,4 +89,13 @@ pub fn sheet_rows(download: Str) -> List<Text> {
 
 pub fn download(home: Household, viewer: TestClient, number: Int) -> Text {
   viewer.send(Server.spreadsheet.of_instalment(home.id, number))
+}
+
+pub fn balance(home: Household, viewer: TestClient) -> Balance {
+  viewer.send(Server.payments.balance(home.id))
+}
+
+pub fn enter_paid(home: Household, organizer: TestClient, amount: Paid) {
+  change = Edit.of(balance(home, organizer).paid, amount)
+  _ = organizer.send(Server.payments.save(home.id, change))
 }

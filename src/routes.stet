@@ -13,6 +13,7 @@ import ./limits
 import ./linking
 import ./matches
 import ./passes
+import ./payments
 import ./people
 import ./progress
 import ./reset
@@ -51,6 +52,7 @@ pub fn add(edit router: backend.Router) {
   linking.add_routes(edit router)
   matches.add_routes(edit router)
   passes.add_routes(edit router)
+  payments.add_routes(edit router)
   people.add_routes(edit router)
   progress.add_routes(edit router)
   reset.add_routes(edit router)

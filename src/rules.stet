@@ -22,6 +22,7 @@ pub State is saved_state.Stored {
       turned_down: _,
       valuations: _,
       instalments: _,
+      payments: _,
       tallies: _,
     } = after
 
@@ -93,6 +94,12 @@ pub State is saved_state.Stored {
     kept_currency =
       tx.keeps_rule("the currency stays while there's an instalment", currency_stays(before, after))
     proved require kept_currency
+
+    kept_payments = tx.keeps_rule(
+      "only an organizer changes what has been paid",
+      organizer_enters_payments(before, after, me),
+    )
+    proved require kept_payments
 
     kept_limits =
       tx.keeps_rule("nothing is added past a limit", is_within_limits(before, after, me))
@@ -247,6 +254,10 @@ fn currency_stays(before: State, after: State) -> Bool {
       or new_house?.currency == was.currency
       or after.instalments.count_under(house_id) == 0
   })
+}
+
+fn organizer_enters_payments(before: State, after: State, me: Str) -> Bool {
+  after.payments.all_changes(before.payments, (house_id, _, _) => before.is_organizer(house_id, me))
 }
 
 // A new house has only one room of each kind, and an account can only start a few.

@@ -181,6 +181,11 @@ pub InstalmentIndexes is store.Indexes<(Text, Int), Instalment> {
   }
 }
 
+// ## Payments
+
+// All that the insurer has paid on a house's claim.
+pub type Paid = Money where 0 <= it <= 10_000_000, "Enter an amount from 0 to 10,000,000."
+
 // ## The tables
 
 pub type State {
@@ -217,6 +222,9 @@ pub type State {
   // By house and number.
   pub instalments: store.Table<(Text, Int), Instalment, store.InMemory, InstalmentIndexes> =
     store.Table(),
+
+  // By house. One that has no row has had nothing paid.
+  pub payments: store.Table<Text, Paid> = store.Table(),
 
   // By user id, and the name of a `limits.Tally`.
   pub tallies: store.Table<(Text, Text), Size> = store.Table(),

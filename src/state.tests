@@ -386,6 +386,16 @@ test "no instalment is added past a limit" {
   ) == rule
 }
 
+// ## Payments
+
+test "only an organizer changes what has been paid, and only in their own house" {
+  rule = "only an organizer changes what has been paid"
+  user_id = each("ann", "bo", "mal")
+  expect broken_by(db => db.payments.put("elm", 500), user_id: user_id)
+    == if user_id == "ann" { "" } else { rule }
+  expect broken_by(db => db.payments.put("oak", 500), user_id: user_id) == rule
+}
+
 // ## Older rows
 
 test "the values of a link that an earlier release saved each get an id of their own" {

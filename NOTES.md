@@ -104,7 +104,7 @@ Instalments, in which an object is *ready* if it's on the claim with a price, ev
 
 Payments:
 - "Paid so far" is one amount for the house, from 0 to 10,000,000 with two decimals at most, and starts at 0. Anything else is refused, even a blank. It needs no instalment, can be more than was sent, and stays when an instalment is taken back. No download has it.
-- It isn't from any room, so the whole family sees it, and any organizer can change it, whichever rooms they've finished. A change is refused if another organizer has changed it meanwhile, and theirs is shown.
+- It isn't from any room, so the whole family sees it, and any organizer can change it, whichever rooms they've finished. A change is refused if another organizer has changed it meanwhile, and theirs is shown. As on the other forms, I then press "Keep mine" or "Use theirs" before I can save again.
 - "Sent" is the sum of the recorded instalments' amounts, without the next one. The balance reads "Still owed", even at 0, or "Paid ahead", with no minus sign, if it's negative.
 - The Claim screen begins with those three figures. "Your houses" has the balance under each house's name, unless the house has no instalment and nothing paid. Both follow other people's changes.
 - If there's a recorded instalment that I may not see, both screens tell me to finish its rooms, in place of "Sent" and the balance. They don't say whether it's owed or paid ahead.

@@ -42,7 +42,7 @@ test "an organizer records the first instalment, and can take it back after conf
     tab.click("Record as sent")
     expect tab.has_text(css(".recorded"), "Sent on Dec 1, 2026")
     expect tab.texts(css(".recorded .amount")) == ["$2,210.00"]
-    expect tab.texts(css(".stats dd")) == ["$0.00", "$2,210.00"]
+    expect tab.texts(css(".next .stats dd")) == ["$0.00", "$2,210.00"]
     expect tab.is_visible("There's nothing to send.") and tab.is_disabled("Record as sent")
     expect tab.value("Date sent") == "2027-03-01"
 
@@ -144,7 +144,7 @@ test "the screen says which rooms to finish, and has buttons only for an organiz
     saw = home.recall(home.cy, home.garage, ["Saw"])
     anns = home.ann.open_tab(address)
     expect anns.texts(css(".next > :not(h2)")) == ["To see this, first finish: Garage"]
-    expect anns.texts(css("main button")) == ["Take back"]
+    expect anns.texts(css("main button")) == ["Save", "Take back"]
     expect becomes_true(5s, () => cys.texts(css(".next a")) == ["Kitchen"])
 
     _ = home.recall(home.ann, home.garage, [])
@@ -153,7 +153,7 @@ test "the screen says which rooms to finish, and has buttons only for an organiz
     for person in [copy home.bo, copy home.cy] { _ = home.recall(person, home.kitchen, []) }
     bos = home.bo.open_tab(address)
     expect bos.texts(css(".recorded .amount")) == ["$2,210.00"]
-      and bos.count(css("main button")) == 0
+      and bos.texts(css("main button")) == ["Save"]
     cys.reload()
     expect cys.texts(css(".recorded .amount")) == ["$2,210.00", "$40.00"]
     expect cys.count(css("main button")) == 0

@@ -1,4 +1,4 @@
-// What has been sent to the insurer, and what to send next.
+// What has been sent to the insurer, what it has paid, and what to send next.
 import calls
 import locale
 import time
@@ -6,9 +6,11 @@ import widgets/dialog
 import widgets/toasts
 import ../../src/houses
 import ../../src/instalments { Listed, Next, Sent }
+import ../../src/payments
 import ../../src/progress { RoomProgress }
 import ../../src/rooms { ShownRoom }
 import ../../src/state { Currency }
+import ./balance { Figures, PaidForm }
 import ./inventory_screen { unfinished_lists }
 import ./layout { Field, HouseLayout }
 import ./money { money_text }
@@ -17,6 +19,7 @@ import ./sheet_table { SheetTable, Sums }
 view ClaimScreen(house_id: Text) at "/houses/{house_id}/claim" in HouseLayout {
   live house = await Server.houses.one(house_id)
   live whole = await Server.instalments.of_house(house_id)
+  live balance = await Server.payments.balance(house_id)
   live tiles = await Server.progress.by_room(house_id)
 
   <title>"Claim for {@house.details.name}"</title>
@@ -28,6 +31,16 @@ view ClaimScreen(house_id: Text) at "/houses/{house_id}/claim" in HouseLayout {
       </p>
     </hgroup>
   </header>
+  <div class="balance stack">
+    <Figures balance={@balance} currency={@house.details.currency}/>
+    // The latest instalment needs every room that an earlier one does.
+    if @whole.recorded.last() is some(latest) and latest.sent is none {
+      <ToFinish house_id={house_id} needed={latest.rooms_to_finish} what="the balance"/>
+    }
+    if @house.is_organizer {
+      <PaidForm house_id={house_id} paid={@balance.paid} currency={@house.details.currency}/>
+    }
+  </div>
   <section>
     <h2>"Sent so far"</h2>
     if @whole.recorded.is_empty() { <p class="muted">"No instalment has been recorded yet."</p> }
@@ -104,9 +117,9 @@ view TakeBackButton(house_id: Text, number: Int, sent: Sent) {
   </button>
 }
 
-view ToFinish(house_id: Text, needed: List<ShownRoom>) {
+view ToFinish(house_id: Text, needed: List<ShownRoom>, what: Str = "this") {
   <p class="to-finish wording">
-    "To see this, first finish: "
+    "To see {what}, first finish: "
     for at, room in needed {
       if at > 0 { ", " }
       <a href="/houses/{house_id}/rooms/{room.id}/pass">{room.details.name}</a>

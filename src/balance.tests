@@ -1,8 +1,13 @@
 // The ticket's scenes about what's still owed, as the screens show it.
 import test_tabs { BrowserTab, css }
-import server/scenarios { becomes_true, wait }
-import ./claimants { Claimants, balance, enter_paid, the_start }
+import server/scenarios { TestClient, wait }
+import ./claimants { Claimants, balance, enter_paid, record_as, set_details, the_start }
+import ./family
+import ./household { Household, person_id }
+import ./houses { HouseDetails }
 import ./main { play }
+import ./rooms
+import ./state { HouseName, Valuation }
 
 with scenarios, test_tabs
 
@@ -21,23 +26,115 @@ fn save_paid(tab: BrowserTab, typed: Str, currency: Str = "USD") {
   tab.click("Save")
 }
 
+// One person's Claim screen and "Your houses", which are never reloaded.
+data Screens { claim_tab: BrowserTab, houses_tab: BrowserTab }
+
+fn Screens.new(home: Household, viewer: TestClient) -> Screens {
+  Screens {
+    claim_tab: viewer.open_tab("/houses/{home.id}/claim"),
+    houses_tab: viewer.open_tab("/"),
+  }
+}
+
+// The three figures, and then any that's on "Your houses", once both screens have followed.
+fn Screens.read(self) -> Text {
+  wait(2s)
+  (figures(@claim_tab) + @houses_tab.texts(css(".owed"))).join(" | ")
+}
+
+fn Screens.take_back(self, number: Int) {
+  for target in ["Take back instalment {number}", "Take back"] { @claim_tab.click(target) }
+}
+
 test "the family sees a payment without reloading, and only organizers have the form" {
   play(() => {
     home = all_finished().home
     people = [copy home.ann, copy home.bo, copy home.cy]
-    claims = people.map(person => person.open_tab("/houses/{home.id}/claim"))
-    for tab in claims {
-      expect figures(tab) == ["Sent $2,210.00", "Paid so far $0.00", "Still owed $2,210.00"]
+    screens = people.map(person => Screens(home, person))
+    for own in screens {
+      expect own.read()
+        == "Sent $2,210.00 | Paid so far $0.00 | Still owed $2,210.00 | Still owed: $2,210.00"
     }
 
-    save_paid(claims[0], "1000.50")
-    wait(2s)
-    for tab in claims {
-      expect figures(tab) == ["Sent $2,210.00", "Paid so far $1,000.50", "Still owed $1,209.50"]
+    save_paid(screens[0].claim_tab, "1000.50")
+    for own in screens {
+      expect own.read()
+        == "Sent $2,210.00 | Paid so far $1,000.50 | Still owed $1,209.50 | Still owed: $1,209.50"
     }
 
-    expect claims.map(tab => tab.count(css(".balance form"))) == [1, 1, 0]
-    expect claims[1].value("Paid so far (USD)") == "1000.50"
+    expect screens.map(own => own.claim_tab.count(css(".balance form"))) == [1, 1, 0]
+    expect screens[1].claim_tab.value("Paid so far (USD)") == "1000.50"
+  })
+}
+
+test "only recorded instalments count as sent, and taking one back leaves the payment" {
+  play(() => {
+    Claimants { home, kettle, .. } = all_finished()
+    enter_paid(home, home.ann, 1_000)
+    home.value(kettle, Valuation { price: 30 })
+    anns = Screens(home, home.ann)
+    before = "Sent $2,210.00 | Paid so far $1,000.00 | Still owed $1,210.00 | Still owed: $1,210.00"
+    expect anns.read() == before
+    anns.claim_tab.click("Record as sent")
+    expect anns.read()
+      == "Sent $2,240.00 | Paid so far $1,000.00 | Still owed $1,240.00 | Still owed: $1,240.00"
+    anns.take_back(2)
+    expect anns.read() == before
+    save_paid(anns.claim_tab, "2210")
+    expect anns.read()
+      == "Sent $2,210.00 | Paid so far $2,210.00 | Still owed $0.00 | Still owed: $0.00"
+  })
+}
+
+test "a withdrawal can leave the insurer paid ahead" {
+  play(() => {
+    Claimants { home, safe, .. } = all_finished()
+    enter_paid(home, home.ann, 2_000)
+    anns = Screens(home, home.ann)
+    home.value(safe, Valuation { price: 500, is_left_off: true })
+    _ = record_as(home, home.ann)
+    expect anns.read()
+      == "Sent $1,710.00 | Paid so far $2,000.00 | Paid ahead $290.00 | Paid ahead: $290.00"
+    for number in [2, 1] { anns.take_back(number) }
+    expect anns.read()
+      == "Sent $0.00 | Paid so far $2,000.00 | Paid ahead $2,000.00 | Paid ahead: $2,000.00"
+  })
+}
+
+test "an advance needs no instalment, and isn't converted when the currency changes" {
+  play(() => {
+    home = Claimants().home
+    anns = Screens(home, home.ann)
+    expect anns.read() == "Sent $0.00 | Paid so far $0.00 | Still owed $0.00"
+    save_paid(anns.claim_tab, "5000")
+    expect anns.read()
+      == "Sent $0.00 | Paid so far $5,000.00 | Paid ahead $5,000.00 | Paid ahead: $5,000.00"
+    set_details(home, it => HouseDetails { ..it, currency: :eur })
+    expect anns.read()
+      == "Sent €0.00 | Paid so far €5,000.00 | Paid ahead €5,000.00 | Paid ahead: €5,000.00"
+    save_paid(anns.claim_tab, "0", currency: "EUR")
+    expect anns.read() == "Sent €0.00 | Paid so far €0.00 | Still owed €0.00"
+  })
+}
+
+test "each of my houses has its own balance, even one whose instalments come to nothing" {
+  play(() => {
+    home = the_start().home
+    others = ["Oak Lane", "Ash Road", "Fir Close"].map(name => {
+      Household { ..home, id: home.ann.send(Server.houses.start(HouseName(name), [:garage])) }
+    })
+
+    set_details(others[0], it => HouseDetails { ..it, currency: :gbp })
+    enter_paid(others[0], home.ann, 0.01)
+    garage = home.ann.send(Server.rooms.list(others[1].id))[0].id
+    others[1].value(others[1].recall(home.ann, garage, ["Rag"]), Valuation { price: 0 })
+    _ = record_as(others[1], home.ann)
+    expect home.ann.open_tab("/").texts(css(".list .wording > :not(small)")) == [
+      "Elm Street", "Still owed: $2,210.00",
+      "Oak Lane", "Paid ahead: £0.01",
+      "Ash Road", "Still owed: $0.00",
+      "Fir Close",
+    ]
   })
 }
 
@@ -83,14 +180,26 @@ test "until I've finished an instalment's rooms, I'm asked to, and sent no figur
   play(() => {
     home = the_start().home
     enter_paid(home, home.ann, 1_000)
-    tab = home.cy.open_tab("/houses/{home.id}/claim")
-    expect tab.texts(css(".balance"))
-      == ["Paid so far $1,000.00 To see the balance, first finish: Kitchen"]
-    for hidden in ["2210.00", "1210.00"] { expect not tab.received_text().contains(hidden) }
+    cys = Screens(home, home.cy)
+    expect cys.read() == "Paid so far $1,000.00 | Finish more rooms to see the balance"
+    expect cys.claim_tab.texts(css(".balance p")) == ["To see the balance, first finish: Kitchen"]
+    for tab in [cys.claim_tab, cys.houses_tab] {
+      for hidden in ["2210.00", "1210.00"] { expect not tab.received_text().contains(hidden) }
+    }
 
     _ = home.recall(home.cy, home.kitchen, [])
-    expect becomes_true(5s, () => {
-      tab.texts(css(".balance")) == ["Sent $2,210.00 Paid so far $1,000.00 Still owed $1,210.00"]
-    })
+    expect cys.read()
+      == "Sent $2,210.00 | Paid so far $1,000.00 | Still owed $1,210.00 | Still owed: $1,210.00"
+    expect cys.claim_tab.count(css(".balance p")) == 0
+  })
+}
+
+test "a house leaves my list without an error if I'm removed while it's open" {
+  play(() => {
+    home = all_finished().home
+    tab = home.cy.open_tab("/")
+    home.ann.send(Server.family.remove(home.id, person_id(home.cy, home.id)))
+    wait(2s)
+    expect tab.is_visible("We're sorry about your home") and tab.count(css(".owed")) == 0
   })
 }

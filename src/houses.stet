@@ -5,6 +5,7 @@ import server/backend { Now, Tx, User }
 import ../share/room_kinds { RoomKind }
 import ./access
 import ./limits
+import ./payments { Balance }
 import ./state { ClaimNumber, Currency, House, HouseName, Membership, Room, RoomName, State }
 
 pub data HouseDetails {
@@ -16,6 +17,9 @@ pub data HouseDetails {
 
 pub data ShownHouse { key id: Text, details: HouseDetails, is_organizer: Bool }
 
+// `balance` is none if the house has no instalment and nothing paid.
+pub data ListedHouse { key id: Text, details: HouseDetails, is_organizer: Bool, balance: Balance? }
+
 pub fn HouseDetails.new(house: House) -> HouseDetails {
   House { name, fire_date, claim_number, currency } = house
   HouseDetails { name, fire_date, claim_number, currency }
@@ -26,8 +30,15 @@ fn shown(db: State, me: access.Relative) -> ShownHouse {
   ShownHouse { id: me.house_id, details, is_organizer: me.is_organizer }
 }
 
-export query mine(user: User, db: State) -> List<ShownHouse> {
-  access.house_ids(db, user).map(id => shown(db, access.relative(db, user, id)))
+fn listed(db: State, me: access.Relative) -> ListedHouse {
+  ShownHouse { id, details, is_organizer } = shown(db, me)
+  has_begun = access.instalment_count(db, me) > 0 or access.paid(db, me) > 0
+  balance = if has_begun { payments.balance_for(db, me) } else { none }
+  ListedHouse { id, details, is_organizer, balance }
+}
+
+export query mine(user: User, db: State) -> List<ListedHouse> {
+  access.house_ids(db, user).map(id => listed(db, access.relative(db, user, id)))
 }
 
 export query one(user: User, db: State, house_id: Text) -> ShownHouse {

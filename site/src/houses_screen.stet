@@ -2,11 +2,15 @@
 import icons { Icon }
 import router
 import ../../share/room_kinds { RoomKind }
-import ../../src/houses { ShownHouse }
+import ../../src/houses { ListedHouse }
+import ./balance { balance_words }
 import ./layout { AccountLayout, Field }
 
 view HousesScreen() at "/" in AccountLayout {
   live mine = await Server.houses.mine()
+
+  // Keeps the balances up to date.
+  task live { await Server.follow_changes() }
 
   if @mine.is_empty() {
     <hgroup>
@@ -25,11 +29,19 @@ view HousesScreen() at "/" in AccountLayout {
   }
 }
 
-view HouseRow(house: ShownHouse) {
+view HouseRow(house: ListedHouse) {
   <li>
     <span class="emblem"><Icon name={icons.house}/></span>
-    <div>
+    <div class="wording">
       <strong>{house.details.name}</strong>
+      if house.balance?.owed is some(owed) {
+        (label, figure) = balance_words(owed, house.details.currency)
+        <p class="owed">"{label}: {figure}"</p>
+      } else if house.balance is not none {
+        <p class="owed">
+          <a href="/houses/{house.id}/claim">"Finish more rooms to see the balance"</a>
+        </p>
+      }
       <small>
         if house.is_organizer { "You're an organizer" } else { "You're a relative" }
       </small>

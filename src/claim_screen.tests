@@ -1,7 +1,8 @@
 import test_tabs { BrowserTab, css }
 import server/scenarios { becomes_true, wait }
 import ./claimants {
-  Claimants, amounts, claim_for, day, download, record_as, seen_sent, set_details, the_start,
+  Claimants, amounts, claim_for, day, download, enter_paid, record_as, seen_sent, set_details,
+  the_start,
 }
 import ./household { Household }
 import ./houses { HouseDetails }
@@ -131,7 +132,7 @@ test "a question about taking back doesn't pass to an instalment that's recorded
   })
 }
 
-test "the screen says which rooms to finish, and has buttons only for an organizer who sees it" {
+test "the screen says which rooms to finish, and has only the buttons that I may use" {
   play(() => {
     home = the_start().home
     address = "/houses/{home.id}/claim"
@@ -139,12 +140,13 @@ test "the screen says which rooms to finish, and has buttons only for an organiz
     expect cys.texts(css(".recorded li"))
       == ["Instalment 1 Sent on Dec 1, 2026 To see this, first finish: Kitchen"]
     expect cys.texts(css(".next > :not(h2)")) == ["To see this, first finish: Kitchen"]
+    expect cys.count(css("main button")) == 0
     expect not cys.received_text().contains("Table") and not cys.received_text().contains("2210")
 
     saw = home.recall(home.cy, home.garage, ["Saw"])
     anns = home.ann.open_tab(address)
     expect anns.texts(css(".next > :not(h2)")) == ["To see this, first finish: Garage"]
-    expect anns.texts(css("main button")) == ["Save", "Take back"]
+    expect anns.texts(css("main button")) == ["Save", "Take back", "Download"]
     expect becomes_true(5s, () => cys.texts(css(".next a")) == ["Kitchen"])
 
     _ = home.recall(home.ann, home.garage, [])
@@ -153,10 +155,10 @@ test "the screen says which rooms to finish, and has buttons only for an organiz
     for person in [copy home.bo, copy home.cy] { _ = home.recall(person, home.kitchen, []) }
     bos = home.bo.open_tab(address)
     expect bos.texts(css(".recorded .amount")) == ["$2,210.00"]
-      and bos.texts(css("main button")) == ["Save"]
+      and bos.texts(css("main button")) == ["Save", "Download"]
     cys.reload()
     expect cys.texts(css(".recorded .amount")) == ["$2,210.00", "$40.00"]
-    expect cys.count(css("main button")) == 0
+    expect cys.texts(css("main button")) == ["Download", "Download"]
   })
 }
 
@@ -191,6 +193,55 @@ test "a relative opens an instalment, and prints or downloads all of it as it wa
       == ["Instalment 2", "Elm Street · Fire on Nov 2, 2026 · Claim HX-1 · Sent on Mar 1, 2027"]
     expect rows_in(tab) == rows
     expect tab.texts(css(".stats > div")) == ["This instalment -$470.00", "Claim so far $1,740.00"]
+  })
+}
+
+test "the screen says how to get the insurer's file, and reminds organizers to link duplicates" {
+  play(() => {
+    home = the_start().home
+    _ = home.recall(home.cy, home.kitchen, [])
+    tabs = [copy home.ann, copy home.cy].map(person => person.open_tab("/houses/{home.id}/claim"))
+    for tab in tabs {
+      expect tab.has_text(css("hgroup"), "record the instalment first, and then download it.")
+      expect not tab.screen().contains("twice")
+    }
+
+    expect tabs.map(tab => tab.screen().contains("Link any duplicates before recording."))
+      == [true, false]
+  })
+}
+
+// This is what the release before payments gave.
+const first_download = "\u{feff}"
+  + [
+    "House,Elm Street,,,,,,,,",
+    "Claim number,HX-1,,,,,,,,",
+    "Date of fire,2026-11-02,,,,,,,,",
+    "Instalment,1,,,,,,,,",
+    "Date sent,2026-12-01,,,,,,,,",
+    "Line,Status,Room,Object,Details,Quantity,Each (USD),Total (USD),Sent before (USD),Difference (USD)",
+    "1,New,Kitchen,Table,,1,900.00,900.00,0.00,900.00",
+    "2,New,Kitchen,Safe,,1,500.00,500.00,0.00,500.00",
+    "3,New,Kitchen,Chairs,,6,85.00,510.00,0.00,510.00",
+    "4,New,Kitchen,Mixer,,1,300.00,300.00,0.00,300.00",
+    ",,,This instalment,,,,,,2210.00",
+    ",,,Claim so far,,,,,,2210.00",
+    "",
+  ].join("\r\n")
+
+test "a relative downloads each instalment from the list, with no payment in it" {
+  play(() => {
+    Claimants { home, kettle, .. } = the_start()
+    _ = home.recall(home.cy, home.kitchen, [])
+    home.value(kettle, Valuation { price: 30 })
+    _ = record_as(home, home.ann)
+    enter_paid(home, home.ann, 1_000)
+    tab = home.cy.open_tab("/houses/{home.id}/claim")
+    for number in 1..=2 { tab.click("Download instalment {number}") }
+    files = tab.downloads()
+    expect files.map(file => copy file.name) == ["instalment-1.csv", "instalment-2.csv"]
+    expect files[0].body == first_download.bytes
+    expect files[1].body == download(home, home.ann, 2).bytes
   })
 }
 

@@ -11,6 +11,7 @@ import ../../src/progress { RoomProgress }
 import ../../src/rooms { ShownRoom }
 import ../../src/state { Currency }
 import ./balance { Figures, PaidForm }
+import ./instalment_screen { DownloadButton }
 import ./inventory_screen { unfinished_lists }
 import ./layout { Field, HouseLayout }
 import ./money { money_text }
@@ -27,7 +28,10 @@ view ClaimScreen(house_id: Text) at "/houses/{house_id}/claim" in HouseLayout {
     <hgroup>
       <h1>"Claim"</h1>
       <p>
-        "Each instalment has just what has changed since the last, so nothing is claimed twice."
+        "Each instalment has just what has changed since the last. "
+        <span class="screen-only">
+          "To get the file for the insurer, record the instalment first, and then download it."
+        </span>
       </p>
     </hgroup>
   </header>
@@ -60,7 +64,12 @@ view ClaimScreen(house_id: Text) at "/houses/{house_id}/claim" in HouseLayout {
     <NotIncluded awaiting_price={@whole.next?.awaiting_price else 0} tiles={@tiles}/>
     if @whole.next is some(next) {
       <Sums sheet={next.sheet}/>
-      if @house.is_organizer { <RecordForm house_id={house_id} next={next}/> }
+      if @house.is_organizer {
+        <p class="reminder screen-only">
+          "Link any duplicates before recording. Two entries for one object are both sent unless they're linked."
+        </p>
+        <RecordForm house_id={house_id} next={next}/>
+      }
       if next.sheet.rows.is_empty() {
         <p class="empty">"There's nothing to send."</p>
       } else {
@@ -88,9 +97,17 @@ view RecordedRow(house_id: Text, listed: Listed, currency: Currency, may_take_ba
       }
     </div>
     if listed.sent is some(sent) {
-      if may_take_back {
-        <TakeBackButton house_id={house_id} number={listed.number} sent={sent}/>
-      }
+      <div class="row actions screen-only">
+        if may_take_back {
+          <TakeBackButton house_id={house_id} number={listed.number} sent={sent}/>
+        }
+        <DownloadButton
+          house_id={house_id}
+          number={listed.number}
+          class="small"
+          aria-label="Download instalment {listed.number}"
+        />
+      </div>
       <span class="number amount">{money_text(sent.amount, currency)}</span>
     }
   </li>
@@ -109,7 +126,7 @@ view TakeBackButton(house_id: Text, number: Int, sent: Sent) {
   }
 
   <button
-    class="ghost small screen-only"
+    class="ghost small"
     aria-label="Take back instalment {number}"
     on.click={take_back()}
   >

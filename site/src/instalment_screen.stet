@@ -14,13 +14,6 @@ view InstalmentScreen(
 ) at "/houses/{house_id}/claim/{number}" in HouseLayout {
   live opened = await Server.instalments.one(house_id, number)
 
-  action download() {
-    skip if running
-
-    text = await Server.spreadsheet.of_instalment(house_id, number)
-    Files.download(File([text], "instalment-{number}.csv"))
-  }
-
   <title>"Instalment {number} for {@opened.house.name}"</title>
   <header>
     <hgroup class="wording">
@@ -28,10 +21,21 @@ view InstalmentScreen(
       <p>"{claim_heading(@opened.house)} · Sent on {locale.date(@opened.sent_on)}"</p>
     </hgroup>
     <div class="row screen-only">
-      <button on.click={download()}><Icon name={icons.download}/>"Download"</button>
+      <DownloadButton house_id={house_id} number={number}/>
       <button on.click={Window.print()}><Icon name={icons.printer}/>"Print"</button>
     </div>
   </header>
   <SheetTable sheet={@opened.sheet}/>
   <Sums sheet={@opened.sheet}/>
+}
+
+pub view DownloadButton(house_id: Text, number: Int, ...button) {
+  action download() {
+    skip if running
+
+    text = await Server.spreadsheet.of_instalment(house_id, number)
+    Files.download(File([text], "instalment-{number}.csv"))
+  }
+
+  <button on.click={download()} ...><Icon name={icons.download}/>"Download"</button>
 }

@@ -8,7 +8,8 @@ import ./household { Household }
 import ./houses { HouseDetails }
 import ./instalments
 import ./main { play }
-import ./state { Description, Valuation }
+import ./passes
+import ./state { Description, HouseName, Valuation, Wording }
 
 with scenarios, test_tabs
 
@@ -242,6 +243,68 @@ test "a relative downloads each instalment from the list, with no payment in it"
     expect files.map(file => copy file.name) == ["instalment-1.csv", "instalment-2.csv"]
     expect files[0].body == first_download.bytes
     expect files[1].body == download(home, home.ann, 2).bytes
+  })
+}
+
+// How many lines of text fit in each row, going by the height of a line number.
+fn lines_per_row(tab: BrowserTab) -> List<F64> {
+  line_height = tab.bounding_boxes(css("div.sheet td"))[0].height
+  tab.bounding_boxes(css("div.sheet td")).chunks(10).map(cells => {
+    top = cells.map(cell => cell.y).min() else panic("it has cells")
+    bottom = cells.map(cell => cell.y + cell.height).max() else panic("it has cells")
+    ((bottom - top) / line_height).round()
+  })
+}
+
+test "on a phone, the largest payment fits across, and a row takes five lines at most" {
+  play(() => {
+    Claimants { home, mixer, .. } = the_start()
+    enter_paid(home, home.ann, 10_000_000)
+    tab = home.ann.open_tab("/")
+    tab.resize(390, 800)
+    expect tab.is_visible("Paid ahead: $9,997,790.00")
+    for link in ["Open Elm Street", "Claim", "Instalment 1"] {
+      expect not tab.overflows_horizontally(css("html"))
+      tab.click(link)
+    }
+
+    expect rows_in(tab) == [
+      "Line 1|New|Kitchen|Table||1|$900.00|$900.00|$0.00|$900.00",
+      "Line 2|New|Kitchen|Safe||1|$500.00|$500.00|$0.00|$500.00",
+      "Line 3|New|Kitchen|Chairs||6|$85.00|$510.00|$0.00|$510.00",
+      "Line 4|New|Kitchen|Mixer||1|$300.00|$300.00|$0.00|$300.00",
+    ]
+
+    expect lines_per_row(tab) == [4.0, 4.0, 4.0, 4.0]
+
+    // The next instalment has the longest figures, and a row with details.
+    home.value(mixer, Valuation { quantity: 9_999, price: 10_000_000 })
+    wording = Wording { text: "Dresser", note: "Pine, from Gran" }
+    dresser = home.ann.send(Server.passes.add(home.id, home.kitchen, wording))
+    _ = home.recall(home.ann, home.kitchen, [])
+    home.value([dresser], Valuation { price: 1_250 })
+    tab.click("Claim")
+    expect lines_per_row(tab) == [5.0, 4.0]
+
+    _ = record_as(home, home.ann)
+    set_details(home, it => HouseDetails { ..it, name: HouseName("W".repeat(80)) })
+    for address in ["/houses/{home.id}/claim", "/"] {
+      tab.visit(address)
+      expect tab.screen().contains("$99,980,003,160.00")
+      expect not tab.overflows_horizontally(css("html"))
+    }
+  })
+}
+
+test "on a laptop, a status stays on one line" {
+  play(() => {
+    Claimants { home, table, safe, .. } = the_start()
+    home.link([table, safe])
+    tab = home.ann.open_tab("/houses/{home.id}/claim")
+    tab.resize(1280, 800)
+    status = tab.bounding_box(css("div.sheet .wording", text: "Same as line 1"))
+    expect status.height == tab.bounding_box(css("div.sheet .wording", text: "Safe")).height
+    expect not tab.overflows_horizontally(css("div.sheet"))
   })
 }
 

@@ -59,7 +59,7 @@ fn price_all_at(home: Household, dollars: Int) {
 // The screen draws only the rows that are in view.
 fn scroll_through(tab: BrowserTab, rows: [Text]) {
   expect rows_in(tab).first() == rows.first()
-  tab.scroll_by(css("html"), 0.0, 500_000.0)
+  tab.scroll_by(css("html"), 0.0, 1_000_000.0)
   expect becomes_true(5s, () => rows_in(tab).last() == rows.last())
 }
 
@@ -92,6 +92,11 @@ test "an instalment of 4,800 rows has them all on the screen, on paper and in it
       tab.set_printing(true)
       expect rows_in(tab) == shown
       tab.set_printing(false)
+
+      tab.resize(390, 800)
+      tab.reload()
+      scroll_through(tab, shown.map(row => "Line {row}"))
+      tab.resize(1280, 800)  // The next tab opens at this size.
       tab.close()
     }
   })

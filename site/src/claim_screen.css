@@ -3,8 +3,9 @@
 form.record { max-width: 26rem }
 
 /* An instalment's buttons line up beside its amount, or go below it on a phone. */
+.recorded > li { align-items: baseline }
 .recorded .actions { flex: none }
-.recorded .amount { min-width: 7rem }
+.recorded .amount { min-width: 7rem; text-align: end }
 @media screen and (max-width: 48rem) {
   .recorded > li { flex-wrap: wrap }
   .recorded .actions { order: 1; width: 100%; justify-content: end }

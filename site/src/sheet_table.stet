@@ -6,7 +6,7 @@ import ./money { money_text }
 
 const columns: List<data_table.Column> = [
   column("line", "Line", width: 56, is_figure: true),
-  column("status", "Status", width: 96),
+  column("status", "Status", width: 140),  // "Same as line 12345" fits on one line.
   column("room", "Room", width: 104),
   column("name", "Object"),
   column("details", "Details"),

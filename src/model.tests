@@ -4,18 +4,20 @@ import calls { CallError, Edit, Seen }
 import csv
 import random
 import server/scenarios { TestClient }
-import ./claimants { claim_for, day, download, row_texts, sheet_rows }
+import ./claimants { balance, claim_for, day, download, row_texts, sheet_rows }
 import ./family
 import ./gaps { Gaps }
 import ./household { Household, invitation_code, let_in, person_id, pick }
+import ./houses
 import ./instalments { NextMark, Sent }
 import ./inventory { Inventory, LinkedPick }
 import ./linking
 import ./main { play }
 import ./passes { OwnEntry }
+import ./payments { Balance }
 import ./progress { Progress, RoomProgress }
 import ./spreadsheet
-import ./state { EntryText, FamilyRole, Money, Valuation, Wording }
+import ./state { EntryText, FamilyRole, Money, Paid, Valuation, Wording }
 import ./valuing
 
 type Person = Int where 0 <= it <= 3
@@ -42,6 +44,7 @@ type Step =
   | value(Person, u8, Valuation)
   | record(Person)
   | take_back(Person)
+  | enter_paid(Person, Paid)
   | set_role(Kin, FamilyRole)
   | remove_or_readmit(Kin)
 
@@ -92,6 +95,7 @@ type Model {
   values: List<ModelValue> = [],
   labels_used: Int = 0,
   sent: List<ModelInstalment> = [],
+  paid: Paid = 0,
 }
 
 fn Model.new_label(edit self) -> Int {
@@ -418,6 +422,8 @@ fn Model.compare(self, scene: Scene, person: Person) {
     expect client.send(Server.gaps.by_room(scene.home.id)) fails e and e.kind is :not_found
     expect client.send(Server.spreadsheet.of_claim(scene.home.id)) fails e and e.kind is :not_found
     expect claim_for(scene.home, client) fails e and e.kind is :not_found
+    expect balance(scene.home, client) fails e and e.kind is :not_found
+    expect client.send(Server.houses.mine()).is_empty()
     return
   }
 
@@ -442,6 +448,7 @@ fn Model.compare(self, scene: Scene, person: Person) {
   @compare_progress(tiles, person)
   @compare_download(client.send(Server.spreadsheet.of_claim(scene.home.id)), person, claimed, tiles)
   @compare_instalments(scene, person, claimed)
+  @compare_balance(scene, person)
 }
 
 // Each room names the whole family, and anyone else whose list is in it. Someone who has been
@@ -699,6 +706,33 @@ fn Model.compare_instalments(self, scene: Scene, person: Person, claimed: [Line]
   expect line_numbers == Map.of(@sent.last()?.standing else [], it => (copy it.entry_id, it.number))
 }
 
+// ## Payments
+
+fn Model.enter_paid(edit self, scene: Scene, person: Person, amount: Paid) {
+  saving = Server.payments.save(scene.home.id, Edit.of(@paid, amount))
+  expect scene.clients[person].post_call(saving).status() == match @roles[person] {
+    some(:organizer) => 200
+    some(:relative) => 403
+    none => 404
+  }
+
+  if @roles[person] == :organizer { @paid = amount }
+}
+
+fn Model.compare_balance(self, scene: Scene, person: Person) {
+  sent = @sent.sum(it => it.amount)
+  expected = if @sent.all(it => @to_finish(person, it.rooms).is_empty()) {
+    Balance { sent, paid: @paid, owed: sent - @paid }
+  } else {
+    Balance { sent: none, paid: @paid, owed: none }
+  }
+
+  client = scene.clients[person]
+  expect balance(scene.home, client) == expected
+  expect client.send(Server.houses.mine())[0].balance
+    == if @sent.is_empty() and @paid == 0 { none } else { some(expected) }
+}
+
 // ## The tests
 
 fn Model.take_step(edit self, scene: Scene, step: Step) {
@@ -721,6 +755,7 @@ fn Model.take_step(edit self, scene: Scene, step: Step) {
     }
     :record(person) => if @roles[person] is not none { @record(scene, person) }
     :take_back(person) => if @roles[person] is not none { @take_back(scene, person) }
+    :enter_paid(person, amount) => @enter_paid(scene, person, amount)
     :link(person, _)
           | :unlink(person, _)
           | :unlink_some(person, _, _)
@@ -863,6 +898,10 @@ test "instalments of a claim that keeps changing match the model" (seed: u16) wi
       21 => :value(person, choice, Valuation {})
       else => :recall(person, Room(rng.below(3)))
     })
+
+    if choice % 8 == 0 {
+      steps.push(:enter_paid(Person(rng.below(4)), Paid(Money.units(250 * rng.below(4)))))
+    }
   }
 
   play_steps(steps)

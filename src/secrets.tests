@@ -4,7 +4,7 @@ import calls { Edit, Seen }
 import server/scenarios { Reply, TestClient }
 import server/two_worlds
 import ./account { joined, signed_in }
-import ./claimants { day, next_in, the_start }
+import ./claimants { day, enter_paid, next_in, the_start }
 import ./family
 import ./household { Household, person_id, pick }
 import ./instalments
@@ -12,6 +12,7 @@ import ./linking
 import ./main { play }
 import ./matches
 import ./passes
+import ./payments
 import ./state { EntryText, Valuation, Wording }
 import ./valuing
 
@@ -172,7 +173,8 @@ test "a stranger, the site's admin and someone who was removed can't tell what's
 }
 
 // Bo is an organizer who sees the first instalment, and Cy has finished nothing. In one world the
-// second has a saw from the garage, and in the other it has two more things.
+// second has a saw from the garage, and in the other it has two more things. So once it's sent, the
+// insurer has paid ahead in one, and still owes in the other.
 test "I can't tell what's in an instalment that needs a room I haven't finished, sent or not" {
   set_time_limit(5m)
   is_recorded = each(false, true)
@@ -182,6 +184,7 @@ test "I can't tell what's in an instalment that needs a room I haven't finished,
       home = the_start().home
       _ = home.recall(home.bo, home.kitchen, [])
       ids = home.recall(home.ann, home.garage, ["Saw", "Drill", "Bike"])
+      enter_paid(home, home.ann, 2_300)
       _ = worlds.secretly_either(
         owner: home.ann,
         outsiders: [home.bo, home.cy],
@@ -203,4 +206,17 @@ fn price_and_send(home: Household, entry_ids: [Text], is_recorded: Bool) -> Repl
   home.ann.post_call(
     Server.instalments.record(home.id, Seen.of(next_in(home).mark), day("2027-03-01"))
   )
+}
+
+test "a stranger, the site's admin and someone who was removed can't tell what has been paid" {
+  set_time_limit(5m)
+  two_worlds.run(play, worlds => {
+    home = Household()
+    home.ann.send(Server.family.remove(home.id, person_id(home.cy, home.id)))
+    _ = worlds.secretly(
+      owner: home.ann,
+      outsiders: [joined("Mal"), signed_in("admin"), home.cy],
+      () => home.ann.post_call(Server.payments.save(home.id, Edit.of(0, 1_000))),
+    )
+  })
 }

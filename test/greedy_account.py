@@ -166,6 +166,17 @@ def pile_up_instalments(mal, pal):
     assert pile_up("500 instalments", send, 500) == 500 - 99 - 1
 
 
+def pay_every_house(mal):
+    """A house has just one payment, so these need no limit. The list adds up every instalment."""
+    change = {"was": "0.00", "now": "10000000.00"}
+    for house in mal.call("houses/mine"):
+        mal.call("payments/save", house_id=house["id"], change=change)
+    for house in mal.timed("houses/mine"):
+        recorded = mal.call("instalments/of_house", house_id=house["id"])["recorded"]
+        sent = sum(listed["sent"]["amount"] for listed in recorded)
+        assert house["balance"] == {"sent": sent, "paid": 10_000_000, "owed": sent - 10_000_000}
+
+
 def pile_up_replies(person):
     """The server keeps each change's reply for a day, in case it's asked for again."""
     house_id = person.call("houses/start", name="Oak Lane", kinds=["kitchen"])
@@ -212,6 +223,7 @@ with running_server(STET_MEMORY="512M"), ThreadPoolExecutor(1) as family:
         pile_up_links_and_values(mal, deep)
         pile_up_text(mal, pal, deep)
         pile_up_instalments(mal, pal)
+        pay_every_house(mal)
     finally:
         is_over.set()
     adding.result()

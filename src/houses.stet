@@ -38,6 +38,16 @@ fn listed(db: State, me: access.Relative) -> ListedHouse {
 }
 
 export query mine(user: User, db: State) -> List<ListedHouse> {
+  claim if succeeds {
+    every house in result {
+      if house.balance is some(balance) {
+        payments.is_balance_for(db, user, house.id, balance)
+      } else {
+        db.instalments.count_under(house.id) == 0 and (db.payments.row(house.id) else 0) == 0
+      }
+    }
+  }
+
   access.house_ids(db, user).map(id => listed(db, access.relative(db, user, id)))
 }
 

@@ -125,11 +125,7 @@ view TakeBackButton(house_id: Text, number: Int, sent: Sent) {
     await Server.instalments.take_back(house_id, @decision.seen)
   }
 
-  <button
-    class="ghost small"
-    aria-label="Take back instalment {number}"
-    on.click={take_back()}
-  >
+  <button class="ghost small" aria-label="Take back instalment {number}" on.click={take_back()}>
     "Take back"
   </button>
 }

@@ -1,6 +1,6 @@
 # What Was in the Room
 
-After a house fire, a family needs a list of what it lost. Here each relative goes through the rooms alone, with prompts to jog the memory, and sees the others' entries for a room only after finishing it. An organizer links the entries that describe the same object, helped by suggested matches, and adds values. A link that was a mistake can be undone, and its parts come back with their values. The app makes one inventory to print or download, and ranks the rooms by the share of objects that only one person recalled, since those probably hold more. The claim goes to the insurer in numbered instalments, each with just the lines that are new, changed or withdrawn since the last.
+After a house fire, a family needs a list of what it lost. Here each relative goes through the rooms alone, with prompts to jog the memory, and sees the others' entries for a room only after finishing it. An organizer links the entries that describe the same object, helped by suggested matches, and adds values. A link that was a mistake can be undone, and its parts come back with their values. The app makes one inventory to print or download, and ranks the rooms by the share of objects that only one person recalled, since those probably hold more. The claim goes to the insurer in numbered instalments, each with just the lines that are new, changed or withdrawn since the last. An organizer enters what the insurer has paid, and the family sees what it still owes, once they've finished the rooms that the instalments need.
 
     stet run --watch    # serves it at http://127.0.0.1:8081, and needs Node 22.15 or later
     stet test           # runs the tests. With --scripts, which needs Python 3, it tries the built server too
@@ -33,7 +33,7 @@ Linking two priced objects drops one price, and **a link may drop a price that i
 For every change that the server can save:
 - Only you add, change or remove your entries, and only you finish your list.
 - Finishing is never undone, and a finished entry is never changed or removed. So linking and unlinking can't harm the originals.
-- Only an organizer changes the house, its rooms, its family, its links or its values. The one exception is that someone with the current invitation may add themselves, as a relative.
+- Only an organizer changes the house, its rooms, its family, its links, its values or what has been paid. The one exception is that someone with the current invitation may add themselves, as a relative.
 - A house always has an organizer, though their account may have been disabled. A room that someone has begun isn't removed.
 - An entry is only given a value of its own while it's alone, by someone who may see it. Every new link is saved with a history.
 - An instalment is only recorded or taken back by an organizer who has finished the rooms that it needs. A new one needs every room that anyone has finished. They're numbered from 1, only the latest is taken back, and what's saved of one never changes. The currency doesn't change while there's one.
@@ -54,6 +54,13 @@ For the next instalment, whatever was sent before:
 - Its rows go by line number. A new line takes a number that has never been used. Any other row is for a line that still stands, and has that line's entry and last total. One that withdraws a line has its words and price as they were last sent.
 
 Which of several lines an object keeps, which status a row has, that an unchanged line has no row, and the order of new lines are only tested. So is that these rows are the ones that are shown, saved and downloaded, that a recorded instalment reads the same afterward, and that "Claim so far" is the inventory's total once one is recorded.
+
+For the balance that the server sends to the Claim screen and to "Your houses":
+- "Sent" is the sum of the differences in all the recorded instalments, "Paid so far" is what's saved, and the balance is exactly the first less the second. Both screens are sent the same figures, except that "Your houses" may get none for a house with no instalment and nothing paid.
+- You get "Sent" and the balance just when you may read every recorded instalment. So neither is made from one that needs a room you haven't finished.
+- Saving a payment changes no other house's.
+
+That it's the typed amount that's saved, that a bad or overtaken one is refused, that other changes leave it alone, and how the screens word the figures, are only tested.
 
 For what an organizer's changes save, if they're accepted and the checks in the next section held before:
 - Linking puts just the chosen objects' entries in the new object, even hidden ones, and keeps each part's history whole. This trusts that a new id isn't an entry's. That the route passes on all the objects that it found is only tested.
@@ -81,7 +88,7 @@ A change that breaks one of these isn't saved. A new release also tests all the 
 - A change that links a lone entry, values one or turns down a match adds to that tally.
 
 ## What's only tested
-- Random steps by four people in three rooms are compared with a plain model of the inventory, its values, the ranking, the download, the instalments and everyone's progress. The steps correct entries, change roles, remove people, record and take back instalments, and link, unlink, undo and value objects. Each link is also undone, to see that everything comes back and that nobody's total rose.
+- Random steps by four people in three rooms are compared with a plain model of the inventory, its values, the ranking, the download, the instalments, the balance and everyone's progress. The steps correct entries, change roles, remove people, record and take back instalments, enter payments, and link, unlink, undo and value objects. Each link is also undone, to see that everything comes back and that nobody's total rose.
 - Random values from organizers with any set of three rooms, as every kind of reader sees them, and that people who have finished the same rooms see the same.
 - That objects linked by the first release act just like newer ones, under random changes.
 - That you're shown the same whatever was typed, valued, turned down, linked, unlinked, undone or sent where you can't see. The exception is that a value on an object that spans rooms can hint that it does.
@@ -94,15 +101,16 @@ A change that breaks one of these isn't saved. A new release also tests all the 
 - That families are kept apart on every route.
 - The screens' lists and figures, stale screens, two organizers at once, lost replies, crashes and restarts.
 - A house of 4,800 entries, on the built server, and all of them linked as one object.
-- Instalments of 4,800 rows, on the screen, on paper and in the download. slow/large_claim.py tries them on the built server, and has to be run by hand.
-- That the Claim screen fits across a phone, and that the inventory's first object is on its first screen.
+- Instalments of 4,800 rows, on the screen, on paper and in the download. slow/large_claim.py tries them and their balance on the built server, even with an earlier release's data, and has to be run by hand.
+- That no download has a payment in it.
+- That the Claim screen and "Your houses" fit across a phone, that an instalment's row takes five lines at most there, and that the inventory's first object is on its first screen.
 - That linked objects' histories grow no faster than the tallies, and that houses started before there were limits are counted.
 - That a built server of 512 MB goes on taking a family's entries while a stranger reaches the limits on houses, rooms, entries, links, values, matches, instalments and changes.
 
 The app can't stop a relative from finishing a room with an empty list in order to look, or from using a second account. Ids begin with a time, so they show roughly when an entry was typed.
 
 ## Finding your way
-src/ is the server. Start with state.stet, which has the data, rules.stet and invariants.stet, and access.stet, which says who may see what. objects.stet and ranking.stet do the counting, and histories.stet and valuations.stet work out what a linked object is worth. sent_lines.stet works out an instalment's rows, and instalments.stet records them. src/proofs/ has the longer proofs, and the terms that they use. site/src/ is the page, with a file for each screen. The .tests files are the tests.
+src/ is the server. Start with state.stet, which has the data, rules.stet and invariants.stet, and access.stet, which says who may see what. objects.stet and ranking.stet do the counting, and histories.stet and valuations.stet work out what a linked object is worth. sent_lines.stet works out an instalment's rows, and instalments.stet records them. payments.stet has what's paid and still owed. src/proofs/ has the longer proofs, and the terms that they use. site/src/ is the page, with a file for each screen. The .tests files are the tests.
 
 The page uses Stet's look, data table, dialogs, menus, toasts, avatars and icons. It leaves out the data table's grid, since an organizer needs to see what everyone wrote while valuing an object, often on a phone, which a dialog does better. The printouts are plain tables, since a data table prints only what a search or a fold leaves, and prints blank rows if the screen hides it. The page also leaves out the combobox, since suggestions while typing would steer people's memories, and tabs, since each screen has its own address.
 

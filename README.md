@@ -30,54 +30,68 @@ An account at every limit takes about 220 MB, of which 50 MB is instalments, and
 Linking two priced objects drops one price, and **a link may drop a price that its maker can't see.** Say that Bo's "Ring" is already linked to Ann's $5,000 one, in a room that he hasn't finished. If he prices an earlier "Band" at $5 and links it to his "Ring", she gets $5. Undoing that link brings hers back.
 
 ## What's proved
-For every change that the server can save:
+The proofs are about the server. They trust Stet's store, and say nothing of a call that panics. These gaps apply to all of them, and are only tested:
+- Everything that the page does, including how it words the figures and when it warns.
+- That a valid change is accepted, and a valid query answered.
+- That the entry, value or payment that's saved is the one that was typed.
+- That no other count, reply or refusal gives away something that's hidden below.
+
+**Who can change what.** This holds for every change that the server can save.
 - Only you add, change or remove your entries, and only you finish your list.
 - Finishing is never undone, and a finished entry is never changed or removed. So linking and unlinking can't harm the originals.
 - Only an organizer changes the house, its rooms, its family, its links, its values or what has been paid. The one exception is that someone with the current invitation may add themselves, as a relative.
-- A house always has an organizer, though their account may have been disabled. A room that someone has begun isn't removed.
-- An entry is only given a value of its own while it's alone, by someone who may see it. Every new link is saved with a history.
-- An instalment is only recorded or taken back by an organizer who has finished the rooms that it needs. A new one needs every room that anyone has finished. They're numbered from 1, only the latest is taken back, and what's saved of one never changes. The currency doesn't change while there's one.
-- No entry is added past its author's limit, no instalment past its recorder's, no room to a house that's full, and nobody to a house if they're in 100. Each new house adds to its starter's tally. Only you add to your tallies, which never go down or pass their limits. The proof takes the figures from src/limits.stet, and tests check them.
+- A house always has an organizer, though their account may have been disabled.
+- A room that someone has begun isn't removed.
+- An entry's own value is only set while it's unlinked, by someone who may see it.
+- An instalment *needs* every room that anyone had finished when it was recorded. Only an organizer who has finished those rooms records it or takes it back.
+- Instalments are numbered from 1, only the latest is taken back, and what's saved of one never changes. The currency doesn't change while there's one.
+- Nothing is added past the limits on houses, joining, rooms, entries or instalments. The proof takes its figures from src/limits.stet, and tests check them.
+- Your *tallies* count your links, values and turned-down matches. Only you add to them, and they never go down or pass their limits. That each one is counted isn't proved.
 
-For what's shown, whatever is saved:
-- A saved entry's words can be read in only one way, which gives them to a member of that family if they wrote the entry, or if they and its author have both finished. The family's list has the invitation link just for organizers. That no other count, reply or refusal gives these away is only tested.
-- Each finished entry in a room that you've finished is in exactly one of your objects, as it was typed, with just those that it's linked to. No other entry is in one. Someone who lists an object twice counts as one person.
-- The inventory has one line for each of those objects, with its entries and its value. Each room's lines are together. The total is price times quantity, over the lines that are on the claim. A line's name, room and people, a room's own list, the download, and that the route sends this inventory as it is, are only tested.
-- The ranking has each room that you've finished and that has an object on the claim, once. Its two figures count those objects, and those that one person recalled. Rooms go by share, then by that second figure, and then in the house's order. The verdicts and the lists of unranked rooms are only tested.
-- An entry that's alone has its own value. A linked object takes its figures from the part that NOTES.md names, and has a description if any part does. It then takes each value that it has been given since its last link, counting only those given to an entry that you may see, unless that would replace a price or a left-off mark that the giver isn't recorded as having seen. The order of the parts, whose description is used if that part has none, and which values the dialog names as passed over, are only tested.
-- An object's description and figures are blank, or were saved for an entry that you may read. The same goes for each value that was passed over, and each in the history that you're handed. Saving a linked object's value saves all of it, even words that it had borrowed from an entry that you can't read. That the page's warnings are made from just those is only tested.
-- What a recorded instalment says can be read in only one way, which gives it to a member of that family who has finished the rooms that it needs. The next instalment is given to just those who have finished every room that anyone has, and nobody else gets line numbers. That no other reply or refusal gives these away is only tested.
+**Who can see what.** This holds whatever is saved.
+- You can read an entry only if you're in that family, and either you wrote it, or you've finished the room and its author has finished that list.
+- Only organizers get the invitation link with the family's list.
+- A value that you're shown was saved for an entry that you may read. But saving a linked object's value saves it for every entry that the organizer sees, even if its description came from one that you can't read.
+- You can read a recorded instalment only if you're in that family and have finished the rooms that it needs.
+- You get the next instalment just when you've finished every room that anyone has. Nobody else gets the inventory's line numbers.
 
-For the next instalment, whatever was sent before:
-- Once its rows are added to those, the standing lines are exactly the inventory's objects that are on the claim with a price, one line each, with their names, quantities and prices.
+**The inventory and the ranking**
+- Each finished entry in a room that you've finished is in exactly one of your objects, with just the entries that it's linked to. No other entry is in one.
+- Someone who lists an object twice counts as one person.
+- The inventory has one line for each object, with its entries and its value, and each room's lines are together. Its total is price times quantity, over the lines that are on the claim.
+- The ranking has each room that you've finished and that has an object on the claim, once. It counts those objects, and the ones that only one person recalled. Rooms go by that share, then by how many only one person recalled, and then in the house's order.
+
+Only tested: a line's name, room and people, that the inventory is sent to the page unchanged, a room's own list, the download, the verdicts, and the lists of unranked rooms.
+
+**Linking and valuing.** The objects that went into a link are its *parts*, and a linked object's *history* is the record of its links and values. Every new link is saved with one. The first four of these assume that the checks in the next section held before the change, and the first also that a new link's id isn't an entry's.
+- Linking puts just the chosen objects' entries in the new object, even hidden ones, and saves a history that has all of each part's.
+- Unlinking makes each chosen entry an object of its own, keeps the rest together with their values, and moves no other object's entries.
+- Undoing takes away the link that the organizer was shown, and any later one that was built on it. The other links stay.
+- Valuing links and unlinks nothing. The value is saved for the entries that the organizer saw, and not for hidden ones. The organizer is recorded as having seen only values that were given to those entries.
+- An entry that's alone has its own value.
+- A linked object starts with the figures of the part that NOTES.md names, and has a description if any part does. It then takes each later value that was given to an entry that you may see. One is only passed over to keep a price or a left-off mark that its giver isn't recorded as having seen.
+
+Three more are proved of one object's history by itself, if its parts share no entry or link. They're the heart of rules 14, 15 and 17 in NOTES.md.
+- A new link comes to what one of its parts did, or to nothing. It's on the claim with a price if any part was.
+- Undoing a link straight away gives each part that was itself linked its history back, values and all.
+- A new value doesn't replace a price or a left-off mark that was only for entries that its giver couldn't see.
+
+Only tested: that those three hold for each person's whole inventory, so that linking never raises their total, undoing brings back their inventory and ranking, and they keep a price that another organizer couldn't see. So is that every chosen object reaches the link, that other objects' values are left alone, and that a value does replace one that its giver could see. So are the order of the parts, whose description is used, and which values the dialog names as passed over.
+
+**The next instalment.** A line *stands* from when it's sent until it's withdrawn. These start from a list of the lines sent so far. Gathering that list from the recorded instalments is only tested, so it isn't proved that nothing is sent twice.
+- Once the next instalment is added to that list, the standing lines are exactly the inventory's objects that are on the claim with a price. Each has one line, with its name, quantity and price.
 - Its differences, added to what the standing lines came to, make the inventory's total.
-- Its rows go by line number. A new line takes a number that has never been used. Any other row is for a line that still stands, and has that line's entry and last total. One that withdraws a line has its words and price as they were last sent.
+- Its rows go by line number, and a new line takes a number that isn't in the list. Any other row is for a line that still stands, and has that line's entry and last total. One that withdraws a line has its words and price as they were last sent.
 
-Which of several lines an object keeps, which status a row has, that an unchanged line has no row, and the order of new lines are only tested. So is that these rows are the ones that are shown, saved and downloaded, that a recorded instalment reads the same afterward, and that "Claim so far" is the inventory's total once one is recorded.
+Only tested: that these rows are the ones that are shown, saved and downloaded, that a recorded instalment reads the same afterward, and that "Claim so far" is then the inventory's total. So are each row's status, which of several lines an object keeps, the order of new lines, and that an unchanged line has no row.
 
-For the balance that the server sends to the Claim screen and to "Your houses":
-- "Sent" is the sum of the differences in all the recorded instalments, "Paid so far" is what's saved, and the balance is exactly the first less the second. Both screens are sent the same figures, except that "Your houses" may get none for a house with no instalment and nothing paid.
-- You get "Sent" and the balance just when you may read every recorded instalment. So neither is made from one that needs a room you haven't finished.
+**The balance**
+- "Sent" is the sum of the differences in all the recorded instalments, "Paid so far" is what's saved, and the balance is exactly the first less the second.
+- A house that's on "Your houses" is sent the same figures as its Claim screen. It may get none if it has no instalment and nothing paid.
+- You get "Sent" and the balance just when you may read every recorded instalment.
 - Saving a payment changes no other house's.
 
-That it's the typed amount that's saved, that a bad or overtaken one is refused, that other changes leave it alone, and how the screens word the figures, are only tested.
-
-For what an organizer's changes save, if they're accepted and the checks in the next section held before:
-- Linking puts just the chosen objects' entries in the new object, even hidden ones, and keeps each part's history whole. This trusts that a new id isn't an entry's. That the route passes on all the objects that it found is only tested.
-- Unlinking makes each chosen entry an object of its own, keeps the rest together with their values, and moves no other object's entries.
-- Undoing takes away the link that the organizer was shown and those that rest on it, and links what's left by its histories.
-- Valuing links and unlinks nothing, and saves a changed value for the entries that the organizer saw, and not for hidden ones. It records them as having seen only values that were given to one of those entries.
-
-That these four leave other objects' values alone is only tested.
-
-For a history by itself, whose parts share no entry or link:
-- Linking doesn't change what a part is worth. The linked object comes to what one part did, or to nothing, and is on the claim with a price if any part was.
-- Undoing that link gives each part that was itself linked its history back, values and all.
-- A value for only some of the entries leaves a reader with what they had, or with that value. They keep a price or a left-off mark that wasn't for any of those entries.
-
-Those three are the heart of rules 14, 15 and 17 in NOTES.md. No proof joins them to the two lists above, so that each person's total never rises, that their whole inventory and ranking come back, and that they keep an unseen price, are only tested. So is that a value does replace one that its giver could see, and that a valid change is accepted, or a valid query answered.
-
-The proofs trust Stet's store, and say nothing of a call that panics. Nothing about the page is proved.
+Only tested: that each of your houses is listed, that a payment is refused if it's not a valid amount or another organizer has changed it meanwhile, and that other changes leave it alone.
 
 ## What's checked at run time
 A change that breaks one of these isn't saved. A new release also tests all the saved rows against the first two, and doesn't start if one fails.

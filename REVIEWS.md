@@ -30,3 +30,36 @@ I used the built server, Chromium and `stet eval`, and these all behaved:
 - **Rule 19, at 512 MB:** another family's entries were never refused while one account held about 10,000 of the longest entries and read them 24 at a time. Nor were they during 2,500 rounds of linking, valuing and unlinking one object, though the data folder briefly passed 2 GB. A room of 10,000 made-up entries of 50 to 100 words each took 21 s to rank, or timed out, which held up only that account.
 
 I didn't try an upgrade from an earlier release's data, a damaged data folder, or a real mail relay.
+
+## 2027-01-09, at 9f69971
+This looked where the review above didn't. There are two more small bugs, both on the page. I found no wrong sum, leak or lost data. The code hasn't changed since that review, so its bugs are still open.
+
+### Bugs
+1. **The inventory doesn't fit across a phone, so names and details are cut off.**
+   - Input: finish a room with "Samsung stainless steel refrigerator with French doors and ice maker", and open the Inventory screen on a phone of 390 by 800.
+   - Right answer: the name wraps, as it does on a laptop and in the room's own list.
+   - What it did: the name ran off the screen after "French", along with its pencil. Details are cut off in the same way. The table scrolls sideways by 278 px, or 308 px on a phone of 360, even if its only object is "Toaster". Scrolling it to the end takes the tick boxes and every figure out of view.
+2. **A site that's by invitation only tells relatives to create an account.**
+   - Input: set `anyone_may_join` to false, as README.md advises, and open a house's invitation link with no account.
+   - Right answer: say that the site's staff have to invite them first, since they can't create an account.
+   - What it did: it said "You've been invited to help. Create an account, or sign in if you have one." There's no way to create one there, and nothing says whom to ask.
+
+### For the owner to decide
+I tried each of these. The docs allow them or say nothing, but they could hurt a family. The worst come first.
+1. **Whatever a relative types as details goes to the insurer, and nobody can change it.** Bo finishes with "Gold necklace" and the details "Probably fake? Ask Mum". Ann links it to her own entry, describes it and prices it at $3,000. His words are then in the instalment's download. Her description replaces only the name, so to keep them out she has to unlink his entry. Nothing tells him that the insurer will read it. Should an organizer be able to reword the details?
+2. **"Link as one object" doesn't show all that's ticked.** The bar stops after two lines, with no count or "…", and asks nothing. On a phone, I ticked a $5,000 ring and two entries for a $2,000 fridge. The bar read "Samsung stainless steel refrigerator + Big fridge with the", and the total fell to $2,000. "Select all" took a house of 4,800 objects from $60,192 to $12 in two presses. "Undo last link" brought that back, but it's only on a room's list. Should the bar give a count, and ask before it drops a price?
+3. **Searching the inventory clears the ticks.** Search for "sofa", tick it, and search for "davenport", and the sofa is no longer ticked. So linking two names from different rooms takes scrolling between them, and duplicates that stay unlinked are both sent.
+4. **A stranger who gets the invitation link leaves entries that stay for good.** One joined as "Bo", and the Family screen showed two rows that were just alike, with no address. He finished a list of 300 made-up entries. After he was removed, they were still in the inventory and its download, and the room ranked as "Probably a lot more". Each has to be left off in its own dialog, unless they're linked as one first.
+5. **Any organizer can remove the person who started the house.** Ann made Bo an organizer, and he removed her, which took away her access to her own claim.
+6. **Nine accounts can fill a server of 512 MB in 25 s,** with the longest entries. README.md warns of this. Another family's entry was refused then, though the next few were taken once the flood stopped. Disabling those accounts and restarting freed almost no memory, and an admin can't delete what they saved.
+
+### What I tried
+I used the built server and Chromium, and these all behaved:
+- **Upgrades:** random links, values, unlinks and undos in eight houses, saved by d4b20ec, f10abad and 40db2bd, the last with instalments. I upgraded each directly, and also through all three in turn. Three organizers who had finished different rooms each kept the same inventory, ranking and instalment downloads. A tab that was open across an upgrade kept its typing, and asked for a reload.
+- **Damaged data:** a journal that was cut short, emptied, deleted or had a bit flipped. The server refused to start, except that after `kill -9` it took a cut as a crash, and logged that. A linked data folder worked. When writes began to fail, it said so, and kept all 1,839 entries that it had accepted.
+- **Mail:** an SMTP relay on this machine that refused, deferred, hung or was down, and a crash with a code still to send. Other people's mail wasn't held up. Odd addresses, a staff invitation, and a used link.
+- **Accounts:** joining by a link on a phone, two people on one browser with the Back button, a session that ends while typing, and being demoted or removed with a dialog open. Two organizers demoting each other at once.
+- **Values:** odd quantities and prices in English and German, a double press of "Save and next", and another organizer valuing or linking the object meanwhile.
+- **A house of 4,800 entries by four people:** each value took under 1 s with five other tabs following, or about 3 s as a slow phone. Its inventory and an instalment printed to PDF within 13 s. A printout from dark mode was readable.
+
+I didn't try `out/backup` or Docker, since `stet deploy` doesn't run on this machine. Nor did I try a relay with TLS or a login, a proxy, or any browser but Chromium.

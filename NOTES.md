@@ -1,7 +1,7 @@
 # Notes
 
 ## Open questions about the spec
-- Should someone who can't yet see every recorded instalment be shown the balance? The ticket shows it to the family, but "Sent" adds up prices from rooms that they haven't finished, which rules 2 and 22 hide, and the balance would give "Sent" away. Those rules win for now, so they get only "Paid so far" until they finish the rooms, even with empty lists.
+None.
 
 ## Rules that must always hold
 Who may see what:
@@ -41,12 +41,16 @@ What's sent to the insurer:
 
 20. Once an instalment is recorded, the standing lines are exactly the ready objects, one line each, with their names, quantities and prices. So all the differences add up to the inventory's total.
 21. A recorded instalment reads the same until it's taken back, whatever else changes.
-22. Instalments show me no words or figures from a room that I haven't finished. That covers "Sent" and the balance too.
+22. Instalments show me no words or figures from a room that I haven't finished. That covers "Sent" and the balance too, so someone who can't see every recorded instalment gets no balance.
 
 What has come back:
 
 23. Only an organizer changes what has been paid.
 24. The balance is exactly "Sent" less "Paid so far", and is the same on the Claim screen and on "Your houses".
+
+What mustn't reach the insurer, or leave the claim, by mistake:
+
+25. With "Send without relatives' details" on, an object's new or changed row in the next instalment has no details.
 
 ## Other rules that a user would notice
 - Anyone with an account can start a house, and becomes its organizer. A house can't be deleted.
@@ -63,6 +67,7 @@ What has come back:
 - Rooms with the same share are ranked by how many objects only one person recalled, and then in the house's order. A room with no objects isn't ranked.
 - A ranked room says "Probably a lot more" from a share of two thirds, "Probably some more" from one third, and otherwise "Well remembered". If only one person has listed anything there that's on the claim, it says that instead. That goes by where each entry was typed, even if its object counts in another room.
 - An object is called by its first entry, unless an organizer describes it.
+- An object's value has an option, "Send without relatives' details", which starts off. With it on, the object has no details in the inventory, its printout and download, or the next instalment. The room's list and the value dialog still show them. Wherever details are typed, the page says that the insurer may read them.
 - An organizer can leave an object off the claim, as when it survived. It's then out of the totals, the ranking and the download.
 - Possible matches are only suggestions, from the words that two objects in a room share. An object that's left off the claim is suggested like any other, and marked, unless both are left off. Nothing is linked until an organizer says so. One that's turned down goes for everyone, in each room where that organizer sees both objects.
 - The download keeps each room's rows together. After its total, it has a row for each room that I haven't finished, and then one for each that I have where someone has a half-typed list, with their names. Both go in the house's order.
@@ -72,7 +77,7 @@ What has come back:
 - The date of the fire can't be in the future. Changing the currency doesn't convert any value or what has been paid, and is refused while there's an instalment.
 
 Linked objects, whose *parts* are the objects that went into the link, in the order that their first entries were typed:
-- Linking throws no value away. Until a linked object is given one of its own, it takes its quantity, price and left-off mark together from one part: the first that's on the claim and has a price, or else the first that's left off, or else the first with a quantity other than 1. It takes that part's description, or failing that, the first that any part has. The order of ticking makes no difference.
+- Linking throws no value away. Until a linked object is given one of its own, it takes its quantity, price and left-off mark together from one part: the first that's on the claim and has a price, or else the first that's left off, or else the first with a quantity other than 1. It takes that part's description, or failing that, the first that any part has. It's sent without details if any part is. The order of ticking makes no difference.
 - Unlinking an entry doesn't reorder the parts. Each reader's order goes by the entries that they may see.
 - A value is given only to the entries that its giver sees. The latest value wins, unless the one before it has a price or is left off, and was only for entries that the new giver can't see. Whoever may see both then keeps the earlier one, whole, and whoever may see only the new one gets that.
 - The value dialog names each value that has been passed over since the one that it shows, apart from any that a later one of those replaced.
@@ -89,8 +94,8 @@ Linked objects, whose *parts* are the objects that went into the link, in the or
 
 Instalments, in which an object is *ready* if it's on the claim with a price, even 0:
 - A sent line has a number, and follows one entry: the first that its object had when the line was new. It *stands* until it's withdrawn, and its number isn't reused.
-- The next instalment's rows go by line number. A standing line whose entry's object isn't ready is "Withdrawn". A ready object with several keeps the lowest, N, and the others are withdrawn as "Same as line N". The one that it keeps is "Changed" if its name, quantity or price isn't as last sent, and nothing else is a change. A ready object with none is "New", and those take the next numbers, from 1, in the inventory download's order.
-- A withdrawn line's row is as last sent, with a quantity of 0. A changed one has its object's room and details as they are now.
+- The next instalment's rows go by line number. A standing line whose entry's object isn't ready is "Withdrawn". A ready object with several keeps the lowest, N, and the others are withdrawn as "Same as line N". The one that it keeps is "Changed" if its name, quantity or price isn't as last sent, and nothing else is a change, not even sending it without details. A ready object with none is "New", and those take the next numbers, from 1, in the inventory download's order.
+- A withdrawn line's row is as last sent, even its details, with a quantity of 0. A changed one has its object's room and details as they are now.
 - To see the next instalment, I must have finished every room that anyone has, even someone who has since been removed. The Claim screen then says how many objects await a price, and its "Claim so far" counts the next instalment as if it were sent. It names the half-typed lists to the whole family, even in a room that nobody has finished.
 - The inventory's screen and printout then show each object's lowest standing line too. An object that has none, such as one that's still to be sent, has no number. The inventory's download has no line numbers.
 - A recorded instalment needs only the rooms that anyone had finished when it was recorded. Otherwise I see just its number, its date and the rooms that I must finish.
@@ -100,7 +105,7 @@ Instalments, in which an object is *ready* if it's on the claim with a price, ev
 - Whoever may see a recorded instalment can open, print and download it, and has a "Download" button for it in the Claim screen's list. It's headed by the house's name, claim number and fire date as they were, its number and its date. It ends with the sum of its differences, and that sum over all instalments up to it. Its printout has every row, whatever is searched for.
 - In an instalment's download, words that a spreadsheet would run or convert get a `'` before them. That includes a house named "=1+1" and a claim number such as 007.
 - The Claim screen says to record an instalment first and then download it, and reminds organizers to link duplicates before recording, since unlinked entries are each sent.
-- On a phone, an instalment's row takes five lines at most, unless long words wrap. On a laptop, its status stays on one line.
+- On a phone, an instalment's row takes five lines at most, unless long words or amounts wrap. On a laptop, its status stays on one line.
 
 Payments:
 - "Paid so far" is one amount for the house, from 0 to 10,000,000 with two decimals at most, and starts at 0. Anything else is refused, even a blank. It needs no instalment, can be more than was sent, and stays when an instalment is taken back. No download has it.

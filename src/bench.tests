@@ -62,6 +62,7 @@ pub fn random_value(edit rng: random.Rng, turn: Int) -> Valuation {
     quantity: 1 + rng.below(2),
     price: Money.units(1 + turn),
     is_left_off: rng.below(4) == 0,
+    omits_details: rng.below(3) == 0,
   }
 }
 

@@ -231,8 +231,7 @@ fn borrowed_worth(parts: [Worth]) -> Worth {
   require not parts.is_empty()
   claim any part in parts {
     result.source_id == part.source_id
-      and result.valuation
-        == Valuation { ..part.valuation, description: result.valuation.description }
+      and valuations.has_figures_of(result.valuation, part.valuation)
   }
 
   values = parts.map(part => copy part.valuation)

@@ -27,7 +27,8 @@ fn Makeup.new(history: [Link], held: [HeldValue]) -> Makeup {
 // A later value that didn't replace an object's own, since its giver couldn't see that.
 pub data PassedOver { valuation: Valuation, first_entry_id: Text }
 
-// Its id is that of its first entry, and `room` is the name of the one that it counts in.
+// Its id is that of its first entry, and `room` is the name of the one that it counts in. `notes`
+// has the details that the insurer may read, and `entries` has all that was typed.
 pub data ShownObject {
   key id: Text,
   name: Text,
@@ -141,7 +142,12 @@ pub fn valuation_of(db: State, me: Relative, object: Object) -> Valuation {
 
   claim any source: Valuation {
     access.was_written_for_me(db, me, object.id, source)
-      and result == Valuation { ..source, description: result.description }
+      and valuations.has_figures_of(result, source)
+  }
+
+  claim any source: Valuation {
+    access.was_written_for_me(db, me, object.id, source)
+      and result.omits_details == source.omits_details
   }
 
   worth_from(db, me, object, history_of(db, me, object)).valuation
@@ -257,11 +263,10 @@ pub fn shown(db: State, me: Relative, object: Object) -> ShownObject {
   history = history_of(db, me, object)
   Worth { valuation, source_id } = worth_from(db, me, object, history)
   held = histories.held_values(history)
-  notes = object.memories.map(memory => Text(memory.wording.note.trim()))
   ShownObject {
     id: first.id,
     name: if valuation.description.is_blank() { first.wording.text } else { valuation.description },
-    notes: notes.filter(note => not note.is_empty()).join("; "),
+    notes: if valuation.omits_details { "" } else { notes_of(object) },
     room: access.room(db, me, object.room_id()).name,
     people: object.people().map(id => account.name_of(db, id)),
     entries: object.memories.map(memory => shown_entry(db, me, memory)),
@@ -274,12 +279,18 @@ pub fn shown(db: State, me: Relative, object: Object) -> ShownObject {
   }
 }
 
+fn notes_of(object: Object) -> Text {
+  notes = object.memories.map(memory => Text(memory.wording.note.trim()))
+  notes.filter(note => not note.is_empty()).join("; ")
+}
+
 pub spec fn is_line_for(db: State, me: Relative, object: Object, line: ShownObject) -> Bool {
   line.id == object.memories[0].id
     and line.entries.map(entry => (entry.id, entry.wording))
       == object.memories.map(memory => (memory.id, memory.wording))
     and line.valuation == valuation_of(db, me, object)
     and (line.amount?.units else 0) == valuations.cents_claimed(line.valuation)
+    and (not line.valuation.omits_details or line.notes == "")
 }
 
 fn shown_entry(db: State, me: Relative, memory: Memory) -> ShownEntry {

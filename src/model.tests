@@ -17,7 +17,7 @@ import ./passes { OwnEntry }
 import ./payments { Balance }
 import ./progress { Progress, RoomProgress }
 import ./spreadsheet
-import ./state { EntryText, FamilyRole, Money, Paid, Valuation, Wording }
+import ./state { EntryText, FamilyRole, Money, Note, Paid, Valuation, Wording }
 import ./valuing
 
 type Person = Int where 0 <= it <= 3
@@ -149,7 +149,11 @@ fn Model.borrowed(self, person: Person, label: Int, entries: [ModelEntry]) -> Wo
     + values
   descriptions = (figures[..1].list() + values).map(it => copy it.valuation.description)
   description = descriptions.first_where(it => not it.is_blank()) else descriptions[0]
-  Worth { ..figures[0], valuation: Valuation { ..figures[0].valuation, description } }
+  omits_details = values.any(it => it.valuation.omits_details)
+  Worth {
+    ..figures[0],
+    valuation: Valuation { ..figures[0].valuation, description, omits_details },
+  }
 }
 
 // The positions of the values that were given to one of these entries, at this link or under it.
@@ -180,7 +184,9 @@ fn Model.all_held(self, person: Person) -> List<Valuation> {
 }
 
 fn in_order(values: [Valuation]) -> List<Valuation> {
-  values.sorted_by(it => (copy it.description, it.quantity, it.price else -1, it.is_left_off))
+  values.sorted_by(
+    it => (copy it.description, it.quantity, it.price else -1, it.is_left_off, it.omits_details)
+  )
 }
 
 fn among(entries: [ModelEntry], ids: [Text]) -> List<ModelEntry> {
@@ -193,7 +199,8 @@ fn ids_of(entries: [ModelEntry]) -> List<Text> { entries.map(entry => copy entry
 
 fn Model.add(edit self, scene: Scene, person: Person, room: Room) {
   label = @new_label()
-  wording = Wording { text: EntryText("Thing {label}") }
+  note = if label % 3 == 0 { "" } else { "Aside {label}" }
+  wording = Wording { text: EntryText("Thing {label}"), note: Note(note) }
   id = scene.clients[person].send(Server.passes.add(scene.home.id, scene.room_id(room), wording))
   @entries.push(ModelEntry { id, person, room, wording, is_finished: false, label })
 }
@@ -405,6 +412,11 @@ fn Line.name(self) -> Text {
   if @valuation.description.is_blank() { @entries[0].wording.text } else { @valuation.description }
 }
 
+fn Line.details(self) -> Text {
+  if @valuation.omits_details { return "" }
+  @entries.map(entry => Text(entry.wording.note)).filter(note => note != "").join("; ")
+}
+
 // In the download's order.
 fn Model.lines(self, person: Person) -> List<Line> {
   @objects(person)
@@ -520,11 +532,10 @@ fn Model.compare_download(
 ) {
   rows = csv.rows(sheet, ',')[1..].list()
   for i, line in claimed {
-    notes = line.entries.map(entry => Text(entry.wording.note)).filter(note => note != "")
     expect rows[i] == [
       room_names[line.room()],
       as_plain_cell(line.name()),
-      notes.join("; "),
+      line.details(),
       line.people().join(", "),
       "{line.valuation.quantity}",
       line.valuation.price.map(price => "{price}") else "",
@@ -577,9 +588,8 @@ fn ModelInstalment.add_row(
   quantity: Int,
   before: Money,
 ) {
-  notes = object.entries.map(entry => Text(entry.wording.note)).filter(note => note != "")
   price = Money(object.valuation.price else panic("it was ready"))
-  words = "{number},{status},{room_names[object.room()]},{object.name()},{notes.join("; ")}"
+  words = "{number},{status},{room_names[object.room()]},{object.name()},{object.details()}"
   @rows.push("{words},{quantity},{price},{price * quantity},{before},{price * quantity - before}")
   @amount += price * quantity - before
 }
@@ -800,6 +810,7 @@ fn drawn_value(edit rng: random.Rng, turn: Int) -> Valuation {
     quantity: 1 + rng.below(2),
     price: if rng.below(2) == 0 { Money.units(turn) } else { none },
     is_left_off: rng.below(4) == 0,
+    omits_details: rng.below(3) == 0,
   }
 }
 

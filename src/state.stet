@@ -88,12 +88,14 @@ pub type Price = Money where 0 <= it <= 10_000_000, "Enter an amount from 0 to 1
 pub type Quantity = Int where 1 <= it <= 9_999, "Enter a quantity from 1 to 9,999."
 pub type Description = Text where it.char_count() <= 200, "Keep the description to 200 characters."
 
-// What an organizer says of an object. `price` is for one of them.
+// What an organizer says of an object. `price` is for one of them, and `omits_details` keeps the
+// details that were typed with its entries off the claim.
 pub data Valuation {
   description: Description = "",
   quantity: Quantity = 1,
   price: Price? = none,
   is_left_off: Bool = false,
+  omits_details: Bool = false,
 }
 
 pub Valuation is Json

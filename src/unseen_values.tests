@@ -100,6 +100,10 @@ test "the dialog names the latest value that was passed over, until the object i
     expect passed_over(home, home.ann, "Diamond ring")
       == ["“Brass ring” (no price, quantity 2, left off the claim) {why}"]
 
+    run_by_bo.value(bos, Valuation { omits_details: true })
+    expect passed_over(home, home.ann, "Diamond ring")
+      == ["“Ring” (no price, without relatives' details) {why}"]
+
     run_by_bo.value(bos, Valuation { price: 5 })
     expect passed_over(home, home.ann, "Diamond ring") == ["“Ring” ($5.00) {why}"]
     expect passed_over(home, home.bo, "Ring").is_empty()

@@ -22,24 +22,31 @@ pub fn borrowed(parts: [Valuation]) -> Valuation {
   }
 
   // The figures come together from one part, and the description isn't lost or made up.
-  claim any part in parts {
-    result == Valuation { ..part, description: result.description }
-  }
-
+  claim any part in parts { has_figures_of(result, part) }
   claim any part in parts { result.description == part.description }
   claim result.description.is_blank() == (every part in parts { part.description.is_blank() })
 
   // They come from the first of the parts that say the most.
   claim any at in 0..parts.size {
     is_first_to_say_most(parts, at)
-      and result == Valuation { ..parts[at], description: result.description }
+      and has_figures_of(result, parts[at])
       and (result.description == parts[at].description or parts[at].description.is_blank())
   }
 
-  chosen = parts[lender(parts)]
+  // Linking never lets out details that were being kept back.
+  claim result.omits_details == (any part in parts { part.omits_details })
+
+  omits_details = parts.any(part => part.omits_details)
+  chosen = Valuation { ..parts[lender(parts)], omits_details }
   if not chosen.description.is_blank() { return chosen }
   described = parts.first_where(part => not part.description.is_blank()) else return chosen
   Valuation { ..chosen, description: described.description }
+}
+
+pub spec fn has_figures_of(valuation: Valuation, source: Valuation) -> Bool {
+  valuation.quantity == source.quantity
+    and valuation.price == source.price
+    and valuation.is_left_off == source.is_left_off
 }
 
 // The position of the part whose figures are borrowed.

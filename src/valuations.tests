@@ -20,3 +20,9 @@ test "the description comes with the figures, or else from the first part that h
   expect borrowed([Valuation { description: " ", price: 40 }, light, lamp]) == priced_light
   expect borrowed([Valuation {}, lamp, light]) == lamp
 }
+
+test "details are left out if any part's are, whichever part lends the figures" {
+  (priced, quiet) = (Valuation { price: 400 }, Valuation { omits_details: true })
+  expect borrowed([priced, quiet]) == Valuation { price: 400, omits_details: true }
+  expect borrowed([quiet, priced]) == Valuation { price: 400, omits_details: true }
+}

@@ -29,8 +29,10 @@ pub view NewEntryForm(house_id: Text, room_id: Text) {
       name="note"
       placeholder="Brand, age, how many"
       autocomplete="off"
+      aria-describedby="new-entry-hint"
     />
     <button class="primary"><Icon name={icons.plus}/>"Add"</button>
+    <DetailsHint id="new-entry-hint"/>
   </form>
 }
 
@@ -75,8 +77,13 @@ view EntryEditor(house_id: Text, entry: OwnEntry, on.close) {
     }
   >
     <Field id="entry-{entry.id}" label="What it was" value={edit @draft.text} required autofocus/>
-    <Field label="Details" value={edit @draft.note}/>
+    <Field label="Details" value={edit @draft.note} aria-describedby="entry-hint-{entry.id}"/>
     <button class="primary">"Save"</button>
     <button type="button" class="ghost" on.click={on.close()}>"Cancel"</button>
+    <DetailsHint id="entry-hint-{entry.id}"/>
   </form>
+}
+
+view DetailsHint(...small) {
+  <small class="muted details-hint" ...>"The insurer may read these details."</small>
 }

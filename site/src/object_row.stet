@@ -71,7 +71,8 @@ pub view ObjectRow(
         if object.room != room { <span class="badge">"Counted under {object.room}"</span> }
       </div>
       if object.entries.size == 1 and object.entries[0].wording.text == object.name {
-        if not object.notes.is_empty() { <small>{object.notes}</small> }
+        note = object.entries[0].wording.note.trim()
+        if not note.is_empty() { <small>{note}</small> }
       } else {
         <ul class="sources">
           for entry in object.entries {

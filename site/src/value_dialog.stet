@@ -57,6 +57,10 @@ pub view ValueDialog(
         />
       </div>
       <label>
+        <input type="checkbox" checked={edit @draft.omits_details}/>
+        "Send without relatives' details"
+      </label>
+      <label>
         <input type="checkbox" checked={edit @draft.is_left_off}/>
         "Leave it off the claim"
       </label>
@@ -75,10 +79,11 @@ pub view ValueDialog(
 }
 
 fn passed_over_text(object: ShownObject, value: PassedOver, currency: Currency) -> Text {
-  Valuation { quantity, price, is_left_off, .. } = value.valuation
+  Valuation { quantity, price, is_left_off, omits_details, .. } = value.valuation
   var figures: List<Text> = [price.map(known => money_text(known, currency)) else "no price"]
   if quantity != 1 { figures.push("quantity {quantity}") }
   if is_left_off { figures.push("left off the claim") }
+  if omits_details { figures.push("without relatives' details") }
   name = value_name(object, value.valuation, value.first_entry_id)
   "{name} ({figures.join(", ")}) was passed over, as whoever entered it couldn't see this value."
 }

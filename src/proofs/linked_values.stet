@@ -95,14 +95,17 @@ pub proof fn nothing_is_made_up(history: [Link], id: Str, own_values: OwnValues)
   }
 }
 
-// Its figures come together from one value that was written, and its description from one too.
+// Its figures come together from one value that was written, its description from one too, and so
+// does whether it's sent without details.
 pub spec fn is_drawn_from(history: [Link], shown: Valuation, own_values: OwnValues) -> Bool {
   (any source: Valuation {
     was_written(history, source, own_values) and shown.description == source.description
   })
     and (any source: Valuation {
-      was_written(history, source, own_values)
-        and shown == Valuation { ..source, description: shown.description }
+      was_written(history, source, own_values) and valuations.has_figures_of(shown, source)
+    })
+    and (any source: Valuation {
+      was_written(history, source, own_values) and shown.omits_details == source.omits_details
     })
 }
 

@@ -1,0 +1,1 @@
+.details-hint { flex-basis: 100% }

@@ -1,10 +1,17 @@
 // The two dates that head the insurer's file.
+import calls { Edit, Seen }
 import test_tabs { css, open_blank_tab }
+import time
+import server/backend
+import server/saved_state
 import server/scenarios { wait }
 import ./account { sign_in_by_form }
+import ./bench { Bench }
 import ./claimants { Claimants, claim_for, day, download, record_as, set_details }
 import ./houses { HouseDetails }
+import ./instalments
 import ./main { play }
+import ./state { House, Valuation }
 
 with scenarios
 
@@ -75,4 +82,29 @@ test "the fire was between 1900 and today, by the device's calendar" with test_t
     tab.click("Save details")
     expect home.ann.send(Server.houses.one(home.id)).details.fire_date == day(today)
   })
+}
+
+// Calling the exports directly lets the house start with a date that would now be refused.
+test "whatever fire date is saved, just the possible dates are taken" {
+  dates = ["0027-01-09", "1899-12-31", "1900-01-01", "2026-11-01", "2026-11-02", "2027-03-02"]
+  (saved, typed) = (time.Date.parse(each(dates.list() + [""])), day(each(dates)))
+  (ann, now) = (backend.fake_user("ann"), time.parse("2027-03-01T09:00:00Z") else panic("it is"))
+  is_possible = day("1900-01-01") <= typed <= day("2027-03-01")
+  var house = Bench(), tx = saved_state.fake_tx("ann", now)
+  house.db.houses.put("elm", House { name: "Elm Street", fire_date: saved })
+  house.make(:ann, :value(0, Valuation { price: 1 }))
+  before = copy house.db
+  if each(false, true) {
+    seen = Seen.of(instalments.of_house(ann, before, "elm").next?.mark else panic("she sees it"))
+    number = instalments.record(ann, now, edit house.db, edit tx, "elm", seen, typed) catch _ { 0 }
+    expect (number == 1) == (is_possible and (saved else typed) <= typed)
+  } else {
+    was = houses.one(ann, before, "elm").details
+    change = Edit.of(was, HouseDetails { ..was, fire_date: typed, claim_number: "HX-1" })
+    details = houses.update(ann, now, edit house.db, "elm", change) catch _ { copy was }
+    expect (details.claim_number == "HX-1") == (is_possible or typed == saved)
+  }
+
+  saved_state.run_rules(before, house.db, edit tx)
+  expect tx.broken_rule is none
 }

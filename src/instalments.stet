@@ -129,6 +129,15 @@ export mutation record(
   seen: Seen<NextMark>,
   sent_on: time.Date,
 ) -> Int {
+  // The rules can't read the copy of the house that heads it, so this says the same of that.
+  claim if succeeds {
+    db.instalments.row((house_id, result)) is some(saved)
+      and (any sent: Frozen<Statement> {
+        saved.statement == Private(house_id, sent)
+          and (sent.house.fire_date is not some(fire) or fire <= saved.sent_on)
+      })
+  }
+
   me = access.organizer(db, user, house_id)
   if not access.sees_next(db, me) {
     fail calls.forbidden("First finish every room that anyone else has finished.")

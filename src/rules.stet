@@ -95,6 +95,12 @@ pub State is saved_state.Stored {
       tx.keeps_rule("the currency stays while there's an instalment", currency_stays(before, after))
     proved require kept_currency
 
+    kept_dates = tx.keeps_rule(
+      "no new date is before 1900, and nothing is sent before the fire",
+      dates_are_possible(before, after),
+    )
+    proved require kept_dates
+
     kept_payments = tx.keeps_rule(
       "only an organizer changes what has been paid",
       organizer_enters_payments(before, after, me),
@@ -254,6 +260,18 @@ fn currency_stays(before: State, after: State) -> Bool {
       or new_house?.currency == was.currency
       or after.instalments.count_under(house_id) == 0
   })
+}
+
+// A date that's already saved may stay, and the fire's can be corrected past an instalment's.
+fn dates_are_possible(before: State, after: State) -> Bool {
+  after.houses.all_changes(before.houses, (_, old_house, new_house) => {
+    new_house?.fire_date is not some(day) or day.year >= 1900 or old_house?.fire_date == day
+  })
+    and after.instalments.all_changes(before.instalments, (key, _, new_instalment) => {
+      new_instalment is not some(now)
+        or (now.sent_on.year >= 1900
+          and (after.houses.get(key.0)?.fire_date is not some(fire) or fire <= now.sent_on))
+    })
 }
 
 fn organizer_enters_payments(before: State, after: State, me: Str) -> Bool {

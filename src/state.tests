@@ -370,6 +370,27 @@ test "the currency stays while there's an instalment" {
     == "the currency stays while there's an instalment"
 }
 
+test "no new date is before 1900, and nothing is sent before the fire" {
+  rule = "no new date is before 1900, and nothing is sent before the fire"
+  (fire, sent, is_possible) = each(
+    ("2026-11-02", "2026-11-02", true),
+    ("2026-11-02", "2026-11-01", false),
+    ("1900-01-01", "1900-01-01", true),
+    ("1899-12-31", "2026-11-02", false),
+    ("", "1900-01-01", true),
+    ("", "1899-12-31", false),
+  )
+
+  house = House { name: "Elm Street", fire_date: time.Date.parse(fire) }
+  sent_on = time.Date.parse(sent) else panic("it's a date")
+  broken = broken_once_sent(db => {
+    db.houses.put("elm", house)
+    db.instalments.put(("elm", 3), Instalment { ..instalment(), sent_on })
+  })
+
+  expect broken == if is_possible { "" } else { rule }
+}
+
 test "no instalment is added past a limit" {
   excess = each(0, 1)
   rule = if excess == 0 { "" } else { "nothing is added past a limit" }

@@ -51,6 +51,7 @@ What has come back:
 What mustn't reach the insurer, or leave the claim, by mistake:
 
 25. With "Send without relatives' details" on, an object's new or changed row in the next instalment has no details.
+26. No instalment is recorded with a date before the fire date that heads it.
 
 ## Other rules that a user would notice
 - Anyone with an account can start a house, and becomes its organizer. A house can't be deleted.
@@ -74,7 +75,8 @@ What mustn't reach the insurer, or leave the claim, by mistake:
 - A printout has every object that's on the claim, in the screen's order, whatever is searched for or folded there.
 - A room's list and its matches show each object's price, with its quantity if that isn't 1, even if it's left off the claim.
 - On a phone, the inventory's first object is on the first screen.
-- The date of the fire can't be in the future. Changing the currency doesn't convert any value or what has been paid, and is refused while there's an instalment.
+- The date of the fire can't be before 1900, or in the future by the device's calendar. It can be corrected after an instalment, even to a day after that was sent. One that's already saved isn't tested again, so it doesn't stop the other details from being saved.
+- Changing the currency doesn't convert any value or what has been paid, and is refused while there's an instalment.
 
 Linked objects, whose *parts* are the objects that went into the link, in the order that their first entries were typed:
 - Linking throws no value away. Until a linked object is given one of its own, it takes its quantity, price and left-off mark together from one part: the first that's on the claim and has a price, or else the first that's left off, or else the first with a quantity other than 1. It takes that part's description, or failing that, the first that any part has. It's sent without details if any part is. The order of ticking makes no difference.
@@ -100,7 +102,7 @@ Instalments, in which an object is *ready* if it's on the claim with a price, ev
 - The inventory's screen and printout then show each object's lowest standing line too. An object that has none, such as one that's still to be sent, has no number. The inventory's download has no line numbers.
 - A recorded instalment needs only the rooms that anyone had finished when it was recorded. Otherwise I see just its number, its date and the rooms that I must finish.
 - An organizer who sees the next instalment can record it as sent. That's refused if it has no rows, or if its rows, their currency or its number aren't those that were shown. Instalments are numbered from 1.
-- An instalment's date is today unless it's changed, and can't be in the future. It may be earlier than the last one's.
+- An instalment's date is today unless it's changed, and can't be before 1900, or in the future by the device's calendar. One before the house's fire date gets "That's before the fire.", and the same day is fine. It may be earlier than the last one's. Instalments that were recorded before these rules keep their dates.
 - An organizer who may see the latest instalment can take it back, after confirming, as if it had never been recorded. That's refused if the latest is no longer the one that they were shown, even if it has the same number.
 - Whoever may see a recorded instalment can open, print and download it, and has a "Download" button for it in the Claim screen's list. It's headed by the house's name, claim number and fire date as they were, its number and its date. It ends with the sum of its differences, and that sum over all instalments up to it. Its printout has every row, whatever is searched for.
 - In an instalment's download, words that a spreadsheet would run or convert get a `'` before them. That includes a house named "=1+1" and a claim number such as 007.

@@ -84,6 +84,20 @@ test "the fire was between 1900 and today, by the device's calendar" with test_t
   })
 }
 
+test "a fire date from a time zone that's ahead doesn't hold up the other details" with test_tabs {
+  play(() => {
+    home = Claimants().home
+    wait(6h)
+    set_details(home, it => HouseDetails { ..it, fire_date: day("2027-03-02") })
+    tab = home.ann.open_tab("/houses/{home.id}/details")
+    for number in ["HX-2", "HX-3"] {
+      tab.type("Claim number", number)
+      tab.click("Save details")
+      expect home.ann.send(Server.houses.one(home.id)).details.claim_number == number
+    }
+  })
+}
+
 // Calling the exports directly lets the house start with a date that would now be refused.
 test "whatever fire date is saved, just the possible dates are taken" {
   dates = ["0027-01-09", "1899-12-31", "1900-01-01", "2026-11-01", "2026-11-02", "2027-03-02"]

@@ -92,10 +92,11 @@ export mutation update(
   change: Edit<HouseDetails>,
 ) -> HouseDetails {
   me = access.organizer(db, user, house_id)
-  details = change.over(HouseDetails(access.house(db, me)))
+  saved = access.house(db, me)
+  details = change.over(HouseDetails(saved))
   HouseDetails { name, fire_date, claim_number, currency } = details
-  if fire_date is some(day) { check_has_come(day, now, field: "fire_date") }
-  if currency != access.house(db, me).currency and access.instalment_count(db, me) > 0 {
+  if fire_date is some(day) and day != saved.fire_date { check_date(day, now, field: "fire_date") }
+  if currency != saved.currency and access.instalment_count(db, me) > 0 {
     fail calls.invalid("The currency can't change while there's an instalment.", field: "currency")
   }
 
@@ -103,8 +104,12 @@ export mutation update(
   details
 }
 
-// The family's clocks may be up to 14 hours ahead of the server's.
-pub fn check_has_come(day: time.Date, now: Moment, field: Str) {
+pub fn check_date(day: time.Date, now: Moment, field: Str) {
+  if day.year < 1900 {
+    fail calls.invalid("Enter a date from 1900 on.", field: field)
+  }
+
+  // The family's clocks may be up to 14 hours ahead of the server's.
   if day > time.date(now + 14h) {
     fail calls.invalid("That date hasn't come yet.", field: field)
   }

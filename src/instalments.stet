@@ -143,7 +143,12 @@ export mutation record(
     fail calls.forbidden("First finish every room that anyone else has finished.")
   }
 
-  houses.check_has_come(sent_on, now, field: "sent_on")
+  house = access.house(db, me)
+  if house.fire_date is some(fire) and sent_on < fire {
+    fail calls.invalid("That's before the fire.", field: "sent_on")
+  }
+
+  houses.check_date(sent_on, now, field: "sent_on")
   (next, rows) = work_out_next(db, me)
   seen.check_unchanged(next.mark)
   if rows.is_empty() { fail calls.invalid("There's nothing to send.") }
@@ -152,7 +157,7 @@ export mutation record(
     sent_on,
     recorder_id: me.id,
     room_ids: access.rooms_for_next(db, me),
-    statement: Private(house_id, Frozen.of(Statement { house: access.house(db, me), rows })),
+    statement: Private(house_id, Frozen.of(Statement { house, rows })),
   })
 
   limits.check_instalments_fit(db, me.id)

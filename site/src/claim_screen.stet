@@ -11,6 +11,7 @@ import ../../src/progress { RoomProgress }
 import ../../src/rooms { ShownRoom }
 import ../../src/state { Currency }
 import ./balance { Figures, PaidForm }
+import ./calendar { check_has_come, local_today }
 import ./instalment_screen { DownloadButton }
 import ./inventory_screen { unfinished_lists }
 import ./layout { Field, HouseLayout }
@@ -170,11 +171,7 @@ view RecordForm(house_id: Text, next: Next) {
   }
 
   fn record(sent_on: time.Date) {
-    // The server doesn't know the family's time zone, so it lets tomorrow through late in the day.
-    if sent_on > local_today() {
-      fail calls.invalid("That date hasn't come yet.", field: "sent_on")
-    }
-
+    check_has_come(sent_on, field: "sent_on")
     number = await Server.instalments.record(house_id, @decision.seen, sent_on)
     toasts.show("Instalment {number} is recorded.", kind: :success)
   }
@@ -190,8 +187,4 @@ view RecordForm(house_id: Text, next: Next) {
     <Field label="Date sent" type="date" name="sent_on" value="{@today}" required/>
     <button class="primary" disabled={next.sheet.rows.is_empty()}>"Record as sent"</button>
   </form>
-}
-
-fn local_today() -> time.Date {
-  locale.local_date(Clock.now()) else panic("the device's clock is within the calendar")
 }

@@ -1,9 +1,12 @@
 // Where an organizer describes the house and its claim.
+import calls { Edit }
 import editing { Draft }
+import form_state
 import widgets/toasts
-import ../../src/houses { ShownHouse }
+import ../../src/houses { HouseDetails, ShownHouse }
 import ../../src/rooms
 import ../../src/state { Currency }
+import ./calendar { check_has_come }
 import ./layout { Field, HouseLayout }
 import ./room_editor { RoomEditor }
 
@@ -38,14 +41,17 @@ view DetailsScreen(house_id: Text) at "/houses/{house_id}/details" in HouseLayou
 view DetailsForm(house: ShownHouse) {
   var draft = Draft.of(house.details)
 
-  <form
-    edits={edit @draft}
-    key={house.id}
-    on.submit={
-      await Server.houses.update(house.id, form)
-      toasts.show("The details are saved.", kind: :success)
+  fn save(change: Edit<HouseDetails>) {
+    // A date that's already saved may be today for an organizer in another time zone.
+    if form_state.typed(change).fire_date is some(day) and day != house.details.fire_date {
+      check_has_come(day, field: "fire_date")
     }
-  >
+
+    await Server.houses.update(house.id, change)
+    toasts.show("The details are saved.", kind: :success)
+  }
+
+  <form edits={edit @draft} key={house.id} on.submit={await save(form)}>
     <Field label="Name of the house" value={edit @draft.name} required/>
     <Field label="Date of the fire" type="date" value={edit @draft.fire_date}/>
     <Field label="Claim number" value={edit @draft.claim_number}/>

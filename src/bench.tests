@@ -7,7 +7,7 @@ import server/backend
 import server/private_rows { Private }
 import server/saved_state
 import ./gaps { Gaps }
-import ./household { pick }
+import ./household { any_fall, pick }
 import ./instalments
 import ./inventory { Inventory, LinkedPick, ShownObject }
 import ./linking
@@ -109,7 +109,7 @@ pub fn Bench.make(edit self, person: Person, move: Move) {
   before = copy @db
   var tx = saved_state.fake_tx(person.name, Moment.epoch() + 1s * @changes)
   match move {
-    :link(_) => linking.link(user, edit @db, edit tx, "elm", Seen.of(picks))
+    :link(_) => linking.link(user, edit @db, edit tx, "elm", Seen.of(picks), agreed_fall: any_fall)
     :turn_down(_, _) => matches.turn_down(user, edit @db, "elm", Seen.of(picks))
     :undo(_) => linking.undo(user, edit @db, "elm", seen)
     :unlink(_, bits) => {

@@ -1,9 +1,11 @@
 // A link keeps one price, and the organizer has to agree to what the others take off the total.
+import random
 import test_tabs { BrowserTab, css }
 import server/scenarios { wait }
+import ./bench { entry_ids, random_value }
 import ./family
 import ./household { Household, person_id }
-import ./inventory
+import ./inventory { ShownObject }
 import ./main { play }
 import ./state { Money, Valuation }
 
@@ -64,5 +66,64 @@ test "a price that's raised while I'm being asked isn't dropped on the strength 
     expect question_in(tab) == ["{falls_by} $1,500.00."]
     tab.click("Link")
     expect total_of(home) == 900
+  })
+}
+
+// Two or three of these, in any order.
+fn some_of(objects: [ShownObject], edit rng: random.Rng) -> List<ShownObject> {
+  var shuffled = objects.list()
+  rng.shuffle(edit shuffled)
+  shuffled[..2 + rng.below(2)].list()
+}
+
+// Bo ticks these in the kitchen, links them, and agrees to whatever he's asked. The amounts stay
+// under $1,000, so they have no commas.
+fn link_and_check(home: Household, tab: BrowserTab, ticked: [ShownObject]) {
+  before = home.bo.send(Server.inventory.whole(home.id))
+  for object in ticked { tab.click(css("#tick-{object.id}")) }
+  tab.click("Link as one object")
+  question = question_in(tab)
+  if not question.is_empty() { tab.click("Link") }
+
+  after = home.bo.send(Server.inventory.whole(home.id))
+  expect after.objects.size == before.objects.size - ticked.size + 1
+  fall = before.total - after.total
+  expect question.is_empty() == (fall == 0)
+  if fall == 0 { return }
+
+  // No two values have the same price, so the one that stayed says whose it was.
+  price = after.objects.first_where(it => entry_ids(it).has(ticked[0].id))?.valuation.price
+  kept = ticked.first_where(it => it.valuation.price == price) else panic("one price stays")
+  expect question
+    == ["Only the ${kept.amount else 0} of “{kept.name}” stays, so the total falls by ${fall}."]
+}
+
+// Ann values and links across both rooms, and Bo sees only the kitchen.
+test "whatever objects are worth, I'm told just what a link does to my total" (seed: u16) {
+  set_time_limit(2m)
+  play(() => {
+    var rng = random.new(seed)
+    home = Household()
+    home.ann.send(Server.family.set_role(home.id, person_id(home.bo, home.id), :organizer))
+    _ = home.recall(home.ann, home.garage, ["Saw", "Bike", "Ladder"])
+    _ = home.recall(
+      home.ann,
+      home.kitchen,
+      "Wok Urn Pan Jug Cup Pot Mug Tin Rug Fan Mop".words().list(),
+    )
+    _ = home.recall(home.bo, home.kitchen, [])
+    for turn in 0..16 {
+      chosen = some_of(home.ann.send(Server.inventory.whole(home.id)).objects, edit rng)
+      if turn % 4 == 1 {
+        home.link(chosen[..2].map(entry_ids))
+      } else {
+        home.value(entry_ids(chosen[0]), random_value(edit rng, turn))
+      }
+    }
+
+    tab = home.bo.open_tab("/houses/{home.id}/rooms/{home.kitchen}")
+    while home.objects(home.bo, home.kitchen).size >= 3 {
+      link_and_check(home, tab, some_of(home.objects(home.bo, home.kitchen), edit rng))
+    }
   })
 }

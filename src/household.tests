@@ -8,7 +8,7 @@ import ./inventory { LinkedPick, Pick, ShownObject }
 import ./linking
 import ./passes
 import ./rooms
-import ./state { EntryText, Valuation, Wording }
+import ./state { EntryText, Money, Valuation, Wording }
 import ./valuing
 
 // Ann is the organizer.
@@ -71,9 +71,13 @@ pub fn Household.objects(self, viewer: TestClient, room_id: Str) -> List<ShownOb
 
 pub fn pick(entry_ids: [Text]) -> Pick { Pick { entry_ids } }
 
+// More than any test's total.
+pub const any_fall: Money = 1_000_000_000_000
+
 // Has Ann link some objects, each of which is given by its entries' ids.
-pub fn Household.link(self, objects: [List<Text>]) {
-  @ann.send(Server.linking.link(@id, Seen.of(objects.map(entry_ids => pick(entry_ids)))))
+pub fn Household.link(self, objects: [List<Text>], agreed_fall: Money = any_fall) {
+  picks = objects.map(entry_ids => pick(entry_ids))
+  @ann.send(Server.linking.link(@id, Seen.of(picks), agreed_fall))
 }
 
 pub fn Household.unlink(self, object: [Text], entry_ids: [Text]) {

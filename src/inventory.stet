@@ -323,6 +323,11 @@ export query whole(user: User, db: State, house_id: Text) -> Inventory {
   inventory_for(db, access.relative(db, user, house_id))
 }
 
+// The inventory's total, without the work of showing its lines.
+pub fn total_for(db: State, me: Relative) -> Money {
+  valuations.total(visible_objects(db, me).map(object => valuation_of(db, me, object)))
+}
+
 pub fn inventory_for(db: State, me: Relative) -> Inventory {
   // Each object has one line, with its value, and the total is what the lines add up to.
   claim if succeeds {
@@ -341,6 +346,8 @@ pub fn inventory_for(db: State, me: Relative) -> Inventory {
   claim if succeeds {
     result.total.units == result.objects.sum(line => valuations.cents_claimed(line.valuation))
   }
+
+  claim if succeeds { result.total == total_for(db, me) }
 
   // Each room's lines are together.
   claim if succeeds {

@@ -10,15 +10,20 @@ import ./histories
 import ./inventory { LinkedPick, Pick }
 import ./limits
 import ./objects { Object }
-import ./state { History, Link, Part, SavedHistory, State }
+import ./state { History, Link, Money, Part, SavedHistory, State }
 
+// The linked object keeps one price. `agreed_fall` is the most that the caller has agreed to let the
+// others take off their total.
 export mutation link(
   user: User,
   edit db: State,
   edit tx: Tx,
   house_id: Text,
   seen: Seen<List<Pick>>,
+  agreed_fall: Money = 0,
 ) {
+  claim if succeeds { cents_fallen(old db, db, user, house_id) <= agreed_fall.units }
+
   me = access.organizer(db, user, house_id)
   picked = inventory.find_all(db, me, seen)
   if picked.size < 2 or Set.of(picked.map(object => copy object.id)).size < picked.size {
@@ -31,6 +36,12 @@ export mutation link(
   }
 
   join(edit db, me, picked, tx.new_id())
+}
+
+// How much a change took off the total of this user's inventory.
+spec fn cents_fallen(before: State, after: State, user: User, house_id: Text) -> Int {
+  me = access.relative(before, user, house_id) catch _ { return 0 }
+  inventory.total_for(before, me).units - inventory.total_for(after, me).units
 }
 
 fn join(edit db: State, me: Relative, picked: [Object], link_id: Text) {

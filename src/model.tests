@@ -302,13 +302,20 @@ fn Model.everyones_figures(self, scene: Scene) -> List<(Inventory, Gaps)> {
 }
 
 // These checks owe nothing to the model. Undoing a link leaves all that anyone sees as it was, and
-// making it raises nobody's total.
+// making it raises nobody's total. It's made just if its maker agrees to all that theirs falls by.
 fn Model.link_and_check(self, scene: Scene, person: Person, objects: [List<Text>]) {
   before = @everyones_figures(scene)
-  scene.run_by(person).link(objects)
-  scene.run_by(person).undo(objects.flat_map(ids => copy ids).sorted())
+  (maker, asking) = (scene.run_by(person), Server.inventory.whole(scene.home.id))
+  total = maker.ann.send(asking).total
+  maker.link(objects)
+  fall = total - maker.ann.send(asking).total
+  maker.undo(objects.flat_map(ids => copy ids).sorted())
+  if fall > 0 {
+    expect maker.link(objects, agreed_fall: fall - 0.01) fails e and e.code == "changed_elsewhere"
+  }
+
   expect @everyones_figures(scene) == before
-  scene.run_by(person).link(objects.reversed())
+  maker.link(objects.reversed(), agreed_fall: fall)
   for i, (whole, _) in @everyones_figures(scene) { expect whole.total <= before[i].0.total }
 }
 

@@ -52,6 +52,7 @@ What mustn't reach the insurer, or leave the claim, by mistake:
 
 25. With "Send without relatives' details" on, an object's new or changed row in the next instalment has no details.
 26. No instalment is recorded with a date before the fire date that heads it.
+27. My link never takes more off the total that I see than I agreed to, even if someone changes a price meanwhile.
 
 ## Other rules that a user would notice
 - Anyone with an account can start a house, and becomes its organizer. A house can't be deleted.
@@ -80,6 +81,8 @@ What mustn't reach the insurer, or leave the claim, by mistake:
 
 Linked objects, whose *parts* are the objects that went into the link, in the order that their first entries were typed:
 - Linking throws no value away. Until a linked object is given one of its own, it takes its quantity, price and left-off mark together from one part: the first that's on the claim and has a price, or else the first that's left off, or else the first with a quantity other than 1. It takes that part's description, or failing that, the first that any part has. It's sent without details if any part is. The order of ticking makes no difference.
+- The page asks first just when a link would lower the total that I see, whether by ticks or by "Same object". It names the object whose price stays, with its amount, and says how far the total falls. Cancelling links nothing, and keeps the ticks. So does a refusal, which comes if the fall has grown meanwhile. If it has shrunk, the link is made.
+- The link bar counts what's ticked, and its names end in "…" if they're cut.
 - Unlinking an entry doesn't reorder the parts. Each reader's order goes by the entries that they may see.
 - A value is given only to the entries that its giver sees. The latest value wins, unless the one before it has a price or is left off, and was only for entries that the new giver can't see. Whoever may see both then keeps the earlier one, whole, and whoever may see only the new one gets that.
 - The value dialog names each value that has been passed over since the one that it shows, apart from any that a later one of those replaced.

@@ -69,6 +69,24 @@ test "a price that's raised while I'm being asked isn't dropped on the strength 
   })
 }
 
+test "a link that asked nothing doesn't drop a price that overtakes it" {
+  play(() => {
+    home = Household()
+    ids = home.recall(home.ann, home.kitchen, ["Oak table", "Table"])
+    home.value(ids[..1], Valuation { price: 900 })
+    tab = home.ann.open_tab("/houses/{home.id}/rooms/{home.kitchen}")
+    tab.set_network(:late_request(3s), only: "/_calls/linking/link")
+    for target in ["Tick Oak table (Ann)", "Tick Table (Ann)", "Link as one object"] {
+      tab.click(target)
+    }
+
+    home.value(ids[1..], Valuation { price: 1_200 })
+    wait(5s)
+    expect total_of(home) == 2_100 and tab.screen().contains("A price has changed")
+    expect tab.is_visible("2 ticked")
+  })
+}
+
 // Two or three of these, in any order.
 fn some_of(objects: [ShownObject], edit rng: random.Rng) -> List<ShownObject> {
   var shuffled = objects.list()

@@ -12,8 +12,8 @@ import ./limits
 import ./objects { Object }
 import ./state { History, Link, Money, Part, SavedHistory, State }
 
-// The linked object keeps one price. `agreed_fall` is the most that the caller has agreed to let the
-// others take off their total.
+// The linked object keeps one price. `agreed_fall` is the most that the caller has agreed to let
+// the others take off their total.
 export mutation link(
   user: User,
   edit db: State,
@@ -22,7 +22,9 @@ export mutation link(
   seen: Seen<List<Pick>>,
   agreed_fall: Money = 0,
 ) {
-  claim if succeeds { cents_fallen(old db, db, user, house_id) <= agreed_fall.units }
+  claim if succeeds {
+    cents_fallen(old db, db, user, house_id) <= agreed_fall.units
+  }
 
   me = access.organizer(db, user, house_id)
   picked = inventory.find_all(db, me, seen)
@@ -35,7 +37,13 @@ export mutation link(
     shows_linked_entries(db, me.house_id, me.id, object)
   }
 
+  // Measuring the fall leaves no second rule to keep in step. A refusal takes the link back.
+  total = inventory.total_for(db, me)
   join(edit db, me, picked, tx.new_id())
+  if total - inventory.total_for(db, me) > agreed_fall {
+    fail calls.invalid("A price has changed, so nothing was linked. Please look again.")
+      .with_code("price_changed")
+  }
 }
 
 // How much a change took off the total of this user's inventory.

@@ -46,7 +46,7 @@ test "a room's list and its matches show each price that a link could drop" with
     expect tab.texts(css(".object-name")) == ["Chairs", "Kettle", "Oak table", "Safe", "Table"]
     expect tab.texts(css(".object .price-tag")) == ["6 × $85.00", "$800.00", "$0.00", "$900.00"]
 
-    tab.click("Same object: Table and Oak table")
+    for target in ["Same object: Table and Oak table", "Link"] { tab.click(target) }
     expect home.bo.open_tab(address).texts(css(".price-tag")) == ["6 × $85.00", "$0.00", "$900.00"]
   })
 }

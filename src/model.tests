@@ -311,7 +311,7 @@ fn Model.link_and_check(self, scene: Scene, person: Person, objects: [List<Text>
   fall = total - maker.ann.send(asking).total
   maker.undo(objects.flat_map(ids => copy ids).sorted())
   if fall > 0 {
-    expect maker.link(objects, agreed_fall: fall - 0.01) fails e and e.code == "changed_elsewhere"
+    expect maker.link(objects, agreed_fall: fall - 0.01) fails e and e.code == "price_changed"
   }
 
   expect @everyones_figures(scene) == before

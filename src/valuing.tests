@@ -223,7 +223,10 @@ test "an object that's listed in two rooms is claimed once after it's linked" wi
     _ = home.recall(home.ann, home.garage, [])
     home.value(home.recall(home.bo, home.garage, ["Steps"]), Valuation { price: 50 })
     tab = home.ann.open_tab("/houses/{home.id}/inventory")
-    for target in ["Select Ladder", "Select Steps", "Link as one object"] { tab.click(target) }
+    for target in ["Select Ladder", "Select Steps", "Link as one object", "Link"] {
+      tab.click(target)
+    }
+
     expect tab.texts(css(".stats dd")) == ["1", "$60.00", "0"]
     tab.type("Search the inventory", "steps")
     expect tab.texts(css(".line-name")) == ["Ladder"] and tab.is_visible("Ann and Bo")

@@ -130,7 +130,8 @@ def pile_up_rows(mal, pal, house_id):
 
     def link_or_undo(number):
         if number % 2 == 1:
-            pal.call("linking/link", house_id=house_id, seen=[pick([id]) for id in ids])
+            seen = [pick([id]) for id in ids]
+            pal.call("linking/link", house_id=house_id, seen=seen, agreed_fall="999.00")
         elif number > 0:
             seen = {"pick": pick(ids), "makeup": objects_in(pal, house_id)[0]["makeup"]}
             pal.call("linking/undo", house_id=house_id, seen=seen)

@@ -9,5 +9,7 @@ pub fn local_today() -> time.Date {
 
 // The server doesn't know the family's time zone, so it lets tomorrow through late in the day.
 pub fn check_has_come(day: time.Date, field: Str) {
-  if day > local_today() { fail calls.invalid("That date hasn't come yet.", field: field) }
+  if day > local_today() {
+    fail calls.invalid("That date hasn't come yet.", field: field)
+  }
 }

@@ -110,7 +110,12 @@ pub view InventoryTable(
     }
   </data_table.GroupedTable>
   <Printout lines={@lines} sort={@table.shown_query.sort} currency={currency}/>
-  <LinkBar house_id={house_id} ticked={@ticked} on.clear={@table.clear_selection()}/>
+  <LinkBar
+    house_id={house_id}
+    ticked={@ticked}
+    currency={currency}
+    on.clear={@table.clear_selection()}
+  />
 }
 
 // The paper is headed by the whole claim's total, so it has a table of its own, which can't be

@@ -1,21 +1,42 @@
 // The bar that appears while an organizer has objects ticked.
 import calls
 import icons { Icon }
+import widgets/dialog
 import widgets/toasts
 import ../../src/inventory { Pick, ShownObject }
 import ../../src/linking
+import ../../src/state { Currency, Money }
+import ./money { money_text }
 
 pub fn pick_of(object: ShownObject) -> Pick {
   Pick { entry_ids: object.entries.map(entry => copy entry.id) }
 }
 
-pub view LinkBar(house_id: Text, ticked: List<ShownObject>, on.clear) {
+// Asks first if linking these would lower the total. Returns how far the organizer has agreed that
+// it may fall, or none if they cancel.
+pub fn agree_to_fall(objects: List<ShownObject>, currency: Currency) -> Money? {
+  // The price that stays is that of the first to be typed, among those that are being claimed for.
+  kept = objects.filter(it => it.amount is not none).min_by(it => copy it.id) else return 0
+  stays = kept.amount else panic("it has an amount")
+  fall = objects.sum(object => object.amount else 0) - stays
+  if fall == 0 { return 0 }
+  detail = "Only the {money_text(stays, currency)} of “{kept.name}” stays, "
+    + "so the total falls by {money_text(fall, currency)}."
+  if await dialog.confirm("Link these, and lower the total?", detail, accept: "Link") {
+    fall
+  } else {
+    none
+  }
+}
+
+pub view LinkBar(house_id: Text, ticked: List<ShownObject>, currency: Currency, on.clear) {
   live decision = calls.deciding_on(ticked.map(pick_of))
 
   action link() {
     skip if running
 
-    await Server.linking.link(house_id, @decision.seen)
+    fall = await agree_to_fall(ticked, currency) else return
+    await Server.linking.link(house_id, @decision.seen, fall)
     await on.clear()
     toasts.show("They now count as one object.", kind: :success)
   }
@@ -23,7 +44,8 @@ pub view LinkBar(house_id: Text, ticked: List<ShownObject>, on.clear) {
   if not ticked.is_empty() {
     <div class="link-bar card row screen-only" role="region" aria-label="Ticked objects">
       <p>
-        {ticked.map(object => copy object.name).join(" + ")}
+        <strong>"{ticked.size.with_commas()} ticked"</strong>
+        ": {ticked.map(object => copy object.name).join(" + ")}"
         if ticked.size == 1 {
           <span class="muted">" + … Tick whatever else means the same thing."</span>
         }

@@ -5,7 +5,7 @@ import ../../src/inventory { ShownObject }
 import ../../src/linking
 import ../../src/matches { Match }
 import ../../src/state { Currency }
-import ./link_bar { pick_of }
+import ./link_bar { agree_to_fall, pick_of }
 import ./object_row { PriceTag }
 
 pub view MatchCards(house_id: Text, room_id: Text, currency: Currency) {
@@ -34,7 +34,10 @@ view MatchRow(house_id: Text, pair: Match, currency: Currency) {
       <button
         class="small"
         aria-label="Same object: {@both}"
-        on.click={await Server.linking.link(house_id, @decision.seen)}
+        on.click={
+          fall = await agree_to_fall([pair.first, pair.second], currency) else return
+          await Server.linking.link(house_id, @decision.seen, fall)
+        }
       >
         "Same object"
       </button>

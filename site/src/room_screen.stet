@@ -134,5 +134,10 @@ view ObjectList(
       />
     }
   </ul>
-  <LinkBar house_id={house_id} ticked={@ticked} on.clear={@ticked_ids = Set<Text>()}/>
+  <LinkBar
+    house_id={house_id}
+    ticked={@ticked}
+    currency={currency}
+    on.clear={@ticked_ids = Set<Text>()}
+  />
 }

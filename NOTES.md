@@ -73,6 +73,7 @@ What mustn't reach the insurer, or leave the claim, by mistake:
 - An organizer can leave an object off the claim, as when it survived. It's then out of the totals, the ranking and the download.
 - Possible matches are only suggestions, from the words that two objects in a room share. An object that's left off the claim is suggested like any other, and marked, unless both are left off. Nothing is linked until an organizer says so. One that's turned down goes for everyone, in each room where that organizer sees both objects.
 - The download keeps each room's rows together. After its total, it has a row for each room that I haven't finished, and then one for each that I have where someone has a half-typed list, with their names. Both go in the house's order.
+- The inventory's ticks last through searching, sorting and folding, and the link bar counts and names those that are out of view too. "Select all" ticks, or unticks, only the rows that are shown, and "Clear" clears every tick. An object that leaves the table, as when it's left off the claim, loses its tick.
 - A printout has every object that's on the claim, in the screen's order, whatever is searched for or folded there.
 - A room's list and its matches show each object's price, with its quantity if that isn't 1, even if it's left off the claim.
 - On a phone, the inventory's first object is on the first screen.

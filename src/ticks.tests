@@ -1,10 +1,10 @@
 // Ticks in the inventory last while it's searched, sorted and folded.
 import random
 import test_tabs { BrowserTab, css }
-import server/scenarios { becomes_true }
+import server/scenarios { becomes_true, wait }
 import ./household { Household }
 import ./main { play }
-import ./state { Valuation }
+import ./state { Money, Valuation }
 
 with scenarios, test_tabs
 
@@ -37,12 +37,12 @@ test "whatever is searched for, sorted or folded, the ticks are those that I mad
   play(() => {
     var rng = random.new(seed), ticked = Set<Text>()
     home = Household()
-    _ = home.recall(home.ann, home.kitchen, ["Red pan", "Blue pan", "Red mug"])
+    ids = home.recall(home.ann, home.kitchen, ["Red pan", "Blue pan", "Red mug"])
     _ = home.recall(home.ann, home.garage, ["Red bike", "Blue saw"])
     tab = home.ann.open_tab("/houses/{home.id}/inventory")
-    for _ in 0..25 {
+    for turn in 0..25 {
       shown = shown_in(tab)
-      match rng.below(12) {
+      match rng.below(13) {
         0..=3 => tab.type("Search the inventory", ["", "red", "blue", "pan", "piano"][rng.below(5)])
         4 => tab.click(css("thead button", showing: "Object"))
         5 => if tab.count(css("table button[aria-expanded]", showing: "Kitchen")) == 1 {
@@ -59,6 +59,10 @@ test "whatever is searched for, sorted or folded, the ticks are those that I mad
             _ = if were_ticked { ticked.swap_remove(name) } else { ticked.add(name) }
           }
         }
+        9 => {
+          home.value([ids[turn % 3]], Valuation { price: Money.units(turn) })
+          wait(2s)
+        }
         else => if not shown.is_empty() {
           name = shown[rng.below(shown.size)]
           tab.click("Select {name}")
@@ -70,6 +74,19 @@ test "whatever is searched for, sorted or folded, the ticks are those that I mad
       bar = bar_in(tab).first() else "0 ticked"
       expect bar.starts_with("{ticked.size} ticked") and ticked.keys().all(it => bar.contains(it))
     }
+  })
+}
+
+test "Shift ticks a run of the rows that are shown" {
+  play(() => {
+    home = Household()
+    _ = home.recall(home.ann, home.kitchen, ["Red pan", "Blue pan", "Red mug", "Red jug"])
+    tab = home.ann.open_tab("/houses/{home.id}/inventory")
+    tab.type("Search the inventory", "red")
+    tab.click("Select Red pan")
+    tab.key_down("shift")
+    tab.click("Select Red jug")
+    expect bar_in(tab) == ["3 ticked: Red pan + Red mug + Red jug"]
   })
 }
 

@@ -3,6 +3,9 @@
 button.line-name:hover { color: var(--primary-text) }
 .sent-as { margin-inline-start: 0.25rem }
 .wording > small { display: block }
+.tick-and-name { display: flex; gap: 0.75rem }
+.tick-and-name > :global(input) { flex: none; margin-top: 0.1rem }
+.inventory :global(tr:has(:checked)) { --row-background: var(--tint) }
 
 /* The object's name gets the room that the figures don't need. */
 @media screen and (min-width: 60rem) {

@@ -67,9 +67,19 @@ pub view InventoryTable(
   on.value: Text,
 ) {
   live lines = objects.map(object => Line(object, line_numbers))
-  live table =
+  live table = data_table.table(@lines, line => line.id, columns, is_paged: false)
+
+  // A table unticks the rows that its search hides, so the ticks are kept by one that isn't drawn.
+  live ticks =
     data_table.table(@lines, line => line.id, columns, is_paged: false, selectable: is_organizer)
-  live ticked = objects.filter(object => @table.selected.has(object.id))
+  live ticked = objects.filter(object => @ticks.selected.has(object.id))
+
+  // Selecting all, or a run of rows with Shift, goes by the rows that are shown.
+  task follow_shown_rows {
+    restart on @table.shown
+
+    @ticks.set_shown(@table.shown)
+  }
 
   action download() {
     skip if running
@@ -82,6 +92,7 @@ pub view InventoryTable(
     <data_table.Search table={@table} label="Search the inventory"/>
     if is_organizer {
       <small class="muted">"Listed twice, even in different rooms? Tick both to link them."</small>
+      <label><data_table.PageCheckbox table={@ticks}/>"Select all"</label>
     }
     <div class="row end">
       <button on.click={download()}><Icon name={icons.download}/>"Download"</button>
@@ -97,7 +108,13 @@ pub view InventoryTable(
   >
     view cell(line, field) {
       match field {
-        "name" => <NameCell line={line} is_organizer={is_organizer} on.click={on.value(line.id)}/>
+        "name" => <div class="tick-and-name">
+          if is_organizer {
+            row = data_table.Row { id: line.id, label: line.name, record: line }
+            <data_table.RowCheckbox table={@ticks} row={row}/>
+          }
+          <NameCell line={line} is_organizer={is_organizer} on.click={on.value(line.id)}/>
+        </div>
         "price" => <Amount amount={line.price} currency={currency} class="price"/>
         "amount" => <Amount amount={line.amount} currency={currency} class="amount"/>
         else => "{@table.cell_text(line, field)}"
@@ -114,7 +131,7 @@ pub view InventoryTable(
     house_id={house_id}
     ticked={@ticked}
     currency={currency}
-    on.clear={@table.clear_selection()}
+    on.clear={@ticks.clear_selection()}
   />
 }
 

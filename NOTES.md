@@ -76,7 +76,7 @@ What mustn't reach the insurer, or leave the claim, by mistake:
 - The inventory's ticks last through searching, sorting and folding, and the link bar counts and names those that are out of view too. "Select all" ticks, or unticks, only the rows that are shown, and "Clear" clears every tick. An object that leaves the table, as when it's left off the claim, loses its tick.
 - A printout has every object that's on the claim, in the screen's order, whatever is searched for or folded there.
 - A room's list and its matches show each object's price, with its quantity if that isn't 1, even if it's left off the claim.
-- On a phone, the inventory's first object is on the first screen.
+- On a phone, the inventory's first object is on the first screen. Its names and details wrap, and nothing there scrolls sideways, down to 360 wide.
 - The date of the fire can't be before 1900, or in the future by the device's calendar. It can be corrected after an instalment, even to a day after that was sent. One that's already saved isn't tested again, so it doesn't stop the other details from being saved.
 - Changing the currency doesn't convert any value or what has been paid, and is refused while there's an instalment.
 

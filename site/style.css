@@ -55,6 +55,7 @@ form.row > button { align-self: end }
 }
 
 .wording { min-width: 0; overflow-wrap: anywhere }
+dialog p { overflow-wrap: anywhere }
 
 /* One object. It's hollow if only one person remembered it, so color isn't the only sign. */
 .dot { display: inline-block; flex: none; width: 0.8rem; height: 0.8rem; border-radius: 50%; background: var(--primary-text) }

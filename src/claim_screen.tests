@@ -343,10 +343,12 @@ test "on a phone, the inventory's first object is on the first screen, and the c
     // The notice is longest with a half-typed list too.
     if each(false, true) { _ = home.jot(home.cy, home.kitchen, ["Wok"]) }
     tab = home.ann.open_tab("/houses/{home.id}/inventory")
-    tab.resize(390, 800)
     expect tab.has_text(css(".omissions"), "Garage")
-    first = tab.bounding_box("Value Table")
-    expect first.y + first.height < tab.bounding_box(css("nav")).y
+    for width in [360, 390] {
+      tab.resize(width, 800)
+      first = tab.bounding_box("Value Table")
+      expect first.y + first.height < tab.bounding_box(css("nav")).y
+    }
 
     home.value(kettle, Valuation {
       description: Description("W".repeat(200)),

@@ -69,7 +69,7 @@ test "the inventory fits with the longest words and figures, for an organizer or
 
     _ = record_as(home, home.ann)
     tabs = [copy relative, copy home.ann].map(it => it.open_tab("/houses/{home.id}/inventory"))
-    for width in [360, 390, 600, 768, 780, 960, 1280] {
+    for width in [360, 390, 600, 768, 780, 960, 1100, 1280] {
       for tab in tabs {
         tab.resize(width, 800)
         expect_to_fit(tab)

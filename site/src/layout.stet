@@ -88,7 +88,7 @@ view AccountMenu(name: Str) {
   <div class="row account">
     <menus.Menu class="ghost" aria-label="Your account">
       view label() {
-        <Avatar name={name}/> <span class="wide-only">{name}</span>
+        <Avatar name={name}/> <span class="wide-only own-name">{name}</span>
       }
       <menus.MenuLink href="/">"Your houses"</menus.MenuLink>
       <menus.MenuLink href="/account">"Password"</menus.MenuLink>

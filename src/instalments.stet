@@ -182,6 +182,17 @@ fn work_out_next(db: State, me: Relative) -> (Next, List<SentRow>) {
       == inventory.inventory_for(db, me).total.units
   }
 
+  // An object that's to be sent without details has none in a new or changed row.
+  claim if succeeds {
+    every row in result.1 {
+      not sent_lines.stands(row)
+        or (any object in inventory.inventory_for(db, me).objects {
+          object.entries.map(entry => entry.id).has(row.entry_id)
+            and (not object.valuation.omits_details or row.item.details == "")
+        })
+    }
+  }
+
   objects = inventory.inventory_for(db, me).objects
   proof inventory.lines_share_no_entry(db, me, inventory.visible_objects(db, me), objects)
   rows = sent_lines.next_rows(lines_sent(db, me), ready_among(objects))
@@ -232,6 +243,7 @@ spec fn is_ready_as(object: ShownObject, ready: Ready) -> Bool {
     and object.valuation.price == ready.item.price
     and object.valuation.quantity == ready.item.quantity
     and object.name == ready.item.name
+    and object.notes == ready.item.details
     and object.entries.map(entry => entry.id) == ready.entry_ids
 }
 

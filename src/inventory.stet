@@ -290,6 +290,7 @@ pub spec fn is_line_for(db: State, me: Relative, object: Object, line: ShownObje
       == object.memories.map(memory => (memory.id, memory.wording))
     and line.valuation == valuation_of(db, me, object)
     and (line.amount?.units else 0) == valuations.cents_claimed(line.valuation)
+    and line.amount == amount_of(db, me, object)
     and (not line.valuation.omits_details or line.notes == "")
 }
 
@@ -325,7 +326,14 @@ export query whole(user: User, db: State, house_id: Text) -> Inventory {
 
 // The inventory's total, without the work of showing its lines.
 pub fn total_for(db: State, me: Relative) -> Money {
-  valuations.total(visible_objects(db, me).map(object => valuation_of(db, me, object)))
+  claim result.units
+    == visible_objects(db, me).sum(object => amount_of(db, me, object)?.units else 0)
+
+  visible_objects(db, me).sum(object => amount_of(db, me, object) else 0)
+}
+
+fn amount_of(db: State, me: Relative, object: Object) -> Money? {
+  valuations.amount(valuation_of(db, me, object))
 }
 
 pub fn inventory_for(db: State, me: Relative) -> Inventory {
@@ -347,7 +355,9 @@ pub fn inventory_for(db: State, me: Relative) -> Inventory {
     result.total.units == result.objects.sum(line => valuations.cents_claimed(line.valuation))
   }
 
-  claim if succeeds { result.total == total_for(db, me) }
+  claim if succeeds {
+    if total_for(db, me) returns total { result.total == total }
+  }
 
   // Each room's lines are together.
   claim if succeeds {
@@ -365,6 +375,8 @@ pub fn inventory_for(db: State, me: Relative) -> Inventory {
   var all_shown = visible.map(object => shown(db, me, object))
   spec unsorted = all_shown
   prove unsorted.map(line => line.id) == visible.map(object => object.memories[0].id)
+  prove unsorted.map(line => valuations.cents_claimed(line.valuation))
+    == visible.map(object => amount_of(db, me, object)?.units else 0)
 
   // Two rooms' names can fold alike, as "Cafe" and "Café" do.
   all_shown.sort_by(object => (text_search.fold(object.room), copy object.room))

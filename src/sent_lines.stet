@@ -69,6 +69,9 @@ pub fn next_rows(lines: [SentRow], ready: [Ready]) -> List<SentRow> {
     }
   }
 
+  // A new or changed row has its object just as it is now, details and all.
+  claim every row in result { is_up_to_date(row, ready) }
+
   // The differences take what was being claimed to what the ready objects are worth.
   claim lines.sum(cents_standing) + result.sum(cents_added)
     == ready.sum(object => cents(object.item))
@@ -84,6 +87,7 @@ pub fn next_rows(lines: [SentRow], ready: [Ready]) -> List<SentRow> {
   for done, last in lines {
     invariant every at in 1..rows.size { rows[at - 1].line < rows[at].line }
     invariant every row in rows { row.line <= done and is_in_sequence(lines, row) }
+    invariant every row in rows { is_up_to_date(row, ready) }
     invariant after_sending(lines, rows).size == lines.size
       and are_numbered(after_sending(lines, rows))
     invariant every at in done..lines.size { after_sending(lines, rows)[at] == lines[at] }
@@ -116,6 +120,7 @@ pub fn next_rows(lines: [SentRow], ready: [Ready]) -> List<SentRow> {
   var line: Int = lines.size
   for position, Ready { entry_ids, item } in ready {
     invariant every at in 1..rows.size { rows[at - 1].line < rows[at].line }
+    invariant every row in rows { is_up_to_date(row, ready) }
     invariant lines.size <= line
       and (every row in rows { row.line <= line and is_in_sequence(lines, row) })
     invariant after_sending(lines, rows).size == line and are_numbered(after_sending(lines, rows))

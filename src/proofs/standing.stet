@@ -71,3 +71,7 @@ spec fn are_kept(
         and positions.get(lines[line - 1].entry_id) == position
     })
 }
+
+pub spec fn is_up_to_date(row: SentRow, ready: [Ready]) -> Bool {
+  not stands(row) or (any object in ready { follows(row, object) and row.item == object.item })
+}

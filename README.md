@@ -1,6 +1,6 @@
 # What Was in the Room
 
-After a house fire, a family needs a list of what it lost. Here each relative goes through the rooms alone, with prompts to jog the memory, and sees the others' entries for a room only after finishing it. An organizer links the entries that describe the same object, helped by suggested matches, and adds values. A link that was a mistake can be undone, and its parts come back with their values. The app makes one inventory to print or download, and ranks the rooms by the share of objects that only one person recalled, since those probably hold more. The claim goes to the insurer in numbered instalments, each with just the lines that are new, changed or withdrawn since the last. An organizer enters what the insurer has paid, and the family sees what it still owes, once they've finished the rooms that the instalments need.
+After a house fire, a family needs a list of what it lost. Here each relative goes through the rooms alone, with prompts to jog the memory, and sees the others' entries for a room only after finishing it. An organizer links the entries that describe the same object, helped by suggested matches, and adds values. They can send an object without the details that relatives typed, and are asked before a link lowers the total. A link that was a mistake can be undone, and its parts come back with their values. The app makes one inventory to print or download, and ranks the rooms by the share of objects that only one person recalled, since those probably hold more. The claim goes to the insurer in numbered instalments, each with just the lines that are new, changed or withdrawn since the last. An organizer enters what the insurer has paid, and the family sees what it still owes, once they've finished the rooms that the instalments need.
 
     stet run --watch    # serves it at http://127.0.0.1:8081, and needs Node 22.15 or later
     stet test           # runs the tests. With --scripts, which needs Python 3, it tries the built server too
@@ -27,7 +27,7 @@ Unlinking or undoing gives nothing back to the three limits "in all", but anothe
 
 An account at every limit takes about 220 MB, of which 50 MB is instalments, and more while it's being read. Anyone may still make an account, so a few accounts together can fill a server of 512 MB. Against someone who makes many, let people join only by invitation, as "Putting it online" describes.
 
-Linking two priced objects drops one price, and **a link may drop a price that its maker can't see.** Say that Bo's "Ring" is already linked to Ann's $5,000 one, in a room that he hasn't finished. If he prices an earlier "Band" at $5 and links it to his "Ring", she gets $5. Undoing that link brings hers back.
+Linking two priced objects drops one price. The page asks first if that lowers its maker's total, but **a link may drop a price that its maker can't see.** Say that Bo's "Ring" is already linked to Ann's $5,000 one, in a room that he hasn't finished. If he prices an earlier "Band" at $5 and links it to his "Ring", she gets $5. Undoing that link brings hers back.
 
 ## What's proved
 The proofs are about the server. They trust Stet's store, and say nothing of a call that panics. These gaps apply to all of them, and are only tested:
@@ -45,6 +45,7 @@ The proofs are about the server. They trust Stet's store, and say nothing of a c
 - An entry's own value is only set while it's unlinked, by someone who may see it.
 - An instalment *needs* every room that anyone had finished when it was recorded. Only an organizer who has finished those rooms records it or takes it back.
 - Instalments are numbered from 1, only the latest is taken back, and what's saved of one never changes. The currency doesn't change while there's one.
+- No new fire date or date sent is before 1900. A new instalment isn't dated before the house's fire date, which is the one that heads it.
 - Nothing is added past the limits on houses, joining, rooms, entries or instalments. The proof takes its figures from src/limits.stet, and tests check them.
 - Your *tallies* count your links, values and turned-down matches. Only you add to them, and they never go down or pass their limits. That each one is counted isn't proved.
 
@@ -59,9 +60,10 @@ The proofs are about the server. They trust Stet's store, and say nothing of a c
 - Each finished entry in a room that you've finished is in exactly one of your objects, with just the entries that it's linked to. No other entry is in one.
 - Someone who lists an object twice counts as one person.
 - The inventory has one line for each object, with its entries and its value, and each room's lines are together. Its total is price times quantity, over the lines that are on the claim.
+- A line has no details if its object is to be sent without them.
 - The ranking has each room that you've finished and that has an object on the claim, once. It counts those objects, and the ones that only one person recalled. Rooms go by that share, then by how many only one person recalled, and then in the house's order.
 
-Only tested: a line's name, room and people, that the inventory is sent to the page unchanged, a room's own list, the download, the verdicts, and the lists of unranked rooms.
+Only tested: a line's name, room and people, that it otherwise has its entries' details, that the inventory is sent to the page unchanged, a room's own list, the download, the verdicts, and the lists of unranked rooms.
 
 **Linking and valuing.** The objects that went into a link are its *parts*, and a linked object's *history* is the record of its links and values. Every new link is saved with one. The first four of these assume that the checks in the next section held before the change, and the first also that a new link's id isn't an entry's.
 - Linking puts just the chosen objects' entries in the new object, even hidden ones, and saves a history that has all of each part's.
@@ -69,7 +71,9 @@ Only tested: a line's name, room and people, that the inventory is sent to the p
 - Undoing takes away the link that the organizer was shown, and any later one that was built on it. The other links stay.
 - Valuing links and unlinks nothing. The value is saved for the entries that the organizer saw, and not for hidden ones. The organizer is recorded as having seen only values that were given to those entries.
 - An entry that's alone has its own value.
-- A linked object starts with the figures of the part that NOTES.md names, and has a description if any part does. It then takes each later value that was given to an entry that you may see. One is only passed over to keep a price or a left-off mark that its giver isn't recorded as having seen.
+- A linked object starts with the figures of the part that NOTES.md names, has a description if any part does, and is sent without details just if any part is. It then takes each later value that was given to an entry that you may see. One is only passed over to keep a price or a left-off mark that its giver isn't recorded as having seen.
+
+A link takes no more off your inventory's total than the fall that was sent with it. That's checked on every call, by working out the total before and after. That the page sends only a fall that you agreed to, and names the right price, is only tested.
 
 Three more are proved of one object's history by itself, if its parts share no entry or link. They're the heart of rules 14, 15 and 17 in NOTES.md.
 - A new link comes to what one of its parts did, or to nothing. It's on the claim with a price if any part was.
@@ -80,6 +84,7 @@ Only tested: that those three hold for each person's whole inventory, so that li
 
 **The next instalment.** A line *stands* from when it's sent until it's withdrawn. These start from a list of the lines sent so far. Gathering that list from the recorded instalments is only tested, so it isn't proved that nothing is sent twice.
 - Once the next instalment is added to that list, the standing lines are exactly the inventory's objects that are on the claim with a price. Each has one line, with its name, quantity and price.
+- A new or changed row has no details if its object is to be sent without them.
 - Its differences, added to what the standing lines came to, make the inventory's total.
 - Its rows go by line number, and a new line takes a number that isn't in the list. Any other row is for a line that still stands, and has that line's entry and last total. One that withdraws a line has its words and price as they were last sent.
 
@@ -108,7 +113,9 @@ A change that breaks one of these isn't saved. A new release also tests all the 
 - That you're shown the same whatever was typed, valued, turned down, linked, unlinked, undone or sent where you can't see. The exception is that a value on an object that spans rooms can hint that it does.
 - That the page asks before discarding a value that you may see, and won't finish a list while something is typed but not saved.
 - That a long list can be finished, and only as it was shown. The page sends a fingerprint of it, and of an object's values when it unlinks or undoes.
-- That an instalment is only recorded or taken back as it was shown, and once if two organizers press together. That its date isn't in the future, which the page tests by the device's calendar and the server by the latest time zone's.
+- That an instalment is only recorded or taken back as it was shown, and once if two organizers press together.
+- That neither an instalment's date nor the fire's is in the future, which the page tests by the device's calendar and the server by the latest time zone's. That a fire date which is already saved still opens, and can be corrected.
+- That the page asks just when a link would lower your total, and that the inventory's ticks last through any searching, sorting and folding.
 - That a value dialog stays closed once its object has gone.
 - That the printout has the download's objects, whatever is searched for or folded.
 - Which matches are suggested. Leaving one of a pair off the claim doesn't hide it. They're guesses, and can miss a pair in a room that repeats a word many times.
@@ -117,7 +124,8 @@ A change that breaks one of these isn't saved. A new release also tests all the 
 - A house of 4,800 entries, on the built server, and all of them linked as one object.
 - Instalments of 4,800 rows, on the screen, on paper and in the download. slow/large_claim.py tries them and their balance on the built server, even with an earlier release's data, and has to be run by hand.
 - That no download has a payment in it.
-- That the Claim screen and "Your houses" fit across a phone, that an instalment's row takes five lines at most there, and that the inventory's first object is on its first screen.
+- That the Claim screen and "Your houses" fit across a phone, that an instalment's row takes five lines at most there unless long words or amounts wrap, and that the inventory's first object is on its first screen.
+- That nothing in the inventory scrolls sideways, from 360 wide, even with the longest words and figures.
 - That linked objects' histories grow no faster than the tallies, and that houses started before there were limits are counted.
 - That a built server of 512 MB goes on taking a family's entries while a stranger reaches the limits on houses, rooms, entries, links, values, matches, instalments and changes.
 
@@ -126,7 +134,7 @@ The app can't stop a relative from finishing a room with an empty list in order 
 ## Finding your way
 src/ is the server. Start with state.stet, which has the data, rules.stet and invariants.stet, and access.stet, which says who may see what. objects.stet and ranking.stet do the counting, and histories.stet and valuations.stet work out what a linked object is worth. sent_lines.stet works out an instalment's rows, and instalments.stet records them. payments.stet has what's paid and still owed. src/proofs/ has the longer proofs, and the terms that they use. site/src/ is the page, with a file for each screen. The .tests files are the tests.
 
-The page uses Stet's look, data table, dialogs, menus, toasts, avatars and icons. It leaves out the data table's grid, since an organizer needs to see what everyone wrote while valuing an object, often on a phone, which a dialog does better. The printouts are plain tables, since a data table prints only what a search or a fold leaves, and prints blank rows if the screen hides it. The page also leaves out the combobox, since suggestions while typing would steer people's memories, and tabs, since each screen has its own address.
+The page uses Stet's look, data table, dialogs, menus, toasts, avatars and icons. It leaves out the data table's grid, since an organizer needs to see what everyone wrote while valuing an object, often on a phone, which a dialog does better. The inventory's ticks are kept by a second data table that isn't drawn, since a table unticks the rows that its search hides. The printouts are plain tables, since a data table prints only what a search or a fold leaves, and prints blank rows if the screen hides it. The page also leaves out the combobox, since suggestions while typing would steer people's memories, and tabs, since each screen has its own address.
 
 ## Putting it online
 Stet's pages are experimental. Anyone who can get mail can make an account, and the limits above are for each account. If strangers can reach the server, it's safer to have people join by invitation. To let in only the people that staff invite, set `anyone_may_join` to false in share/joining.stet.

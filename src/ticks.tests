@@ -32,7 +32,10 @@ test "two objects that are found by different searches are linked" {
   })
 }
 
-test "whatever is searched for, sorted or folded, the ticks are those that I made" (seed: u16) {
+// Each run takes several seconds, in a real browser.
+type Seed = Int where 0 <= it < 16
+
+test "whatever is searched for, sorted or folded, the ticks are those that I made" (seed: Seed) {
   set_time_limit(2m)
   play(() => {
     var rng = random.new(seed), ticked = Set<Text>()

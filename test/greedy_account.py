@@ -70,7 +70,8 @@ def pile_up_turned_down(mal, house_id):
     ids = [shown["id"] for shown in objects_in(mal, house_id)]
     objects = [ids[start::33] for start in range(33)]
     for entry_ids in objects:
-        mal.call("linking/link", house_id=house_id, seen=[pick([id]) for id in entry_ids])
+        seen = [pick([id]) for id in entry_ids]
+        mal.call("linking/link", house_id=house_id, seen=seen, agreed_fall="999.00")
     pairs = list(itertools.combinations(map(pick, objects), 2))
     turn_down = lambda number: mal.call("matches/turn_down", house_id=house_id, seen=pairs[number])
     assert pile_up("50,000 matches", turn_down, len(pairs)) == 500

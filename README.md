@@ -121,7 +121,7 @@ A change that breaks one of these isn't saved. A new release also tests all the 
 - Which matches are suggested. Leaving one of a pair off the claim doesn't hide it. They're guesses, and can miss a pair in a room that repeats a word many times.
 - That families are kept apart on every route.
 - The screens' lists and figures, stale screens, two organizers at once, lost replies, crashes and restarts.
-- A house of 4,800 entries, on the built server, and all of them linked as one object.
+- A house of 4,800 entries, on the built server, and all of them linked as one object. On the page, all of them are ticked, searched and asked about.
 - Instalments of 4,800 rows, on the screen, on paper and in the download. slow/large_claim.py tries them and their balance on the built server, even with an earlier release's data, and has to be run by hand.
 - That no download has a payment in it.
 - That the Claim screen and "Your houses" fit across a phone, that an instalment's row takes five lines at most there unless long words or amounts wrap, and that the inventory's first object is on its first screen.

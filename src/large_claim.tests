@@ -101,3 +101,28 @@ test "an instalment of 4,800 rows has them all on the screen, on paper and in it
     }
   })
 }
+
+// Showing the object that they'd make takes more steps than a scene allows a request, so
+// test/large_house.py makes such a link on the built server.
+test "4,800 ticks last through a search, and linking them all is asked about"
+    with scenarios, test_tabs {
+  set_time_limit(10m)
+  scenarios.run(either_main, settings: scene_settings(), () => {
+    home = Household()
+    for number in 1..=4_800 { _ = home.jot(home.ann, home.kitchen, ["Thing {number}"]) }
+    _ = home.recall(home.ann, home.kitchen, [])
+    price_all_at(home, 10)
+    tab = home.ann.open_tab("/houses/{home.id}/inventory")
+    tab.resize(360, 800)
+    tab.click("Select all rows shown")
+    tab.scroll_by(css("html"), 0.0, 1_000_000.0)
+    expect becomes_true(5s, () => tab.texts(css(".line-name")).last() == "Thing 4800")
+    tab.type("Search the inventory", "4800")
+    tab.click("Select Thing 4800")
+    expect tab.is_visible("4,799 ticked")
+    tab.click("Link as one object")
+    expect tab.has_text(css("dialog"), "“Thing 1” stays, so the total falls by $47,980.00.")
+    tab.click("Cancel")
+    expect tab.is_visible("4,799 ticked")
+  })
+}

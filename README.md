@@ -127,7 +127,7 @@ A change that breaks one of these isn't saved. A new release also tests all the 
 - That the Claim screen and "Your houses" fit across a phone, that an instalment's row takes five lines at most there unless long words or amounts wrap, and that the inventory's first object is on its first screen.
 - That nothing in the inventory scrolls sideways, from 360 wide, even with the longest words and figures.
 - That linked objects' histories grow no faster than the tallies, and that houses started before there were limits are counted.
-- That a built server of 512 MB goes on taking a family's entries while a stranger reaches the limits on houses, rooms, entries, links, values, matches, instalments and changes.
+- That a built server of 512 MB goes on taking a family's entries while a stranger reaches the limits on houses, rooms, entries, links, values, matches, instalments and changes. slow/greedy_account.py tries that, and has to be run by hand.
 
 The app can't stop a relative from finishing a room with an empty list in order to look, or from using a second account. Ids begin with a time, so they show roughly when an entry was typed.
 

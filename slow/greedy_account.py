@@ -2,11 +2,17 @@
 """One account saves all that it can on a server of 512 MB, while another family adds entries.
 
 Each pile has to end in a refusal that names its limit.
+
+It can take minutes, so the gate doesn't run it. Run it in an empty folder, with a free port in
+PORT and the built server in PROGRAM.
 """
 import itertools
+import os
+import sys
 import threading
 from concurrent.futures import ThreadPoolExecutor
 
+sys.path.append(os.path.join(os.path.dirname(__file__), "..", "test"))
 from serving import BLANK, Person, Refused, running_server
 
 LONGEST = {"text": "🔥" * 200, "note": "🔥" * 500}

@@ -87,6 +87,43 @@ test "a link that asked nothing doesn't drop a price that overtakes it" {
   })
 }
 
+test "the price that stays is the first one that's on the claim, whatever order they're ticked in" {
+  play(() => {
+    home = Household()
+    ids = home.recall(home.ann, home.kitchen, ["Safe", "Chairs", "Seats"])
+    home.value([ids[0]], Valuation { price: 500, is_left_off: true })
+    home.value([ids[1]], Valuation { price: 85, quantity: 6 })
+    home.value([ids[2]], Valuation { price: 600 })
+    tab = home.ann.open_tab("/houses/{home.id}/rooms/{home.kitchen}")
+    for name in ["Seats", "Safe", "Chairs"] { tab.click("Tick {name} (Ann)") }
+    tab.click("Link as one object")
+    expect question_in(tab)
+      == ["Only the $510.00 of “Chairs” stays, so the total falls by $600.00."]
+    tab.click("Link")
+    expect home.objects(home.ann, home.kitchen).map(it => (copy it.name, copy it.valuation))
+      == [("Safe", Valuation { price: 85, quantity: 6 })]
+  })
+}
+
+test "a price of 0 stays like any other, and a link is still made if its fall has shrunk" {
+  play(() => {
+    home = Household()
+    ids = home.recall(home.ann, home.kitchen, ["Jar", "Vase", "Pot"])
+    for id in [copy ids[0], copy ids[2]] { home.value([id], Valuation { price: 0 }) }
+    home.value([ids[1]], Valuation { price: 300 })
+    tab = home.ann.open_tab("/houses/{home.id}/inventory")
+    for target in ["Select Vase", "Select Pot", "Link as one object"] { tab.click(target) }
+    expect question_in(tab).is_empty() and tab.texts(css(".stats dd")) == ["2", "$300.00", "0"]
+
+    for target in ["Select Vase", "Select Jar", "Link as one object"] { tab.click(target) }
+    expect question_in(tab) == ["Only the $0.00 of “Jar” stays, so the total falls by $300.00."]
+    home.value(ids[1..], Valuation { price: 200 })
+    wait(each(0s, 2s))  // By then her screen has followed.
+    tab.click("Link")
+    expect tab.texts(css(".line-name")) == ["Jar"] and tab.texts(css(".amount")) == ["$0.00"]
+  })
+}
+
 // Two or three of these, in any order.
 fn some_of(objects: [ShownObject], edit rng: random.Rng) -> List<ShownObject> {
   var shuffled = objects.list()

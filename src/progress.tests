@@ -1,5 +1,6 @@
 import test_tabs { css }
 import server/scenarios { becomes_true }
+import ./claimants { sheet_rows }
 import ./family
 import ./household { Household, person_id }
 import ./main { play }
@@ -47,6 +48,30 @@ test "someone who was removed is still named where they finished a list" with te
     tab.click("Kitchen")
     expect tab.texts(css(".recall")) == ["Only Bo"]
     expect tab.is_visible("Everyone has finished this room.")
+  })
+}
+
+test "the inventory, the Claim screen and the download each name the half-typed lists"
+    with test_tabs {
+  play(() => {
+    home = Household()
+    _ = home.recall(home.ann, home.kitchen, ["Wok"])
+    _ = home.jot(home.bo, home.kitchen, ["Pan"])
+    _ = home.jot(home.ann, home.kitchen, ["Mug"])
+    _ = home.jot(home.cy, home.garage, ["Saw"])
+    tab = home.ann.open_tab("/houses/{home.id}/inventory")
+    expect tab.texts(css(".omissions p")).last()
+      == "These lists will be added when they're finished: Kitchen (Ann and Bo)."
+    tab.click("Download")
+    expect sheet_rows(tab.downloads()[0].text())[2..] == [
+      ",Total,,,,,0.00",
+      "Living room,Not included, as you haven't finished this room",
+      "Garage,Not included, as you haven't finished this room",
+      "Kitchen,Not included, as these lists aren't finished: Ann, Bo",
+    ]
+
+    tab.click("Claim")
+    expect tab.is_visible("These lists aren't finished: Kitchen (Ann and Bo); Garage (Cy).")
   })
 }
 

@@ -1,5 +1,6 @@
 import test_tabs { css }
 import server/scenarios { becomes_true, consistently }
+import ./claim_screen { rows_in }
 import ./family
 import ./household { Household, person_id, pick }
 import ./gaps
@@ -120,6 +121,28 @@ test "the organizer values one object after another, and the totals add up" with
     tab.click("Leave it off the claim")
     tab.click("Save")
     expect tab.texts(css(".stats dd")) == ["5", "$1,805.96", "1"]
+  })
+}
+
+test "an object awaits a price on every screen, unless it's left off or priced, even at 0"
+    with test_tabs {
+  play(() => {
+    home = Household()
+    ids = home.recall(home.ann, home.kitchen, ["Wok", "Safe", "Jar", "Kettle"])
+    home.value([ids[1]], Valuation { is_left_off: true })
+    home.value([ids[2]], Valuation { price: 0 })
+    tab = home.ann.open_tab("/houses/{home.id}/claim")
+    expect tab.texts(css(".not-included p")) == ["2 objects await a price."]
+    expect rows_in(tab) == ["1|New|Kitchen|Jar||1|$0.00|$0.00|$0.00|$0.00"]
+
+    tab.click("Inventory")
+    expect tab.texts(css(".stats > div")) == ["Objects 3", "Total value $0.00", "Not valued yet 2"]
+    tab.click("Add values")
+    expect tab.texts(css("dialog h2")) == ["Wok"]
+    tab.type("Value of each (USD)", "20")
+    tab.click("Save and next")
+    expect tab.texts(css("dialog h2")) == ["Kettle"]
+    expect tab.texts(css("dialog footer button")) == ["Save", "Cancel"]
   })
 }
 

@@ -83,6 +83,25 @@ test "the option isn't a change, and only reaches the insurer with one" {
   })
 }
 
+test "a linked object's details are trimmed and joined, and stay on the row that withdraws it" {
+  play(() => {
+    home = Household()
+    desks = [Note(" Oak "), "  ", "Wobbly"].map(note => list_with(home, home.ann, "Desk", note))
+    desk = desks.flat_map(ids => copy ids)
+    home.link(desks)
+    home.value(desk, Valuation { price: 400 })
+    expect sheet_rows(download(home, home.ann, record_as(home, home.ann)))[6]
+      == "1,New,Kitchen,Desk,Oak; Wobbly,1,400.00,400.00,0.00,400.00"
+
+    home.value(desk, Valuation { price: 400, omits_details: true, is_left_off: true })
+    expect sheet_rows(download(home, home.ann, record_as(home, home.ann)))[6..] == [
+      "1,Withdrawn,Kitchen,Desk,Oak; Wobbly,0,400.00,0.00,400.00,-400.00",
+      ",,,This instalment,,,,,,-400.00",
+      ",,,Claim so far,,,,,,0.00",
+    ]
+  })
+}
+
 test "a linked object has the option if any part does, and each part gets its own back" {
   play(() => {
     home = Household()

@@ -3,6 +3,7 @@ import calls { Edit, Seen }
 import csv
 import time
 import server/scenarios { TestClient }
+import ../share/money { Money }
 import ./family
 import ./household { Household, person_id }
 import ./houses { HouseDetails }
@@ -10,7 +11,7 @@ import ./instalments { Claim, Next, Sent, Sheet }
 import ./payments { Balance }
 import ./rooms
 import ./spreadsheet
-import ./state { Money, Paid, Valuation }
+import ./state { Paid, Valuation }
 
 pub fn day(text: Str) -> time.Date { time.Date.parse(text) else panic("it's a date") }
 

@@ -2,12 +2,13 @@
 import random
 import test_tabs { BrowserTab, css }
 import server/scenarios { wait }
+import ../share/money { Money }
 import ./bench { entry_ids, random_value }
 import ./family
 import ./household { Household, person_id }
 import ./inventory { ShownObject }
 import ./main { play }
-import ./state { Money, Valuation }
+import ./state { Valuation }
 
 with scenarios, test_tabs
 

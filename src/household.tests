@@ -1,6 +1,7 @@
 // The family that most scenes start from.
 import calls { Edit, Seen }
 import server/scenarios { TestClient }
+import ../share/money { Money }
 import ./account { joined }
 import ./family
 import ./houses
@@ -8,7 +9,7 @@ import ./inventory { LinkedPick, Pick, ShownObject }
 import ./linking
 import ./passes
 import ./rooms
-import ./state { EntryText, Money, Valuation, Wording }
+import ./state { EntryText, Valuation, Wording }
 import ./valuing
 
 // Ann is the organizer.

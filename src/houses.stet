@@ -2,11 +2,12 @@
 import calls { Edit }
 import time
 import server/backend { Now, Tx, User }
+import ../share/money { Currency }
 import ../share/room_kinds { RoomKind }
 import ./access
 import ./limits
 import ./payments { Balance }
-import ./state { ClaimNumber, Currency, House, HouseName, Membership, Room, RoomName, State }
+import ./state { ClaimNumber, House, HouseName, Membership, Room, RoomName, State }
 
 pub data HouseDetails {
   name: HouseName,

@@ -6,6 +6,7 @@ import json { Json }
 import time
 import server/backend { Now, Tx, User }
 import server/private_rows { Private }
+import ../share/money { Currency, Money }
 import ./access { Relative }
 import ./fingerprints
 import ./houses { HouseDetails }
@@ -13,7 +14,7 @@ import ./inventory { ShownObject }
 import ./limits
 import ./rooms { ShownRoom }
 import ./sent_lines { Ready }
-import ./state { Currency, Instalment, Item, LineStatus, Money, SentRow, State, Statement }
+import ./state { Instalment, Item, LineStatus, SentRow, State, Statement }
 import ./valuations
 
 pub data ShownRow {

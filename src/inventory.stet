@@ -5,13 +5,14 @@ part proofs/apart
 import calls { Seen }
 import text_search
 import server/backend { User }
+import ../share/money { Money }
 import ./access { Relative }
 import ./account
 import ./fingerprints
 import ./histories { HeldValue, OwnValues, Worth }
 import ./objects { Memory, Object }
 import ./rooms { ShownRoom }
-import ./state { Link, Money, State, Valuation, Wording }
+import ./state { Link, State, Valuation, Wording }
 import ./valuations
 
 pub data ShownEntry { key id: Text, wording: Wording, author: Text, room: Text, pass: Int }

@@ -5,12 +5,13 @@ part proofs/in_step
 import calls { Seen }
 import server/backend { Tx, User }
 import server/private_rows { Private }
+import ../share/money { Money }
 import ./access { Relative }
 import ./histories
 import ./inventory { LinkedPick, Pick }
 import ./limits
 import ./objects { Object }
-import ./state { History, Link, Money, Part, SavedHistory, State }
+import ./state { History, Link, Part, SavedHistory, State }
 
 // The linked object keeps one price. `agreed_fall` is the most that the caller has agreed to let
 // the others take off their total.

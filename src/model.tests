@@ -4,6 +4,7 @@ import calls { CallError, Edit, Seen }
 import csv
 import random
 import server/scenarios { TestClient }
+import ../share/money { Money }
 import ./claimants { balance, claim_for, day, download, row_texts, sheet_rows }
 import ./family
 import ./gaps { Gaps }
@@ -17,7 +18,7 @@ import ./passes { OwnEntry }
 import ./payments { Balance }
 import ./progress { Progress, RoomProgress }
 import ./spreadsheet
-import ./state { EntryText, FamilyRole, Money, Note, Paid, Valuation, Wording }
+import ./state { EntryText, FamilyRole, Note, Paid, Valuation, Wording }
 import ./valuing
 
 type Person = Int where 0 <= it <= 3

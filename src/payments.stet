@@ -1,9 +1,10 @@
 // What the insurer has paid, and what it still owes.
 import calls { Edit }
 import server/backend { User }
+import ../share/money { Money }
 import ./access { Relative }
 import ./sent_lines
-import ./state { Money, Paid, State }
+import ./state { Paid, State }
 
 // `owed` is negative if the insurer has paid ahead. It would give `sent` away, so both are none
 // until the caller may see every recorded instalment.

@@ -2,7 +2,8 @@
 // `lines` has the last row that was sent for each line, in order, even for a withdrawn one.
 part proofs/standing
 
-import ./state { Item, LineStatus, Money, SentRow }
+import ../share/money { Money }
+import ./state { Item, LineStatus, SentRow }
 
 // An object that's on the claim with a price. Its oldest entry comes first.
 pub data Ready { entry_ids: List<Text>, item: Item } where entry_ids.size >= 1

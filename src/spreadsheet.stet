@@ -1,11 +1,12 @@
 // The claim and its instalments as CSV files, for the insurer.
 import csv
 import server/backend { User }
+import ../share/money { Money }
 import ./access
 import ./instalments { Opened, ShownRow }
 import ./inventory { ShownObject }
 import ./progress { RoomProgress }
-import ./state { Money, State }
+import ./state { State }
 
 // Without this, Excel shows letters outside ASCII wrongly.
 const byte_order_mark = "\u{feff}"
@@ -13,7 +14,7 @@ const byte_order_mark = "\u{feff}"
 export query of_claim(user: User, db: State, house_id: Text) -> Text {
   me = access.relative(db, user, house_id)
   whole = inventory.inventory_for(db, me)
-  currency = access.house(db, me).currency.name.upper_ascii()
+  currency = access.house(db, me).currency.code()
 
   // A sheet for people keeps an entry such as "=1+1" from running as a formula.
   var sheet = csv.Writer.for_people(',', [:words, :words, :words, :words])
@@ -82,7 +83,7 @@ export query of_instalment(user: User, db: State, house_id: Text, number: Int) -
   dated.write_row(padded("Date sent", "{sent_on}"))
 
   var table = csv.Writer.for_people(',', [:general, :words, :words, :words, :words])
-  currency = sheet.currency.name.upper_ascii()
+  currency = sheet.currency.code()
   amounts = ["Each", "Total", "Sent before", "Difference"].map(label => "{label} ({currency})")
   table.write_row(["Line", "Status", "Room", "Object", "Details", "Quantity"] + amounts)
   for row in sheet.rows { table.write_row(row_cells(row)) }

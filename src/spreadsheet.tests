@@ -1,10 +1,11 @@
 import test_tabs { css }
 import server/scenarios
+import ../share/money { Money }
 import ./household { Household }
 import ./main { play }
 import ./passes
 import ./rooms { RoomDetails }
-import ./state { Money, Valuation, Wording }
+import ./state { Valuation, Wording }
 
 with scenarios
 

@@ -10,6 +10,7 @@ import server/members
 import server/private_rows { Private }
 import server/saved_state
 import server/store
+import ../share/money { Currency, Money }
 import ../share/room_kinds { RoomKind }
 import ./histories
 import ./limits
@@ -25,7 +26,6 @@ pub type HouseName = Text
   where not it.is_blank() and it.char_count() <= 80, "Name the house, in up to 80 characters."
 
 pub type ClaimNumber = Text where it.char_count() <= 60, "Keep the claim number to 60 characters."
-pub type Currency = usd | eur | gbp | cad | aud | nzd | chf
 
 pub data House {
   name: HouseName,
@@ -83,7 +83,6 @@ pub LinkIndexes is store.Indexes<(Text, Text), Text> {
 
 // ## Values
 
-pub type Money = Decimal(2)
 pub type Price = Money where 0 <= it <= 10_000_000, "Enter an amount from 0 to 10,000,000."
 pub type Quantity = Int where 1 <= it <= 9_999, "Enter a quantity from 1 to 9,999."
 pub type Description = Text where it.char_count() <= 200, "Keep the description to 200 characters."

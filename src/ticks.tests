@@ -2,9 +2,10 @@
 import random
 import test_tabs { BrowserTab, css }
 import server/scenarios { becomes_true, wait }
+import ../share/money { Money }
 import ./household { Household }
 import ./main { play }
-import ./state { Money, Valuation }
+import ./state { Valuation }
 
 with scenarios, test_tabs
 

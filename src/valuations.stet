@@ -1,5 +1,6 @@
 // What an object is worth on the claim, and what the claim comes to.
-import ./state { Money, Valuation }
+import ../share/money { Money }
+import ./state { Valuation }
 
 // A linked object that hasn't been valued itself borrows from its parts, which are given in order.
 // Nothing is copied, so each part takes its own value away with it when it's unlinked.

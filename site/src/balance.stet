@@ -1,10 +1,11 @@
 // Where things stand with the insurer, and the form for what it has paid.
 import editing { Draft }
 import widgets/toasts
+import ../../share/money { Currency, Money }
 import ../../src/payments { Balance }
-import ../../src/state { Currency, Money, Paid }
+import ../../src/state { Paid }
 import ./layout { Field }
-import ./money { money_text }
+import ./money_words { money_text }
 
 // Returns what to call the balance, and its figure.
 pub fn balance_words(owed: Money, currency: Currency) -> (Text, Text) {
@@ -38,7 +39,7 @@ pub view PaidForm(house_id: Text, paid: Paid, currency: Currency) {
     }
   >
     <Field
-      label="Paid so far ({currency.name.upper_ascii()})"
+      label="Paid so far ({currency.code()})"
       inputmode="decimal"
       value={edit @draft}
       required

@@ -4,18 +4,18 @@ import locale
 import time
 import widgets/dialog
 import widgets/toasts
+import ../../share/money { Currency }
 import ../../src/houses
 import ../../src/instalments { Listed, Next, Sent }
 import ../../src/payments
 import ../../src/progress { RoomProgress }
 import ../../src/rooms { ShownRoom }
-import ../../src/state { Currency }
 import ./balance { Figures, PaidForm }
 import ./calendar { check_has_come, local_today }
 import ./instalment_screen { DownloadButton }
 import ./inventory_screen { unfinished_lists }
 import ./layout { Field, HouseLayout }
-import ./money { money_text }
+import ./money_words { money_text }
 import ./sheet_table { SheetTable, Sums }
 
 view ClaimScreen(house_id: Text) at "/houses/{house_id}/claim" in HouseLayout {

@@ -3,9 +3,9 @@ import calls { Edit }
 import editing { Draft }
 import form_state
 import widgets/toasts
+import ../../share/money { Currency }
 import ../../src/houses { HouseDetails, ShownHouse }
 import ../../src/rooms
-import ../../src/state { Currency }
 import ./calendar { check_has_come }
 import ./layout { Field, HouseLayout }
 import ./room_editor { RoomEditor }
@@ -59,7 +59,7 @@ view DetailsForm(house: ShownHouse) {
       "Currency"
       <select value={edit @draft.currency}>
         for currency in Currency.all {
-          <option value={currency.name}>{currency.name.upper_ascii()}</option>
+          <option value={currency.name}>{currency.code()}</option>
         }
       </select>
     </label>

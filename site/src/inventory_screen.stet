@@ -7,7 +7,7 @@ import ../../src/inventory { ShownObject }
 import ../../src/progress { RoomProgress }
 import ./inventory_table { InventoryTable, SentAs, sent_as }
 import ./layout { HouseLayout }
-import ./money { money_text }
+import ./money_words { money_text }
 import ./rooms_screen { names_of }
 import ./value_dialog { ValueDialog }
 

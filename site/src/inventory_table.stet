@@ -4,11 +4,11 @@ import fields
 import icons { Icon }
 import locale
 import extra/data_table
+import ../../share/money { Currency, Money }
 import ../../src/inventory { ShownObject }
 import ../../src/spreadsheet
-import ../../src/state { Currency, Money }
 import ./link_bar { LinkBar }
-import ./money { money_text }
+import ./money_words { money_text }
 
 // `entry_texts` has every entry's words, so that a search finds an object by any of its names.
 pub data Line {

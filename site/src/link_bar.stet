@@ -3,10 +3,10 @@ import calls
 import icons { Icon }
 import widgets/dialog
 import widgets/toasts
+import ../../share/money { Currency, Money }
 import ../../src/inventory { Pick, ShownObject }
 import ../../src/linking
-import ../../src/state { Currency, Money }
-import ./money { money_text }
+import ./money_words { money_text }
 
 pub fn pick_of(object: ShownObject) -> Pick {
   Pick { entry_ids: object.entries.map(entry => copy entry.id) }

@@ -1,10 +1,10 @@
 // Possible matches, which an organizer answers one at a time.
 import calls
 import locale
+import ../../share/money { Currency }
 import ../../src/inventory { ShownObject }
 import ../../src/linking
 import ../../src/matches { Match }
-import ../../src/state { Currency }
 import ./link_bar { agree_to_fall, pick_of }
 import ./object_row { PriceTag }
 

@@ -2,12 +2,13 @@
 import calls
 import locale
 import widgets/dialog
+import ../../share/money { Currency }
 import ../../src/histories { HeldValue }
 import ../../src/inventory { LinkedPick, ShownEntry, ShownObject }
 import ../../src/linking
-import ../../src/state { Currency, Valuation }
+import ../../src/state { Valuation }
 import ./link_bar { pick_of }
-import ./money { money_text }
+import ./money_words { money_text }
 
 // `room` is the name of the room whose list this is.
 pub view ObjectRow(

@@ -1,11 +1,11 @@
 // What the whole family remembered in one room.
 import icons { Icon }
 import locale
+import ../../share/money { Currency }
 import ../../src/gaps { RankedRoom }
 import ../../src/houses
 import ../../src/inventory { ShownObject }
 import ../../src/progress { RoomProgress }
-import ../../src/state { Currency }
 import ./gaps_screen { Verdict }
 import ./layout { HouseLayout }
 import ./link_bar { LinkBar }

@@ -1,8 +1,8 @@
 // An instalment's rows, and the two sums that end it.
 import extra/data_table
+import ../../share/money { Currency }
 import ../../src/instalments { Sheet, ShownRow }
-import ../../src/state { Currency }
-import ./money { money_text }
+import ./money_words { money_text }
 
 const columns: List<data_table.Column> = [
   column("line", "Line", width: 56, is_figure: true),

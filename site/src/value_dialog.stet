@@ -2,12 +2,13 @@
 import calls
 import editing { Draft }
 import widgets/dialog
+import ../../share/money { Currency }
 import ../../src/inventory { PassedOver, ShownObject }
-import ../../src/state { Currency, Valuation }
+import ../../src/state { Valuation }
 import ../../src/valuing
 import ./layout { Field }
 import ./link_bar { pick_of }
-import ./money { money_text }
+import ./money_words { money_text }
 import ./object_row { Source, value_name }
 
 // With `has_next`, saving offers to go straight on to the next object that has no price.
@@ -50,7 +51,7 @@ pub view ValueDialog(
       <div class="figures">
         <Field label="Quantity" inputmode="numeric" value={edit @draft.quantity} required/>
         <Field
-          label="Value of each ({currency.name.upper_ascii()})"
+          label="Value of each ({currency.code()})"
           inputmode="decimal"
           value={edit @draft.price}
           autofocus

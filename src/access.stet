@@ -3,11 +3,12 @@
 import calls
 import server/backend { User }
 import server/private_rows { Private }
+import ../share/valuations { Valuation }
 import ./histories
 import ./objects { Memory }
 import ./state {
   Entry, FamilyRole, GivenValue, History, House, Instalment, Link, Membership, Paid, Part, Room,
-  State, Statement, Valuation, Wording,
+  State, Statement, Wording,
 }
 
 // A caller who is in a house's family. Only this module can make one, so an export can't skip the

@@ -4,6 +4,7 @@ import server/access_test { Customer }
 import server/request_search
 import server/scenarios { TestClient, anonymous }
 import server/two_worlds
+import ../share/valuations { Valuation }
 import ./account { joined, signed_in }
 import ./family
 import ./household { let_in, person_id, pick }
@@ -17,7 +18,7 @@ import ./passes { OwnEntry }
 import ./payments
 import ./people { invited }
 import ./rooms { RoomDetails, ShownRoom }
-import ./state { Valuation, Wording }
+import ./state { Wording }
 import ./valuing
 import ./spreadsheet
 

@@ -1,13 +1,14 @@
 // The ticket's scenes about what's still owed, as the screens show it.
 import test_tabs { BrowserTab, css }
 import server/scenarios { TestClient, wait }
+import ../share/valuations { Valuation }
 import ./claimants { Claimants, balance, enter_paid, record_as, set_details, the_start }
 import ./family
 import ./household { Household, person_id }
 import ./houses { HouseDetails }
 import ./main { play }
 import ./rooms
-import ./state { HouseName, Valuation }
+import ./state { HouseName }
 
 with scenarios, test_tabs
 

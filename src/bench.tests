@@ -7,6 +7,7 @@ import server/backend
 import server/private_rows { Private }
 import server/saved_state
 import ../share/money { Money }
+import ../share/valuations { Valuation }
 import ./gaps { Gaps }
 import ./household { any_fall, pick }
 import ./instalments
@@ -14,7 +15,7 @@ import ./inventory { Inventory, LinkedPick, ShownObject }
 import ./linking
 import ./matches { Matches }
 import ./spreadsheet
-import ./state { Entry, EntryText, House, Membership, Room, State, Valuation, Wording }
+import ./state { Entry, EntryText, House, Membership, Room, State, Wording }
 import ./valuing
 
 // They're all organizers. Ann has finished both rooms, Bo the garage, and Cy the kitchen.

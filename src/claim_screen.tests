@@ -1,5 +1,6 @@
 import test_tabs { BrowserTab, css }
 import server/scenarios { becomes_true, wait }
+import ../share/valuations { Description, Valuation }
 import ./claimants {
   Claimants, amounts, claim_for, day, download, enter_paid, record_as, seen_sent, set_details,
   the_start,
@@ -9,7 +10,7 @@ import ./houses { HouseDetails }
 import ./instalments
 import ./main { play }
 import ./passes
-import ./state { Description, HouseName, Valuation, Wording }
+import ./state { HouseName, Wording }
 
 with scenarios, test_tabs
 

@@ -4,6 +4,7 @@ import csv
 import time
 import server/scenarios { TestClient }
 import ../share/money { Money }
+import ../share/valuations { Valuation }
 import ./family
 import ./household { Household, person_id }
 import ./houses { HouseDetails }
@@ -11,7 +12,7 @@ import ./instalments { Claim, Next, Sent, Sheet }
 import ./payments { Balance }
 import ./rooms
 import ./spreadsheet
-import ./state { Paid, Valuation }
+import ./state { Paid }
 
 pub fn day(text: Str) -> time.Date { time.Date.parse(text) else panic("it's a date") }
 

@@ -5,13 +5,14 @@ import time
 import server/backend
 import server/saved_state
 import server/scenarios { wait }
+import ../share/valuations { Valuation }
 import ./account { sign_in_by_form }
 import ./bench { Bench }
 import ./claimants { Claimants, claim_for, day, download, record_as, set_details }
 import ./houses { HouseDetails }
 import ./instalments
 import ./main { play }
-import ./state { House, Valuation }
+import ./state { House }
 
 with scenarios
 

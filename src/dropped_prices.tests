@@ -3,12 +3,12 @@ import random
 import test_tabs { BrowserTab, css }
 import server/scenarios { wait }
 import ../share/money { Money }
+import ../share/valuations { Valuation }
 import ./bench { entry_ids, random_value }
 import ./family
 import ./household { Household, person_id }
 import ./inventory { ShownObject }
 import ./main { play }
-import ./state { Valuation }
 
 with scenarios, test_tabs
 

@@ -1,9 +1,9 @@
 // Random changes are made to two copies of a house, but those that Bo mustn't learn of to only one.
 // He sees only the garage, and has to be shown the same in both after every change.
 import random
+import ../share/valuations { Valuation }
 import ./bench { Bench, Move, Person, entry_ids, random_move, random_value }
 import ./inventory { ShownObject }
-import ./state { Valuation }
 
 fn is_hidden(object: ShownObject) -> Bool { object.entries.all(entry => entry.room == "Kitchen") }
 fn grouping(house: Bench) -> List<List<Text>> { house.objects(:bo).map(entry_ids) }

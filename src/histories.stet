@@ -4,8 +4,8 @@ part proofs/linked_values
 part proofs/undoing
 
 import json { Json }
-import ./state { GivenValue, Link, Part, Valuation }
-import ./valuations
+import ../share/valuations { Valuation }
+import ./state { GivenValue, Link, Part }
 
 pub fn entry_ids(history: [Link]) -> List<Text> {
   claim every id: Text { result.has(id) == has_entry(history, id) }

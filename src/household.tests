@@ -2,6 +2,7 @@
 import calls { Edit, Seen }
 import server/scenarios { TestClient }
 import ../share/money { Money }
+import ../share/valuations { Valuation }
 import ./account { joined }
 import ./family
 import ./houses
@@ -9,7 +10,7 @@ import ./inventory { LinkedPick, Pick, ShownObject }
 import ./linking
 import ./passes
 import ./rooms
-import ./state { EntryText, Valuation, Wording }
+import ./state { EntryText, Wording }
 import ./valuing
 
 // Ann is the organizer.

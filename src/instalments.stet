@@ -7,6 +7,7 @@ import time
 import server/backend { Now, Tx, User }
 import server/private_rows { Private }
 import ../share/money { Currency, Money }
+import ../share/valuations
 import ./access { Relative }
 import ./fingerprints
 import ./houses { HouseDetails }
@@ -15,7 +16,6 @@ import ./limits
 import ./rooms { ShownRoom }
 import ./sent_lines { Ready }
 import ./state { Instalment, Item, LineStatus, SentRow, State, Statement }
-import ./valuations
 
 pub data ShownRow {
   key line: Int,

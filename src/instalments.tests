@@ -1,6 +1,7 @@
 import tasks
 import test_tabs { css }
 import server/scenarios { kill }
+import ../share/valuations { Valuation }
 import ./account { joined }
 import ./claimants {
   Claimants, amounts, claim_for, day, download, next_in, record_as, row_texts, seen_sent,
@@ -10,7 +11,7 @@ import ./household { Household }
 import ./rooms { RoomDetails }
 import ./main { play }
 import ./passes
-import ./state { Valuation, Wording }
+import ./state { Wording }
 
 with scenarios
 

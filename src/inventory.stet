@@ -6,14 +6,14 @@ import calls { Seen }
 import text_search
 import server/backend { User }
 import ../share/money { Money }
+import ../share/valuations { Valuation }
 import ./access { Relative }
 import ./account
 import ./fingerprints
 import ./histories { HeldValue, OwnValues, Worth }
 import ./objects { Memory, Object }
 import ./rooms { ShownRoom }
-import ./state { Link, State, Valuation, Wording }
-import ./valuations
+import ./state { Link, State, Wording }
 
 pub data ShownEntry { key id: Text, wording: Wording, author: Text, room: Text, pass: Int }
 

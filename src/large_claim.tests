@@ -7,12 +7,13 @@ import server/saved_state
 import server/scenarios { becomes_true, kill }
 import server/verbs { Verbs }
 import ../share/money { Money }
+import ../share/valuations { Valuation }
 import ./claim_screen { rows_in }
 import ./claimants { sheet_rows }
 import ./household { Household }
 import ./main { real_main, scene_settings }
 import ./routes
-import ./state { SavedValuation, Valuation, database }
+import ./state { SavedValuation, database }
 
 fn either_main() -> u8 {
   if Env.get("PRICING") != "yes" { return real_main() }

@@ -5,6 +5,7 @@ import server/backend
 import server/private_rows { Private }
 import server/saved_state
 import server/scenarios
+import ../share/valuations { Valuation }
 import ./account { joined }
 import ./bench { Bench, Move, Person, random_move }
 import ./family
@@ -13,9 +14,7 @@ import ./houses
 import ./main { play }
 import ./passes
 import ./rooms { RoomDetails }
-import ./state {
-  Entry, House, Membership, Room, RoomName, Valuation, Wording, instalment, sent_row,
-}
+import ./state { Entry, House, Membership, Room, RoomName, Wording, instalment, sent_row }
 
 test "an account can start ten houses, and a house can have a hundred rooms"
     with scenarios, test_tabs {

@@ -2,12 +2,12 @@
 import test_server
 import test_tabs { css, wait }
 import server/scenarios { TestClient, kill, start }
+import ../share/valuations { Valuation }
 import ./family
 import ./household { Household, person_id }
 import ./inventory
 import ./main { play }
 import ./spreadsheet
-import ./state { Valuation }
 import ./linking
 
 with scenarios

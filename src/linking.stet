@@ -38,7 +38,8 @@ export mutation link(
     shows_linked_entries(db, me.house_id, me.id, object)
   }
 
-  // Measuring the fall leaves no second rule to keep in step. A refusal takes the link back.
+  // The page foretells the fall by `valuations.lender`, from prices that may have changed since. So
+  // it's measured here, and a refusal takes the link back.
   total = inventory.total_for(db, me)
   join(edit db, me, picked, tx.new_id())
   if total - inventory.total_for(db, me) > agreed_fall {

@@ -1,11 +1,11 @@
 import random
 import test_tabs { css }
 import server/scenarios { becomes_true, wait }
+import ../share/valuations { Valuation }
 import ./bench { Bench, Person, random_move }
 import ./gaps
 import ./household { Household, pick }
 import ./main { play }
-import ./state { Valuation }
 
 with scenarios
 

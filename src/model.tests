@@ -5,6 +5,7 @@ import csv
 import random
 import server/scenarios { TestClient }
 import ../share/money { Money }
+import ../share/valuations { Valuation }
 import ./claimants { balance, claim_for, day, download, row_texts, sheet_rows }
 import ./family
 import ./gaps { Gaps }
@@ -18,7 +19,7 @@ import ./passes { OwnEntry }
 import ./payments { Balance }
 import ./progress { Progress, RoomProgress }
 import ./spreadsheet
-import ./state { EntryText, FamilyRole, Note, Paid, Valuation, Wording }
+import ./state { EntryText, FamilyRole, Note, Paid, Wording }
 import ./valuing
 
 type Person = Int where 0 <= it <= 3

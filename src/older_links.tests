@@ -5,6 +5,7 @@ import random
 import server/backend { User }
 import server/private_rows { Private }
 import server/saved_state
+import ../share/valuations { Valuation }
 import ./bench { Bench, Move, Person, entry_ids, random_move, random_value }
 import ./access
 import ./household { pick }
@@ -12,7 +13,7 @@ import ./inventory { LinkedPick }
 import ./linking
 import ./state {
   Entry, EntryText, GivenValue, History, House, Membership, Room, SavedHistory, SavedValuation,
-  State, Valuation, Wording,
+  State, Wording,
 }
 
 fn ann() -> User { backend.fake_user("ann") }

@@ -1,9 +1,10 @@
 import test_tabs { BrowserTab, css }
 import server/scenarios { wait }
+import ../share/valuations { Description, Valuation }
 import ./household { Household }
 import ./linking
 import ./main { play }
-import ./state { Description, EntryText, Note, Valuation }
+import ./state { EntryText, Note }
 
 with scenarios
 

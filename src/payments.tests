@@ -1,11 +1,11 @@
 import tasks
 import server/scenarios { TestClient, kill }
+import ../share/valuations { Valuation }
 import ./account { joined, signed_in }
 import ./claimants { Claimants, balance, download, enter_paid, record_as, set_details, the_start }
 import ./houses { HouseDetails }
 import ./main { play }
 import ./spreadsheet
-import ./state { Valuation }
 
 with scenarios
 

@@ -1,13 +1,14 @@
 // Nothing scrolls sideways, down to 360 wide.
 import test_tabs { BrowserTab, css, in_row }
 import server/scenarios
+import ../share/valuations { Valuation }
 import ./claimants { record_as, set_details }
 import ./household { Household, let_in }
 import ./houses { HouseDetails }
 import ./main { play }
 import ./passes
 import ./rooms { RoomDetails }
-import ./state { ClaimNumber, EntryText, HouseName, Note, RoomName, Valuation, Wording }
+import ./state { ClaimNumber, EntryText, HouseName, Note, RoomName, Wording }
 
 with scenarios, test_tabs
 

@@ -3,6 +3,7 @@
 import calls { Edit, Seen }
 import server/scenarios { Reply, TestClient }
 import server/two_worlds
+import ../share/valuations { Valuation }
 import ./account { joined, signed_in }
 import ./claimants { day, enter_paid, next_in, the_start }
 import ./family
@@ -13,7 +14,7 @@ import ./main { play }
 import ./matches
 import ./passes
 import ./payments
-import ./state { EntryText, Valuation, Wording }
+import ./state { EntryText, Wording }
 import ./valuing
 
 with scenarios

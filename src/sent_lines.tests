@@ -1,4 +1,4 @@
-import ./state { Price, Quantity }
+import ../share/valuations { Price, Quantity }
 
 // Each letter is an entry, and the object is named after them.
 fn object(letters: Str, price: Price, quantity: Quantity = 1, name: Str = "Thing") -> Ready {

@@ -1,11 +1,12 @@
 import test_tabs { css }
 import server/scenarios
 import ../share/money { Money }
+import ../share/valuations { Valuation }
 import ./household { Household }
 import ./main { play }
 import ./passes
 import ./rooms { RoomDetails }
-import ./state { Valuation, Wording }
+import ./state { Wording }
 
 with scenarios
 

@@ -12,6 +12,7 @@ import server/saved_state
 import server/store
 import ../share/money { Currency, Money }
 import ../share/room_kinds { RoomKind }
+import ../share/valuations { Price, Quantity, Valuation }
 import ./histories
 import ./limits
 import ./roles { Role }
@@ -82,22 +83,6 @@ pub LinkIndexes is store.Indexes<(Text, Text), Text> {
 }
 
 // ## Values
-
-pub type Price = Money where 0 <= it <= 10_000_000, "Enter an amount from 0 to 10,000,000."
-pub type Quantity = Int where 1 <= it <= 9_999, "Enter a quantity from 1 to 9,999."
-pub type Description = Text where it.char_count() <= 200, "Keep the description to 200 characters."
-
-// What an organizer says of an object. `price` is for one of them, and `omits_details` keeps the
-// details that were typed with its entries off the claim.
-pub data Valuation {
-  description: Description = "",
-  quantity: Quantity = 1,
-  price: Price? = none,
-  is_left_off: Bool = false,
-  omits_details: Bool = false,
-}
-
-pub Valuation is Json
 
 // The row around a Valuation. Whatever is added to it later won't be sent to the page.
 pub data SavedValuation { valuation: Private<Valuation> }

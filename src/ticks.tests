@@ -3,9 +3,9 @@ import random
 import test_tabs { BrowserTab, css }
 import server/scenarios { becomes_true, wait }
 import ../share/money { Money }
+import ../share/valuations { Valuation }
 import ./household { Household }
 import ./main { play }
-import ./state { Valuation }
 
 with scenarios, test_tabs
 

@@ -2,12 +2,13 @@
 import random
 import test_tabs { css }
 import server/scenarios { TestClient, kill, start }
+import ../share/valuations { Price, Valuation }
 import ./bench { Bench, Move, Person, entry_ids, random_move, random_value }
 import ./family
 import ./household { Household, person_id }
 import ./inventory { ShownObject }
 import ./main { play }
-import ./state { Price, Room, Valuation }
+import ./state { Room }
 
 const diamond_ring = Valuation { description: "Diamond ring", price: 5_000 }
 

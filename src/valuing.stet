@@ -2,12 +2,13 @@
 import calls { Edit, Seen }
 import server/backend { Tx, User }
 import server/private_rows { Private }
+import ../share/valuations { Valuation }
 import ./access
 import ./histories
 import ./inventory { Pick }
 import ./limits
 import ./linking
-import ./state { Link, SavedValuation, State, Valuation }
+import ./state { Link, SavedValuation, State }
 
 export mutation save(
   user: User,

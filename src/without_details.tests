@@ -2,13 +2,14 @@
 import calls { Seen }
 import test_tabs { BrowserTab, css }
 import server/scenarios { TestClient }
+import ../share/valuations { Valuation }
 import ./claimants { day, download, next_in, record_as, row_texts, sheet_rows }
 import ./household { Household }
 import ./instalments
 import ./main { play }
 import ./passes
 import ./spreadsheet
-import ./state { EntryText, Note, Valuation, Wording }
+import ./state { EntryText, Note, Wording }
 
 with scenarios, test_tabs
 

@@ -4,6 +4,7 @@ import icons { Icon }
 import widgets/dialog
 import widgets/toasts
 import ../../share/money { Currency, Money }
+import ../../share/valuations
 import ../../src/inventory { Pick, ShownObject }
 import ../../src/linking
 import ./money_words { money_text }
@@ -15,9 +16,10 @@ pub fn pick_of(object: ShownObject) -> Pick {
 // Asks first if linking these would lower the total. Returns how far the organizer has agreed that
 // it may fall, or none if they cancel.
 pub fn agree_to_fall(objects: List<ShownObject>, currency: Currency) -> Money? {
-  // The price that stays is that of the first to be typed, among those that are being claimed for.
-  kept = objects.filter(it => it.amount is not none).min_by(it => copy it.id) else return 0
-  stays = kept.amount else panic("it has an amount")
+  // A link's parts go in the order of their first entries, whose ids these are.
+  parts = objects.sorted_by(object => copy object.id)
+  kept = parts[valuations.lender(parts.map(part => copy part.valuation))]
+  stays = kept.amount else return 0
   fall = objects.sum(object => object.amount else 0) - stays
   if fall == 0 { return 0 }
   detail = "Only the {money_text(stays, currency)} of “{kept.name}” stays, "

@@ -3,8 +3,8 @@ import calls
 import editing { Draft }
 import widgets/dialog
 import ../../share/money { Currency }
+import ../../share/valuations { Valuation }
 import ../../src/inventory { PassedOver, ShownObject }
-import ../../src/state { Valuation }
 import ../../src/valuing
 import ./layout { Field }
 import ./link_bar { pick_of }

@@ -1,6 +1,23 @@
-// What an object is worth on the claim, and what the claim comes to.
-import ../share/money { Money }
-import ./state { Valuation }
+// What an object is worth on the claim, and what the claim comes to. The page uses these too, so
+// that it tells people just what the server will do.
+import json { Json }
+import ./money { Money }
+
+pub type Price = Money where 0 <= it <= 10_000_000, "Enter an amount from 0 to 10,000,000."
+pub type Quantity = Int where 1 <= it <= 9_999, "Enter a quantity from 1 to 9,999."
+pub type Description = Text where it.char_count() <= 200, "Keep the description to 200 characters."
+
+// What an organizer says of an object. `price` is for one of them, and `omits_details` keeps the
+// details that were typed with its entries off the claim.
+pub data Valuation {
+  description: Description = "",
+  quantity: Quantity = 1,
+  price: Price? = none,
+  is_left_off: Bool = false,
+  omits_details: Bool = false,
+}
+
+pub Valuation is Json
 
 // A linked object that hasn't been valued itself borrows from its parts, which are given in order.
 // Nothing is copied, so each part takes its own value away with it when it's unlinked.
@@ -50,7 +67,7 @@ pub spec fn has_figures_of(valuation: Valuation, source: Valuation) -> Bool {
     and valuation.is_left_off == source.is_left_off
 }
 
-// The position of the part whose figures are borrowed.
+// The position of the part whose figures are borrowed, and so whose price a link keeps.
 pub fn lender(parts: [Valuation]) -> Size {
   require not parts.is_empty()
   claim result < parts.size and is_first_to_say_most(parts, result)

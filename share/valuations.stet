@@ -91,6 +91,11 @@ spec fn weight(part: Valuation) -> Int {
   if part.quantity != 1 { 1 } else { 0 }
 }
 
+// Whether the object is on the claim, but has no price yet.
+pub fn awaits_price(valuation: Valuation) -> Bool {
+  valuation.price is none and not valuation.is_left_off
+}
+
 // Returns none if the object has no price yet, or isn't being claimed.
 pub fn amount(valuation: Valuation) -> Money? {
   claim (result is none) == (valuation.is_left_off or valuation.price is none)

@@ -200,7 +200,7 @@ fn work_out_next(db: State, me: Relative) -> (Next, List<SentRow>) {
   number = access.instalment_count(db, me) + 1
   sheet = sheet_of(db, me, number, access.house(db, me).currency, rows)
   fingerprint = fingerprints.of(["{number} {sheet.currency.name}", fingerprints.of(sheet.rows)])
-  awaiting_price = objects.count(it => it.valuation.price is none and not it.valuation.is_left_off)
+  awaiting_price = objects.count(object => valuations.awaits_price(object.valuation))
   (Next { sheet, awaiting_price, mark: NextMark { fingerprint } }, rows)
 }
 

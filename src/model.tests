@@ -4,6 +4,7 @@ import calls { CallError, Edit, Seen }
 import csv
 import random
 import server/scenarios { TestClient }
+import ../share/list_progress { Progress }
 import ../share/money { Money }
 import ../share/valuations { Valuation }
 import ./claimants { balance, claim_for, day, download, row_texts, sheet_rows }
@@ -17,7 +18,7 @@ import ./linking
 import ./main { play }
 import ./passes { OwnEntry }
 import ./payments { Balance }
-import ./progress { Progress, RoomProgress }
+import ./progress { RoomProgress }
 import ./spreadsheet
 import ./state { EntryText, FamilyRole, Note, Paid, Wording }
 import ./valuing

@@ -1,13 +1,12 @@
 // How far everyone has got in each room. The whole family sees this, so it says nothing of what
 // anyone typed, or how much.
 import server/backend { User }
+import ../share/list_progress { Progress }
 import ./access { Relative }
 import ./account
 import ./rooms { ShownRoom }
 import ./state { State }
 
-// Someone who is on another pass has finished the room and is under way in it too.
-pub data Progress { name: Text, is_finished: Bool, is_under_way: Bool }
 pub data RoomProgress { room: ShownRoom, mine: Progress, others: List<Progress> }
 
 export query by_room(user: User, db: State, house_id: Text) -> List<RoomProgress> {

@@ -1,6 +1,7 @@
 // The claim and its instalments as CSV files, for the insurer.
 import csv
 import server/backend { User }
+import ../share/list_progress { half_typed }
 import ../share/money { Money }
 import ./access
 import ./instalments { Opened, ShownRow }
@@ -57,7 +58,7 @@ fn amount_cell(amount: Money?) -> Text { amount.map(known => "{known}") else "" 
 fn omissions(rooms: [RoomProgress]) -> List<(Text, Text)> {
   var missing = List<(Text, Text)>(), incomplete = List<(Text, Text)>()
   for RoomProgress { room, mine, others } in rooms {
-    under_way = ([mine].list() + others).filter(person => person.is_under_way)
+    under_way = half_typed(mine, others)
     if not mine.is_finished {
       missing.push((room.details.name, "you haven't finished this room"))
     } else if not under_way.is_empty() {

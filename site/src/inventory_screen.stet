@@ -1,6 +1,8 @@
 // The one list that the whole family's entries make, and what it comes to.
 import icons { Icon }
 import locale
+import ../../share/list_progress { half_typed }
+import ../../share/valuations { awaits_price }
 import ../../src/houses { HouseDetails }
 import ../../src/instalments
 import ../../src/inventory { ShownObject }
@@ -18,7 +20,7 @@ view InventoryScreen(house_id: Text) at "/houses/{house_id}/inventory" in HouseL
   live tiles = await Server.progress.by_room(house_id)
   live claimed = @whole.objects.filter(object => not object.valuation.is_left_off)
   live left_off = @whole.objects.filter(object => object.valuation.is_left_off)
-  live unpriced = @claimed.filter(object => object.amount is none)
+  live unpriced = @claimed.filter(object => awaits_price(object.valuation))
   live currency = @house.details.currency
 
   // The id of the object whose dialog is open, and of the one that "Save and next" leads to.
@@ -77,7 +79,7 @@ view InventoryScreen(house_id: Text) at "/houses/{house_id}/inventory" in HouseL
 
 fn next_unpriced(objects: [ShownObject], after_id: Text?) -> Text? {
   position = try objects.find_where(object => object.id == after_id)
-  objects[position + 1..].first_where(it => it.amount is none and not it.valuation.is_left_off)?.id
+  objects[position + 1..].first_where(object => awaits_price(object.valuation))?.id
 }
 
 pub fn claim_heading(house: HouseDetails) -> Text {
@@ -109,7 +111,7 @@ view Omissions(tiles: List<RoomProgress>) {
 }
 
 pub fn unfinished_lists(tile: RoomProgress) -> Text? {
-  people = ([tile.mine].list() + tile.others).filter(person => person.is_under_way)
+  people = half_typed(tile.mine, tile.others)
   if people.is_empty() { none } else { "{tile.room.details.name} ({names_of(people)})" }
 }
 

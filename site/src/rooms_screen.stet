@@ -2,7 +2,8 @@
 import icons { Icon }
 import locale
 import router
-import ../../src/progress { Progress, RoomProgress }
+import ../../share/list_progress { Progress }
+import ../../src/progress { RoomProgress }
 import ./layout { HouseLayout }
 import ./room_emblem { RoomEmblem }
 

@@ -7,7 +7,7 @@ import server/two_worlds
 import ../share/valuations { Valuation }
 import ./account { joined, signed_in }
 import ./family
-import ./household { let_in, person_id, pick }
+import ./household { let_in, make_organizer, person_id, pick }
 import ./houses
 import ./instalments
 import ./inventory { LinkedPick }
@@ -101,7 +101,7 @@ fn set_up_family(name: Str) -> Customer {
   id = organizer.send(Server.houses.start("{name} house", [:kitchen, :garage]))
   (relative, leaver) = (let_in(organizer, id, "kin-{name}"), let_in(organizer, id, "ex-{name}"))
   removing = organizer.new_call(Server.family.remove(id, person_id(leaver, id)))
-  organizer.send(Server.family.set_role(id, person_id(leaver, id), :organizer))
+  make_organizer(organizer, id, leaver)
   both_rooms = organizer.send(Server.rooms.list(id))
   finish_room(organizer, id, both_rooms[0].id, name)
   send_claim(organizer, id)

@@ -72,7 +72,7 @@ test "only recorded instalments count as sent, and taking one back leaves the pa
   play(() => {
     Claimants { home, kettle, .. } = all_finished()
     enter_paid(home, home.ann, 1_000)
-    home.value(kettle, Valuation { price: 30 })
+    home.value(home.ann, kettle, Valuation { price: 30 })
     anns = Screens(home, home.ann)
     before = "Sent $2,210.00 | Paid so far $1,000.00 | Still owed $1,210.00 | Still owed: $1,210.00"
     expect anns.read() == before
@@ -92,7 +92,7 @@ test "a withdrawal can leave the insurer paid ahead" {
     Claimants { home, safe, .. } = all_finished()
     enter_paid(home, home.ann, 2_000)
     anns = Screens(home, home.ann)
-    home.value(safe, Valuation { price: 500, is_left_off: true })
+    home.value(home.ann, safe, Valuation { price: 500, is_left_off: true })
     _ = record_as(home, home.ann)
     expect anns.read()
       == "Sent $1,710.00 | Paid so far $2,000.00 | Paid ahead $290.00 | Paid ahead: $290.00"
@@ -128,7 +128,7 @@ test "each of my houses has its own balance, even one whose instalments come to 
     set_details(others[0], it => HouseDetails { ..it, currency: :gbp })
     enter_paid(others[0], home.ann, 0.01)
     garage = home.ann.send(Server.rooms.list(others[1].id))[0].id
-    others[1].value(others[1].recall(home.ann, garage, ["Rag"]), Valuation { price: 0 })
+    others[1].value(home.ann, others[1].recall(home.ann, garage, ["Rag"]), Valuation { price: 0 })
     _ = record_as(others[1], home.ann)
     expect home.ann.open_tab("/").texts(css(".list .wording > :not(small)")) == [
       "Elm Street", "Still owed: $2,210.00",

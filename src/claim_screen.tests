@@ -5,7 +5,6 @@ import ./claimants {
   Claimants, amounts, claim_for, day, download, enter_paid, record_as, seen_sent, set_details,
   the_start,
 }
-import ./household { Household }
 import ./houses { HouseDetails }
 import ./instalments
 import ./main { play }
@@ -82,11 +81,11 @@ test "a price that changes just before the press isn't recorded unseen" {
   play(() => {
     Claimants { home, kettle, .. } = the_start()
     _ = home.recall(home.bo, home.kitchen, [])
-    home.value(kettle, Valuation { price: 30 })
+    home.value(home.ann, kettle, Valuation { price: 30 })
     tab = home.ann.open_tab("/houses/{home.id}/claim")
     expect rows_in(tab) == ["5|New|Kitchen|Kettle||1|$30.00|$30.00|$0.00|$30.00"]
 
-    Household { ..home, ann: home.bo }.value(kettle, Valuation { price: 35 })
+    home.value(home.bo, kettle, Valuation { price: 35 })
     wait(each(0s, 2s))  // By then her screen has followed.
     tab.click("Record as sent")
     expect amounts(home, home.ann) == [2_210]
@@ -125,7 +124,7 @@ test "a question about taking back doesn't pass to an instalment that's recorded
       home.ann.send(Server.instalments.take_back(home.id, seen_sent(home, 1)))
     }
 
-    home.value(kettle, Valuation { price: 30 })
+    home.value(home.ann, kettle, Valuation { price: 30 })
     _ = record_as(home, home.ann)
     recorded = amounts(home, home.ann)
     wait(5s)
@@ -152,7 +151,7 @@ test "the screen says which rooms to finish, and has only the buttons that I may
     expect becomes_true(5s, () => cys.texts(css(".next a")) == ["Kitchen"])
 
     _ = home.recall(home.ann, home.garage, [])
-    home.value(saw, Valuation { price: 40 })
+    home.value(home.ann, saw, Valuation { price: 40 })
     _ = record_as(home, home.ann)
     for person in [copy home.bo, copy home.cy] { _ = home.recall(person, home.kitchen, []) }
     bos = home.bo.open_tab(address)
@@ -167,8 +166,8 @@ test "the screen says which rooms to finish, and has only the buttons that I may
 test "a relative opens an instalment, and prints or downloads all of it as it was" {
   play(() => {
     Claimants { home, safe, kettle, .. } = the_start()
-    home.value(safe, Valuation { price: 500, is_left_off: true })
-    home.value(kettle, Valuation { price: 30 })
+    home.value(home.ann, safe, Valuation { price: 500, is_left_off: true })
+    home.value(home.ann, kettle, Valuation { price: 30 })
     _ = record_as(home, home.ann)
     set_details(home, _ => HouseDetails { name: "Home", claim_number: "HX-2" })
     tab = home.cy.open_tab("/houses/{home.id}/claim/2")
@@ -235,7 +234,7 @@ test "a relative downloads each instalment from the list, with no payment in it"
   play(() => {
     Claimants { home, kettle, .. } = the_start()
     _ = home.recall(home.cy, home.kitchen, [])
-    home.value(kettle, Valuation { price: 30 })
+    home.value(home.ann, kettle, Valuation { price: 30 })
     _ = record_as(home, home.ann)
     enter_paid(home, home.ann, 1_000)
     tab = home.cy.open_tab("/houses/{home.id}/claim")
@@ -279,11 +278,11 @@ test "on a phone, the largest payment fits across, and a row takes five lines at
     expect lines_per_row(tab) == [4.0, 4.0, 4.0, 4.0]
 
     // The next instalment has the longest figures, and a row with details.
-    home.value(mixer, Valuation { quantity: 9_999, price: 10_000_000 })
+    home.value(home.ann, mixer, Valuation { quantity: 9_999, price: 10_000_000 })
     wording = Wording { text: "Dresser", note: "Pine, from Gran" }
     dresser = home.ann.send(Server.passes.add(home.id, home.kitchen, wording))
     _ = home.recall(home.ann, home.kitchen, [])
-    home.value([dresser], Valuation { price: 1_250 })
+    home.value(home.ann, [dresser], Valuation { price: 1_250 })
     tab.click("Claim")
     expect lines_per_row(tab) == [5.0, 4.0]
 
@@ -300,7 +299,7 @@ test "on a phone, the largest payment fits across, and a row takes five lines at
 test "on a laptop, a status stays on one line" {
   play(() => {
     Claimants { home, table, safe, .. } = the_start()
-    home.link([table, safe])
+    home.link(home.ann, [table, safe])
     tab = home.ann.open_tab("/houses/{home.id}/claim")
     tab.resize(1280, 800)
     status = tab.bounding_box(css("div.sheet .wording", text: "Same as line 1"))
@@ -315,7 +314,7 @@ test "the inventory gives each object its lowest standing line, if I see the nex
   play(() => {
     Claimants { home, table, safe, .. } = the_start()
     oak = home.recall(home.bo, home.kitchen, ["Oak table"])
-    home.value(oak, Valuation { price: 800 })
+    home.value(home.ann, oak, Valuation { price: 800 })
     _ = record_as(home, home.ann)
     tab = home.ann.open_tab("/houses/{home.id}/inventory")
     named = css(".wording:has(.line-name)")
@@ -324,8 +323,8 @@ test "the inventory gives each object its lowest standing line, if I see the nex
     ]
 
     // The safe's line stands until its withdrawal is recorded.
-    home.link([table, oak])
-    home.value(safe, Valuation { price: 500, is_left_off: true })
+    home.link(home.ann, [table, oak])
+    home.value(home.ann, safe, Valuation { price: 500, is_left_off: true })
     tab.reload()
     expect tab.texts(named) == ["Table Line 1", "Chairs Line 3", "Mixer Line 4", "Kettle"]
     expect tab.texts(css(".left-off .sent-as")) == ["Line 2"]
@@ -351,7 +350,7 @@ test "on a phone, the inventory's first object is on the first screen, and the c
       expect first.y + first.height < tab.bounding_box(css("nav")).y
     }
 
-    home.value(kettle, Valuation {
+    home.value(home.ann, kettle, Valuation {
       description: Description("W".repeat(200)),
       quantity: 9_999,
       price: 10_000_000,

@@ -5,8 +5,7 @@ import time
 import server/scenarios { TestClient }
 import ../share/money { Money }
 import ../share/valuations { Valuation }
-import ./family
-import ./household { Household, person_id }
+import ./household { Household, make_organizer }
 import ./houses { HouseDetails }
 import ./instalments { Claim, Next, Sent, Sheet }
 import ./payments { Balance }
@@ -29,13 +28,13 @@ pub data Claimants {
 pub fn Claimants.new() -> Claimants {
   home = Household()
   home.ann.send(Server.rooms.remove(home.id, Seen.of(home.ann.send(Server.rooms.list(home.id))[0])))
-  home.ann.send(Server.family.set_role(home.id, person_id(home.bo, home.id), :organizer))
+  make_organizer(home.ann, home.id, home.bo)
   set_details(home, it => HouseDetails { ..it, claim_number: "HX-1", fire_date: day("2026-11-02") })
   ids = home.recall(home.ann, home.kitchen, ["Table", "Safe", "Chairs", "Mixer", "Kettle"])
-  home.value([ids[0]], Valuation { price: 900 })
-  home.value([ids[1]], Valuation { price: 500 })
-  home.value([ids[2]], Valuation { price: 85, quantity: 6 })
-  home.value([ids[3]], Valuation { price: 300 })
+  home.value(home.ann, [ids[0]], Valuation { price: 900 })
+  home.value(home.ann, [ids[1]], Valuation { price: 500 })
+  home.value(home.ann, [ids[2]], Valuation { price: 85, quantity: 6 })
+  home.value(home.ann, [ids[3]], Valuation { price: 300 })
   Claimants { home, table: [ids[0]], safe: [ids[1]], mixer: [ids[3]], kettle: [ids[4]] }
 }
 

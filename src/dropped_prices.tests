@@ -5,8 +5,7 @@ import server/scenarios { wait }
 import ../share/money { Money }
 import ../share/valuations { Valuation }
 import ./bench { entry_ids, random_value }
-import ./family
-import ./household { Household, person_id }
+import ./household { Household, make_organizer }
 import ./inventory { ShownObject }
 import ./main { play }
 
@@ -23,8 +22,8 @@ test "a ring that's ticked by mistake is counted and asked about, and cancelling
     home = Household()
     ids = home.recall(home.ann, home.kitchen, [fridge, "Ring"])
     _ = home.recall(home.bo, home.kitchen, ["Big fridge"])
-    home.value(ids[..1], Valuation { price: 2_000 })
-    home.value(ids[1..], Valuation { price: 5_000 })
+    home.value(home.ann, ids[..1], Valuation { price: 2_000 })
+    home.value(home.ann, ids[1..], Valuation { price: 5_000 })
     (screen, boxes) = each(
       ("inventory", ["Select Ring", "Select Big fridge", "Select {fridge}"]),
       ("rooms/{home.kitchen}", ["Tick Ring (Ann)", "Tick Big fridge (Bo)", "Tick {fridge} (Ann)"]),
@@ -49,16 +48,19 @@ test "a ring that's ticked by mistake is counted and asked about, and cancelling
 test "a price that's raised while I'm being asked isn't dropped on the strength of the old one" {
   play(() => {
     home = Household()
-    home.ann.send(Server.family.set_role(home.id, person_id(home.bo, home.id), :organizer))
-    home.value(home.recall(home.ann, home.kitchen, ["Oak table"]), Valuation { price: 900 })
+    make_organizer(home.ann, home.id, home.bo)
+    home.value(home.ann, home.recall(home.ann, home.kitchen, ["Oak table"]), Valuation {
+      price: 900,
+    })
+
     table = home.recall(home.bo, home.kitchen, ["Table"])
-    home.value(table, Valuation { price: 1_200 })
+    home.value(home.ann, table, Valuation { price: 1_200 })
     tab = home.ann.open_tab("/houses/{home.id}/rooms/{home.kitchen}")
     tab.click("Same object: Oak table and Table")
     falls_by = "Only the $900.00 of “Oak table” stays, so the total falls by"
     expect question_in(tab) == ["{falls_by} $1,200.00."]
 
-    Household { ..home, ann: home.bo }.value(table, Valuation { price: 1_500 })
+    home.value(home.bo, table, Valuation { price: 1_500 })
     wait(each(0s, 2s))  // By then her screen has followed.
     tab.click("Link")
     expect total_of(home) == 2_400 and tab.screen().contains("A price has changed")
@@ -74,14 +76,14 @@ test "a link that asked nothing doesn't drop a price that overtakes it" {
   play(() => {
     home = Household()
     ids = home.recall(home.ann, home.kitchen, ["Oak table", "Table"])
-    home.value(ids[..1], Valuation { price: 900 })
+    home.value(home.ann, ids[..1], Valuation { price: 900 })
     tab = home.ann.open_tab("/houses/{home.id}/rooms/{home.kitchen}")
     tab.set_network(:late_request(3s), only: "/_calls/linking/link")
     for target in ["Tick Oak table (Ann)", "Tick Table (Ann)", "Link as one object"] {
       tab.click(target)
     }
 
-    home.value(ids[1..], Valuation { price: 1_200 })
+    home.value(home.ann, ids[1..], Valuation { price: 1_200 })
     wait(5s)
     expect total_of(home) == 2_100 and tab.screen().contains("A price has changed")
     expect tab.is_visible("2 ticked")
@@ -92,9 +94,9 @@ test "the price that stays is the first one that's on the claim, whatever order 
   play(() => {
     home = Household()
     ids = home.recall(home.ann, home.kitchen, ["Safe", "Chairs", "Seats"])
-    home.value([ids[0]], Valuation { price: 500, is_left_off: true })
-    home.value([ids[1]], Valuation { price: 85, quantity: 6 })
-    home.value([ids[2]], Valuation { price: 600 })
+    home.value(home.ann, [ids[0]], Valuation { price: 500, is_left_off: true })
+    home.value(home.ann, [ids[1]], Valuation { price: 85, quantity: 6 })
+    home.value(home.ann, [ids[2]], Valuation { price: 600 })
     tab = home.ann.open_tab("/houses/{home.id}/rooms/{home.kitchen}")
     for name in ["Seats", "Safe", "Chairs"] { tab.click("Tick {name} (Ann)") }
     tab.click("Link as one object")
@@ -110,15 +112,15 @@ test "a price of 0 stays like any other, and a link is still made if its fall ha
   play(() => {
     home = Household()
     ids = home.recall(home.ann, home.kitchen, ["Jar", "Vase", "Pot"])
-    for id in [copy ids[0], copy ids[2]] { home.value([id], Valuation { price: 0 }) }
-    home.value([ids[1]], Valuation { price: 300 })
+    for id in [copy ids[0], copy ids[2]] { home.value(home.ann, [id], Valuation { price: 0 }) }
+    home.value(home.ann, [ids[1]], Valuation { price: 300 })
     tab = home.ann.open_tab("/houses/{home.id}/inventory")
     for target in ["Select Vase", "Select Pot", "Link as one object"] { tab.click(target) }
     expect question_in(tab).is_empty() and tab.texts(css(".stats dd")) == ["2", "$300.00", "0"]
 
     for target in ["Select Vase", "Select Jar", "Link as one object"] { tab.click(target) }
     expect question_in(tab) == ["Only the $0.00 of “Jar” stays, so the total falls by $300.00."]
-    home.value(ids[1..], Valuation { price: 200 })
+    home.value(home.ann, ids[1..], Valuation { price: 200 })
     wait(each(0s, 2s))  // By then her screen has followed.
     tab.click("Link")
     expect tab.texts(css(".line-name")) == ["Jar"] and tab.texts(css(".amount")) == ["$0.00"]
@@ -160,7 +162,7 @@ test "whatever objects are worth, I'm told just what a link does to my total" (s
   play(() => {
     var rng = random.new(seed)
     home = Household()
-    home.ann.send(Server.family.set_role(home.id, person_id(home.bo, home.id), :organizer))
+    make_organizer(home.ann, home.id, home.bo)
     _ = home.recall(home.ann, home.garage, ["Saw", "Bike", "Ladder"])
     _ = home.recall(
       home.ann,
@@ -171,9 +173,9 @@ test "whatever objects are worth, I'm told just what a link does to my total" (s
     for turn in 0..16 {
       chosen = some_of(home.ann.send(Server.inventory.whole(home.id)).objects, edit rng)
       if turn % 4 == 1 {
-        home.link(chosen[..2].map(entry_ids))
+        home.link(home.ann, chosen[..2].map(entry_ids))
       } else {
-        home.value(entry_ids(chosen[0]), random_value(edit rng, turn))
+        home.value(home.ann, entry_ids(chosen[0]), random_value(edit rng, turn))
       }
     }
 

@@ -2,7 +2,7 @@ import tasks
 import test_tabs { css, open_tab }
 import server/scenarios { becomes_true }
 import ./account { join_by_form, joined }
-import ./household { Household, invitation_code, person_id }
+import ./household { Household, invitation_code, make_organizer, person_id }
 import ./houses
 import ./main { play }
 
@@ -108,7 +108,7 @@ test "if two organizers demote each other at once, one is left" {
   play(() => {
     Household { id, ann, bo, cy, .. } = Household()
     (both, ids) = ([copy ann, copy bo], [person_id(ann, id), person_id(bo, id)])
-    ann.send(Server.family.set_role(id, ids[1], :organizer))
+    make_organizer(ann, id, bo)
     _ = tasks.map_index(
       2,
       i => both[i].post_call(Server.family.set_role(id, ids[1 - i], :relative)),

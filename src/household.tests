@@ -1,4 +1,5 @@
-// The family that most scenes start from.
+// The family that most scenes start from, and what its people can do. Each helper acts as the
+// person who is passed first.
 import calls { Edit, Seen }
 import server/scenarios { TestClient }
 import ../share/money { Money }
@@ -39,6 +40,9 @@ pub fn Household.new() -> Household {
   }
 }
 
+// ## The family
+
+// These work in any house, and not just a Household's.
 pub fn invitation_code(organizer: TestClient, house_id: Str) -> Text {
   organizer.send(Server.family.list(house_id)).invitation_code else panic("they're an organizer")
 }
@@ -49,10 +53,16 @@ pub fn let_in(organizer: TestClient, house_id: Str, name: Str) -> TestClient {
   newcomer
 }
 
+pub fn make_organizer(organizer: TestClient, house_id: Str, relative: TestClient) {
+  organizer.send(Server.family.set_role(house_id, person_id(relative, house_id), :organizer))
+}
+
 pub fn person_id(client: TestClient, house_id: Str) -> Text {
   people = client.send(Server.family.list(house_id)).people
   copy (people.first_where(person => person.is_me) else panic("they're in the family")).id
 }
+
+// ## Lists
 
 // Adds entries without finishing, and returns their ids.
 pub fn Household.jot(self, author: TestClient, room_id: Str, texts: [Str]) -> List<Text> {
@@ -67,6 +77,8 @@ pub fn Household.recall(self, author: TestClient, room_id: Str, texts: [Str]) ->
   entry_ids
 }
 
+// ## Objects
+
 pub fn Household.objects(self, viewer: TestClient, room_id: Str) -> List<ShownObject> {
   viewer.send(Server.inventory.in_room(@id, room_id)).objects else panic("they've finished it")
 }
@@ -76,32 +88,37 @@ pub fn pick(entry_ids: [Text]) -> Pick { Pick { entry_ids } }
 // More than any test's total.
 pub const any_fall: Money = 1_000_000_000_000
 
-// Has Ann link some objects, each of which is given by its entries' ids.
-pub fn Household.link(self, objects: [List<Text>], agreed_fall: Money = any_fall) {
+// Links some objects, each of which is given by its entries' ids.
+pub fn Household.link(
+  self,
+  organizer: TestClient,
+  objects: [List<Text>],
+  agreed_fall: Money = any_fall,
+) {
   picks = objects.map(entry_ids => pick(entry_ids))
-  @ann.send(Server.linking.link(@id, Seen.of(picks), agreed_fall))
+  organizer.send(Server.linking.link(@id, Seen.of(picks), agreed_fall))
 }
 
-pub fn Household.unlink(self, object: [Text], entry_ids: [Text]) {
-  @ann.send(Server.linking.unlink(@id, @seen_linked(object), entry_ids))
+pub fn Household.unlink(self, organizer: TestClient, object: [Text], entry_ids: [Text]) {
+  organizer.send(Server.linking.unlink(@id, @seen_linked(organizer, object), entry_ids))
 }
 
-pub fn Household.undo(self, object: [Text]) {
-  @ann.send(Server.linking.undo(@id, @seen_linked(object)))
+pub fn Household.undo(self, organizer: TestClient, object: [Text]) {
+  organizer.send(Server.linking.undo(@id, @seen_linked(organizer, object)))
 }
 
-// The object that has these entries, as Ann sees it now.
-pub fn Household.seen_linked(self, entry_ids: [Text]) -> Seen<LinkedPick> {
-  Seen.of(LinkedPick { pick: pick(entry_ids), makeup: @object(entry_ids).makeup })
+// The object that has these entries, as the viewer sees it now.
+pub fn Household.seen_linked(self, viewer: TestClient, entry_ids: [Text]) -> Seen<LinkedPick> {
+  Seen.of(LinkedPick { pick: pick(entry_ids), makeup: @object(viewer, entry_ids).makeup })
 }
 
-pub fn Household.object(self, entry_ids: [Text]) -> ShownObject {
-  all_objects = @ann.send(Server.inventory.whole(@id)).objects
-  all_objects.first_where(it => it.id == entry_ids[0]) else panic("Ann can see it")
+pub fn Household.object(self, viewer: TestClient, entry_ids: [Text]) -> ShownObject {
+  all_objects = viewer.send(Server.inventory.whole(@id)).objects
+  all_objects.first_where(it => it.id == entry_ids[0]) else panic("they can see it")
 }
 
-// Has Ann value the object that has these entries.
-pub fn Household.value(self, entry_ids: [Text], valuation: Valuation) {
-  change = Edit.of(@object(entry_ids).valuation, valuation)
-  _ = @ann.send(Server.valuing.save(@id, Seen.of(pick(entry_ids)), change))
+// Values the object that has these entries.
+pub fn Household.value(self, organizer: TestClient, entry_ids: [Text], valuation: Valuation) {
+  change = Edit.of(@object(organizer, entry_ids).valuation, valuation)
+  _ = organizer.send(Server.valuing.save(@id, Seen.of(pick(entry_ids)), change))
 }

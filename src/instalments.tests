@@ -43,21 +43,21 @@ test "an object that was sent twice keeps its lower line, and is new again if th
   play(() => {
     Claimants { home, table, .. } = the_start()
     oak = home.recall(home.bo, home.kitchen, ["Oak table"])
-    home.value(oak, Valuation { price: 800 })
+    home.value(home.ann, oak, Valuation { price: 800 })
     expect row_texts(next_in(home).sheet)
       == ["5,New,Kitchen,Oak table,,1,800.00,800.00,0.00,800.00"]
     expect record_as(home, home.ann) == 2 and next_in(home).sheet.so_far == 3_010
 
-    home.link([table, oak])
+    home.link(home.ann, [table, oak])
     expect row_texts(next_in(home).sheet)
       == ["5,Same as line 1,Kitchen,Oak table,,0,800.00,0.00,800.00,-800.00"]
-    home.undo(table + oak)
+    home.undo(home.ann, table + oak)
     expect next_in(home).sheet.rows.is_empty()
 
-    home.link([table, oak])
+    home.link(home.ann, [table, oak])
     expect sheet_rows(download(home, home.ann, record_as(home, home.ann)))[6]
       == "5,Same as line 1,Kitchen,Oak table,,0,800.00,0.00,800.00,-800.00"
-    home.undo(table + oak)
+    home.undo(home.ann, table + oak)
     expect row_texts(next_in(home).sheet)
       == ["6,New,Kitchen,Oak table,,1,800.00,800.00,0.00,800.00"]
   })
@@ -67,14 +67,14 @@ test "a line stays with its own entry when a linked object comes apart" {
   play(() => {
     Claimants { home, mixer, .. } = the_start()
     blender = home.recall(home.bo, home.kitchen, ["Blender"])
-    home.link([mixer, blender])
-    home.value(mixer + blender, Valuation { price: 350 })
+    home.link(home.ann, [mixer, blender])
+    home.value(home.ann, mixer + blender, Valuation { price: 350 })
     expect row_texts(next_in(home).sheet)
       == ["4,Changed,Kitchen,Mixer,,1,350.00,350.00,300.00,50.00"]
     expect record_as(home, home.ann) == 2
 
-    home.unlink(mixer + blender, blender)
-    home.value(blender, Valuation { price: 70 })
+    home.unlink(home.ann, mixer + blender, blender)
+    home.value(home.ann, blender, Valuation { price: 70 })
     expect row_texts(next_in(home).sheet) == [
       "4,Changed,Kitchen,Mixer,,1,300.00,300.00,350.00,-50.00",
       "5,New,Kitchen,Blender,,1,70.00,70.00,0.00,70.00",
@@ -88,7 +88,7 @@ test "if two organizers record at once, or take back at once, it's done once" {
   play(() => {
     Claimants { home, kettle, .. } = the_start()
     _ = home.recall(home.bo, home.kitchen, [])
-    home.value(kettle, Valuation { price: 35 })
+    home.value(home.ann, kettle, Valuation { price: 35 })
     organizers = [copy home.ann, copy home.bo]
     recording = Server.instalments.record(home.id, Seen.of(next_in(home).mark), day("2027-03-01"))
     replies = tasks.map_index(2, i => organizers[i].post_call(recording))
@@ -105,7 +105,7 @@ test "if two organizers record at once, or take back at once, it's done once" {
 test "only the latest instalment that was shown is taken back, and not another with its number" {
   play(() => {
     Claimants { home, kettle, .. } = the_start()
-    home.value(kettle, Valuation { price: 35 })
+    home.value(home.ann, kettle, Valuation { price: 35 })
     before = claim_for(home, home.ann)
     expect record_as(home, home.ann) == 2
     (first, second) = (seen_sent(home, 1), seen_sent(home, 2))
@@ -173,7 +173,7 @@ test "nothing that was typed can run as a formula, or be turned into a number" {
     room_id = home.ann.send(Server.rooms.add(home.id, RoomDetails { name: "@Den" }))
     id = home.ann.send(Server.passes.add(home.id, room_id, Wording { text: "=2+2", note: "+A1" }))
     _ = home.recall(home.ann, room_id, [])
-    home.value([id], Valuation { price: 0 })
+    home.value(home.ann, [id], Valuation { price: 0 })
     rows = sheet_rows(download(home, home.ann, record_as(home, home.ann)))
     expect rows[..3] == ["House,'=1+1", "Claim number,'007", "Date of fire"]
     expect rows[5].ends_with("Difference (EUR)")
@@ -186,14 +186,18 @@ test "a second instalment changes, withdraws and adds lines, and the first keeps
     Claimants { home, table, safe, mixer, kettle } = the_start()
     first = download(home, home.ann, 1)
     bos = home.recall(home.bo, home.kitchen, ["Oak table", "Radio"])
-    home.link([table, bos[..1]])
+    home.link(home.ann, [table, bos[..1]])
     expect next_in(home).sheet.rows.is_empty()
 
-    home.value(table + bos[..1], Valuation { description: "Oak dining table", price: 900 })
-    home.value(safe, Valuation { price: 500, is_left_off: true })
-    home.value(mixer, Valuation { price: 450 })
-    home.value(kettle, Valuation { price: 30 })
-    home.value(bos[1..], Valuation { price: 60 })
+    home.value(home.ann, table + bos[..1], Valuation {
+      description: "Oak dining table",
+      price: 900,
+    })
+
+    home.value(home.ann, safe, Valuation { price: 500, is_left_off: true })
+    home.value(home.ann, mixer, Valuation { price: 450 })
+    home.value(home.ann, kettle, Valuation { price: 30 })
+    home.value(home.ann, bos[1..], Valuation { price: 60 })
     expect record_as(home, home.ann, "2027-03-08") fails e and e.message.contains("hasn't come yet")
     expect sheet_rows(download(home, home.ann, record_as(home, home.ann)))[6..] == [
       "1,Changed,Kitchen,Oak dining table,,1,900.00,900.00,900.00,0.00",
@@ -205,7 +209,7 @@ test "a second instalment changes, withdraws and adds lines, and the first keeps
       ",,,Claim so far,,,,,,1950.00",
     ]
 
-    home.value(safe, Valuation { price: 500 })
+    home.value(home.ann, safe, Valuation { price: 500 })
     expect row_texts(next_in(home).sheet) == ["7,New,Kitchen,Safe,,1,500.00,500.00,0.00,500.00"]
     expect download(home, home.ann, 1) == first
   })
@@ -228,7 +232,7 @@ test "an instalment reads the same after renaming and a restart, until it's take
     _ = home.ann.send(Server.rooms.update(home.id, home.kitchen, renamed))
     expect next_in(home).sheet.rows.is_empty()
 
-    home.value(table, Valuation { description: "Oak table", price: 900 })
+    home.value(home.ann, table, Valuation { description: "Oak table", price: 900 })
     kill()
     scenarios.start([])
     expect download(home, home.ann, 1) == as_sent
@@ -273,7 +277,7 @@ test "an instalment needs the rooms that had been finished, and the next one nee
       and e.kind is :forbidden
 
     _ = home.recall(ann, home.garage, [])
-    home.value(saw, Valuation { price: 40 })
+    home.value(home.ann, saw, Valuation { price: 40 })
     expect record_as(home, ann) == 2
     _ = home.recall(bo, home.kitchen, [])
     expect amounts(home, bo) == [2_210, none] and download(home, bo, 1) == download(home, ann, 1)
@@ -282,7 +286,7 @@ test "an instalment needs the rooms that had been finished, and the next one nee
 
     _ = home.recall(cy, home.kitchen, [])
     expect amounts(home, cy) == [2_210, 40] and download(home, cy, 2) == download(home, ann, 2)
-    home.value(saw, Valuation { price: 45 })
+    home.value(home.ann, saw, Valuation { price: 45 })
     mal = joined("Mal")
     for (person, status) in [(copy bo, 403), (copy cy, 403), (copy mal, 404)] {
       recording = Server.instalments.record(id, Seen.of(next_in(home).mark), day("2027-03-01"))

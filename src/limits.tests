@@ -9,7 +9,7 @@ import ../share/valuations { Valuation }
 import ./account { joined }
 import ./bench { Bench, Move, Person, random_move }
 import ./family
-import ./household { Household, let_in, person_id }
+import ./household { Household, let_in, make_organizer, person_id }
 import ./houses
 import ./main { play }
 import ./passes
@@ -87,7 +87,7 @@ test "being removed from a house doesn't let its starter start another" with sce
     house_ids = List.filled_by(10, _ => mal.send(Server.houses.start("Oak Lane", [])))
     house_id = house_ids[0]
     helper = let_in(mal, house_id, "Bo")
-    mal.send(Server.family.set_role(house_id, person_id(helper, house_id), :organizer))
+    make_organizer(mal, house_id, helper)
     helper.send(Server.family.remove(house_id, person_id(mal, house_id)))
     expect mal.send(Server.houses.start("Oak Lane", [])) fails e and e.message.contains("10 houses")
 

@@ -3,8 +3,7 @@ import test_server
 import test_tabs { css, wait }
 import server/scenarios { TestClient, kill, start }
 import ../share/valuations { Valuation }
-import ./family
-import ./household { Household, person_id }
+import ./household { Household, make_organizer }
 import ./inventory
 import ./main { play }
 import ./spreadsheet
@@ -28,12 +27,12 @@ fn link_piano_to_table(home: Household) -> List<Text> {
   ids = home.recall(home.ann, home.kitchen, ["Piano", "Table"])
     + home.recall(home.bo, home.kitchen, ["Upright", "Oak table"])
   (piano, table) = ([ids[0], ids[2]].list(), [ids[1], ids[3]].list())
-  home.link([piano[..1], piano[1..]])
-  home.value(piano, Valuation { description: "Steinway", price: 9_000 })
-  home.link([table[..1], table[1..]])
-  home.value(table, Valuation { price: 80 })
+  home.link(home.ann, [piano[..1], piano[1..]])
+  home.value(home.ann, piano, Valuation { description: "Steinway", price: 9_000 })
+  home.link(home.ann, [table[..1], table[1..]])
+  home.value(home.ann, table, Valuation { price: 80 })
   expect claim_of(home, home.ann) == ["Steinway 9000.00", "Table 80.00", "Total 9080.00"]
-  home.link(if each(true, false) { [piano, table] } else { [table, piano] })
+  home.link(home.ann, if each(true, false) { [piano, table] } else { [table, piano] })
   ids
 }
 
@@ -44,7 +43,7 @@ test "undoing a link brings back its parts with their values, through a restart"
     expect claim_of(home, home.ann) == ["Steinway 9000.00", "Total 9000.00"]
     kill()
     start([])
-    home.undo(ids)
+    home.undo(home.ann, ids)
     expect claim_of(home, home.ann) == ["Steinway 9000.00", "Table 80.00", "Total 9080.00"]
     expect home.objects(home.ann, home.kitchen).all(object => object.people == ["Ann", "Bo"])
   })
@@ -54,8 +53,8 @@ test "an entry that was unlinked stays out when the link is undone" {
   play(() => {
     home = Household()
     ids = link_piano_to_table(home)
-    home.unlink(ids, ids[..1])
-    home.undo(ids[1..])
+    home.unlink(home.ann, ids, ids[..1])
+    home.undo(home.ann, ids[1..])
     expect claim_of(home, home.ann) == ["Piano", "Table 80.00", "Upright", "Total 80.00"]
   })
 }
@@ -64,9 +63,9 @@ test "an undo that arrives again undoes nothing more, even if the entries were l
   play(() => {
     home = Household()
     ids = link_piano_to_table(home)
-    undoing = Server.linking.undo(home.id, home.seen_linked(ids))
+    undoing = Server.linking.undo(home.id, home.seen_linked(home.ann, ids))
     home.ann.send(undoing)
-    if each(false, true) { home.link([[ids[0], ids[2]], [ids[1], ids[3]]]) }
+    if each(false, true) { home.link(home.ann, [[ids[0], ids[2]], [ids[1], ids[3]]]) }
     before = claim_of(home, home.ann)
     expect home.ann.send(undoing) fails e and e.code == "changed_elsewhere"
     expect claim_of(home, home.ann) == before
@@ -77,9 +76,9 @@ test "a value leaves with its entries, and the rest get theirs back" {
   play(() => {
     home = Household()
     ids = link_piano_to_table(home)
-    home.unlink(ids, ids[..1])
+    home.unlink(home.ann, ids, ids[..1])
     expect claim_of(home, home.ann) == ["Piano", "Steinway 9000.00", "Total 9000.00"]
-    home.unlink(ids[1..], ids[2..3])
+    home.unlink(home.ann, ids[1..], ids[2..3])
     expect claim_of(home, home.ann) == ["Piano", "Table 80.00", "Upright", "Total 80.00"]
   })
 }
@@ -90,12 +89,12 @@ test "an object with a description and no price doesn't hide another's price" {
     tables = home.recall(home.ann, home.kitchen, ["Table"])
       + home.recall(home.bo, home.kitchen, ["Oak table"])
     cys = home.recall(home.cy, home.kitchen, ["Dining table"])
-    home.link([tables[..1], tables[1..]])
-    home.value(tables, Valuation { description: "Oak dining table" })
-    home.value(cys, Valuation { price: 900 })
-    home.link([tables, cys])
+    home.link(home.ann, [tables[..1], tables[1..]])
+    home.value(home.ann, tables, Valuation { description: "Oak dining table" })
+    home.value(home.ann, cys, Valuation { price: 900 })
+    home.link(home.ann, [tables, cys])
     expect claim_of(home, home.ann) == ["Oak dining table 900.00", "Total 900.00"]
-    home.undo(tables + cys)
+    home.undo(home.ann, tables + cys)
     expect claim_of(home, home.ann) == ["Oak dining table", "Dining table 900.00", "Total 900.00"]
   })
 }
@@ -104,12 +103,12 @@ test "a value that was given only to entries that I may not see isn't shown to m
   play(() => {
     home = Household()
     rings = home.recall(home.ann, home.kitchen, ["Gold ring", "Wedding band"])
-    home.link([rings[..1], rings[1..]])
-    home.value(rings, Valuation { description: "Diamond ring", price: 5_000 })
+    home.link(home.ann, [rings[..1], rings[1..]])
+    home.value(home.ann, rings, Valuation { description: "Diamond ring", price: 5_000 })
     _ = home.recall(home.ann, home.garage, [])
     bos = home.recall(home.bo, home.garage, ["Ring"])
     unlinked = home.objects(home.bo, home.garage)
-    home.link([rings, bos])
+    home.link(home.ann, [rings, bos])
     expect claim_of(home, home.ann) == ["Diamond ring 5000.00", "Total 5000.00"]
     expect claim_of(home, home.bo) == ["Ring", "Total 0.00"]
     expect home.objects(home.bo, home.garage) == unlinked
@@ -127,13 +126,13 @@ test "organizers who each see one entry of an object neither see nor erase each 
     for room in [copy home.kitchen, copy home.garage] { _ = home.recall(home.ann, room, []) }
     bos = home.recall(home.bo, home.kitchen, ["Ladder"])
     cys = home.recall(home.cy, home.garage, ["Steps"])
-    home.link([bos, cys])
+    home.link(home.ann, [bos, cys])
     for (client, ids, valuation) in [
       (home.bo, bos, Valuation { description: "Loft ladder", price: 60 }),
       (home.cy, cys, Valuation { price: 50 }),
     ] {
-      home.ann.send(Server.family.set_role(home.id, person_id(client, home.id), :organizer))
-      Household { ..home, ann: client }.value(ids, valuation)
+      make_organizer(home.ann, home.id, client)
+      home.value(client, ids, valuation)
     }
 
     expect claim_of(home, home.bo) == ["Loft ladder 60.00", "Total 60.00"]
@@ -145,21 +144,20 @@ test "organizers who each see one entry of an object neither see nor erase each 
 test "undoing passes over a link that I can't see, and refuses as if there were none" {
   play(() => {
     home = Household()
-    home.ann.send(Server.family.set_role(home.id, person_id(home.bo, home.id), :organizer))
+    make_organizer(home.ann, home.id, home.bo)
     rings = home.recall(home.ann, home.kitchen, ["Gold ring", "Wedding band"])
-    home.link([rings[..1], rings[1..]])
-    home.value(rings, Valuation { description: "Diamond ring", price: 5_000 })
+    home.link(home.ann, [rings[..1], rings[1..]])
+    home.value(home.ann, rings, Valuation { description: "Diamond ring", price: 5_000 })
     _ = home.recall(home.ann, home.garage, [])
     bos = home.recall(home.bo, home.garage, ["Ring", "Band"])
-    home.link([bos[..1], bos[1..]])
-    home.link([rings, bos])
-    run_by_bo = Household { ..home, ann: home.bo }
-    run_by_bo.undo(bos)
+    home.link(home.ann, [bos[..1], bos[1..]])
+    home.link(home.ann, [rings, bos])
+    home.undo(home.bo, bos)
     expect claim_of(home, home.bo) == ["Ring", "Band", "Total 0.00"]
     expect claim_of(home, home.ann) == ["Ring", "Band", "Diamond ring 5000.00", "Total 5000.00"]
 
-    home.link([rings, bos[..1]])
-    expect run_by_bo.undo(bos[..1]) fails e and e.message.contains("isn't linked")
+    home.link(home.ann, [rings, bos[..1]])
+    expect home.undo(home.bo, bos[..1]) fails e and e.message.contains("isn't linked")
   })
 }
 
@@ -167,9 +165,9 @@ test "nothing is taken apart from a screen that hadn't heard of a value" {
   play(() => {
     home = Household()
     ids = home.recall(home.ann, home.kitchen, ["Kettle", "Urn"])
-    home.link([ids[..1], ids[1..]])
-    stale = home.seen_linked(ids)
-    home.value(ids, Valuation { price: 80 })
+    home.link(home.ann, [ids[..1], ids[1..]])
+    stale = home.seen_linked(home.ann, ids)
+    home.value(home.ann, ids, Valuation { price: 80 })
     for call in [Server.linking.unlink(home.id, stale, ids), Server.linking.undo(home.id, stale)] {
       expect home.ann.send(call) fails e and e.code == "changed_elsewhere"
     }
@@ -227,9 +225,9 @@ test "a value for the whole outlasts unlinking, but undoing asks and then discar
     ids = home.recall(home.ann, home.kitchen, ["Table"])
       + home.recall(home.bo, home.kitchen, ["Oak table"])
       + home.recall(home.cy, home.kitchen, ["Stool"])
-    home.link([ids[..1], ids[1..2]])
-    home.link([ids[..2], ids[2..]])
-    home.value(ids, Valuation { price: 120 })
+    home.link(home.ann, [ids[..1], ids[1..2]])
+    home.link(home.ann, [ids[..2], ids[2..]])
+    home.value(home.ann, ids, Valuation { price: 120 })
     tab = home.ann.open_tab(kitchen_of(home))
     is_unlinked = each(false, true)
     if is_unlinked {
@@ -260,7 +258,7 @@ test "undoing asks first if a valued part would come back as a single entry" wit
   play(() => {
     home = Household()
     ids = link_piano_to_table(home)
-    home.unlink(ids, ids[..1])
+    home.unlink(home.ann, ids, ids[..1])
     tab = home.ann.open_tab(kitchen_of(home))
     tab.click("Undo last link of Steinway")
     expect tab.has_text(css("dialog"), "what was entered for “Steinway” ($9,000.00).")
@@ -271,14 +269,14 @@ test "the warning is true, and the same, whether or not a hidden link keeps the 
     with test_tabs {
   play(() => {
     home = Household()
-    home.ann.send(Server.family.set_role(home.id, person_id(home.bo, home.id), :organizer))
+    make_organizer(home.ann, home.id, home.bo)
     hidden = home.recall(home.ann, home.garage, ["Diamond ring"])
     _ = home.recall(home.ann, home.kitchen, [])
     bos = home.recall(home.bo, home.kitchen, ["Ring", "Band"])
-    home.link([bos[..1], bos[1..]])
-    home.value(bos, Valuation { price: 5 })
+    home.link(home.ann, [bos[..1], bos[1..]])
+    home.value(home.ann, bos, Valuation { price: 5 })
     has_hidden_link = each(false, true)
-    if has_hidden_link { home.link([hidden, bos]) }
+    if has_hidden_link { home.link(home.ann, [hidden, bos]) }
     tab = home.bo.open_tab(kitchen_of(home))
     tab.click("Unlink Band (Bo)")
     expect tab.has_text(css("dialog"), "This may discard what was entered for “Ring” ($5.00).")

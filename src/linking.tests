@@ -1,8 +1,7 @@
 import tasks
 import test_tabs { css }
 import server/scenarios { kill, start }
-import ./household { Household, person_id, pick }
-import ./family
+import ./household { Household, make_organizer, pick }
 import ./main { play }
 
 with scenarios
@@ -36,7 +35,7 @@ test "many entries that were linked by mistake come apart in one press" with tes
     home = Household()
     ids = home.recall(home.ann, home.kitchen, ["Kettle", "Radio", "Wok", "Clock"])
     originals = home.objects(home.ann, home.kitchen)
-    home.link(ids.map(id => [copy id].list()))
+    home.link(home.ann, ids.map(id => [copy id].list()))
     home.ann.open_tab("/houses/{home.id}/rooms/{home.kitchen}").click("Unlink all of Kettle")
     expect home.objects(home.ann, home.kitchen) == originals
   })
@@ -46,9 +45,9 @@ test "linking two linked objects keeps all of their entries, through a restart" 
   play(() => {
     home = Household()
     ids = home.recall(home.ann, home.kitchen, ["A", "B", "C", "D", "E"])
-    home.link([ids[0..1], ids[2..3]])
-    home.link([ids[1..2], ids[3..4]])
-    home.link([[ids[0], ids[2]], [ids[1], ids[3]]])
+    home.link(home.ann, [ids[0..1], ids[2..3]])
+    home.link(home.ann, [ids[1..2], ids[3..4]])
+    home.link(home.ann, [[ids[0], ids[2]], [ids[1], ids[3]]])
     kill()
     start([])
     expect home.objects(home.ann, home.kitchen).map(object => object.entries.size) == [4, 1]
@@ -60,13 +59,13 @@ test "a relative isn't offered linking, and is refused it" with test_tabs {
     home = Household()
     _ = home.recall(home.ann, home.kitchen, [])
     ids = home.recall(home.bo, home.kitchen, ["Kettle", "Urn", "Radio"])
-    home.link([ids[0..1], ids[1..2]])
+    home.link(home.ann, [ids[0..1], ids[1..2]])
     tab = home.bo.open_tab("/houses/{home.id}/rooms/{home.kitchen}")
     expect tab.count(css(".object")) == 2 and tab.count(css(".object input, .object button")) == 0
     for call in [
       Server.linking.link(home.id, Seen.of([pick(ids[..2]), pick(ids[2..])])),
-      Server.linking.unlink(home.id, home.seen_linked(ids[..2]), ids),
-      Server.linking.undo(home.id, home.seen_linked(ids[..2])),
+      Server.linking.unlink(home.id, home.seen_linked(home.ann, ids[..2]), ids),
+      Server.linking.undo(home.id, home.seen_linked(home.ann, ids[..2])),
     ] {
       expect home.bo.send(call) fails e and e.kind is :forbidden
     }
@@ -80,15 +79,15 @@ test "the organizer can't link what's hidden from them, or an object to itself" 
     unfinished = home.jot(home.bo, home.kitchen, ["Urn"])
     elsewhere = home.recall(home.bo, home.garage, ["Old kettle"])
     for hidden in [unfinished, elsewhere, ["no-such-entry"], []] {
-      expect home.link([own, hidden]) fails e and e.kind is :not_found
+      expect home.link(home.ann, [own, hidden]) fails e and e.kind is :not_found
     }
 
-    expect home.link([own, own]) fails e and e.message.contains("two different objects")
-    expect home.unlink(own, own) fails e and e.message.contains("isn't linked")
-    expect home.undo(own) fails e and e.message.contains("isn't linked")
+    expect home.link(home.ann, [own, own]) fails e and e.message.contains("two different objects")
+    expect home.unlink(home.ann, own, own) fails e and e.message.contains("isn't linked")
+    expect home.undo(home.ann, own) fails e and e.message.contains("isn't linked")
     again = home.recall(home.ann, home.kitchen, ["Tea kettle"])
-    home.link([own, again])
-    expect home.unlink(own + again, elsewhere) fails e and e.kind is :not_found
+    home.link(home.ann, [own, again])
+    expect home.unlink(home.ann, own + again, elsewhere) fails e and e.kind is :not_found
   })
 }
 
@@ -99,12 +98,12 @@ test "a link to a room that I haven't finished shows me nothing of that room" {
     in_garage = home.recall(home.ann, home.garage, ["Steps"])
     own = home.recall(home.bo, home.garage, ["Stool"])
     unlinked = home.objects(home.bo, home.garage)
-    home.link([in_kitchen, in_garage])
+    home.link(home.ann, [in_kitchen, in_garage])
     expect home.objects(home.bo, home.garage) == unlinked
     expect home.objects(home.ann, home.garage)[0].room == "Kitchen"
 
     // If Bo becomes an organizer, his links keep the entry that he can't see.
-    home.ann.send(Server.family.set_role(home.id, person_id(home.bo, home.id), :organizer))
+    make_organizer(home.ann, home.id, home.bo)
     home.bo.send(Server.linking.link(home.id, Seen.of([pick(in_garage), pick(own)])))
     expect home.objects(home.ann, home.kitchen)[0].entries.size == 3
   })
@@ -115,7 +114,7 @@ test "if two organizers link the same entry at once, the second is told that it 
     home = Household()
     ids = home.recall(home.ann, home.kitchen, ["Pot", "Kettle", "Planter"])
     _ = home.recall(home.bo, home.kitchen, [])
-    home.ann.send(Server.family.set_role(home.id, person_id(home.bo, home.id), :organizer))
+    make_organizer(home.ann, home.id, home.bo)
     organizers = [copy home.ann, copy home.bo]
     replies = tasks.map_index(2, i => {
       picks = [pick([ids[0]]), pick([ids[i + 1]])]

@@ -36,10 +36,10 @@ test "a room's list and its matches show each price that a link could drop" with
     home = Household()
     ids = home.recall(home.ann, home.kitchen, ["Table", "Chairs", "Safe", "Kettle"])
       + home.recall(home.bo, home.kitchen, ["Oak table"])
-    home.value([ids[0]], Valuation { price: 900 })
-    home.value([ids[1]], Valuation { price: 85, quantity: 6 })
-    home.value([ids[2]], Valuation { price: 0, is_left_off: true })
-    home.value([ids[4]], Valuation { price: 800 })
+    home.value(home.ann, [ids[0]], Valuation { price: 900 })
+    home.value(home.ann, [ids[1]], Valuation { price: 85, quantity: 6 })
+    home.value(home.ann, [ids[2]], Valuation { price: 0, is_left_off: true })
+    home.value(home.ann, [ids[4]], Valuation { price: 800 })
     address = "/houses/{home.id}/rooms/{home.kitchen}"
     tab = home.ann.open_tab(address)
     expect tab.texts(css(".match .price-tag")) == ["$900.00", "$800.00"]
@@ -57,7 +57,7 @@ test "a match that's turned down goes for everyone, even if it's linked to a roo
     hidden = home.recall(home.ann, home.kitchen, ["Light"])
     _ = home.recall(home.ann, home.garage, [])
     lamps = home.recall(home.bo, home.garage, ["Floor lamp", "Desk lamp"])
-    home.link([hidden, lamps[..1]])
+    home.link(home.ann, [hidden, lamps[..1]])
     ranking = Server.gaps.by_room(home.id)
     expect home.bo.send(ranking).ranked[0].open_matches == 1
 
@@ -95,14 +95,17 @@ test "the matches are all counted, though only three are shown" with test_tabs {
 test "something that survived is offered as a match, and stays off the claim" with test_tabs {
   play(() => {
     home = Household()
-    home.value(home.recall(home.ann, home.kitchen, ["Safe"]), Valuation { is_left_off: true })
+    home.value(home.ann, home.recall(home.ann, home.kitchen, ["Safe"]), Valuation {
+      is_left_off: true,
+    })
+
     bos = home.recall(home.bo, home.kitchen, ["Safe"])
     tab = home.ann.open_tab("/houses/{home.id}/rooms/{home.kitchen}")
     expect tab.texts(css(".match-count")) == ["1"]
     expect tab.texts(css(".match p:has(.badge) small")) == ["Ann"]
     expect tab.texts(css(".match .badge")) == ["Left off the claim"]
     if each(false, true) {
-      home.value(bos, Valuation { is_left_off: true })
+      home.value(home.ann, bos, Valuation { is_left_off: true })
       expect becomes_true(5s, () => tab.count(css(".match")) == 0)
       return
     }

@@ -60,9 +60,6 @@ fn Scene.new() -> Scene {
   Scene { person_ids: clients.map(client => person_id(client, home.id)), home, clients }
 }
 
-// The household's helpers act as Ann, so this puts someone else in her place.
-fn Scene.run_by(self, person: Person) -> Household { Household { ..@home, ann: @clients[person] } }
-
 fn Scene.room_id(self, room: Room) -> Text {
   [@home.living_room, @home.kitchen, @home.garage][room]
 }
@@ -308,17 +305,18 @@ fn Model.everyones_figures(self, scene: Scene) -> List<(Inventory, Gaps)> {
 // making it raises nobody's total. It's made just if its maker agrees to all that theirs falls by.
 fn Model.link_and_check(self, scene: Scene, person: Person, objects: [List<Text>]) {
   before = @everyones_figures(scene)
-  (maker, asking) = (scene.run_by(person), Server.inventory.whole(scene.home.id))
-  total = maker.ann.send(asking).total
-  maker.link(objects)
-  fall = total - maker.ann.send(asking).total
-  maker.undo(objects.flat_map(ids => copy ids).sorted())
+  (home, maker) = (scene.home, scene.clients[person])
+  asking = Server.inventory.whole(home.id)
+  total = maker.send(asking).total
+  home.link(maker, objects)
+  fall = total - maker.send(asking).total
+  home.undo(maker, objects.flat_map(ids => copy ids).sorted())
   if fall > 0 {
-    expect maker.link(objects, agreed_fall: fall - 0.01) fails e and e.code == "price_changed"
+    expect home.link(maker, objects, agreed_fall: fall - 0.01) fails e and e.code == "price_changed"
   }
 
   expect @everyones_figures(scene) == before
-  maker.link(objects.reversed(), agreed_fall: fall)
+  home.link(maker, objects.reversed(), agreed_fall: fall)
   for i, (whole, _) in @everyones_figures(scene) { expect whole.total <= before[i].0.total }
 }
 
@@ -334,8 +332,8 @@ fn Model.unlink(edit self, scene: Scene, person: Person, choice: Int, bits: u8) 
 
   if leaving.is_empty() { leaving.push(ids[choice / 8 % ids.size]) }
   held_before = @all_held(person)
-  shown_values = scene.run_by(person).object(ids).held
-  scene.run_by(person).unlink(ids, leaving)
+  shown_values = scene.home.object(scene.clients[person], ids).held
+  scene.home.unlink(scene.clients[person], ids, leaving)
   for id in leaving {
     label = @new_label()
     @regroup([id], label)
@@ -353,11 +351,10 @@ fn Model.undo(edit self, scene: Scene, person: Person, choice: Int) {
   if linked.is_empty() { return }
   object = linked[choice % linked.size]
   held_before = @all_held(person)
-  warned = scene.run_by(person)
-    .object(ids_of(object)).held
+  warned = scene.home.object(scene.clients[person], ids_of(object)).held
     .filter(value => value.is_lost_by_undoing)
     .map(value => copy value.valuation)
-  scene.run_by(person).undo(ids_of(object))
+  scene.home.undo(scene.clients[person], ids_of(object))
 
   // Links come undone until the entries that the person sees are no longer all together.
   while @objects(person).any(now => ids_of(now) == ids_of(object)) {
@@ -376,7 +373,7 @@ fn Model.value(edit self, scene: Scene, person: Person, choice: Int, valuation: 
   if objects.is_empty() { return }
   object = objects[choice % objects.size]
   label = object[0].label
-  scene.run_by(person).value(ids_of(object), valuation)
+  scene.home.value(scene.clients[person], ids_of(object), valuation)
   if valuation == @value_of(person, label, object).valuation { return }
   if @with_label(label).size >= 2 {
     seen = @given_to(label, object)
@@ -394,7 +391,7 @@ fn Model.try_organizing(self, scene: Scene, person: Person) {
   if objects.size < 2 { return }
   (client, id) = (scene.clients[person], scene.home.id)
   largest = objects.max_by(ids => ids.size) else return
-  seen = scene.run_by(person).seen_linked(largest)
+  seen = scene.home.seen_linked(client, largest)
   priced = Edit.of(Valuation {}, Valuation { price: 1 })
   for reply in [
     client.post_call(Server.linking.link(id, Seen.of(objects.map(ids => pick(ids))))),

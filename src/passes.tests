@@ -72,18 +72,18 @@ fn request_sizes(home: Household, room_id: Str, count: Int, words: Str) -> List<
   _ = home.recall(home.ann, room_id, [])
   pairs = ids.chunks(2).map(pair => pair.list())
   for i, pair in pairs {
-    home.link([pair[..1], pair[1..]])
+    home.link(home.ann, [pair[..1], pair[1..]])
     if i < count {
-      home.value(pair, Valuation { description: Description(words) })
+      home.value(home.ann, pair, Valuation { description: Description(words) })
     }
   }
 
-  home.link(pairs)
+  home.link(home.ann, pairs)
   pass = home.bo.send(Server.passes.current(home.id, room_id))
   [
     Server.passes.finish(home.id, Seen.of(pass.mark)),
-    Server.linking.unlink(home.id, home.seen_linked(ids), ids),
-    Server.linking.undo(home.id, home.seen_linked(ids)),
+    Server.linking.unlink(home.id, home.seen_linked(home.ann, ids), ids),
+    Server.linking.undo(home.id, home.seen_linked(home.ann, ids)),
   ].map(call => Int(home.ann.new_call(call).body.size))
 }
 

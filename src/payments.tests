@@ -35,7 +35,7 @@ test "until I may see every recorded instalment, I get what's paid and no other 
 
     // Only the next instalment needs the garage so far.
     _ = home.recall(home.bo, home.kitchen, [])
-    home.value(home.recall(home.ann, home.garage, ["Saw"]), Valuation { price: 40 })
+    home.value(home.ann, home.recall(home.ann, home.garage, ["Saw"]), Valuation { price: 40 })
     expect balance(home, home.bo) == Balance { sent: 2_210, paid: 1_000, owed: 1_210 }
     _ = record_as(home, home.ann)
     expect balance(home, home.bo) == hidden

@@ -21,7 +21,7 @@ test "a long name wraps, with its pencil, and is still on the first screen" {
   play(() => {
     home = Household()
     fridge = "Samsung stainless steel refrigerator with French doors and ice maker"
-    home.value(home.recall(home.ann, home.kitchen, [fridge]), Valuation { price: 2_000 })
+    home.value(home.ann, home.recall(home.ann, home.kitchen, [fridge]), Valuation { price: 2_000 })
     _ = home.recall(home.ann, home.kitchen, ["Ring"])
     tab = home.ann.open_tab("/houses/{home.id}/inventory")
     for width in [390, 360] {
@@ -65,7 +65,11 @@ test "the inventory fits with the longest words and figures, for an organizer or
     for person in [copy relative, copy home.ann] { _ = home.recall(person, room, []) }
     _ = home.jot(relative, room, ["Wok"])
     for at, id in ids {
-      home.value([id], Valuation { quantity: 9_999, price: 10_000_000, is_left_off: at == 2 })
+      home.value(home.ann, [id], Valuation {
+        quantity: 9_999,
+        price: 10_000_000,
+        is_left_off: at == 2,
+      })
     }
 
     _ = record_as(home, home.ann)

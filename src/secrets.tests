@@ -7,7 +7,7 @@ import ../share/valuations { Valuation }
 import ./account { joined, signed_in }
 import ./claimants { day, enter_paid, next_in, the_start }
 import ./family
-import ./household { Household, person_id, pick }
+import ./household { Household, make_organizer, person_id, pick }
 import ./instalments
 import ./linking
 import ./main { play }
@@ -80,13 +80,13 @@ test "an organizer can't tell that a hidden object was linked to theirs" {
     play,
     worlds => {
       home = Household()
-      home.ann.send(Server.family.set_role(home.id, person_id(home.bo, home.id), :organizer))
+      make_organizer(home.ann, home.id, home.bo)
       hidden = home.recall(home.ann, home.kitchen, ["Gold ring", "Wedding band"])
-      home.link([hidden[..1], hidden[1..]])
-      home.value(hidden, Valuation { description: "Diamond ring", price: 5_000 })
+      home.link(home.ann, [hidden[..1], hidden[1..]])
+      home.value(home.ann, hidden, Valuation { description: "Diamond ring", price: 5_000 })
       _ = home.recall(home.ann, home.garage, [])
       bos = home.recall(home.bo, home.garage, ["Ring", "Band"])
-      home.link([bos[..1], bos[1..]])
+      home.link(home.ann, [bos[..1], bos[1..]])
       linking_both = Server.linking.link(home.id, Seen.of([pick(hidden), pick(bos)]))
       _ = worlds.secretly(
         owner: home.ann,
@@ -104,18 +104,16 @@ data Rings { home: Household, hidden: List<Text>, bos: List<Text> }
 
 fn Rings.new() -> Rings {
   home = Household()
-  for person in [copy home.bo, copy home.cy] {
-    home.ann.send(Server.family.set_role(home.id, person_id(person, home.id), :organizer))
-  }
+  for person in [copy home.bo, copy home.cy] { make_organizer(home.ann, home.id, person) }
 
   hidden = home.recall(home.ann, home.kitchen, ["Gold ring", "Wedding ring"])
   _ = home.recall(home.ann, home.garage, [])
   _ = home.recall(home.cy, home.kitchen, [])
   bos = home.recall(home.bo, home.garage, ["Ring", "Small ring"])
-  home.link([hidden[..1], hidden[1..]])
-  home.link([bos[..1], bos[1..]])
-  home.value(bos, Valuation { description: "Brass ring", price: 5 })
-  home.link([hidden, bos])
+  home.link(home.ann, [hidden[..1], hidden[1..]])
+  home.link(home.ann, [bos[..1], bos[1..]])
+  home.value(home.ann, bos, Valuation { description: "Brass ring", price: 5 })
+  home.link(home.ann, [hidden, bos])
   Rings { home, hidden, bos }
 }
 
@@ -128,7 +126,7 @@ test "an organizer can't tell that the hidden part of their object was valued, u
     play,
     worlds => {
       Rings { home, hidden, bos } = Rings()
-      whole = home.seen_linked(hidden + bos)
+      whole = home.seen_linked(home.ann, hidden + bos)
       priced = Edit.of(Valuation {}, Valuation { description: "Diamond ring", price: 5_000 })
       _ = worlds.secretly(owner: home.ann, outsiders: [home.bo], () => match change {
         :value => home.cy.post_call(Server.valuing.save(home.id, Seen.of(pick(hidden)), priced))

@@ -17,10 +17,10 @@ test "the download has each claimed object once, and says what it leaves out" wi
     chairs = home.ann.send(Server.passes.add(home.id, home.kitchen, oak))
     by_ann = home.recall(home.ann, home.kitchen, ["=1+1", "Safe"])
     seats = home.recall(home.bo, home.kitchen, ["Seats"])
-    home.link([[chairs], seats])
-    home.value([chairs, seats[0]], Valuation { quantity: 4, price: 19.99 })
-    home.value(by_ann[1..], Valuation { price: 500, is_left_off: true })
-    home.value(home.recall(home.ann, home.garage, ["Bike"]), Valuation { price: 400 })
+    home.link(home.ann, [[chairs], seats])
+    home.value(home.ann, [chairs, seats[0]], Valuation { quantity: 4, price: 19.99 })
+    home.value(home.ann, by_ann[1..], Valuation { price: 500, is_left_off: true })
+    home.value(home.ann, home.recall(home.ann, home.garage, ["Bike"]), Valuation { price: 400 })
     _ = home.recall(home.bo, home.living_room, [])
 
     tab = home.bo.open_tab("/houses/{home.id}/inventory")
@@ -123,7 +123,7 @@ test "the printout has the download's objects, whatever has been pressed or sear
     ids = home.recall(home.ann, home.kitchen, ["Kettle", "Radio", "Safe"])
       + home.recall(home.ann, home.garage, ["Bike"])
     for i, id in ids {
-      home.value([id], Valuation { price: Money.units(100 + i), is_left_off: i == 2 })
+      home.value(home.ann, [id], Valuation { price: Money.units(100 + i), is_left_off: i == 2 })
     }
 
     rows = csv.rows(home.ann.send(Server.spreadsheet.of_claim(home.id)), ',')[1..=3].list()

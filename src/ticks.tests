@@ -64,7 +64,7 @@ test "whatever is searched for, sorted or folded, the ticks are those that I mad
           }
         }
         9 => {
-          home.value([ids[turn % 3]], Valuation { price: Money.units(turn) })
+          home.value(home.ann, [ids[turn % 3]], Valuation { price: Money.units(turn) })
           wait(2s)
         }
         else => if not shown.is_empty() {
@@ -103,7 +103,7 @@ test "an object that leaves the claim loses its tick, even while a search hides 
     tab.type("Search the inventory", "wok")
     expect tab.is_visible("2 ticked")
     for is_left_off in [true, false] {
-      home.value(ids[..1], Valuation { is_left_off })
+      home.value(home.ann, ids[..1], Valuation { is_left_off })
       expect becomes_true(5s, () => tab.is_visible("Left off the claim") == is_left_off)
       expect tab.is_visible("1 ticked")
     }

@@ -4,8 +4,7 @@ import test_tabs { css }
 import server/scenarios { TestClient, kill, start }
 import ../share/valuations { Price, Valuation }
 import ./bench { Bench, Move, Person, entry_ids, random_move, random_value }
-import ./family
-import ./household { Household, person_id }
+import ./household { Household, make_organizer }
 import ./inventory { ShownObject }
 import ./main { play }
 import ./state { Room }
@@ -14,17 +13,17 @@ const diamond_ring = Valuation { description: "Diamond ring", price: 5_000 }
 
 // Ann has finished both rooms, and has valued her ring in the kitchen and then linked it to Bo's in
 // the garage. He's an organizer too, who has finished only the garage.
-data Rings { home: Household, run_by_bo: Household, bos: List<Text>, both: List<Text> }
+data Rings { home: Household, bos: List<Text>, both: List<Text> }
 
 fn Rings.new(anns_value: Valuation) -> Rings {
   home = Household()
-  home.ann.send(Server.family.set_role(home.id, person_id(home.bo, home.id), :organizer))
+  make_organizer(home.ann, home.id, home.bo)
   anns = home.recall(home.ann, home.kitchen, ["Ring"])
   _ = home.recall(home.ann, home.garage, [])
   bos = home.recall(home.bo, home.garage, ["Ring"])
-  home.value(anns, anns_value)
-  home.link([anns, bos])
-  Rings { run_by_bo: Household { ..home, ann: home.bo }, both: anns + bos, home, bos }
+  home.value(home.ann, anns, anns_value)
+  home.link(home.ann, [anns, bos])
+  Rings { both: anns + bos, home, bos }
 }
 
 // The one object's name, and the total.
@@ -36,8 +35,8 @@ fn claim_of(home: Household, viewer: TestClient) -> Text {
 
 test "an organizer can't cut a price until they can see it" with scenarios {
   play(() => {
-    Rings { home, run_by_bo, bos, both } = Rings(diamond_ring)
-    run_by_bo.value(bos, Valuation { price: 5 })
+    Rings { home, bos, both } = Rings(diamond_ring)
+    home.value(home.bo, bos, Valuation { price: 5 })
     if each(false, true) {
       kill()
       start([])
@@ -49,7 +48,7 @@ test "an organizer can't cut a price until they can see it" with scenarios {
     _ = home.recall(home.bo, home.kitchen, [])
     expect home.objects(home.bo, home.garage) == home.objects(home.ann, home.garage)
     expect claim_of(home, home.bo) == "Diamond ring 5000.00"
-    run_by_bo.value(both, Valuation { ..diamond_ring, price: 4_000 })
+    home.value(home.bo, both, Valuation { ..diamond_ring, price: 4_000 })
     for viewer in [copy home.ann, copy home.bo] {
       expect claim_of(home, viewer) == "Diamond ring 4000.00"
     }
@@ -63,8 +62,8 @@ test "a left-off mark is kept too, but a description alone is replaced" with sce
       (Valuation { description: "Diamond ring" }, "Ring 5.00"),
     )
 
-    Rings { home, run_by_bo, bos, .. } = Rings(anns_value)
-    run_by_bo.value(bos, Valuation { price: 5 })
+    Rings { home, bos, .. } = Rings(anns_value)
+    home.value(home.bo, bos, Valuation { price: 5 })
     expect claim_of(home, home.bo) == "Ring 5.00"
     expect claim_of(home, home.ann) == anns_claim
     expect home.objects(home.ann, home.kitchen)[0].valuation.is_left_off == anns_value.is_left_off
@@ -73,11 +72,11 @@ test "a left-off mark is kept too, but a description alone is replaced" with sce
 
 test "a price that they saw is theirs to change, and to change again" with scenarios {
   play(() => {
-    Rings { home, run_by_bo, bos, both } = Rings(diamond_ring)
-    home.value(both, Valuation { ..diamond_ring, price: 6_000 })
+    Rings { home, bos, both } = Rings(diamond_ring)
+    home.value(home.ann, both, Valuation { ..diamond_ring, price: 6_000 })
     expect claim_of(home, home.bo) == "Diamond ring 6000.00"
     for price in [Price(5_500), 5_400] {
-      run_by_bo.value(bos, Valuation { ..diamond_ring, price })
+      home.value(home.bo, bos, Valuation { ..diamond_ring, price })
       for viewer in [copy home.ann, copy home.bo] {
         expect claim_of(home, viewer) == "Diamond ring {price}"
       }
@@ -95,23 +94,28 @@ fn passed_over(home: Household, viewer: TestClient, name: Str) -> List<Text> {
 test "the dialog names the latest value that was passed over, until the object is valued again"
     with scenarios, test_tabs {
   play(() => {
-    Rings { home, run_by_bo, bos, both } = Rings(diamond_ring)
+    Rings { home, bos, both } = Rings(diamond_ring)
     why = "was passed over, as whoever entered it couldn't see this value."
-    run_by_bo.value(bos, Valuation { description: "Brass ring", quantity: 2, is_left_off: true })
+    home.value(home.bo, bos, Valuation {
+      description: "Brass ring",
+      quantity: 2,
+      is_left_off: true,
+    })
+
     expect passed_over(home, home.ann, "Diamond ring")
       == ["“Brass ring” (no price, quantity 2, left off the claim) {why}"]
 
-    run_by_bo.value(bos, Valuation { omits_details: true })
+    home.value(home.bo, bos, Valuation { omits_details: true })
     expect passed_over(home, home.ann, "Diamond ring")
       == ["“Ring” (no price, without relatives' details) {why}"]
 
-    run_by_bo.value(bos, Valuation { price: 5 })
+    home.value(home.bo, bos, Valuation { price: 5 })
     expect passed_over(home, home.ann, "Diamond ring") == ["“Ring” ($5.00) {why}"]
     expect passed_over(home, home.bo, "Ring").is_empty()
 
     _ = home.recall(home.bo, home.kitchen, [])
     expect passed_over(home, home.bo, "Diamond ring") == ["“Ring” ($5.00) {why}"]
-    run_by_bo.value(both, Valuation { ..diamond_ring, price: 4_000 })
+    home.value(home.bo, both, Valuation { ..diamond_ring, price: 4_000 })
     for viewer in [copy home.ann, copy home.bo] {
       expect passed_over(home, viewer, "Diamond ring").is_empty()
     }

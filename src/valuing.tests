@@ -1,8 +1,7 @@
 import test_tabs { css }
 import server/scenarios { becomes_true, consistently }
 import ./claim_screen { rows_in }
-import ./family
-import ./household { Household, person_id, pick }
+import ./household { Household, make_organizer, pick }
 import ./gaps
 import ./main { play }
 import ./passes
@@ -18,14 +17,14 @@ test "unlinking gives each entry back the value that it had" {
   play(() => {
     home = Household()
     ids = home.recall(home.ann, home.kitchen, ["Kettle", "Urn"])
-    home.value(ids[..1], Valuation { price: 30 })
-    home.value(ids[1..], Valuation { description: "Tea urn", price: 45 })
+    home.value(home.ann, ids[..1], Valuation { price: 30 })
+    home.value(home.ann, ids[1..], Valuation { description: "Tea urn", price: 45 })
     originals = home.objects(home.ann, home.kitchen)
-    home.link([ids[..1], ids[1..]])
+    home.link(home.ann, [ids[..1], ids[1..]])
     expect prices(home) == ["30.00"]
-    home.value(ids, Valuation { description: "Copper kettle", price: 80 })
+    home.value(home.ann, ids, Valuation { description: "Copper kettle", price: 80 })
     expect prices(home) == ["80.00"]
-    home.unlink(ids, [ids[each(0, 1)]])
+    home.unlink(home.ann, ids, [ids[each(0, 1)]])
     expect home.objects(home.ann, home.kitchen) == originals
   })
 }
@@ -34,15 +33,15 @@ test "an entry that was linked by mistake leaves none of its value behind" {
   play(() => {
     home = Household()
     ids = home.recall(home.ann, home.kitchen, ["Kettle", "Urn", "Piano"])
-    home.link([ids[..1], ids[1..2]])
-    if each(false, true) { home.value(ids[..2], Valuation { price: 80 }) }
-    home.value(ids[2..], Valuation { description: "Steinway", price: 9_000 })
+    home.link(home.ann, [ids[..1], ids[1..2]])
+    if each(false, true) { home.value(home.ann, ids[..2], Valuation { price: 80 }) }
+    home.value(home.ann, ids[2..], Valuation { description: "Steinway", price: 9_000 })
     originals = home.objects(home.ann, home.kitchen)
-    home.link([ids[2..], ids[..2]])
+    home.link(home.ann, [ids[2..], ids[..2]])
 
     // "Save and next" saves the dialog even if nothing in it was changed.
-    home.value(ids, home.objects(home.ann, home.kitchen)[0].valuation)
-    home.unlink(ids, ids[2..])
+    home.value(home.ann, ids, home.objects(home.ann, home.kitchen)[0].valuation)
+    home.unlink(home.ann, ids, ids[2..])
     expect home.objects(home.ann, home.kitchen) == originals
   })
 }
@@ -51,11 +50,11 @@ test "a safe that survived stays off the claim when it's linked, unless the othe
   play(() => {
     home = Household()
     anns = home.recall(home.ann, home.kitchen, ["Safe"])
-    home.value(anns, Valuation { price: 500, is_left_off: true })
+    home.value(home.ann, anns, Valuation { price: 500, is_left_off: true })
     bos = home.recall(home.bo, home.kitchen, ["Safe"])
     is_priced = each(false, true)
-    if is_priced { home.value(bos, Valuation { price: 450 }) }
-    home.link([anns, bos])
+    if is_priced { home.value(home.ann, bos, Valuation { price: 450 }) }
+    home.link(home.ann, [anns, bos])
     whole = home.ann.send(Server.inventory.whole(home.id))
     expect whole.objects.map(object => object.valuation.is_left_off) == [not is_priced]
     expect whole.total == if is_priced { 450 } else { 0 }
@@ -66,7 +65,7 @@ test "an object that's left off the claim is out of the ranking" {
   play(() => {
     home = Household()
     ids = home.recall(home.ann, home.kitchen, ["Kettle", "Safe"])
-    home.value(ids[1..], Valuation { is_left_off: true })
+    home.value(home.ann, ids[1..], Valuation { is_left_off: true })
     expect home.ann.send(Server.gaps.by_room(home.id)).ranked[0].objects == 1
   })
 }
@@ -81,9 +80,9 @@ test "a value isn't saved by a relative, over a newer one, or on an object that 
     expect home.bo.send(saving) fails e and e.kind is :forbidden
 
     if each(false, true) {
-      home.value(ids[..1], Valuation { price: 30 })
+      home.value(home.ann, ids[..1], Valuation { price: 30 })
     } else {
-      home.link([ids[..1], ids[1..]])
+      home.link(home.ann, [ids[..1], ids[1..]])
     }
 
     expect home.ann.send(saving) fails e and e.code == "changed_elsewhere"
@@ -129,8 +128,8 @@ test "an object awaits a price on every screen, unless it's left off or priced, 
   play(() => {
     home = Household()
     ids = home.recall(home.ann, home.kitchen, ["Wok", "Safe", "Jar", "Kettle"])
-    home.value([ids[1]], Valuation { is_left_off: true })
-    home.value([ids[2]], Valuation { price: 0 })
+    home.value(home.ann, [ids[1]], Valuation { is_left_off: true })
+    home.value(home.ann, [ids[2]], Valuation { price: 0 })
     tab = home.ann.open_tab("/houses/{home.id}/claim")
     expect tab.texts(css(".not-included p")) == ["2 objects await a price."]
     expect rows_in(tab) == ["1|New|Kitchen|Jar||1|$0.00|$0.00|$0.00|$0.00"]
@@ -158,11 +157,10 @@ test "a price that makes no sense is explained" with test_tabs {
   })
 }
 
-// Makes Bo an organizer who has finished the kitchen, and puts him in Ann's place.
-fn run_by_bo(home: Household) -> Household {
-  home.ann.send(Server.family.set_role(home.id, person_id(home.bo, home.id), :organizer))
+// Makes Bo an organizer who has finished the kitchen.
+fn bring_in_bo(home: Household) {
+  make_organizer(home.ann, home.id, home.bo)
   _ = home.recall(home.bo, home.kitchen, [])
-  Household { ..home, ann: home.bo }
 }
 
 test "a dialog that someone else's link has closed stays closed when that's undone" with test_tabs {
@@ -171,10 +169,10 @@ test "a dialog that someone else's link has closed stays closed when that's undo
     ids = home.recall(home.ann, home.kitchen, ["Kettle", "Urn"])
     tab = home.ann.open_tab("/houses/{home.id}/inventory")
     tab.click("Value Urn")
-    by_bo = run_by_bo(home)
-    by_bo.link([ids[..1], ids[1..]])
+    bring_in_bo(home)
+    home.link(home.bo, [ids[..1], ids[1..]])
     expect becomes_true(5s, () => not tab.is_visible("Value of each (USD)"))
-    by_bo.undo(ids)
+    home.undo(home.bo, ids)
     expect becomes_true(5s, () => tab.texts(css(".stats dd"))[0] == "2")
     expect consistently(2s, () => not tab.is_visible("Value of each (USD)"))
     tab.click("Value Urn")
@@ -201,10 +199,10 @@ test "a thousand long entries are finished on the page, and a dialog among them 
     tab = home.ann.open_tab("/houses/{home.id}/inventory")
     expect tab.texts(css(".stats dd"))[0] == "1,000"
     tab.click("Value {names[1]}")
-    by_bo = run_by_bo(home)
-    by_bo.link([ids[..1], ids[1..2]])
+    bring_in_bo(home)
+    home.link(home.bo, [ids[..1], ids[1..2]])
     expect becomes_true(20s, () => tab.texts(css("dialog h2")).is_empty())
-    by_bo.undo(ids[..2])
+    home.undo(home.bo, ids[..2])
     expect becomes_true(20s, () => tab.texts(css(".stats dd"))[0] == "1,000")
     expect consistently(2s, () => tab.texts(css("dialog h2")).is_empty())
   })
@@ -218,22 +216,30 @@ test "however a dialog was opened, it doesn't come back with its object" with te
   set_time_limit(2m)
   play(() => {
     home = Household()
-    by_bo = run_by_bo(home)
+    bring_in_bo(home)
     absence = each(Absence.all)
     room = if absence is :hidden_link { copy home.garage } else { copy home.kitchen }
     ids = home.recall(home.bo, room, ["Kettle"])
       + home.recall(home.ann, home.kitchen, ["Wok", "Urn"])
     presses: List<Text> = each(["Value Urn"], ["Value Wok", "Save and next"], ["Change Urn"])
-    if presses[0] == "Change Urn" { home.value(ids[2..], Valuation { is_left_off: true }) }
+    if presses[0] == "Change Urn" {
+      home.value(home.ann, ids[2..], Valuation { is_left_off: true })
+    }
+
     tab = home.ann.open_tab("/houses/{home.id}/inventory")
     for target in presses { tab.click(target) }
     expect tab.texts(css("dialog h2")) == ["Urn"]
 
     both = ids[..1].list() + ids[2..].list()
-    by_bo.link([ids[..1], ids[2..]])
+    home.link(home.bo, [ids[..1], ids[2..]])
     if absence is :hidden_link { _ = home.recall(home.ann, home.garage, []) }
     expect becomes_true(5s, () => tab.texts(css("dialog h2")).is_empty())
-    if absence is :unlinked { by_bo.unlink(both, ids[2..]) } else { by_bo.undo(both) }
+    if absence is :unlinked {
+      home.unlink(home.bo, both, ids[2..])
+    } else {
+      home.undo(home.bo, both)
+    }
+
     expect becomes_true(5s, () => tab.is_visible("Urn"))
     expect consistently(2s, () => tab.texts(css("dialog h2")).is_empty())
   })
@@ -242,9 +248,9 @@ test "however a dialog was opened, it doesn't come back with its object" with te
 test "an object that's listed in two rooms is claimed once after it's linked" with test_tabs {
   play(() => {
     home = Household()
-    home.value(home.recall(home.ann, home.kitchen, ["Ladder"]), Valuation { price: 60 })
+    home.value(home.ann, home.recall(home.ann, home.kitchen, ["Ladder"]), Valuation { price: 60 })
     _ = home.recall(home.ann, home.garage, [])
-    home.value(home.recall(home.bo, home.garage, ["Steps"]), Valuation { price: 50 })
+    home.value(home.ann, home.recall(home.bo, home.garage, ["Steps"]), Valuation { price: 50 })
     tab = home.ann.open_tab("/houses/{home.id}/inventory")
     for target in ["Select Ladder", "Select Steps", "Link as one object", "Link"] {
       tab.click(target)
@@ -267,8 +273,8 @@ test "an object that's listed in two rooms is claimed once after it's linked" wi
 test "a relative's inventory has only their finished rooms, and says so" with test_tabs {
   play(() => {
     home = Household()
-    home.value(home.recall(home.ann, home.kitchen, ["Kettle"]), Valuation { price: 30 })
-    home.value(home.recall(home.ann, home.garage, ["Bike"]), Valuation { price: 400 })
+    home.value(home.ann, home.recall(home.ann, home.kitchen, ["Kettle"]), Valuation { price: 30 })
+    home.value(home.ann, home.recall(home.ann, home.garage, ["Bike"]), Valuation { price: 400 })
     _ = home.recall(home.bo, home.kitchen, [])
     _ = home.jot(home.cy, home.kitchen, ["Wok"])
     tab = home.bo.open_tab("/houses/{home.id}/inventory")

@@ -29,7 +29,7 @@ test "a relative's aside stays in the family, until the option is turned off" {
   play(() => {
     home = Household()
     anns = home.recall(home.ann, home.kitchen, ["Necklace"])
-    home.link([anns, list_with(home, home.bo, "Gold necklace", "Probably fake? Ask Mum")])
+    home.link(home.ann, [anns, list_with(home, home.bo, "Gold necklace", "Probably fake? Ask Mum")])
     tab = home.ann.open_tab("/houses/{home.id}/inventory")
     tab.click("Value Necklace")
     expect not tab.is_checked(option)
@@ -67,18 +67,18 @@ test "the option isn't a change, and only reaches the insurer with one" {
   play(() => {
     home = Household()
     clock = list_with(home, home.ann, "Clock", "Dad's, broken?")
-    home.value(clock, Valuation { price: 200 })
+    home.value(home.ann, clock, Valuation { price: 200 })
     sent = download(home, home.ann, record_as(home, home.ann))
-    home.value(clock, Valuation { price: 200, omits_details: true })
+    home.value(home.ann, clock, Valuation { price: 200, omits_details: true })
     expect next_in(home).sheet.rows.is_empty()
     expect download(home, home.ann, 1) == sent and sent.contains("Dad's, broken?")
     in_kitchen = home.ann.open_tab("/houses/{home.id}/rooms/{home.kitchen}")
     expect in_kitchen.texts(css(".object small")) == ["Dad's, broken?"]
 
-    home.value(clock, Valuation { price: 250, omits_details: true })
+    home.value(home.ann, clock, Valuation { price: 250, omits_details: true })
     expect row_texts(next_in(home).sheet)
       == ["1,Changed,Kitchen,Clock,,1,250.00,250.00,200.00,50.00"]
-    home.value(clock, Valuation { is_left_off: true, omits_details: true })
+    home.value(home.ann, clock, Valuation { is_left_off: true, omits_details: true })
     expect row_texts(next_in(home).sheet)
       == ["1,Withdrawn,Kitchen,Clock,Dad's, broken?,0,200.00,0.00,200.00,-200.00"]
   })
@@ -89,12 +89,12 @@ test "a linked object's details are trimmed and joined, and stay on the row that
     home = Household()
     desks = [Note(" Oak "), "  ", "Wobbly"].map(note => list_with(home, home.ann, "Desk", note))
     desk = desks.flat_map(ids => copy ids)
-    home.link(desks)
-    home.value(desk, Valuation { price: 400 })
+    home.link(home.ann, desks)
+    home.value(home.ann, desk, Valuation { price: 400 })
     expect sheet_rows(download(home, home.ann, record_as(home, home.ann)))[6]
       == "1,New,Kitchen,Desk,Oak; Wobbly,1,400.00,400.00,0.00,400.00"
 
-    home.value(desk, Valuation { price: 400, omits_details: true, is_left_off: true })
+    home.value(home.ann, desk, Valuation { price: 400, omits_details: true, is_left_off: true })
     expect sheet_rows(download(home, home.ann, record_as(home, home.ann)))[6..] == [
       "1,Withdrawn,Kitchen,Desk,Oak; Wobbly,0,400.00,0.00,400.00,-400.00",
       ",,,This instalment,,,,,,-400.00",
@@ -108,18 +108,18 @@ test "a linked object has the option if any part does, and each part gets its ow
     home = Household()
     desk = list_with(home, home.ann, "Desk", "Oak")
     writing_desk = list_with(home, home.bo, "Writing desk", "Wobbly")
-    home.value(desk, Valuation { price: 400 })
-    home.value(writing_desk, Valuation { omits_details: true })
+    home.value(home.ann, desk, Valuation { price: 400 })
+    home.value(home.ann, writing_desk, Valuation { omits_details: true })
     tab = home.ann.open_tab("/houses/{home.id}/inventory")
     for target in ["Select Desk", "Select Writing desk", "Link as one object"] { tab.click(target) }
     expect listed(tab) == ["Desk"] and tab.texts(css(".amount")) == ["$400.00"]
-    expect home.object(desk).valuation == Valuation { price: 400, omits_details: true }
+    expect home.object(home.ann, desk).valuation == Valuation { price: 400, omits_details: true }
 
     tab.visit("/houses/{home.id}/rooms/{home.kitchen}")
     for target in ["Undo last link of Desk", "Inventory"] { tab.click(target) }
     expect listed(tab) == ["Desk Oak", "Writing desk"]
     expect tab.texts(css(".amount")) == ["$400.00", "–"]
-    expect home.object(writing_desk).valuation == Valuation { omits_details: true }
+    expect home.object(home.ann, writing_desk).valuation == Valuation { omits_details: true }
   })
 }
 
@@ -127,9 +127,9 @@ test "a row that was shown with details isn't recorded once the option is on" {
   play(() => {
     home = Household()
     clock = list_with(home, home.ann, "Clock", "Dad's, broken?")
-    home.value(clock, Valuation { price: 200 })
+    home.value(home.ann, clock, Valuation { price: 200 })
     recording = Server.instalments.record(home.id, Seen.of(next_in(home).mark), day("2027-03-01"))
-    home.value(clock, Valuation { price: 200, omits_details: true })
+    home.value(home.ann, clock, Valuation { price: 200, omits_details: true })
     expect home.ann.send(recording) fails e and e.code == "changed_elsewhere"
   })
 }

@@ -2,22 +2,22 @@
 import test_tabs { BrowserTab, css }
 import server/scenarios { TestClient, wait }
 import ../share/valuations { Valuation }
-import ./claimants { Claimants, balance, enter_paid, record_as, set_details, the_start }
 import ./family
 import ./household { Household, person_id }
 import ./houses { HouseDetails }
 import ./main { play }
+import ./priced_kitchen { PricedKitchen }
 import ./rooms
 import ./state { HouseName }
 
 with scenarios, test_tabs
 
-// The start, once Bo and Cy have finished the kitchen too.
-fn all_finished() -> Claimants {
-  claimants = the_start()
-  home = claimants.home
+// Instalment 1 has been recorded, and Bo and Cy have finished the kitchen too.
+fn all_finished() -> PricedKitchen {
+  kitchen = PricedKitchen.sent_once()
+  home = kitchen.home
   for person in [copy home.bo, copy home.cy] { _ = home.recall(person, home.kitchen, []) }
-  claimants
+  kitchen
 }
 
 fn figures(tab: BrowserTab) -> List<Text> { tab.texts(css(".balance .stats > div")) }
@@ -70,8 +70,8 @@ test "the family sees a payment without reloading, and only organizers have the 
 
 test "only recorded instalments count as sent, and taking one back leaves the payment" {
   play(() => {
-    Claimants { home, kettle, .. } = all_finished()
-    enter_paid(home, home.ann, 1_000)
+    PricedKitchen { home, kettle, .. } = all_finished()
+    home.enter_paid(home.ann, 1_000)
     home.value(home.ann, kettle, Valuation { price: 30 })
     anns = Screens(home, home.ann)
     before = "Sent $2,210.00 | Paid so far $1,000.00 | Still owed $1,210.00 | Still owed: $1,210.00"
@@ -89,11 +89,11 @@ test "only recorded instalments count as sent, and taking one back leaves the pa
 
 test "a withdrawal can leave the insurer paid ahead" {
   play(() => {
-    Claimants { home, safe, .. } = all_finished()
-    enter_paid(home, home.ann, 2_000)
+    PricedKitchen { home, safe, .. } = all_finished()
+    home.enter_paid(home.ann, 2_000)
     anns = Screens(home, home.ann)
     home.value(home.ann, safe, Valuation { price: 500, is_left_off: true })
-    _ = record_as(home, home.ann)
+    _ = home.record(home.ann)
     expect anns.read()
       == "Sent $1,710.00 | Paid so far $2,000.00 | Paid ahead $290.00 | Paid ahead: $290.00"
     for number in [2, 1] { anns.take_back(number) }
@@ -104,13 +104,13 @@ test "a withdrawal can leave the insurer paid ahead" {
 
 test "an advance needs no instalment, and isn't converted when the currency changes" {
   play(() => {
-    home = Claimants().home
+    home = PricedKitchen().home
     anns = Screens(home, home.ann)
     expect anns.read() == "Sent $0.00 | Paid so far $0.00 | Still owed $0.00"
     save_paid(anns.claim_tab, "5000")
     expect anns.read()
       == "Sent $0.00 | Paid so far $5,000.00 | Paid ahead $5,000.00 | Paid ahead: $5,000.00"
-    set_details(home, it => HouseDetails { ..it, currency: :eur })
+    home.set_details(home.ann, it => HouseDetails { ..it, currency: :eur })
     expect anns.read()
       == "Sent €0.00 | Paid so far €5,000.00 | Paid ahead €5,000.00 | Paid ahead: €5,000.00"
     save_paid(anns.claim_tab, "0", currency: "EUR")
@@ -120,16 +120,16 @@ test "an advance needs no instalment, and isn't converted when the currency chan
 
 test "each of my houses has its own balance, even one whose instalments come to nothing" {
   play(() => {
-    home = the_start().home
+    home = PricedKitchen.sent_once().home
     others = ["Oak Lane", "Ash Road", "Fir Close"].map(name => {
       Household { ..home, id: home.ann.send(Server.houses.start(HouseName(name), [:garage])) }
     })
 
-    set_details(others[0], it => HouseDetails { ..it, currency: :gbp })
-    enter_paid(others[0], home.ann, 0.01)
+    others[0].set_details(home.ann, it => HouseDetails { ..it, currency: :gbp })
+    others[0].enter_paid(home.ann, 0.01)
     garage = home.ann.send(Server.rooms.list(others[1].id))[0].id
     others[1].value(home.ann, others[1].recall(home.ann, garage, ["Rag"]), Valuation { price: 0 })
-    _ = record_as(others[1], home.ann)
+    _ = others[1].record(home.ann)
     expect home.ann.open_tab("/").texts(css(".list .wording > :not(small)")) == [
       "Elm Street", "Still owed: $2,210.00",
       "Oak Lane", "Paid ahead: £0.01",
@@ -154,7 +154,7 @@ test "anything but an amount from 0 to 10,000,000 with two decimals at most is r
     ] {
       save_paid(tab, typed)
       expect tab.texts(css(".field-error")) == [why]
-      expect figures(tab)[1] == "Paid so far $0.00" and balance(home, home.ann).paid == 0
+      expect figures(tab)[1] == "Paid so far $0.00" and home.balance(home.ann).paid == 0
     }
   })
 }
@@ -164,10 +164,10 @@ test "if another organizer saves while I'm typing, mine is refused and I'm shown
     home = all_finished().home
     tab = home.ann.open_tab("/houses/{home.id}/claim")
     tab.type("Paid so far (USD)", "700")
-    enter_paid(home, home.bo, 500)
+    home.enter_paid(home.bo, 500)
     wait(each(0s, 2s))  // By then her screen has followed.
     tab.click("Save")
-    expect balance(home, home.ann).paid == 500 and figures(tab)[1] == "Paid so far $500.00"
+    expect home.balance(home.ann).paid == 500 and figures(tab)[1] == "Paid so far $500.00"
     expect tab.has_text(css(".field-error"), "This changed to “500.00” while you were editing.")
 
     tab.click(each("Keep mine", "Use theirs"))
@@ -179,8 +179,8 @@ test "if another organizer saves while I'm typing, mine is refused and I'm shown
 
 test "until I've finished an instalment's rooms, I'm asked to, and sent no figure from them" {
   play(() => {
-    home = the_start().home
-    enter_paid(home, home.ann, 1_000)
+    home = PricedKitchen.sent_once().home
+    home.enter_paid(home.ann, 1_000)
     cys = Screens(home, home.cy)
     expect cys.read() == "Paid so far $1,000.00 | Finish more rooms to see the balance"
     expect cys.claim_tab.texts(css(".balance p")) == ["To see the balance, first finish: Kitchen"]

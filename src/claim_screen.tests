@@ -1,26 +1,20 @@
 import test_tabs { BrowserTab, css }
 import server/scenarios { becomes_true, wait }
 import ../share/valuations { Description, Valuation }
-import ./claimants {
-  Claimants, amounts, claim_for, day, download, enter_paid, record_as, seen_sent, set_details,
-  the_start,
-}
+import ./household { day }
 import ./houses { HouseDetails }
 import ./instalments
 import ./main { play }
 import ./passes
+import ./priced_kitchen { PricedKitchen }
+import ./row_readers { rows_in }
 import ./state { HouseName, Wording }
 
 with scenarios, test_tabs
 
-// Each row of the table that's on the screen, or on paper.
-pub fn rows_in(tab: BrowserTab) -> List<Text> {
-  tab.texts(css(".sheet td")).chunks(10).map(cells => cells.join("|"))
-}
-
 test "an organizer records the first instalment, and can take it back after confirming" {
   play(() => {
-    home = Claimants().home
+    home = PricedKitchen().home
     _ = home.jot(home.cy, home.garage, ["Saw"])
     _ = home.jot(home.bo, home.kitchen, ["Wok"])
     tab = home.ann.open_tab("/houses/{home.id}/rooms")
@@ -49,7 +43,7 @@ test "an organizer records the first instalment, and can take it back after conf
     expect tab.value("Date sent") == "2027-03-01"
 
     for target in ["Take back instalment 1", "Cancel"] { tab.click(target) }
-    expect amounts(home, home.ann) == [2_210]
+    expect home.amounts_sent(home.ann) == [2_210]
     for target in ["Take back instalment 1", "Take back"] { tab.click(target) }
     expect tab.is_visible("Next: instalment 1") and rows_in(tab).size == 4
   })
@@ -58,7 +52,7 @@ test "an organizer records the first instalment, and can take it back after conf
 test "the date is today where the organizer is, even on a screen that was left open" {
   set_time_limit(2m)
   play(() => {
-    home = Claimants().home
+    home = PricedKitchen().home
     tab = home.ann.open_tab("/houses/{home.id}/claim")
 
     // By now it's tomorrow somewhere, so the server would take that date.
@@ -66,20 +60,20 @@ test "the date is today where the organizer is, even on a screen that was left o
     for date in ["2027-03-02", "2027-03-08"] {
       tab.type("Date sent", date)
       tab.click("Record as sent")
-      expect tab.is_visible("That date hasn't come yet.") and amounts(home, home.ann).is_empty()
+      expect tab.is_visible("That date hasn't come yet.") and home.amounts_sent(home.ann).is_empty()
     }
 
     tab.close()
     untouched = home.ann.open_tab("/houses/{home.id}/claim")
     wait(2h)
     untouched.click("Record as sent")
-    expect claim_for(home, home.ann).recorded[0].sent_on == day("2027-03-02")
+    expect home.instalments(home.ann).recorded[0].sent_on == day("2027-03-02")
   })
 }
 
 test "a price that changes just before the press isn't recorded unseen" {
   play(() => {
-    Claimants { home, kettle, .. } = the_start()
+    PricedKitchen { home, kettle, .. } = PricedKitchen.sent_once()
     _ = home.recall(home.bo, home.kitchen, [])
     home.value(home.ann, kettle, Valuation { price: 30 })
     tab = home.ann.open_tab("/houses/{home.id}/claim")
@@ -88,7 +82,7 @@ test "a price that changes just before the press isn't recorded unseen" {
     home.value(home.bo, kettle, Valuation { price: 35 })
     wait(each(0s, 2s))  // By then her screen has followed.
     tab.click("Record as sent")
-    expect amounts(home, home.ann) == [2_210]
+    expect home.amounts_sent(home.ann) == [2_210]
 
     both = [copy tab, home.bo.open_tab("/houses/{home.id}/claim")]
     for own in both {
@@ -101,7 +95,7 @@ test "a price that changes just before the press isn't recorded unseen" {
 
     for own in both { own.click("Record as sent") }
     wait(10s)
-    expect amounts(home, home.ann) == [2_210, 35]
+    expect home.amounts_sent(home.ann) == [2_210, 35]
 
     for own in both { own.click("Take back instalment 2") }
     for own in both {
@@ -110,32 +104,32 @@ test "a price that changes just before the press isn't recorded unseen" {
 
     for own in both { own.click("Take back") }
     wait(10s)
-    expect amounts(home, home.ann) == [2_210]
+    expect home.amounts_sent(home.ann) == [2_210]
   })
 }
 
 test "a question about taking back doesn't pass to an instalment that's recorded meanwhile" {
   play(() => {
-    Claimants { home, kettle, .. } = the_start()
+    PricedKitchen { home, kettle, .. } = PricedKitchen.sent_once()
     _ = home.recall(home.bo, home.kitchen, [])
     tab = home.bo.open_tab("/houses/{home.id}/claim")
     tab.click("Take back instalment 1")
     if each(false, true) {
-      home.ann.send(Server.instalments.take_back(home.id, seen_sent(home, 1)))
+      home.ann.send(Server.instalments.take_back(home.id, home.seen_instalment(home.ann, 1)))
     }
 
     home.value(home.ann, kettle, Valuation { price: 30 })
-    _ = record_as(home, home.ann)
-    recorded = amounts(home, home.ann)
+    _ = home.record(home.ann)
+    recorded = home.amounts_sent(home.ann)
     wait(5s)
     if tab.count(css("dialog")) > 0 { tab.click(css("dialog button", text: "Take back")) }
-    expect amounts(home, home.ann) == recorded
+    expect home.amounts_sent(home.ann) == recorded
   })
 }
 
 test "the screen says which rooms to finish, and has only the buttons that I may use" {
   play(() => {
-    home = the_start().home
+    home = PricedKitchen.sent_once().home
     address = "/houses/{home.id}/claim"
     cys = home.cy.open_tab(address)
     expect cys.texts(css(".recorded li"))
@@ -152,7 +146,7 @@ test "the screen says which rooms to finish, and has only the buttons that I may
 
     _ = home.recall(home.ann, home.garage, [])
     home.value(home.ann, saw, Valuation { price: 40 })
-    _ = record_as(home, home.ann)
+    _ = home.record(home.ann)
     for person in [copy home.bo, copy home.cy] { _ = home.recall(person, home.kitchen, []) }
     bos = home.bo.open_tab(address)
     expect bos.texts(css(".recorded .amount")) == ["$2,210.00"]
@@ -165,11 +159,11 @@ test "the screen says which rooms to finish, and has only the buttons that I may
 
 test "a relative opens an instalment, and prints or downloads all of it as it was" {
   play(() => {
-    Claimants { home, safe, kettle, .. } = the_start()
+    PricedKitchen { home, safe, kettle, .. } = PricedKitchen.sent_once()
     home.value(home.ann, safe, Valuation { price: 500, is_left_off: true })
     home.value(home.ann, kettle, Valuation { price: 30 })
-    _ = record_as(home, home.ann)
-    set_details(home, _ => HouseDetails { name: "Home", claim_number: "HX-2" })
+    _ = home.record(home.ann)
+    home.set_details(home.ann, _ => HouseDetails { name: "Home", claim_number: "HX-2" })
     tab = home.cy.open_tab("/houses/{home.id}/claim/2")
     expect tab.is_visible("To see instalment 2, first finish: Kitchen.")
 
@@ -186,7 +180,7 @@ test "a relative opens an instalment, and prints or downloads all of it as it wa
     expect rows_in(tab) == rows[1..]
     tab.click("Download")
     file = copy tab.downloads()[0]
-    expect file.name == "instalment-2.csv" and file.body == download(home, home.ann, 2).bytes
+    expect file.name == "instalment-2.csv" and file.body == home.instalment_file(home.ann, 2).bytes
 
     tab.click("Print")
     tab.set_printing(true)
@@ -199,7 +193,7 @@ test "a relative opens an instalment, and prints or downloads all of it as it wa
 
 test "the screen says how to get the insurer's file, and reminds organizers to link duplicates" {
   play(() => {
-    home = the_start().home
+    home = PricedKitchen.sent_once().home
     _ = home.recall(home.cy, home.kitchen, [])
     tabs = [copy home.ann, copy home.cy].map(person => person.open_tab("/houses/{home.id}/claim"))
     for tab in tabs {
@@ -232,17 +226,17 @@ const first_download = "\u{feff}"
 
 test "a relative downloads each instalment from the list, with no payment in it" {
   play(() => {
-    Claimants { home, kettle, .. } = the_start()
+    PricedKitchen { home, kettle, .. } = PricedKitchen.sent_once()
     _ = home.recall(home.cy, home.kitchen, [])
     home.value(home.ann, kettle, Valuation { price: 30 })
-    _ = record_as(home, home.ann)
-    enter_paid(home, home.ann, 1_000)
+    _ = home.record(home.ann)
+    home.enter_paid(home.ann, 1_000)
     tab = home.cy.open_tab("/houses/{home.id}/claim")
     for number in 1..=2 { tab.click("Download instalment {number}") }
     files = tab.downloads()
     expect files.map(file => copy file.name) == ["instalment-1.csv", "instalment-2.csv"]
     expect files[0].body == first_download.bytes
-    expect files[1].body == download(home, home.ann, 2).bytes
+    expect files[1].body == home.instalment_file(home.ann, 2).bytes
   })
 }
 
@@ -258,8 +252,8 @@ fn lines_per_row(tab: BrowserTab) -> List<F64> {
 
 test "on a phone, the largest payment fits across, and a row takes five lines at most" {
   play(() => {
-    Claimants { home, mixer, .. } = the_start()
-    enter_paid(home, home.ann, 10_000_000)
+    PricedKitchen { home, mixer, .. } = PricedKitchen.sent_once()
+    home.enter_paid(home.ann, 10_000_000)
     tab = home.ann.open_tab("/")
     tab.resize(390, 800)
     expect tab.is_visible("Paid ahead: $9,997,790.00")
@@ -286,8 +280,8 @@ test "on a phone, the largest payment fits across, and a row takes five lines at
     tab.click("Claim")
     expect lines_per_row(tab) == [5.0, 4.0]
 
-    _ = record_as(home, home.ann)
-    set_details(home, it => HouseDetails { ..it, name: HouseName("W".repeat(80)) })
+    _ = home.record(home.ann)
+    home.set_details(home.ann, it => HouseDetails { ..it, name: HouseName("W".repeat(80)) })
     for address in ["/houses/{home.id}/claim", "/"] {
       tab.visit(address)
       expect tab.screen().contains("$99,980,003,160.00")
@@ -298,7 +292,7 @@ test "on a phone, the largest payment fits across, and a row takes five lines at
 
 test "on a laptop, a status stays on one line" {
   play(() => {
-    Claimants { home, table, safe, .. } = the_start()
+    PricedKitchen { home, table, safe, .. } = PricedKitchen.sent_once()
     home.link(home.ann, [table, safe])
     tab = home.ann.open_tab("/houses/{home.id}/claim")
     tab.resize(1280, 800)
@@ -312,10 +306,10 @@ test "on a laptop, a status stays on one line" {
 
 test "the inventory gives each object its lowest standing line, if I see the next instalment" {
   play(() => {
-    Claimants { home, table, safe, .. } = the_start()
+    PricedKitchen { home, table, safe, .. } = PricedKitchen.sent_once()
     oak = home.recall(home.bo, home.kitchen, ["Oak table"])
     home.value(home.ann, oak, Valuation { price: 800 })
-    _ = record_as(home, home.ann)
+    _ = home.record(home.ann)
     tab = home.ann.open_tab("/houses/{home.id}/inventory")
     named = css(".wording:has(.line-name)")
     expect tab.texts(named) == [
@@ -328,7 +322,7 @@ test "the inventory gives each object its lowest standing line, if I see the nex
     tab.reload()
     expect tab.texts(named) == ["Table Line 1", "Chairs Line 3", "Mixer Line 4", "Kettle"]
     expect tab.texts(css(".left-off .sent-as")) == ["Line 2"]
-    _ = record_as(home, home.ann)
+    _ = home.record(home.ann)
     expect becomes_true(5s, () => tab.texts(css(".sent-as")) == ["Line 1", "Line 3", "Line 4"])
 
     _ = home.recall(home.cy, home.garage, ["Saw"])
@@ -338,7 +332,7 @@ test "the inventory gives each object its lowest standing line, if I see the nex
 
 test "on a phone, the inventory's first object is on the first screen, and the claim fits across" {
   play(() => {
-    Claimants { home, kettle, .. } = the_start()
+    PricedKitchen { home, kettle, .. } = PricedKitchen.sent_once()
 
     // The notice is longest with a half-typed list too.
     if each(false, true) { _ = home.jot(home.cy, home.kitchen, ["Wok"]) }

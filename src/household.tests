@@ -1,17 +1,21 @@
 // The family that most scenes start from, and what its people can do. Each helper acts as the
 // person who is passed first.
 import calls { Edit, Seen }
+import time
 import server/scenarios { TestClient }
 import ../share/money { Money }
 import ../share/valuations { Valuation }
 import ./account { joined }
 import ./family
-import ./houses
+import ./houses { HouseDetails }
+import ./instalments { Claim, Next, Sent }
 import ./inventory { LinkedPick, Pick, ShownObject }
 import ./linking
 import ./passes
+import ./payments { Balance }
 import ./rooms
-import ./state { EntryText, Wording }
+import ./spreadsheet
+import ./state { EntryText, Paid, Wording }
 import ./valuing
 
 // Ann is the organizer.
@@ -121,4 +125,54 @@ pub fn Household.object(self, viewer: TestClient, entry_ids: [Text]) -> ShownObj
 pub fn Household.value(self, organizer: TestClient, entry_ids: [Text], valuation: Valuation) {
   change = Edit.of(@object(organizer, entry_ids).valuation, valuation)
   _ = organizer.send(Server.valuing.save(@id, Seen.of(pick(entry_ids)), change))
+}
+
+// ## The claim
+
+pub fn day(text: Str) -> time.Date { time.Date.parse(text) else panic("it's a date") }
+
+pub fn Household.set_details(
+  self,
+  organizer: TestClient,
+  change: fn(HouseDetails) -> HouseDetails,
+) {
+  details = organizer.send(Server.houses.one(@id)).details
+  _ = organizer.send(Server.houses.update(@id, Edit.of(details, change(details))))
+}
+
+pub fn Household.instalments(self, viewer: TestClient) -> Claim {
+  viewer.send(Server.instalments.of_house(@id))
+}
+
+pub fn Household.next_instalment(self, viewer: TestClient) -> Next {
+  @instalments(viewer).next else panic("they see it")
+}
+
+// Records the next instalment, and returns its number. A scene begins on 2027-03-01.
+pub fn Household.record(self, organizer: TestClient, date: Str = "2027-03-01") -> Int {
+  seen = Seen.of(@next_instalment(organizer).mark)
+  organizer.send(Server.instalments.record(@id, seen, day(date)))
+}
+
+// The instalment with this number, as the viewer sees it now.
+pub fn Household.seen_instalment(self, viewer: TestClient, number: Int) -> Seen<Sent> {
+  Seen.of(@instalments(viewer).recorded[number - 1].sent else panic("they see it"))
+}
+
+// The amount of each recorded instalment, if the viewer may see it.
+pub fn Household.amounts_sent(self, viewer: TestClient) -> List<Money?> {
+  @instalments(viewer).recorded.map(listed => listed.sent?.amount)
+}
+
+pub fn Household.instalment_file(self, viewer: TestClient, number: Int) -> Text {
+  viewer.send(Server.spreadsheet.of_instalment(@id, number))
+}
+
+pub fn Household.balance(self, viewer: TestClient) -> Balance {
+  viewer.send(Server.payments.balance(@id))
+}
+
+pub fn Household.enter_paid(self, organizer: TestClient, amount: Paid) {
+  change = Edit.of(@balance(organizer).paid, amount)
+  _ = organizer.send(Server.payments.save(@id, change))
 }

@@ -8,11 +8,10 @@ import server/scenarios { becomes_true, kill }
 import server/verbs { Verbs }
 import ../share/money { Money }
 import ../share/valuations { Valuation }
-import ./claim_screen { rows_in }
-import ./claimants { sheet_rows }
 import ./household { Household }
 import ./main { real_main, scene_settings }
 import ./routes
+import ./row_readers { rows_in, sheet_rows }
 import ./state { SavedValuation, database }
 
 fn either_main() -> u8 {

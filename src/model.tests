@@ -7,10 +7,9 @@ import server/scenarios { TestClient }
 import ../share/list_progress { Progress }
 import ../share/money { Money }
 import ../share/valuations { Valuation }
-import ./claimants { balance, claim_for, day, download, row_texts, sheet_rows }
 import ./family
 import ./gaps { Gaps }
-import ./household { Household, invitation_code, let_in, person_id, pick }
+import ./household { Household, day, invitation_code, let_in, person_id, pick }
 import ./houses
 import ./instalments { NextMark, Sent }
 import ./inventory { Inventory, LinkedPick }
@@ -19,6 +18,7 @@ import ./main { play }
 import ./passes { OwnEntry }
 import ./payments { Balance }
 import ./progress { RoomProgress }
+import ./row_readers { row_texts, sheet_rows }
 import ./spreadsheet
 import ./state { EntryText, FamilyRole, Note, Paid, Wording }
 import ./valuing
@@ -440,8 +440,8 @@ fn Model.compare(self, scene: Scene, person: Person) {
     expect client.send(Server.inventory.whole(scene.home.id)) fails e and e.kind is :not_found
     expect client.send(Server.gaps.by_room(scene.home.id)) fails e and e.kind is :not_found
     expect client.send(Server.spreadsheet.of_claim(scene.home.id)) fails e and e.kind is :not_found
-    expect claim_for(scene.home, client) fails e and e.kind is :not_found
-    expect balance(scene.home, client) fails e and e.kind is :not_found
+    expect scene.home.instalments(client) fails e and e.kind is :not_found
+    expect scene.home.balance(client) fails e and e.kind is :not_found
     expect client.send(Server.houses.mine()).is_empty()
     return
   }
@@ -650,7 +650,7 @@ fn Model.next_instalment(self, person: Person) -> ModelInstalment {
 
 fn Model.record(edit self, scene: Scene, person: Person) {
   (home, client) = (scene.home, scene.clients[person])
-  mark = claim_for(home, client).next?.mark else NextMark { fingerprint: "" }
+  mark = home.instalments(client).next?.mark else NextMark { fingerprint: "" }
   reply = client.post_call(Server.instalments.record(home.id, Seen.of(mark), day("2027-03-01")))
   may = @roles[person] == :organizer and @to_finish(person, @needed_rooms()).is_empty()
   expect (reply.status() == 403) == not may
@@ -658,7 +658,7 @@ fn Model.record(edit self, scene: Scene, person: Person) {
   next = @next_instalment(person)
   expect (reply.status() == 200) == not next.rows.is_empty()
   if next.rows.is_empty() { return }
-  @sent.push(ModelInstalment { ..next, download: download(home, client, @sent.size + 1) })
+  @sent.push(ModelInstalment { ..next, download: home.instalment_file(client, @sent.size + 1) })
 
   // These checks owe nothing to the model. The rows that were sent come to just what's claimed.
   var last_rows = Map<Int, instalments.ShownRow>(), differences = Money(0)
@@ -682,7 +682,7 @@ fn Model.record(edit self, scene: Scene, person: Person) {
 fn Model.take_back(edit self, scene: Scene, person: Person) {
   latest = @sent.last() else return
   client = scene.clients[person]
-  sent = claim_for(scene.home, client).recorded.last()?.sent else Sent { id: "", amount: 0 }
+  sent = scene.home.instalments(client).recorded.last()?.sent else Sent { id: "", amount: 0 }
   reply = client.post_call(Server.instalments.take_back(scene.home.id, Seen.of(sent)))
   may = @roles[person] == :organizer and @to_finish(person, latest.rooms).is_empty()
   expect reply.status() == if may { 200 } else { 403 }
@@ -691,7 +691,7 @@ fn Model.take_back(edit self, scene: Scene, person: Person) {
 
 fn Model.compare_instalments(self, scene: Scene, person: Person, claimed: [Line]) {
   (home, client) = (scene.home, scene.clients[person])
-  shown = claim_for(home, client)
+  shown = home.instalments(client)
   expect shown.recorded.size == @sent.size
   var so_far = Money(0)
   for at, sent in @sent {
@@ -699,11 +699,12 @@ fn Model.compare_instalments(self, scene: Scene, person: Person, claimed: [Line]
     (listed, left) = (shown.recorded[at], @to_finish(person, sent.rooms))
     expect listed.rooms_to_finish.map(room => Text(room.details.name)) == left
     if left.is_empty() {
-      expect listed.sent?.amount == sent.amount and download(home, client, at + 1) == sent.download
+      expect listed.sent?.amount == sent.amount
+        and home.instalment_file(client, at + 1) == sent.download
       expect sheet_rows(sent.download).last() == ",,,Claim so far,,,,,,{so_far}"
     } else {
       expect listed.sent is none
-      expect download(home, client, at + 1) fails e and e.kind is :forbidden
+      expect home.instalment_file(client, at + 1) fails e and e.kind is :forbidden
     }
   }
 
@@ -745,7 +746,7 @@ fn Model.compare_balance(self, scene: Scene, person: Person) {
   }
 
   client = scene.clients[person]
-  expect balance(scene.home, client) == expected
+  expect scene.home.balance(client) == expected
   expect client.send(Server.houses.mine())[0].balance
     == if @sent.is_empty() and @paid == 0 { none } else { some(expected) }
 }

@@ -2,7 +2,6 @@
 import test_tabs { BrowserTab, css, in_row }
 import server/scenarios
 import ../share/valuations { Valuation }
-import ./claimants { record_as, set_details }
 import ./household { Household, let_in }
 import ./houses { HouseDetails }
 import ./main { play }
@@ -51,7 +50,7 @@ test "the inventory fits with the longest words and figures, for an organizer or
   play(() => {
     home = Household()
     word = each("W", "Oak ")
-    set_details(home, _ => HouseDetails {
+    home.set_details(home.ann, _ => HouseDetails {
       name: HouseName(filled(word, 80)),
       claim_number: ClaimNumber(filled(word, 60)),
       currency: :chf,
@@ -72,7 +71,7 @@ test "the inventory fits with the longest words and figures, for an organizer or
       })
     }
 
-    _ = record_as(home, home.ann)
+    _ = home.record(home.ann)
     tabs = [copy relative, copy home.ann].map(it => it.open_tab("/houses/{home.id}/inventory"))
     for width in [360, 390, 600, 768, 780, 960, 1100, 1280] {
       for tab in tabs {

@@ -1,9 +1,9 @@
 import test_tabs { css }
 import server/scenarios { becomes_true }
-import ./claimants { sheet_rows }
 import ./family
 import ./household { Household, person_id }
 import ./main { play }
+import ./row_readers { sheet_rows }
 
 with scenarios
 

@@ -5,15 +5,15 @@ import server/scenarios { Reply, TestClient }
 import server/two_worlds
 import ../share/valuations { Valuation }
 import ./account { joined, signed_in }
-import ./claimants { day, enter_paid, next_in, the_start }
 import ./family
-import ./household { Household, make_organizer, person_id, pick }
+import ./household { Household, day, make_organizer, person_id, pick }
 import ./instalments
 import ./linking
 import ./main { play }
 import ./matches
 import ./passes
 import ./payments
+import ./priced_kitchen { PricedKitchen }
 import ./state { EntryText, Wording }
 import ./valuing
 
@@ -180,10 +180,10 @@ test "I can't tell what's in an instalment that needs a room I haven't finished,
   two_worlds.run(
     play,
     worlds => {
-      home = the_start().home
+      home = PricedKitchen.sent_once().home
       _ = home.recall(home.bo, home.kitchen, [])
       ids = home.recall(home.ann, home.garage, ["Saw", "Drill", "Bike"])
-      enter_paid(home, home.ann, 2_300)
+      home.enter_paid(home.ann, 2_300)
       _ = worlds.secretly_either(
         owner: home.ann,
         outsiders: [home.bo, home.cy],
@@ -203,7 +203,11 @@ fn price_and_send(home: Household, entry_ids: [Text], is_recorded: Bool) -> Repl
 
   if not is_recorded { return copy replies[0] }
   home.ann.post_call(
-    Server.instalments.record(home.id, Seen.of(next_in(home).mark), day("2027-03-01"))
+    Server.instalments.record(
+      home.id,
+      Seen.of(home.next_instalment(home.ann).mark),
+      day("2027-03-01"),
+    )
   )
 }
 

@@ -1,10 +1,10 @@
 import test_tabs { css }
 import server/scenarios { becomes_true, consistently }
-import ./claim_screen { rows_in }
 import ./household { Household, make_organizer, pick }
 import ./gaps
 import ./main { play }
 import ./passes
+import ./row_readers { rows_in }
 import ./state { EntryText, Note, Wording }
 
 with scenarios

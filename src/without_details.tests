@@ -3,11 +3,11 @@ import calls { Seen }
 import test_tabs { BrowserTab, css }
 import server/scenarios { TestClient }
 import ../share/valuations { Valuation }
-import ./claimants { day, download, next_in, record_as, row_texts, sheet_rows }
-import ./household { Household }
+import ./household { Household, day }
 import ./instalments
 import ./main { play }
 import ./passes
+import ./row_readers { row_texts, sheet_rows }
 import ./spreadsheet
 import ./state { EntryText, Note, Wording }
 
@@ -36,7 +36,7 @@ test "a relative's aside stays in the family, until the option is turned off" {
     tab.type("Description for the claim", "18 ct gold necklace")
     tab.type("Value of each (USD)", "3000")
     for target in [option, "Save"] { tab.click(target) }
-    sent = download(home, home.ann, record_as(home, home.ann))
+    sent = home.instalment_file(home.ann, home.record(home.ann))
     expect sheet_rows(sent)[6]
       == "1,New,Kitchen,18 ct gold necklace,,1,3000.00,3000.00,0.00,3000.00"
     for file in [copy sent, home.ann.send(Server.spreadsheet.of_claim(home.id))] {
@@ -59,7 +59,8 @@ test "a relative's aside stays in the family, until the option is turned off" {
 
     for target in [option, "Save"] { tab.click(target) }
     expect listed(tab) == ["18 ct gold necklace Line 1 Probably fake? Ask Mum"]
-    expect next_in(home).sheet.rows.is_empty() and download(home, home.ann, 1) == sent
+    expect home.next_instalment(home.ann).sheet.rows.is_empty()
+      and home.instalment_file(home.ann, 1) == sent
   })
 }
 
@@ -68,18 +69,18 @@ test "the option isn't a change, and only reaches the insurer with one" {
     home = Household()
     clock = list_with(home, home.ann, "Clock", "Dad's, broken?")
     home.value(home.ann, clock, Valuation { price: 200 })
-    sent = download(home, home.ann, record_as(home, home.ann))
+    sent = home.instalment_file(home.ann, home.record(home.ann))
     home.value(home.ann, clock, Valuation { price: 200, omits_details: true })
-    expect next_in(home).sheet.rows.is_empty()
-    expect download(home, home.ann, 1) == sent and sent.contains("Dad's, broken?")
+    expect home.next_instalment(home.ann).sheet.rows.is_empty()
+    expect home.instalment_file(home.ann, 1) == sent and sent.contains("Dad's, broken?")
     in_kitchen = home.ann.open_tab("/houses/{home.id}/rooms/{home.kitchen}")
     expect in_kitchen.texts(css(".object small")) == ["Dad's, broken?"]
 
     home.value(home.ann, clock, Valuation { price: 250, omits_details: true })
-    expect row_texts(next_in(home).sheet)
+    expect row_texts(home.next_instalment(home.ann).sheet)
       == ["1,Changed,Kitchen,Clock,,1,250.00,250.00,200.00,50.00"]
     home.value(home.ann, clock, Valuation { is_left_off: true, omits_details: true })
-    expect row_texts(next_in(home).sheet)
+    expect row_texts(home.next_instalment(home.ann).sheet)
       == ["1,Withdrawn,Kitchen,Clock,Dad's, broken?,0,200.00,0.00,200.00,-200.00"]
   })
 }
@@ -91,11 +92,11 @@ test "a linked object's details are trimmed and joined, and stay on the row that
     desk = desks.flat_map(ids => copy ids)
     home.link(home.ann, desks)
     home.value(home.ann, desk, Valuation { price: 400 })
-    expect sheet_rows(download(home, home.ann, record_as(home, home.ann)))[6]
+    expect sheet_rows(home.instalment_file(home.ann, home.record(home.ann)))[6]
       == "1,New,Kitchen,Desk,Oak; Wobbly,1,400.00,400.00,0.00,400.00"
 
     home.value(home.ann, desk, Valuation { price: 400, omits_details: true, is_left_off: true })
-    expect sheet_rows(download(home, home.ann, record_as(home, home.ann)))[6..] == [
+    expect sheet_rows(home.instalment_file(home.ann, home.record(home.ann)))[6..] == [
       "1,Withdrawn,Kitchen,Desk,Oak; Wobbly,0,400.00,0.00,400.00,-400.00",
       ",,,This instalment,,,,,,-400.00",
       ",,,Claim so far,,,,,,0.00",
@@ -128,7 +129,11 @@ test "a row that was shown with details isn't recorded once the option is on" {
     home = Household()
     clock = list_with(home, home.ann, "Clock", "Dad's, broken?")
     home.value(home.ann, clock, Valuation { price: 200 })
-    recording = Server.instalments.record(home.id, Seen.of(next_in(home).mark), day("2027-03-01"))
+    recording = Server.instalments.record(
+      home.id,
+      Seen.of(home.next_instalment(home.ann).mark),
+      day("2027-03-01"),
+    )
     home.value(home.ann, clock, Valuation { price: 200, omits_details: true })
     expect home.ann.send(recording) fails e and e.code == "changed_elsewhere"
   })

@@ -87,6 +87,16 @@ pub fn Household.objects(self, viewer: TestClient, room_id: Str) -> List<ShownOb
   viewer.send(Server.inventory.in_room(@id, room_id)).objects else panic("they've finished it")
 }
 
+// Each object in the viewer's inventory, with its amount if it has one, and then the total.
+pub fn Household.amounts(self, viewer: TestClient) -> List<Text> {
+  whole = viewer.send(Server.inventory.whole(@id))
+  lines = whole.objects.map(object => {
+    if object.amount is some(amount) { "{object.name} {amount}" } else { copy object.name }
+  })
+
+  lines + ["Total {whole.total}"]
+}
+
 pub fn pick(entry_ids: [Text]) -> Pick { Pick { entry_ids } }
 
 // More than any test's total.

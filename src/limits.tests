@@ -165,7 +165,7 @@ test "what's already past a limit still opens, and can be corrected, finished or
 
 // ## Links, values and matches
 
-fn total_of(house: Bench, tally: Tally) -> Int {
+fn tallied(house: Bench, tally: Tally) -> Int {
   Person.all.sum(person => house.db.tallies.get((person.name, tally.name)) else 0)
 }
 
@@ -178,13 +178,13 @@ test "whatever organizers do, what's saved stays within what they've been counte
     })
 
     values = links.flat_map(link => copy link.values)
-    expect links.sum(link => link.parts.size) <= total_of(house, :links)
+    expect links.sum(link => link.parts.size) <= tallied(house, :links)
     expect house.db.valuations.size() + values.sum(value => value.entry_ids.size)
-      <= total_of(house, :values)
-    expect house.db.turned_down.size() <= total_of(house, :turned_down)
+      <= tallied(house, :values)
+    expect house.db.turned_down.size() <= tallied(house, :turned_down)
 
     // With two rooms, no more than two of an entry's values still count for anyone.
-    expect values.sum(value => (value.seen_ids else []).size) <= 2 * total_of(house, :values)
+    expect values.sum(value => (value.seen_ids else []).size) <= 2 * tallied(house, :values)
   }
 }
 

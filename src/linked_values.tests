@@ -1,25 +1,14 @@
 // What a linked object is worth, as it's put together and taken apart.
 import test_server
 import test_tabs { css, wait }
-import server/scenarios { TestClient, kill, start }
+import server/scenarios { kill, start }
 import ../share/valuations { Valuation }
 import ./household { Household, make_organizer }
-import ./inventory
 import ./main { play }
 import ./spreadsheet
 import ./linking
 
 with scenarios
-
-// Each object's name and amount, and then the total.
-fn claim_of(home: Household, viewer: TestClient) -> List<Text> {
-  whole = viewer.send(Server.inventory.whole(home.id))
-  lines = whole.objects.map(object => {
-    if object.amount is some(amount) { "{object.name} {amount}" } else { copy object.name }
-  })
-
-  lines + ["Total {whole.total}"]
-}
 
 // Links a piano at $9,000 to a table at $80, and returns the ids of Piano, Table, Upright and Oak
 // table.
@@ -31,7 +20,7 @@ fn link_piano_to_table(home: Household) -> List<Text> {
   home.value(home.ann, piano, Valuation { description: "Steinway", price: 9_000 })
   home.link(home.ann, [table[..1], table[1..]])
   home.value(home.ann, table, Valuation { price: 80 })
-  expect claim_of(home, home.ann) == ["Steinway 9000.00", "Table 80.00", "Total 9080.00"]
+  expect home.amounts(home.ann) == ["Steinway 9000.00", "Table 80.00", "Total 9080.00"]
   home.link(home.ann, if each(true, false) { [piano, table] } else { [table, piano] })
   ids
 }
@@ -40,11 +29,11 @@ test "undoing a link brings back its parts with their values, through a restart"
   play(() => {
     home = Household()
     ids = link_piano_to_table(home)
-    expect claim_of(home, home.ann) == ["Steinway 9000.00", "Total 9000.00"]
+    expect home.amounts(home.ann) == ["Steinway 9000.00", "Total 9000.00"]
     kill()
     start([])
     home.undo(home.ann, ids)
-    expect claim_of(home, home.ann) == ["Steinway 9000.00", "Table 80.00", "Total 9080.00"]
+    expect home.amounts(home.ann) == ["Steinway 9000.00", "Table 80.00", "Total 9080.00"]
     expect home.objects(home.ann, home.kitchen).all(object => object.people == ["Ann", "Bo"])
   })
 }
@@ -55,7 +44,7 @@ test "an entry that was unlinked stays out when the link is undone" {
     ids = link_piano_to_table(home)
     home.unlink(home.ann, ids, ids[..1])
     home.undo(home.ann, ids[1..])
-    expect claim_of(home, home.ann) == ["Piano", "Table 80.00", "Upright", "Total 80.00"]
+    expect home.amounts(home.ann) == ["Piano", "Table 80.00", "Upright", "Total 80.00"]
   })
 }
 
@@ -66,9 +55,9 @@ test "an undo that arrives again undoes nothing more, even if the entries were l
     undoing = Server.linking.undo(home.id, home.seen_linked(home.ann, ids))
     home.ann.send(undoing)
     if each(false, true) { home.link(home.ann, [[ids[0], ids[2]], [ids[1], ids[3]]]) }
-    before = claim_of(home, home.ann)
+    before = home.amounts(home.ann)
     expect home.ann.send(undoing) fails e and e.code == "changed_elsewhere"
-    expect claim_of(home, home.ann) == before
+    expect home.amounts(home.ann) == before
   })
 }
 
@@ -77,9 +66,9 @@ test "a value leaves with its entries, and the rest get theirs back" {
     home = Household()
     ids = link_piano_to_table(home)
     home.unlink(home.ann, ids, ids[..1])
-    expect claim_of(home, home.ann) == ["Piano", "Steinway 9000.00", "Total 9000.00"]
+    expect home.amounts(home.ann) == ["Piano", "Steinway 9000.00", "Total 9000.00"]
     home.unlink(home.ann, ids[1..], ids[2..3])
-    expect claim_of(home, home.ann) == ["Piano", "Table 80.00", "Upright", "Total 80.00"]
+    expect home.amounts(home.ann) == ["Piano", "Table 80.00", "Upright", "Total 80.00"]
   })
 }
 
@@ -93,9 +82,9 @@ test "an object with a description and no price doesn't hide another's price" {
     home.value(home.ann, tables, Valuation { description: "Oak dining table" })
     home.value(home.ann, cys, Valuation { price: 900 })
     home.link(home.ann, [tables, cys])
-    expect claim_of(home, home.ann) == ["Oak dining table 900.00", "Total 900.00"]
+    expect home.amounts(home.ann) == ["Oak dining table 900.00", "Total 900.00"]
     home.undo(home.ann, tables + cys)
-    expect claim_of(home, home.ann) == ["Oak dining table", "Dining table 900.00", "Total 900.00"]
+    expect home.amounts(home.ann) == ["Oak dining table", "Dining table 900.00", "Total 900.00"]
   })
 }
 
@@ -109,8 +98,8 @@ test "a value that was given only to entries that I may not see isn't shown to m
     bos = home.recall(home.bo, home.garage, ["Ring"])
     unlinked = home.objects(home.bo, home.garage)
     home.link(home.ann, [rings, bos])
-    expect claim_of(home, home.ann) == ["Diamond ring 5000.00", "Total 5000.00"]
-    expect claim_of(home, home.bo) == ["Ring", "Total 0.00"]
+    expect home.amounts(home.ann) == ["Diamond ring 5000.00", "Total 5000.00"]
+    expect home.amounts(home.bo) == ["Ring", "Total 0.00"]
     expect home.objects(home.bo, home.garage) == unlinked
     sheet = home.bo.send(Server.spreadsheet.of_claim(home.id))
     expect sheet.contains("Garage,Ring,,Bo,1,,\r\n,Total,,,,,0.00")
@@ -135,9 +124,9 @@ test "organizers who each see one entry of an object neither see nor erase each 
       home.value(client, ids, valuation)
     }
 
-    expect claim_of(home, home.bo) == ["Loft ladder 60.00", "Total 60.00"]
-    expect claim_of(home, home.cy) == ["Steps 50.00", "Total 50.00"]
-    expect claim_of(home, home.ann) == ["Loft ladder 60.00", "Total 60.00"]
+    expect home.amounts(home.bo) == ["Loft ladder 60.00", "Total 60.00"]
+    expect home.amounts(home.cy) == ["Steps 50.00", "Total 50.00"]
+    expect home.amounts(home.ann) == ["Loft ladder 60.00", "Total 60.00"]
   })
 }
 
@@ -153,8 +142,8 @@ test "undoing passes over a link that I can't see, and refuses as if there were 
     home.link(home.ann, [bos[..1], bos[1..]])
     home.link(home.ann, [rings, bos])
     home.undo(home.bo, bos)
-    expect claim_of(home, home.bo) == ["Ring", "Band", "Total 0.00"]
-    expect claim_of(home, home.ann) == ["Ring", "Band", "Diamond ring 5000.00", "Total 5000.00"]
+    expect home.amounts(home.bo) == ["Ring", "Band", "Total 0.00"]
+    expect home.amounts(home.ann) == ["Ring", "Band", "Diamond ring 5000.00", "Total 5000.00"]
 
     home.link(home.ann, [rings, bos[..1]])
     expect home.undo(home.bo, bos[..1]) fails e and e.message.contains("isn't linked")
@@ -202,7 +191,7 @@ test "the page asks before unlinking a value's last entry, even if another value
     expect tab.count(css(".object")) == 2
     tab.click("Unlink {second} (Bo)")
     tab.click("Unlink")
-    expect claim_of(home, home.ann).join("; ") == left
+    expect home.amounts(home.ann).join("; ") == left
   })
 }
 
@@ -214,7 +203,7 @@ test "unlinking all of an object's entries names each value that would go" with 
     tab.click("Unlink all of Steinway")
     expect tab.has_text(css("dialog"), "for “Steinway” ($9,000.00) and “Table” ($80.00).")
     tab.click("Unlink")
-    expect claim_of(home, home.ann) == ["Piano", "Table", "Upright", "Oak table", "Total 0.00"]
+    expect home.amounts(home.ann) == ["Piano", "Table", "Upright", "Oak table", "Total 0.00"]
   })
 }
 
@@ -232,23 +221,23 @@ test "a value for the whole outlasts unlinking, but undoing asks and then discar
     is_unlinked = each(false, true)
     if is_unlinked {
       tab.click("Unlink Stool (Cy)")
-      expect claim_of(home, home.ann) == ["Table 120.00", "Stool", "Total 120.00"]
+      expect home.amounts(home.ann) == ["Table 120.00", "Stool", "Total 120.00"]
     }
 
     tab.click("Undo last link of Table")
     expect tab.has_text(css("dialog"), "This may discard what was entered for “Table” ($120.00).")
     tab.click("Cancel")
-    expect claim_of(home, home.ann).last() == "Total 120.00"
+    expect home.amounts(home.ann).last() == "Total 120.00"
     tab.click("Undo last link of Table")
     tab.click("Undo link")
 
     // If the stool has gone, its link joins nothing, and was passed over.
     if not is_unlinked {
-      expect claim_of(home, home.ann) == ["Table", "Stool", "Total 0.00"]
+      expect home.amounts(home.ann) == ["Table", "Stool", "Total 0.00"]
       tab.click("Undo last link of Table")
     }
 
-    expect claim_of(home, home.ann) == ["Table", "Oak table", "Stool", "Total 0.00"]
+    expect home.amounts(home.ann) == ["Table", "Oak table", "Stool", "Total 0.00"]
     expect tab.texts(css(".recall")) == ["Only Bo", "Only Cy", "Only Ann"]
     expect tab.count(css(".object button")) == 0
   })
@@ -281,7 +270,7 @@ test "the warning is true, and the same, whether or not a hidden link keeps the 
     tab.click("Unlink Band (Bo)")
     expect tab.has_text(css("dialog"), "This may discard what was entered for “Ring” ($5.00).")
     tab.click("Unlink")
-    expect claim_of(home, home.bo)[0] == if has_hidden_link { "Ring 5.00" } else { "Ring" }
+    expect home.amounts(home.bo)[0] == if has_hidden_link { "Ring 5.00" } else { "Ring" }
   })
 }
 
@@ -301,6 +290,6 @@ test "if an undo's reply is lost and she presses again, only one link is undone"
     tab.set_network(:ok)
     wait(2m)
     expect tab.texts(css(".object-name")) == ["Steinway", "Table"]
-    expect claim_of(home, home.ann) == ["Steinway 9000.00", "Table 80.00", "Total 9080.00"]
+    expect home.amounts(home.ann) == ["Steinway 9000.00", "Table 80.00", "Total 9080.00"]
   })
 }

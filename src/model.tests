@@ -7,6 +7,7 @@ import server/scenarios { TestClient }
 import ../share/list_progress { Progress }
 import ../share/money { Money }
 import ../share/valuations { Valuation }
+import ./bench { random_value }
 import ./family
 import ./gaps { Gaps }
 import ./household { Household, day, invitation_code, let_in, person_id, pick }
@@ -812,14 +813,10 @@ test "everyone's inventory, ranking, download and progress match a plain model" 
   play_steps(opening + steps[..min(steps.size, 30)].list())
 }
 
-fn drawn_value(edit rng: random.Rng, turn: Int) -> Valuation {
-  Valuation {
-    description: if rng.below(2) == 0 { "Value {turn}" } else { "" },
-    quantity: 1 + rng.below(2),
-    price: if rng.below(2) == 0 { Money.units(turn) } else { none },
-    is_left_off: rng.below(4) == 0,
-    omits_details: rng.below(3) == 0,
-  }
+// Half of these have no price, and the first turn's may be 0.
+fn sometimes_priced(edit rng: random.Rng, turn: Int) -> Valuation {
+  value = random_value(edit rng, turn)
+  Valuation { ..value, price: if rng.below(2) == 0 { Money.units(turn) } else { none } }
 }
 
 // Generated steps seldom pile one link on another, so these are drawn to. Person 0 sees both rooms,
@@ -834,7 +831,7 @@ test "values that are linked over and over match the model" (seed: u16) with sce
   for turn in 0..44 {
     person = Person(max(0, rng.below(4) - 1))
     choices = List.filled_by(2 + rng.below(2), _ => u8(rng.below(256)))
-    valuation = drawn_value(edit rng, turn)
+    valuation = sometimes_priced(edit rng, turn)
     steps.push(match rng.below(11) {
       0..=3 => :link(person, choices)
       4..=6 => :value(person, choices[0], valuation)
@@ -861,7 +858,7 @@ test "values from organizers who each see a part of an object match the model" (
       4 => :finish(person, Room(rng.below(3)))
       5 => :unlink(person, choice)
       6 => :undo(person, choice)
-      else => :value(person, choice, drawn_value(edit rng, turn))
+      else => :value(person, choice, sometimes_priced(edit rng, turn))
     })
   }
 
@@ -903,7 +900,7 @@ test "instalments of a claim that keeps changing match the model" (seed: u16) wi
   for _ in 0..40 {
     (person, choice) = (Person(max(0, rng.below(9) - 5)), u8(rng.below(256)))
     valuation = Valuation {
-      ..drawn_value(edit rng, rng.below(2)),
+      ..random_value(edit rng, rng.below(2)),
       price: Money.units(100 * rng.below(3)),
     }
 

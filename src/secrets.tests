@@ -100,9 +100,9 @@ test "an organizer can't tell that a hidden object was linked to theirs" {
 
 // Ann has finished both rooms, and has linked her two rings in the kitchen to each other, and then
 // to Bo's two in the garage. Bo and Cy are organizers too, who have finished just one room each.
-data Rings { home: Household, hidden: List<Text>, bos: List<Text> }
+data TwoLinkedPairs { home: Household, hidden: List<Text>, bos: List<Text> }
 
-fn Rings.new() -> Rings {
+fn TwoLinkedPairs.new() -> TwoLinkedPairs {
   home = Household()
   for person in [copy home.bo, copy home.cy] { make_organizer(home.ann, home.id, person) }
 
@@ -114,7 +114,7 @@ fn Rings.new() -> Rings {
   home.link(home.ann, [bos[..1], bos[1..]])
   home.value(home.ann, bos, Valuation { description: "Brass ring", price: 5 })
   home.link(home.ann, [hidden, bos])
-  Rings { home, hidden, bos }
+  TwoLinkedPairs { home, hidden, bos }
 }
 
 type HiddenChange = value | unlink | undo
@@ -125,7 +125,7 @@ test "an organizer can't tell that the hidden part of their object was valued, u
   two_worlds.run(
     play,
     worlds => {
-      Rings { home, hidden, bos } = Rings()
+      TwoLinkedPairs { home, hidden, bos } = TwoLinkedPairs()
       whole = home.seen_linked(home.ann, hidden + bos)
       priced = Edit.of(Valuation {}, Valuation { description: "Diamond ring", price: 5_000 })
       _ = worlds.secretly(owner: home.ann, outsiders: [home.bo], () => match change {
@@ -143,7 +143,7 @@ test "an organizer can't tell that a match with a hidden entry was turned down" 
   two_worlds.run(
     play,
     worlds => {
-      Rings { home, hidden, bos } = Rings()
+      TwoLinkedPairs { home, hidden, bos } = TwoLinkedPairs()
       other_hidden = home.recall(home.ann, home.kitchen, ["Silver ring"])
       _ = home.recall(home.bo, home.garage, ["Key ring"])
       picks = [pick(hidden + bos), pick(other_hidden)].list()

@@ -13,9 +13,9 @@ const diamond_ring = Valuation { description: "Diamond ring", price: 5_000 }
 
 // Ann has finished both rooms, and has valued her ring in the kitchen and then linked it to Bo's in
 // the garage. He's an organizer too, who has finished only the garage.
-data Rings { home: Household, bos: List<Text>, both: List<Text> }
+data RingInTwoRooms { home: Household, bos: List<Text>, both: List<Text> }
 
-fn Rings.new(anns_value: Valuation) -> Rings {
+fn RingInTwoRooms.new(anns_value: Valuation) -> RingInTwoRooms {
   home = Household()
   make_organizer(home.ann, home.id, home.bo)
   anns = home.recall(home.ann, home.kitchen, ["Ring"])
@@ -23,62 +23,55 @@ fn Rings.new(anns_value: Valuation) -> Rings {
   bos = home.recall(home.bo, home.garage, ["Ring"])
   home.value(home.ann, anns, anns_value)
   home.link(home.ann, [anns, bos])
-  Rings { both: anns + bos, home, bos }
-}
-
-// The one object's name, and the total.
-fn claim_of(home: Household, viewer: TestClient) -> Text {
-  whole = viewer.send(Server.inventory.whole(home.id))
-  [ring] = whole.objects else panic("the rings are linked")
-  "{ring.name} {whole.total}"
+  RingInTwoRooms { both: anns + bos, home, bos }
 }
 
 test "an organizer can't cut a price until they can see it" with scenarios {
   play(() => {
-    Rings { home, bos, both } = Rings(diamond_ring)
+    RingInTwoRooms { home, bos, both } = RingInTwoRooms(diamond_ring)
     home.value(home.bo, bos, Valuation { price: 5 })
     if each(false, true) {
       kill()
       start([])
     }
 
-    expect claim_of(home, home.bo) == "Ring 5.00"
-    expect claim_of(home, home.ann) == "Diamond ring 5000.00"
+    expect home.amounts(home.bo) == ["Ring 5.00", "Total 5.00"]
+    expect home.amounts(home.ann) == ["Diamond ring 5000.00", "Total 5000.00"]
 
     _ = home.recall(home.bo, home.kitchen, [])
     expect home.objects(home.bo, home.garage) == home.objects(home.ann, home.garage)
-    expect claim_of(home, home.bo) == "Diamond ring 5000.00"
+    expect home.amounts(home.bo) == ["Diamond ring 5000.00", "Total 5000.00"]
     home.value(home.bo, both, Valuation { ..diamond_ring, price: 4_000 })
     for viewer in [copy home.ann, copy home.bo] {
-      expect claim_of(home, viewer) == "Diamond ring 4000.00"
+      expect home.amounts(viewer) == ["Diamond ring 4000.00", "Total 4000.00"]
     }
   })
 }
 
 test "a left-off mark is kept too, but a description alone is replaced" with scenarios {
   play(() => {
-    (anns_value, anns_claim) = each(
-      (Valuation { is_left_off: true }, "Ring 0.00"),
-      (Valuation { description: "Diamond ring" }, "Ring 5.00"),
+    (anns_value, anns_amounts) = each(
+      (Valuation { is_left_off: true }, "Ring; Total 0.00"),
+      (Valuation { description: "Diamond ring" }, "Ring 5.00; Total 5.00"),
     )
 
-    Rings { home, bos, .. } = Rings(anns_value)
+    RingInTwoRooms { home, bos, .. } = RingInTwoRooms(anns_value)
     home.value(home.bo, bos, Valuation { price: 5 })
-    expect claim_of(home, home.bo) == "Ring 5.00"
-    expect claim_of(home, home.ann) == anns_claim
+    expect home.amounts(home.bo) == ["Ring 5.00", "Total 5.00"]
+    expect home.amounts(home.ann).join("; ") == anns_amounts
     expect home.objects(home.ann, home.kitchen)[0].valuation.is_left_off == anns_value.is_left_off
   })
 }
 
 test "a price that they saw is theirs to change, and to change again" with scenarios {
   play(() => {
-    Rings { home, bos, both } = Rings(diamond_ring)
+    RingInTwoRooms { home, bos, both } = RingInTwoRooms(diamond_ring)
     home.value(home.ann, both, Valuation { ..diamond_ring, price: 6_000 })
-    expect claim_of(home, home.bo) == "Diamond ring 6000.00"
+    expect home.amounts(home.bo) == ["Diamond ring 6000.00", "Total 6000.00"]
     for price in [Price(5_500), 5_400] {
       home.value(home.bo, bos, Valuation { ..diamond_ring, price })
       for viewer in [copy home.ann, copy home.bo] {
-        expect claim_of(home, viewer) == "Diamond ring {price}"
+        expect home.amounts(viewer) == ["Diamond ring {price}", "Total {price}"]
       }
     }
   })
@@ -94,7 +87,7 @@ fn passed_over(home: Household, viewer: TestClient, name: Str) -> List<Text> {
 test "the dialog names the latest value that was passed over, until the object is valued again"
     with scenarios, test_tabs {
   play(() => {
-    Rings { home, bos, both } = Rings(diamond_ring)
+    RingInTwoRooms { home, bos, both } = RingInTwoRooms(diamond_ring)
     why = "was passed over, as whoever entered it couldn't see this value."
     home.value(home.bo, bos, Valuation {
       description: "Brass ring",
@@ -125,7 +118,7 @@ test "the dialog names the latest value that was passed over, until the object i
 test "the dialog says who will see a value, if I see the object in several rooms"
     with scenarios, test_tabs {
   play(() => {
-    home = Rings(diamond_ring).home
+    home = RingInTwoRooms(diamond_ring).home
     (viewer, name, is_told) = each((home.ann, "Diamond ring", true), (home.bo, "Ring", false))
     tab = viewer.open_tab("/houses/{home.id}/inventory")
     tab.click("Value {name}")
@@ -194,7 +187,7 @@ test "a part's price stays replaced, however often the whole is priced" {
   expect house.objects(:ann)[0].valuation.price == 3
 }
 
-// This is an open question in NOTES.md.
+// README.md gives this as a known limit.
 test "a link takes the first part's price, even if whoever made it couldn't see the other" {
   // Bo sees b and d, and Ann has linked d to e.
   var house = Bench()

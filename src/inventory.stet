@@ -10,10 +10,12 @@ import ../share/valuations { Valuation }
 import ./access { Relative }
 import ./account
 import ./fingerprints
-import ./histories { HeldValue, OwnValues, Worth }
+import ./linked_values { OwnValues, Worth }
 import ./objects { Memory, Object }
 import ./rooms { ShownRoom }
 import ./state { Link, State, Wording }
+import ./undoing
+import ./value_warnings { HeldValue }
 
 pub data ShownEntry { key id: Text, wording: Wording, author: Text, room: Text, pass: Int }
 
@@ -22,7 +24,7 @@ pub data ShownEntry { key id: Text, wording: Wording, author: Text, room: Text, 
 pub data Makeup { last_link_id: Text?, fingerprint: Text }
 
 fn Makeup.new(history: [Link], held: [HeldValue]) -> Makeup {
-  Makeup { last_link_id: histories.last_link_id(history), fingerprint: fingerprints.of(held) }
+  Makeup { last_link_id: undoing.last_link_id(history), fingerprint: fingerprints.of(held) }
 }
 
 // A later value that didn't replace an object's own, since its giver couldn't see that.
@@ -128,7 +130,7 @@ pub fn valuation_of(db: State, me: Relative, object: Object) -> Valuation {
 
   claim if object.is_linked() and access.history(db, me, object.id).last() is some(last) {
     result
-      == histories.worth(
+      == linked_values.worth(
         access.history(db, me, object.id),
         last.id,
         own_values(db, me, object),
@@ -165,8 +167,8 @@ fn worth_from(db: State, me: Relative, object: Object, history: [Link]) -> Worth
   }
 
   own = own_values(db, me, object)
-  proof histories.nothing_is_made_up(history, history[history.size - 1].id, own)
-  histories.worth_of_whole(history, own)
+  proof linked_values.nothing_is_made_up(history, history[history.size - 1].id, own)
+  linked_values.worth_of_whole(history, own)
 }
 
 fn own_values(db: State, me: Relative, object: Object) -> OwnValues {
@@ -241,12 +243,12 @@ pub fn find_linked(db: State, me: Relative, seen: Seen<LinkedPick>) -> Object {
     is_as_seen(db, me.house_id, me.id, result)
       and result.entry_ids() == seen.value.pick.entry_ids
       and result.memories.size >= 2
-      and seen.value.makeup.last_link_id == histories.last_link_id(history_of(db, me, result))
+      and seen.value.makeup.last_link_id == undoing.last_link_id(history_of(db, me, result))
   }
 
   object = copy look_up(db, me, [seen.value.pick])[0]
   history = history_of(db, me, object)
-  makeup = Makeup(history, histories.held_values(history))
+  makeup = Makeup(history, value_warnings.held_values(history))
   seen.check_unchanged(LinkedPick { pick: Pick(object), makeup })
   if object.memories.size < 2 { fail calls.invalid("That entry isn't linked to anything.") }
   object
@@ -263,7 +265,7 @@ pub fn shown(db: State, me: Relative, object: Object) -> ShownObject {
   first = object.memories[0]
   history = history_of(db, me, object)
   Worth { valuation, source_id } = worth_from(db, me, object, history)
-  held = histories.held_values(history)
+  held = value_warnings.held_values(history)
   ShownObject {
     id: first.id,
     name: if valuation.description.is_blank() { first.wording.text } else { valuation.description },
@@ -272,7 +274,7 @@ pub fn shown(db: State, me: Relative, object: Object) -> ShownObject {
     people: object.people().map(id => account.name_of(db, id)),
     entries: object.memories.map(memory => shown_entry(db, me, memory)),
     valuation,
-    passed_over: histories.passed_over(history, source_id)
+    passed_over: value_warnings.passed_over(history, source_id)
       .map(value => PassedOver { valuation: value.valuation, first_entry_id: value.entry_ids[0] }),
     amount: valuations.amount(valuation),
     makeup: Makeup(history, held),

@@ -12,6 +12,7 @@ import ./inventory { LinkedPick, Pick }
 import ./limits
 import ./objects { Object }
 import ./state { History, Link, Part, SavedHistory, State }
+import ./undoing
 
 // The linked object keeps one price. `agreed_fall` is the most that the caller has agreed to let
 // the others take off their total.
@@ -246,7 +247,7 @@ export mutation undo(user: User, edit db: State, house_id: Text, seen: Seen<Link
       and (any whole: List<Link> {
         access.is_history_of(old db, house_id, object_id, whole)
           and (any left: List<List<Link>> {
-            histories.are_histories_in(histories.lasting_links(whole, link_id), left)
+            undoing.are_histories_in(undoing.lasting_links(whole, link_id), left)
               and is_replaced_by(old db, db, house_id, object_id, left)
           })
       })
@@ -256,9 +257,9 @@ export mutation undo(user: User, edit db: State, house_id: Text, seen: Seen<Link
   object = inventory.find_linked(db, me, seen)
   proof shows_linked_entries(db, me.house_id, me.id, object)
   link_id =
-    histories.last_link_id(access.history(db, me, object.id)) else panic("a link joins its entries")
+    undoing.last_link_id(access.history(db, me, object.id)) else panic("a link joins its entries")
   history = take_apart(edit db, me, object)
-  left = histories.undone(history, link_id)
+  left = undoing.undone(history, link_id)
   for done, part in left {
     invariant if is_in_step(old db, house_id) {
       is_replaced_by(old db, db, house_id, object.id, left[..done])

@@ -7,6 +7,7 @@ import ./access
 import ./histories
 import ./inventory { Pick }
 import ./limits
+import ./linked_values
 import ./linking
 import ./state { Link, SavedValuation, State }
 
@@ -40,7 +41,7 @@ export mutation save(
           and last.values.last() is some(value)
           and (any earlier: List<Link> {
             access.is_history_of(old db, house_id, object_id, earlier)
-              and histories.is_given(value, earlier, entry_ids, result)
+              and linked_values.is_given(value, earlier, entry_ids, result)
           })
       }
     }
@@ -59,7 +60,7 @@ export mutation save(
   limits.count(edit db, me.id, :values, object.memories.size)
   if object.is_linked() {
     var history = linking.take_apart(edit db, me, object)
-    histories.add_value(edit history, tx.new_id(), object.entry_ids(), valuation)
+    linked_values.add_value(edit history, tx.new_id(), object.entry_ids(), valuation)
     prove if linking.is_in_step(old db, house_id) { histories.has_two_entries(history) }
     linking.put_together(edit db, me, history)
   } else {

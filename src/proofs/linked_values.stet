@@ -1,19 +1,6 @@
 // What linking and valuing do to values, which is rules 14, 16 and 17 in NOTES.md. Linking puts its
 // parts' histories one after another, and ends them with the new link.
-part of histories
-
-// No link or entry is in both.
-pub spec fn are_apart(history: [Link], other: [Link]) -> Bool {
-  every link in history {
-    not mentions(other, link.id) and (every part in link.parts { not mentions(other, part.id) })
-  }
-}
-
-pub spec fn mentions(history: [Link], id: Str) -> Bool {
-  any link in history {
-    link.id == id or (any part in link.parts { part.id == id })
-  }
-}
+part of linked_values
 
 // A linked object comes to what one of its parts does, or to nothing.
 pub proof fn linking_never_raises_the_total(parts: [Link], link: Link, own_values: OwnValues) {

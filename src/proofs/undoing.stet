@@ -1,5 +1,5 @@
 // What undoing a link leaves, and rule 15 in NOTES.md: it gives back the histories that went in.
-part of histories
+part of undoing
 
 // Whether the link with this id is the one that's undone, or rests on it.
 pub spec fn is_undone(history: [Link], id: Str, undone_id: Str) -> Bool {
@@ -16,10 +16,6 @@ pub spec fn lasting_links(history: [Link], undone_id: Str) -> [Link] {
   last = history.last() else return []
   earlier = history[..history.size - 1]
   lasting_links(earlier, undone_id) + if goes_too(earlier, last, undone_id) { [] } else { [last] }
-}
-
-pub spec fn has_part(parts: [Part], id: Str) -> Bool {
-  any part in parts { part.id == id }
 }
 
 // The id of the object that this entry or link ends up in.

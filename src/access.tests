@@ -10,13 +10,14 @@ import ./family
 import ./household { let_in, make_organizer, person_id, pick }
 import ./houses
 import ./instalments
-import ./inventory { LinkedPick }
+import ./inventory
 import ./linking
 import ./main { play }
 import ./matches
 import ./passes { OwnEntry }
 import ./payments
 import ./people { invited }
+import ./picking { LinkedPick }
 import ./rooms { RoomDetails, ShownRoom }
 import ./state { Wording }
 import ./valuing

@@ -11,9 +11,10 @@ import ../share/valuations { Valuation }
 import ./gaps { Gaps }
 import ./household { any_fall, pick }
 import ./instalments
-import ./inventory { Inventory, LinkedPick, ShownObject }
+import ./inventory { Inventory, ShownObject }
 import ./linking
 import ./matches { Matches }
+import ./picking { LinkedPick }
 import ./spreadsheet
 import ./state { Entry, EntryText, House, Membership, Room, State, Wording }
 import ./valuing

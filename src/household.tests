@@ -9,10 +9,11 @@ import ./account { joined }
 import ./family
 import ./houses { HouseDetails }
 import ./instalments { Claim, Next, Sent }
-import ./inventory { LinkedPick, Pick, ShownObject }
+import ./inventory { ShownObject }
 import ./linking
 import ./passes
 import ./payments { Balance }
+import ./picking { LinkedPick, Pick }
 import ./rooms
 import ./spreadsheet
 import ./state { EntryText, Paid, Wording }

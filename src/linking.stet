@@ -8,9 +8,10 @@ import server/private_rows { Private }
 import ../share/money { Money }
 import ./access { Relative }
 import ./histories
-import ./inventory { LinkedPick, Pick }
+import ./inventory
 import ./limits
 import ./objects { Object }
+import ./picking { LinkedPick, Pick }
 import ./state { History, Link, Part, SavedHistory, State }
 import ./undoing
 
@@ -29,7 +30,7 @@ export mutation link(
   }
 
   me = access.organizer(db, user, house_id)
-  picked = inventory.find_all(db, me, seen)
+  picked = picking.find_all(db, me, seen)
   if picked.size < 2 or Set.of(picked.map(object => copy object.id)).size < picked.size {
     fail calls.invalid("Choose at least two different objects to link.")
   }
@@ -215,7 +216,7 @@ export mutation unlink(
   }
 
   me = access.organizer(db, user, house_id)
-  object = inventory.find_linked(db, me, seen)
+  object = picking.find_linked(db, me, seen)
   own_ids = Set.of(object.entry_ids())
   if not entry_ids.all(id => own_ids.has(id)) {
     fail calls.not_found("That entry isn't part of this object.")
@@ -254,7 +255,7 @@ export mutation undo(user: User, edit db: State, house_id: Text, seen: Seen<Link
   }
 
   me = access.organizer(db, user, house_id)
-  object = inventory.find_linked(db, me, seen)
+  object = picking.find_linked(db, me, seen)
   proof shows_linked_entries(db, me.house_id, me.id, object)
   link_id =
     undoing.last_link_id(access.history(db, me, object.id)) else panic("a link joins its entries")

@@ -2,10 +2,11 @@
 import calls { Seen }
 import server/backend { User }
 import ./access { Relative }
-import ./inventory { Pick, ShownObject }
+import ./inventory { ShownObject }
 import ./likeness
 import ./limits
 import ./objects { Object }
+import ./picking { Pick }
 import ./state { State }
 
 pub data Match { first: ShownObject, second: ShownObject }
@@ -30,7 +31,7 @@ export query in_room(user: User, db: State, house_id: Text, room_id: Text) -> Ma
 
 export mutation turn_down(user: User, edit db: State, house_id: Text, seen: Seen<List<Pick>>) {
   me = access.organizer(db, user, house_id)
-  picked = inventory.find_all(db, me, seen)
+  picked = picking.find_all(db, me, seen)
   [first, second] = picked else fail calls.invalid("Choose two objects.")
 
   // A match is suggested room by room, so it's turned down in each room that has both objects.

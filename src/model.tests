@@ -13,11 +13,12 @@ import ./gaps { Gaps }
 import ./household { Household, day, invitation_code, let_in, person_id, pick }
 import ./houses
 import ./instalments { NextMark, Sent }
-import ./inventory { Inventory, LinkedPick }
+import ./inventory { Inventory }
 import ./linking
 import ./main { play }
 import ./passes { OwnEntry }
 import ./payments { Balance }
+import ./picking { LinkedPick }
 import ./progress { RoomProgress }
 import ./row_readers { row_texts, sheet_rows }
 import ./spreadsheet

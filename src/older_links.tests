@@ -9,8 +9,9 @@ import ../share/valuations { Valuation }
 import ./bench { Bench, Move, Person, entry_ids, random_move, random_value }
 import ./access
 import ./household { pick }
-import ./inventory { LinkedPick }
+import ./inventory
 import ./linking
+import ./picking { LinkedPick }
 import ./state {
   Entry, EntryText, GivenValue, History, House, Membership, Room, SavedHistory, SavedValuation,
   State, Wording,

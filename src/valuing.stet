@@ -5,10 +5,11 @@ import server/private_rows { Private }
 import ../share/valuations { Valuation }
 import ./access
 import ./histories
-import ./inventory { Pick }
+import ./inventory
 import ./limits
 import ./linked_values
 import ./linking
+import ./picking { Pick }
 import ./state { Link, SavedValuation, State }
 
 export mutation save(
@@ -48,7 +49,7 @@ export mutation save(
   }
 
   me = access.organizer(db, user, house_id)
-  object = inventory.find_one(db, me, seen)
+  object = picking.find_one(db, me, seen)
   prove object.id == object_id
   proof linking.shows_linked_entries(db, me.house_id, me.id, object)
   current = inventory.valuation_of(db, me, object)
@@ -72,5 +73,5 @@ export mutation save(
 
 spec fn value_before(db: State, user: User, house_id: Text, seen: Seen<Pick>) -> Valuation {
   me = access.organizer(db, user, house_id) catch _ { return Valuation {} }
-  inventory.valuation_of(db, me, inventory.find_one(db, me, seen) catch _ { return Valuation {} })
+  inventory.valuation_of(db, me, picking.find_one(db, me, seen) catch _ { return Valuation {} })
 }

@@ -5,8 +5,9 @@ import widgets/dialog
 import widgets/toasts
 import ../../share/money { Currency, Money }
 import ../../share/valuations
-import ../../src/inventory { Pick, ShownObject }
+import ../../src/inventory { ShownObject }
 import ../../src/linking
+import ../../src/picking { Pick }
 import ./money_words { money_text }
 
 pub fn pick_of(object: ShownObject) -> Pick {

@@ -4,8 +4,9 @@ import locale
 import widgets/dialog
 import ../../share/money { Currency }
 import ../../share/valuations { Valuation }
-import ../../src/inventory { LinkedPick, ShownEntry, ShownObject }
+import ../../src/inventory { ShownEntry, ShownObject }
 import ../../src/linking
+import ../../src/picking { LinkedPick }
 import ../../src/value_warnings { HeldValue }
 import ./link_bar { pick_of }
 import ./money_words { money_text }

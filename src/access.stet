@@ -6,9 +6,10 @@ import server/private_rows { Private }
 import ../share/valuations { Valuation }
 import ./histories
 import ./objects { Memory }
+import ./older_data
 import ./state {
-  Entry, FamilyRole, GivenValue, History, House, Instalment, Link, Membership, Paid, Part, Room,
-  State, Statement, Wording,
+  Entry, FamilyRole, History, House, Instalment, Link, Membership, Paid, Part, Room, State,
+  Statement, Wording,
 }
 
 // A caller who is in a house's family. Only this module can make one, so an export can't skip the
@@ -257,7 +258,7 @@ pub fn as_part(db: State, me: Relative, object_id: Str) -> Part {
   claim result.id == object_id
 
   linked = linked_entry_ids(db, me, object_id)
-  if linked.is_empty() { return single_part(object_id) }
+  if linked.is_empty() { return histories.single_part(object_id) }
   var first_by_room = Map<Text, Text>()
   for id in linked {
     entry = db.entries.get(me.key(id)) else panic("a finished entry is never removed")
@@ -276,16 +277,15 @@ pub fn history_to_change(db: State, me: Relative, object_id: Str) -> List<Link> 
     return saved.history.read(reader)?.links else panic("it's saved under its own house")
   }
 
-  // An object that was linked before histories were kept counts as made from single entries.
   entry_ids = linked_entry_ids(db, me, object_id)
   if entry_ids.is_empty() { return [] }
-  var link = Link { id: object_id, parts: entry_ids.map(id => single_part(id)) }
-  if db.valuations.get(me.key(object_id)) is some(saved)
-      and saved.valuation.read(reader) is some(given) {
-    link.values.push(GivenValue { id: object_id, entry_ids, valuation: given, seen_ids: none })
+  given = if db.valuations.get(me.key(object_id)) is some(saved) {
+    copy saved.valuation.read(reader)
+  } else {
+    none
   }
 
-  [link]
+  older_data.history_for(object_id, entry_ids, given)
 }
 
 // It's the one that's saved, or else a single link of the object's entries, with its value.
@@ -307,8 +307,6 @@ pub spec fn is_history_of(db: State, house_id: Text, object_id: Text, links: Lis
         })
     })
 }
-
-fn single_part(entry_id: Str) -> Part { Part { id: entry_id, first_entry_ids: [entry_id] } }
 
 // An object's history as if the entries that the caller can't read had never been in it, with each
 // link's parts in order.

@@ -6,6 +6,9 @@
 import ../share/valuations { Valuation }
 import ./state { GivenValue, Link, Part }
 
+// An entry that goes into a link by itself.
+pub fn single_part(entry_id: Str) -> Part { Part { id: entry_id, first_entry_ids: [entry_id] } }
+
 pub fn entry_ids(history: [Link]) -> List<Text> {
   claim every id: Text { result.has(id) == has_entry(history, id) }
   claim if has_two_entries(history) { result.size >= 2 }

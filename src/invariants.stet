@@ -15,7 +15,7 @@ fn check_linked_objects(before: State, after: State, edit checks: saved_state.Ch
     checks.guard_rule("a linked object has at least two entries", entry_ids.size != 1)
     checks.guard_rule("a link doesn't have an entry's id", not after.entries.has(key))
 
-    // One that was linked before histories were kept has none.
+    // An older object has none (older_data.stet).
     saved = after.histories.get(key) else continue
     links = saved.history.read(private_rows.read_as(house_id))?.links else []
     has_own_ids = links.all(link => not after.entries.has((house_id, link.id)))

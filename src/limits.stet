@@ -1,6 +1,7 @@
 // What one account can pile up, so that it can't fill the server for everyone else. Each limit only
 // stops something from being added, so whatever is already past one still opens.
 import calls
+import ./older_data
 import ./state { State }
 
 pub const max_entries = 10_000
@@ -42,11 +43,7 @@ pub fn count(edit db: State, user_id: Str, tally: Tally, amount: Size) {
 
 fn counted(db: State, user_id: Str, tally: Tally) -> Size {
   if db.tallies.get((user_id, tally.name)) is some(saved) { return saved }
-  if tally is not :houses { return 0 }
-
-  // Before tallies were kept, a house's starter was only known by having had no invitation.
-  places = db.family.all_with_key(it => it.person, user_id).values()
-  places.count(place => place.invited_with is none)
+  if tally is :houses { older_data.houses_started(db, user_id) } else { 0 }
 }
 
 pub fn check_can_add_entry(db: State, user_id: Str) {

@@ -3,6 +3,7 @@ part proofs/linked_values
 
 import ../share/valuations { Valuation }
 import ./histories { are_apart, given_to, has_entry, mentions }
+import ./older_data
 import ./state { GivenValue, Link }
 
 // What each entry was given while it wasn't linked, by its id.
@@ -31,8 +32,9 @@ fn borrowed_worth(parts: [Worth]) -> Worth {
 }
 
 pub fn giver_could_see(value: GivenValue, source_id: Str) -> Bool {
-  seen_ids = value.seen_ids else return true
-  seen_ids.has(source_id) or value.entry_ids.has(source_id)
+  older_data.replaces_any_earlier(value)
+    or (value.seen_ids is some(seen_ids) and seen_ids.has(source_id))
+    or value.entry_ids.has(source_id)
 }
 
 // A value doesn't replace a price or a left-off mark that its giver couldn't see.

@@ -11,6 +11,7 @@ import ./histories
 import ./inventory
 import ./limits
 import ./objects { Object }
+import ./older_data
 import ./picking { LinkedPick, Pick }
 import ./state { History, Link, Part, SavedHistory, State }
 import ./undoing
@@ -314,7 +315,7 @@ pub fn take_apart(edit db: State, me: Relative, object: Object) -> List<Link> {
   }
 
   db.histories.remove(me.key(object.id))
-  db.valuations.remove(me.key(object.id))
+  older_data.remove_value_row(edit db, me.key(object.id))
   history
 }
 

@@ -18,7 +18,6 @@ import ./linking
 import ./main { play }
 import ./passes { OwnEntry }
 import ./payments { Balance }
-import ./picking { LinkedPick }
 import ./progress { RoomProgress }
 import ./row_readers { row_texts, sheet_rows }
 import ./spreadsheet

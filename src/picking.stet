@@ -1,5 +1,5 @@
-// How the page says which objects a change is for. Its screen may be stale, so it sends back what it
-// showed of each, and the change is refused if that's no longer so.
+// How the page says which objects a change is for. Its screen may be stale, so it sends back what
+// it showed of each, and the change is refused if that's no longer so.
 import calls { Seen }
 import ./access { Relative }
 import ./fingerprints

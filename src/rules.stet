@@ -116,7 +116,8 @@ pub State is saved_state.Stored {
 
     tx.guard_rule("what an organizer adds is counted", is_organizing_counted(before, after, me))
 
-    // Otherwise the object would pass for one from the first release, without its parts and values.
+    // Otherwise the object would pass for an older one (older_data.stet), and lose its parts and
+    // values.
     is_history_kept = after.histories.all_changes(before.histories, (key, _, history) => {
       history is not none or after.links.count_by(it => it.object, key) == 0
     })
@@ -204,16 +205,20 @@ fn organizer_runs_inventory(before: State, after: State, me: Str) -> Bool {
     )
 }
 
-// An entry is only given a value while it's alone, by someone who may see it. The only rows that
-// are removed are those of objects from the first release, whose values move into their histories.
+// An entry is only given a value while it's alone, by someone who may see it, and never loses it.
 fn own_values_last(before: State, after: State, me: Str) -> Bool {
   after.valuations.all_changes(before.valuations, (key, _, new_value) => {
-    if new_value is none { return before.links.count_by(it => it.object, key) > 0 }
+    if new_value is none { return is_linked_object(before, key) }
     entry = before.entries.get(key) else return false
     (before.links.get(key) else key.1) == key.1
       and before.is_finished(key.0, entry)
       and before.passes_finished(key.0, entry.room_id, me) >= 1
   })
+}
+
+// older_data.stet says why one of those may have a row of `valuations` to remove.
+fn is_linked_object(db: State, key: (Text, Text)) -> Bool {
+  db.links.count_by(it => it.object, key) > 0
 }
 
 fn links_have_histories(before: State, after: State) -> Bool {

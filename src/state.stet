@@ -99,8 +99,8 @@ pub fn SavedValuation.new(house_id: Str, valuation: Valuation) -> SavedValuation
 pub data Part { id: Text, first_entry_ids: List<Text> }
 
 // A linked object's value, and those of the entries that it was given to that are still there.
-// `seen_ids` names the earlier ones that its giver could see. It's none for a value from before
-// that was recorded, which replaces any other.
+// `seen_ids` names the earlier ones that its giver could see, and is none for an older value
+// (older_data.stet).
 pub data GivenValue { id: Text, entry_ids: List<Text>, valuation: Valuation, seen_ids: List<Text>? }
 
 // `values` are those that the object was given while this was its last link, oldest first.
@@ -120,7 +120,7 @@ pub Link is store.Row {
   }
 }
 
-// A link as it was saved before its values had ids.
+// A link as it was saved before its values had ids (older_data.stet).
 data LinkV1 { id: Text, parts: List<Part>, values: List<GivenValueV1> = [] }
 data GivenValueV1 { entry_ids: List<Text>, valuation: Valuation }
 pub LinkV1 is store.Row
@@ -195,14 +195,14 @@ pub type State {
   // isn't here is an object by itself, under its own id.
   pub links: store.Table<(Text, Text), Text, store.InMemory, LinkIndexes> = store.Table(),
 
-  // By house and linked object. One that was linked before these were kept has no row.
+  // By house and linked object. An older one has no row (older_data.stet).
   pub histories: store.Table<(Text, Text), SavedHistory> = store.Table(),
 
   // Suggested matches that an organizer said were different objects, by house and two entries.
   pub turned_down: store.Table<(Text, Text, Text), Bool> = store.Table(),
 
-  // By house and entry. An entry's own row stays here while it's linked. A linked object that has
-  // no history may have a row too.
+  // By house and entry. An entry's own row stays here while it's linked. An older linked object may
+  // have a row too (older_data.stet).
   pub valuations: store.Table<(Text, Text), SavedValuation> = store.Table(),
 
   // By house and number.

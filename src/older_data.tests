@@ -1,5 +1,5 @@
-// Objects that were linked before histories were kept. No route makes one now, so these tests write
-// the rows themselves, and call the exports directly.
+// No route saves these forms now, so the tests write the rows themselves, and call the exports
+// directly. limits.tests has the accounts from before there were limits.
 import calls { Seen }
 import random
 import server/backend { User }

@@ -1,4 +1,4 @@
-// The ticket's scenes about what's still owed, as the screens show it.
+// What has been paid and what's still owed, as the Claim screen and "Your houses" show it.
 import test_tabs { BrowserTab, css }
 import server/scenarios { TestClient, wait }
 import ../share/valuations { Valuation }

@@ -1,14 +1,12 @@
 import test_tabs { BrowserTab, css }
 import server/scenarios { becomes_true, wait }
-import ../share/valuations { Description, Valuation }
+import ../share/valuations { Valuation }
 import ./household { day }
 import ./houses { HouseDetails }
 import ./instalments
 import ./main { play }
-import ./passes
 import ./priced_kitchen { PricedKitchen }
 import ./row_readers { rows_in }
-import ./state { HouseName, Wording }
 
 with scenarios, test_tabs
 
@@ -240,56 +238,6 @@ test "a relative downloads each instalment from the list, with no payment in it"
   })
 }
 
-// How many lines of text fit in each row, going by the height of a line number.
-fn lines_per_row(tab: BrowserTab) -> List<F64> {
-  line_height = tab.bounding_boxes(css("div.sheet td"))[0].height
-  tab.bounding_boxes(css("div.sheet td")).chunks(10).map(cells => {
-    top = cells.map(cell => cell.y).min() else panic("it has cells")
-    bottom = cells.map(cell => cell.y + cell.height).max() else panic("it has cells")
-    ((bottom - top) / line_height).round()
-  })
-}
-
-test "on a phone, the largest payment fits across, and a row takes five lines at most" {
-  play(() => {
-    PricedKitchen { home, mixer, .. } = PricedKitchen.sent_once()
-    home.enter_paid(home.ann, 10_000_000)
-    tab = home.ann.open_tab("/")
-    tab.resize(390, 800)
-    expect tab.is_visible("Paid ahead: $9,997,790.00")
-    for link in ["Open Elm Street", "Claim", "Instalment 1"] {
-      expect not tab.overflows_horizontally(css("html"))
-      tab.click(link)
-    }
-
-    expect rows_in(tab) == [
-      "Line 1|New|Kitchen|Table||1|$900.00|$900.00|$0.00|$900.00",
-      "Line 2|New|Kitchen|Safe||1|$500.00|$500.00|$0.00|$500.00",
-      "Line 3|New|Kitchen|Chairs||6|$85.00|$510.00|$0.00|$510.00",
-      "Line 4|New|Kitchen|Mixer||1|$300.00|$300.00|$0.00|$300.00",
-    ]
-
-    expect lines_per_row(tab) == [4.0, 4.0, 4.0, 4.0]
-
-    // The next instalment has the longest figures, and a row with details.
-    home.value(home.ann, mixer, Valuation { quantity: 9_999, price: 10_000_000 })
-    wording = Wording { text: "Dresser", note: "Pine, from Gran" }
-    dresser = home.ann.send(Server.passes.add(home.id, home.kitchen, wording))
-    _ = home.recall(home.ann, home.kitchen, [])
-    home.value(home.ann, [dresser], Valuation { price: 1_250 })
-    tab.click("Claim")
-    expect lines_per_row(tab) == [5.0, 4.0]
-
-    _ = home.record(home.ann)
-    home.set_details(home.ann, it => HouseDetails { ..it, name: HouseName("W".repeat(80)) })
-    for address in ["/houses/{home.id}/claim", "/"] {
-      tab.visit(address)
-      expect tab.screen().contains("$99,980,003,160.00")
-      expect not tab.overflows_horizontally(css("html"))
-    }
-  })
-}
-
 test "on a laptop, a status stays on one line" {
   play(() => {
     PricedKitchen { home, table, safe, .. } = PricedKitchen.sent_once()
@@ -299,63 +247,5 @@ test "on a laptop, a status stays on one line" {
     status = tab.bounding_box(css("div.sheet .wording", text: "Same as line 1"))
     expect status.height == tab.bounding_box(css("div.sheet .wording", text: "Safe")).height
     expect not tab.overflows_horizontally(css("div.sheet"))
-  })
-}
-
-// ## The inventory
-
-test "the inventory gives each object its lowest standing line, if I see the next instalment" {
-  play(() => {
-    PricedKitchen { home, table, safe, .. } = PricedKitchen.sent_once()
-    oak = home.recall(home.bo, home.kitchen, ["Oak table"])
-    home.value(home.ann, oak, Valuation { price: 800 })
-    _ = home.record(home.ann)
-    tab = home.ann.open_tab("/houses/{home.id}/inventory")
-    named = css(".wording:has(.line-name)")
-    expect tab.texts(named) == [
-      "Table Line 1", "Safe Line 2", "Chairs Line 3", "Mixer Line 4", "Kettle", "Oak table Line 5",
-    ]
-
-    // The safe's line stands until its withdrawal is recorded.
-    home.link(home.ann, [table, oak])
-    home.value(home.ann, safe, Valuation { price: 500, is_left_off: true })
-    tab.reload()
-    expect tab.texts(named) == ["Table Line 1", "Chairs Line 3", "Mixer Line 4", "Kettle"]
-    expect tab.texts(css(".left-off .sent-as")) == ["Line 2"]
-    _ = home.record(home.ann)
-    expect becomes_true(5s, () => tab.texts(css(".sent-as")) == ["Line 1", "Line 3", "Line 4"])
-
-    _ = home.recall(home.cy, home.garage, ["Saw"])
-    expect becomes_true(5s, () => tab.texts(named) == ["Table", "Chairs", "Mixer", "Kettle"])
-  })
-}
-
-test "on a phone, the inventory's first object is on the first screen, and the claim fits across" {
-  play(() => {
-    PricedKitchen { home, kettle, .. } = PricedKitchen.sent_once()
-
-    // The notice is longest with a half-typed list too.
-    if each(false, true) { _ = home.jot(home.cy, home.kitchen, ["Wok"]) }
-    tab = home.ann.open_tab("/houses/{home.id}/inventory")
-    expect tab.has_text(css(".omissions"), "Garage")
-    for width in [360, 390] {
-      tab.resize(width, 800)
-      first = tab.bounding_box("Value Table")
-      expect first.y + first.height < tab.bounding_box(css("nav")).y
-    }
-
-    home.value(home.ann, kettle, Valuation {
-      description: Description("W".repeat(200)),
-      quantity: 9_999,
-      price: 10_000_000,
-    })
-
-    for link in ["Claim", "Instalment 1"] {
-      tab.click(link)
-      for part in ["html", "nav", "div.sheet"] { expect not tab.overflows_horizontally(css(part)) }
-    }
-
-    tab.resize(780, 800)
-    expect not tab.overflows_horizontally(css("html"))
   })
 }

@@ -72,6 +72,7 @@ test "the fire was between 1900 and today, by the device's calendar" with test_t
     sign_in_by_form(tab, "Ann", "a-password")
     for (date, why) in [
       (tomorrow, "That date hasn't come yet."),
+      ("2027-03-08", "That date hasn't come yet."),
       ("1899-12-31", "Enter a date from 1900 on."),
     ] {
       tab.type("Date of the fire", date)
@@ -82,6 +83,7 @@ test "the fire was between 1900 and today, by the device's calendar" with test_t
 
     tab.type("Date of the fire", today)
     tab.click("Save details")
+    expect tab.is_visible("The details are saved.")
     expect home.ann.send(Server.houses.one(home.id)).details.fire_date == day(today)
   })
 }

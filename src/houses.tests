@@ -23,19 +23,6 @@ test "someone joins, starts a house and fills in its details" with scenarios, te
   })
 }
 
-test "the fire can have been today, but not next week" with scenarios, test_tabs {
-  play(() => {
-    ann = joined("Ann")
-    tab = ann.open_tab("/houses/{ann.send(Server.houses.start("Elm Street", []))}/details")
-    tab.type("Date of the fire", "2027-03-08")
-    tab.click("Save details")
-    expect tab.has_text(css("main"), "That date hasn't come yet.")
-    tab.type("Date of the fire", "2027-03-01")
-    tab.click("Save details")
-    expect tab.is_visible("The details are saved.")
-  })
-}
-
 test "a house is started once, even if the call is sent again after a crash" with scenarios {
   play(() => {
     ann = joined("Ann")

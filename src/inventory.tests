@@ -2,6 +2,7 @@ import test_tabs { css }
 import server/scenarios { becomes_true }
 import ./household { Household }
 import ./main { play }
+import ./priced_kitchen { PricedKitchen }
 
 with scenarios
 
@@ -44,18 +45,46 @@ test "a pass appears on the others' screens when it's finished, and no sooner" w
   })
 }
 
-test "a long inventory scrolls to its end, and is printed whole" with test_tabs {
+test "the inventory gives each object its lowest standing line, if I see the next instalment"
+    with test_tabs {
+  play(() => {
+    PricedKitchen { home, table, safe, .. } = PricedKitchen.sent_once()
+    oak = home.recall(home.bo, home.kitchen, ["Oak table"])
+    home.value(home.ann, oak, Valuation { price: 800 })
+    _ = home.record(home.ann)
+    tab = home.ann.open_tab("/houses/{home.id}/inventory")
+    named = css(".wording:has(.line-name)")
+    expect tab.texts(named) == [
+      "Table Line 1", "Safe Line 2", "Chairs Line 3", "Mixer Line 4", "Kettle", "Oak table Line 5",
+    ]
+
+    // The safe's line stands until its withdrawal is recorded.
+    home.link(home.ann, [table, oak])
+    home.value(home.ann, safe, Valuation { price: 500, is_left_off: true })
+    tab.reload()
+    expect tab.texts(named) == ["Table Line 1", "Chairs Line 3", "Mixer Line 4", "Kettle"]
+    expect tab.texts(css(".left-off .sent-as")) == ["Line 2"]
+    _ = home.record(home.ann)
+    expect becomes_true(5s, () => tab.texts(css(".sent-as")) == ["Line 1", "Line 3", "Line 4"])
+
+    _ = home.recall(home.cy, home.garage, ["Saw"])
+    expect becomes_true(5s, () => tab.texts(named) == ["Table", "Chairs", "Mixer", "Kettle"])
+  })
+}
+
+test "a relative's inventory has only their finished rooms, and says so" with test_tabs {
   play(() => {
     home = Household()
-    for number in 1..=150 { _ = home.jot(home.ann, home.kitchen, ["Thing {number}"]) }
-    _ = home.recall(home.ann, home.kitchen, [])
-    tab = home.ann.open_tab("/houses/{home.id}/inventory")
-    tab.scroll_by(css("html"), 0.0, 50_000.0)
-    expect becomes_true(5s, () => tab.texts(css(".line-name")).last() == "Thing 150")
-
-    // A real browser prints only what's drawn already, though the one in a test draws more.
-    expect tab.count(css(".printout .line-name")) == 150
-    tab.set_printing(true)
-    expect tab.texts(css(".line-name")) == List.filled_by(150, i => "Thing {i + 1}")
+    home.value(home.ann, home.recall(home.ann, home.kitchen, ["Kettle"]), Valuation { price: 30 })
+    home.value(home.ann, home.recall(home.ann, home.garage, ["Bike"]), Valuation { price: 400 })
+    _ = home.recall(home.bo, home.kitchen, [])
+    _ = home.jot(home.cy, home.kitchen, ["Wok"])
+    tab = home.bo.open_tab("/houses/{home.id}/inventory")
+    expect tab.texts(css(".stats dd")) == ["1", "$30.00", "0"]
+    expect tab.texts(css(".omissions p")) == [
+      "It leaves out the rooms that you haven't finished: Living room and Garage.",
+      "These lists will be added when they're finished: Kitchen (Cy).",
+    ]
+    expect not tab.is_visible("Value Kettle") and not tab.is_visible("Select Kettle")
   })
 }

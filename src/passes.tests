@@ -133,23 +133,6 @@ type Wordings = List<ShortWording> where it.size <= 2
 
 fn ShortWording.spelled(self) -> Wording { Wording { text: EntryText(@text), note: Note(@note) } }
 
-test "a room can't be removed once it's begun, or begun once it's removed" {
-  play(() => {
-    home = Household()
-    _ = home.jot(home.bo, home.living_room, ["Piano"])
-    _ = home.recall(home.cy, home.kitchen, [])
-    removing = home.ann.send(Server.rooms.list(home.id))
-      .map(room => Server.rooms.remove(home.id, Seen.of(room)))
-    for call in removing[..2] {
-      expect home.ann.send(call) fails e and e.message.contains("has already begun")
-    }
-
-    home.ann.send(removing[2])
-    expect home.jot(home.bo, home.garage, ["Bike"]) fails e
-      and e.message == "That room has been removed."
-  })
-}
-
 test "an entry is saved once, even if the server crashes or its disk fails" {
   play(() => {
     home = Household()

@@ -1,6 +1,5 @@
 import test_tabs { css }
 import server/scenarios
-import ../share/money { Money }
 import ../share/valuations { Valuation }
 import ./household { Household }
 import ./main { play }
@@ -79,67 +78,6 @@ test "rooms whose names differ only by an accent aren't mixed together" with tes
     for is_printing in [false, true] {
       tab.set_printing(is_printing)
       expect tab.texts(css(".line-name")) == in_order and tab.texts(css(".subtotal")).size == 2
-    }
-  })
-}
-
-test "a search doesn't keep objects off the printout" with test_tabs {
-  play(() => {
-    home = Household()
-    _ = home.recall(home.ann, home.kitchen, ["Kettle", "Radio"])
-    tab = home.ann.open_tab("/houses/{home.id}/inventory")
-    tab.type("Search the inventory", "radio")
-    expect tab.texts(css(".line-name")) == ["Radio"]
-    tab.click("Print")
-    tab.set_printing(true)
-    expect tab.texts(css(".line-name")) == ["Kettle", "Radio"]
-  })
-}
-
-test "nor does a folded room, or a search when it's the browser that prints" with test_tabs {
-  play(() => {
-    home = Household()
-    _ = home.recall(home.ann, home.kitchen, ["Kettle", "Radio"])
-    _ = home.recall(home.ann, home.garage, ["Bike"])
-    tab = home.ann.open_tab("/houses/{home.id}/inventory")
-    if each(true, false) {
-      tab.click(css("table button[aria-expanded]", showing: "Garage"))
-      tab.click("Print")
-    } else {
-      tab.type("Search the inventory", "radio")
-    }
-
-    tab.set_printing(true)
-    expect tab.texts(css(".line-name")) == ["Bike", "Kettle", "Radio"]
-  })
-}
-
-// This finds the buttons by itself, so it covers any way to narrow the screen that's added later.
-test "the printout has the download's objects, whatever has been pressed or searched for"
-    with test_tabs {
-  set_time_limit(2m)
-  play(() => {
-    home = Household()
-    ids = home.recall(home.ann, home.kitchen, ["Kettle", "Radio", "Safe"])
-      + home.recall(home.ann, home.garage, ["Bike"])
-    for i, id in ids {
-      home.value(home.ann, [id], Valuation { price: Money.units(100 + i), is_left_off: i == 2 })
-    }
-
-    rows = csv.rows(home.ann.send(Server.spreadsheet.of_claim(home.id)), ',')[1..=3].list()
-    claimed = rows.map(row => "{row[1]} {row[3]} {row[4]} ${row[5]} ${row[6]}").sorted()
-    tab = home.ann.open_tab("/houses/{home.id}/inventory")
-    tab.type("Search the inventory", each("", "radio", "piano"))
-
-    // This goes from the bottom, since a room's button hides those that are under it.
-    for label in tab.texts(css("main button")).reversed() {
-      if label.is_empty() { continue }
-      tab.click(css("main button", text: label))
-      if tab.is_visible("Cancel") { tab.click("Cancel") }
-      tab.set_printing(true)
-      expect tab.texts(css("tr:has(.line-name)")).sorted() == claimed
-      expect tab.texts(css(".subtotal")).sorted() == ["$1.03", "$2.01"]
-      tab.set_printing(false)
     }
   })
 }

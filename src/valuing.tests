@@ -269,20 +269,3 @@ test "an object that's listed in two rooms is claimed once after it's linked" wi
     expect tab.texts(css(".stats dd")) == ["2", "$110.00", "0"]
   })
 }
-
-test "a relative's inventory has only their finished rooms, and says so" with test_tabs {
-  play(() => {
-    home = Household()
-    home.value(home.ann, home.recall(home.ann, home.kitchen, ["Kettle"]), Valuation { price: 30 })
-    home.value(home.ann, home.recall(home.ann, home.garage, ["Bike"]), Valuation { price: 400 })
-    _ = home.recall(home.bo, home.kitchen, [])
-    _ = home.jot(home.cy, home.kitchen, ["Wok"])
-    tab = home.bo.open_tab("/houses/{home.id}/inventory")
-    expect tab.texts(css(".stats dd")) == ["1", "$30.00", "0"]
-    expect tab.texts(css(".omissions p")) == [
-      "It leaves out the rooms that you haven't finished: Living room and Garage.",
-      "These lists will be added when they're finished: Kitchen (Cy).",
-    ]
-    expect not tab.is_visible("Value Kettle") and not tab.is_visible("Select Kettle")
-  })
-}

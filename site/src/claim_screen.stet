@@ -12,10 +12,10 @@ import ../../src/progress { RoomProgress }
 import ../../src/rooms { ShownRoom }
 import ./balance { Figures, PaidForm }
 import ./calendar { check_has_come, local_today }
-import ./instalment_screen { DownloadButton }
-import ./inventory_screen { unfinished_lists }
+import ./instalment_download { DownloadButton }
 import ./layout { Field, HouseLayout }
 import ./money_words { money_text }
+import ./room_progress { unfinished_lists }
 import ./sheet_table { SheetTable, Sums }
 
 view ClaimScreen(house_id: Text) at "/houses/{house_id}/claim" in HouseLayout {

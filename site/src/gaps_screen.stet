@@ -3,7 +3,7 @@ import icons { Icon }
 import ../../src/gaps { RankedRoom }
 import ../../src/rooms { ShownRoom }
 import ./layout { HouseLayout }
-import ./overlap_picture { MatchesNote, OverlapLegend, OverlapPicture, share_text }
+import ./overlap_picture { MatchesNote, OverlapLegend, OverlapPicture, Verdict, share_text }
 import ./room_emblem { RoomEmblem }
 
 view GapsScreen(house_id: Text) at "/houses/{house_id}/missing" in HouseLayout {
@@ -59,18 +59,6 @@ view RankedRow(house_id: Text, ranked: RankedRoom) {
       "Take another pass"
     </a>
   </li>
-}
-
-pub view Verdict(ranked: RankedRoom) {
-  if ranked.has_one_list {
-    <span class="badge verdict">"Only one list so far"</span>
-  } else if ranked.recalled_by_one * 3 >= ranked.objects * 2 {
-    <span class="badge verdict warning">"Probably a lot more"</span>
-  } else if ranked.recalled_by_one * 3 >= ranked.objects {
-    <span class="badge verdict warning">"Probably some more"</span>
-  } else {
-    <span class="badge verdict success">"Well remembered"</span>
-  }
 }
 
 view UnrankedRooms(house_id: Text, rooms: List<ShownRoom>, children: view(), ...section) {

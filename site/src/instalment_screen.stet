@@ -3,8 +3,8 @@ import browser
 import icons { Icon }
 import locale
 import ../../src/instalments
-import ../../src/spreadsheet
-import ./inventory_screen { claim_heading }
+import ./house_heading { claim_heading }
+import ./instalment_download { DownloadButton }
 import ./layout { HouseLayout }
 import ./sheet_table { SheetTable, Sums }
 
@@ -27,15 +27,4 @@ view InstalmentScreen(
   </header>
   <SheetTable sheet={@opened.sheet}/>
   <Sums sheet={@opened.sheet}/>
-}
-
-pub view DownloadButton(house_id: Text, number: Int, ...button) {
-  action download() {
-    skip if running
-
-    text = await Server.spreadsheet.of_instalment(house_id, number)
-    Files.download(File([text], "instalment-{number}.csv"))
-  }
-
-  <button on.click={download()} ...><Icon name={icons.download}/>"Download"</button>
 }

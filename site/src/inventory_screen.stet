@@ -1,16 +1,16 @@
 // The one list that the whole family's entries make, and what it comes to.
 import icons { Icon }
 import locale
-import ../../share/list_progress { half_typed }
 import ../../share/valuations { awaits_price }
-import ../../src/houses { HouseDetails }
+import ../../src/houses
 import ../../src/instalments
 import ../../src/inventory { ShownObject }
 import ../../src/progress { RoomProgress }
+import ./house_heading { claim_heading }
 import ./inventory_table { InventoryTable, SentAs, sent_as }
 import ./layout { HouseLayout }
 import ./money_words { money_text }
-import ./rooms_screen { names_of }
+import ./room_progress { unfinished_lists }
 import ./value_dialog { ValueDialog }
 
 view InventoryScreen(house_id: Text) at "/houses/{house_id}/inventory" in HouseLayout {
@@ -82,13 +82,6 @@ fn next_unpriced(objects: [ShownObject], after_id: Text?) -> Text? {
   objects[position + 1..].first_where(object => awaits_price(object.valuation))?.id
 }
 
-pub fn claim_heading(house: HouseDetails) -> Text {
-  var parts: List<Text> = [house.name]
-  if house.fire_date is some(day) { parts.push("Fire on {locale.date(day)}") }
-  if not house.claim_number.is_blank() { parts.push("Claim {house.claim_number}") }
-  parts.join(" · ")
-}
-
 // Says what isn't in this inventory, so that nobody sends off a part of it as the whole.
 view Omissions(tiles: List<RoomProgress>) {
   live hidden =
@@ -108,11 +101,6 @@ view Omissions(tiles: List<RoomProgress>) {
       </div>
     </div>
   }
-}
-
-pub fn unfinished_lists(tile: RoomProgress) -> Text? {
-  people = half_typed(tile.mine, tile.others)
-  if people.is_empty() { none } else { "{tile.room.details.name} ({names_of(people)})" }
 }
 
 view LeftOff(

@@ -1,36 +1,12 @@
 // The bar that appears while an organizer has objects ticked.
 import calls
 import icons { Icon }
-import widgets/dialog
 import widgets/toasts
-import ../../share/money { Currency, Money }
-import ../../share/valuations
+import ../../share/money { Currency }
 import ../../src/inventory { ShownObject }
 import ../../src/linking
-import ../../src/picking { Pick }
-import ./money_words { money_text }
-
-pub fn pick_of(object: ShownObject) -> Pick {
-  Pick { entry_ids: object.entries.map(entry => copy entry.id) }
-}
-
-// Asks first if linking these would lower the total. Returns how far the organizer has agreed that
-// it may fall, or none if they cancel.
-pub fn agree_to_fall(objects: List<ShownObject>, currency: Currency) -> Money? {
-  // A link's parts go in the order of their first entries, whose ids these are.
-  parts = objects.sorted_by(object => copy object.id)
-  kept = parts[valuations.lender(parts.map(part => copy part.valuation))]
-  stays = kept.amount else return 0
-  fall = objects.sum(object => object.amount else 0) - stays
-  if fall == 0 { return 0 }
-  detail = "Only the {money_text(stays, currency)} of “{kept.name}” stays, "
-    + "so the total falls by {money_text(fall, currency)}."
-  if await dialog.confirm("Link these, and lower the total?", detail, accept: "Link") {
-    fall
-  } else {
-    none
-  }
-}
+import ./link_question { agree_to_fall }
+import ./shown_objects { pick_of }
 
 pub view LinkBar(house_id: Text, ticked: List<ShownObject>, currency: Currency, on.clear) {
   live decision = calls.deciding_on(ticked.map(pick_of))

@@ -5,8 +5,8 @@ import ../../share/money { Currency }
 import ../../src/inventory { ShownObject }
 import ../../src/linking
 import ../../src/matches { Match }
-import ./link_bar { agree_to_fall, pick_of }
-import ./object_row { PriceTag }
+import ./link_question { agree_to_fall }
+import ./shown_objects { PriceTag, pick_of }
 
 pub view MatchCards(house_id: Text, room_id: Text, currency: Currency) {
   live open = Server.matches.in_room(house_id, room_id)

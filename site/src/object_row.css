@@ -5,6 +5,5 @@
 .object { align-items: baseline }
 .object > input { align-self: start; margin-top: 0.2rem }
 .object-name { font-size: 1rem; font-weight: 600 }
-.price-tag { font-variant-numeric: tabular-nums; white-space: nowrap }
 .ticked { background: var(--tint); box-shadow: -0.5rem 0 var(--tint), 0.5rem 0 var(--tint) }
 .whole-object button:first-child { margin-inline: 0 0.6rem }

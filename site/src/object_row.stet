@@ -4,12 +4,12 @@ import locale
 import widgets/dialog
 import ../../share/money { Currency }
 import ../../share/valuations { Valuation }
-import ../../src/inventory { ShownEntry, ShownObject }
+import ../../src/inventory { ShownObject }
 import ../../src/linking
 import ../../src/picking { LinkedPick }
 import ../../src/value_warnings { HeldValue }
-import ./link_bar { pick_of }
 import ./money_words { money_text }
+import ./shown_objects { PriceTag, Source, pick_of, value_name }
 
 // `room` is the name of the room whose list this is.
 pub view ObjectRow(
@@ -128,33 +128,6 @@ fn loss_text(object: ShownObject, lost: [HeldValue], currency: Currency) -> Text
   })
 
   "This may discard what was entered for {locale.list(names)}. "
-}
-
-// A value that has no description is called by the first entry that it was given to.
-pub fn value_name(object: ShownObject, valuation: Valuation, first_entry_id: Str) -> Text {
-  if not valuation.description.is_blank() { return "“{valuation.description}”" }
-  entry = object.entries.first_where(it => it.id == first_entry_id)
-    else panic("a value leaves with its entries")
-  "“{entry.wording.text}”"
-}
-
-pub view Source(entry: ShownEntry, room: Str) {
-  <span class="source">
-    "{entry.author}: “{entry.wording.text}”"
-    if not entry.wording.note.is_blank() { ", {entry.wording.note}" }
-    if entry.room != room { " (in {entry.room})" }
-    if entry.pass > 1 { " (on a later pass)" }
-  </span>
-}
-
-// Linking two priced objects drops one price, so it's shown wherever they can be linked.
-pub view PriceTag(valuation: Valuation, currency: Currency) {
-  if valuation.price is some(price) {
-    <span class="price-tag">
-      if valuation.quantity != 1 { "{valuation.quantity.with_commas()} × " }
-      {money_text(price, currency)}
-    </span>
-  }
 }
 
 // Who remembered an object. Its dot is the same as in the pictures of overlap.

@@ -1,4 +1,4 @@
-// A room's objects as a row of dots, with those that only one person remembered first.
+// How much a room's lists overlap, as a share, a verdict and a row of dots.
 import locale
 import ../../src/gaps { RankedRoom }
 
@@ -6,6 +6,7 @@ pub fn share_text(room: RankedRoom) -> Text {
   locale.percent(F64(room.recalled_by_one) / F64(room.objects))
 }
 
+// Each object is a dot, and those that only one person remembered come first.
 pub view OverlapPicture(room: RankedRoom) {
   <div class="dots" aria-hidden="true">
     for position in 0..room.objects {
@@ -15,6 +16,18 @@ pub view OverlapPicture(room: RankedRoom) {
   <p class="overlap muted">
     "{room.recalled_by_one} of {room.objects.with_noun("object", "objects")} remembered by only one person"
   </p>
+}
+
+pub view Verdict(ranked: RankedRoom) {
+  if ranked.has_one_list {
+    <span class="badge verdict">"Only one list so far"</span>
+  } else if ranked.recalled_by_one * 3 >= ranked.objects * 2 {
+    <span class="badge verdict warning">"Probably a lot more"</span>
+  } else if ranked.recalled_by_one * 3 >= ranked.objects {
+    <span class="badge verdict warning">"Probably some more"</span>
+  } else {
+    <span class="badge verdict success">"Well remembered"</span>
+  }
 }
 
 // The share is too high for as long as entries for the same thing are left unlinked.

@@ -11,7 +11,7 @@ import ./entry_forms { EntryRow, NewEntryForm }
 import ./layout { HouseLayout }
 import ./prompts { PromptCard }
 import ./room_emblem { RoomHeading }
-import ./room_screen { by_name }
+import ./shown_objects { by_name }
 
 view PassScreen(
   house_id: Text,

@@ -1,19 +1,18 @@
 // What the whole family remembered in one room.
 import icons { Icon }
-import locale
 import ../../share/money { Currency }
 import ../../src/gaps { RankedRoom }
 import ../../src/houses
 import ../../src/inventory { ShownObject }
 import ../../src/progress { RoomProgress }
-import ./gaps_screen { Verdict }
 import ./layout { HouseLayout }
 import ./link_bar { LinkBar }
 import ./match_cards { MatchCards }
 import ./object_row { ObjectRow }
-import ./overlap_picture { OverlapPicture, share_text }
+import ./overlap_picture { OverlapPicture, Verdict, share_text }
 import ./room_emblem { RoomHeading }
-import ./rooms_screen { NextRoomButton, names_of }
+import ./room_progress { NextRoomButton, names_of }
+import ./shown_objects { by_name }
 
 view RoomScreen(
   house_id: Text,
@@ -85,12 +84,6 @@ fn whose_lists(tile: RoomProgress) -> Text {
   if tile.others.is_empty() { return "This is your list. Nobody else has joined yet." }
   if waiting.is_empty() { return "Everyone has finished this room." }
   "Still waiting for {names_of(waiting)}."
-}
-
-// Sorting by name brings entries for the same thing together.
-pub fn by_name(take objects: List<ShownObject>) -> List<ShownObject> {
-  locale.sort_by(edit objects, object => object.name)
-  objects
 }
 
 view ObjectList(

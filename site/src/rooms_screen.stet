@@ -1,11 +1,10 @@
 // A house's first screen, which has a tile for each room and says where to go next.
-import icons { Icon }
-import locale
 import router
 import ../../share/list_progress { Progress }
 import ../../src/progress { RoomProgress }
 import ./layout { HouseLayout }
 import ./room_emblem { RoomEmblem }
+import ./room_progress { NextRoomButton, names_of }
 
 view HouseScreen(house_id: Text) at "/houses/{house_id}" in HouseLayout {
   task go_to_rooms { router.replace("/houses/{house_id}/rooms") }
@@ -36,19 +35,6 @@ view RoomsScreen(house_id: Text) at "/houses/{house_id}/rooms" in HouseLayout {
   <ul class="tiles">
     for tile in @tiles key tile.room.id { <RoomTile house_id={house_id} tile={tile}/> }
   </ul>
-}
-
-// Leads to a room that's under way, or else to the first that isn't finished.
-pub view NextRoomButton(house_id: Text, tiles: List<RoomProgress>) {
-  live waiting = tiles.filter(tile => tile.mine.is_under_way or not tile.mine.is_finished)
-  live next = @waiting.first_where(tile => tile.mine.is_under_way) else @waiting.first()
-
-  if @next is some(tile) {
-    <a class="button primary" href="/houses/{house_id}/rooms/{tile.room.id}/pass">
-      "Next: {tile.room.details.name}"
-      <Icon name={icons.arrow_right}/>
-    </a>
-  }
 }
 
 view RoomTile(house_id: Text, tile: RoomProgress) {
@@ -83,5 +69,3 @@ view StatusBadge(mine: Progress) {
     (true, false) => <span class="badge success end">"Finished"</span>
   }
 }
-
-pub fn names_of(people: [Progress]) -> Text { locale.list(people.map(person => copy person.name)) }

@@ -7,9 +7,8 @@ import ../../share/valuations { Valuation }
 import ../../src/inventory { PassedOver, ShownObject }
 import ../../src/valuing
 import ./layout { Field }
-import ./link_bar { pick_of }
 import ./money_words { money_text }
-import ./object_row { Source, value_name }
+import ./shown_objects { Source, pick_of, value_name }
 
 // With `has_next`, saving offers to go straight on to the next object that has no price.
 pub view ValueDialog(

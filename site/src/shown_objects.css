@@ -1,0 +1,1 @@
+.price-tag { font-variant-numeric: tabular-nums; white-space: nowrap }

@@ -7,7 +7,8 @@ import ../../src/instalments
 import ../../src/inventory { ShownObject }
 import ../../src/progress { RoomProgress }
 import ./house_heading { claim_heading }
-import ./inventory_table { InventoryTable, SentAs, sent_as }
+import ./inventory_lines { SentAs, sent_as }
+import ./inventory_table { InventoryTable }
 import ./layout { HouseLayout }
 import ./money_words { money_text }
 import ./room_progress { unfinished_lists }

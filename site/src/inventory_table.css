@@ -1,8 +1,3 @@
-.line-name { font-weight: 500; text-align: start; white-space: normal }
-.line-name > :global(svg) { display: inline; width: 0.8rem; height: 0.8rem; margin-inline-start: 0.4rem; color: var(--muted-foreground) }
-button.line-name:hover { color: var(--primary-text) }
-.sent-as { margin-inline-start: 0.25rem }
-.wording > small { display: block }
 .tick-and-name { display: flex; gap: 0.75rem }
 .tick-and-name > :global(input) { flex: none; margin-top: 0.1rem }
 .inventory :global(tr:has(:checked)) { --row-background: var(--tint) }
@@ -19,12 +14,4 @@ button.line-name:hover { color: var(--primary-text) }
 @media screen and (min-width: 60rem) {
   .inventory :global(th:nth-last-child(-n + 3)) { width: 8.5rem }
   .inventory :global(th:nth-last-child(4)) { width: 15rem }
-}
-
-.printout { width: 100% }
-.printout tr { break-inside: avoid }
-.printout .room { break-after: avoid }
-.printout .room > * { padding-top: 1.25rem; color: inherit; font-size: inherit; font-weight: 600 }
-@media screen {
-  .printout { display: none }
 }

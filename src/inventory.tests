@@ -88,3 +88,14 @@ test "a relative's inventory has only their finished rooms, and says so" with te
     expect not tab.is_visible("Value Kettle") and not tab.is_visible("Select Kettle")
   })
 }
+
+test "on a laptop, each column has its own width, and the object's name gets the rest"
+    with test_tabs {
+  play(() => {
+    home = PricedKitchen().home
+    tab = home.ann.open_tab("/houses/{home.id}/inventory")
+    tab.resize(1280, 800)
+    widths = tab.bounding_boxes(css("div.inventory th")).map(box => box.width.round())
+    expect widths[1..] == [240.0, 136.0, 136.0, 136.0] and widths[0] > 400.0
+  })
+}

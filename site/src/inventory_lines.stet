@@ -45,6 +45,7 @@ pub fn sent_as(object: ShownObject, line_numbers: Map<Text, Int>) -> Text {
   "Line {lowest}"
 }
 
+// inventory_table.css sets their widths by these labels, which are all that marks a heading.
 pub const columns: List<data_table.Column> = [
   data_table.column("name", "Object", cell_class: "wrap", also_shows: ["notes", "entry_texts"]),
   data_table.column("room", "Room", hidden: true),

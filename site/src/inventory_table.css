@@ -9,9 +9,9 @@
 
 /* The object's name gets the room that the figures don't need. */
 @media screen and (min-width: 48.01rem) {
-  .inventory :global(th:nth-last-child(3)) { width: 6.5rem }
+  .inventory :global(th[aria-label="Quantity"]) { width: 6.5rem }
 }
 @media screen and (min-width: 60rem) {
-  .inventory :global(th:nth-last-child(-n + 3)) { width: 8.5rem }
-  .inventory :global(th:nth-last-child(4)) { width: 15rem }
+  .inventory :global(th:is([aria-label="Quantity"], [aria-label="Each"], [aria-label="Total"])) { width: 8.5rem }
+  .inventory :global(th[aria-label="Remembered by"]) { width: 15rem }
 }

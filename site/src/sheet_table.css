@@ -3,21 +3,22 @@
   .sheet :global(:is(th, td)) { padding-inline: 0.45rem; font-size: 0.875rem }
 }
 
-/* On a phone, a row has a line for its number, status and room, and one for its object and details.
-   Its five figures, with their labels, then take two lines, or three if they're long. */
+/* On a phone, a row's heading takes one line, and its description another. Its five figures, with
+   their labels, then take two lines, or three if they're long. `phone_classes` in sheet_table.stet
+   says which columns those are. */
 @media screen and (max-width: 48rem) {
   div.sheet :global(tr:has(.wording)) { display: flex; flex-wrap: wrap; align-items: baseline; gap: 0 0.75rem }
   div.sheet :global(td:has(.wording)) { all: unset; min-width: 0; font-size: 0.875rem; line-height: 1.6 }
-  div.sheet :global(td:has(.wording):is(:nth-child(1), :nth-child(4))) { font-weight: 600 }
+  div.sheet :global(td:has(.wording.leading)) { font-weight: 600 }
 
   /* These two end the first line and the second. */
   div.sheet :global(tr:has(.wording)::before), div.sheet :global(tr:has(.wording)::after) { all: unset; content: ""; width: 100% }
-  div.sheet :global(tr:has(.wording)::before), div.sheet :global(tr > td:has(.wording):nth-child(n + 4)) { order: 1 }
+  div.sheet :global(tr:has(.wording)::before), div.sheet :global(tr > td:has(.wording.in-description)) { order: 1 }
   div.sheet :global(tr:has(.wording)::after) { order: 2 }
-  div.sheet :global(tr > td:has(.wording):nth-child(n + 6)) { order: 3 }
+  div.sheet :global(tr > td:has(.wording.in-figures)) { order: 3 }
 
   div.sheet :global(td::before) { all: unset }
-  div.sheet :global(td:nth-child(n + 6)::before) { content: attr(data-label) " "; color: var(--muted-foreground); font-size: 0.8rem }
+  div.sheet :global(td:has(.in-figures)::before) { content: attr(data-label) " "; color: var(--muted-foreground); font-size: 0.8rem }
 }
 
 .printout { width: 100%; font-size: 8pt }

@@ -51,6 +51,15 @@ fn cell_text(row: ShownRow, field: Str, currency: Currency) -> Text {
   }
 }
 
+// Where sheet_table.css puts each column on a phone.
+table phone_classes(field: Str) -> Literal {
+  "line"             => "in-heading leading"
+  "status" or "room" => "in-heading"
+  "name"             => "in-description leading"
+  "details"          => "in-description"
+  else               => "in-figures"
+}
+
 pub view SheetTable(sheet: Sheet) {
   live table = data_table.table(sheet.rows, row => "{row.line}", columns, is_paged: false)
 
@@ -58,7 +67,7 @@ pub view SheetTable(sheet: Sheet) {
   <data_table.Table class="sheet screen-only" table={@table} label="Instalment {sheet.number}">
     view cell(row, field) {
       if field == "line" { <span class="narrow-only">"Line "</span> }
-      <span class="wording">{cell_text(row, field, sheet.currency)}</span>
+      <span class="wording {phone_classes(field)}">{cell_text(row, field, sheet.currency)}</span>
     }
   </data_table.Table>
   <Printout sheet={sheet}/>

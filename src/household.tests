@@ -8,7 +8,7 @@ import ../share/valuations { Valuation }
 import ./account { joined }
 import ./family
 import ./houses { HouseDetails }
-import ./instalments { Claim, Next, Sent }
+import ./instalments { HouseInstalments, InstalmentSummary, NextInstalment }
 import ./inventory { ShownObject }
 import ./linking
 import ./passes
@@ -151,11 +151,11 @@ pub fn Household.set_details(
   _ = organizer.send(Server.houses.update(@id, Edit.of(details, change(details))))
 }
 
-pub fn Household.instalments(self, viewer: TestClient) -> Claim {
+pub fn Household.instalments(self, viewer: TestClient) -> HouseInstalments {
   viewer.send(Server.instalments.of_house(@id))
 }
 
-pub fn Household.next_instalment(self, viewer: TestClient) -> Next {
+pub fn Household.next_instalment(self, viewer: TestClient) -> NextInstalment {
   @instalments(viewer).next else panic("they see it")
 }
 
@@ -166,7 +166,7 @@ pub fn Household.record(self, organizer: TestClient, date: Str = "2027-03-01") -
 }
 
 // The instalment with this number, as the viewer sees it now.
-pub fn Household.seen_instalment(self, viewer: TestClient, number: Int) -> Seen<Sent> {
+pub fn Household.seen_instalment(self, viewer: TestClient, number: Int) -> Seen<InstalmentSummary> {
   Seen.of(@instalments(viewer).recorded[number - 1].sent else panic("they see it"))
 }
 

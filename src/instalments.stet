@@ -34,7 +34,7 @@ pub ShownRow is Json
 pub ShownRow is fields.Fields
 
 // `amount` is the sum of the rows' differences, and `so_far` adds the earlier instalments' to it.
-pub data Sheet {
+pub data InstalmentSheet {
   number: Int,
   currency: Currency,
   rows: List<ShownRow>,
@@ -44,64 +44,74 @@ pub data Sheet {
 
 // How the page names the next instalment. If it has changed since, the fingerprint won't match.
 pub data NextMark { fingerprint: Text }
-pub data Next { sheet: Sheet, awaiting_price: Int, mark: NextMark }
+pub data NextInstalment { sheet: InstalmentSheet, awaiting_price: Int, mark: NextMark }
 
-pub data Sent { id: Text, amount: Money }
+// A recorded instalment's amount, and the id by which the page names it to take it back.
+pub data InstalmentSummary { id: Text, amount: Money }
 
 // In each of these two, the last field is none until the caller has finished those rooms.
-pub data Listed {
+pub data ListedInstalment {
   key number: Int,
   sent_on: time.Date,
   rooms_to_finish: List<ShownRoom>,
-  sent: Sent?,
+  sent: InstalmentSummary?,
 }
 
-pub data Claim { recorded: List<Listed>, rooms_to_finish: List<ShownRoom>, next: Next? }
+pub data HouseInstalments {
+  recorded: List<ListedInstalment>,
+  rooms_to_finish: List<ShownRoom>,
+  next: NextInstalment?,
+}
 
 // `house` is as it was when the instalment was recorded.
-pub data Opened { house: HouseDetails, sent_on: time.Date, sheet: Sheet }
+pub data OpenedInstalment { house: HouseDetails, sent_on: time.Date, sheet: InstalmentSheet }
 
-export query of_house(user: User, db: State, house_id: Text) -> Claim {
+export query of_house(user: User, db: State, house_id: Text) -> HouseInstalments {
   claim if succeeds {
     (result.next is not none) == access.has_caught_up(db, house_id, user.id)
   }
 
   me = access.relative(db, user, house_id)
-  var recorded = List<Listed>()
+  var recorded = List<ListedInstalment>()
   for number in 1..=access.instalment_count(db, me) {
     Instalment { sent_on, room_ids, .. } = access.instalment(db, me, number)
     rooms_to_finish = to_finish(db, me, room_ids)
-    recorded.push(Listed { number, sent_on, rooms_to_finish, sent: sent_as(db, me, number) })
+    recorded.push(ListedInstalment {
+      number,
+      sent_on,
+      rooms_to_finish,
+      sent: summary_of(db, me, number),
+    })
   }
 
-  Claim {
+  HouseInstalments {
     recorded,
     rooms_to_finish: to_finish(db, me, access.rooms_for_next(db, me)),
-    next: if access.sees_next(db, me) { work_out_next(db, me).0 } else { none },
+    next: if access.sees_next(db, me) { work_out_next(db, me).shown } else { none },
   }
 }
 
-fn sent_as(db: State, me: Relative, number: Int) -> Sent? {
+fn summary_of(db: State, me: Relative, number: Int) -> InstalmentSummary? {
   id = access.instalment(db, me, number).id
-  Sent { id, amount: sent_lines.amount((try access.statement(db, me, number)).rows) }
+  InstalmentSummary { id, amount: sent_lines.amount((try access.statement(db, me, number)).rows) }
 }
 
 fn to_finish(db: State, me: Relative, room_ids: [Text]) -> List<ShownRoom> {
   access.left_to_finish(db, me, room_ids).map(id => ShownRoom(id, access.room(db, me, id)))
 }
 
-export query one(user: User, db: State, house_id: Text, number: Int) -> Opened {
+export query one(user: User, db: State, house_id: Text, number: Int) -> OpenedInstalment {
   open(db, access.relative(db, user, house_id), number)
 }
 
-pub fn open(db: State, me: Relative, number: Int) -> Opened {
+pub fn open(db: State, me: Relative, number: Int) -> OpenedInstalment {
   Instalment { sent_on, room_ids, .. } = access.instalment(db, me, number)
   Statement { house, rows } = access.statement(db, me, number) else {
     names = to_finish(db, me, room_ids).map(room => Text(room.details.name))
     fail calls.forbidden("To see instalment {number}, first finish: {names.join(", ")}.")
   }
 
-  Opened {
+  OpenedInstalment {
     house: HouseDetails(house),
     sent_on,
     sheet: sheet_of(db, me, number, house.currency, rows),
@@ -150,7 +160,7 @@ export mutation record(
   }
 
   houses.check_date(sent_on, now, field: "sent_on")
-  (next, rows) = work_out_next(db, me)
+  WorkedOutInstalment { shown: next, rows_to_save: rows } = work_out_next(db, me)
   seen.check_unchanged(next.mark)
   if rows.is_empty() { fail calls.invalid("There's nothing to send.") }
   db.instalments.insert((house_id, next.sheet.number), Instalment {
@@ -166,26 +176,32 @@ export mutation record(
 }
 
 // Only the latest can be taken back, since each of the others has one that follows from it.
-export mutation take_back(user: User, edit db: State, house_id: Text, seen: Seen<Sent>) {
+export mutation take_back(
+  user: User,
+  edit db: State,
+  house_id: Text,
+  seen: Seen<InstalmentSummary>,
+) {
   me = access.organizer(db, user, house_id)
   latest = access.instalment_count(db, me)
-  sent = sent_as(db, me, latest)
+  sent = summary_of(db, me, latest)
     else fail calls.forbidden("First finish the rooms that the latest instalment needs.")
   seen.check_unchanged(sent, "That's no longer the latest instalment.")
   db.instalments.remove((house_id, latest))
 }
 
-// Returns it as it's shown, and its rows as they'd be saved.
-fn work_out_next(db: State, me: Relative) -> (Next, List<SentRow>) {
+data WorkedOutInstalment { shown: NextInstalment, rows_to_save: List<SentRow> }
+
+fn work_out_next(db: State, me: Relative) -> WorkedOutInstalment {
   proved require access.sees_next(db, me)
   claim if succeeds {
-    lines_sent(db, me).sum(sent_lines.cents_standing) + result.0.sheet.amount.units
+    lines_sent(db, me).sum(sent_lines.cents_standing) + result.shown.sheet.amount.units
       == inventory.inventory_for(db, me).total.units
   }
 
   // An object that's to be sent without details has none in a new or changed row.
   claim if succeeds {
-    every row in result.1 {
+    every row in result.rows_to_save {
       not sent_lines.stands(row)
         or (any object in inventory.inventory_for(db, me).objects {
           object.entries.map(entry => entry.id).has(row.entry_id)
@@ -201,7 +217,8 @@ fn work_out_next(db: State, me: Relative) -> (Next, List<SentRow>) {
   sheet = sheet_of(db, me, number, access.house(db, me).currency, rows)
   fingerprint = fingerprints.of(["{number} {sheet.currency.name}", fingerprints.of(sheet.rows)])
   awaiting_price = objects.count(object => valuations.awaits_price(object.valuation))
-  (Next { sheet, awaiting_price, mark: NextMark { fingerprint } }, rows)
+  shown = NextInstalment { sheet, awaiting_price, mark: NextMark { fingerprint } }
+  WorkedOutInstalment { shown, rows_to_save: rows }
 }
 
 fn ready_among(objects: [ShownObject]) -> List<Ready> {
@@ -265,13 +282,19 @@ fn earlier(db: State, me: Relative, number: Int) -> Frozen<Statement> {
   access.statement(db, me, number) else panic("finishing a room is never undone")
 }
 
-fn sheet_of(db: State, me: Relative, number: Int, currency: Currency, rows: [SentRow]) -> Sheet {
+fn sheet_of(
+  db: State,
+  me: Relative,
+  number: Int,
+  currency: Currency,
+  rows: [SentRow],
+) -> InstalmentSheet {
   claim result.amount.units == rows.sum(sent_lines.cents_added)
 
   amount = sent_lines.amount(rows)
   var so_far = amount
   for before in 1..number { so_far += sent_lines.amount(earlier(db, me, before).rows) }
-  Sheet { number, currency, rows: rows.map(row => ShownRow(row)), amount, so_far }
+  InstalmentSheet { number, currency, rows: rows.map(row => ShownRow(row)), amount, so_far }
 }
 
 fn ShownRow.new(row: SentRow) -> ShownRow {

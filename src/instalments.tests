@@ -29,7 +29,7 @@ test "the first instalment has each priced object, and can't be recorded twice" 
     expect home.instalments(home.ann).recorded[0].sent_on == day("2026-12-01")
     expect home.amounts_sent(home.ann) == [2_210]
     expect home.next_instalment(home.ann).sheet
-      == Sheet { number: 2, currency: :usd, rows: [], amount: 0, so_far: 2_210 }
+      == InstalmentSheet { number: 2, currency: :usd, rows: [], amount: 0, so_far: 2_210 }
     expect home.next_instalment(home.ann).awaiting_price == 1
     expect home.record(home.ann) fails e and e.message == "There's nothing to send."
     again = Server.instalments.record(home.id, Seen.of(first.mark), day("2026-12-01"))
@@ -265,7 +265,7 @@ test "an instalment needs the rooms that had been finished, and the next one nee
     locked = home.instalments(cy)
     expect locked.next is none and names(locked.rooms_to_finish) == ["Kitchen"]
     expect locked.recorded == [
-      Listed {
+      ListedInstalment {
         number: 1,
         sent_on: day("2026-12-01"),
         rooms_to_finish: locked.rooms_to_finish,

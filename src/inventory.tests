@@ -63,9 +63,9 @@ test "the inventory gives each object its lowest standing line, if I see the nex
     home.value(home.ann, safe, Valuation { price: 500, is_left_off: true })
     tab.reload()
     expect tab.texts(named) == ["Table Line 1", "Chairs Line 3", "Mixer Line 4", "Kettle"]
-    expect tab.texts(css(".left-off .sent-as")) == ["Line 2"]
+    expect tab.texts(css(".left-off .line-badge")) == ["Line 2"]
     _ = home.record(home.ann)
-    expect becomes_true(5s, () => tab.texts(css(".sent-as")) == ["Line 1", "Line 3", "Line 4"])
+    expect becomes_true(5s, () => tab.texts(css(".line-badge")) == ["Line 1", "Line 3", "Line 4"])
 
     _ = home.recall(home.cy, home.garage, ["Saw"])
     expect becomes_true(5s, () => tab.texts(named) == ["Table", "Chairs", "Mixer", "Kettle"])

@@ -12,7 +12,7 @@ import ./family
 import ./gaps { Gaps }
 import ./household { Household, day, invitation_code, let_in, person_id, pick }
 import ./houses
-import ./instalments { NextMark, Sent }
+import ./instalments { InstalmentSummary, NextMark }
 import ./inventory { Inventory }
 import ./linking
 import ./main { play }
@@ -683,7 +683,8 @@ fn Model.record(edit self, scene: Scene, person: Person) {
 fn Model.take_back(edit self, scene: Scene, person: Person) {
   latest = @sent.last() else return
   client = scene.clients[person]
-  sent = scene.home.instalments(client).recorded.last()?.sent else Sent { id: "", amount: 0 }
+  sent = scene.home.instalments(client).recorded.last()?.sent
+    else InstalmentSummary { id: "", amount: 0 }
   reply = client.post_call(Server.instalments.take_back(scene.home.id, Seen.of(sent)))
   may = @roles[person] == :organizer and @to_finish(person, latest.rooms).is_empty()
   expect reply.status() == if may { 200 } else { 403 }

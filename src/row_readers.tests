@@ -1,10 +1,10 @@
 // Rows as text that a test can compare, whether they're from a query, a download or a screen.
 import csv
 import test_tabs { BrowserTab, css }
-import ./instalments { Sheet }
+import ./instalments { InstalmentSheet }
 
 // Each row as it would be in the download.
-pub fn row_texts(sheet: Sheet) -> List<Text> {
+pub fn row_texts(sheet: InstalmentSheet) -> List<Text> {
   sheet.rows.map(it => {
     words = "{it.line},{it.status},{it.room},{it.name},{it.details}"
     "{words},{it.quantity},{it.price},{it.total},{it.sent_before},{it.difference}"

@@ -4,7 +4,7 @@ import server/backend { User }
 import ../share/list_progress { half_typed }
 import ../share/money { Money }
 import ./access
-import ./instalments { Opened, ShownRow }
+import ./instalments { OpenedInstalment, ShownRow }
 import ./inventory { ShownObject }
 import ./progress { RoomProgress }
 import ./state { State }
@@ -71,7 +71,7 @@ fn omissions(rooms: [RoomProgress]) -> List<(Text, Text)> {
 }
 
 export query of_instalment(user: User, db: State, house_id: Text, number: Int) -> Text {
-  Opened { house, sent_on, sheet } =
+  OpenedInstalment { house, sent_on, sheet } =
     instalments.open(db, access.relative(db, user, house_id), number)
 
   // The dates need a writer of their own, since a column of words would mark them as text.

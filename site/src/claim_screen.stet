@@ -6,7 +6,7 @@ import widgets/dialog
 import widgets/toasts
 import ../../share/money { Currency }
 import ../../src/houses
-import ../../src/instalments { Listed, Next, Sent }
+import ../../src/instalments { InstalmentSummary, ListedInstalment, NextInstalment }
 import ../../src/payments
 import ../../src/progress { RoomProgress }
 import ../../src/rooms { ShownRoom }
@@ -82,7 +82,12 @@ view ClaimScreen(house_id: Text) at "/houses/{house_id}/claim" in HouseLayout {
   </section>
 }
 
-view RecordedRow(house_id: Text, listed: Listed, currency: Currency, may_take_back: Bool) {
+view RecordedRow(
+  house_id: Text,
+  listed: ListedInstalment,
+  currency: Currency,
+  may_take_back: Bool,
+) {
   <li tabindex="-1">
     <div class="wording">
       <strong>
@@ -114,7 +119,7 @@ view RecordedRow(house_id: Text, listed: Listed, currency: Currency, may_take_ba
   </li>
 }
 
-view TakeBackButton(house_id: Text, number: Int, sent: Sent) {
+view TakeBackButton(house_id: Text, number: Int, sent: InstalmentSummary) {
   live decision = calls.deciding_on(sent)
 
   action take_back() {
@@ -158,7 +163,7 @@ view NotIncluded(awaiting_price: Int, tiles: List<RoomProgress>) {
   }
 }
 
-view RecordForm(house_id: Text, next: Next) {
+view RecordForm(house_id: Text, next: NextInstalment) {
   live decision = calls.deciding_on(next.mark)
   var today = local_today()
 

@@ -11,7 +11,7 @@ import ./money_words { money_text }
 pub data Line {
   id: Text,
   name: Text,
-  sent_as: Text,
+  line_label: Text,
   notes: Text,
   entry_texts: Text,
   room: Text,
@@ -27,7 +27,7 @@ pub fn Line.new(object: ShownObject, line_numbers: Map<Text, Int>) -> Line {
   Line {
     id: object.id,
     name: object.name,
-    sent_as: sent_as(object, line_numbers),
+    line_label: line_label(object, line_numbers),
     notes: object.notes,
     entry_texts: object.entries.map(entry => Text(entry.wording.text)).join(" "),
     room: object.room,
@@ -40,7 +40,7 @@ pub fn Line.new(object: ShownObject, line_numbers: Map<Text, Int>) -> Line {
 
 // Names the lowest line that the insurer has for an object, which is the one that it keeps. This is
 // empty if there's none.
-pub fn sent_as(object: ShownObject, line_numbers: Map<Text, Int>) -> Text {
+pub fn line_label(object: ShownObject, line_numbers: Map<Text, Int>) -> Text {
   lowest = object.entries.filter_map(entry => line_numbers.get(entry.id)).min() else return ""
   "Line {lowest}"
 }
@@ -65,13 +65,13 @@ pub view NameCell(line: Line, is_organizer: Bool, on.click) {
     } else {
       <span class="line-name">{line.name}</span>
     }
-    <SentAs text={line.sent_as}/>
+    <LineBadge text={line.line_label}/>
     if not line.notes.is_empty() { <small class="muted">{line.notes}</small> }
   </div>
 }
 
-pub view SentAs(text: Str) {
-  if not text.is_empty() { " " <span class="badge sent-as">{text}</span> }
+pub view LineBadge(text: Str) {
+  if not text.is_empty() { " " <span class="badge line-badge">{text}</span> }
 }
 
 pub view Subtotal(lines: List<Line>, currency: Currency) {

@@ -7,7 +7,7 @@ import ../../src/instalments
 import ../../src/inventory { ShownObject }
 import ../../src/progress { RoomProgress }
 import ./house_heading { claim_heading }
-import ./inventory_lines { SentAs, sent_as }
+import ./inventory_lines { LineBadge, line_label }
 import ./inventory_table { InventoryTable }
 import ./layout { HouseLayout }
 import ./money_words { money_text }
@@ -118,7 +118,7 @@ view LeftOff(
           <li>
             <div class="wording">
               <span>{object.name}</span>
-              <SentAs text={sent_as(object, line_numbers)}/>
+              <LineBadge text={line_label(object, line_numbers)}/>
               <small>{object.room}</small>
             </div>
             if is_organizer {

@@ -1,7 +1,7 @@
 // An instalment's rows, and the two sums that end it.
 import extra/data_table
 import ../../share/money { Currency }
-import ../../src/instalments { Sheet, ShownRow }
+import ../../src/instalments { InstalmentSheet, ShownRow }
 import ./money_words { money_text }
 
 const columns: List<data_table.Column> = [
@@ -60,7 +60,7 @@ table phone_classes(field: Str) -> Literal {
   else               => "in-figures"
 }
 
-pub view SheetTable(sheet: Sheet) {
+pub view SheetTable(sheet: InstalmentSheet) {
   live table = data_table.table(sheet.rows, row => "{row.line}", columns, is_paged: false)
 
   <div class="row screen-only"><data_table.Search table={@table} label="Search the rows"/></div>
@@ -74,7 +74,7 @@ pub view SheetTable(sheet: Sheet) {
 }
 
 // This is a plain table for the same reasons as the inventory's, and can't be searched.
-view Printout(sheet: Sheet) {
+view Printout(sheet: InstalmentSheet) {
   <table class="sheet printout">
     <thead>
       <tr>
@@ -97,7 +97,7 @@ view Printout(sheet: Sheet) {
   </table>
 }
 
-pub view Sums(sheet: Sheet) {
+pub view Sums(sheet: InstalmentSheet) {
   <dl class="stats">
     <div><dt>"This instalment"</dt><dd>{money_text(sheet.amount, sheet.currency)}</dd></div>
     <div><dt>"Claim so far"</dt><dd>{money_text(sheet.so_far, sheet.currency)}</dd></div>

@@ -248,8 +248,8 @@ fn ready_among(objects: [ShownObject]) -> List<Ready> {
 
     if object.valuation.is_left_off { continue }
     price = object.valuation.price else continue
-    ShownObject { room, name, notes, valuation, .. } = object
-    item = Item { room, name, details: notes, quantity: valuation.quantity, price }
+    ShownObject { room, name, details_for_insurer, valuation, .. } = object
+    item = Item { room, name, details: details_for_insurer, quantity: valuation.quantity, price }
     found.push(Ready { entry_ids: object.entries.map(entry => copy entry.id), item })
   }
 
@@ -261,7 +261,7 @@ spec fn is_ready_as(object: ShownObject, ready: Ready) -> Bool {
     and object.valuation.price == ready.item.price
     and object.valuation.quantity == ready.item.quantity
     and object.name == ready.item.name
-    and object.notes == ready.item.details
+    and object.details_for_insurer == ready.item.details
     and object.entries.map(entry => entry.id) == ready.entry_ids
 }
 

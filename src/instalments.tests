@@ -179,7 +179,11 @@ test "nothing that was typed can run as a formula, or be turned into a number" {
     })
 
     room_id = home.ann.send(Server.rooms.add(home.id, RoomDetails { name: "@Den" }))
-    id = home.ann.send(Server.passes.add(home.id, room_id, Wording { text: "=2+2", note: "+A1" }))
+    id = home.ann.send(Server.passes.add(home.id, room_id, Wording {
+      text: "=2+2",
+      details: "+A1",
+    }))
+
     _ = home.recall(home.ann, room_id, [])
     home.value(home.ann, [id], Valuation { price: 0 })
     rows = sheet_rows(home.instalment_file(home.ann, home.record(home.ann)))

@@ -2,6 +2,7 @@
 // see, so someone who has rooms left to finish gets an inventory of the others.
 part proofs/apart
 
+import json { Json }
 import text_search
 import server/backend { User }
 import ../share/money { Money }
@@ -20,12 +21,11 @@ pub data ShownEntry { key id: Text, wording: Wording, author: Text, room: Text, 
 // A later value that didn't replace an object's own, since its giver couldn't see that.
 pub data PassedOver { valuation: Valuation, first_entry_id: Text }
 
-// Its id is that of its first entry, and `room` is the name of the one that it counts in. `notes`
-// has the details that the insurer may read, and `entries` has all that was typed.
+// Its id is that of its first entry, and `room` is the name of the one that it counts in.
 pub data ShownObject {
   key id: Text,
   name: Text,
-  notes: Text,
+  details_for_insurer: Text,
   room: Text,
   people: List<Text>,
   entries: List<ShownEntry>,
@@ -35,6 +35,9 @@ pub data ShownObject {
   held: List<HeldValue>,
   makeup: Makeup,
 }
+
+// The calls' JSON keeps the field's older name.
+pub ShownObject is Json { details_for_insurer as "notes" }
 
 // `objects` is none until the caller has finished the room.
 pub data RoomList { room: ShownRoom, objects: List<ShownObject>?, is_organizer: Bool }
@@ -192,7 +195,7 @@ pub fn shown(db: State, me: Relative, object: Object) -> ShownObject {
   ShownObject {
     id: first.id,
     name: if valuation.description.is_blank() { first.wording.text } else { valuation.description },
-    notes: if valuation.omits_details { "" } else { notes_of(object) },
+    details_for_insurer: if valuation.omits_details { "" } else { joined_details(object) },
     room: access.room(db, me, object.room_id()).name,
     people: object.people().map(id => account.name_of(db, id)),
     entries: object.memories.map(memory => shown_entry(db, me, memory)),
@@ -205,9 +208,9 @@ pub fn shown(db: State, me: Relative, object: Object) -> ShownObject {
   }
 }
 
-fn notes_of(object: Object) -> Text {
-  notes = object.memories.map(memory => Text(memory.wording.note.trim()))
-  notes.filter(note => not note.is_empty()).join("; ")
+fn joined_details(object: Object) -> Text {
+  typed = object.memories.map(memory => Text(memory.wording.details.trim()))
+  typed.filter(details => not details.is_empty()).join("; ")
 }
 
 pub spec fn is_line_for(db: State, me: Relative, object: Object, line: ShownObject) -> Bool {
@@ -217,7 +220,7 @@ pub spec fn is_line_for(db: State, me: Relative, object: Object, line: ShownObje
     and line.valuation == valuation_of(db, me, object)
     and (line.amount?.units else 0) == valuations.cents_claimed(line.valuation)
     and line.amount == amount_of(db, me, object)
-    and (not line.valuation.omits_details or line.notes == "")
+    and (not line.valuation.omits_details or line.details_for_insurer == "")
 }
 
 fn shown_entry(db: State, me: Relative, memory: Memory) -> ShownEntry {

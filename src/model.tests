@@ -21,7 +21,7 @@ import ./payments { Balance }
 import ./progress { RoomProgress }
 import ./row_readers { row_texts, sheet_rows }
 import ./spreadsheet
-import ./state { EntryText, FamilyRole, Note, Paid, Wording }
+import ./state { EntryDetails, EntryText, FamilyRole, Paid, Wording }
 import ./valuing
 
 type Person = Int where 0 <= it <= 3
@@ -200,8 +200,8 @@ fn ids_of(entries: [ModelEntry]) -> List<Text> { entries.map(entry => copy entry
 
 fn Model.add(edit self, scene: Scene, person: Person, room: Room) {
   label = @new_label()
-  note = if label % 3 == 0 { "" } else { "Aside {label}" }
-  wording = Wording { text: EntryText("Thing {label}"), note: Note(note) }
+  details = if label % 3 == 0 { "" } else { "Aside {label}" }
+  wording = Wording { text: EntryText("Thing {label}"), details: EntryDetails(details) }
   id = scene.clients[person].send(Server.passes.add(scene.home.id, scene.room_id(room), wording))
   @entries.push(ModelEntry { id, person, room, wording, is_finished: false, label })
 }
@@ -223,7 +223,7 @@ fn Model.correct(edit self, scene: Scene, person: Person, choice: Int, is_erased
   own = @entries.filter(entry => entry.person == person).reversed()
   if own.is_empty() { return }
   ModelEntry { id, wording, is_finished, label, .. } = own[choice % own.size]
-  reworded = Wording { text: EntryText("Reworded {label}"), note: "Note {label}" }
+  reworded = Wording { text: EntryText("Reworded {label}"), details: "Note {label}" }
   client = scene.clients[person]
   reply = if is_erased {
     client.post_call(Server.passes.remove(scene.home.id, Seen.of(OwnEntry { id, wording })))
@@ -422,7 +422,7 @@ fn Line.name(self) -> Text {
 
 fn Line.details(self) -> Text {
   if @valuation.omits_details { return "" }
-  @entries.map(entry => Text(entry.wording.note)).filter(note => note != "").join("; ")
+  @entries.map(entry => Text(entry.wording.details)).filter(details => details != "").join("; ")
 }
 
 // In the download's order.

@@ -4,7 +4,7 @@ import ../share/valuations { Description, Valuation }
 import ./household { Household }
 import ./linking
 import ./main { play }
-import ./state { EntryText, Note }
+import ./state { EntryDetails, EntryText }
 
 with scenarios
 
@@ -54,7 +54,7 @@ test "a list of a thousand long entries can be finished" {
   set_time_limit(3m)
   play(() => {
     home = Household()
-    wording = Wording { text: EntryText("壺".repeat(200)), note: Note("銅".repeat(500)) }
+    wording = Wording { text: EntryText("壺".repeat(200)), details: EntryDetails("銅".repeat(500)) }
     for _ in 0..1_000 {
       _ = home.cy.send(Server.passes.add(home.id, home.kitchen, wording))
     }
@@ -123,7 +123,7 @@ test "a list is finished just if it's still as it was shown" (was: Wordings, now
   })
 }
 
-table ShortWording | text: Str | note: Str {
+table ShortWording | text: Str | details: Str {
   one              | "a"       | ""
   two              | "aa"      | ""
   noted            | "a"       | "a"
@@ -131,7 +131,9 @@ table ShortWording | text: Str | note: Str {
 
 type Wordings = List<ShortWording> where it.size <= 2
 
-fn ShortWording.spelled(self) -> Wording { Wording { text: EntryText(@text), note: Note(@note) } }
+fn ShortWording.spelled(self) -> Wording {
+  Wording { text: EntryText(@text), details: EntryDetails(@details) }
+}
 
 test "an entry is saved once, even if the server crashes or its disk fails" {
   play(() => {
@@ -272,7 +274,7 @@ test "a correction whose reply is lost is saved, even if the reply was too long 
     wait(45s)
     expect tab.has_text(css("main"), "That was saved, but the server's reply was lost.") == is_told
     pass = home.bo.send(Server.passes.current(home.id, home.kitchen))
-    expect pass.entries[20].wording.note == letter.repeat(500)
+    expect pass.entries[20].wording.details == letter.repeat(500)
   })
 }
 

@@ -9,7 +9,7 @@ import ./passes
 import ./priced_kitchen { PricedKitchen }
 import ./rooms { RoomDetails }
 import ./row_readers { rows_in }
-import ./state { ClaimNumber, EntryText, HouseName, Note, RoomName, Wording }
+import ./state { ClaimNumber, EntryDetails, EntryText, HouseName, RoomName, Wording }
 
 with scenarios, test_tabs
 
@@ -93,7 +93,11 @@ test "the inventory fits with the longest words and figures, for an organizer or
     room =
       home.ann.send(Server.rooms.add(home.id, RoomDetails { name: RoomName(filled(word, 60)) }))
     relative = let_in(home.ann, home.id, "W".repeat(60))
-    wording = Wording { text: EntryText(filled(word, 200)), note: Note(filled(word, 500)) }
+    wording = Wording {
+      text: EntryText(filled(word, 200)),
+      details: EntryDetails(filled(word, 500)),
+    }
+
     ids = [1, 2, 3].map(_ => relative.send(Server.passes.add(home.id, room, wording)))
     for person in [copy relative, copy home.ann] { _ = home.recall(person, room, []) }
     _ = home.jot(relative, room, ["Wok"])
@@ -157,7 +161,7 @@ test "on a phone, the largest payment fits across, and a row takes five lines at
 
     // The next instalment has the longest figures, and a row with details.
     home.value(home.ann, mixer, Valuation { quantity: 9_999, price: 10_000_000 })
-    wording = Wording { text: "Dresser", note: "Pine, from Gran" }
+    wording = Wording { text: "Dresser", details: "Pine, from Gran" }
     dresser = home.ann.send(Server.passes.add(home.id, home.kitchen, wording))
     _ = home.recall(home.ann, home.kitchen, [])
     home.value(home.ann, [dresser], Valuation { price: 1_250 })

@@ -44,7 +44,7 @@ fn cells(object: ShownObject) -> List<Text> {
   [
     object.room,
     object.name,
-    object.notes,
+    object.details_for_insurer,
     object.people.join(", "),
     "{object.valuation.quantity}",
     amount_cell(object.valuation.price.map(price => Money(price))),

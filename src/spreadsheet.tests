@@ -12,7 +12,7 @@ with scenarios
 test "the download has each claimed object once, and says what it leaves out" with test_tabs {
   play(() => {
     home = Household()
-    oak = Wording { text: "Chairs", note: `Oak, "Windsor"` }
+    oak = Wording { text: "Chairs", details: `Oak, "Windsor"` }
     chairs = home.ann.send(Server.passes.add(home.id, home.kitchen, oak))
     by_ann = home.recall(home.ann, home.kitchen, ["=1+1", "Safe"])
     seats = home.recall(home.bo, home.kitchen, ["Seats"])

@@ -58,9 +58,12 @@ pub data Room { name: RoomName, kind: RoomKind }
 pub type EntryText = Text
   where not it.is_blank() and it.char_count() <= 200, "Name one thing, in up to 200 characters."
 
-pub type Note = Text where it.char_count() <= 500, "Keep the details to 500 characters."
-pub data Wording { text: EntryText, note: Note = "" }
-pub Wording is Json
+pub type EntryDetails = Text where it.char_count() <= 500, "Keep the details to 500 characters."
+pub data Wording { text: EntryText, details: EntryDetails = "" }
+
+// Saved rows and the calls' JSON keep the field's older name.
+pub Wording is Json { details as "note" }
+pub Wording is store.Row { details as "note" }
 
 // One thing that one person remembered, in the pass with that number. Only `access.wording` can
 // read what they wrote.

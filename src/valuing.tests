@@ -5,7 +5,7 @@ import ./gaps
 import ./main { play }
 import ./passes
 import ./row_readers { rows_in }
-import ./state { EntryText, Note, Wording }
+import ./state { EntryDetails, EntryText, Wording }
 
 with scenarios
 
@@ -187,7 +187,7 @@ test "a thousand long entries are finished on the page, and a dialog among them 
     home = Household()
     names = List.filled_by(1_000, i => "{"壺".repeat(199)}{Char(u32(0x4e00 + i))}")
     ids = names.map(name => {
-      wording = Wording { text: EntryText(name), note: Note("銅".repeat(500)) }
+      wording = Wording { text: EntryText(name), details: EntryDetails("銅".repeat(500)) }
       home.cy.send(Server.passes.add(home.id, home.kitchen, wording))
     })
 

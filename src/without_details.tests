@@ -9,15 +9,20 @@ import ./main { play }
 import ./passes
 import ./row_readers { row_texts, sheet_rows }
 import ./spreadsheet
-import ./state { EntryText, Note, Wording }
+import ./state { EntryDetails, EntryText, Wording }
 
 with scenarios, test_tabs
 
 const option = "Send without relatives' details"
 
 // Finishes a pass in the kitchen with one entry, and returns its id.
-fn list_with(home: Household, author: TestClient, text: EntryText, note: Note) -> List<Text> {
-  id = author.send(Server.passes.add(home.id, home.kitchen, Wording { text, note }))
+fn list_with(
+  home: Household,
+  author: TestClient,
+  text: EntryText,
+  details: EntryDetails,
+) -> List<Text> {
+  id = author.send(Server.passes.add(home.id, home.kitchen, Wording { text, details }))
   _ = home.recall(author, home.kitchen, [])
   [id]
 }
@@ -88,7 +93,9 @@ test "the option isn't a change, and only reaches the insurer with one" {
 test "a linked object's details are trimmed and joined, and stay on the row that withdraws it" {
   play(() => {
     home = Household()
-    desks = [Note(" Oak "), "  ", "Wobbly"].map(note => list_with(home, home.ann, "Desk", note))
+    desks = [EntryDetails(" Oak "), "  ", "Wobbly"].map(
+      details => list_with(home, home.ann, "Desk", details)
+    )
     desk = desks.flat_map(ids => copy ids)
     home.link(home.ann, desks)
     home.value(home.ann, desk, Valuation { price: 400 })

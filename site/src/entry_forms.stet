@@ -26,7 +26,7 @@ pub view NewEntryForm(house_id: Text, room_id: Text) {
     />
     <Field
       label="Details, if any"
-      name="note"
+      name="details"
       placeholder="Brand, age, how many"
       autocomplete="off"
       aria-describedby="new-entry-hint"
@@ -47,7 +47,7 @@ pub view EntryRow(house_id: Text, entry: OwnEntry) {
     } else {
       <div class="wording">
         <span>{@text}</span>
-        if not entry.wording.note.is_blank() { <small>{entry.wording.note}</small> }
+        if not entry.wording.details.is_blank() { <small>{entry.wording.details}</small> }
       </div>
       <button class="ghost icon" aria-label="Edit {@text}" on.click={@is_editing = true}>
         <Icon name={icons.pencil}/>
@@ -77,7 +77,7 @@ view EntryEditor(house_id: Text, entry: OwnEntry, on.close) {
     }
   >
     <Field id="entry-{entry.id}" label="What it was" value={edit @draft.text} required autofocus/>
-    <Field label="Details" value={edit @draft.note} aria-describedby="entry-hint-{entry.id}"/>
+    <Field label="Details" value={edit @draft.details} aria-describedby="entry-hint-{entry.id}"/>
     <button class="primary">"Save"</button>
     <button type="button" class="ghost" on.click={on.close()}>"Cancel"</button>
     <DetailsHint id="entry-hint-{entry.id}"/>

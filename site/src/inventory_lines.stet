@@ -12,7 +12,7 @@ pub data Line {
   id: Text,
   name: Text,
   line_label: Text,
-  notes: Text,
+  details_for_insurer: Text,
   entry_texts: Text,
   room: Text,
   people: Text,
@@ -28,7 +28,7 @@ pub fn Line.new(object: ShownObject, line_numbers: Map<Text, Int>) -> Line {
     id: object.id,
     name: object.name,
     line_label: line_label(object, line_numbers),
-    notes: object.notes,
+    details_for_insurer: object.details_for_insurer,
     entry_texts: object.entries.map(entry => Text(entry.wording.text)).join(" "),
     room: object.room,
     people: locale.list(object.people),
@@ -47,7 +47,9 @@ pub fn line_label(object: ShownObject, line_numbers: Map<Text, Int>) -> Text {
 
 // inventory_table.css sets their widths by these labels, which are all that marks a heading.
 pub const columns: List<data_table.Column> = [
-  data_table.column("name", "Object", cell_class: "wrap", also_shows: ["notes", "entry_texts"]),
+  data_table.column("name", "Object", cell_class: "wrap", also_shows: [
+    "details_for_insurer", "entry_texts",
+  ]),
   data_table.column("room", "Room", hidden: true),
   data_table.column("people", "Remembered by", cell_class: "wrap"),
   data_table.column("quantity", "Quantity"),
@@ -66,7 +68,9 @@ pub view NameCell(line: Line, is_organizer: Bool, on.click) {
       <span class="line-name">{line.name}</span>
     }
     <LineBadge text={line.line_label}/>
-    if not line.notes.is_empty() { <small class="muted">{line.notes}</small> }
+    if not line.details_for_insurer.is_empty() {
+      <small class="muted">{line.details_for_insurer}</small>
+    }
   </div>
 }
 

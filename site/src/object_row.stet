@@ -73,8 +73,8 @@ pub view ObjectRow(
         if object.room != room { <span class="badge">"Counted under {object.room}"</span> }
       </div>
       if object.entries.size == 1 and object.entries[0].wording.text == object.name {
-        note = object.entries[0].wording.note.trim()
-        if not note.is_empty() { <small>{note}</small> }
+        details = object.entries[0].wording.details.trim()
+        if not details.is_empty() { <small>{details}</small> }
       } else {
         <ul class="sources">
           for entry in object.entries {

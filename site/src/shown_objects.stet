@@ -27,7 +27,7 @@ pub fn value_name(object: ShownObject, valuation: Valuation, first_entry_id: Str
 pub view Source(entry: ShownEntry, room: Str) {
   <span class="source">
     "{entry.author}: “{entry.wording.text}”"
-    if not entry.wording.note.is_blank() { ", {entry.wording.note}" }
+    if not entry.wording.details.is_blank() { ", {entry.wording.details}" }
     if entry.room != room { " (in {entry.room})" }
     if entry.pass > 1 { " (on a later pass)" }
   </span>

@@ -3,8 +3,8 @@
 
 Each pile has to end in a refusal that names its limit.
 
-It can take minutes, so the gate doesn't run it. Run it in an empty folder, with a free port in
-PORT and the built server in PROGRAM.
+It can take minutes, so the gate runs only test/greedy_entries.py, which borrows from it. Run it in
+an empty folder, with a free port in PORT and the built server in PROGRAM.
 """
 import itertools
 import os
@@ -214,24 +214,29 @@ def keep_adding(ann, is_over):
             return
 
 
-with running_server(STET_MEMORY="512M"), ThreadPoolExecutor(1) as family:
-    ann, mal, twin, pal = map(Person, ["ann", "mal", "twin", "pal"])
-    is_over = threading.Event()
-    adding = family.submit(keep_adding, ann, is_over)
-    try:
-        # A second account piles up the replies, so that the first has changes left for the rest.
-        pile_up_replies(twin)
-        wide, deep = pile_up_lists(mal)
+def main():
+    with running_server(STET_MEMORY="512M"), ThreadPoolExecutor(1) as family:
+        ann, mal, twin, pal = map(Person, ["ann", "mal", "twin", "pal"])
+        is_over = threading.Event()
+        adding = family.submit(keep_adding, ann, is_over)
+        try:
+            # A second account piles up the replies, so that the first has changes left for the rest.
+            pile_up_replies(twin)
+            wide, deep = pile_up_lists(mal)
 
-        # A third changes the objects between instalments, so that the first has tallies left.
-        for house_id in (wide, deep):
-            make_organizer(mal, pal, house_id)
-        pile_up_rows(mal, pal, wide)
-        pile_up_turned_down(mal, wide)
-        pile_up_links_and_values(mal, deep)
-        pile_up_text(mal, pal, deep)
-        pile_up_instalments(mal, pal)
-        pay_every_house(mal)
-    finally:
-        is_over.set()
-    adding.result()
+            # A third changes the objects between instalments, so that the first has tallies left.
+            for house_id in (wide, deep):
+                make_organizer(mal, pal, house_id)
+            pile_up_rows(mal, pal, wide)
+            pile_up_turned_down(mal, wide)
+            pile_up_links_and_values(mal, deep)
+            pile_up_text(mal, pal, deep)
+            pile_up_instalments(mal, pal)
+            pay_every_house(mal)
+        finally:
+            is_over.set()
+        adding.result()
+
+
+if __name__ == "__main__":
+    main()

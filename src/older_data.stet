@@ -1,5 +1,5 @@
-// What earlier releases saved in other forms. It all still opens, and this is the one account of
-// it.
+// What earlier releases saved in other forms, all of which still opens.
+//
 // Two things need no code here: whatever is already past a limit, and a date that would now be
 // refused. Those are only tested when something is added, or the date is changed.
 import ../share/valuations { Valuation }
